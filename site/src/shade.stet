@@ -1,0 +1,52 @@
+// Colors in Oklab, a space in which equal distances look about equally different. The average and
+// the error are both worked out here, in whole numbers, so that they can be proved exact.
+import colors { Color }
+
+// This many of our units make one of Oklab's, which is the distance from black to white.
+const units = 10_000.0
+
+pub type Coordinate = Int where -10_000 <= it <= 10_000
+
+// These are Oklab's L, a and b. A negative redness is green.
+pub data Shade { lightness: Coordinate, redness: Coordinate, yellowness: Coordinate }
+
+pub fn Shade.color(self) -> Color {
+  colors.oklab(F64(@lightness) / units, F64(@redness) / units, F64(@yellowness) / units)
+}
+
+pub fn Shade.squared_distance(self, other: Shade) -> Int {
+  claim result >= 0
+  claim (result == 0) == (self == other)
+
+  square(@lightness - other.lightness)
+    + square(@redness - other.redness)
+    + square(@yellowness - other.yellowness)
+}
+
+// The distance as the player sees it, in points. From black to white is 100.
+pub fn Shade.points_from(self, other: Shade) -> F64 {
+  F64(@squared_distance(other)).sqrt() * 100.0 / units
+}
+
+fn square(number: Int) -> Int { number * number }
+
+// Each shade counts once, and each coordinate is rounded to the nearest unit.
+pub fn average(shades: [Shade]) -> Shade {
+  require not shades.is_empty()
+  claim is_mean(result.lightness, shades.sum(shade => shade.lightness), shades.size)
+  claim is_mean(result.redness, shades.sum(shade => shade.redness), shades.size)
+  claim is_mean(result.yellowness, shades.sum(shade => shade.yellowness), shades.size)
+
+  Shade {
+    lightness: divide_rounding(shades.sum(shade => Int(shade.lightness)), shades.size),
+    redness: divide_rounding(shades.sum(shade => Int(shade.redness)), shades.size),
+    yellowness: divide_rounding(shades.sum(shade => Int(shade.yellowness)), shades.size),
+  }
+}
+
+fn divide_rounding(total: Int, count: Int) -> Int { (2 * total + count).floor_div(2 * count) }
+
+// Whether `mean` is within half a unit of `total / count`.
+pub spec fn is_mean(mean: Int, total: Int, count: Int) -> Bool {
+  -count <= 2 * (mean * count - total) <= count
+}
