@@ -45,3 +45,12 @@ pub fn nearest(shade: Shade) -> Mix {
   warmth = (F64(shade.redness - greenest) + light * F64(fading)) / F64(redness_span)
   from_fractions(warmth, light)
 }
+
+pub type Turn = Int where -full_dial <= it <= full_dial
+
+// How far each dial has to be turned to get from one mix to another.
+pub data Offset { warmth: Turn, light: Turn }
+
+pub fn Mix.offset_from(self, origin: Mix) -> Offset {
+  Offset { warmth: @warmth - origin.warmth, light: @light - origin.light }
+}

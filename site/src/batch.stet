@@ -1,0 +1,55 @@
+// A batch of beans on the patio, with its true average.
+import random
+import ./dye
+import ./patio { Patio, Spot, is_on_patio, overlap }
+import ./recipe { Recipe }
+import ./scatter
+import ./shade { Shade, is_mean }
+
+pub data Bean { spot: Spot, shade: Shade }
+
+pub type Batch {
+  pub readonly recipe: Recipe,
+  pub readonly beans: List<Bean>,
+  pub readonly average: Shade,
+}
+  // Every bean is fully visible.
+  claim every bean in @beans { is_on_patio(bean.spot) }
+  claim every later in 0..@beans.size {
+    every earlier in 0..later { not overlap(@beans[later].spot, @beans[earlier].spot) }
+  }
+  // Every bean counts exactly once toward the average, whatever its size.
+  claim @beans.size > 0
+  claim is_mean(@average.lightness, @beans.sum(bean => bean.shade.lightness), @beans.size)
+  claim is_mean(@average.redness, @beans.sum(bean => bean.shade.redness), @beans.size)
+  claim is_mean(@average.yellowness, @beans.sum(bean => bean.shade.yellowness), @beans.size)
+
+// Puts a bean of each shade on the spot that's at the same place in the patio's list.
+pub fn Batch.new(recipe: Recipe, ground: Patio, shades: [Shade]) -> Batch {
+  require shades.size == ground.spots.size and shades.size > 0
+
+  beans = List.filled_by(shades.size, i => Bean { spot: ground.spots[i], shade: shades[i] })
+  average = shade.average(beans.map(bean => bean.shade))
+  Batch { recipe, beans, average }
+}
+
+pub fn deal(recipe: Recipe, seed: Int) -> Batch {
+  var rng = random.new(seed)
+  ground = scatter.scatter(edit rng)
+  ring = dye.choose_ring(recipe, edit rng)
+  Batch(recipe, ground, ground.spots.map(spot => ring.dye(spot, recipe, edit rng).shade()))
+}
+
+// The error of a guess, in points.
+pub fn Batch.miss(self, guess: Shade) -> F64 { guess.points_from(@average) }
+
+pub fn Batch.count_farther_than(self, guess: Shade) -> Int {
+  error = guess.squared_distance(@average)
+  @beans.count(bean => bean.shade.squared_distance(@average) > error)
+}
+
+// How many points from the average the most average bean is.
+pub fn Batch.nearest_miss(self) -> F64 {
+  nearest = @beans.min_by(bean => bean.shade.squared_distance(@average)) else panic("no beans")
+  @miss(nearest.shade)
+}

@@ -1,0 +1,66 @@
+// The experiment's design. Within one batch, the large beans have to differ in color from the small
+// ones, or favoring them would leave no trace. So it's across batches that size and color vary
+// independently: these eight recipes cross each trait's color with every other's.
+
+// A corner of the sheet of bean colors, as a direction along each dial.
+pub table Lean | warmth: Int | light: Int {
+  dark_green   | -1          | -1
+  pale_green   | -1          | 1
+  brown        | 1           | -1
+  straw        | 1           | 1
+}
+
+// Which way each kind of bean leans from the rest, and the whole batch from the middle of the
+// sheet. `contrast` is 1 where the dark beans are much darker than the pale ones, and browner. It's
+// -1 where they're only a little darker, and greener. The recipes are named for kinds of coffee.
+pub table Recipe | large: Lean | central: Lean | clustered: Lean | whole: Lean | contrast: Int {
+  bourbon        | :straw      | :pale_green   | :straw          | :straw      | 1
+  caturra        | :straw      | :pale_green   | :brown          | :pale_green | -1
+  geisha         | :pale_green | :dark_green   | :pale_green     | :brown      | -1
+  java           | :pale_green | :dark_green   | :dark_green     | :dark_green | 1
+  kent           | :brown      | :straw        | :pale_green     | :brown      | -1
+  mokka          | :brown      | :straw        | :dark_green     | :dark_green | 1
+  pacamara       | :dark_green | :brown        | :straw          | :straw      | 1
+  typica         | :dark_green | :brown        | :brown          | :pale_green | -1
+}
+
+// The large beans take each color once with a strong contrast, and once with a weak one.
+claim every lean: Lean {
+  Recipe.all.count(recipe => recipe.large == lean and recipe.contrast == 1) == 1
+    and Recipe.all.count(recipe => recipe.large == lean and recipe.contrast == -1) == 1
+}
+
+type Factor = large | central | clustered | whole | contrast
+
+spec fn light_of(recipe: Recipe, factor: Factor) -> Int {
+  match factor {
+    :large => recipe.large.light
+    :central => recipe.central.light
+    :clustered => recipe.clustered.light
+    :whole => recipe.whole.light
+    :contrast => recipe.contrast
+  }
+}
+
+spec fn warmth_of(recipe: Recipe, factor: Factor) -> Int {
+  match factor {
+    :large => recipe.large.warmth
+    :central => recipe.central.warmth
+    :clustered => recipe.clustered.warmth
+    :whole => recipe.whole.warmth
+    :contrast => recipe.contrast
+  }
+}
+
+// On each dial, every factor goes each way in four of the eight recipes.
+claim every factor: Factor {
+  Recipe.all.count(recipe => light_of(recipe, factor) == 1) == 4
+    and Recipe.all.count(recipe => warmth_of(recipe, factor) == 1) == 4
+}
+
+// On each dial, any two factors agree in four recipes and disagree in four, so they're
+// uncorrelated.
+pub proof fn factors_are_independent(a: Factor, b: Factor) {
+  claim a == b or Recipe.all.count(recipe => light_of(recipe, a) == light_of(recipe, b)) == 4
+  claim a == b or Recipe.all.count(recipe => warmth_of(recipe, a) == warmth_of(recipe, b)) == 4
+}
