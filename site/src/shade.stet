@@ -50,3 +50,49 @@ fn divide_rounding(total: Int, count: Int) -> Int { (2 * total + count).floor_di
 pub spec fn is_mean(mean: Int, total: Int, count: Int) -> Bool {
   -count <= 2 * (mean * count - total) <= count
 }
+
+// The average and the error belong together: no shade has less squared error, over all the beans,
+// than their average does. That would be false if either were worked out in another color space.
+pub proof fn average_has_least_error(shades: [Shade], rival: Shade) {
+  require not shades.is_empty()
+  claim total_error(shades, average(shades)) <= total_error(shades, rival)
+
+  best = average(shades)
+  difference_in_error(shades, best, rival)
+  mean_is_best(best.lightness, rival.lightness, shades.sum(shade => shade.lightness), shades.size)
+  mean_is_best(best.redness, rival.redness, shades.sum(shade => shade.redness), shades.size)
+  mean_is_best(
+    best.yellowness,
+    rival.yellowness,
+    shades.sum(shade => shade.yellowness),
+    shades.size,
+  )
+}
+
+spec fn total_error(shades: [Shade], guess: Shade) -> Int {
+  shades.sum(shade => guess.squared_distance(shade))
+}
+
+// What guessing `to` in place of `from` adds to the squared error along one coordinate.
+spec fn added_error(from: Int, to: Int, total: Int, count: Int) -> Int {
+  (to - from) * ((to + from) * count - 2 * total)
+}
+
+proof fn mean_is_best(mean: Int, rival: Int, total: Int, count: Int) {
+  require count > 0 and is_mean(mean, total, count)
+  claim added_error(mean, rival, total, count) >= 0
+}
+
+proof fn difference_in_error(shades: [Shade], from: Shade, to: Shade) {
+  claim total_error(shades, to) - total_error(shades, from)
+    == added_error(from.lightness, to.lightness, shades.sum(shade => shade.lightness), shades.size)
+      + added_error(from.redness, to.redness, shades.sum(shade => shade.redness), shades.size)
+      + added_error(
+        from.yellowness,
+        to.yellowness,
+        shades.sum(shade => shade.yellowness),
+        shades.size,
+      )
+
+  if shades.size > 0 { difference_in_error(shades[1..], from, to) }
+}
