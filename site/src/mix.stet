@@ -1,6 +1,7 @@
 // The colors that coffee beans come in: a flat sheet in Oklab, with dark green, pale green, straw
 // and brown at its corners. Since it's flat, the average of any beans lies on it too, and two dials
 // are enough to mix it.
+import json { Json }
 import ./shade { Shade }
 
 pub const full_dial = 1000
@@ -9,6 +10,7 @@ pub type Dial = Int where 0 <= it <= full_dial
 
 // `warmth` runs from green to brown, and `light` from dark to pale.
 pub data Mix { warmth: Dial, light: Dial }
+pub Mix is Json
 
 // The player's bean starts here in every batch, so it gives nothing away.
 pub const middle = Mix { warmth: 500, light: 500 }
@@ -50,6 +52,7 @@ pub type Turn = Int where -full_dial <= it <= full_dial
 
 // How far each dial has to be turned to get from one mix to another.
 pub data Offset { warmth: Turn, light: Turn }
+pub Offset is Json
 
 pub fn Mix.offset_from(self, origin: Mix) -> Offset {
   Offset { warmth: @warmth - origin.warmth, light: @light - origin.light }

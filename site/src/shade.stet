@@ -1,6 +1,7 @@
 // Colors in Oklab, a space in which equal distances look about equally different. The average and
 // the error are both worked out here, in whole numbers, so that they can be proved exact.
 import colors { Color }
+import json { Json }
 
 // This many of our units make one of Oklab's, which is the distance from black to white.
 const units = 10_000.0
@@ -9,6 +10,7 @@ pub type Coordinate = Int where -10_000 <= it <= 10_000
 
 // These are Oklab's L, a and b. A negative redness is green.
 pub data Shade { lightness: Coordinate, redness: Coordinate, yellowness: Coordinate }
+pub Shade is Json
 
 pub fn Shade.color(self) -> Color {
   colors.oklab(F64(@lightness) / units, F64(@redness) / units, F64(@yellowness) / units)

@@ -1,0 +1,63 @@
+// The record of the batches that have been played, which also decides what's dealt next.
+import json { Json }
+import ./batch { Batch }
+import ./mix { Mix, Offset }
+import ./recipe { Recipe }
+import ./shade { Shade }
+import ./traits { Trait }
+
+// A harvest is one batch of each recipe.
+pub const harvest_size = Recipe.all.size
+
+// How the beans that have each trait differed in color from the rest of their batch.
+pub data Gaps { large: Offset, dark: Offset, central: Offset, clustered: Offset }
+pub Gaps is Json
+
+pub data Trial { recipe: Recipe, average: Shade, guess: Mix, gaps: Gaps }
+pub Trial is Json
+
+pub fn Trial.new(batch: Batch, guess: Mix) -> Trial {
+  gaps = Gaps {
+    large: traits.gap(batch, :large),
+    dark: traits.gap(batch, :dark),
+    central: traits.gap(batch, :central),
+    clustered: traits.gap(batch, :clustered),
+  }
+
+  Trial { recipe: batch.recipe, average: batch.average, guess, gaps }
+}
+
+pub fn Trial.gap(self, kind: Trait) -> Offset {
+  match kind {
+    :large => @gaps.large
+    :dark => @gaps.dark
+    :central => @gaps.central
+    :clustered => @gaps.clustered
+  }
+}
+
+// The error in points.
+pub fn Trial.miss(self) -> F64 { @guess.shade().points_from(@average) }
+
+// The error along each dial.
+pub fn Trial.error(self) -> Offset { @guess.offset_from(mix.nearest(@average)) }
+
+pub data Notebook { trials: List<Trial> = [] }
+pub Notebook is Json
+
+pub fn Notebook.times_played(self, recipe: Recipe) -> Int {
+  @trials.count(trial => trial.recipe == recipe)
+}
+
+// Picks one of the recipes that have been played least, by the luck of `draw`. So a harvest has
+// each recipe once, even if a batch is abandoned or the page is reloaded.
+pub fn Notebook.next_recipe(self, draw: Size) -> Recipe {
+  claim every other: Recipe { @times_played(result) <= @times_played(other) }
+
+  fewest = Recipe.all.map(recipe => @times_played(recipe)).min() else panic("no recipes")
+  due = Recipe.all.filter(recipe => @times_played(recipe) == fewest)
+  due[draw % due.size]
+}
+
+// How many batches it will take to have played every recipe.
+pub fn Notebook.recipes_left(self) -> Int { Recipe.all.count(recipe => @times_played(recipe) == 0) }
