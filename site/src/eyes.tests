@@ -1,0 +1,38 @@
+// Simulated players, whose biases are known.
+import ./batch { Batch }
+import ./mix { Mix }
+import ./notebook { Notebook, Trial }
+import ./recipe { Recipe }
+import ./traits { Trait }
+
+// The average as it looks to an eye that counts each bean with the trait `times` over.
+pub fn favoring(dealt: Batch, kind: Trait, times: F64) -> Mix {
+  weighted(dealt, traits.members(dealt, kind).map(is_member => if is_member { times } else { 1.0 }))
+}
+
+pub fn weighted(dealt: Batch, weights: [F64]) -> Mix {
+  var warmth = 0.0, light = 0.0, total = 0.0
+  for i, bean in dealt.beans {
+    dials = mix.nearest(bean.shade)
+    warmth += weights[i] * F64(dials.warmth)
+    light += weights[i] * F64(dials.light)
+    total += weights[i]
+  }
+
+  mix.from_fractions(warmth / total / 1000.0, light / total / 1000.0)
+}
+
+pub fn nudged(guess: Mix, warmth: F64, light: F64) -> Mix {
+  mix.from_fractions((F64(guess.warmth) + warmth) / 1000.0, (F64(guess.light) + light) / 1000.0)
+}
+
+// A notebook of one whole harvest.
+pub fn harvest(seed: Int, eye: fn(Batch) -> Mix) -> Notebook {
+  var book = Notebook {}
+  for i, recipe in Recipe.all {
+    dealt = batch.deal(recipe, seed * 8 + i)
+    book.trials.push(Trial(dealt, eye(dealt)))
+  }
+
+  book
+}

@@ -1,0 +1,94 @@
+// Works out which beans pulled the player's eye.
+//
+// If a trait's half of the beans gets 70% of the weight in place of 50%, the guess moves off the
+// average by 20% of the gap between the halves. So the errors are fitted to the four gaps, all at
+// once, which keeps one trait from being blamed for another's pull.
+import ./mix { Offset }
+import ./notebook { Notebook, Trial }
+import ./recipe { Recipe }
+import ./regression { Observation }
+import ./traits { Trait }
+
+// `pull` is the weight that the trait's half got beyond its fair 50%, in percentage points. It's
+// negative if the other half got more. The truth is very likely within `margin` of it.
+pub data Finding { kind: Trait, pull: Int, margin: Size }
+
+pub type Verdict = blamed | suspected | even | unclear
+
+// A pull that's surely no larger than this counts as none.
+const negligible = 10
+
+pub fn Finding.verdict(self) -> Verdict {
+  // Nothing is blamed while a fair share is still in its range.
+  claim (result == :blamed) == (@pull - @margin > 0 or @pull + @margin < 0)
+
+  strength = @pull.abs()
+  if strength > @margin { return :blamed }
+  if strength + @margin <= negligible { return :even }
+  if 3 * strength > 2 * @margin { :suspected } else { :unclear }
+}
+
+// Returns a finding for each trait, or none until the batches have been varied enough.
+pub fn findings(book: Notebook) -> List<Finding>? {
+  spec trials = book.trials
+  claim if result is not none {
+    every recipe: Recipe {
+      any trial in trials { trial.recipe == recipe }
+    }
+  }
+
+  // Size can't be mistaken for a color, since the large beans really have differed each way.
+  claim if result is not none {
+    (any trial in trials { trial.gaps.large.light < 0 })
+      and (any trial in trials { trial.gaps.large.light > 0 })
+      and (any trial in trials { trial.gaps.large.warmth < 0 })
+      and (any trial in trials { trial.gaps.large.warmth > 0 })
+  }
+
+  if not is_varied(book) { return none }
+  estimates = try regression.fit(book.trials.flat_map(observations))
+  Trait.all.map(kind => to_finding(kind, estimates[Int(kind)]))
+}
+
+// This looks at how the beans turned out, as well as at the recipes that they were dealt by.
+fn is_varied(book: Notebook) -> Bool {
+  Recipe.all.all(recipe => book.trials.any(trial => trial.recipe == recipe))
+    and book.trials.any(trial => trial.gaps.large.light < 0)
+    and book.trials.any(trial => trial.gaps.large.light > 0)
+    and book.trials.any(trial => trial.gaps.large.warmth < 0)
+    and book.trials.any(trial => trial.gaps.large.warmth > 0)
+}
+
+// A trial is one observation on each dial. Three more causes follow the traits, for habits that
+// aren't any bean's doing: staying near where the dials start, and always mixing too warm or too
+// pale.
+fn observations(trial: Trial) -> List<Observation> {
+  habits = [
+    mix.middle.offset_from(mix.nearest(trial.average)),
+    Offset { warmth: 100, light: 0 },
+    Offset { warmth: 0, light: 100 },
+  ]
+
+  causes = Trait.all.map(kind => trial.gap(kind)) + habits
+  [
+    Observation {
+      causes: causes.map(cause => F64(cause.warmth)),
+      outcome: F64(trial.error().warmth),
+    },
+    Observation {
+      causes: causes.map(cause => F64(cause.light)),
+      outcome: F64(trial.error().light),
+    },
+  ]
+}
+
+// The dials' own rounding can look like a pull of a point or so, even in a perfect eye.
+const least_margin = 2
+
+fn to_finding(kind: Trait, estimate: regression.Estimate) -> Finding {
+  Finding {
+    kind,
+    pull: (100.0 * estimate.value).round().to_int_clamped(-10_000, 10_000),
+    margin: (100.0 * estimate.margin).ceil().to_int_clamped(least_margin, 10_000),
+  }
+}

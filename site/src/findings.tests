@@ -1,0 +1,90 @@
+import random { Rng }
+import ./batch { Batch }
+import ./eyes { favoring, harvest, nudged, weighted }
+import ./mix { Mix }
+
+fn fair(dealt: Batch) -> Mix { mix.nearest(dealt.average) }
+
+fn found_in(book: Notebook) -> List<Finding> { findings(book) else panic("there are no findings") }
+
+fn blamed_in(book: Notebook) -> List<Trait> {
+  found_in(book).filter(found => found.verdict() == :blamed).map(found => found.kind)
+}
+
+// Counting one half three times over gives it 75% of the weight, and a third as much gives it 25%.
+test "an eye that favors one trait is measured, and nothing else is blamed" {
+  kind = each(Trait.all)
+  (times, pull) = each((3.0, 25), (1.0 / 3.0, -25))
+  book = harvest(1, dealt => favoring(dealt, kind, times))
+  expect blamed_in(book) == [kind]
+  for found in found_in(book) {
+    expect found.pull == if found.kind == kind { pull } else { 0 }
+  }
+}
+
+test "an eye that goes by area is blamed for size alone" {
+  book = harvest(each(0..3), dealt => {
+    weighted(dealt, dealt.beans.map(bean => F64(bean.spot.radius).powi(2)))
+  })
+
+  expect blamed_in(book) == [Trait.large]
+}
+
+test "a perfect eye is found to be even" {
+  expect found_in(harvest(2, fair)).all(found => found.verdict() == :even)
+}
+
+test "no bean is blamed for a habit of mixing dark, or of leaving the dials alone" {
+  expect blamed_in(harvest(3, dealt => nudged(fair(dealt), 40.0, -90.0))) == []
+  expect blamed_in(harvest(3, _ => mix.middle)) == []
+}
+
+test "there are no findings until every recipe has been played" {
+  var book = harvest(4, dealt => favoring(dealt, :large, 9.0))
+  _ = book.trials.remove(each(0..8))
+  book.trials = book.trials + book.trials + book.trials
+  expect findings(book) is none
+}
+
+test "there are no findings if the large beans were always the darker ones" {
+  var book = harvest(4, dealt => favoring(dealt, :dark, 3.0))
+  for edit trial in book.trials { trial.gaps.large.light = -trial.gaps.large.light.abs() }
+  expect findings(book) is none
+}
+
+// Plays the same batches `runs` times with an unsteady hand, and counts the runs that pass `test`.
+fn count_runs(book: Notebook, wobble: (F64, F64), runs: Int, passes: fn(Notebook) -> Bool) -> Int {
+  var rng = random.new(9), count = 0
+  for _ in 0..runs {
+    var noisy = copy book
+    for edit trial in noisy.trials {
+      trial.guess = nudged(trial.guess, wobble.0 * rng.normal(), wobble.1 * rng.normal())
+    }
+
+    if passes(noisy) { count += 1 }
+  }
+
+  count
+}
+
+// Four traits at 99% each would wrongly blame one in about 4% of harvests.
+test "a fair but unsteady eye is seldom blamed, even if it's worse on one dial" {
+  wobble = each((60.0, 60.0), (90.0, 30.0), (30.0, 90.0))
+  expect count_runs(harvest(5, fair), wobble, 500, book => blamed_in(book) != []) <= 35
+}
+
+test "a strong pull usually shows through an unsteady hand in three harvests" {
+  kind = each(Trait.all)
+  trials = [6, 7, 8].flat_map(seed => harvest(seed, dealt => favoring(dealt, kind, 3.0)).trials)
+  expect count_runs(Notebook { trials }, (50.0, 50.0), 100, book => blamed_in(book).has(kind)) >= 70
+}
+
+fn verdict_on(pull: Int, margin: Size) -> Verdict {
+  Finding { kind: :dark, pull, margin }.verdict()
+}
+
+expect verdict_on(-21, 20) == :blamed
+expect verdict_on(20, 20) == :suspected
+expect verdict_on(13, 20) == :unclear
+expect verdict_on(3, 7) == :even
+expect verdict_on(3, 8) == :unclear
