@@ -29,7 +29,7 @@ const fading = 340
 pub fn Mix.shade(self) -> Shade {
   lightness = darkest + @light * lightness_span / full_dial
   redness = greenest + (@warmth * redness_span - @light * fading) / full_dial
-  Shade { lightness, redness, yellowness: 440 + lightness / 15 }
+  Shade { lightness, redness, yellowness: 340 + lightness / 15 + redness / 8 }
 }
 
 // Each fraction runs from 0 to 1, and anything past an end stops there.

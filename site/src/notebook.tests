@@ -5,8 +5,8 @@ fn trial_of(recipe: Recipe) -> Trial {
   Trial { recipe, average: mix.middle.shade(), guess: Mix { warmth: 500, light: 400 }, gaps }
 }
 
-// A tenth of the light dial is 500 units of lightness, 34 of redness and 33 of yellowness.
-expect trial_of(:java).miss().is_near(5.022, 0.001)
+// A tenth of the light dial is 500 units of lightness, 34 of redness and 29 of yellowness.
+expect trial_of(:java).miss().is_near(5.020, 0.001)
 expect trial_of(:java).error() == Offset { warmth: 0, light: -100 }
 
 test "each harvest has every recipe once, whatever is drawn" (draws: List<u8>) {

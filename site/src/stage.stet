@@ -1,0 +1,54 @@
+// The canvas, which is painted again whenever the game or the window changes.
+import browser
+import ./game
+import ./paint_beans { paint_beans }
+import ./paint_patio { paint_ground, paint_rake }
+import ./patio
+import ./pose
+import ./rake
+
+pub view Stage() {
+  task repaint {
+    restart on game.phase, game.look_time
+
+    await next_draw()
+    loop {
+      paint(document.element("canvas#patio"))
+      await Window.wait_for(["resize"])
+    }
+  }
+
+  <div class="stage">
+    <canvas id="patio" role="img" aria-label={description()}></canvas>
+  </div>
+}
+
+fn description() -> Text {
+  count = game.dealt.beans.size
+  match game.phase {
+    :welcome | :looking => "A patio of {count} coffee beans in shades of green, straw and brown"
+    :mixing => "The beans, turned face down"
+  }
+}
+
+fn paint(canvas: HTMLCanvasElement) {
+  pixels = (F64(canvas.client_width) * window.device_pixel_ratio).round()
+  if F64(canvas.width) != pixels or F64(canvas.height) != pixels {
+    canvas.width = pixels
+    canvas.height = pixels
+  }
+
+  pen = canvas.get_context("2d") else return
+  scale = pixels / F64(patio.side)
+  pen.set_transform(scale, 0, 0, scale, 0, 0)
+  paint_ground(pen)
+  match game.phase {
+    :welcome => paint_beans(pen, game.dealt.beans.map(pose.at_rest))
+    :looking | :mixing => paint_look(pen)
+  }
+}
+
+fn paint_look(pen: CanvasRenderingContext2D) {
+  paint_beans(pen, pose.raked(game.dealt, game.look_time))
+  if rake.head_at(game.look_time) is some(x) { paint_rake(pen, F64(x)) }
+}
