@@ -1,6 +1,8 @@
 // The Average Bean: glimpse a patio of coffee beans, and mix their average color.
 import ./game
 import ./luck { Luck, RealLuck }
+import ./mixer { Mixer }
+import ./reveal { Reveal }
 import ./stage { Stage }
 
 with Luck = RealLuck {}
@@ -12,8 +14,10 @@ view Page() {
       <Stage/>
       <section class="panel">
         match game.phase {
-          :welcome | :mixing => <Welcome/>
+          :welcome => <Welcome/>
           :looking => <Looking/>
+          :mixing => <Mixer/>
+          :revealed => <Reveal/>
         }
       </section>
     </main>

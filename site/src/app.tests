@@ -1,6 +1,7 @@
-import test_tabs { css, wait }
+import test_tabs { BrowserTab, css, wait }
 import ./batch
-import ./players { NoLuck, color_of, opaque, open_game }
+import ./mix { Mix }
+import ./players { NoLuck, color_of, lock_in, look, opaque, open_game, saved_trials, turn_dials }
 import ./pose
 
 with test_tabs, Luck = NoLuck {}
@@ -15,8 +16,65 @@ test "every bean shows its own color during the look, and none does afterward" {
   for bean in beans { expect color_of(tab, bean) == opaque(bean.shade) }
 
   wait(3s)
+
   for bean in beans {
     color = color_of(tab, bean)
-    expect color.r == color.g and color.g == color.b
+    if bean.distance_from_center() > 260.0 {
+      expect color.r == color.g and color.g == color.b
+    } else {
+      // These have been cleared away, to make room for the player's bean.
+      expect color != opaque(bean.shade)
+    }
   }
+}
+
+fn dials(tab: BrowserTab) -> (Text, Text) {
+  (tab.value("Green to Brown"), tab.value("Dark to Pale"))
+}
+
+fn point_at_pad(tab: BrowserTab, across: F64, down: F64) {
+  box = tab.bounding_box(css(".pad"))
+  tab.point_at(css(".pad"), box.width * across, box.height * down)
+}
+
+test "the pad and the sliders both color the player's bean" {
+  tab = open_game()
+  look(tab)
+  yours = pose.centerpiece(mix.middle.shade(), 150.0)
+  expect color_of(tab, yours) == opaque(mix.middle.shade())
+
+  turn_dials(tab, Mix { warmth: 900, light: 200 })
+  expect color_of(tab, yours) == opaque(Mix { warmth: 900, light: 200 }.shade())
+
+  point_at_pad(tab, 0.25, 0.25)
+  expect dials(tab) == ("900", "200")
+  tab.pointer_down()
+  expect dials(tab) == ("250", "750")
+  point_at_pad(tab, 1.1, 1.1)
+  tab.pointer_up()
+  point_at_pad(tab, 0.5, 0.5)
+  expect dials(tab) == ("1000", "0")
+  expect color_of(tab, yours) == opaque(Mix { warmth: 1000, light: 0 }.shade())
+}
+
+test "a touch that's interrupted lets go of the pad" {
+  tab = open_game()
+  look(tab)
+  tab.finger_down(css(".pad"), 20.0, 20.0)
+  touched = dials(tab)
+  expect touched != ("500", "500")
+  tab.cancel_touch()
+  point_at_pad(tab, 0.9, 0.9)
+  expect dials(tab) == touched
+}
+
+test "a guess is saved once, and the next batch starts with a fresh bean" {
+  tab = open_game()
+  look(tab)
+  turn_dials(tab, Mix { warmth: 300, light: 700 })
+  lock_in(tab)
+  expect saved_trials(tab).map(trial => trial.guess) == [Mix { warmth: 300, light: 700 }]
+  look(tab, "Rake the next batch")
+  expect dials(tab) == ("500", "500")
+  expect saved_trials(tab).size == 1
 }

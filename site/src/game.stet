@@ -1,24 +1,43 @@
 // The game's state, and the steps that move it on.
+import storage
 import ./batch
 import ./luck { Luck }
+import ./mix { Mix }
+import ./notebook { Notebook, Trial }
 import ./rake
-import ./recipe { Recipe }
 
-pub type Phase = welcome | looking | mixing
+pub type Phase = welcome | looking | mixing | revealed
 
 pub var phase = Phase.welcome
 
 // Until the first batch is dealt, this is only a sample for the first screen.
-pub var dealt = batch.deal(:bourbon, 11)
+pub var dealt = batch.deal(:java, 5)
+
+pub var guess = mix.middle
 
 // How many milliseconds of the look have passed.
 pub var look_time = 0
 
+live saved = storage.slot("average-bean", Notebook {})
+pub live book = @saved.value
+
 pub fn rake_next_batch() {
-  if @phase == :looking { return }
-  @dealt = batch.deal(Recipe.all[Luck.draw() % Recipe.all.size], Luck.draw())
+  if @phase is :looking | :mixing { return }
+  @dealt = batch.deal(@book.next_recipe(Luck.draw()), Luck.draw())
+  @guess = mix.middle
   @look_time = 0
   @phase = :looking
+}
+
+pub fn adjust(to: Mix) {
+  if @phase == :mixing { @guess = to }
+}
+
+pub fn lock_in() {
+  if @phase != :mixing { return }
+  trial = Trial(@dealt, @guess)
+  @saved.change(it => it.trials.push(trial))
+  @phase = :revealed
 }
 
 task time_look {

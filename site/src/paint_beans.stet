@@ -56,10 +56,23 @@ fn paint_bean(pen: CanvasRenderingContext2D, pose: Pose, rim: CanvasGradient) {
   pen.arc(0, 0, 1, 0, tau)
   pen.fill_style = if is_face_up { css(pose.shade) } else { back_color }
   pen.fill()
+  if pose.other_half is some(shade) { paint_other_half(pen, shade) }
+  pen.begin_path()
+  pen.arc(0, 0, 1, 0, tau)
   pen.fill_style = rim
   pen.fill()
   if is_face_up { paint_crease(pen) }
   pen.restore()
+}
+
+// This follows the crease, and comes back round the rim.
+fn paint_other_half(pen: CanvasRenderingContext2D, shade: Shade) {
+  pen.fill_style = css(shade)
+  pen.begin_path()
+  pen.move_to(-0.94, 0.04)
+  pen.bezier_curve_to(-0.33, -0.22, 0.28, 0.24, 0.94, -0.04)
+  pen.arc(0, 0, 1, -0.05, pi - 0.05)
+  pen.fill()
 }
 
 // The crease has a dark side and a pale lip, which between them leave the bean's color about as it

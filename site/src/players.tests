@@ -1,6 +1,9 @@
 // Helpers that play the page, and read its canvas.
+import json
 import test_tabs { BrowserTab, TestColor, css, open_tab, wait }
 import ./luck { Luck }
+import ./mix { Mix }
+import ./notebook { Notebook, Trial }
 import ./pose { Pose }
 import ./shade { Shade }
 
@@ -29,4 +32,25 @@ pub fn color_of(tab: BrowserTab, bean: Pose) -> TestColor {
 pub fn opaque(shade: Shade) -> TestColor {
   color = shade.color()
   TestColor { r: color.red(), g: color.green(), b: color.blue(), a: 255 }
+}
+
+// Starts a batch by pressing `button`, and waits for the look to end.
+pub fn look(tab: BrowserTab, button: Str = "Rake the first batch") {
+  tab.click(button)
+  wait(5s)
+}
+
+pub fn turn_dials(tab: BrowserTab, to: Mix) {
+  tab.type("Green to Brown", "{(to.warmth + 5) / 10 * 10}")
+  tab.type("Dark to Pale", "{(to.light + 5) / 10 * 10}")
+}
+
+pub fn lock_in(tab: BrowserTab) {
+  tab.click("That's the average")
+  wait(3s)
+}
+
+pub fn saved_trials(tab: BrowserTab) -> List<Trial> {
+  text = tab.stored(:local, "average-bean") else return []
+  (json.try_decode<Notebook>(text) else panic("the notebook can't be read")).trials
 }

@@ -1,10 +1,30 @@
 // Where each bean is drawn, and which way up.
+import math { pi }
 import ./batch { Batch, Bean }
+import ./patio
 import ./rake
 import ./shade { Shade }
 
 // `face` runs from 0 for face down, where no color shows, to 1 for face up.
-pub data Pose { x: F64, y: F64, radius: F64, angle: F64, shade: Shade, face: F64 = 1.0 }
+// With `other_half`, the bean is that color on one side of its crease.
+pub data Pose {
+  x: F64,
+  y: F64,
+  radius: F64,
+  angle: F64,
+  shade: Shade,
+  face: F64 = 1.0,
+  other_half: Shade? = none,
+}
+
+pub fn Pose.distance_from_center(self) -> F64 {
+  (@x - F64(patio.center)).hypot(@y - F64(patio.center))
+}
+
+// The single large bean that stands upright in the middle of the patio.
+pub fn centerpiece(shade: Shade, radius: F64) -> Pose {
+  Pose { x: F64(patio.center), y: F64(patio.center), radius, angle: pi / 2.0, shade }
+}
 
 // A bean's angle only has to look random, so it's made from its position.
 pub fn at_rest(bean: Bean) -> Pose {

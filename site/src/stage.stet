@@ -9,7 +9,7 @@ import ./rake
 
 pub view Stage() {
   task repaint {
-    restart on game.phase, game.look_time
+    restart on game.phase, game.look_time, game.guess
 
     await next_draw()
     loop {
@@ -27,7 +27,8 @@ fn description() -> Text {
   count = game.dealt.beans.size
   match game.phase {
     :welcome | :looking => "A patio of {count} coffee beans in shades of green, straw and brown"
-    :mixing => "The beans, turned face down"
+    :mixing => "Your bean, with the batch face down around it"
+    :revealed => "One bean, whose halves are the true average and your mix"
   }
 }
 
@@ -44,11 +45,25 @@ fn paint(canvas: HTMLCanvasElement) {
   paint_ground(pen)
   match game.phase {
     :welcome => paint_beans(pen, game.dealt.beans.map(pose.at_rest))
-    :looking | :mixing => paint_look(pen)
+    :looking => paint_look(pen)
+    :mixing => paint_mixing(pen)
+    :revealed => paint_answer(pen)
   }
 }
 
 fn paint_look(pen: CanvasRenderingContext2D) {
   paint_beans(pen, pose.raked(game.dealt, game.look_time))
   if rake.head_at(game.look_time) is some(x) { paint_rake(pen, F64(x)) }
+}
+
+// The player's bean is judged against the same bare ground that the batch was.
+fn paint_mixing(pen: CanvasRenderingContext2D) {
+  around =
+    pose.raked(game.dealt, rake.whole_look).filter(bean => bean.distance_from_center() > 260.0)
+  paint_beans(pen, around + [pose.centerpiece(game.guess.shade(), 150.0)])
+}
+
+fn paint_answer(pen: CanvasRenderingContext2D) {
+  yours = pose.centerpiece(game.guess.shade(), 100.0)
+  paint_beans(pen, [pose.Pose { ..yours, other_half: game.dealt.average }])
 }

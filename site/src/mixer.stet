@@ -1,0 +1,91 @@
+// The controls for the player's bean: a pad to drag over, and a slider for each dial.
+import browser
+import ./game
+import ./mix { Dial, Mix, full_dial }
+import ./paint_beans { css }
+
+pub view Mixer() {
+  <form class="mixer" on.submit={game.lock_in()} on.keydown.enter.prevent={game.lock_in()}>
+    <h2>"Mix the average bean"</h2>
+    <Pad/>
+    <Slider
+      low="Green"
+      high="Brown"
+      dial={game.guess.warmth}
+      from={Mix { ..game.guess, warmth: 0 }}
+      to={Mix { ..game.guess, warmth: full_dial }}
+      on.turn={game.adjust(Mix { ..game.guess, warmth: value })}
+      autofocus
+    />
+    <Slider
+      low="Dark"
+      high="Pale"
+      dial={game.guess.light}
+      from={Mix { ..game.guess, light: 0 }}
+      to={Mix { ..game.guess, light: full_dial }}
+      on.turn={game.adjust(Mix { ..game.guess, light: value })}
+    />
+    <button class="primary go">"That's the average"</button>
+  </form>
+}
+
+view Slider(low: Str, high: Str, dial: Int, from: Mix, to: Mix, on.turn: Dial, ...input) {
+  <div class="slider" style.--from="{from.shade().color()}" style.--to="{to.shade().color()}">
+    <span aria-hidden="true">{low}</span>
+    <input
+      type="range"
+      aria-label="{low} to {high}"
+      min="0"
+      max={full_dial}
+      step="10"
+      value={dial}
+      on.input={on.turn(value.clamp(0, full_dial))}
+      ...
+    />
+    <span aria-hidden="true">{high}</span>
+  </div>
+}
+
+// The sliders do all that the pad does, so it's hidden from screen readers.
+view Pad() {
+  var held_by: Int? = none
+
+  fn follow(event: PointerEvent) {
+    if @held_by != event.id { return }
+    game.adjust(mix.from_fractions(event.x / event.width, 1.0 - event.y / event.height))
+  }
+
+  <div
+    class="pad"
+    aria-hidden="true"
+    on.pointerdown={
+      if event.button == 0 { @held_by = event.id }
+      follow(event)
+    }
+    on.pointermove={follow(event)}
+    on.pointerup={@held_by = none}
+    on.pointercancel={@held_by = none}
+  >
+    <canvas width={pad_cells} height={pad_cells} on.mount={paint_pad(element)}></canvas>
+    <span
+      class="thumb"
+      style.left="{F64(game.guess.warmth) / 10.0}%"
+      style.bottom="{F64(game.guess.light) / 10.0}%"
+    ></span>
+  </div>
+}
+
+// The pad is painted this many pixels across, and the browser stretches it smoothly.
+const pad_cells = 40
+
+fn paint_pad(canvas: HTMLCanvasElement) {
+  pen = canvas.get_context("2d") else return
+  for row in 0..pad_cells {
+    for column in 0..pad_cells {
+      across = (F64(column) + 0.5) / F64(pad_cells)
+      down = (F64(row) + 0.5) / F64(pad_cells)
+      pen.fill_style = css(mix.from_fractions(across, 1.0 - down).shade())
+      pen.fill_rect(column, row, 1, 1)
+    }
+  }
+}
