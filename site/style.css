@@ -48,16 +48,6 @@ h1, h2, h3, p { margin: 0 }
   gap: 2.5rem;
 }
 
-.stage { position: relative }
-
-.stage canvas {
-  display: block;
-  width: 100%;
-  aspect-ratio: 1;
-  border-radius: 2%;
-  box-shadow: 0 1rem 3rem rgb(0 0 0 / 0.45);
-}
-
 .panel {
   display: flex;
   flex-direction: column;

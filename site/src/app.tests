@@ -3,6 +3,7 @@ import ./batch
 import ./mix { Mix }
 import ./players { NoLuck, color_of, lock_in, look, opaque, open_game, saved_trials, turn_dials }
 import ./pose
+import ./wheel
 
 with test_tabs, Luck = NoLuck {}
 
@@ -77,4 +78,33 @@ test "a guess is saved once, and the next batch starts with a fresh bean" {
   look(tab, "Rake the next batch")
   expect dials(tab) == ("500", "500")
   expect saved_trials(tab).size == 1
+}
+
+test "the beans sort themselves around the true average, which is beside the guess" {
+  set_time_limit(2m)
+  dealt = batch.deal(:bourbon, 0)
+  guess = Mix { warmth: 200, light: 300 }
+  tab = open_game()
+  tab.resize(1800, 1200)
+  look(tab)
+  turn_dials(tab, guess)
+  lock_in(tab)
+
+  // An upright bean is read on its left, and one that's upside down on its right.
+  hub = pose.centerpiece(dealt.average, 105.0)
+  expect color_of(tab, hub) == opaque(dealt.average)
+  expect color_of(tab, pose.Pose { ..hub, angle: -hub.angle }) == opaque(guess.shade())
+  expect tab.bounding_box(css("span", text: "True")).x
+    < tab.bounding_box(css("span", text: "Yours")).x
+
+  for i, seat in wheel.seat_beans(dealt) {
+    bean = pose.Pose {
+      ..pose.at_rest(dealt.beans[i]),
+      x: seat.x(),
+      y: seat.y(),
+      angle: -seat.angle,
+    }
+
+    expect color_of(tab, bean) == opaque(bean.shade)
+  }
 }

@@ -4,6 +4,7 @@ import ./batch
 import ./luck { Luck }
 import ./mix { Mix }
 import ./notebook { Notebook, Trial }
+import ./pose
 import ./rake
 
 pub type Phase = welcome | looking | mixing | revealed
@@ -15,8 +16,9 @@ pub var dealt = batch.deal(:java, 5)
 
 pub var guess = mix.middle
 
-// How many milliseconds of the look have passed.
+// How many milliseconds of the look have passed, and of the sorting that follows a guess.
 pub var look_time = 0
+pub var sort_time = 0
 
 live saved = storage.slot("average-bean", Notebook {})
 pub live book = @saved.value
@@ -26,6 +28,7 @@ pub fn rake_next_batch() {
   @dealt = batch.deal(@book.next_recipe(Luck.draw()), Luck.draw())
   @guess = mix.middle
   @look_time = 0
+  @sort_time = 0
   @phase = :looking
 }
 
@@ -51,6 +54,17 @@ task time_look {
   }
 
   @phase = :mixing
+}
+
+task sort_beans {
+  run while @phase == :revealed
+
+  var last_frame = await Window.next_frame()
+  while @sort_time < pose.sorting_time {
+    now = await Window.next_frame()
+    @sort_time = min(@sort_time + milliseconds_between(last_frame, now), pose.sorting_time)
+    last_frame = now
+  }
 }
 
 // A hidden tab gets no frames. A long gap counts as a short one, so the look waits for the player.

@@ -4,6 +4,7 @@ import ./batch { Batch, Bean }
 import ./patio
 import ./rake
 import ./shade { Shade }
+import ./wheel { Seat }
 
 // `face` runs from 0 for face down, where no color shows, to 1 for face up.
 // With `other_half`, the bean is that color on one side of its crease.
@@ -38,3 +39,31 @@ pub fn raked(batch: Batch, time: Int) -> List<Pose> {
     Pose { ..at_rest(bean), face: F64(rake.turn_at(bean.spot.x, time)) / F64(rake.flip) }
   })
 }
+
+// The beans take this many milliseconds to get from the patio to their seats on the wheel.
+pub const sorting_time = 1700
+
+// Each bean is in the air for this part of that time. Those bound for the hub leave first.
+const flight = 0.55
+
+// Where the beans are, `time` milliseconds into being sorted.
+pub fn sorting(batch: Batch, seats: [Seat], time: Int) -> List<Pose> {
+  List.filled_by(batch.beans.size, i => {
+    delay = (1.0 - flight) * seats[i].distance / F64(patio.center)
+    progress = ((F64(time) / F64(sorting_time) - delay) / flight).clamp(0.0, 1.0)
+    toward(at_rest(batch.beans[i]), seats[i], eased(progress))
+  })
+}
+
+// A seated bean points at the hub. It looks the same from either end, so it turns the short way.
+fn toward(start: Pose, seat: Seat, progress: F64) -> Pose {
+  turn = (pi / 2.0 - seat.angle - start.angle).floor_mod(pi) - pi / 2.0
+  Pose {
+    ..start,
+    x: start.x + (seat.x() - start.x) * progress,
+    y: start.y + (seat.y() - start.y) * progress,
+    angle: start.angle + turn * progress,
+  }
+}
+
+pub fn eased(progress: F64) -> F64 { progress * progress * (3.0 - 2.0 * progress) }

@@ -6,10 +6,14 @@ import ./paint_patio { paint_ground, paint_rake }
 import ./patio
 import ./pose
 import ./rake
+import ./wheel
+
+live seats = wheel.seat_beans(game.dealt)
+live is_sorted = game.phase == :revealed and game.sort_time == pose.sorting_time
 
 pub view Stage() {
   task repaint {
-    restart on game.phase, game.look_time, game.guess
+    restart on game.phase, game.look_time, game.sort_time, game.guess
 
     await next_draw()
     loop {
@@ -20,6 +24,18 @@ pub view Stage() {
 
   <div class="stage">
     <canvas id="patio" role="img" aria-label={description()}></canvas>
+    if @is_sorted { <WheelLabels/> }
+  </div>
+}
+
+view WheelLabels() {
+  <div class="labels">
+    <span class="corner top left">"Paler, " <br/> "greener"</span>
+    <span class="corner top right">"Paler, " <br/> "browner"</span>
+    <span class="corner bottom left">"Darker, " <br/> "greener"</span>
+    <span class="corner bottom right">"Darker, " <br/> "browner"</span>
+    <span class="half truth">"True"</span>
+    <span class="half yours">"Yours"</span>
   </div>
 }
 
@@ -28,7 +44,7 @@ fn description() -> Text {
   match game.phase {
     :welcome | :looking => "A patio of {count} coffee beans in shades of green, straw and brown"
     :mixing => "Your bean, with the batch face down around it"
-    :revealed => "One bean, whose halves are the true average and your mix"
+    :revealed => "The beans, sorted around one whose halves are the true average and your mix"
   }
 }
 
@@ -63,7 +79,10 @@ fn paint_mixing(pen: CanvasRenderingContext2D) {
   paint_beans(pen, around + [pose.centerpiece(game.guess.shade(), 150.0)])
 }
 
+// The player's bean shrinks to fit the hub, and half of it takes the true color.
 fn paint_answer(pen: CanvasRenderingContext2D) {
-  yours = pose.centerpiece(game.guess.shade(), 100.0)
+  progress = pose.eased(F64(game.sort_time) / F64(pose.sorting_time))
+  yours = pose.centerpiece(game.guess.shade(), 150.0 - 45.0 * progress)
+  paint_beans(pen, pose.sorting(game.dealt, @seats, game.sort_time))
   paint_beans(pen, [pose.Pose { ..yours, other_half: game.dealt.average }])
 }

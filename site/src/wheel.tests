@@ -1,0 +1,37 @@
+import ./recipe { Recipe }
+
+test "every bean has a seat of its own, where it's fully visible" {
+  seats = seat_beans(batch.deal(each(Recipe.all), 2))
+  expect seats.size == bean_count
+  room = F64(patio.largest_radius)
+  for i, seat in seats {
+    expect hub_radius <= seat.distance <= F64(patio.center) - room
+    for other in seats[..i] {
+      expect (seat.x() - other.x()).hypot(seat.y() - other.y()) >= 2.0 * room
+    }
+  }
+}
+
+test "pale beans sit at the top, and brown ones to the right" {
+  dealt = batch.deal(each(Recipe.all), each(0..3))
+  var above = 0, right = 0
+  for i, seat in seat_beans(dealt) {
+    offset = mix.nearest(dealt.beans[i].shade).offset_from(mix.nearest(dealt.average))
+    if (seat.y() < 500.0) == (offset.light > 0) { above += 1 }
+    if (seat.x() > 500.0) == (offset.warmth > 0) { right += 1 }
+  }
+
+  expect above > 200 and right > 200
+}
+
+test "the beans by the hub are closer to the average than those at the rim" {
+  dealt = batch.deal(each(Recipe.all), 2)
+  var by_hub = List<F64>(), by_rim = List<F64>()
+  for i, seat in seat_beans(dealt) {
+    miss = dealt.miss(dealt.beans[i].shade)
+    if seat.distance < 200.0 { by_hub.push(miss) }
+    if seat.distance > 450.0 { by_rim.push(miss) }
+  }
+
+  expect math.sum(by_hub) / F64(by_hub.size) < 0.8 * math.sum(by_rim) / F64(by_rim.size)
+}
