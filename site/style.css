@@ -61,15 +61,16 @@ h2 { font-family: var(--font-heading); font-size: 2.5rem; font-weight: 500; line
 .lead { color: var(--husk); font-size: 1.05rem; line-height: 1.5 }
 
 button.go {
+  width: 100%;
   min-height: 3rem;
   border: 0;
-  background: var(--straw);
+  background: var(--cream);
   color: var(--roast);
   font-size: 1.05rem;
   font-weight: 600;
 }
 
-button.go:hover:enabled { background: #f0cc82 }
+button.go:hover:enabled { background: white }
 
 @media (max-width: 50rem) {
   .page { --patio: min(100vw - 1.5rem, 36rem); max-width: var(--patio); gap: 0.5rem; padding: 0.25rem 0.75rem 1.5rem }

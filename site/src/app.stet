@@ -8,7 +8,8 @@ import ./stage { Stage }
 with Luck = RealLuck {}
 
 view Page() {
-  <div class="page dark">
+  // Holding Enter down would otherwise press each button as it appeared.
+  <div class="page dark" on.keydown.enter={if event.repeat { event.prevent_default() }}>
     <header class="masthead"><h1>"The Average Bean"</h1></header>
     <main class="table">
       <Stage/>

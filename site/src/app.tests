@@ -108,3 +108,43 @@ test "the beans sort themselves around the true average, which is beside the gue
     expect color_of(tab, bean) == opaque(bean.shade)
   }
 }
+
+test "a whole batch can be played from the keyboard, and holding Enter skips nothing" {
+  tab = open_game()
+  tab.key_down("enter")
+  wait(5s)
+  tab.key_repeat("enter")
+  tab.key_up("enter")
+  tab.press("right")
+  tab.press("tab")
+  tab.press("down")
+  expect dials(tab) == ("510", "490")
+
+  tab.key_down("enter")
+  wait(1s)
+  tab.key_repeat("enter")
+  tab.key_up("enter")
+  expect saved_trials(tab).map(trial => trial.guess) == [Mix { warmth: 510, light: 490 }]
+  expect tab.is_focused("Rake the next batch")
+}
+
+test "a double press saves one guess, and doesn't skip the answer" {
+  tab = open_game()
+  look(tab)
+  tab.press("enter")
+  tab.press("enter")
+  expect tab.is_disabled("Rake the next batch") and saved_trials(tab).size == 1
+}
+
+test "the look waits while the tab is hidden" {
+  tab = open_game()
+  tab.click("Rake the first batch")
+  wait(1s)
+  tab.hide()
+  wait(1m)
+  tab.show()
+  wait(1s)
+  expect tab.is_visible("Take in all of them")
+  wait(3s)
+  expect tab.is_visible("Mix the average bean")
+}

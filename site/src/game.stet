@@ -6,6 +6,7 @@ import ./mix { Mix }
 import ./notebook { Notebook, Trial }
 import ./pose
 import ./rake
+import ./traits { Trait }
 
 pub type Phase = welcome | looking | mixing | revealed
 
@@ -20,6 +21,14 @@ pub var guess = mix.middle
 pub var look_time = 0
 pub var sort_time = 0
 
+// While a trait is picked, the beans go back to where they lay, and only those with it are face up.
+pub var lens: Trait? = none
+
+pub live is_shown = match @lens {
+  some(kind) => traits.members(@dealt, kind)
+  none => List.filled(@dealt.beans.size, true)
+}
+
 live saved = storage.slot("average-bean", Notebook {})
 pub live book = @saved.value
 
@@ -29,6 +38,7 @@ pub fn rake_next_batch() {
   @guess = mix.middle
   @look_time = 0
   @sort_time = 0
+  @lens = none
   @phase = :looking
 }
 
@@ -43,6 +53,8 @@ pub fn lock_in() {
   @phase = :revealed
 }
 
+pub fn look_through(kind: Trait?) { @lens = kind }
+
 task time_look {
   run while @phase == :looking
 
@@ -56,13 +68,17 @@ task time_look {
   @phase = :mixing
 }
 
+// The sorting runs forward to the wheel, or backward at twice the speed to the patio.
 task sort_beans {
   run while @phase == :revealed
+  restart on @lens
 
+  (goal, speed) = if @lens is none { (pose.sorting_time, 1) } else { (0, -2) }
   var last_frame = await Window.next_frame()
-  while @sort_time < pose.sorting_time {
+  while @sort_time != goal {
     now = await Window.next_frame()
-    @sort_time = min(@sort_time + milliseconds_between(last_frame, now), pose.sorting_time)
+    step = speed * milliseconds_between(last_frame, now)
+    @sort_time = (@sort_time + step).clamp(0, pose.sorting_time)
     last_frame = now
   }
 }

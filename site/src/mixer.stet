@@ -5,7 +5,11 @@ import ./mix { Dial, Mix, full_dial }
 import ./paint_beans { css }
 
 pub view Mixer() {
-  <form class="mixer" on.submit={game.lock_in()} on.keydown.enter.prevent={game.lock_in()}>
+  <form
+    class="mixer"
+    on.submit={game.lock_in()}
+    on.keydown.enter.prevent={if not event.repeat { game.lock_in() }}
+  >
     <h2>"Mix the average bean"</h2>
     <Pad/>
     <Slider

@@ -1,7 +1,66 @@
 // What the player is told once a guess is in.
+import ./color_map { ColorMap }
+import ./feedback
 import ./game
+import ./notebook { Trial }
+import ./traits { Trait }
 
 pub view Reveal() {
-  <h2>"{game.dealt.miss(game.guess.shade()).to_fixed(1)} points off"</h2>
-  <button class="primary go" on.click={game.rake_next_batch()}>"Rake the next batch"</button>
+  live trial = Trial(game.dealt, game.guess)
+  live beaten = game.dealt.count_farther_than(game.guess.shade())
+
+  <div id="outcome" class="outcome">
+    <h2>
+      "{feedback.grade(@trial.miss())} "
+      <small><b>{@trial.miss().to_fixed(1)}</b>" points from true"</small>
+    </h2>
+    <p class="lead">
+      "Your bean is {feedback.comparison(@trial.error())} the average. "
+      "It's closer than {@beaten} of the {game.dealt.beans.size} real beans, "
+      "the best of which is {game.dealt.nearest_miss().to_fixed(1)} points away."
+    </p>
+  </div>
+  <Onward/>
+  <Lenses trial={@trial}/>
+}
+
+// The button waits a moment, so that a double press on the one before it can't skip the answer.
+view Onward() {
+  var is_ready = false
+
+  task get_ready {
+    await sleep(700ms)
+    @is_ready = true
+  }
+
+  <button
+    class="primary go"
+    disabled={not @is_ready}
+    autofocus={@is_ready}
+    aria-describedby="outcome"
+    on.click={game.rake_next_batch()}
+  >
+    "Rake the next batch"
+  </button>
+}
+
+view Lenses(trial: Trial) {
+  <div class="lenses">
+    <div class="segmented" role="group" aria-label="Which beans to show">
+      <button aria-pressed={game.lens is none} on.click={game.look_through(none)}>"All"</button>
+      for kind in Trait.all {
+        <button aria-pressed={game.lens == kind} on.click={game.look_through(kind)}>
+          {kind.title}
+        </button>
+      }
+    </div>
+    <p class="story" role="status">
+      if game.lens is some(kind) {
+        {feedback.trait_story(trial, kind)}
+      } else {
+        "Pick a kind of bean to see where it lay, and whether your mix leaned its way."
+      }
+    </p>
+    <ColorMap/>
+  </div>
 }

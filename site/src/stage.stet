@@ -13,7 +13,7 @@ live is_sorted = game.phase == :revealed and game.sort_time == pose.sorting_time
 
 pub view Stage() {
   task repaint {
-    restart on game.phase, game.look_time, game.sort_time, game.guess
+    restart on game.phase, game.look_time, game.sort_time, game.guess, game.lens
 
     await next_draw()
     loop {
@@ -44,7 +44,10 @@ fn description() -> Text {
   match game.phase {
     :welcome | :looking => "A patio of {count} coffee beans in shades of green, straw and brown"
     :mixing => "Your bean, with the batch face down around it"
-    :revealed => "The beans, sorted around one whose halves are the true average and your mix"
+    :revealed => match game.lens {
+      some(kind) => "The patio, with only the {kind.name} beans face up"
+      none => "The beans, sorted around one whose halves are the true average and your mix"
+    }
   }
 }
 
@@ -79,10 +82,16 @@ fn paint_mixing(pen: CanvasRenderingContext2D) {
   paint_beans(pen, around + [pose.centerpiece(game.guess.shade(), 150.0)])
 }
 
-// The player's bean shrinks to fit the hub, and half of it takes the true color.
+// The hub grows as the beans make room for it. Half of it is the guess, and half the true color.
 fn paint_answer(pen: CanvasRenderingContext2D) {
+  var beans = pose.sorting(game.dealt, @seats, game.sort_time)
+  for i, is_shown in game.is_shown {
+    if not is_shown { beans[i].face = 0.0 }
+  }
+
+  paint_beans(pen, beans)
+  if game.sort_time == 0 { return }
   progress = pose.eased(F64(game.sort_time) / F64(pose.sorting_time))
-  yours = pose.centerpiece(game.guess.shade(), 150.0 - 45.0 * progress)
-  paint_beans(pen, pose.sorting(game.dealt, @seats, game.sort_time))
-  paint_beans(pen, [pose.Pose { ..yours, other_half: game.dealt.average }])
+  hub = pose.centerpiece(game.guess.shade(), 105.0 * progress)
+  paint_beans(pen, [pose.Pose { ..hub, other_half: game.dealt.average }])
 }

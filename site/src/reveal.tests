@@ -1,0 +1,67 @@
+import test_tabs { BrowserTab, css, wait }
+import ./batch
+import ./luck { Luck }
+import ./mix { Mix }
+import ./players { NoLuck, color_of, lock_in, look, opaque, open_game, turn_dials }
+import ./pose
+
+with test_tabs, Luck = NoLuck {}
+
+// The figures here were worked out apart from the page, from a list of the first batch's beans.
+// Their average is at 625 on the warmth dial and 573 on the light one.
+fn guess_too_pale() -> BrowserTab {
+  tab = open_game()
+  look(tab)
+  turn_dials(tab, Mix { warmth: 700, light: 750 })
+  lock_in(tab)
+  tab
+}
+
+fn map_position(tab: BrowserTab, marker: Str) -> (F64, F64) {
+  x = tab.attribute(css(marker), "cx")?.to_float() else panic("it has no x")
+  y = tab.attribute(css(marker), "cy")?.to_float() else panic("it has no y")
+  (x.round(), y.round())
+}
+
+test "the answer says how far off the guess was, and which way" {
+  tab = guess_too_pale()
+  expect tab.texts(css("#outcome h2")) == ["Way off 8.9 points from true"]
+  expect tab.texts(css("#outcome p")) == [
+    "Your bean is paler and browner than the average. It's closer than 117 of the 256 real beans, "
+      + "the best of which is 2.3 points away.",
+  ]
+
+  expect map_position(tab, "circle.truth") == (235.0, 96.0)
+  expect map_position(tab, "circle.yours") == (261.0, 61.0)
+  expect tab.count(css(".dot")) == 256 and tab.count(css(".faint")) == 0
+}
+
+test "picking a trait shows just those beans, back where they lay" {
+  tab = guess_too_pale()
+  tab.click("Dark")
+  expect tab.texts(css(".story")) == [
+    "The dark beans were darker and browner than the pale ones. Your mix leaned toward the pale ones.",
+  ]
+
+  tab.click("Large")
+  wait(2s)
+  expect tab.texts(css(".story")) == [
+    "The large beans were paler and browner than the small ones. Your mix leaned toward the large ones.",
+  ]
+
+  expect tab.count(css(".faint")) == 128
+  for i, bean in batch.deal(:bourbon, 0).beans[..24] {
+    is_large = bean.spot.radius > 15
+    expect (color_of(tab, pose.at_rest(bean)) == opaque(bean.shade)) == is_large
+    expect tab.count(css(".faint:nth-of-type({i + 1})")) == if is_large { 0 } else { 1 }
+  }
+}
+
+test "a trait that's left picked doesn't carry over to the next batch" {
+  tab = guess_too_pale()
+  tab.click("Central")
+  look(tab, "Rake the next batch")
+  lock_in(tab)
+  expect tab.attribute("All", "aria-pressed") == "true"
+  expect tab.count(css(".labels")) == 1
+}
