@@ -2,6 +2,7 @@
 import ./game
 import ./luck { Luck, RealLuck }
 import ./mixer { Mixer }
+import ./report { Report }
 import ./reveal { Reveal }
 import ./stage { Stage }
 
@@ -10,19 +11,28 @@ with Luck = RealLuck {}
 view Page() {
   // Holding Enter down would otherwise press each button as it appeared.
   <div class="page dark" on.keydown.enter={if event.repeat { event.prevent_default() }}>
-    <header class="masthead"><h1>"The Average Bean"</h1></header>
-    <main class="table">
-      <Stage/>
-      <section class="panel">
-        match game.phase {
-          :welcome => <Welcome/>
-          :looking => <Looking/>
-          :mixing => <Mixer/>
-          :revealed => <Reveal/>
-        }
-      </section>
-    </main>
+    <header class="masthead">
+      <h1>"The Average Bean"</h1>
+      <button disabled={game.is_mid_batch} on.click={game.toggle_report()}>
+        if game.is_report_open { "Back to the patio" } else { "Your eye" }
+      </button>
+    </header>
+    if game.is_report_open { <Report/> } else { <Table/> }
   </div>
+}
+
+view Table() {
+  <main class="table">
+    <Stage/>
+    <section class="panel">
+      match game.phase {
+        :welcome => <Welcome/>
+        :looking => <Looking/>
+        :mixing => <Mixer/>
+        :revealed => <Reveal/>
+      }
+    </section>
+  </main>
 }
 
 view Welcome() {

@@ -32,8 +32,15 @@ pub live is_shown = match @lens {
 live saved = storage.slot("average-bean", Notebook {})
 pub live book = @saved.value
 
+// The report takes the patio's place, so it can only be opened between batches.
+pub var is_report_open = false
+pub live is_mid_batch = @phase is :looking | :mixing
+
+pub fn toggle_report() { @is_report_open = not @is_report_open and not @is_mid_batch }
+
 pub fn rake_next_batch() {
-  if @phase is :looking | :mixing { return }
+  if @is_mid_batch { return }
+  @is_report_open = false
   @dealt = batch.deal(@book.next_recipe(Luck.draw()), Luck.draw())
   @guess = mix.middle
   @look_time = 0

@@ -61,3 +61,7 @@ pub fn Notebook.next_recipe(self, draw: Size) -> Recipe {
 
 // How many batches it will take to have played every recipe.
 pub fn Notebook.recipes_left(self) -> Int { Recipe.all.count(recipe => @times_played(recipe) == 0) }
+
+pub fn Notebook.has_just_finished_harvest(self) -> Bool {
+  @trials.size > 0 and @trials.size % harvest_size == 0
+}

@@ -1,6 +1,6 @@
 // Helpers that play the page, and read its canvas.
 import json
-import test_tabs { BrowserTab, TestColor, css, open_tab, wait }
+import test_tabs { BrowserTab, TestColor, css, open_blank_tab, open_tab, wait }
 import ./luck { Luck }
 import ./mix { Mix }
 import ./notebook { Notebook, Trial }
@@ -53,4 +53,13 @@ pub fn lock_in(tab: BrowserTab) {
 pub fn saved_trials(tab: BrowserTab) -> List<Trial> {
   text = tab.stored(:local, "average-bean") else return []
   (json.try_decode<Notebook>(text) else panic("the notebook can't be read")).trials
+}
+
+// Opens the page as someone who has played before.
+pub fn open_with(book: Notebook) -> BrowserTab {
+  tab = open_blank_tab()
+  tab.store(:local, "average-bean", json.encode(book))
+  tab.visit("/")
+  tab.set_frame_rate(5)
+  tab
 }

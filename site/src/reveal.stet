@@ -27,6 +27,7 @@ pub view Reveal() {
 // The button waits a moment, so that a double press on the one before it can't skip the answer.
 view Onward() {
   var is_ready = false
+  live is_report_due = game.book.has_just_finished_harvest()
 
   task get_ready {
     await sleep(700ms)
@@ -38,9 +39,9 @@ view Onward() {
     disabled={not @is_ready}
     autofocus={@is_ready}
     aria-describedby="outcome"
-    on.click={game.rake_next_batch()}
+    on.click={if @is_report_due { game.toggle_report() } else { game.rake_next_batch() }}
   >
-    "Rake the next batch"
+    if @is_report_due { "See what pulled your eye" } else { "Rake the next batch" }
   </button>
 }
 

@@ -1,0 +1,64 @@
+// What the batches so far say about the player's eye.
+import ./balance { Balance }
+import ./findings { Finding }
+import ./game
+import ./summary
+import ./traits { Trait }
+
+live found = findings.findings(game.book)
+
+pub view Report() {
+  <main class="report">
+    <header>
+      <div>
+        <h2 tabindex="-1" autofocus>
+          if @found is some(all) { {summary.headline(all)} } else { "Too soon to blame any bean" }
+        </h2>
+        <p class="lead">
+          if @found is not none {
+            "Each kind of bean is half of a batch, so a fair eye gives it 50% of the weight. "
+            "More batches narrow the ranges."
+          } else {
+            {summary.reason_to_wait(game.book)}
+          }
+        </p>
+      </div>
+      <button class="primary go" on.click={game.rake_next_batch()}>"Rake another batch"</button>
+    </header>
+    <div class="cards">
+      for kind in Trait.all { <Card kind={kind} finding={@found?.get(Int(kind))}/> }
+    </div>
+  </main>
+}
+
+view Card(kind: Trait, finding: Finding?) {
+  <article id="card-{kind.name}" class="verdict-{finding?.verdict().name else "waiting"}">
+    <header>
+      <h3>{kind.heading}</h3>
+      if finding is some(known) {
+        <span class="verdict">{summary.label(known.verdict())}</span>
+      }
+    </header>
+    <Balance kind={kind} pull={finding?.pull else 0}/>
+    <div class="gauge" aria-hidden="true">
+      if finding is some(known) { <Range finding={known}/> }
+    </div>
+    <div class="ends" aria-hidden="true">
+      <span>{summary.capitalized(kind.opposite)}</span>
+      <span>"Fair"</span>
+      <span>{kind.title}</span>
+    </div>
+    <p>
+      if finding is some(known) { {summary.detail(known)} } else { "Not weighed yet." }
+    </p>
+  </article>
+}
+
+view Range(finding: Finding) {
+  <span
+    class="range"
+    style.left="{summary.share(finding.pull - finding.margin)}%"
+    style.right="{100 - summary.share(finding.pull + finding.margin)}%"
+  ></span>
+  <span class="estimate" style.left="{summary.share(finding.pull)}%"></span>
+}

@@ -1,0 +1,52 @@
+// Puts the findings into words.
+import ./findings { Finding, Verdict }
+import ./notebook { Notebook }
+
+// The half of the beans that got more than its share.
+fn favored(found: Finding) -> Text {
+  if found.pull >= 0 { found.kind.name } else { found.kind.opposite }
+}
+
+// The percentage of the weight that a half got, if it was pulled this much.
+pub fn share(pull: Int) -> Int { (50 + pull).clamp(0, 100) }
+
+pub fn headline(all: [Finding]) -> Text {
+  if names_with(all, :blamed) is some(names) { return "{names} beans pull your eye" }
+  if names_with(all, :suspected) is some(names) { return "{names} beans may be pulling your eye" }
+  if all.all(found => found.verdict() == :even) { return "Your eye weighs the beans evenly" }
+  "No kind of bean stands out yet"
+}
+
+// Lists the favored halves that have this verdict, as in "Large, pale and central".
+fn names_with(all: [Finding], verdict: Verdict) -> Text? {
+  var names = all.filter(found => found.verdict() == verdict).map(favored)
+  last = try names.pop()
+  capitalized(if names.is_empty() { last } else { "{names.join(", ")} and {last}" })
+}
+
+pub fn capitalized(words: Str) -> Text { words[..1].upper_ascii() + words[1..] }
+
+pub table label(verdict: Verdict) -> Str {
+  :blamed    => "A clear pull"
+  :suspected => "A hint"
+  :even      => "Even"
+  :unclear   => "Can't tell yet"
+}
+
+pub fn detail(found: Finding) -> Text {
+  pull = found.pull.abs()
+  range = "{share(pull - found.margin)}% to {share(pull + found.margin)}%"
+  "{capitalized(favored(found))} beans got about {share(pull)}% of your weight, "
+    + "and very likely {range}."
+}
+
+pub fn reason_to_wait(book: Notebook) -> Text {
+  left = book.recipes_left()
+  ask = if left > 0 {
+    "Play {left.with_noun("more batch", "more batches")}."
+  } else {
+    "Keep playing."
+  }
+
+  "{ask} Size and color have to vary separately before either can be blamed."
+}
