@@ -74,7 +74,8 @@ button.go:hover:enabled { background: white }
 
 @media (max-width: 50rem) {
   .page { --patio: min(100vw - 1.5rem, 36rem); max-width: var(--patio); gap: 0.5rem; padding: 0.25rem 0.75rem 1.5rem }
-  .masthead h1 { font-size: 1.2rem }
+  .masthead { flex-wrap: wrap; gap: 0.2rem 0.5rem; padding-top: 0.25rem }
+  .masthead h1 { font-size: 1.3rem }
   .table { grid-template-columns: minmax(0, 1fr); gap: 0.9rem }
   .panel { min-height: 0; gap: 0.75rem }
   h2 { font-size: 1.5rem }

@@ -1,5 +1,7 @@
 // The Average Bean: glimpse a patio of coffee beans, and mix their average color.
+import widgets/dialog
 import ./game
+import ./history { Progress }
 import ./luck { Luck, RealLuck }
 import ./mixer { Mixer }
 import ./report { Report }
@@ -13,11 +15,13 @@ view Page() {
   <div class="page dark" on.keydown.enter={if event.repeat { event.prevent_default() }}>
     <header class="masthead">
       <h1>"The Average Bean"</h1>
+      <Progress/>
       <button disabled={game.is_mid_batch} on.click={game.toggle_report()}>
         if game.is_report_open { "Back to the patio" } else { "Your eye" }
       </button>
     </header>
     if game.is_report_open { <Report/> } else { <Table/> }
+    <dialog.ConfirmDialog/>
   </div>
 }
 

@@ -36,11 +36,19 @@ pub live book = @saved.value
 pub var is_report_open = false
 pub live is_mid_batch = @phase is :looking | :mixing
 
-pub fn toggle_report() { @is_report_open = not @is_report_open and not @is_mid_batch }
+// Whether the report has been opened since this batch was dealt.
+pub var has_seen_report = false
+
+pub fn toggle_report() {
+  if @is_mid_batch { return }
+  @is_report_open = not @is_report_open
+  @has_seen_report = true
+}
 
 pub fn rake_next_batch() {
   if @is_mid_batch { return }
   @is_report_open = false
+  @has_seen_report = false
   @dealt = batch.deal(@book.next_recipe(Luck.draw()), Luck.draw())
   @guess = mix.middle
   @look_time = 0
@@ -61,6 +69,12 @@ pub fn lock_in() {
 }
 
 pub fn look_through(kind: Trait?) { @lens = kind }
+
+pub fn start_over() {
+  @saved.set(Notebook {})
+  @phase = :welcome
+  @is_report_open = false
+}
 
 task time_look {
   run while @phase == :looking

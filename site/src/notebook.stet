@@ -1,5 +1,6 @@
 // The record of the batches that have been played, which also decides what's dealt next.
 import json { Json }
+import math
 import ./batch { Batch }
 import ./mix { Mix, Offset }
 import ./recipe { Recipe }
@@ -64,4 +65,13 @@ pub fn Notebook.recipes_left(self) -> Int { Recipe.all.count(recipe => @times_pl
 
 pub fn Notebook.has_just_finished_harvest(self) -> Bool {
   @trials.size > 0 and @trials.size % harvest_size == 0
+}
+
+pub data Misses { mean: F64, least: F64 }
+
+// It's none if nothing has been played.
+pub fn Notebook.misses(self) -> Misses? {
+  points = @trials.map(trial => trial.miss())
+  least = try points.min_by(miss => miss.ordered_bits())
+  Misses { mean: math.sum(points) / F64(points.size), least }
 }

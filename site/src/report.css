@@ -45,6 +45,8 @@ article p { color: var(--husk); font-size: 0.92rem; line-height: 1.4 }
 .ends { display: grid; grid-template-columns: 1fr auto 1fr; font-size: 0.78rem }
 .ends span:last-child { text-align: end }
 
+details p { max-width: 44rem; margin-top: 0.75rem; color: var(--husk); line-height: 1.5 }
+
 @media (max-width: 62rem) {
   .cards { grid-template-columns: repeat(2, minmax(0, 1fr)); gap: 0.6rem }
 }

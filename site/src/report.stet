@@ -2,6 +2,7 @@
 import ./balance { Balance }
 import ./findings { Finding }
 import ./game
+import ./history { History }
 import ./summary
 import ./traits { Trait }
 
@@ -28,7 +29,29 @@ pub view Report() {
     <div class="cards">
       for kind in Trait.all { <Card kind={kind} finding={@found?.get(Int(kind))}/> }
     </div>
+    if not game.book.trials.is_empty() { <History/> }
+    <Method/>
   </main>
+}
+
+view Method() {
+  <details>
+    <summary>"How this is worked out"</summary>
+    <p>
+      "The true average counts each bean once. It and your error are both measured in Oklab, a color "
+      "space where equal steps look equal. From black to white is 100 points."
+    </p>
+    <p>
+      "In each batch the large beans differ in color from the small ones, and so do the central and "
+      "the clustered ones. Over eight batches, each kind leans every way equally, and independently "
+      "of the others. If your errors follow one kind wherever it leans, that kind is pulling you."
+    </p>
+    <p>
+      "A steady habit, such as always mixing too dark, is set aside and isn't blamed on any bean. "
+      "The ranges are 99% intervals, and a pull is called clear only when its range leaves out 50%. "
+      "A hint may well be chance. This is a game, and not an eye test."
+    </p>
+  </details>
 }
 
 view Card(kind: Trait, finding: Finding?) {

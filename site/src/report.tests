@@ -16,16 +16,19 @@ test "a player who favors large beans is told so, but only after a whole harvest
       and tab.count(css(".verdict")) == 0
     expect tab.has_text(css(".lead"), "Play {8 - played} more batch")
     look(tab, "Rake another batch")
-    expect tab.is_disabled("Your eye")
+    expect tab.is_disabled("Your eye") and tab.is_visible("Batch {played + 1} of 8")
     turn_dials(tab, favoring(batch.deal(recipe, 0), :large, 4.0))
     lock_in(tab)
   }
 
+  expect tab.is_visible("Batch 8 of 8") and tab.count(css(".pip.filled")) == 8
   tab.click("See what pulled your eye")
   expect tab.texts(css("h2")) == ["Large beans pull your eye"]
   expect tab.texts(css(".verdict")) == ["A clear pull", "Even", "Even", "Even"]
   tab.click("Back to the patio")
   expect tab.count(css("#outcome")) == 1
+  look(tab, "Rake the next batch")
+  expect tab.is_visible("Batch 1 of 8") and tab.count(css(".pip.filled")) == 0
 }
 
 // Counting the central beans a quarter as much leaves the outer ones 80% of the weight.

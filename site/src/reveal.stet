@@ -27,7 +27,7 @@ pub view Reveal() {
 // The button waits a moment, so that a double press on the one before it can't skip the answer.
 view Onward() {
   var is_ready = false
-  live is_report_due = game.book.has_just_finished_harvest()
+  live is_report_due = game.book.has_just_finished_harvest() and not game.has_seen_report
 
   task get_ready {
     await sleep(700ms)

@@ -1,0 +1,78 @@
+import test_tabs { css }
+import ./batch
+import ./luck { Luck }
+import ./mix
+import ./notebook { Notebook }
+import ./players { NoLuck, lock_in, look, open_game, open_with, saved_trials }
+import ./shade { Shade }
+
+with test_tabs, Luck = NoLuck {}
+
+// Each guess is the middle of the sheet, and its average is this many points darker.
+fn missing_by(points: [Int]) -> Notebook {
+  sample = Trial(batch.deal(:java, 1), mix.middle)
+  guess = mix.middle.shade()
+  trials = points.map(miss => {
+    Trial { ..sample, average: Shade { ..guess, lightness: guess.lightness - 100 * miss } }
+  })
+
+  Notebook { trials }
+}
+
+test "the history gives each miss, their mean and the best" {
+  book = missing_by([4, 1, 10])
+  tab = open_with(book)
+  expect tab.is_visible("Batch 4 of 8") and tab.count(css(".pip.filled")) == 3
+  tab.click("Your eye")
+  expect tab.texts(css(".history li")) == ["4.0", "1.0", "10.0"]
+  expect tab.texts(css("#totals")) == ["3 played, 5.0 points off on average, 1.0 at best"]
+  expect tab.attribute(css("li:last-child .truth"), "fill") == "{book.trials[2].average.color()}ff"
+  expect tab.attribute(css("li:last-child .yours"), "fill") == "{mix.middle.shade().color()}ff"
+}
+
+test "a long history lists the latest batches, but counts them all" {
+  tab = open_with(missing_by([1] + List.filled(23, 2) + [28]))
+  tab.click("Your eye")
+  expect tab.texts(css(".history li")) == List<Text>.filled(23, "2.0") + ["28.0"]
+  expect tab.texts(css("#totals")) == ["25 played, 3.0 points off on average, 1.0 at best"]
+}
+
+test "starting over asks first" {
+  tab = open_with(missing_by([4, 1]))
+  tab.click("Your eye")
+  tab.click("Start over")
+  tab.press("escape")
+  expect saved_trials(tab).size == 2
+  tab.click("Start over")
+  tab.click("Forget them")
+  expect saved_trials(tab) == [] and tab.is_visible("Batch 1 of 8")
+}
+
+test "a reload keeps the finished batches, and drops a half-mixed one" {
+  tab = open_game()
+  look(tab)
+  lock_in(tab)
+  look(tab, "Rake the next batch")
+  tab.reload()
+  expect saved_trials(tab).size == 1 and tab.is_visible("Batch 2 of 8")
+}
+
+test "two tabs that play at once both keep their batches" {
+  first = open_game()
+  second = open_game()
+  look(first)
+  look(second)
+  lock_in(second)
+  lock_in(first)
+  expect saved_trials(first).size == 2 and second.is_visible("Batch 2 of 8")
+}
+
+test "the game goes on if what was saved is damaged, or if nothing more can be saved" {
+  tab = open_game()
+  tab.store(:local, "average-bean", `{"trials": [{"recipe": "tea"}]}`)
+  tab.reload()
+  tab.set_storage_full(true)
+  look(tab)
+  lock_in(tab)
+  expect tab.count(css("#outcome")) == 1 and tab.count(css(".pip.filled")) == 1
+}
