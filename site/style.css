@@ -20,7 +20,7 @@ h1, h2, h3, p { margin: 0 }
 
 .page {
   /* The patio is as large as it can be while the whole game stays in the window. */
-  --patio: clamp(20rem, min(100dvh - 7rem, 100vw - 29rem), 68rem);
+  --patio: clamp(17rem, min(100dvh - 7rem, 100vw - 29rem), 68rem);
   display: grid;
   gap: 1rem;
   box-sizing: content-box;
@@ -49,6 +49,7 @@ h1, h2, h3, p { margin: 0 }
 }
 
 .panel {
+  position: relative;
   display: flex;
   flex-direction: column;
   justify-content: center;
@@ -72,12 +73,25 @@ button.go {
 
 button.go:hover:enabled { background: white }
 
-@media (max-width: 50rem) {
-  .page { --patio: min(100vw - 1.5rem, 36rem); max-width: var(--patio); gap: 0.5rem; padding: 0.25rem 0.75rem 1.5rem }
+@media (max-width: 38rem), (orientation: portrait) {
+  .page {
+    --patio: min(100vw - 1.5rem, 100dvh - 1rem, max(100dvh - 25rem, 21rem));
+    max-width: var(--patio);
+    gap: 0.5rem;
+    padding: 0.25rem 0.75rem 1.5rem;
+  }
+
   .masthead { flex-wrap: wrap; gap: 0.2rem 0.5rem; padding-top: 0.25rem }
   .masthead h1 { font-size: 1.3rem }
   .table { grid-template-columns: minmax(0, 1fr); gap: 0.9rem }
   .panel { min-height: 0; gap: 0.75rem }
   h2 { font-size: 1.5rem }
   .lead { font-size: 0.95rem }
+}
+
+/* On a phone that's held sideways, the patio stays in view while the controls scroll. */
+@media (max-height: 30rem) and (orientation: landscape) {
+  .table { gap: 1.25rem }
+  .table > :first-child { position: sticky; top: 0.5rem }
+  h2 { font-size: 1.5rem }
 }

@@ -7,6 +7,7 @@ import ./mixer { Mixer }
 import ./report { Report }
 import ./reveal { Reveal }
 import ./stage { Stage }
+import ./welcome { Looking, Welcome }
 
 with Luck = RealLuck {}
 
@@ -37,20 +38,4 @@ view Table() {
       }
     </section>
   </main>
-}
-
-view Welcome() {
-  <h2>"What color is the average bean?"</h2>
-  <p class="lead">
-    "You get two seconds with {game.dealt.beans.size} drying coffee beans. Then you mix the one "
-    "color that's the average of them all."
-  </p>
-  <button class="primary go" autofocus on.click={game.rake_next_batch()}>
-    "Rake the first batch"
-  </button>
-}
-
-view Looking() {
-  <h2>"Take in all of them"</h2>
-  <p class="lead">"Every bean counts once, whatever its size and wherever it lies."</p>
 }

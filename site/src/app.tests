@@ -148,3 +148,47 @@ test "the look waits while the tab is hidden" {
   wait(3s)
   expect tab.is_visible("Mix the average bean")
 }
+
+test "the whole patio is in the window during a look, on screens of every shape" {
+  set_time_limit(3m)
+  (width, height) = each((320, 520), (390, 800), (667, 320), (820, 1180), (1366, 650))
+  tab = open_game()
+  tab.resize(width, height)
+  look(tab)
+  expect not tab.overflows_horizontally(css("html"))
+  lock_in(tab)
+  tab.click("Clustered")
+  expect not tab.overflows_horizontally(css("html"))
+
+  tab.click("Rake the next batch")
+  wait(1s)
+  box = tab.bounding_box(css("#patio"))
+  expect box.x >= 0.0 and box.x + box.width <= F64(width)
+  expect box.y > -1.0 and box.y + box.height < F64(height) + 1.0
+
+  wait(4s)
+  lock_in(tab)
+  tab.click("Your eye")
+  expect not tab.overflows_horizontally(css("html"))
+}
+
+test "with reduced motion, the beans are shown and sorted without any sweep or flight" {
+  last = batch.deal(:bourbon, 0).beans
+      .filter(bean => bean.spot.radius > 15)
+      .max_by(bean => bean.spot.x)
+    else panic("no beans")
+
+  tab = open_game()
+  tab.set_reduced_motion(true)
+  tab.click("Rake the first batch")
+  wait(200ms)
+  expect color_of(tab, pose.at_rest(last)) == opaque(last.shade)
+  wait(2400ms)
+  tab.click("That's the average")
+  expect tab.count(css(".labels")) == 1
+}
+
+test "random use never breaks the page" {
+  set_time_limit(2m)
+  open_game().run_random_steps(40)
+}

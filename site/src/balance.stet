@@ -9,7 +9,13 @@ pub view Balance(kind: Trait, pull: Int) {
 
   <svg viewBox="0 0 220 140" aria-hidden="true">
     <path class="stand" d="M110 100 L96 136 H124 Z"/>
-    <line class="beam" x1={110.0 - @reach} y1={100.0 - @drop} x2={110.0 + @reach} y2={100.0 + @drop}/>
+    <line
+      class="beam"
+      x1={110.0 - @reach}
+      y1={100.0 - @drop}
+      x2={110.0 + @reach}
+      y2={100.0 + @drop}
+    />
     <circle class="pivot" cx="110" cy="100" r="5"/>
     <Pan x={110.0 - @reach} y={100.0 - @drop} sample={sample_of(kind, false)}/>
     <Pan x={110.0 + @reach} y={100.0 + @drop} sample={sample_of(kind, true)}/>

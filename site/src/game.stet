@@ -76,18 +76,41 @@ pub fn start_over() {
   @is_report_open = false
 }
 
+// The rake makes one slow pass over the sample, to show what it does.
+task show_rake {
+  run while @phase == :welcome
+
+  @look_time = 0
+  if wants_less_motion() { return }
+  await sleep(600ms)
+  await run_look_until(rake.first_sweep_end, slowness: 3)
+}
+
 task time_look {
   run while @phase == :looking
 
-  var last_frame = await Window.next_frame()
-  while @look_time < rake.whole_look {
-    now = await Window.next_frame()
-    @look_time += milliseconds_between(last_frame, now)
-    last_frame = now
+  // Without the rake's sweeps, the beans are simply shown and then hidden.
+  if wants_less_motion() {
+    @look_time = rake.first_sweep_end
+    await run_look_until(rake.second_sweep)
+  } else {
+    await run_look_until(rake.whole_look)
   }
 
   @phase = :mixing
 }
+
+fn run_look_until(end: Int, slowness: Int = 1) {
+  var last_frame = await Window.next_frame()
+  while @look_time < end {
+    now = await Window.next_frame()
+    step = milliseconds_between(last_frame, now).ceil_div(slowness)
+    @look_time = min(@look_time + step, end)
+    last_frame = now
+  }
+}
+
+fn wants_less_motion() -> Bool { Window.matches_media("(prefers-reduced-motion: reduce)") }
 
 // The sorting runs forward to the wheel, or backward at twice the speed to the patio.
 task sort_beans {
@@ -95,6 +118,7 @@ task sort_beans {
   restart on @lens
 
   (goal, speed) = if @lens is none { (pose.sorting_time, 1) } else { (0, -2) }
+  if wants_less_motion() { @sort_time = goal }
   var last_frame = await Window.next_frame()
   while @sort_time != goal {
     now = await Window.next_frame()

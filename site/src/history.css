@@ -17,6 +17,7 @@ li { display: grid; gap: 0.2rem; margin: 0; font-size: 0.8rem; text-align: cente
 li svg { width: 100% }
 .crease { fill: none; stroke: rgb(0 0 0 / 0.45); stroke-width: 0.9; stroke-linecap: round }
 
-@media (max-width: 50rem) {
+@media (max-width: 38rem), (orientation: portrait) {
   .progress { order: 1; flex-basis: 100%; justify-content: space-between }
+  .history header p { order: 1; flex-basis: 100% }
 }

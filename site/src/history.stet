@@ -10,7 +10,10 @@ pub view Progress() {
   live first = @current - @current % harvest_size
 
   <div class="progress">
-    <span class="count">"Batch {@current - @first + 1} of {harvest_size}"</span>
+    <span class="count">
+      if @first > 0 { "Harvest {@first / harvest_size + 1} · " }
+      "Batch {@current - @first + 1} of {harvest_size}"
+    </span>
     <span class="pips" aria-hidden="true">
       for number in @first..@first + harvest_size {
         if game.book.trials.get(number) is some(trial) {

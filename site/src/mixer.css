@@ -54,7 +54,7 @@
   background: none;
 }
 
-@media (max-width: 50rem) {
+@media (max-width: 38rem), (orientation: portrait) {
   .mixer { gap: 0.7rem }
   .pad canvas { height: 7.5rem }
 }

@@ -40,6 +40,11 @@ pub fn raked(batch: Batch, time: Int) -> List<Pose> {
   })
 }
 
+// On the first screen, the rake only rolls the beans over, and their colors show throughout.
+pub fn rolled(batch: Batch, time: Int) -> List<Pose> {
+  raked(batch, time).map(bean => Pose { ..bean, face: bean.face + 1.0 })
+}
+
 // The beans take this many milliseconds to get from the patio to their seats on the wheel.
 pub const sorting_time = 1700
 

@@ -6,7 +6,8 @@ pub const sweep = 900
 pub const flip = 200
 pub const clear_view = 2000
 
-const second_sweep = sweep + flip + clear_view
+pub const first_sweep_end = sweep + flip
+pub const second_sweep = first_sweep_end + clear_view
 pub const whole_look = second_sweep + sweep + flip
 
 // The rake starts and ends this far off the patio.

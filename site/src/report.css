@@ -47,11 +47,11 @@ article p { color: var(--husk); font-size: 0.92rem; line-height: 1.4 }
 
 details p { max-width: 44rem; margin-top: 0.75rem; color: var(--husk); line-height: 1.5 }
 
-@media (max-width: 62rem) {
+@media (max-width: 62rem), (max-height: 34rem), (orientation: portrait) {
   .cards { grid-template-columns: repeat(2, minmax(0, 1fr)); gap: 0.6rem }
 }
 
-@media (max-width: 50rem) {
+@media (max-width: 38rem), (orientation: portrait) {
   .report { gap: 1.25rem; padding-top: 0.25rem }
   .report > header .go { flex-grow: 1 }
   article { padding: 0.7rem }

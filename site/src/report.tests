@@ -28,7 +28,7 @@ test "a player who favors large beans is told so, but only after a whole harvest
   tab.click("Back to the patio")
   expect tab.count(css("#outcome")) == 1
   look(tab, "Rake the next batch")
-  expect tab.is_visible("Batch 1 of 8") and tab.count(css(".pip.filled")) == 0
+  expect tab.is_visible("Harvest 2 · Batch 1 of 8") and tab.count(css(".pip.filled")) == 0
 }
 
 // Counting the central beans a quarter as much leaves the outer ones 80% of the weight.

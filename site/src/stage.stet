@@ -22,6 +22,14 @@ pub view Stage() {
     }
   }
 
+  // On a small screen, the button that starts a look may have been scrolled to.
+  task bring_into_view {
+    run while game.phase == :looking
+
+    await next_draw()
+    Window.scroll_into_view("patio")
+  }
+
   <div class="stage">
     <canvas id="patio" role="img" aria-label={description()}></canvas>
     if @is_sorted { <WheelLabels/> }
@@ -63,15 +71,15 @@ fn paint(canvas: HTMLCanvasElement) {
   pen.set_transform(scale, 0, 0, scale, 0, 0)
   paint_ground(pen)
   match game.phase {
-    :welcome => paint_beans(pen, game.dealt.beans.map(pose.at_rest))
-    :looking => paint_look(pen)
+    :welcome => paint_raking(pen, pose.rolled(game.dealt, game.look_time))
+    :looking => paint_raking(pen, pose.raked(game.dealt, game.look_time))
     :mixing => paint_mixing(pen)
     :revealed => paint_answer(pen)
   }
 }
 
-fn paint_look(pen: CanvasRenderingContext2D) {
-  paint_beans(pen, pose.raked(game.dealt, game.look_time))
+fn paint_raking(pen: CanvasRenderingContext2D, beans: [pose.Pose]) {
+  paint_beans(pen, beans)
   if rake.head_at(game.look_time) is some(x) { paint_rake(pen, F64(x)) }
 }
 

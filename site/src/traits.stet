@@ -3,11 +3,11 @@ import ./batch { Batch }
 import ./mix { Offset }
 import ./shade { Shade }
 
-pub table Trait | title: Str | opposite: Str | heading: Str {
-  large | "Large" | "small" | "Size"
-  dark | "Dark" | "pale" | "Darkness"
-  central | "Central" | "outer" | "Position"
-  clustered | "Clustered" | "lone" | "Crowding"
+pub table Trait | title: Str  | opposite: Str | heading: Str {
+  large         | "Large"     | "small"       | "Size"
+  dark          | "Dark"      | "pale"        | "Darkness"
+  central       | "Central"   | "outer"       | "Position"
+  clustered     | "Clustered" | "lone"        | "Crowding"
 }
 
 // Says, for each of the batch's beans in order, whether it has the trait.
