@@ -192,3 +192,11 @@ test "random use never breaks the page" {
   set_time_limit(2m)
   open_game().run_random_steps(40)
 }
+
+test "Enter still locks in a guess after the pad has been pressed" {
+  tab = open_game()
+  look(tab)
+  tab.click(css(".pad"))
+  tab.press("enter")
+  expect saved_trials(tab).size == 1
+}

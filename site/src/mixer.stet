@@ -66,6 +66,8 @@ view Pad() {
       if event.button == 0 { @held_by = event.id }
       follow(event)
     }
+    // This leaves the focus on a slider, so the keys go on working.
+    on.mousedown={event.prevent_default()}
     on.pointermove={follow(event)}
     on.pointerup={@held_by = none}
     on.pointercancel={@held_by = none}
