@@ -97,6 +97,9 @@ test "the beans sort themselves around the true average, which is beside the gue
   expect tab.bounding_box(css("span", text: "True")).x
     < tab.bounding_box(css("span", text: "Yours")).x
 
+  expect tab.texts(css(".corner.top")) == ["Paler, greener", "Paler, browner"]
+  expect tab.texts(css(".corner.left")) == ["Paler, greener", "Darker, greener"]
+
   for i, seat in wheel.seat_beans(dealt) {
     bean = pose.Pose {
       ..pose.at_rest(dealt.beans[i]),
@@ -199,4 +202,33 @@ test "Enter still locks in a guess after the pad has been pressed" {
   tab.click(css(".pad"))
   tab.press("enter")
   expect saved_trials(tab).size == 1
+}
+
+// The proof that beans don't overlap is about their circles, so each has to be painted inside its
+// own.
+test "a bean is painted where it lies, and no larger than its spot" {
+  tab = open_game()
+  tab.click("Rake the first batch")
+  wait(2s)
+  scale = tab.bounding_box(css("#patio")).width / 1000.0
+  for bean in batch.deal(:bourbon, 0).beans.filter(bean => not bean.spot.is_in_heap)[60..68] {
+    angle = pose.at_rest(bean).angle + 0.4
+    for (reach, is_inside) in [(0.6, true), (1.15, false)] {
+      distance = F64(bean.spot.radius) * reach
+      x = (F64(bean.spot.x) + distance * angle.cos()) * scale
+      y = (F64(bean.spot.y) + distance * angle.sin()) * scale
+      color = tab.color_at(css("#patio"), x, y)
+      expect (color.g - color.b > 12) == is_inside
+    }
+  }
+}
+
+test "the pad shows the color that pressing it gives" {
+  tab = open_game()
+  look(tab)
+  box = tab.bounding_box(css(".pad"))
+
+  // This is the middle of one of the pad's cells, near its brown corner.
+  shown = tab.color_at(css(".pad canvas"), box.width * 35.5 / 40.0, box.height * 34.5 / 40.0)
+  expect shown == opaque(Mix { warmth: 888, light: 137 }.shade())
 }

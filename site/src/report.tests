@@ -49,3 +49,12 @@ test "the sentence, the gauge and the scales all show a saved pull" {
   [outer, central] = tab.bounding_boxes(css("#card-central .tile")) else panic("not two pans")
   expect outer.y > central.y + 20.0
 }
+
+test "each card has its trait on the right, in its scales and under its gauge" {
+  tab = open_game()
+  tab.click("Your eye")
+  expect tab.texts(css(".ends span:last-child")) == ["Large", "Dark", "Central", "Clustered"]
+  beans = tab.bounding_boxes(css("#card-large ellipse"))
+  (small, large) = (beans[0], beans[beans.size - 1])
+  expect small.x < large.x and small.width < large.width
+}
