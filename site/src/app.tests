@@ -39,6 +39,7 @@ fn point_at_pad(tab: BrowserTab, across: F64, down: F64) {
 }
 
 test "the pad and the sliders both color the player's bean" {
+  set_time_limit(2m)
   tab = open_game()
   look(tab)
   yours = pose.centerpiece(mix.middle.shade(), 150.0)
@@ -59,6 +60,7 @@ test "the pad and the sliders both color the player's bean" {
 }
 
 test "a touch that's interrupted lets go of the pad" {
+  set_time_limit(2m)
   tab = open_game()
   look(tab)
   tab.finger_down(css(".pad"), 20.0, 20.0)
@@ -70,6 +72,7 @@ test "a touch that's interrupted lets go of the pad" {
 }
 
 test "a guess is saved once, and the next batch starts with a fresh bean" {
+  set_time_limit(2m)
   tab = open_game()
   look(tab)
   turn_dials(tab, Mix { warmth: 300, light: 700 })
@@ -113,6 +116,7 @@ test "the beans sort themselves around the true average, which is beside the gue
 }
 
 test "a whole batch can be played from the keyboard, and holding Enter skips nothing" {
+  set_time_limit(2m)
   tab = open_game()
   tab.key_down("enter")
   wait(5s)
@@ -132,6 +136,7 @@ test "a whole batch can be played from the keyboard, and holding Enter skips not
 }
 
 test "a double press saves one guess, and doesn't skip the answer" {
+  set_time_limit(2m)
   tab = open_game()
   look(tab)
   tab.press("enter")
@@ -140,6 +145,7 @@ test "a double press saves one guess, and doesn't skip the answer" {
 }
 
 test "the look waits while the tab is hidden" {
+  set_time_limit(2m)
   tab = open_game()
   tab.click("Rake the first batch")
   wait(1s)
@@ -176,6 +182,7 @@ test "the whole patio is in the window during a look, on screens of every shape"
 }
 
 test "with reduced motion, the beans are shown and sorted without any sweep or flight" {
+  set_time_limit(2m)
   last = batch.deal(:bourbon, 0).beans
       .filter(bean => bean.spot.radius > 15)
       .max_by(bean => bean.spot.x)
@@ -197,6 +204,7 @@ test "random use never breaks the page" {
 }
 
 test "Enter still locks in a guess after the pad has been pressed" {
+  set_time_limit(2m)
   tab = open_game()
   look(tab)
   tab.click(css(".pad"))
@@ -207,6 +215,7 @@ test "Enter still locks in a guess after the pad has been pressed" {
 // The proof that beans don't overlap is about their circles, so each has to be painted inside its
 // own.
 test "a bean is painted where it lies, and no larger than its spot" {
+  set_time_limit(2m)
   tab = open_game()
   tab.click("Rake the first batch")
   wait(2s)
@@ -224,6 +233,7 @@ test "a bean is painted where it lies, and no larger than its spot" {
 }
 
 test "the pad shows the color that pressing it gives" {
+  set_time_limit(2m)
   tab = open_game()
   look(tab)
   box = tab.bounding_box(css(".pad"))

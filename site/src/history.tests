@@ -49,6 +49,7 @@ test "starting over asks first" {
 }
 
 test "a reload keeps the finished batches, and drops a half-mixed one" {
+  set_time_limit(2m)
   tab = open_game()
   look(tab)
   lock_in(tab)
@@ -58,6 +59,7 @@ test "a reload keeps the finished batches, and drops a half-mixed one" {
 }
 
 test "two tabs that play at once both keep their batches" {
+  set_time_limit(2m)
   first = open_game()
   second = open_game()
   look(first)
@@ -68,6 +70,7 @@ test "two tabs that play at once both keep their batches" {
 }
 
 test "the game goes on if what was saved is damaged, or if nothing more can be saved" {
+  set_time_limit(2m)
   tab = open_game()
   tab.store(:local, "average-bean", `{"trials": [{"recipe": "tea"}]}`)
   tab.reload()

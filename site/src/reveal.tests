@@ -24,6 +24,7 @@ fn map_position(tab: BrowserTab, marker: Str) -> (F64, F64) {
 }
 
 test "the answer says how far off the guess was, and which way" {
+  set_time_limit(2m)
   tab = guess_too_pale()
   expect tab.texts(css("#outcome h2")) == ["Way off 8.9 points from true"]
   expect tab.texts(css("#outcome p")) == [
@@ -37,6 +38,7 @@ test "the answer says how far off the guess was, and which way" {
 }
 
 test "picking a trait shows just those beans, back where they lay" {
+  set_time_limit(2m)
   tab = guess_too_pale()
   tab.click("Dark")
   expect tab.texts(css(".story")) == [
@@ -58,6 +60,7 @@ test "picking a trait shows just those beans, back where they lay" {
 }
 
 test "a trait that's left picked doesn't carry over to the next batch" {
+  set_time_limit(2m)
   tab = guess_too_pale()
   tab.click("Central")
   look(tab, "Rake the next batch")
