@@ -36,3 +36,7 @@ pub fn harvest(seed: Int, eye: fn(Batch) -> Mix) -> Notebook {
 
   book
 }
+
+pub fn harvests(seeds: [Int], eye: fn(Batch) -> Mix) -> Notebook {
+  Notebook { trials: seeds.flat_map(seed => harvest(seed, eye).trials) }
+}

@@ -1,7 +1,8 @@
-import test_tabs { css }
+import test_tabs { BrowserTab, css }
 import ./batch
-import ./eyes { favoring, harvest }
+import ./eyes { favoring, harvest, harvests }
 import ./luck { Luck }
+import ./mix { Mix }
 import ./players { NoLuck, lock_in, look, open_game, open_with, turn_dials }
 import ./recipe { Recipe }
 
@@ -57,4 +58,38 @@ test "each card has its trait on the right, in its scales and under its gauge" {
   beans = tab.bounding_boxes(css("#card-large ellipse"))
   (small, large) = (beans[0], beans[beans.size - 1])
   expect small.x < large.x and small.width < large.width
+}
+
+fn expect_no_weighing(tab: BrowserTab) {
+  expect tab.texts(css("h2")) == ["Your mixes haven't followed the batches"]
+  expect tab.texts(css(".lead")) == [
+    "They haven't changed with the beans enough to tell what your eye saw. "
+      + "Play more batches, and move both sliders, or the pad, to the average that you see.",
+  ]
+  expect tab.count(css(".verdict, .range, .estimate")) == 0
+  expect tab.texts(css("article p")) == List<Text>.filled(4, "Not weighed yet.")
+}
+
+test "a harvest that's locked in untouched gets its points, but no verdict or share" {
+  set_time_limit(3m)
+  tab = open_game()
+  var points = List<Text>()
+  for played in 0..8 {
+    look(tab, if played == 0 { "Rake the first batch" } else { "Rake the next batch" })
+    lock_in(tab)
+    points.append(tab.texts(css("#outcome b")))
+  }
+
+  tab.click("See what pulled your eye")
+  expect_no_weighing(tab)
+  expect points.size == 8 and tab.texts(css(".history li")) == points
+}
+
+test "three harvests of the darkest brown get no verdict or share" {
+  book = harvests([0, 1, 2], _ => Mix { warmth: 1000, light: 0 })
+  tab = open_with(book)
+  tab.click("Your eye")
+  expect_no_weighing(tab)
+  expect tab.count(css(".history li")) == 24
+  expect tab.texts(css(".history li")) == book.trials.map(trial => trial.miss().to_fixed(1))
 }
