@@ -45,6 +45,11 @@ pub fn findings(book: Notebook) -> List<Finding>? {
       and (any trial in trials { trial.gaps.large.warmth > 0 })
   }
 
+  // Mixes that were all the same color say nothing about an eye, good or bad.
+  claim if result is not none {
+    any trial in trials { trial.guess.shade() != trials[0].guess.shade() }
+  }
+
   if not is_varied(book) { return none }
   estimates = try regression.fit(book.trials.flat_map(observations))
   Trait.all.map(kind => to_finding(kind, estimates[Int(kind)]))

@@ -1,7 +1,7 @@
 import random { Rng }
 import ./batch { Batch }
-import ./eyes { favoring, harvest, nudged, weighted }
-import ./mix { Mix }
+import ./eyes { favoring, harvest, harvests, nudged, weighted }
+import ./mix { Dial, Mix }
 
 fn fair(dealt: Batch) -> Mix { mix.nearest(dealt.average) }
 
@@ -52,6 +52,20 @@ test "there are no findings if the large beans were always the darker ones" {
   expect findings(book) is none
 }
 
+// Ways to play in which one dial or both don't go where the batch does.
+type Neglect = same_mix(Mix) | same_warmth(Dial) | same_light(Dial) | backward
+
+test "there are no findings unless both dials follow the batches" (neglect: Neglect, seed: u8) {
+  book = harvest(seed, dealt => match neglect {
+    :same_mix(guess) => guess
+    :same_warmth(warmth) => Mix { ..fair(dealt), warmth }
+    :same_light(light) => Mix { ..fair(dealt), light }
+    :backward => Mix { warmth: 1000 - fair(dealt).warmth, light: 1000 - fair(dealt).light }
+  })
+
+  expect findings(book) is none
+}
+
 // Plays the same batches `runs` times with an unsteady hand, and counts the runs that pass `test`.
 fn count_runs(book: Notebook, wobble: (F64, F64), runs: Int, passes: fn(Notebook) -> Bool) -> Int {
   var rng = random.new(9), count = 0
@@ -65,6 +79,12 @@ fn count_runs(book: Notebook, wobble: (F64, F64), runs: Int, passes: fn(Notebook
   }
 
   count
+}
+
+test "mixes that are made at random seldom get findings" {
+  book = harvests(each([5][..], [6, 7, 8][..]), _ => mix.middle)
+  wobble = each(10.0, 150.0)
+  expect count_runs(book, (wobble, wobble), 200, noisy => findings(noisy) is not none) <= 4
 }
 
 // Four traits at 99% each would wrongly blame one in about 4% of harvests.
