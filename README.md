@@ -30,6 +30,10 @@ It's written in Stet, whose pages are experimental. It has been tried only in Ch
 - Proved: there are no findings until every recipe has been played, and the large beans have been measured as darker, paler, greener and browner than the small ones in at least one batch each. A finding counts as a clear pull exactly when its range leaves out a fair share.
 - Only tested: that dealt beans follow their recipe, measuring them, and the estimates and ranges themselves. Simulated players with known biases are measured correctly, and a fair but unsteady one is wrongly blamed in at most 7% of 500 simulated harvests.
 
+**An eye is judged only if the mixes have followed the batches.** A dial's *reach* is how far your hand turns it, as a fraction of the way from its start to the color that you saw. The rule for "enough" is that **each dial's fitted reach is more than a tenth, and more than twice its standard error.** Until then no kind gets a verdict or a share, and the report says why and what to do.
+- Proved: there are no findings if every mix was the same color.
+- Only tested: the rule itself, on mixes that are random, that go backward or that leave one dial alone, and that the page shows no verdict or share when there are no findings.
+
 Page tests play the game by pointer, touch and keyboard, and read back the figures, the gauges and the canvas's pixels.
 
 ## Decisions that the brief left open
@@ -37,7 +41,7 @@ Page tests play the game by pointer, touch and keyboard, and read back the figur
 - **Independence is across batches.** Within one batch, the large beans differ in color from the small ones on purpose. Otherwise, favoring them would leave no trace in a guess.
 - **Bean colors lie on one flat sheet in Oklab,** so two dials are enough to mix any average. A batch's colors form a ring on it, so the average is seldom any bean's color.
 - **Each kind is half of a batch.** Dark means darker than the median bean, central means within a circle that has about half of the patio's area, and clustered means in one of eight heaps.
-- **The estimate is a least-squares fit** of your errors to the four gaps in color between those halves. It also fits a steady offset, and a drift toward where the dials start, so neither is blamed on a bean.
+- **The estimate is a least-squares fit** of your errors to the four gaps in color between those halves. It also fits a steady offset and each dial's reach, so neither is blamed on a bean.
 - **A range is a 99% interval for one reading of one kind.** Reading the report after every batch gives chance more tries, and "A hint" needs only two thirds of the evidence. With an unsteady hand, one harvest often can't tell.
 - **A reload drops the batch in play,** and deals a new one. A look pauses while its tab is hidden. With reduced motion there's no rake, and the beans show for two seconds.
 

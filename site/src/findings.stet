@@ -28,7 +28,8 @@ pub fn Finding.verdict(self) -> Verdict {
   if 3 * strength > 2 * @margin { :suspected } else { :unclear }
 }
 
-// Returns a finding for each trait, or none until the batches have been varied enough.
+// Returns a finding for each trait, or none until the batches have been varied enough and the mixes
+// have followed them.
 pub fn findings(book: Notebook) -> List<Finding>? {
   spec trials = book.trials
   claim if result is not none {
@@ -51,12 +52,15 @@ pub fn findings(book: Notebook) -> List<Finding>? {
   }
 
   if not is_varied(book) { return none }
+  first_color = book.trials[0].guess.shade()
+  if book.trials.all(trial => trial.guess.shade() == first_color) { return none }
   estimates = try regression.fit(book.trials.flat_map(observations))
+  if not estimates[Trait.all.size..Trait.all.size + 2].all(is_following) { return none }
   Trait.all.map(kind => to_finding(kind, estimates[Int(kind)]))
 }
 
 // This looks at how the beans turned out, as well as at the recipes that they were dealt by.
-fn is_varied(book: Notebook) -> Bool {
+pub fn is_varied(book: Notebook) -> Bool {
   Recipe.all.all(recipe => book.trials.any(trial => trial.recipe == recipe))
     and book.trials.any(trial => trial.gaps.large.light < 0)
     and book.trials.any(trial => trial.gaps.large.light > 0)
@@ -64,26 +68,30 @@ fn is_varied(book: Notebook) -> Bool {
     and book.trials.any(trial => trial.gaps.large.warmth > 0)
 }
 
-// A trial is one observation on each dial. Three more causes follow the traits, for habits that
-// aren't any bean's doing: staying near where the dials start, and always mixing too warm or too
-// pale.
+// A dial's reach is how far the hand turns it, as a fraction of the way from its start. Below this
+// reach, the sliders' steps are too coarse to show what the eye saw.
+const least_reach = 0.1
+
+fn is_following(reach: regression.Estimate) -> Bool {
+  reach.value > least_reach and reach.value > 2.0 * reach.standard_error
+}
+
+// A trial is one observation on each dial. Four more causes follow the traits, for habits that
+// aren't any bean's doing: each dial's reach, and always mixing too warm or too pale.
 fn observations(trial: Trial) -> List<Observation> {
+  average = mix.nearest(trial.average).offset_from(mix.middle)
+  turn = trial.guess.offset_from(mix.middle)
   habits = [
-    mix.middle.offset_from(mix.nearest(trial.average)),
+    Offset { ..average, light: 0 },
+    Offset { ..average, warmth: 0 },
     Offset { warmth: 100, light: 0 },
     Offset { warmth: 0, light: 100 },
   ]
 
   causes = Trait.all.map(kind => trial.gap(kind)) + habits
   [
-    Observation {
-      causes: causes.map(cause => F64(cause.warmth)),
-      outcome: F64(trial.error().warmth),
-    },
-    Observation {
-      causes: causes.map(cause => F64(cause.light)),
-      outcome: F64(trial.error().light),
-    },
+    Observation { causes: causes.map(cause => F64(cause.warmth)), outcome: F64(turn.warmth) },
+    Observation { causes: causes.map(cause => F64(cause.light)), outcome: F64(turn.light) },
   ]
 }
 

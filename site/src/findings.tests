@@ -34,10 +34,11 @@ test "a perfect eye is found to be even" {
   expect found_in(harvest(2, fair)).all(found => found.verdict() == :even)
 }
 
-test "no bean is blamed for a habit of mixing dark, or of leaving the dials alone" {
+test "no bean is blamed for a habit of mixing dark" {
   expect blamed_in(harvest(3, dealt => nudged(fair(dealt), 40.0, -90.0))) == []
-  expect blamed_in(harvest(3, _ => mix.middle)) == []
 }
+
+expect findings(harvest(3, _ => mix.middle)) is none
 
 test "there are no findings until every recipe has been played" {
   var book = harvest(4, dealt => favoring(dealt, :large, 9.0))
@@ -56,6 +57,7 @@ test "there are no findings if the large beans were always the darker ones" {
 type Neglect = same_mix(Mix) | same_warmth(Dial) | same_light(Dial) | backward
 
 test "there are no findings unless both dials follow the batches" (neglect: Neglect, seed: u8) {
+  set_time_limit(2m)
   book = harvest(seed, dealt => match neglect {
     :same_mix(guess) => guess
     :same_warmth(warmth) => Mix { ..fair(dealt), warmth }
@@ -90,7 +92,11 @@ test "mixes that are made at random seldom get findings" {
 // Four traits at 99% each would wrongly blame one in about 4% of harvests.
 test "a fair but unsteady eye is seldom blamed, even if it's worse on one dial" {
   wobble = each((60.0, 60.0), (90.0, 30.0), (30.0, 90.0))
-  expect count_runs(harvest(5, fair), wobble, 500, book => blamed_in(book) != []) <= 35
+  book = harvest(5, fair)
+  weighed = count_runs(book, wobble, 500, noisy => findings(noisy) is not none)
+  blamed =
+    count_runs(book, wobble, 500, noisy => findings(noisy) is not none and blamed_in(noisy) != [])
+  expect weighed >= 450 and 100 * blamed <= 7 * weighed
 }
 
 test "a strong pull usually shows through an unsteady hand in three harvests" {

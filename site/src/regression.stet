@@ -4,7 +4,7 @@ import math
 pub data Observation { causes: List<F64>, outcome: F64 }
 
 // The true value is within `margin` of `value` 99 times in 100, if the noise is normal.
-pub data Estimate { value: F64, margin: F64 }
+pub data Estimate { value: F64, standard_error: F64, margin: F64 }
 
 // With fewer observations to spare than this, the noise can't be judged.
 const fewest_to_spare = 5
@@ -24,9 +24,9 @@ pub fn fit(observations: [Observation]) -> List<Estimate>? {
 
   residuals = observations.map(seen => seen.outcome - math.dot(seen.causes, values))
   variance = math.dot(residuals, residuals) / F64(spare)
-  List.filled_by(count, i => Estimate {
-    value: values[i],
-    margin: critical_t(spare) * (variance * inverse[i][i]).sqrt(),
+  List.filled_by(count, i => {
+    standard_error = (variance * inverse[i][i]).sqrt()
+    Estimate { value: values[i], standard_error, margin: critical_t(spare) * standard_error }
   })
 }
 

@@ -9,6 +9,7 @@ test "a noisy line gets the textbook's slope and margin" {
 
   expect slope.value.is_near(27.0 / 28.0, 1e-9)
   expect intercept.value.is_near(4.0 - 3.0 * 27.0 / 28.0, 1e-9)
+  expect slope.standard_error.is_near((11.0 / 28.0 / 28.0).sqrt(), 1e-9)
   expect slope.margin.is_near(4.032 * (11.0 / 28.0 / 28.0).sqrt(), 0.001)
 }
 

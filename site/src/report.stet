@@ -13,7 +13,11 @@ pub view Report() {
     <header>
       <div>
         <h2 tabindex="-1" autofocus>
-          if @found is some(all) { {summary.headline(all)} } else { "Too soon to blame any bean" }
+          if @found is some(all) {
+            {summary.headline(all)}
+          } else {
+            {summary.headline_while_waiting(game.book)}
+          }
         </h2>
         <p class="lead">
           if @found is not none {

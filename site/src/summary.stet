@@ -1,5 +1,5 @@
 // Puts the findings into words.
-import ./findings { Finding, Verdict }
+import ./findings { Finding, Verdict, is_varied }
 import ./notebook { Notebook }
 
 // The half of the beans that got more than its share.
@@ -40,7 +40,17 @@ pub fn detail(found: Finding) -> Text {
     + "and very likely {range}."
 }
 
+// With no findings, either the batches haven't varied enough or the mixes haven't followed them.
+pub fn headline_while_waiting(book: Notebook) -> Text {
+  if is_varied(book) { "Your mixes haven't followed the batches" } else { "Too soon to blame any bean" }
+}
+
 pub fn reason_to_wait(book: Notebook) -> Text {
+  if is_varied(book) {
+    return "They haven't changed with the beans enough to tell what your eye saw. "
+      + "Play more batches, and move both sliders, or the pad, to the average that you see."
+  }
+
   left = book.recipes_left()
   ask = if left > 0 {
     "Play {left.with_noun("more batch", "more batches")}."
