@@ -1,7 +1,7 @@
 import random { Rng }
 import ./batch { Batch }
 import ./eyes { favoring, harvest, harvests, nudged, weighted }
-import ./mix { Dial, Mix }
+import ./mix { Mix }
 
 fn fair(dealt: Batch) -> Mix { mix.nearest(dealt.average) }
 
@@ -9,6 +9,11 @@ fn found_in(book: Notebook) -> List<Finding> { findings(book) else panic("there 
 
 fn blamed_in(book: Notebook) -> List<Trait> {
   found_in(book).filter(found => found.verdict() == :blamed).map(found => found.kind)
+}
+
+// Dealing is slow, so the tests that try many hands play the same batches again.
+fn remixed(book: Notebook, hand: fn(Mix) -> Mix) -> Notebook {
+  Notebook { trials: book.trials.map(trial => Trial { ..trial, guess: hand(trial.guess) }) }
 }
 
 // Counting one half three times over gives it 75% of the weight, and a third as much gives it 25%.
@@ -53,19 +58,20 @@ test "there are no findings if the large beans were always the darker ones" {
   expect findings(book) is none
 }
 
-// Ways to play in which one dial or both don't go where the batch does.
-type Neglect = same_mix(Mix) | same_warmth(Dial) | same_light(Dial) | backward
+test "there are no findings unless both dials follow the batches" {
+  book = harvest(each(0..4), fair)
+  expect findings(remixed(book, guess => Mix {
+    warmth: 1000 - guess.warmth,
+    light: 1000 - guess.light,
+  })) is none
 
-test "there are no findings unless both dials follow the batches" (neglect: Neglect, seed: u8) {
-  set_time_limit(2m)
-  book = harvest(seed, dealt => match neglect {
-    :same_mix(guess) => guess
-    :same_warmth(warmth) => Mix { ..fair(dealt), warmth }
-    :same_light(light) => Mix { ..fair(dealt), light }
-    :backward => Mix { warmth: 1000 - fair(dealt).warmth, light: 1000 - fair(dealt).light }
-  })
-
-  expect findings(book) is none
+  var rng = random.new(9)
+  for setting in 0..=mix.full_dial by 10 {
+    fixed = Mix { warmth: setting, light: rng.between(0, mix.full_dial) }
+    expect findings(remixed(book, _ => fixed)) is none
+    expect findings(remixed(book, guess => Mix { ..guess, warmth: setting })) is none
+    expect findings(remixed(book, guess => Mix { ..guess, light: setting })) is none
+  }
 }
 
 // Plays the same batches `runs` times with an unsteady hand, and counts the runs that pass `test`.
