@@ -26,6 +26,12 @@ pub fn nudged(guess: Mix, warmth: F64, light: F64) -> Mix {
   mix.from_fractions((F64(guess.warmth) + warmth) / 1000.0, (F64(guess.light) + light) / 1000.0)
 }
 
+// A hand that turns each dial this fraction of the way from its start to what the eye saw.
+pub fn reaching(seen: Mix, warmth: F64, light: F64) -> Mix {
+  way = seen.offset_from(mix.middle)
+  nudged(mix.middle, warmth * F64(way.warmth), light * F64(way.light))
+}
+
 // A notebook of one whole harvest.
 pub fn harvest(seed: Int, eye: fn(Batch) -> Mix) -> Notebook {
   var book = Notebook {}

@@ -1,6 +1,6 @@
 import random { Rng }
 import ./batch { Batch }
-import ./eyes { favoring, harvest, harvests, nudged, weighted }
+import ./eyes { favoring, harvest, harvests, nudged, reaching, weighted }
 import ./mix { Mix }
 
 fn fair(dealt: Batch) -> Mix { mix.nearest(dealt.average) }
@@ -109,6 +109,16 @@ test "a strong pull usually shows through an unsteady hand in three harvests" {
   kind = each(Trait.all)
   trials = [6, 7, 8].flat_map(seed => harvest(seed, dealt => favoring(dealt, kind, 3.0)).trials)
   expect count_runs(Notebook { trials }, (50.0, 50.0), 100, book => blamed_in(book).has(kind)) >= 70
+}
+
+fn is_in_range(book: Notebook, kind: Trait, pull: Int) -> Bool {
+  found = (findings(book) else return false)[Int(kind)]
+  (found.pull - pull).abs() <= found.margin
+}
+
+test "the range holds the share of a player who goes halfway, and wobbles by 3% of each dial" {
+  book = harvests([6, 7, 8], dealt => reaching(favoring(dealt, :large, 3.0), 0.5, 0.5))
+  expect count_runs(book, (30.0, 30.0), 100, noisy => is_in_range(noisy, :large, 25)) >= 95
 }
 
 fn verdict_on(pull: Int, margin: Size) -> Verdict {

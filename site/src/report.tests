@@ -1,6 +1,6 @@
 import test_tabs { BrowserTab, css }
 import ./batch
-import ./eyes { favoring, harvest, harvests }
+import ./eyes { favoring, harvest, harvests, reaching }
 import ./luck { Luck }
 import ./mix { Mix }
 import ./players { NoLuck, lock_in, look, open_game, open_with, turn_dials }
@@ -58,6 +58,32 @@ test "each card has its trait on the right, in its scales and under its gauge" {
   beans = tab.bounding_boxes(css("#card-large ellipse"))
   (small, large) = (beans[0], beans[beans.size - 1])
   expect small.x < large.x and small.width < large.width
+}
+
+// Counting the large beans three times gives them 75% of the weight.
+test "the share is the same whether the hand stops short, overshoots or goes all the way" {
+  reach = each(0.5, 1.2, 1.0)
+  tab = open_with(harvest(1, dealt => reaching(favoring(dealt, :large, 3.0), reach, reach)))
+  tab.click("Your eye")
+  expect tab.texts(css("h2")) == ["Large beans pull your eye"]
+  expect tab.texts(css(".verdict")) == ["A clear pull", "Even", "Even", "Even"]
+  expect tab.texts(css("#card-large p"))
+    == ["Large beans got about 75% of your weight, and very likely 73% to 77%."]
+}
+
+test "a fair eye is even, though the hand goes only halfway" {
+  tab = open_with(harvest(1, dealt => reaching(favoring(dealt, :large, 1.0), 0.5, 0.5)))
+  tab.click("Your eye")
+  expect tab.texts(css("h2")) == ["Your eye weighs the beans evenly"]
+}
+
+test "seven batches are too soon, whether the hand goes halfway or nowhere" {
+  reach = each(0.5, 0.0)
+  var book = harvest(1, dealt => reaching(favoring(dealt, :large, 3.0), reach, reach))
+  book.trials.truncate(7)
+  tab = open_with(book)
+  tab.click("Your eye")
+  expect tab.texts(css("h2")) == ["Too soon to blame any bean"] and tab.count(css(".verdict")) == 0
 }
 
 fn expect_no_weighing(tab: BrowserTab) {

@@ -42,7 +42,11 @@ pub fn detail(found: Finding) -> Text {
 
 // With no findings, either the batches haven't varied enough or the mixes haven't followed them.
 pub fn headline_while_waiting(book: Notebook) -> Text {
-  if is_varied(book) { "Your mixes haven't followed the batches" } else { "Too soon to blame any bean" }
+  if is_varied(book) {
+    "Your mixes haven't followed the batches"
+  } else {
+    "Too soon to blame any bean"
+  }
 }
 
 pub fn reason_to_wait(book: Notebook) -> Text {
