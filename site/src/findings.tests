@@ -121,6 +121,50 @@ test "the range holds the share of a player who goes halfway, and wobbles by 3% 
   expect count_runs(book, (30.0, 30.0), 100, noisy => is_in_range(noisy, :large, 25)) >= 95
 }
 
+// Each dial gets its own reach, and its own steady offset.
+test "no steady habit of the hand changes a share" {
+  kind = each(Trait.all)
+  (times, pull) = each((9.0, 40), (3.0, 25), (1.0, 0), (1.0 / 3.0, -25))
+  book = harvest(Int(kind) + 10, dealt => favoring(dealt, kind, times))
+  var rng = random.new(9)
+  for _ in 0..50 {
+    reach = (0.25 + rng.float(), 0.25 + rng.float())
+    offset = (F64(rng.between(-40, 40)), F64(rng.between(-40, 40)))
+    habitual = remixed(book, seen => nudged(reaching(seen, reach.0, reach.1), offset.0, offset.1))
+    for found in found_in(habitual) {
+      truth = if found.kind == kind { pull } else { 0 }
+      expect (found.pull - truth).abs() <= 2 and is_in_range(habitual, found.kind, truth)
+    }
+  }
+}
+
+// The share of all the ranges, over many unsteady runs, that hold the truth about an eye that
+// counts large beans three times.
+fn coverage(seeds: [Int], reach: (F64, F64), wobble: (F64, F64)) -> F64 {
+  book = harvests(seeds, dealt => reaching(favoring(dealt, :large, 3.0), reach.0, reach.1))
+  var shown = 0, held = 0
+  weighed = count_runs(book, wobble, 300, noisy => {
+    all = findings(noisy) else return false
+    for found in all {
+      shown += 1
+      if (found.pull - if found.kind == :large { 25 } else { 0 }).abs() <= found.margin {
+        held += 1
+      }
+    }
+
+    true
+  })
+
+  expect weighed >= 270
+  F64(held) / F64(shown)
+}
+
+test "ranges hold the true shares about 99 times in 100, whether the hand is cautious or bold" {
+  seeds = each([5][..], [6, 7, 8][..])
+  reach = each((0.5, 0.5), (1.0, 1.0), (1.3, 1.3), (0.5, 1.2), (1.2, 0.5))
+  expect coverage(seeds, reach, (30.0, 30.0)) >= 0.98
+}
+
 fn verdict_on(pull: Int, margin: Size) -> Verdict {
   Finding { kind: :dark, pull, margin }.verdict()
 }
