@@ -1,13 +1,13 @@
 // Works out which beans pulled the player's eye.
 //
-// If a trait's half of the beans gets 70% of the weight in place of 50%, the guess moves off the
-// average by 20% of the gap between the halves. So the errors are fitted to the four gaps, all at
-// once, which keeps one trait from being blamed for another's pull.
-import ./mix { Offset }
-import ./notebook { Notebook, Trial }
+// If a trait's half of the beans gets 70% of the weight in place of 50%, what the eye sees moves
+// off the average by 20% of the gap between the halves. So the mixes are fitted to the four gaps,
+// all at once, which keeps one trait from being blamed for another's pull.
+import ./notebook { Notebook }
 import ./recipe { Recipe }
-import ./regression { Observation }
+import ./regression { Estimate }
 import ./traits { Trait }
+import ./weighing
 
 // `pull` is the weight that the trait's half got beyond its fair 50%, in percentage points. It's
 // negative if the other half got more. The truth is very likely within `margin` of it.
@@ -54,8 +54,7 @@ pub fn findings(book: Notebook) -> List<Finding>? {
   if not is_varied(book) { return none }
   first_color = book.trials[0].guess.shade()
   if book.trials.all(trial => trial.guess.shade() == first_color) { return none }
-  estimates = try regression.fit(book.trials.flat_map(observations))
-  if not estimates[Trait.all.size..Trait.all.size + 2].all(is_following) { return none }
+  estimates = try weighing.pulls(book.trials)
   Trait.all.map(kind => to_finding(kind, estimates[Int(kind)]))
 }
 
@@ -68,37 +67,10 @@ pub fn is_varied(book: Notebook) -> Bool {
     and book.trials.any(trial => trial.gaps.large.warmth > 0)
 }
 
-// A dial's reach is how far the hand turns it, as a fraction of the way from its start. Below this
-// reach, the sliders' steps are too coarse to show what the eye saw.
-const least_reach = 0.1
-
-fn is_following(reach: regression.Estimate) -> Bool {
-  reach.value > least_reach and reach.value > 2.0 * reach.standard_error
-}
-
-// A trial is one observation on each dial. Four more causes follow the traits, for habits that
-// aren't any bean's doing: each dial's reach, and always mixing too warm or too pale.
-fn observations(trial: Trial) -> List<Observation> {
-  average = mix.nearest(trial.average).offset_from(mix.middle)
-  turn = trial.guess.offset_from(mix.middle)
-  habits = [
-    Offset { ..average, light: 0 },
-    Offset { ..average, warmth: 0 },
-    Offset { warmth: 100, light: 0 },
-    Offset { warmth: 0, light: 100 },
-  ]
-
-  causes = Trait.all.map(kind => trial.gap(kind)) + habits
-  [
-    Observation { causes: causes.map(cause => F64(cause.warmth)), outcome: F64(turn.warmth) },
-    Observation { causes: causes.map(cause => F64(cause.light)), outcome: F64(turn.light) },
-  ]
-}
-
 // The dials' own rounding can look like a pull of a point or so, even in a perfect eye.
 const least_margin = 2
 
-fn to_finding(kind: Trait, estimate: regression.Estimate) -> Finding {
+fn to_finding(kind: Trait, estimate: Estimate) -> Finding {
   Finding {
     kind,
     pull: (100.0 * estimate.value).round().to_int_clamped(-10_000, 10_000),

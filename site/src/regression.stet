@@ -4,7 +4,7 @@ import math
 pub data Observation { causes: List<F64>, outcome: F64 }
 
 // The true value is within `margin` of `value` 99 times in 100, if the noise is normal.
-pub data Estimate { value: F64, standard_error: F64, margin: F64 }
+pub data Estimate { value: F64, standard_error: F64 = 0.0, margin: F64 = 0.0 }
 
 // With fewer observations to spare than this, the noise can't be judged.
 const fewest_to_spare = 5

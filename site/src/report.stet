@@ -51,7 +51,8 @@ view Method() {
       "of the others. If your errors follow one kind wherever it leans, that kind is pulling you."
     </p>
     <p>
-      "A steady habit, such as always mixing too dark, is set aside and isn't blamed on any bean. "
+      "A steady habit, such as always mixing too dark, stopping short or overshooting, is set aside "
+      "and isn't blamed on any bean. "
       "The ranges are 99% intervals, and a pull is called clear only when its range leaves out 50%. "
       "A hint may well be chance. This is a game, and not an eye test."
     </p>

@@ -1,0 +1,86 @@
+// Tells the eye from the hand, by fitting this to each dial of each batch:
+//
+//     turn = reach * (average + each trait's pull * its gap) + offset
+//
+// Colors are measured from where the dials start. The sum in brackets is what the eye saw, and each
+// dial has its own reach and offset for what the hand then did. A hand that goes halfway has a
+// reach of 0.5.
+import math
+import ./mix { Offset }
+import ./notebook { Trial }
+import ./regression { Estimate, Observation }
+import ./traits { Trait }
+
+type Axis = warmth | light
+
+// One dial in one batch.
+data Reading { axis: Axis, average: F64, gaps: List<F64>, turn: F64 }
+
+// There's a pull for each Trait, and a reach for each Axis.
+data Fit { pulls: List<Estimate>, reaches: List<Estimate> }
+
+// The pulls and the reaches multiply each other, so each round improves on the last one's guess at
+// both. It takes about three for a steady hand.
+const rounds = 8
+
+// Returns each trait's pull, as a fraction of the weight. It's none unless both dials have followed
+// the batches.
+pub fn pulls(trials: [Trial]) -> List<Estimate>? {
+  readings = trials.flat_map(trial => Axis.all.map(axis => reading_of(trial, axis)))
+  var fit = Fit {
+    pulls: Trait.all.map(_ => Estimate { value: 0.0 }),
+    reaches: Axis.all.map(_ => Estimate { value: 1.0 }),
+  }
+
+  for _ in 0..rounds { fit = try improved(fit, readings) }
+  if fit.reaches.all(is_following) { fit.pulls } else { none }
+}
+
+// Below this reach, the sliders' steps are too coarse to show what the eye saw.
+const least_reach = 0.1
+
+fn is_following(reach: Estimate) -> Bool {
+  reach.value > least_reach and reach.value > 2.0 * reach.standard_error
+}
+
+fn reading_of(trial: Trial, axis: Axis) -> Reading {
+  Reading {
+    axis,
+    average: along(axis, mix.nearest(trial.average).offset_from(mix.middle)),
+    gaps: Trait.all.map(kind => along(axis, trial.gap(kind))),
+    turn: along(axis, trial.guess.offset_from(mix.middle)),
+  }
+}
+
+fn along(axis: Axis, offset: Offset) -> F64 {
+  match axis {
+    :warmth => F64(offset.warmth)
+    :light => F64(offset.light)
+  }
+}
+
+// This is a step of the Gauss-Newton method. Near the last fit, a product of reach and pull is
+// close to `last reach * pull + reach * last pull - last reach * last pull`, which is linear. Since
+// both are fitted at once, doubt about the reaches widens the pulls' margins.
+fn improved(last: Fit, readings: [Reading]) -> Fit? {
+  last_pulls = last.pulls.map(pull => pull.value)
+  observations = readings.map(reading => {
+    reach = last.reaches[Int(reading.axis)].value
+    pulled = math.dot(last_pulls, reading.gaps)
+    for_pulls = reading.gaps.map(gap => reach * gap)
+    for_reaches = only_on(reading.axis, reading.average + pulled)
+    for_offsets = only_on(reading.axis, 1.0)
+    Observation {
+      causes: for_pulls + for_reaches + for_offsets,
+      outcome: reading.turn + reach * pulled,
+    }
+  })
+
+  estimates = try regression.fit(observations)
+  Fit { pulls: estimates[..Trait.all.size], reaches: estimates[Trait.all.size..][..Axis.all.size] }
+}
+
+// A cause for each dial, of which only one is at work.
+fn only_on(axis: Axis, amount: F64) -> List<F64> {
+  Axis.all.map(other => if other == axis { amount } else { 0.0 })
+}
