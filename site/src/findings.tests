@@ -168,6 +168,15 @@ test "ranges hold the true shares about 99 times in 100, whether the hand is cau
   expect coverage(seeds, reach, (30.0, 30.0)) >= 0.98
 }
 
+test "a hand so bold that it hits the ends of the dials gets its share, and nothing else is blamed" {
+  reach = each(1.5, 2.0, 2.5, 3.0)
+  book = harvests([6, 7, 8], dealt => reaching(favoring(dealt, :large, 3.0), reach, reach))
+  var long = Notebook {}
+  for _ in 0..4 { long.trials.extend(book.trials) }
+  expect found_in(long).map(found => found.pull) == [25, 0, 0, 0]
+  expect blamed_in(long) == [Trait.large]
+}
+
 fn verdict_on(pull: Int, margin: Size) -> Verdict {
   Finding { kind: :dark, pull, margin }.verdict()
 }
