@@ -124,14 +124,17 @@ test "the range holds the share of a player who goes halfway, and wobbles by 3% 
   expect count_runs(book, (30.0, 30.0), 100, noisy => is_in_range(noisy, :large, 25)) >= 95
 }
 
-// Each dial gets its own reach, and its own steady offset.
+// Each dial gets its own reach, and its own steady offset. The boldest hands often hit the end of a
+// dial, so they play for longer.
 test "no steady habit of the hand changes a share" {
+  set_time_limit(2m)
+  (seeds, boldest) = each(([10][..], 1.25), ([11, 12, 13][..], 3.0))
   kind = each(Trait.all)
   (times, pull) = each((9.0, 40), (3.0, 25), (1.0, 0), (1.0 / 3.0, -25))
-  book = harvest(Int(kind) + 10, dealt => favoring(dealt, kind, times))
+  book = harvests(seeds, dealt => favoring(dealt, kind, times))
   var rng = random.new(9)
   for _ in 0..50 {
-    reach = (0.25 + rng.float(), 0.25 + rng.float())
+    reach = (0.25 + (boldest - 0.25) * rng.float(), 0.25 + (boldest - 0.25) * rng.float())
     offset = (F64(rng.between(-40, 40)), F64(rng.between(-40, 40)))
     habitual = remixed(book, seen => nudged(reaching(seen, reach.0, reach.1), offset.0, offset.1))
     for found in found_in(habitual) {
@@ -164,7 +167,7 @@ fn coverage(seeds: [Int], reach: (F64, F64), wobble: (F64, F64)) -> F64 {
 
 test "ranges hold the true shares about 99 times in 100, whether the hand is cautious or bold" {
   seeds = each([5][..], [6, 7, 8][..])
-  reach = each((0.5, 0.5), (1.0, 1.0), (1.3, 1.3), (0.5, 1.2), (1.2, 0.5))
+  reach = each((0.5, 0.5), (1.0, 1.0), (1.3, 1.3), (1.8, 1.8), (0.5, 1.2), (1.2, 0.5))
   expect coverage(seeds, reach, (30.0, 30.0)) >= 0.98
 }
 
