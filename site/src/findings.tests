@@ -136,7 +136,7 @@ test "no steady habit of the hand changes a share" {
   for _ in 0..50 {
     reach = (0.25 + (boldest - 0.25) * rng.float(), 0.25 + (boldest - 0.25) * rng.float())
     offset = (F64(rng.between(-40, 40)), F64(rng.between(-40, 40)))
-    habitual = remixed(book, seen => nudged(reaching(seen, reach.0, reach.1), offset.0, offset.1))
+    habitual = remixed(book, seen => reaching(nudged(seen, offset.0, offset.1), reach.0, reach.1))
     for found in found_in(habitual) {
       truth = if found.kind == kind { pull } else { 0 }
       expect (found.pull - truth).abs() <= 2 and is_in_range(habitual, found.kind, truth)

@@ -89,7 +89,7 @@ test "seven batches are too soon, whether the hand goes halfway or nowhere" {
 fn expect_no_weighing(tab: BrowserTab) {
   expect tab.texts(css("h2")) == ["Your mixes haven't followed the batches"]
   expect tab.texts(css(".lead")) == [
-    "They haven't changed with the beans enough to tell what your eye saw. "
+    "They don't track the beans closely enough to tell what your eye saw. "
       + "Play more batches, and move both sliders, or the pad, to the average that you see.",
   ]
   expect tab.count(css(".verdict, .range, .estimate")) == 0

@@ -51,7 +51,7 @@ pub fn headline_while_waiting(book: Notebook) -> Text {
 
 pub fn reason_to_wait(book: Notebook) -> Text {
   if is_varied(book) {
-    return "They haven't changed with the beans enough to tell what your eye saw. "
+    return "They don't track the beans closely enough to tell what your eye saw. "
       + "Play more batches, and move both sliders, or the pad, to the average that you see."
   }
 

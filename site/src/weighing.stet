@@ -26,7 +26,7 @@ const rounds = 8
 // Returns each trait's pull, as a fraction of the weight. It's none unless both dials have followed
 // the batches.
 pub fn pulls(trials: [Trial]) -> List<Estimate>? {
-  readings = trials.flat_map(trial => Axis.all.map(axis => reading_of(trial, axis)))
+  readings = trials.flat_map(trial => Axis.all.filter_map(axis => reading_of(trial, axis)))
   var fit = Fit {
     pulls: Trait.all.map(_ => Estimate { value: 0.0 }),
     reaches: Axis.all.map(_ => Estimate { value: 1.0 }),
@@ -43,7 +43,11 @@ fn is_following(reach: Estimate) -> Bool {
   reach.value > least_reach and reach.value > 2.0 * reach.standard_error
 }
 
-fn reading_of(trial: Trial, axis: Axis) -> Reading {
+// It's none if the dial was at an end, since the hand may have meant to go further.
+fn reading_of(trial: Trial, axis: Axis) -> Reading? {
+  setting = if axis == :warmth { trial.guess.warmth } else { trial.guess.light }
+  if setting == 0 or setting == mix.full_dial { return none }
+
   Reading {
     axis,
     average: along(axis, mix.nearest(trial.average).offset_from(mix.middle)),
