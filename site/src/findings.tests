@@ -171,6 +171,13 @@ test "ranges hold the true shares about 99 times in 100, whether the hand is cau
   expect coverage(seeds, reach, (30.0, 30.0)) >= 0.98
 }
 
+// The eye is unsteady here, so a dial that's turned less also wobbles less.
+test "a hand that's cautious on just one dial seldom gets a fair eye blamed" {
+  book = remixed(harvest(5, fair), seen => reaching(seen, 1.0, 0.3))
+  blamed = count_runs(book, (30.0, 9.0), 500, noisy => blamed_in(noisy) != [])
+  expect blamed <= 35
+}
+
 test "a hand so bold that it hits the ends of the dials gets its share, and nothing else is blamed" {
   reach = each(1.5, 2.0, 2.5, 3.0)
   book = harvests([6, 7, 8], dealt => reaching(favoring(dealt, :large, 3.0), reach, reach))
