@@ -171,6 +171,13 @@ test "ranges hold the true shares about 99 times in 100, whether the hand is cau
   expect coverage(seeds, reach, (30.0, 30.0)) >= 0.98
 }
 
+test "ranges hold the true shares as often, if the hand wobbles more on one dial" {
+  seeds = each([5][..], [6, 7, 8][..])
+  reach = each((1.0, 1.0), (1.2, 0.4), (0.4, 1.2))
+  wobble = each((30.0, 5.0), (5.0, 30.0))
+  expect coverage(seeds, reach, wobble) >= 0.98
+}
+
 // The eye is unsteady here, so a dial that's turned less also wobbles less.
 test "a hand that's cautious on just one dial seldom gets a fair eye blamed" {
   book = remixed(harvest(5, fair), seen => reaching(seen, 1.0, 0.3))
