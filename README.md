@@ -35,7 +35,7 @@ It's written in Stet, whose pages are experimental. It has been tried only in Ch
 - Only tested: the rule itself, on mixes that are random, that go backward or that leave one dial alone, and that the page shows no verdict or share when there are no findings.
 
 **A steady habit of stopping short or overshooting doesn't change a share,** though it may widen the range. The habit may differ between the dials.
-- Only tested, with simulated players: reaches from 0.25 to 3 move no share by more than 2 points, and with a wobble of 3% of each dial, at least 98% of the ranges hold the true share.
+- Only tested, with simulated players: reaches from 0.25 to 3 move no share by more than 2 points, and with a wobble of 3% on one dial or both, at least 98% of the ranges hold the true share.
 
 Page tests play the game by pointer, touch and keyboard, and read back the figures, the gauges and the canvas's pixels.
 
@@ -44,7 +44,7 @@ Page tests play the game by pointer, touch and keyboard, and read back the figur
 - **Independence is across batches.** Within one batch, the large beans differ in color from the small ones on purpose. Otherwise, favoring them would leave no trace in a guess.
 - **Bean colors lie on one flat sheet in Oklab,** so two dials are enough to mix any average. A batch's colors form a ring on it, so the average is seldom any bean's color.
 - **Each kind is half of a batch.** Dark means darker than the median bean, central means within a circle that has about half of the patio's area, and clustered means in one of eight heaps.
-- **The estimate is a least-squares fit** of your mixes to the true averages and the four gaps in color between those halves. Each dial has its own reach and its own steady offset, so neither is blamed on a bean.
+- **The estimate is a least-squares fit** of your mixes to the true averages and the four gaps in color between those halves. Each dial has its own reach and its own steady offset, so neither is blamed on a bean. Its wobble is judged separately too.
 - **A dial that's at an end is left out of the fit** for that batch, since the hand may have meant to go further. The batch keeps its points. A hand that often hits the ends may need a second harvest to get a report.
 - **A range is a 99% interval for one reading of one kind.** Reading the report after every batch gives chance more tries, and "A hint" needs only two thirds of the evidence. With an unsteady hand, one harvest often can't tell.
 - **A reload drops the batch in play,** and deals a new one. A look pauses while its tab is hidden. With reduced motion there's no rake, and the beans show for two seconds.

@@ -1,7 +1,8 @@
 // Ordinary least squares: finds how much of each cause best explains what was observed.
 import math
 
-pub data Observation { causes: List<F64>, outcome: F64 }
+// Groups are numbered from 0, and one may be noisier than another.
+pub data Observation { causes: List<F64>, outcome: F64, group: Int = 0 }
 
 // The true value is within `margin` of `value` 99 times in 100, if the noise is normal.
 pub data Estimate { value: F64, standard_error: F64 = 0.0, margin: F64 = 0.0 }
@@ -13,8 +14,7 @@ const fewest_to_spare = 5
 // causes always move together, so that nothing could tell them apart.
 pub fn fit(observations: [Observation]) -> List<Estimate>? {
   count = (try observations.first()).causes.size
-  spare = observations.size - count
-  if spare < fewest_to_spare { return none }
+  if observations.size - count < fewest_to_spare { return none }
 
   columns = List.filled_by(count, i => observations.map(seen => seen.causes[i]))
   outcomes = observations.map(seen => seen.outcome)
@@ -22,17 +22,51 @@ pub fn fit(observations: [Observation]) -> List<Estimate>? {
   moments = columns.map(column => math.dot(column, outcomes))
   values = inverse.map(row => math.dot(row, moments))
 
-  residuals = observations.map(seen => seen.outcome - math.dot(seen.causes, values))
-  variance = math.dot(residuals, residuals) / F64(spare)
-  List.filled_by(count, i => {
-    standard_error = (variance * inverse[i][i]).sqrt()
-    Estimate { value: values[i], standard_error, margin: critical_t(spare) * standard_error }
-  })
+  var noises = List<Noise>()
+  for group in 0..=try observations.map(seen => seen.group).max() {
+    noises.push(try noise_in(observations.filter(seen => seen.group == group), values, inverse))
+  }
+
+  List.filled_by(count, cause => estimate(values[cause], cause, noises))
+}
+
+// What one group's noise adds to the variance of each cause's estimate, and how many observations'
+// worth of evidence there is for that.
+data Noise { variances: List<F64>, spare: F64 }
+
+// It's none if the fit has used up the group, leaving nothing to judge its noise by.
+fn noise_in(group: [Observation], values: [F64], inverse: [List<F64>]) -> Noise? {
+  var squared_error = 0.0, spare = 0.0, squared_sways = List.filled(values.size, 0.0)
+  for seen in group {
+    squared_error += (seen.outcome - math.dot(seen.causes, values)).powi(2)
+    spare += 1.0
+    for cause, row in inverse {
+      // This is how far the cause's estimate would move, if the outcome were larger by 1.
+      sway = math.dot(row, seen.causes)
+      squared_sways[cause] += sway * sway
+      spare -= sway * seen.causes[cause]
+    }
+  }
+
+  if spare < 1.0 { return none }
+  Noise { variances: squared_sways.map(total => total * squared_error / spare), spare }
+}
+
+// The degrees of freedom are Welch's, which lean toward those of the group that adds the most.
+fn estimate(value: F64, cause: Int, noises: [Noise]) -> Estimate {
+  variance = math.sum_of(noises, noise => noise.variances[cause])
+  if variance == 0.0 { return Estimate { value } }
+  doubt = math.sum_of(noises, noise => (noise.variances[cause] / variance).powi(2) / noise.spare)
+  Estimate {
+    value,
+    standard_error: variance.sqrt(),
+    margin: critical_t(1.0 / doubt) * variance.sqrt(),
+  }
 }
 
 // Student's t for a two-sided 99% interval, by the Cornish-Fisher series.
-fn critical_t(degrees_of_freedom: Int) -> F64 {
-  x = 1.0 / F64(degrees_of_freedom)
+fn critical_t(degrees_of_freedom: F64) -> F64 {
+  x = 1.0 / degrees_of_freedom
   2.5758 + x * (4.9165 + x * (8.8348 + x * (12.144 + x * 12.06)))
 }
 

@@ -77,6 +77,7 @@ fn improved(last: Fit, readings: [Reading]) -> Fit? {
     Observation {
       causes: for_pulls + for_reaches + for_offsets,
       outcome: reading.turn + reach * pulled,
+      group: Int(reading.axis),
     }
   })
 
