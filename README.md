@@ -28,14 +28,14 @@ It's written in Stet, whose pages are experimental. It has been tried only in Ch
 **Batches vary size and color independently before either is blamed.**
 - Proved: over the eight recipes, the large beans lean toward each of four colors once with a strong contrast and once with a weak one. On each dial, the leans of the large, central and clustered beans, the whole batch's lean and the contrast are all uncorrelated. The recipe that's chosen next is always one that has been played least.
 - Proved: there are no findings until every recipe has been played, and the large beans have been measured as darker, paler, greener and browner than the small ones in at least one batch each. A finding counts as a clear pull exactly when its range leaves out a fair share.
-- Only tested: that dealt beans follow their recipe, measuring them, and the estimates and ranges themselves. Simulated players with known biases are measured correctly, and a fair but unsteady one is wrongly blamed in at most 7% of 500 simulated harvests.
+- Only tested: that dealt beans follow their recipe, measuring them, and the estimates and ranges themselves. Simulated players with known biases are measured correctly, and a fair but unsteady one is wrongly blamed in at most 7% of the simulated harvests that get a report.
 
-**An eye is judged only if the mixes have followed the batches.** A dial's *reach* is how far your hand turns it, as a fraction of the way from its start to the color that you saw. The rule for "enough" is that **each dial's fitted reach is more than a tenth, and more than twice its standard error.** Until then no kind gets a verdict or a share, and the report says why and what to do.
+**An eye is judged only if the mixes have followed the batches.** A dial's *reach* is how far your hand turns it, as a fraction of the way from its start to the color that you saw. The rule for "enough" is that **each dial's fitted reach is more than a tenth, and more than twice its standard error.** Until then no kind gets a verdict or a share, and the report says why and what to do. The fit takes in every saved batch, so after many careless ones, **Start over** is the quickest way to a narrow range.
 - Proved: there are no findings if every mix was the same color.
-- Only tested: the rule itself, on mixes that are random, that go backward or that leave one dial alone, and that the page shows no verdict or share when there are no findings.
+- Only tested: the rule itself, on mixes that are random, that go backward, that barely move or that leave one dial alone, and that the page shows no verdict or share when there are no findings.
 
 **A steady habit of stopping short or overshooting doesn't change a share,** though it may widen the range. The habit may differ between the dials.
-- Only tested, with simulated players: reaches from 0.25 to 3 move no share by more than 2 points, and with a wobble of 3% on one dial or both, at least 98% of the ranges hold the true share.
+- Only tested, with simulated players. With no wobble, reaches from 0.25 to 3 move no share by more than 2 points. With a wobble of 3% on one dial or both, and reaches from 0.4 to 1.8, at least 98% of the ranges hold the true share.
 
 Page tests play the game by pointer, touch and keyboard, and read back the figures, the gauges and the canvas's pixels.
 

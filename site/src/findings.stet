@@ -52,8 +52,11 @@ pub fn findings(book: Notebook) -> List<Finding>? {
   }
 
   if not is_varied(book) { return none }
+
+  // The fit refuses these too, but only this check is exact enough to prove.
   first_color = book.trials[0].guess.shade()
   if book.trials.all(trial => trial.guess.shade() == first_color) { return none }
+
   estimates = try weighing.pulls(book.trials)
   Trait.all.map(kind => to_finding(kind, estimates[Int(kind)]))
 }

@@ -75,6 +75,13 @@ test "there are no findings unless both dials follow the batches" {
   }
 }
 
+test "a steady hand has to go more than a tenth of the way, on each dial" {
+  book = harvest(1, fair)
+  expect findings(remixed(book, seen => reaching(seen, 0.09, 1.0))) is none
+  expect findings(remixed(book, seen => reaching(seen, 1.0, 0.09))) is none
+  expect findings(remixed(book, seen => reaching(seen, 0.11, 0.11))) is not none
+}
+
 // Plays the same batches `runs` times with an unsteady hand, and counts the runs that pass `test`.
 fn count_runs(book: Notebook, wobble: (F64, F64), runs: Int, passes: fn(Notebook) -> Bool) -> Int {
   var rng = random.new(9), count = 0
