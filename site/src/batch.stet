@@ -3,7 +3,7 @@ import random
 import ./dye
 import ./patio { Patio, Spot, is_on_patio, overlap }
 import ./recipe { Recipe }
-import ./scatter
+import ./scatter { bean_count }
 import ./shade { Shade, is_mean }
 
 pub data Bean { spot: Spot, shade: Shade }
@@ -27,13 +27,25 @@ pub type Batch {
 // Puts a bean of each shade on the spot that's at the same place in the patio's list.
 pub fn Batch.new(recipe: Recipe, ground: Patio, shades: [Shade]) -> Batch {
   require shades.size == ground.spots.size and shades.size > 0
+  claim result.recipe == recipe and result.beans.size == shades.size
+  claim every i, bean in result.beans { bean.spot == ground.spots[i] and bean.shade == shades[i] }
 
   beans = List.filled_by(shades.size, i => Bean { spot: ground.spots[i], shade: shades[i] })
   average = shade.average(beans.map(bean => bean.shade))
   Batch { recipe, beans, average }
 }
 
-pub fn deal(recipe: Recipe, seed: Int) -> Batch {
+// The game only plays batches of this size, which is what the wheel has seats for.
+pub type FullBatch = Batch where it.beans.size == bean_count
+
+pub fn deal(recipe: Recipe, seed: Int) -> FullBatch {
+  claim result.beans.size == bean_count and result.recipe == recipe
+
+  // So half of the beans are large, whether they're central or not, and heaped or not.
+  claim every kind: scatter.Kind {
+    scatter.count_kind(result.beans.map(bean => bean.spot), kind) == bean_count / 8
+  }
+
   var rng = random.new(seed)
   ground = scatter.scatter(edit rng)
   ring = dye.choose_ring(recipe, edit rng)

@@ -13,7 +13,7 @@ pub type Phase = welcome | looking | mixing | revealed
 pub var phase = Phase.welcome
 
 // Until the first batch is dealt, this is only a sample for the first screen.
-pub var dealt = batch.deal(:java, 5)
+pub var dealt: batch.FullBatch = batch.deal(:java, 5)
 
 pub var guess = mix.middle
 

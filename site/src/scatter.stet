@@ -11,6 +11,10 @@ const heap_size = 16
 const heaps_per_zone = 4
 const loose_per_kind = 32
 
+// Half of each heap is large beans.
+const half_heap = heap_size / 2
+const heaped_per_kind = heaps_per_zone * half_heap
+
 // The bare ground that a bean has round it, in a heap and by itself.
 const heap_gap = 1
 const loose_gap = 15
@@ -20,7 +24,21 @@ const patience = 4000
 
 type Crowded {}
 
+// The three things that a spot says about its bean.
+pub data Kind { is_large: Bool, is_central: Bool, is_in_heap: Bool }
+
+pub spec fn count_kind(spots: [Spot], kind: Kind) -> Int {
+  spots.count(spot => {
+    spot.is_large() == kind.is_large
+      and spot.is_central() == kind.is_central
+      and spot.is_in_heap == kind.is_in_heap
+  })
+}
+
 pub fn scatter(edit rng: Rng) -> Patio {
+  claim result.spots.size == bean_count
+  claim every kind: Kind { count_kind(result.spots, kind) == bean_count / 8 }
+
   loop {
     return try_layout(edit rng) catch _ { continue }
   }
@@ -28,21 +46,78 @@ pub fn scatter(edit rng: Rng) -> Patio {
 
 // The bulkiest things go first, while there's most room.
 fn try_layout(edit rng: Rng) -> Patio {
+  claim if succeeds { result.spots.size == bean_count }
+  claim if succeeds {
+    every kind: Kind { count_kind(result.spots, kind) == bean_count / 8 }
+  }
+
   var ground = Patio()
-  for is_central in [true, false] {
-    for _ in 0..heaps_per_zone { add_heap(edit ground, edit rng, is_central) }
-  }
-
-  for is_large in [true, false] {
-    for is_central in [true, false] {
-      for _ in 0..loose_per_kind { add_loose(edit ground, edit rng, is_large, is_central) }
-    }
-  }
-
+  add_heaps(edit ground, edit rng, is_central: true)
+  add_heaps(edit ground, edit rng, is_central: false)
+  add_loose_beans(edit ground, edit rng, is_large: true, is_central: true)
+  add_loose_beans(edit ground, edit rng, is_large: true, is_central: false)
+  add_loose_beans(edit ground, edit rng, is_large: false, is_central: true)
+  add_loose_beans(edit ground, edit rng, is_large: false, is_central: false)
   ground
 }
 
+// Whether `after` has `count` more spots than `before`, and they're all of this kind.
+spec fn has_gained(before: [Spot], after: [Spot], count: Int, gained: Kind) -> Bool {
+  after.size == before.size + count and every kind: Kind {
+    count_kind(after, kind) == count_kind(before, kind) + if kind == gained { count } else { 0 }
+  }
+}
+
+// The same for heaps in one zone, which gain `large` large spots and `small` small ones.
+spec fn has_heaped(
+  before: [Spot],
+  after: [Spot],
+  large: Int,
+  small: Int,
+  is_central: Bool,
+) -> Bool {
+  after.size == before.size + large + small and every kind: Kind {
+    gain = if kind.is_large { large } else { small }
+    count_kind(after, kind) - count_kind(before, kind)
+      == if kind.is_in_heap and kind.is_central == is_central { gain } else { 0 }
+  }
+}
+
+fn add_loose_beans(edit ground: Patio, edit rng: Rng, is_large: Bool, is_central: Bool) {
+  spec kind = Kind { is_large, is_central, is_in_heap: false }
+  claim if succeeds {
+    has_gained(old ground.spots, ground.spots, loose_per_kind, kind)
+  }
+
+  for added in 0..loose_per_kind {
+    invariant has_gained(old ground.spots, ground.spots, added, kind)
+
+    add_loose(edit ground, edit rng, is_large, is_central)
+  }
+}
+
+fn add_heaps(edit ground: Patio, edit rng: Rng, is_central: Bool) {
+  claim if succeeds {
+    has_heaped(old ground.spots, ground.spots, heaped_per_kind, heaped_per_kind, is_central)
+  }
+
+  for added in 0..heaps_per_zone {
+    invariant has_heaped(
+      old ground.spots,
+      ground.spots,
+      half_heap * added,
+      half_heap * added,
+      is_central,
+    )
+
+    add_heap(edit ground, edit rng, is_central)
+  }
+}
+
 fn add_loose(edit ground: Patio, edit rng: Rng, is_large: Bool, is_central: Bool) {
+  spec kind = Kind { is_large, is_central, is_in_heap: false }
+  claim if succeeds { has_gained(old ground.spots, ground.spots, 1, kind) }
+
   radius = pick_radius(edit rng, is_large)
   for _ in 0..patience {
     spot = Spot { x: rng.below(side), y: rng.below(side), radius }
@@ -53,14 +128,30 @@ fn add_loose(edit ground: Patio, edit rng: Rng, is_large: Bool, is_central: Bool
 }
 
 fn add_heap(edit ground: Patio, edit rng: Rng, is_central: Bool) {
+  claim if succeeds {
+    has_heaped(old ground.spots, ground.spots, half_heap, half_heap, is_central)
+  }
+
   core = find_heap_site(ground, edit rng, is_central)
   var sizes = List.filled_by(heap_size, i => i % 2 == 0)
   rng.shuffle(edit sizes)
-  for is_large in sizes { add_to_heap(edit ground, edit rng, core, is_large) }
+  for at, is_large in sizes {
+    invariant has_heaped(
+      old ground.spots,
+      ground.spots,
+      sizes[..at].count(it => it),
+      at - sizes[..at].count(it => it),
+      is_central,
+    )
+
+    add_to_heap(edit ground, edit rng, core, is_large)
+  }
 }
 
 // A heap needs open ground, well inside its own zone. The outer zone has that only in its corners.
 fn find_heap_site(ground: Patio, edit rng: Rng, is_central: Bool) -> Spot {
+  claim if succeeds { result.is_central() == is_central }
+
   for _ in 0..patience {
     core = Spot { x: rng.between(105, side - 105), y: rng.between(105, side - 105), radius: 1 }
     from_center = F64(core.squared_distance_to(center, center)).sqrt()
@@ -74,6 +165,9 @@ fn find_heap_site(ground: Patio, edit rng: Rng, is_central: Bool) -> Spot {
 
 // The search spirals out from the heap's core, so the bean settles against those already there.
 fn add_to_heap(edit ground: Patio, edit rng: Rng, core: Spot, is_large: Bool) {
+  spec kind = Kind { is_large, is_central: core.is_central(), is_in_heap: true }
+  claim if succeeds { has_gained(old ground.spots, ground.spots, 1, kind) }
+
   radius = pick_radius(edit rng, is_large)
   start = rng.float() * tau
   for step in 0..patience {

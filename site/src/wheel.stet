@@ -53,7 +53,7 @@ fn in_wheel_order(seats: [Seat]) -> List<Int> {
 
 // Returns a seat for each of the batch's beans, in the same order.
 pub fn seat_beans(dealt: Batch) -> List<Seat> {
-  require dealt.beans.size == bean_count
+  proved require dealt.beans.size == bean_count
 
   wishes = dealt.beans.map(bean => wish_of(dealt, bean))
   seats = empty_seats()
