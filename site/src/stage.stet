@@ -100,6 +100,6 @@ fn paint_answer(pen: CanvasRenderingContext2D) {
   paint_beans(pen, beans)
   if game.sort_time == 0 { return }
   progress = pose.eased(F64(game.sort_time) / F64(pose.sorting_time))
-  hub = pose.centerpiece(game.guess.shade(), 105.0 * progress)
+  hub = pose.centerpiece(game.guess.shade(), wheel.answer_radius * progress)
   paint_beans(pen, [pose.Pose { ..hub, other_half: game.dealt.average }])
 }

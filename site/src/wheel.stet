@@ -21,7 +21,28 @@ const hub_radius = 184.0
 const ring_width = 47.0
 const wedge_size = 16
 
-// Every seat has room for the largest bean.
+// The bean that shows the answer lies in the middle of the wheel, and is this large.
+pub const answer_radius = 105.0
+
+const empty_wheel = empty_seats()
+
+// The build works this out, from every pair of seats.
+const is_roomy: Bool = has_room_for_largest(empty_wheel)
+claim is_roomy and empty_wheel.size == bean_count
+
+// Whether the largest bean, in any seat, is clear of the answer, the edge and the other seats.
+fn has_room_for_largest(seats: [Seat]) -> Bool {
+  radius = F64(patio.largest_radius)
+  for i, seat in seats {
+    if not (answer_radius + radius <= seat.distance <= F64(patio.center) - radius) { return false }
+    for other in seats[..i] {
+      if not ((seat.x() - other.x()).hypot(seat.y() - other.y()) >= 2.0 * radius) { return false }
+    }
+  }
+
+  true
+}
+
 fn empty_seats() -> List<Seat> {
   var seats = List<Seat>()
   for ring, size in ring_sizes {
@@ -34,40 +55,70 @@ fn empty_seats() -> List<Seat> {
   seats
 }
 
-// Where a bean would sit if it had the wheel to itself.
-fn wish_of(dealt: Batch, bean: batch.Bean) -> Seat {
-  offset = mix.nearest(bean.shade).offset_from(mix.nearest(dealt.average))
-  Seat { angle: F64(offset.light).atan2(F64(offset.warmth)), distance: dealt.miss(bean.shade) }
+// Where each bean would sit if it had the wheel to itself.
+fn wishes_of(dealt: Batch) -> List<Seat> {
+  dealt.beans.map(bean => {
+    offset = mix.nearest(bean.shade).offset_from(mix.nearest(dealt.average))
+    Seat { angle: F64(offset.light).atan2(F64(offset.warmth)), distance: dealt.miss(bean.shade) }
+  })
+}
+
+// Whether these are the numbers below `count`, each once.
+spec fn is_numbering(numbers: [Int], count: Int) -> Bool {
+  numbers.size == count
+    and numbers.all(number => 0 <= number < count)
+    and numbers.all_distinct(number => number)
 }
 
 // Lists the seats' numbers a wedge at a time, and from the hub outward within each wedge.
 fn in_wheel_order(seats: [Seat]) -> List<Int> {
+  claim is_permutation(result, range_list(0, seats.size))
+
   by_angle = List.filled_by(seats.size, i => i).sorted_by(i => seats[i].angle.ordered_bits())
   var order = List<Int>()
-  for wedge in by_angle.chunks(wedge_size) {
+  while order.size < by_angle.size {
+    invariant order.size <= by_angle.size and is_permutation(order, by_angle[..order.size])
+
+    wedge = by_angle[order.size..min(order.size + wedge_size, by_angle.size)]
     order.append(wedge.sorted_by(i => seats[i].distance.ordered_bits()))
   }
 
   order
 }
 
+// Says which seat of the empty wheel each bean gets. No two get the same one.
+fn seat_numbers(wishes: [Seat]) -> List<Int> {
+  require wishes.size == bean_count
+  claim is_numbering(result, bean_count)
+
+  seat_order = in_wheel_order(empty_wheel)
+  bean_order = in_wheel_order(wishes)
+  ranks = List.filled_by(bean_count, rank => rank).sorted_by(rank => bean_order[rank])
+  ranks.map(rank => seat_order[rank])
+}
+
+// The whole wheel is turned so that the beans are, on average, in the direction that they wish.
+fn turn_for(wishes: [Seat]) -> F64 {
+  (math.sum_of(wishes, wish => wish.angle) - math.sum_of(empty_wheel, seat => seat.angle))
+    / F64(bean_count)
+}
+
 // Returns a seat for each of the batch's beans, in the same order.
 pub fn seat_beans(dealt: Batch) -> List<Seat> {
   proved require dealt.beans.size == bean_count
 
-  wishes = dealt.beans.map(bean => wish_of(dealt, bean))
-  seats = empty_seats()
-  seat_order = in_wheel_order(seats)
-
-  // The whole wheel is turned so that the beans are, on average, in the direction that they wish.
-  turn = (math.sum_of(wishes, wish => wish.angle) - math.sum_of(seats, seat => seat.angle))
-    / F64(bean_count)
-
-  var taken = copy wishes
-  for rank, bean in in_wheel_order(wishes) {
-    seat = seats[seat_order[rank]]
-    taken[bean] = Seat { ..seat, angle: seat.angle + turn }
+  // Each bean has its own seat of the empty wheel, and they're all turned by the same angle.
+  spec numbers = seat_numbers(wishes_of(dealt))
+  claim result.size == bean_count and is_numbering(numbers, bean_count)
+  claim every i, seat in result {
+    identical(seat.distance, empty_wheel[numbers[i]].distance)
+      and identical(seat.angle, empty_wheel[numbers[i]].angle + turn_for(wishes_of(dealt)))
   }
 
-  taken
+  wishes = wishes_of(dealt)
+  turn = turn_for(wishes)
+  seat_numbers(wishes).map(number => {
+    seat = empty_wheel[number]
+    Seat { ..seat, angle: seat.angle + turn }
+  })
 }

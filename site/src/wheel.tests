@@ -1,3 +1,4 @@
+import ./pose
 import ./recipe { Recipe }
 
 test "every bean has a seat of its own, where it's fully visible" {
@@ -34,4 +35,17 @@ test "the beans by the hub are closer to the average than those at the rim" {
   }
 
   expect math.sum(by_hub) / F64(by_hub.size) < 0.8 * math.sum(by_rim) / F64(by_rim.size)
+}
+
+// This goes by where the beans are drawn, once the wheel has been turned and they've landed.
+test "no sorted bean covers another or the answer, in any deal" (recipe: Recipe, seed: u32) {
+  dealt = batch.deal(recipe, seed)
+  landed = pose.sorting(dealt, seat_beans(dealt), pose.sorting_time)
+  expect landed.map(bean => bean.shade) == dealt.beans.map(bean => bean.shade)
+  for i, bean in landed {
+    expect 105.0 + bean.radius <= bean.distance_from_center() <= 500.0 - bean.radius
+    expect landed[..i].all(other => {
+      (bean.x - other.x).hypot(bean.y - other.y) >= bean.radius + other.radius
+    })
+  }
 }
