@@ -4,7 +4,7 @@ import ./dye
 import ./patio { Patio, Spot, is_on_patio, overlap }
 import ./recipe { Recipe }
 import ./scatter { bean_count }
-import ./shade { Shade, is_mean }
+import ./shade { Shade, is_distance, is_mean }
 
 pub data Bean { spot: Spot, shade: Shade }
 
@@ -53,15 +53,35 @@ pub fn deal(recipe: Recipe, seed: Int) -> FullBatch {
 }
 
 // The error of a guess, in points.
-pub fn Batch.miss(self, guess: Shade) -> F64 { guess.points_from(@average) }
+pub fn Batch.miss(self, guess: Shade) -> F64 {
+  claim is_distance(result, guess, @average)
+
+  guess.points_from(@average)
+}
 
 pub fn Batch.count_farther_than(self, guess: Shade) -> Int {
+  claim result == @beans.count(bean => @miss(bean.shade) > @miss(guess))
+
+  prove every bean in @beans {
+    (@miss(bean.shade) > @miss(guess))
+      == (bean.shade.squared_distance(@average) > guess.squared_distance(@average))
+  } by {
+    shade.nearer_scores_better(guess, bean.shade, @average)
+  }
+
   error = guess.squared_distance(@average)
   @beans.count(bean => bean.shade.squared_distance(@average) > error)
 }
 
 // How many points from the average the most average bean is.
 pub fn Batch.nearest_miss(self) -> F64 {
+  claim any bean in @beans { is_distance(result, bean.shade, @average) }
+  claim every bean in @beans { result <= @miss(bean.shade) }
+
   nearest = @beans.min_by(bean => bean.shade.squared_distance(@average)) else panic("no beans")
+  prove every bean in @beans { @miss(nearest.shade) <= @miss(bean.shade) } by {
+    shade.nearer_scores_better(bean.shade, nearest.shade, @average)
+  }
+
   @miss(nearest.shade)
 }

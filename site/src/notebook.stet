@@ -4,7 +4,7 @@ import math
 import ./batch { Batch }
 import ./mix { Mix, Offset }
 import ./recipe { Recipe }
-import ./shade { Shade }
+import ./shade { Shade, is_distance }
 import ./traits { Trait }
 
 // A harvest is one batch of each recipe.
@@ -18,6 +18,10 @@ pub data Trial { recipe: Recipe, average: Shade, guess: Mix, gaps: Gaps }
 pub Trial is Json
 
 pub fn Trial.new(batch: Batch, guess: Mix) -> Trial {
+  claim result.recipe == batch.recipe and result.average == batch.average and result.guess == guess
+  claim every kind: Trait { result.gap(kind) == traits.gap(batch, kind) }
+  claim result.miss() == batch.miss(guess.shade())
+
   gaps = Gaps {
     large: traits.gap(batch, :large),
     dark: traits.gap(batch, :dark),
@@ -38,7 +42,11 @@ pub fn Trial.gap(self, kind: Trait) -> Offset {
 }
 
 // The error in points.
-pub fn Trial.miss(self) -> F64 { @guess.shade().points_from(@average) }
+pub fn Trial.miss(self) -> F64 {
+  claim is_distance(result, @guess.shade(), @average)
+
+  @guess.shade().points_from(@average)
+}
 
 // The error along each dial.
 pub fn Trial.error(self) -> Offset { @guess.offset_from(mix.nearest(@average)) }

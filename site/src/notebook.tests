@@ -30,3 +30,7 @@ test "a trial keeps each trait's own gap" {
   kind = each(Trait.all)
   expect Trial(dealt, mix.middle).gap(kind) == traits.gap(dealt, kind)
 }
+
+test "a notebook reads back as it was saved" (book: Notebook) {
+  expect json.try_decode<Notebook>(json.encode(book)) == book
+}

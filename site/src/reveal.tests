@@ -2,7 +2,8 @@ import test_tabs { BrowserTab, css, wait }
 import ./batch
 import ./luck { Luck }
 import ./mix { Mix }
-import ./players { NoLuck, color_of, lock_in, look, opaque, open_game, turn_dials }
+import ./notebook { Trial }
+import ./players { NoLuck, color_of, lock_in, look, opaque, open_game, saved_trials, turn_dials }
 import ./pose
 
 with test_tabs, Luck = NoLuck {}
@@ -35,6 +36,17 @@ test "the answer says how far off the guess was, and which way" {
   expect map_position(tab, "circle.truth") == (235.0, 96.0)
   expect map_position(tab, "circle.yours") == (261.0, 61.0)
   expect tab.count(css(".dot")) == 256 and tab.count(css(".faint")) == 0
+}
+
+test "what's saved is the batch that was shown and the mix that was made, with the same points" {
+  set_time_limit(2m)
+  tab = guess_too_pale()
+  [saved] = saved_trials(tab) else panic("not one trial")
+  expect saved == Trial(batch.deal(:bourbon, 0), Mix { warmth: 700, light: 750 })
+  expect mix.nearest(saved.average) == Mix { warmth: 625, light: 573 }
+  tab.reload()
+  tab.click("Your eye")
+  expect tab.texts(css(".history li")) == ["8.9"]
 }
 
 test "picking a trait shows just those beans, back where they lay" {

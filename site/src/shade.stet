@@ -17,6 +17,11 @@ pub fn Shade.color(self) -> Color {
 }
 
 pub fn Shade.squared_distance(self, other: Shade) -> Int {
+  claim result == squared_length(
+    @lightness - other.lightness,
+    @redness - other.redness,
+    @yellowness - other.yellowness,
+  )
   claim result >= 0
   claim (result == 0) == (self == other)
 
@@ -25,10 +30,37 @@ pub fn Shade.squared_distance(self, other: Shade) -> Int {
     + square(@yellowness - other.yellowness)
 }
 
+spec fn squared_length(x: Int, y: Int, z: Int) -> Int { x * x + y * y + z * z }
+
+// Whether `points` is the straight distance between the two in Oklab, at 100 of our units to the
+// point. The tolerance is for a float's rounding, and is far less than one squared unit.
+pub spec fn is_distance(points: F64, from: Shade, to: Shade) -> Bool {
+  points >= 0.0 and (points * points * 10_000.0 - F64(from.squared_distance(to))).abs() <= 0.001
+}
+
 // The distance as the player sees it, in points. From black to white is 100.
 pub fn Shade.points_from(self, other: Shade) -> F64 {
-  F64(@squared_distance(other)).sqrt() * 100.0 / units
+  claim is_distance(result, self, other)
+  claim (result == 0.0) == (self == other)
+
+  to_points(@squared_distance(other))
 }
+
+// Of two guesses, the nearer to the answer gets fewer points, and a tie stays a tie.
+pub proof fn nearer_scores_better(a: Shade, b: Shade, answer: Shade) {
+  claim (a.points_from(answer) < b.points_from(answer))
+    == (a.squared_distance(answer) < b.squared_distance(answer))
+
+  points_rise(a.squared_distance(answer), b.squared_distance(answer))
+  points_rise(b.squared_distance(answer), a.squared_distance(answer))
+}
+
+proof fn points_rise(low: Int, high: Int) {
+  require 0 <= low <= 1_200_000_000 and 0 <= high <= 1_200_000_000
+  claim if low < high { to_points(low) < to_points(high) }
+}
+
+fn to_points(squared_distance: Int) -> F64 { F64(squared_distance).sqrt() * 100.0 / units }
 
 fn square(number: Int) -> Int { number * number }
 

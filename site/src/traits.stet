@@ -12,6 +12,19 @@ pub table Trait | title: Str  | opposite: Str | heading: Str {
 
 // Says, for each of the batch's beans in order, whether it has the trait.
 pub fn members(batch: Batch, kind: Trait) -> List<Bool> {
+  claim result.size == batch.beans.size
+  claim every i, bean in batch.beans {
+    match kind {
+      :large => result[i] == bean.spot.is_large()
+      :central => result[i] == bean.spot.is_central()
+      :clustered => result[i] == bean.spot.is_in_heap
+      // Every dark bean is darker than every pale one.
+      :dark => every j, other in batch.beans {
+        if result[i] and not result[j] { bean.shade.lightness < other.shade.lightness }
+      }
+    }
+  }
+
   match kind {
     :large => batch.beans.map(bean => bean.spot.is_large())
     :central => batch.beans.map(bean => bean.spot.is_central())
