@@ -22,6 +22,9 @@ pub fn Finding.verdict(self) -> Verdict {
   // Nothing is blamed while a fair share is still in its range.
   claim (result == :blamed) == (@pull - @margin > 0 or @pull + @margin < 0)
 
+  // No eye is called even unless its whole range is from 40% to 60%.
+  claim (result == :even) == (-10 <= @pull - @margin <= 0 <= @pull + @margin <= 10)
+
   strength = @pull.abs()
   if strength > @margin { return :blamed }
   if strength + @margin <= negligible { return :even }
@@ -51,6 +54,20 @@ pub fn findings(book: Notebook) -> List<Finding>? {
     any trial in trials { trial.guess.shade() != trials[0].guess.shade() }
   }
 
+  // Nothing else holds the findings back.
+  claim (result is not none)
+    == (is_varied(book)
+      and (any trial in trials { trial.guess.shade() != trials[0].guess.shade() })
+      and weighing.best_fit(trials) is some(fit)
+      and weighing.has_followed(fit))
+
+  // Each trait gets its own estimate, in the order that the report's cards are in.
+  claim if result is some(all) {
+    weighing.best_fit(trials) is some(fit) and all.size == 4 and every kind: Trait {
+      all[Int(kind)].kind == kind and is_rounded(all[Int(kind)], fit.pulls[Int(kind)])
+    }
+  }
+
   if not is_varied(book) { return none }
 
   // The fit refuses these too, but only this check is exact enough to prove.
@@ -73,7 +90,16 @@ pub fn is_varied(book: Notebook) -> Bool {
 // The dials' own rounding can look like a pull of a point or so, even in a perfect eye.
 const least_margin = 2
 
+// Whether the pull is the estimate to the nearest point, and the margin is no narrower than its
+// own. Figures beyond 10,000 points are cut off, and aren't covered.
+spec fn is_rounded(found: Finding, estimate: Estimate) -> Bool {
+  (if estimate.value.abs() <= 100.0 { (F64(found.pull) - 100.0 * estimate.value).abs() <= 0.501 })
+    and (if estimate.margin.abs() <= 100.0 { F64(found.margin) >= 100.0 * estimate.margin })
+}
+
 fn to_finding(kind: Trait, estimate: Estimate) -> Finding {
+  claim result.kind == kind and is_rounded(result, estimate)
+
   Finding {
     kind,
     pull: (100.0 * estimate.value).round().to_int_clamped(-10_000, 10_000),

@@ -1,8 +1,8 @@
 import random { Rng }
 import ./batch { Batch }
 import ./eyes { favoring, harvest, harvests, nudged, reaching, weighted }
-import ./mix { Mix }
-import ./notebook { Trial }
+import ./mix { Mix, Offset }
+import ./notebook { Gaps, Trial }
 
 fn fair(dealt: Batch) -> Mix { mix.nearest(dealt.average) }
 
@@ -80,6 +80,45 @@ test "a steady hand has to go more than a tenth of the way, on each dial" {
   expect findings(remixed(book, seen => reaching(seen, 0.09, 1.0))) is none
   expect findings(remixed(book, seen => reaching(seen, 1.0, 0.09))) is none
   expect findings(remixed(book, seen => reaching(seen, 0.11, 0.11))) is not none
+}
+
+// Sixteen made-up batches, in which the average, each gap and the wobble go up and down in patterns
+// that are all uncorrelated. The averages are 100 from the middle, and the hand goes halfway.
+fn halfway_with_wobble(warmth: Int, light: Int) -> Notebook {
+  trials = List.filled_by(16, i => {
+    signs = [1, 2, 4, 8, 3, 5].map(bits => if u8(i & bits).count_ones() % 2 == 0 { 1 } else { -1 })
+    gaps = signs[..4].map(sign => Offset { warmth: 100 * sign, light: 100 * sign })
+    (way, slip) = (signs[4], signs[5])
+    Trial {
+      recipe: Recipe.all[i % 8],
+      average: Mix { warmth: 500 + 100 * way, light: 500 + 100 * way }.shade(),
+      guess: Mix { warmth: 500 + 50 * way + warmth * slip, light: 500 + 50 * way + light * slip },
+      gaps: Gaps { large: gaps[0], dark: gaps[1], central: gaps[2], clustered: gaps[3] },
+    }
+  })
+
+  Notebook { trials }
+}
+
+// By hand, each dial has 12 readings to spare, so its reach of 0.5 has a standard error of
+// wobble / (100 * sqrt 12). That's half of the reach at a wobble of 86.6.
+test "each dial's reach has to be more than twice its standard error" {
+  fit = weighing.best_fit(halfway_with_wobble(86, 20).trials) else panic("no fit")
+  for (reach, wobble) in [(fit.reaches[0], 86.0), (fit.reaches[1], 20.0)] {
+    expect reach.value.is_near(0.5, 1e-9)
+    expect reach.standard_error.is_near(wobble / (100.0 * 12.0.sqrt()), 1e-9)
+  }
+
+  expect findings(halfway_with_wobble(86, 86)) is not none
+  expect findings(halfway_with_wobble(87, 20)) is none
+  expect findings(halfway_with_wobble(20, 87)) is none
+}
+
+// The proofs take the fit as they find it, so this is what shows that real batches get one.
+test "any harvest gives a steady player findings" (seed: u32, kind: Trait) {
+  set_time_limit(2m)
+  book = harvest(seed, dealt => favoring(dealt, kind, 3.0))
+  expect blamed_in(book) == [kind] and is_in_range(book, kind, 25)
 }
 
 // Plays the same batches `runs` times with an unsteady hand, and counts the runs that pass `test`.

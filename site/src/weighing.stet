@@ -17,15 +17,35 @@ type Axis = warmth | light
 data Reading { axis: Axis, average: F64, gaps: List<F64>, turn: F64 }
 
 // There's a pull for each Trait, and a reach for each Axis.
-data Fit { pulls: List<Estimate>, reaches: List<Estimate> }
+pub data Fit { pulls: List<Estimate>, reaches: List<Estimate> }
 
 // The pulls and the reaches multiply each other, so each round improves on the last one's guess at
 // both. It takes about three for a steady hand.
 const rounds = 8
 
+// The rule for "enough", as README.md gives it.
+pub spec fn has_followed(fit: Fit) -> Bool {
+  every reach in fit.reaches {
+    reach.value > 0.1 and reach.value > 2.0 * reach.standard_error
+  }
+}
+
 // Returns each trait's pull, as a fraction of the weight. It's none unless both dials have followed
 // the batches.
 pub fn pulls(trials: [Trial]) -> List<Estimate>? {
+  claim match best_fit(trials) {
+    some(fit) if has_followed(fit) => result is some(found) and identical(found, fit.pulls)
+    else => result is none
+  }
+
+  fit = try best_fit(trials)
+  if fit.reaches.all(is_following) { fit.pulls } else { none }
+}
+
+// It's none if the readings are too few, or can't tell the causes apart.
+pub fn best_fit(trials: [Trial]) -> Fit? {
+  claim if result is some(fit) { fit.pulls.size == 4 and fit.reaches.size == 2 }
+
   readings = trials.flat_map(trial => Axis.all.filter_map(axis => reading_of(trial, axis)))
   var fit = Fit {
     pulls: Trait.all.map(_ => Estimate { value: 0.0 }),
@@ -33,7 +53,7 @@ pub fn pulls(trials: [Trial]) -> List<Estimate>? {
   }
 
   for _ in 0..rounds { fit = try improved(fit, readings) }
-  if fit.reaches.all(is_following) { fit.pulls } else { none }
+  fit
 }
 
 // Below this reach, the sliders' steps are too coarse to show what the eye saw.
