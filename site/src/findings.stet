@@ -3,7 +3,7 @@
 // If a trait's half of the beans gets 70% of the weight in place of 50%, what the eye sees moves
 // off the average by 20% of the gap between the halves. So the mixes are fitted to the four gaps,
 // all at once, which keeps one trait from being blamed for another's pull.
-import ./notebook { Notebook }
+import ./notebook { Notebook, Trial }
 import ./recipe { Recipe }
 import ./regression { Estimate }
 import ./traits { Trait }
@@ -41,13 +41,9 @@ pub fn findings(book: Notebook) -> List<Finding>? {
     }
   }
 
-  // Size can't be mistaken for a color, since the large beans really have differed each way.
-  claim if result is not none {
-    (any trial in trials { trial.gaps.large.light < 0 })
-      and (any trial in trials { trial.gaps.large.light > 0 })
-      and (any trial in trials { trial.gaps.large.warmth < 0 })
-      and (any trial in trials { trial.gaps.large.warmth > 0 })
-  }
+  // Size can't be mistaken for a color, since the large beans really have differed each way, in the
+  // very batches that the fit rests on.
+  claim if result is not none { is_varied_in_fit(trials) }
 
   // Mixes that were all the same color say nothing about an eye, good or bad.
   claim if result is not none {
@@ -57,6 +53,7 @@ pub fn findings(book: Notebook) -> List<Finding>? {
   // Nothing else holds the findings back.
   claim (result is not none)
     == (is_varied(book)
+      and is_varied_in_fit(trials)
       and (any trial in trials { trial.guess.shade() != trials[0].guess.shade() })
       and weighing.best_fit(trials) is some(fit)
       and weighing.has_followed(fit))
@@ -68,7 +65,7 @@ pub fn findings(book: Notebook) -> List<Finding>? {
     }
   }
 
-  if not is_varied(book) { return none }
+  if not is_varied(book) or not stays_varied_in_fit(book.trials) { return none }
 
   // The fit refuses these too, but only this check is exact enough to prove.
   first_color = book.trials[0].guess.shade()
@@ -78,13 +75,53 @@ pub fn findings(book: Notebook) -> List<Finding>? {
   Trait.all.map(kind => to_finding(kind, estimates[Int(kind)]))
 }
 
-// This looks at how the beans turned out, as well as at the recipes that they were dealt by.
+// Whether at least one in `parts` of the gaps is below zero, and at least one in `parts` above.
+spec fn is_two_sided(gaps: [Int], parts: Int) -> Bool {
+  gaps.size > 0
+    and parts * gaps.count(gap => gap < 0) >= gaps.size
+    and parts * gaps.count(gap => gap > 0) >= gaps.size
+}
+
+spec fn is_varied_in_fit(trials: [Trial]) -> Bool {
+  for_light = trials.filter(trial => 0 < trial.guess.light < 1000)
+  for_warmth = trials.filter(trial => 0 < trial.guess.warmth < 1000)
+  is_two_sided(for_light.map(trial => trial.gaps.large.light), 8)
+    and is_two_sided(for_warmth.map(trial => trial.gaps.large.warmth), 8)
+}
+
+// This looks at how the beans turned out, as well as at the recipes that they were dealt by. Even
+// in the middle of a harvest, the dealing has the large beans go each way a third of the time.
 pub fn is_varied(book: Notebook) -> Bool {
+  claim result
+    == ((every recipe: Recipe {
+      any trial in book.trials { trial.recipe == recipe }
+    })
+      and is_two_sided(book.trials.map(trial => trial.gaps.large.light), 4)
+      and is_two_sided(book.trials.map(trial => trial.gaps.large.warmth), 4))
+
   Recipe.all.all(recipe => book.trials.any(trial => trial.recipe == recipe))
-    and book.trials.any(trial => trial.gaps.large.light < 0)
-    and book.trials.any(trial => trial.gaps.large.light > 0)
-    and book.trials.any(trial => trial.gaps.large.warmth < 0)
-    and book.trials.any(trial => trial.gaps.large.warmth > 0)
+    and goes_both_ways(book.trials.map(trial => trial.gaps.large.light), one_in: 4)
+    and goes_both_ways(book.trials.map(trial => trial.gaps.large.warmth), one_in: 4)
+}
+
+// The fit leaves out a dial that was at its end, so what's left may be one-sided. This asks for
+// less than `is_varied` does, since a steady hand that goes three times too far may leave 2 in 12.
+fn stays_varied_in_fit(trials: [Trial]) -> Bool {
+  claim result == is_varied_in_fit(trials)
+
+  for_light = trials.filter(trial => weighing.counts(trial, :light))
+  for_warmth = trials.filter(trial => weighing.counts(trial, :warmth))
+  prove identical(for_light, trials.filter(trial => 0 < trial.guess.light < 1000))
+  prove identical(for_warmth, trials.filter(trial => 0 < trial.guess.warmth < 1000))
+  goes_both_ways(for_light.map(trial => trial.gaps.large.light), one_in: 8)
+    and goes_both_ways(for_warmth.map(trial => trial.gaps.large.warmth), one_in: 8)
+}
+
+fn goes_both_ways(gaps: [Int], one_in: u8) -> Bool {
+  claim result == is_two_sided(gaps, one_in)
+
+  fewer = min(gaps.count(gap => gap < 0), gaps.count(gap => gap > 0))
+  fewer > 0 and Int(one_in) * fewer >= gaps.size
 }
 
 // The dials' own rounding can look like a pull of a point or so, even in a perfect eye.

@@ -2,7 +2,7 @@ import random { Rng }
 import ./batch { Batch }
 import ./eyes { favoring, harvest, harvests, nudged, reaching, weighted }
 import ./mix { Mix, Offset }
-import ./notebook { Gaps, Trial }
+import ./notebook { Gaps }
 
 fn fair(dealt: Batch) -> Mix { mix.nearest(dealt.average) }
 
@@ -57,6 +57,47 @@ test "there are no findings if the large beans were always the darker ones" {
   var book = harvest(4, dealt => favoring(dealt, :dark, 3.0))
   for edit trial in book.trials { trial.gaps.large.light = -trial.gaps.large.light.abs() }
   expect findings(book) is none
+}
+
+// A dial at its end is left out of the fit, so this fit would never see large beans that were
+// browner.
+test "there are no findings if the large beans went only one way in the batches that count" {
+  book = harvests(
+    [6, 7, 8],
+    dealt => reaching(nudged(favoring(dealt, :large, 9.0), 200.0, 62.0), 3.0, 0.7),
+  )
+  counted = book.trials.filter(trial => trial.guess.warmth < mix.full_dial)
+  expect counted.size >= 6 and counted.all(trial => trial.gaps.large.warmth < 0)
+  expect findings(book) is none
+}
+
+// One batch counts in which the large beans went one way, and `others` in which they went the
+// other. In all the rest, the dial was at its end.
+test "each way has to be an eighth of the batches that count, on each dial" {
+  (is_light, sign) = (each(true, false), each(1, -1))
+  played = harvests([6, 7, 8], fair)
+  for (others, end, is_enough) in [(7, 0, true), (8, 0, false), (7, 1000, true), (8, 1000, false)] {
+    var book = copy played, room = [1, others]
+    for edit trial in book.trials {
+      gap = if is_light { trial.gaps.large.light } else { trial.gaps.large.warmth }
+      way = Int(sign * gap > 0)
+      room[way] -= 1
+      if room[way] >= 0 { continue }
+      if is_light { trial.guess.light = end } else { trial.guess.warmth = end }
+    }
+
+    expect (findings(book) is not none) == is_enough
+  }
+}
+
+// Tabs that start a batch before any has finished may all be dealt the same recipe.
+test "it's too soon if one recipe has swamped the others" {
+  var book = harvest(1, fair)
+  repeated = copy book.trials[each(0..8)]
+  for _ in 0..8 { book.trials.push(repeated) }
+  expect findings(book) is not none
+  book.trials.push(repeated)
+  expect findings(book) is none and not is_varied(book)
 }
 
 test "there are no findings unless both dials follow the batches" {
@@ -116,7 +157,6 @@ test "each dial's reach has to be more than twice its standard error" {
 
 // The proofs take the fit as they find it, so this is what shows that real batches get one.
 test "any harvest gives a steady player findings" (seed: u32, kind: Trait) {
-  set_time_limit(2m)
   book = harvest(seed, dealt => favoring(dealt, kind, 3.0))
   expect blamed_in(book) == [kind] and is_in_range(book, kind, 25)
 }

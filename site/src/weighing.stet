@@ -11,7 +11,7 @@ import ./notebook { Trial }
 import ./regression { Estimate, Observation }
 import ./traits { Trait }
 
-type Axis = warmth | light
+pub type Axis = warmth | light
 
 // One dial in one batch.
 data Reading { axis: Axis, average: F64, gaps: List<F64>, turn: F64 }
@@ -63,10 +63,16 @@ fn is_following(reach: Estimate) -> Bool {
   reach.value > least_reach and reach.value > 2.0 * reach.standard_error
 }
 
-// It's none if the dial was at an end, since the hand may have meant to go further.
-fn reading_of(trial: Trial, axis: Axis) -> Reading? {
+// A dial that was at an end doesn't count, since the hand may have meant to go further.
+pub fn counts(trial: Trial, axis: Axis) -> Bool {
   setting = if axis == :warmth { trial.guess.warmth } else { trial.guess.light }
-  if setting == 0 or setting == mix.full_dial { return none }
+  setting != 0 and setting != mix.full_dial
+}
+
+fn reading_of(trial: Trial, axis: Axis) -> Reading? {
+  claim (result is not none) == counts(trial, axis)
+
+  if not counts(trial, axis) { return none }
 
   Reading {
     axis,
