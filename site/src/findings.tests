@@ -192,6 +192,23 @@ test "a fair but unsteady eye is seldom blamed, even if it's worse on one dial" 
   expect weighed >= 450 and 100 * blamed <= 7 * weighed
 }
 
+// The half harvest is as one-sided as it can be, with the large beans leaning one way throughout.
+test "a fair but unsteady eye is as seldom blamed after a harvest and a half" {
+  (warmth, light) = each((1, 0), (-1, 0), (0, 1), (0, -1))
+  half = harvest(6, fair).trials.filter(trial => {
+    trial.recipe.large.warmth == warmth or trial.recipe.large.light == light
+  })
+
+  book = Notebook { trials: harvest(5, fair).trials + half }
+  expect book.trials.size == 12
+  expect count_runs(
+    book,
+    (60.0, 60.0),
+    500,
+    noisy => findings(noisy) is not none and blamed_in(noisy) == [],
+  ) >= 465
+}
+
 // Darkness is the hardest to see, since its gap varies least between batches.
 test "a strong pull usually shows through an unsteady hand in three harvests" {
   kind = each(Trait.all)

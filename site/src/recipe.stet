@@ -30,9 +30,9 @@ claim every lean: Lean {
     and Recipe.all.count(recipe => recipe.large == lean and recipe.contrast == -1) == 1
 }
 
-type Factor = large | central | clustered | whole | contrast
+pub type Factor = large | central | clustered | whole | contrast
 
-spec fn light_of(recipe: Recipe, factor: Factor) -> Int {
+pub spec fn light_of(recipe: Recipe, factor: Factor) -> Int {
   match factor {
     :large => recipe.large.light
     :central => recipe.central.light
@@ -42,7 +42,7 @@ spec fn light_of(recipe: Recipe, factor: Factor) -> Int {
   }
 }
 
-spec fn warmth_of(recipe: Recipe, factor: Factor) -> Int {
+pub spec fn warmth_of(recipe: Recipe, factor: Factor) -> Int {
   match factor {
     :large => recipe.large.warmth
     :central => recipe.central.warmth
