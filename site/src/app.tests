@@ -1,8 +1,10 @@
 import test_tabs { BrowserTab, css, wait }
 import ./batch
 import ./mix { Mix }
+import ./notebook { Trial }
 import ./players { NoLuck, color_of, lock_in, look, opaque, open_game, saved_trials, turn_dials }
 import ./pose
+import ./recipe { Recipe }
 import ./wheel
 
 with test_tabs, Luck = NoLuck {}
@@ -142,6 +144,31 @@ test "a double press saves one guess, and doesn't skip the answer" {
   tab.press("enter")
   tab.press("enter")
   expect tab.is_disabled("Rake the next batch") and saved_trials(tab).size == 1
+}
+
+test "however a guess is locked in, and whatever follows, each batch is saved once" {
+  set_time_limit(3m)
+  tab = open_game()
+  for played, guess in [Mix { warmth: 300, light: 700 }, Mix { warmth: 800, light: 100 }] {
+    tab.click(if played == 0 { "Rake the first batch" } else { "Rake the next batch" })
+    tab.press("enter")
+    wait(5s)
+    expect saved_trials(tab).size == played
+    turn_dials(tab, guess)
+    if played == 0 {
+      tab.double_click("That's the average")
+    } else {
+      tab.press_in("That's the average", "enter")
+    }
+
+    wait(1s)
+    for button in ["Large", "All", "Your eye", "Back to the patio"] { tab.click(button) }
+    wait(1s)
+    expect saved_trials(tab)[played..] == [Trial(batch.deal(Recipe.all[played], 0), guess)]
+  }
+
+  tab.reload()
+  expect saved_trials(tab).size == 2
 }
 
 test "the look waits while the tab is hidden" {

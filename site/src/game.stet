@@ -3,19 +3,16 @@ import storage
 import ./batch
 import ./luck { Luck }
 import ./mix { Mix }
-import ./notebook { Notebook, Trial }
+import ./notebook { Notebook }
 import ./pose
 import ./rake
+import ./round { Round, Unsaved }
 import ./traits { Trait }
 
-pub type Phase = welcome | looking | mixing | revealed
-
-pub var phase = Phase.welcome
-
-// Until the first batch is dealt, this is only a sample for the first screen.
-pub var dealt: batch.FullBatch = batch.deal(:java, 5)
-
-pub var guess = mix.middle
+pub var round = Round()
+pub live phase = @round.phase
+pub live dealt = @round.dealt
+pub live guess = @round.guess
 
 // How many milliseconds of the look have passed, and of the sorting that follows a guess.
 pub var look_time = 0
@@ -34,7 +31,7 @@ pub live book = @saved.value
 
 // The report takes the patio's place, so it can only be opened between batches.
 pub var is_report_open = false
-pub live is_mid_batch = @phase is :looking | :mixing
+pub live is_mid_batch = @round.is_mid_batch()
 
 // Whether the report has been opened since this batch was dealt.
 pub var has_seen_report = false
@@ -49,30 +46,28 @@ pub fn rake_next_batch() {
   if @is_mid_batch { return }
   @is_report_open = false
   @has_seen_report = false
-  @dealt = batch.deal(@book.next_recipe(Luck.draw()), Luck.draw())
-  @guess = mix.middle
   @look_time = 0
   @sort_time = 0
   @lens = none
-  @phase = :looking
+  @round.begin(batch.deal(@book.next_recipe(Luck.draw()), Luck.draw()))
 }
 
-pub fn adjust(to: Mix) {
-  if @phase == :mixing { @guess = to }
-}
+pub fn adjust(to: Mix) { @round.adjust(to) }
 
 pub fn lock_in() {
-  if @phase != :mixing { return }
-  trial = Trial(@dealt, @guess)
+  if @round.lock_in() is some(unsaved) { save(unsaved) }
+}
+
+fn save(take unsaved: Unsaved) {
+  trial = unsaved.into_trial()
   @saved.change(it => it.trials.push(trial))
-  @phase = :revealed
 }
 
 pub fn look_through(kind: Trait?) { @lens = kind }
 
 pub fn start_over() {
   @saved.set(Notebook {})
-  @phase = :welcome
+  @round.leave()
   @is_report_open = false
 }
 
@@ -97,7 +92,7 @@ task time_look {
     await run_look_until(rake.whole_look)
   }
 
-  @phase = :mixing
+  @round.end_look()
 }
 
 fn run_look_until(end: Int, slowness: Int = 1) {
