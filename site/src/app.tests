@@ -31,6 +31,34 @@ test "every bean shows its own color during the look, and none does afterward" {
   }
 }
 
+// With reduced motion, the look ends with the beans still face up.
+test "no bean's color is left on the canvas as mixing begins, or comes back while it goes on" {
+  set_time_limit(2m)
+  outer = batch.deal(:bourbon, 0).beans
+    .map(pose.at_rest)
+    .filter(bean => bean.distance_from_center() > 300.0)
+  beans = [
+    outer.min_by(bean => bean.x.ordered_bits()),
+    outer.max_by(bean => bean.x.ordered_bits()),
+  ].filter_map(bean => bean)
+  tab = open_game()
+  tab.resize(1200, 900)
+  tab.set_reduced_motion(each(true, false))
+  tab.click("Rake the first batch")
+  wait(1500ms)
+  expect beans.map(bean => color_of(tab, bean)) == beans.map(bean => opaque(bean.shade))
+  while not tab.is_visible("Mix the average bean") { wait(100ms) }
+  for step in 0..4 {
+    if step == 1 { turn_dials(tab, Mix { warmth: 900, light: 200 }) }
+    if step == 2 { tab.resize(1300, 1000) }
+    if step == 3 { wait(5s) }
+    expect beans
+      .map(bean => color_of(tab, bean))
+      .all(color => color.r == color.g and color.g == color.b)
+    expect tab.count(css(".dot, .pip.filled, #outcome")) == 0
+  }
+}
+
 fn dials(tab: BrowserTab) -> (Text, Text) {
   (tab.value("Green to Brown"), tab.value("Dark to Pale"))
 }

@@ -47,21 +47,21 @@ fn rim_shading(pen: CanvasRenderingContext2D) -> CanvasGradient {
 
 // The bean is a circle of radius 1 here, which the pen's transform stretches into shape.
 fn paint_bean(pen: CanvasRenderingContext2D, pose: Pose, rim: CanvasGradient) {
-  is_face_up = pose.face > 0.5
+  shown = pose.color_shown()
   pen.save()
   pen.translate(pose.x, pose.y)
   pen.rotate(pose.angle)
   pen.scale(pose.radius, half_width(pose))
   pen.begin_path()
   pen.arc(0, 0, 1, 0, tau)
-  pen.fill_style = if is_face_up { css(pose.shade) } else { back_color }
+  pen.fill_style = if shown is some(shade) { css(shade) } else { back_color }
   pen.fill()
   if pose.other_half is some(shade) { paint_other_half(pen, shade) }
   pen.begin_path()
   pen.arc(0, 0, 1, 0, tau)
   pen.fill_style = rim
   pen.fill()
-  if is_face_up { paint_crease(pen) }
+  if shown is not none { paint_crease(pen) }
   pen.restore()
 }
 

@@ -18,6 +18,27 @@ pub data Pose {
   other_half: Shade? = none,
 }
 
+// The color that the bean is painted in, or none if it's the plain back that shows.
+pub fn Pose.color_shown(self) -> Shade? {
+  claim result == if @face > 0.5 { some(@shade) } else { none }
+
+  if @face > 0.5 { @shade } else { none }
+}
+
+pub spec fn lies_on(pose: Pose, spot: patio.Spot) -> Bool {
+  pose.x == F64(spot.x) and pose.y == F64(spot.y) and pose.radius == F64(spot.radius)
+}
+
+// Whether it lies flat, and is this color all over.
+pub spec fn is_face_up(pose: Pose, shade: Shade) -> Bool {
+  pose.face == 1.0 and pose.color_shown() == shade and pose.other_half is none
+}
+
+// Whether it shows no color but this one.
+pub spec fn shows_only(pose: Pose, shade: Shade) -> Bool {
+  pose.other_half is none and (pose.color_shown() is none or pose.color_shown() == shade)
+}
+
 pub fn Pose.distance_from_center(self) -> F64 {
   (@x - F64(patio.center)).hypot(@y - F64(patio.center))
 }
@@ -35,9 +56,28 @@ pub fn at_rest(bean: Bean) -> Pose {
 }
 
 pub fn raked(batch: Batch, time: Int) -> List<Pose> {
+  claim result.size == batch.beans.size
+  claim every i, bean in batch.beans { lies_on(result[i], bean.spot) }
+  claim if rake.first_sweep_end <= time < rake.second_sweep {
+    every i, bean in batch.beans { is_face_up(result[i], bean.shade) }
+  }
+
+  claim if time == rake.whole_look {
+    every pose in result { pose.color_shown() is none and pose.other_half is none }
+  }
+
   batch.beans.map(bean => {
     Pose { ..at_rest(bean), face: F64(rake.turn_at(bean.spot.x, time)) / F64(rake.flip) }
   })
+}
+
+// The player's bean is judged against the same bare ground that the batch was.
+pub fn mixing(batch: Batch, guess: Shade) -> List<Pose> {
+  claim every pose in result { shows_only(pose, guess) }
+  claim result.last()?.color_shown() == guess
+
+  around = raked(batch, rake.whole_look).filter(bean => bean.distance_from_center() > 260.0)
+  around + [centerpiece(guess, 150.0)]
 }
 
 // On the first screen, the rake only rolls the beans over, and their colors show throughout.

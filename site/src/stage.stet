@@ -5,7 +5,7 @@ import ./paint_beans { paint_beans }
 import ./paint_patio { paint_ground, paint_rake }
 import ./patio
 import ./pose
-import ./rake
+import ./scene
 import ./wheel
 
 live seats = wheel.seat_beans(game.dealt)
@@ -70,36 +70,8 @@ fn paint(canvas: HTMLCanvasElement) {
   scale = pixels / F64(patio.side)
   pen.set_transform(scale, 0, 0, scale, 0, 0)
   paint_ground(pen)
-  match game.phase {
-    :welcome => paint_raking(pen, pose.rolled(game.dealt, game.look_time))
-    :looking => paint_raking(pen, pose.raked(game.dealt, game.look_time))
-    :mixing => paint_mixing(pen)
-    :revealed => paint_answer(pen)
-  }
-}
-
-fn paint_raking(pen: CanvasRenderingContext2D, beans: [pose.Pose]) {
-  paint_beans(pen, beans)
-  if rake.head_at(game.look_time) is some(x) { paint_rake(pen, F64(x)) }
-}
-
-// The player's bean is judged against the same bare ground that the batch was.
-fn paint_mixing(pen: CanvasRenderingContext2D) {
-  around =
-    pose.raked(game.dealt, rake.whole_look).filter(bean => bean.distance_from_center() > 260.0)
-  paint_beans(pen, around + [pose.centerpiece(game.guess.shade(), 150.0)])
-}
-
-// The hub grows as the beans make room for it. Half of it is the guess, and half the true color.
-fn paint_answer(pen: CanvasRenderingContext2D) {
-  var beans = pose.sorting(game.dealt, @seats, game.sort_time)
-  for i, is_shown in game.is_shown {
-    if not is_shown { beans[i].face = 0.0 }
-  }
-
-  paint_beans(pen, beans)
-  if game.sort_time == 0 { return }
-  progress = pose.eased(F64(game.sort_time) / F64(pose.sorting_time))
-  hub = pose.centerpiece(game.guess.shade(), wheel.answer_radius * progress)
-  paint_beans(pen, [pose.Pose { ..hub, other_half: game.dealt.average }])
+  shown = scene.of(game.round, game.look_time, game.sort_time, @seats, game.is_shown)
+  paint_beans(pen, shown.beans)
+  if shown.rake_x is some(x) { paint_rake(pen, F64(x)) }
+  if shown.answer is some(hub) { paint_beans(pen, [hub]) }
 }
