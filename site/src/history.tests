@@ -58,6 +58,26 @@ test "a reload keeps the finished batches, and drops a half-mixed one" {
   expect saved_trials(tab).size == 1 and tab.is_visible("Batch 2 of 8")
 }
 
+data SteadyLuck { always: Size }
+
+SteadyLuck is Luck {
+  fn draw(self) -> Size { @always }
+}
+
+// The draw of 11 picks the fourth of eight recipes, and then the fifth of the seven that are left.
+test "luck picks the beans, and the recipe from among those that are due"
+    with Luck = SteadyLuck { always: 11 } {
+  set_time_limit(2m)
+  tab = open_game()
+  for button in ["Rake the first batch", "Rake the next batch"] {
+    look(tab, button)
+    lock_in(tab)
+  }
+
+  expect saved_trials(tab)
+    == [Trial(batch.deal(:java, 11), mix.middle), Trial(batch.deal(:mokka, 11), mix.middle)]
+}
+
 test "two tabs that play at once both keep their batches" {
   set_time_limit(2m)
   first = open_game()

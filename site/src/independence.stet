@@ -47,6 +47,7 @@ pub proof fn factors_stay_independent(book: Notebook, a: Factor, b: Factor, axis
   claim -4 <= 2 * agreeing - played <= 4
   claim if played % harvest_size == 0 { 2 * agreeing == played }
 
+  // They agree in four of the recipes.
   recipe.factors_are_independent(a, b)
   about_half(book, recipe => lean_of(recipe, a, axis) == lean_of(recipe, b, axis))
 }
