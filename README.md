@@ -13,26 +13,41 @@ It's written in Stet, whose pages are experimental. It has been tried only in Ch
 
 ## The rules, and how each is checked
 
+The proofs are about the values that the page works out, in calls that return. None says what a view or the canvas then draws, or that dealing ever finishes. Those about the page's handlers rest on Stet's experimental model of a page.
+
 **Every bean is fully visible.**
-- Proved: in any batch, each bean's circle is on the patio and overlaps no other. For two seconds of the look's timeline, every bean is face up and the rake is away.
-- Only tested: that the canvas paints each bean inside its circle and in its own color, that the whole patio is in the window, and that the sorted beans don't overlap. Beans do cross while they fly to their seats, and the rake passes over them.
+- Proved: every deal has 256 beans, and each bean's circle is on the patio and overlaps no other. For two seconds of the look's timeline, the scene has every bean on its spot, face up in its own color, and no rake.
+- Proved: each sorted bean gets a seat of its own on one fixed wheel, which is turned as a whole. The build checks that every seat of that wheel keeps the largest bean clear of the other seats, the answer and the edge.
+- Only tested: that the canvas paints each bean inside its circle and in its own color, that the timeline follows the clock, and that the whole patio is in the window. So is that the beans are still apart once the wheel is turned and they've landed, on generated deals. Beans do cross while they fly to their seats, and the rake passes over them.
+
+**No bean's color shows while you mix.**
+- Proved: while you mix, the scene has your bean in your color, and every other bean in it is face down. The answer isn't in the scene until you lock in. A round can't go back from mixing to the look.
+- Only tested: that the canvas is painted from that scene as soon as mixing begins, that a face-down bean is gray, and that the color map and the points aren't on the page.
 
 **Every bean counts exactly once toward the average, whatever its size.**
-- Proved: a batch's average is the plain mean of its beans' colors, to the nearest 0.0001 in each coordinate.
-- Only tested: that this is the color that the page shows, and that the dials can reach it.
+- Proved: a batch's average is the plain mean of its beans' colors, to the nearest 0.0001 in each coordinate. That color and your mix are the two halves of the answer in the scene.
+- Only tested: that the page shows them so, and that the dials can reach the average.
 
 **The average and the error use the same perceptual color space,** which is Oklab.
-- Proved: no color has less total squared error against a set of beans than their average has, and the squared error between two colors is zero only if they're the same.
-- Only tested: turning that into the points that are shown (black to white is 100), and into a screen's colors.
+- Proved: no color has less total squared error against a set of beans than their average has. The points for a guess, and for a saved batch, are its straight distance from the average in those same coordinates, where black to white is 100. They're zero only for the average itself, and a nearer guess always gets fewer. The best real bean, and the count of those that you beat, go by the same points.
+- Only tested: turning those coordinates into a screen's colors, printing the points, and the history's mean and best.
+
+**A guess is saved exactly once, with the batch that it was made for.**
+- Proved: locking in gives a record to save exactly when you were mixing, and mixing can only begin again after a new look. The record has that batch's recipe, average and gaps in color, your mix, and the same points. Saved batches are forgotten only after a yes in a dialog.
+- Checked by the compiler: that record can't be copied or dropped, and only `game.save` can open it. Nothing but `game.save` and **Start over** writes to the storage.
+- Only tested: that `game.save` adds it once, that the game keeps a single round, and that the notebook reads back as it was saved. The browser can still lose a save, if its storage is full, if it's killed, or if two tabs save within a few milliseconds.
 
 **Batches vary size and color independently before either is blamed.**
-- Proved: over the eight recipes, the large beans lean toward each of four colors once with a strong contrast and once with a weak one. On each dial, the leans of the large, central and clustered beans, the whole batch's lean and the contrast are all uncorrelated. The recipe that's chosen next is always one that has been played least.
-- Proved: there are no findings until every recipe has been played, and the large beans have been measured as darker, paler, greener and browner than the small ones in at least one batch each. A finding counts as a clear pull exactly when its range leaves out a fair share.
-- Only tested: that dealt beans follow their recipe, measuring them, and the estimates and ranges themselves. Simulated players with known biases are measured correctly, and a fair but unsteady one is wrongly blamed in at most 7% of the simulated harvests that get a report.
+- Proved of every deal: each of the eight combinations of large or small, central or outer, and heaped or lone has 32 beans.
+- Proved of the eight recipes: the large beans lean toward each of four colors once with a strong contrast and once with a weak one. On each dial, the leans of the large, central and clustered beans, the whole batch's lean and the contrast are all uncorrelated.
+- Proved of the recipes that have been played, if each was chosen after the last was saved, as in one tab: no recipe gets two plays ahead of another. So on each dial, the large beans lean each way, and any two of those five factors agree, in exactly half of the batches after a whole harvest. In between it's half, give or take two batches, so a harvest and a half is at worst 8 to 4.
+- Proved of any saved batches, however they got there: there are no findings until every recipe has been played, and the large beans have been measured as darker, paler, greener and browner than the small ones in **at least a quarter of the batches each**. Among the batches that count in the fit for a dial, each way has to be **at least an eighth**.
+- Proved: a finding is a clear pull exactly when its range leaves out a fair share, and even exactly when its range holds 50% and lies within 40% to 60%.
+- Only tested: that the page deals the recipe that's due, that dealt beans follow their recipe, measuring them, and the estimates and ranges themselves. Over all the beans played, size and color correlate by under 0.03 after one or two harvests, and under 0.2 in between. The fit allows for that: whichever part of a second harvest has been played, a steady player's shares stay within a point. A fair but unsteady player is wrongly blamed in at most 7% of the simulated harvests that get a report, and likewise after the most one-sided harvest and a half.
 
 **An eye is judged only if the mixes have followed the batches.** A dial's *reach* is how far your hand turns it, as a fraction of the way from its start to the color that you saw. The rule for "enough" is that **each dial's fitted reach is more than a tenth, and more than twice its standard error.** Until then no kind gets a verdict or a share, and the report says why and what to do. The fit takes in every saved batch, so after many careless ones, **Start over** is the quickest way to a narrow range.
-- Proved: there are no findings if every mix was the same color.
-- Only tested: the rule itself, on mixes that are random, that go backward, that barely move or that leave one dial alone, and that the page shows no verdict or share when there are no findings.
+- Proved: there are findings exactly when the batches have varied as above, the mixes weren't all the same color, the fit gives an answer, and its reaches are enough. Each kind's finding is then the fit's own estimate to the nearest point, with a margin that's no narrower, for figures up to 10,000 points.
+- Only tested: the fit itself, including that it gives an answer for generated harvests, and that its reaches and standard errors are right. Both halves of the rule are tried just either side of their edges, and on mixes that are random, that go backward or that leave one dial alone. So is that the page shows no verdict or share when there are no findings.
 
 **A steady habit of stopping short or overshooting doesn't change a share,** though it may widen the range. The habit may differ between the dials.
 - Only tested, with simulated players. With no wobble, reaches from 0.25 to 3 move no share by more than 2 points. With a wobble of 3% on one dial or both, and reaches from 0.4 to 1.8, at least 98% of the ranges hold the true share.
@@ -42,10 +57,11 @@ Page tests play the game by pointer, touch and keyboard, and read back the figur
 ## Decisions that the brief left open
 
 - **Independence is across batches.** Within one batch, the large beans differ in color from the small ones on purpose. Otherwise, favoring them would leave no trace in a guess.
+- **A report may rest on an unfinished harvest,** so that every batch narrows the ranges. A quarter each way is less than one tab's recipes ever give, so it only holds back a notebook that many tabs have filled with one recipe. Only an eighth is asked of the batches that count, since a steady hand that goes three times too far can leave 2 in 12.
 - **Bean colors lie on one flat sheet in Oklab,** so two dials are enough to mix any average. A batch's colors form a ring on it, so the average is seldom any bean's color.
 - **Each kind is half of a batch.** Dark means darker than the median bean, central means within a circle that has about half of the patio's area, and clustered means in one of eight heaps.
 - **The estimate is a least-squares fit** of your mixes to the true averages and the four gaps in color between those halves. Each dial has its own reach and its own steady offset, so neither is blamed on a bean. Its wobble is judged separately too.
-- **A dial that's at an end is left out of the fit** for that batch, since the hand may have meant to go further. The batch keeps its points. A hand that often hits the ends may need a second harvest to get a report.
+- **A dial that's at an end is left out of the fit** for that batch, since the hand may have meant to go further. The batch keeps its points. A hand that often hits the ends may need a second harvest to get a report. One that hits an end nearly whenever the large beans lean one way gets none, and is told that its mixes haven't followed the batches.
 - **A range is a 99% interval for one reading of one kind.** Reading the report after every batch gives chance more tries, and "A hint" needs only two thirds of the evidence. With an unsteady hand, one harvest often can't tell.
 - **A reload drops the batch in play,** and deals a new one. A look pauses while its tab is hidden. With reduced motion there's no rake, and the beans show for two seconds.
 
@@ -58,8 +74,9 @@ It's all in site/src.
 | Color | shade, mix |
 | Dealing a batch | patio, scatter, recipe, dye, batch, traits |
 | Judging an eye | notebook, regression, weighing, findings, and their words in feedback and summary |
-| Motion | rake, wheel, pose |
-| State | game, luck |
+| Proofs about the recipes played | independence |
+| Motion | rake, wheel, pose, scene |
+| State | round, game, luck |
 | The canvas | stage, paint_patio, paint_beans |
 | Other views | app, welcome, mixer, reveal, color_map, report, balance, history |
 
