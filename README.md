@@ -18,7 +18,7 @@ The proofs are about the values that the page works out, in calls that return. N
 **Every bean is fully visible.**
 - Proved: every deal has 256 beans, and each bean's circle is on the patio and overlaps no other. For two seconds of the look's timeline, the scene has every bean on its spot, face up in its own color, and no rake.
 - Proved: each sorted bean gets a seat of its own on one fixed wheel, which is turned as a whole. The build checks that every seat of that wheel keeps the largest bean clear of the other seats, the answer and the edge.
-- Only tested: that the canvas paints each bean inside its circle and in its own color, that the timeline follows the clock, and that the whole patio is in the window. So is that the beans are still apart once the wheel is turned and they've landed, on generated deals. Beans do cross while they fly to their seats, and the rake passes over them.
+- Only tested: that the canvas paints each bean inside its circle and in its own color, that the timeline follows the clock, that the whole patio is in the window, and, on generated deals, that the beans are still apart once the wheel is turned and they've landed. Beans do cross while they fly to their seats, and the rake passes over them.
 
 **No bean's color shows while you mix.**
 - Proved: while you mix, the scene has your bean in your color, and every other bean in it is face down. The answer isn't in the scene until you lock in. A round can't go back from mixing to the look.
@@ -47,7 +47,7 @@ The proofs are about the values that the page works out, in calls that return. N
 
 **An eye is judged only if the mixes have followed the batches.** A dial's *reach* is how far your hand turns it, as a fraction of the way from its start to the color that you saw. The rule for "enough" is that **each dial's fitted reach is more than a tenth, and more than twice its standard error.** Until then no kind gets a verdict or a share, and the report says why and what to do. The fit takes in every saved batch, so after many careless ones, **Start over** is the quickest way to a narrow range.
 - Proved: there are findings exactly when the batches have varied as above, the mixes weren't all the same color, the fit gives an answer, and its reaches are enough. Each kind's finding is then the fit's own estimate to the nearest point, with a margin that's no narrower, for figures up to 10,000 points.
-- Only tested: the fit itself, including that it gives an answer for generated harvests, and that its reaches and standard errors are right. Both halves of the rule are tried just either side of their edges, and on mixes that are random, that go backward or that leave one dial alone. So is that the page shows no verdict or share when there are no findings.
+- Only tested: the fit itself, including that it gives an answer for generated harvests, that its reaches and standard errors are right, and that the page shows no verdict or share when there are no findings. Both halves of the rule are tried just either side of their edges, and on mixes that are random, that go backward or that leave one dial alone.
 
 **A steady habit of stopping short or overshooting doesn't change a share,** though it may widen the range. The habit may differ between the dials.
 - Only tested, with simulated players. With no wobble, reaches from 0.25 to 3 move no share by more than 2 points. With a wobble of 3% on one dial or both, and reaches from 0.4 to 1.8, at least 98% of the ranges hold the true share.
