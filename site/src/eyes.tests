@@ -22,6 +22,14 @@ pub fn weighted(dealt: Batch, weights: [F64]) -> Mix {
   mix.from_fractions(warmth / total / 1000.0, light / total / 1000.0)
 }
 
+// The weights that an eye gives the beans, if it goes by nothing but each one's color.
+pub fn weights_by_color(dealt: Batch, weight_of: fn(Mix) -> F64) -> List<F64> {
+  dealt.beans.map(bean => weight_of(mix.nearest(bean.shade)))
+}
+
+// A weight that grows smoothly along a dial, `times` over for every 300 that it's turned.
+pub fn rising(dial: Int, times: F64) -> F64 { (times.ln() * F64(dial) / 300.0).exp() }
+
 pub fn nudged(guess: Mix, warmth: F64, light: F64) -> Mix {
   mix.from_fractions((F64(guess.warmth) + warmth) / 1000.0, (F64(guess.light) + light) / 1000.0)
 }

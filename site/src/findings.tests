@@ -1,6 +1,6 @@
 import random { Rng }
 import ./batch { Batch }
-import ./eyes { favoring, harvest, harvests, nudged, reaching, weighted }
+import ./eyes { favoring, harvest, harvests, nudged, reaching, rising, weighted, weights_by_color }
 import ./mix { Mix, Offset }
 import ./notebook { Gaps }
 
@@ -42,6 +42,14 @@ test "a perfect eye is found to be even" {
 
 test "no bean is blamed for a habit of mixing dark" {
   expect blamed_in(harvest(3, dealt => nudged(fair(dealt), 40.0, -90.0))) == []
+}
+
+test "dark beans aren't blamed for an eye that favors brown ones" {
+  book = harvests([6, 7, 8], dealt => {
+    weighted(dealt, weights_by_color(dealt, color => rising(color.warmth, 3.0)))
+  })
+
+  expect blamed_in(book) == []
 }
 
 expect findings(harvest(3, _ => mix.middle)) is none
