@@ -52,6 +52,32 @@ test "dark beans aren't blamed for an eye that favors brown ones" {
   expect blamed_in(book) == []
 }
 
+fn dealt_for(harvest_count: Int) -> List<Batch> {
+  List.filled_by(8 * harvest_count, i => batch.deal(Recipe.all[i % 8], 48 + i))
+}
+
+fn played_by_color(batches: [Batch], weight_of: fn(Mix) -> F64) -> Notebook {
+  trials = batches.map(dealt => Trial(dealt, weighted(dealt, weights_by_color(dealt, weight_of))))
+  Notebook { trials }
+}
+
+// A number from 1/9 to 9, which is as likely to be below 1 as above.
+fn draw_times(edit rng: Rng) -> F64 { (9.0.ln() * (2.0 * rng.float() - 1.0)).exp() }
+
+// Over whole harvests, the dark beans are green as often as they're brown, and so get their 50%.
+test "no taste for green or brown, gradual or sudden, is blamed on darkness" {
+  set_time_limit(2m)
+  batches = dealt_for(each(1, 4))
+  var rng = random.new(9)
+  for _ in 0..20 {
+    (times, edge) = (draw_times(edit rng), rng.between(300, 700))
+    gradual = played_by_color(batches, color => rising(color.warmth, times))
+    sudden = played_by_color(batches, color => if color.warmth > edge { times } else { 1.0 })
+    expect not blamed_in(gradual).has(:dark)
+    expect findings(sudden) is none or not blamed_in(sudden).has(:dark)
+  }
+}
+
 expect findings(harvest(3, _ => mix.middle)) is none
 
 test "there are no findings until every recipe has been played" {
