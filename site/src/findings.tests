@@ -175,18 +175,19 @@ fn halfway_with_wobble(warmth: Int, light: Int) -> Notebook {
   Notebook { trials }
 }
 
-// By hand, each dial has 12 readings to spare, so its reach of 0.5 has a standard error of
-// wobble / (100 * sqrt 12). That's half of the reach at a wobble of 86.6.
+// By hand, the warmth dial has 12 readings to spare, so its reach of 0.5 has a standard error of
+// wobble / (100 * sqrt 12). That's half of the reach at a wobble of 86.6. The light dial has a
+// second offset, and so 11 to spare, which makes that 82.9.
 test "each dial's reach has to be more than twice its standard error" {
   fit = weighing.best_fit(halfway_with_wobble(86, 20).trials) else panic("no fit")
-  for (reach, wobble) in [(fit.reaches[0], 86.0), (fit.reaches[1], 20.0)] {
+  for (reach, wobble, spare) in [(fit.reaches[0], 86.0, 12.0), (fit.reaches[1], 20.0, 11.0)] {
     expect reach.value.is_near(0.5, 1e-9)
-    expect reach.standard_error.is_near(wobble / (100.0 * 12.0.sqrt()), 1e-9)
+    expect reach.standard_error.is_near(wobble / (100.0 * spare.sqrt()), 1e-9)
   }
 
-  expect findings(halfway_with_wobble(86, 86)) is not none
+  expect findings(halfway_with_wobble(86, 82)) is not none
   expect findings(halfway_with_wobble(87, 20)) is none
-  expect findings(halfway_with_wobble(20, 87)) is none
+  expect findings(halfway_with_wobble(20, 83)) is none
 }
 
 // The proofs take the fit as they find it, so this is what shows that real batches get one.
@@ -243,11 +244,12 @@ test "a fair but unsteady eye is as seldom blamed after a harvest and a half" {
   ) >= 465
 }
 
-// Darkness is the hardest to see, since its gap varies least between batches.
-test "a strong pull usually shows through an unsteady hand in three harvests" {
+// Darkness is the hardest to see, since only the warmth dial can tell it from a taste for a hue.
+test "a strong pull usually shows through an unsteady hand in three harvests, or five for darkness" {
   kind = each(Trait.all)
-  trials = [6, 7, 8].flat_map(seed => harvest(seed, dealt => favoring(dealt, kind, 3.0)).trials)
-  caught = count_runs(Notebook { trials }, (50.0, 50.0), 500, book => blamed_in(book).has(kind))
+  seeds = List.filled_by(if kind == :dark { 5 } else { 3 }, i => 6 + i)
+  played = harvests(seeds, dealt => favoring(dealt, kind, 3.0))
+  caught = count_runs(played, (50.0, 50.0), 500, book => blamed_in(book).has(kind))
   expect caught >= if kind == :dark { 325 } else { 350 }
 }
 
@@ -329,6 +331,16 @@ test "a hand so bold that it hits the ends of the dials gets its share, and noth
   for _ in 0..4 { long.trials.extend(book.trials) }
   expect found_in(long).map(found => found.pull) == [25, 0, 0, 0]
   expect blamed_in(long) == [Trait.large]
+}
+
+test "there are findings even if the light dial counts only in batches of one contrast" {
+  contrast = each(1, -1)
+  var book = harvests([6, 7, 8], dealt => favoring(dealt, :large, 3.0))
+  for edit trial in book.trials {
+    if trial.recipe.contrast == contrast { trial.guess.light = 0 }
+  }
+
+  expect blamed_in(book) == [Trait.large] and is_in_range(book, :large, 25)
 }
 
 fn verdict_on(pull: Int, margin: Size) -> Verdict {

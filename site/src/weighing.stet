@@ -5,6 +5,10 @@
 // Colors are measured from where the dials start. The sum in brackets is what the eye saw, and each
 // dial has its own reach and offset for what the hand then did. A hand that goes halfway has a
 // reach of 0.5.
+//
+// The light dial has one offset for batches of strong contrast, and one for weak. Brown beans are
+// the darker ones in the first and the paler ones in the second, so with a single offset, an eye
+// that favors brown would pass for one that favors dark.
 import math
 import ./mix { Offset }
 import ./notebook { Trial }
@@ -13,8 +17,16 @@ import ./traits { Trait }
 
 pub type Axis = warmth | light
 
+// The readings that share an offset.
+type Condition = warmth | light_in_strong_contrast | light_in_weak_contrast
+
+fn condition_of(trial: Trial, axis: Axis) -> Condition {
+  if axis == :warmth { return :warmth }
+  if trial.recipe.contrast > 0 { :light_in_strong_contrast } else { :light_in_weak_contrast }
+}
+
 // One dial in one batch.
-data Reading { axis: Axis, average: F64, gaps: List<F64>, turn: F64 }
+data Reading { axis: Axis, condition: Condition, average: F64, gaps: List<F64>, turn: F64 }
 
 // There's a pull for each Trait, and a reach for each Axis.
 pub data Fit { pulls: List<Estimate>, reaches: List<Estimate> }
@@ -76,6 +88,7 @@ fn reading_of(trial: Trial, axis: Axis) -> Reading? {
 
   Reading {
     axis,
+    condition: condition_of(trial, axis),
     average: along(axis, mix.nearest(trial.average).offset_from(mix.middle)),
     gaps: Trait.all.map(kind => along(axis, trial.gap(kind))),
     turn: along(axis, trial.guess.offset_from(mix.middle)),
@@ -94,12 +107,15 @@ fn along(axis: Axis, offset: Offset) -> F64 {
 // both are fitted at once, doubt about the reaches widens the pulls' margins.
 fn improved(last: Fit, readings: [Reading]) -> Fit? {
   last_pulls = last.pulls.map(pull => pull.value)
+
+  // A bold hand may leave no readings in a condition, and then there's no offset to find for it.
+  conditions = Condition.all.filter(it => readings.any(reading => reading.condition == it))
   observations = readings.map(reading => {
     reach = last.reaches[Int(reading.axis)].value
     pulled = math.dot(last_pulls, reading.gaps)
     for_pulls = reading.gaps.map(gap => reach * gap)
-    for_reaches = only_on(reading.axis, reading.average + pulled)
-    for_offsets = only_on(reading.axis, 1.0)
+    for_reaches = only_on(reading.axis, Axis.all, reading.average + pulled)
+    for_offsets = only_on(reading.condition, conditions, 1.0)
     Observation {
       causes: for_pulls + for_reaches + for_offsets,
       outcome: reading.turn + reach * pulled,
@@ -111,7 +127,7 @@ fn improved(last: Fit, readings: [Reading]) -> Fit? {
   Fit { pulls: estimates[..Trait.all.size], reaches: estimates[Trait.all.size..][..Axis.all.size] }
 }
 
-// A cause for each dial, of which only one is at work.
-fn only_on(axis: Axis, amount: F64) -> List<F64> {
-  Axis.all.map(other => if other == axis { amount } else { 0.0 })
+// A cause for each of `all`, of which only one is at work.
+fn only_on<T: Equal>(chosen: T, all: [T], amount: F64) -> List<F64> {
+  all.map(other => if other == chosen { amount } else { 0.0 })
 }
