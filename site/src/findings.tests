@@ -78,6 +78,11 @@ test "no taste for green or brown, gradual or sudden, is blamed on darkness" {
   }
 }
 
+test "clustered beans aren't blamed for an eye that's caught by the very darkest ones" {
+  book = played_by_color(dealt_for(4), color => if color.light < 200 { 9.0 } else { 1.0 })
+  expect blamed_in(book) == [Trait.dark]
+}
+
 expect findings(harvest(3, _ => mix.middle)) is none
 
 test "there are no findings until every recipe has been played" {
