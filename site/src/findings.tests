@@ -83,6 +83,22 @@ test "clustered beans aren't blamed for an eye that's caught by the very darkest
   expect blamed_in(book) == [Trait.dark]
 }
 
+test "no eye that goes by color alone gets size, position or crowding blamed" {
+  set_time_limit(2m)
+  batches = dealt_for(each(1, 4))
+  var rng = random.new(9)
+  for _ in 0..40 {
+    (for_warmth, for_light) = (draw_times(edit rng), draw_times(edit rng))
+    corner = Mix { warmth: rng.between(300, 700), light: rng.between(200, 800) }
+    book = played_by_color(batches, color => {
+      (if color.warmth > corner.warmth { for_warmth } else { 1.0 })
+        * (if color.light > corner.light { for_light } else { 1.0 })
+    })
+
+    expect findings(book) is none or blamed_in(book).all(kind => kind == :dark)
+  }
+}
+
 expect findings(harvest(3, _ => mix.middle)) is none
 
 test "there are no findings until every recipe has been played" {

@@ -30,6 +30,20 @@ claim every lean: Lean {
     and Recipe.all.count(recipe => recipe.large == lean and recipe.contrast == -1) == 1
 }
 
+// Among the recipes for any one ring of colors, each kind of bean takes each lean just as often as
+// the opposite one. So whatever an eye makes of the colors alone, it can't pass for a pull by size,
+// position or crowding.
+claim every ring: Recipe {
+  every lean: Lean {
+    alike = Recipe.all.filter(it => it.whole == ring.whole and it.contrast == ring.contrast)
+    alike.count(it => it.large == lean) == alike.count(it => is_opposite(it.large, lean))
+      and alike.count(it => it.central == lean) == alike.count(it => is_opposite(it.central, lean))
+      and alike.count(it => it.clustered == lean) == alike.count(it => is_opposite(it.clustered, lean))
+  }
+}
+
+spec fn is_opposite(a: Lean, b: Lean) -> Bool { a.warmth == -b.warmth and a.light == -b.light }
+
 pub type Factor = large | central | clustered | whole | contrast
 
 pub spec fn light_of(recipe: Recipe, factor: Factor) -> Int {
