@@ -64,18 +64,23 @@ fn played_by_color(batches: [Batch], weight_of: fn(Mix) -> F64) -> Notebook {
 // A number from 1/9 to 9, which is as likely to be below 1 as above.
 fn draw_times(edit rng: Rng) -> F64 { (9.0.ln() * (2.0 * rng.float() - 1.0)).exp() }
 
-// Over whole harvests, the dark beans are green as often as they're brown, and so get their 50%.
-test "no taste for green or brown, gradual or sudden, is blamed on darkness" {
+// Over whole harvests, the dark beans are green as often as they're brown, and so get their 50%. A
+// range may miss once in 100 by the luck of the deal, so each eye starts on a different harvest.
+test "a taste for green or brown, gradual or sudden, is seldom blamed on darkness" {
   set_time_limit(2m)
-  batches = dealt_for(each(1, 4))
-  var rng = random.new(9)
-  for _ in 0..20 {
+  harvest_count = each(1, 4)
+  all = dealt_for(20 + harvest_count)
+  var rng = random.new(9), blamed = 0
+  for first in 0..20 {
+    batches = all[8 * first..][..8 * harvest_count]
     (times, edge) = (draw_times(edit rng), rng.between(300, 700))
     gradual = played_by_color(batches, color => rising(color.warmth, times))
     sudden = played_by_color(batches, color => if color.warmth > edge { times } else { 1.0 })
-    expect not blamed_in(gradual).has(:dark)
-    expect findings(sudden) is none or not blamed_in(sudden).has(:dark)
+    if blamed_in(gradual).has(:dark) { blamed += 1 }
+    if findings(sudden) is not none and blamed_in(sudden).has(:dark) { blamed += 1 }
   }
+
+  expect blamed <= 1
 }
 
 test "clustered beans aren't blamed for an eye that's caught by the very darkest ones" {

@@ -15,13 +15,13 @@ pub table Lean | warmth: Int | light: Int {
 // -1 where they're only a little darker, and greener. The recipes are named for kinds of coffee.
 pub table Recipe | large: Lean | central: Lean | clustered: Lean | whole: Lean | contrast: Int {
   bourbon        | :straw      | :pale_green   | :straw          | :straw      | 1
-  caturra        | :straw      | :pale_green   | :brown          | :pale_green | -1
-  geisha         | :pale_green | :dark_green   | :pale_green     | :brown      | -1
-  java           | :pale_green | :dark_green   | :dark_green     | :dark_green | 1
-  kent           | :brown      | :straw        | :pale_green     | :brown      | -1
+  caturra        | :straw      | :brown        | :brown          | :pale_green | -1
+  geisha         | :pale_green | :straw        | :brown          | :brown      | -1
+  java           | :pale_green | :dark_green   | :straw          | :dark_green | 1
+  kent           | :brown      | :dark_green   | :pale_green     | :brown      | -1
   mokka          | :brown      | :straw        | :dark_green     | :dark_green | 1
-  pacamara       | :dark_green | :brown        | :straw          | :straw      | 1
-  typica         | :dark_green | :brown        | :brown          | :pale_green | -1
+  pacamara       | :dark_green | :brown        | :dark_green     | :straw      | 1
+  typica         | :dark_green | :pale_green   | :pale_green     | :pale_green | -1
 }
 
 // The large beans take each color once with a strong contrast, and once with a weak one.
@@ -38,7 +38,8 @@ claim every ring: Recipe {
     alike = Recipe.all.filter(it => it.whole == ring.whole and it.contrast == ring.contrast)
     alike.count(it => it.large == lean) == alike.count(it => is_opposite(it.large, lean))
       and alike.count(it => it.central == lean) == alike.count(it => is_opposite(it.central, lean))
-      and alike.count(it => it.clustered == lean) == alike.count(it => is_opposite(it.clustered, lean))
+      and alike.count(it => it.clustered == lean)
+        == alike.count(it => is_opposite(it.clustered, lean))
   }
 }
 
