@@ -1,4 +1,5 @@
 // Simulated players, whose biases are known.
+import math
 import ./batch { Batch }
 import ./mix { Mix }
 import ./notebook { Notebook, Trial }
@@ -23,12 +24,23 @@ pub fn weighted(dealt: Batch, weights: [F64]) -> Mix {
 }
 
 // The weights that an eye gives the beans, if it goes by nothing but each one's color.
-pub fn weights_by_color(dealt: Batch, weight_of: fn(Mix) -> F64) -> List<F64> {
+fn weights_by_color(dealt: Batch, weight_of: fn(Mix) -> F64) -> List<F64> {
   dealt.beans.map(bean => weight_of(mix.nearest(bean.shade)))
 }
 
 // A weight that grows smoothly along a dial, `times` over for every 300 that it's turned.
 pub fn rising(dial: Int, times: F64) -> F64 { (times.ln() * F64(dial) / 300.0).exp() }
+
+// The percentage of an eye's weight that really goes to the dark half, on average over the batches.
+pub fn dark_share(batches: [Batch], weight_of: fn(Mix) -> F64) -> F64 {
+  shares = batches.map(dealt => {
+    weights = weights_by_color(dealt, weight_of)
+    is_dark = traits.members(dealt, :dark).map(is_member => if is_member { 1.0 } else { 0.0 })
+    100.0 * math.dot(weights, is_dark) / math.sum(weights)
+  })
+
+  math.sum(shares) / F64(shares.size)
+}
 
 pub fn nudged(guess: Mix, warmth: F64, light: F64) -> Mix {
   mix.from_fractions((F64(guess.warmth) + warmth) / 1000.0, (F64(guess.light) + light) / 1000.0)
@@ -53,4 +65,13 @@ pub fn harvest(seed: Int, eye: fn(Batch) -> Mix) -> Notebook {
 
 pub fn harvests(seeds: [Int], eye: fn(Batch) -> Mix) -> Notebook {
   Notebook { trials: seeds.flat_map(seed => harvest(seed, eye).trials) }
+}
+
+pub fn dealt_for(harvest_count: Int) -> List<Batch> {
+  List.filled_by(8 * harvest_count, i => batch.deal(Recipe.all[i % 8], 48 + i))
+}
+
+pub fn played_by_color(batches: [Batch], weight_of: fn(Mix) -> F64) -> Notebook {
+  trials = batches.map(dealt => Trial(dealt, weighted(dealt, weights_by_color(dealt, weight_of))))
+  Notebook { trials }
 }

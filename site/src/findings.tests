@@ -1,6 +1,6 @@
 import random { Rng }
 import ./batch { Batch }
-import ./eyes { favoring, harvest, harvests, nudged, reaching, rising, weighted, weights_by_color }
+import ./eyes { dealt_for, favoring, harvest, harvests, nudged, played_by_color, reaching, rising, weighted }
 import ./mix { Mix, Offset }
 import ./notebook { Gaps }
 
@@ -45,20 +45,7 @@ test "no bean is blamed for a habit of mixing dark" {
 }
 
 test "dark beans aren't blamed for an eye that favors brown ones" {
-  book = harvests([6, 7, 8], dealt => {
-    weighted(dealt, weights_by_color(dealt, color => rising(color.warmth, 3.0)))
-  })
-
-  expect blamed_in(book) == []
-}
-
-fn dealt_for(harvest_count: Int) -> List<Batch> {
-  List.filled_by(8 * harvest_count, i => batch.deal(Recipe.all[i % 8], 48 + i))
-}
-
-fn played_by_color(batches: [Batch], weight_of: fn(Mix) -> F64) -> Notebook {
-  trials = batches.map(dealt => Trial(dealt, weighted(dealt, weights_by_color(dealt, weight_of))))
-  Notebook { trials }
+  expect blamed_in(played_by_color(dealt_for(3), color => rising(color.warmth, 3.0))) == []
 }
 
 // A number from 1/9 to 9, which is as likely to be below 1 as above.
