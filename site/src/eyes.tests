@@ -1,5 +1,6 @@
 // Simulated players, whose biases are known.
 import math
+import random { Rng }
 import ./batch { Batch }
 import ./mix { Mix }
 import ./notebook { Notebook, Trial }
@@ -74,4 +75,12 @@ pub fn dealt_for(harvest_count: Int) -> List<Batch> {
 pub fn played_by_color(batches: [Batch], weight_of: fn(Mix) -> F64) -> Notebook {
   trials = batches.map(dealt => Trial(dealt, weighted(dealt, weights_by_color(dealt, weight_of))))
   Notebook { trials }
+}
+
+// A number from 1/9 to 9, which is as likely to be below 1 as above.
+pub fn draw_times(edit rng: Rng) -> F64 { (9.0.ln() * (2.0 * rng.float() - 1.0)).exp() }
+
+// The percentages in a card's sentence, which are its estimate and the ends of its range.
+pub fn percentages(sentence: Str) -> List<Int> {
+  sentence.words().list().filter_map(word => word.cut('%').0.to_int())
 }

@@ -1,6 +1,9 @@
-import random { Rng }
+import random
 import ./batch { Batch }
-import ./eyes { dealt_for, favoring, harvest, harvests, nudged, played_by_color, reaching, rising, weighted }
+import ./eyes {
+  dealt_for, draw_times, favoring, harvest, harvests, nudged, played_by_color, reaching, rising,
+  weighted,
+}
 import ./mix { Mix, Offset }
 import ./notebook { Gaps }
 
@@ -47,9 +50,6 @@ test "no bean is blamed for a habit of mixing dark" {
 test "dark beans aren't blamed for an eye that favors brown ones" {
   expect blamed_in(played_by_color(dealt_for(3), color => rising(color.warmth, 3.0))) == []
 }
-
-// A number from 1/9 to 9, which is as likely to be below 1 as above.
-fn draw_times(edit rng: Rng) -> F64 { (9.0.ln() * (2.0 * rng.float() - 1.0)).exp() }
 
 // Over whole harvests, the dark beans are green as often as they're brown, and so get their 50%. A
 // range may miss once in 100 by the luck of the deal, so each eye starts on a different harvest.

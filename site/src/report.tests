@@ -1,7 +1,8 @@
 import test_tabs { BrowserTab, css }
 import ./batch
 import ./eyes {
-  dark_share, dealt_for, favoring, harvest, harvests, played_by_color, reaching, rising,
+  dark_share, dealt_for, favoring, harvest, harvests, percentages, played_by_color, reaching,
+  rising,
 }
 import ./luck { Luck }
 import ./mix { Mix }
@@ -53,18 +54,14 @@ test "the sentence, the gauge and the scales all show a saved pull" {
   expect outer.y > central.y + 20.0
 }
 
-// The percentages in a card's sentence, which are its estimate and the ends of its range.
-fn percentages(tab: BrowserTab, card: Str) -> List<Int> {
-  tab.texts(css("{card} p"))[0].words().list().filter_map(word => word.cut('%').0.to_int())
-}
-
 test "the range holds the share of an eye that gives a bean more weight the darker it is" {
   batches = dealt_for(3)
   expect dark_share(batches, color => rising(color.light, 0.2)).round() == 78.0
   tab = open_with(played_by_color(batches, color => rising(color.light, 0.2)))
   tab.click("Your eye")
   expect tab.texts(css("h2")) == ["Dark beans pull your eye"]
-  [about, least, most] = percentages(tab, "#card-dark") else panic("not three figures")
+  [about, least, most] =
+    percentages(tab.texts(css("#card-dark p"))[0]) else panic("not three figures")
   expect least <= 78 <= most and (about - 78).abs() <= 5
 }
 

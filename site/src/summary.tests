@@ -1,3 +1,7 @@
+import random
+import ./batch { Batch }
+import ./eyes { dark_share, dealt_for, draw_times, nudged, percentages, played_by_color, rising }
+import ./mix { Mix }
 import ./traits { Trait }
 
 fn found(kind: Trait, pull: Int, margin: Size) -> Finding { Finding { kind, pull, margin } }
@@ -16,3 +20,49 @@ expect detail(found(:large, -20, 12))
 
 expect detail(found(:dark, 40, 300))
   == "Dark beans got about 90% of your weight, and very likely 0% to 100%."
+
+// Whether the sentence about darkness gives a range that holds this eye's true share, when its hand
+// wobbles this much.
+fn holds_dark_share(
+  batches: [Batch],
+  wobble: F64,
+  edit rng: random.Rng,
+  weight_of: fn(Mix) -> F64,
+) -> Bool {
+  var book = played_by_color(batches, weight_of)
+  for edit trial in book.trials {
+    trial.guess = nudged(trial.guess, wobble * rng.normal(), wobble * rng.normal())
+  }
+
+  all = findings.findings(book) else panic("there are no findings")
+  sentence = detail(all[Int(Trait.dark)])
+  [_, least, most] = percentages(sentence) else panic("not three figures")
+  truth = dark_share(batches, weight_of)
+  F64(least)
+    <= (if sentence.starts_with("Dark") { truth } else { 100.0 - truth }).round()
+    <= F64(most)
+}
+
+test "the range for darkness holds the true share, whether an eye's pull is gradual or sudden" {
+  set_time_limit(2m)
+  (harvest_count, wobble) = each((2, 0.0), (6, 0.0), (6, 30.0))
+  all = dealt_for(10 + harvest_count)
+  var rng = random.new(9), held = 0
+  for run in 0..50 {
+    batches = all[8 * (run % 10)..][..8 * harvest_count]
+    (times, edge) = (draw_times(edit rng), rng.between(200, 800))
+    if holds_dark_share(batches, wobble, edit rng, color => rising(color.light, times)) {
+      held += 1
+    }
+
+    if holds_dark_share(batches, wobble, edit rng, color => if color.light < edge {
+      times
+    } else {
+      1.0
+    }) {
+      held += 1
+    }
+  }
+
+  expect held >= 98
+}
