@@ -9,9 +9,33 @@ import ./regression { Estimate }
 import ./traits { Trait }
 import ./weighing
 
-// `pull` is the weight that the trait's half got beyond its fair 50%, in percentage points. It's
-// negative if the other half got more. The truth is very likely within `margin` of it.
+// `pull` is how far the mixes moved along the trait's gap, as a percentage of it. It's negative if
+// they moved toward the other half. The truth is very likely within `margin` of it.
 pub data Finding { kind: Trait, pull: Int, margin: Size }
+
+// The weight that a trait's half got beyond its fair 50%, in percentage points.
+pub data Excess { low: Int, likely: Int, high: Int }
+
+// A bean's size, position and crowding set its color by the half that it's in, so their pull is
+// their excess. Darkness is a matter of degree: the darkest beans are about twice as far from the
+// average as the dark half is, so weight that goes to them moves a mix twice as far. The mixes don't
+// show which beans it went to, so the excess is anywhere from half of the pull to all of it.
+pub fn Finding.excess(self) -> Excess {
+  claim result.low <= result.likely <= result.high
+  claim result.low <= @pull - @margin and @pull + @margin <= result.high
+  claim if @kind == :dark {
+    2 * result.low <= @pull - @margin + 1 and @pull + @margin - 1 <= 2 * result.high
+  } else {
+    result == Excess { low: @pull - @margin, likely: @pull, high: @pull + @margin }
+  }
+
+  // Widening the range never takes in a fair share that the fit has ruled out.
+  claim (result.low > 0) == (@pull - @margin > 0) and (result.high < 0) == (@pull + @margin < 0)
+
+  (low, high) = (@pull - @margin, @pull + @margin)
+  if @kind != :dark { return Excess { low, likely: @pull, high } }
+  Excess { low: min(low, low - low / 2), likely: @pull - @pull / 4, high: max(high, high - high / 2) }
+}
 
 pub type Verdict = blamed | suspected | even | unclear
 
@@ -20,10 +44,10 @@ const negligible = 10
 
 pub fn Finding.verdict(self) -> Verdict {
   // Nothing is blamed while a fair share is still in its range.
-  claim (result == :blamed) == (@pull - @margin > 0 or @pull + @margin < 0)
+  claim (result == :blamed) == (@excess().low > 0 or @excess().high < 0)
 
   // No eye is called even unless its whole range is from 40% to 60%.
-  claim (result == :even) == (-10 <= @pull - @margin <= 0 <= @pull + @margin <= 10)
+  claim (result == :even) == (-10 <= @excess().low <= 0 <= @excess().high <= 10)
 
   strength = @pull.abs()
   if strength > @margin { return :blamed }

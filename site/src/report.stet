@@ -1,6 +1,6 @@
 // What the batches so far say about the player's eye.
 import ./balance { Balance }
-import ./findings { Finding }
+import ./findings { Excess, Finding }
 import ./game
 import ./history { History }
 import ./summary
@@ -54,6 +54,8 @@ view Method() {
       "A steady habit, such as always mixing too dark, stopping short or overshooting, is set aside "
       "and isn't blamed on any bean. "
       "The ranges are 99% intervals, and a pull is called clear only when its range leaves out 50%. "
+      "The range for darkness is wider, since a little weight on the very darkest beans moves a mix "
+      "as far as more on all the dark ones. "
       "A hint may well be chance. This is a game, and not an eye test."
     </p>
   </details>
@@ -67,9 +69,9 @@ view Card(kind: Trait, finding: Finding?) {
         <span class="verdict">{summary.label(known.verdict())}</span>
       }
     </header>
-    <Balance kind={kind} pull={finding?.pull else 0}/>
+    <Balance kind={kind} pull={finding?.excess().likely else 0}/>
     <div class="gauge" aria-hidden="true">
-      if finding is some(known) { <Range finding={known}/> }
+      if finding is some(known) { <Range excess={known.excess()}/> }
     </div>
     <div class="ends" aria-hidden="true">
       <span>{summary.capitalized(kind.opposite)}</span>
@@ -82,11 +84,11 @@ view Card(kind: Trait, finding: Finding?) {
   </article>
 }
 
-view Range(finding: Finding) {
+view Range(excess: Excess) {
   <span
     class="range"
-    style.left="{summary.share(finding.pull - finding.margin)}%"
-    style.right="{100 - summary.share(finding.pull + finding.margin)}%"
+    style.left="{summary.share(excess.low)}%"
+    style.right="{100 - summary.share(excess.high)}%"
   ></span>
-  <span class="estimate" style.left="{summary.share(finding.pull)}%"></span>
+  <span class="estimate" style.left="{summary.share(excess.likely)}%"></span>
 }

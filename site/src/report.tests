@@ -63,6 +63,17 @@ test "the range holds the share of an eye that gives a bean more weight the dark
   [about, least, most] =
     percentages(tab.texts(css("#card-dark p"))[0]) else panic("not three figures")
   expect least <= 78 <= most and (about - 78).abs() <= 5
+
+  gauge = tab.bounding_box(css("#card-dark .gauge"))
+  range = tab.bounding_box(css("#card-dark .range"))
+  dot = tab.bounding_box(css("#card-dark .estimate"))
+  for (x, share) in [
+    (range.x, least),
+    (dot.x + dot.width / 2.0, about),
+    (range.x + range.width, most),
+  ] {
+    expect (100.0 * (x - gauge.x) / gauge.width).is_near(F64(share), 0.2)
+  }
 }
 
 test "each card has its trait on the right, in its scales and under its gauge" {

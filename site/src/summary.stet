@@ -7,8 +7,8 @@ fn favored(found: Finding) -> Text {
   if found.pull >= 0 { found.kind.name } else { found.kind.opposite }
 }
 
-// The percentage of the weight that a half got, if it was pulled this much.
-pub fn share(pull: Int) -> Int { (50 + pull).clamp(0, 100) }
+// The percentage of the weight that a half got, if it got this much beyond its fair share.
+pub fn share(excess: Int) -> Int { (50 + excess).clamp(0, 100) }
 
 pub fn headline(all: [Finding]) -> Text {
   if names_with(all, :blamed) is some(names) { return "{names} beans pull your eye" }
@@ -34,9 +34,9 @@ pub table label(verdict: Verdict) -> Str {
 }
 
 pub fn detail(found: Finding) -> Text {
-  pull = found.pull.abs()
-  range = "{share(pull - found.margin)}% to {share(pull + found.margin)}%"
-  "{capitalized(favored(found))} beans got about {share(pull)}% of your weight, "
+  excess = Finding { ..found, pull: found.pull.abs() }.excess()
+  range = "{share(excess.low)}% to {share(excess.high)}%"
+  "{capitalized(favored(found))} beans got about {share(excess.likely)}% of your weight, "
     + "and very likely {range}."
 }
 

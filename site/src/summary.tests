@@ -19,7 +19,10 @@ expect detail(found(:large, -20, 12))
   == "Small beans got about 70% of your weight, and very likely 58% to 82%."
 
 expect detail(found(:dark, 40, 300))
-  == "Dark beans got about 90% of your weight, and very likely 0% to 100%."
+  == "Dark beans got about 80% of your weight, and very likely 0% to 100%."
+
+expect detail(found(:dark, -32, 12))
+  == "Pale beans got about 74% of your weight, and very likely 60% to 94%."
 
 // Whether the sentence about darkness gives a range that holds this eye's true share, when its hand
 // wobbles this much.
