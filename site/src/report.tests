@@ -144,3 +144,14 @@ test "three harvests of the darkest brown get no verdict or share" {
   expect tab.count(css(".history li")) == 24
   expect tab.texts(css(".history li")) == book.trials.map(trial => trial.miss().to_fixed(1))
 }
+
+test "a hand that keeps hitting the ends of the sliders is told so" {
+  tab = open_with(harvest(1, dealt => reaching(favoring(dealt, :large, 3.0), 3.0, 3.0)))
+  tab.click("Your eye")
+  expect tab.texts(css("h2")) == ["Too many mixes went to the very end"]
+  expect tab.texts(css(".lead")) == [
+    "A slider that's at its end can't show how much further you'd have gone. "
+      + "Play more batches, and keep away from the ends of the sliders and the edges of the pad.",
+  ]
+  expect tab.count(css(".verdict, .range, .estimate")) == 0
+}
