@@ -1,7 +1,11 @@
 import random
 import ./batch { Batch }
-import ./eyes { dark_share, dealt_for, draw_times, nudged, percentages, played_by_color, rising }
+import ./eyes {
+  dark_share, dealt_for, draw_times, favoring, harvests, nudged, percentages, played_by_color,
+  reaching, rising,
+}
 import ./mix { Mix }
+import ./notebook { Trial }
 import ./traits { Trait }
 
 fn found(kind: Trait, pull: Int, margin: Size) -> Finding { Finding { kind, pull, margin } }
@@ -68,4 +72,25 @@ test "the range for darkness holds the true share, whether an eye's pull is grad
   }
 
   expect held >= 98
+}
+
+test "no steady hand that follows the batches is told that it hasn't, however far it goes" {
+  kind = each(Trait.all)
+  seen = harvests(each([1][..], [2, 3][..]), dealt => favoring(dealt, kind, 3.0))
+  var rng = random.new(9), withheld = 0
+  for _ in 0..50 {
+    reach = (0.25 + 5.0 * rng.float(), 0.25 + 5.0 * rng.float())
+    book = Notebook {
+      trials: seen.trials.map(trial => Trial {
+        ..trial,
+        guess: reaching(trial.guess, reach.0, reach.1),
+      }),
+    }
+
+    if findings.findings(book) is not none { continue }
+    withheld += 1
+    expect headline_while_waiting(book) != "Your mixes haven't followed the batches"
+  }
+
+  expect withheld > 0
 }
