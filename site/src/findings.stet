@@ -7,7 +7,7 @@ import ./notebook { Notebook, Trial }
 import ./recipe { Recipe }
 import ./regression { Estimate }
 import ./traits { Trait }
-import ./weighing
+import ./weighing { Axis }
 
 // `pull` is how far the mixes moved along the trait's gap, as a percentage of it. It's negative if
 // they moved toward the other half. The truth is very likely within `margin` of it.
@@ -18,8 +18,8 @@ pub data Excess { low: Int, likely: Int, high: Int }
 
 // A bean's size, position and crowding set its color by the half that it's in, so their pull is
 // their excess. Darkness is a matter of degree: the darkest beans are about twice as far from the
-// average as the dark half is, so weight that goes to them moves a mix twice as far. The mixes don't
-// show which beans it went to, so the excess is anywhere from half of the pull to all of it.
+// average as the dark half is, so weight that goes to them moves a mix twice as far. The mixes
+// don't show which beans it went to, so the excess is anywhere from half of the pull to all of it.
 pub fn Finding.excess(self) -> Excess {
   claim result.low <= result.likely <= result.high
   claim result.low <= @pull - @margin and @pull + @margin <= result.high
@@ -34,7 +34,11 @@ pub fn Finding.excess(self) -> Excess {
 
   (low, high) = (@pull - @margin, @pull + @margin)
   if @kind != :dark { return Excess { low, likely: @pull, high } }
-  Excess { low: min(low, low - low / 2), likely: @pull - @pull / 4, high: max(high, high - high / 2) }
+  Excess {
+    low: min(low, low - low / 2),
+    likely: @pull - @pull / 4,
+    high: max(high, high - high / 2),
+  }
 }
 
 pub type Verdict = blamed | suspected | even | unclear
@@ -92,11 +96,32 @@ pub fn findings(book: Notebook) -> List<Finding>? {
   if not is_varied(book) or not stays_varied_in_fit(book.trials) { return none }
 
   // The fit refuses these too, but only this check is exact enough to prove.
-  first_color = book.trials[0].guess.shade()
-  if book.trials.all(trial => trial.guess.shade() == first_color) { return none }
+  if is_one_color(book.trials) { return none }
 
   estimates = try weighing.pulls(book.trials)
   Trait.all.map(kind => to_finding(kind, estimates[Int(kind)]))
+}
+
+fn is_one_color(trials: [Trial]) -> Bool {
+  claim result == every trial in trials { trial.guess.shade() == trials[0].guess.shade() }
+
+  trials.all(trial => trial.guess.shade() == trials[0].guess.shade())
+}
+
+pub type Obstacle = too_soon | dials_at_ends | not_followed
+
+// Says why a notebook has no findings.
+pub fn obstacle(book: Notebook) -> Obstacle {
+  if not is_varied(book) { return :too_soon }
+  if is_one_color(book.trials) { return :not_followed }
+
+  // A steady hand that's withheld for its ends has lost more than an eighth of some dial's
+  // readings.
+  is_often_at_end = Axis.all.any(axis => {
+    8 * book.trials.count(trial => not weighing.counts(trial, axis)) > book.trials.size
+  })
+
+  if is_often_at_end { :dials_at_ends } else { :not_followed }
 }
 
 // Whether at least one in `parts` of the gaps is below zero, and at least one in `parts` above.
@@ -115,7 +140,7 @@ spec fn is_varied_in_fit(trials: [Trial]) -> Bool {
 
 // This looks at how the beans turned out, as well as at the recipes that they were dealt by. Even
 // in the middle of a harvest, the dealing has the large beans go each way a third of the time.
-pub fn is_varied(book: Notebook) -> Bool {
+fn is_varied(book: Notebook) -> Bool {
   claim result
     == ((every recipe: Recipe {
       any trial in book.trials { trial.recipe == recipe }

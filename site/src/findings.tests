@@ -137,6 +137,14 @@ test "each way has to be an eighth of the batches that count, on each dial" {
   }
 }
 
+test "the ends are given as the reason once a dial has been at one in over an eighth of the batches" {
+  var book = remixed(harvest(1, fair), guess => Mix { ..guess, warmth: 500 })
+  book.trials[0].guess.light = each(0, 1000)
+  expect findings(book) is none and obstacle(book) == :not_followed
+  book.trials[1].guess.light = 0
+  expect findings(book) is none and obstacle(book) == :dials_at_ends
+}
+
 // Tabs that start a batch before any has finished may all be dealt the same recipe.
 test "it's too soon if one recipe has swamped the others" {
   var book = harvest(1, fair)

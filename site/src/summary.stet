@@ -1,5 +1,5 @@
 // Puts the findings into words.
-import ./findings { Finding, Verdict, is_varied }
+import ./findings { Finding, Verdict, obstacle }
 import ./notebook { Notebook }
 
 // The half of the beans that got more than its share.
@@ -40,27 +40,29 @@ pub fn detail(found: Finding) -> Text {
     + "and very likely {range}."
 }
 
-// With no findings, either the batches haven't varied enough or the mixes haven't followed them.
 pub fn headline_while_waiting(book: Notebook) -> Text {
-  if is_varied(book) {
-    "Your mixes haven't followed the batches"
-  } else {
-    "Too soon to blame any bean"
+  match obstacle(book) {
+    :too_soon => "Too soon to blame any bean"
+    :dials_at_ends => "Too many mixes went to the very end"
+    :not_followed => "Your mixes haven't followed the batches"
   }
 }
 
 pub fn reason_to_wait(book: Notebook) -> Text {
-  if is_varied(book) {
-    return "They don't track the beans closely enough to tell what your eye saw. "
+  match obstacle(book) {
+    :too_soon => {
+      left = book.recipes_left()
+      ask = if left > 0 {
+        "Play {left.with_noun("more batch", "more batches")}."
+      } else {
+        "Keep playing."
+      }
+
+      "{ask} Size and color have to vary separately before either can be blamed."
+    }
+    :dials_at_ends => "A slider that's at its end can't show how much further you'd have gone. "
+      + "Play more batches, and keep away from the ends of the sliders and the edges of the pad."
+    :not_followed => "They don't track the beans closely enough to tell what your eye saw. "
       + "Play more batches, and move both sliders, or the pad, to the average that you see."
   }
-
-  left = book.recipes_left()
-  ask = if left > 0 {
-    "Play {left.with_noun("more batch", "more batches")}."
-  } else {
-    "Keep playing."
-  }
-
-  "{ask} Size and color have to vary separately before either can be blamed."
 }
