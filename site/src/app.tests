@@ -215,7 +215,7 @@ test "the look waits while the tab is hidden" {
 
 test "the whole patio is in the window during a look, on screens of every shape" {
   set_time_limit(3m)
-  (width, height) = each((320, 520), (390, 800), (667, 320), (820, 1180), (1366, 650))
+  (width, height) = each((320, 520), (390, 800), (667, 320), (740, 260), (820, 1180), (1366, 650))
   tab = open_game()
   tab.resize(width, height)
   look(tab)
