@@ -236,6 +236,18 @@ test "the whole patio is in the window during a look, on screens of every shape"
   expect not tab.overflows_horizontally(css("html"))
 }
 
+test "the patio is never larger than the window" {
+  set_time_limit(2m)
+  tab = open_game()
+  for width in [280, 600, 620, 740, 1100, 2400] {
+    for height in [180, 240, 280, 400, 700, 1400] {
+      tab.resize(width, height)
+      box = tab.bounding_box(css("#patio"))
+      expect box.width <= F64(width) and box.height <= F64(height)
+    }
+  }
+}
+
 test "with reduced motion, the beans are shown and sorted without any sweep or flight" {
   set_time_limit(2m)
   last = batch.deal(:bourbon, 0).beans
