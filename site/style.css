@@ -20,7 +20,7 @@ h1, h2, h3, p { margin: 0 }
 
 .page {
   /* The patio is as large as it can be while the whole game stays in the window. */
-  --patio: clamp(17rem, min(100dvh - 7rem, 100vw - 29rem), 68rem);
+  --patio: clamp(min(17rem, 100dvh - 1rem), min(100dvh - 7rem, 100vw - 29rem), 68rem);
   display: grid;
   gap: 1rem;
   box-sizing: content-box;

@@ -1,4 +1,4 @@
-.stage { position: relative; container-type: inline-size }
+.stage { position: relative; max-width: var(--patio); container-type: inline-size }
 
 canvas {
   display: block;
