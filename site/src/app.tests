@@ -236,6 +236,21 @@ test "the whole patio is in the window during a look, on screens of every shape"
   expect not tab.overflows_horizontally(css("html"))
 }
 
+fn is_in_window(tab: BrowserTab, selector: Str, height: Int) -> Bool {
+  box = tab.bounding_box(css(selector))
+  box.y > -1.0 and box.y + box.height < F64(height) + 1.0
+}
+
+test "the sorted beans and the points are both in the window once a guess is in" {
+  set_time_limit(3m)
+  (width, height) = (375, 553)
+  tab = open_game()
+  tab.resize(width, height)
+  look(tab)
+  lock_in(tab)
+  expect is_in_window(tab, "#patio", height) and is_in_window(tab, "#outcome h2", height)
+}
+
 test "the patio is never larger than the window" {
   set_time_limit(2m)
   tab = open_game()
