@@ -243,7 +243,7 @@ fn is_in_window(tab: BrowserTab, selector: Str, height: Int) -> Bool {
 
 test "the sorted beans and the points are both in the window once a guess is in" {
   set_time_limit(3m)
-  (width, height) = (375, 553)
+  (width, height) = each((320, 520), (375, 553), (390, 800), (740, 260), (844, 290), (1366, 650))
   tab = open_game()
   tab.resize(width, height)
   look(tab)
