@@ -9,6 +9,13 @@ pub view Reveal() {
   live trial = Trial(game.dealt, game.guess)
   live beaten = game.dealt.count_farther_than(game.guess.shade())
 
+  // On a small screen, the page has been scrolled down to the sliders.
+  task bring_into_view {
+    await next_draw()
+    Window.scroll_into_view("outcome")
+    Window.scroll_into_view("patio")
+  }
+
   <div id="outcome" class="outcome">
     <h2>
       "{feedback.grade(@trial.miss())} "
