@@ -101,6 +101,18 @@ test "a touch that's interrupted lets go of the pad" {
   expect dials(tab) == touched
 }
 
+test "a finger goes on dragging when another is lifted from the pad" {
+  set_time_limit(2m)
+  tab = open_game()
+  look(tab)
+  box = tab.bounding_box(css(".pad"))
+  tab.finger_down(css(".pad"), 20.0, 20.0, finger: 1)
+  tab.finger_down(css(".pad"), box.width * 0.5, box.height * 0.5, finger: 2)
+  tab.finger_up(finger: 1)
+  tab.finger_move(css(".pad"), box.width * 0.75, box.height * 0.75, finger: 2)
+  expect dials(tab) == ("750", "250")
+}
+
 test "a guess is saved once, and the next batch starts with a fresh bean" {
   set_time_limit(2m)
   tab = open_game()
