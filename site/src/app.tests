@@ -101,15 +101,16 @@ test "a touch that's interrupted lets go of the pad" {
   expect dials(tab) == touched
 }
 
-test "a finger goes on dragging when another is lifted from the pad" {
+test "either finger goes on dragging when the other is lifted from the pad" {
   set_time_limit(2m)
+  (lifted, kept) = each((1, 2), (2, 1))
   tab = open_game()
   look(tab)
   box = tab.bounding_box(css(".pad"))
   tab.finger_down(css(".pad"), 20.0, 20.0, finger: 1)
   tab.finger_down(css(".pad"), box.width * 0.5, box.height * 0.5, finger: 2)
-  tab.finger_up(finger: 1)
-  tab.finger_move(css(".pad"), box.width * 0.75, box.height * 0.75, finger: 2)
+  tab.finger_up(finger: lifted)
+  tab.finger_move(css(".pad"), box.width * 0.75, box.height * 0.75, finger: kept)
   expect dials(tab) == ("750", "250")
 }
 
