@@ -52,25 +52,28 @@ view Slider(low: Str, high: Str, dial: Int, from: Mix, to: Mix, on.turn: Dial, .
 
 // The sliders do all that the pad does, so it's hidden from screen readers.
 view Pad() {
-  var held_by: Int? = none
+  // The pointers that are down on the pad, of which the latest moves the bean.
+  var held_by = List<Int>()
 
   fn follow(event: PointerEvent) {
-    if @held_by != event.id { return }
+    if @held_by.last() != event.id { return }
     game.adjust(mix.from_fractions(event.x / event.width, 1.0 - event.y / event.height))
   }
+
+  fn let_go(event: PointerEvent) { @held_by.retain(id => id != event.id) }
 
   <div
     class="pad"
     aria-hidden="true"
     on.pointerdown={
-      if event.button == 0 { @held_by = event.id }
+      if event.button == 0 { @held_by.push(event.id) }
       follow(event)
     }
     // This leaves the focus on a slider, so the keys go on working.
     on.mousedown={event.prevent_default()}
     on.pointermove={follow(event)}
-    on.pointerup={@held_by = none}
-    on.pointercancel={@held_by = none}
+    on.pointerup={let_go(event)}
+    on.pointercancel={let_go(event)}
   >
     <canvas width={pad_cells} height={pad_cells} on.mount={paint_pad(element)}></canvas>
     <span
