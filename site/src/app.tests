@@ -187,6 +187,17 @@ test "a double press saves one guess, and doesn't skip the answer" {
   expect tab.is_disabled("Rake the next batch") and saved_trials(tab).size == 1
 }
 
+test "the next batch's button doesn't take the focus from one that the player has moved to" {
+  set_time_limit(2m)
+  button = "Large"
+  tab = open_game()
+  look(tab)
+  tab.press("enter")
+  tab.focus(button)
+  wait(1s)
+  expect tab.is_focused(button) and tab.is_enabled("Rake the next batch")
+}
+
 test "however a guess is locked in, and whatever follows, each batch is saved once" {
   set_time_limit(3m)
   tab = open_game()
