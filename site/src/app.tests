@@ -189,7 +189,7 @@ test "a double press saves one guess, and doesn't skip the answer" {
 
 test "the next batch's button doesn't take the focus from one that the player has moved to" {
   set_time_limit(2m)
-  button = "Large"
+  button = each("Large", "All", "Clustered", "Your eye")
   tab = open_game()
   look(tab)
   tab.press("enter")
