@@ -34,17 +34,21 @@ pub view Reveal() {
 // The button waits a moment, so that a double press on the one before it can't skip the answer.
 view Onward() {
   var is_ready = false
+  var takes_focus = false
   live is_report_due = game.book.has_just_finished_harvest() and not game.has_seen_report
 
   task get_ready {
     await sleep(700ms)
     @is_ready = true
+
+    // The player may have gone to another button meanwhile, and be about to press it.
+    @takes_focus = Window.find("button:focus", "").is_empty()
   }
 
   <button
     class="primary go"
     disabled={not @is_ready}
-    autofocus={@is_ready}
+    autofocus={@takes_focus}
     aria-describedby="outcome"
     on.click={if @is_report_due { game.toggle_report() } else { game.rake_next_batch() }}
   >
