@@ -34,9 +34,11 @@ pub spec fn is_face_up(pose: Pose, shade: Shade) -> Bool {
   pose.face == 1.0 and pose.color_shown() == shade and pose.other_half is none
 }
 
-// Whether it shows no color but this one.
-pub spec fn shows_only(pose: Pose, shade: Shade) -> Bool {
-  pose.other_half is none and (pose.color_shown() is none or pose.color_shown() == shade)
+// Whether the last bean is face up in this color, and all the others are face down.
+pub spec fn shows_only(poses: [Pose], shade: Shade) -> Bool {
+  poses.size > 0 and is_face_up(poses[poses.size - 1], shade) and every i in 0..poses.size - 1 {
+    poses[i].color_shown() is none and poses[i].other_half is none
+  }
 }
 
 pub fn Pose.distance_from_center(self) -> F64 {
@@ -73,8 +75,7 @@ pub fn raked(batch: Batch, time: Int) -> List<Pose> {
 
 // The player's bean is judged against the same bare ground that the batch was.
 pub fn mixing(batch: Batch, guess: Shade) -> List<Pose> {
-  claim every pose in result { shows_only(pose, guess) }
-  claim result.last()?.color_shown() == guess
+  claim shows_only(result, guess)
 
   around = raked(batch, rake.whole_look).filter(bean => bean.distance_from_center() > 260.0)
   around + [centerpiece(guess, 150.0)]

@@ -44,6 +44,7 @@ pub fn Round.begin(edit self, take dealt: FullBatch) {
 
 pub fn Round.end_look(edit self) {
   claim @phase == if old @phase == :looking { :mixing } else { old @phase }
+  claim @guess == old @guess
 
   if @phase == :looking { @phase = :mixing }
 }

@@ -21,11 +21,9 @@ pub fn of(round: Round, look_time: Int, sort_time: Int, seats: [Seat], is_shown:
       }
   }
 
-  // While the player mixes, their own color is shown, and no other.
+  // While the player mixes, their own bean is shown, and every other is face down.
   claim if round.phase == :mixing {
-    result.answer is none
-      and result.beans.last()?.color_shown() == round.guess.shade()
-      and every bean in result.beans { pose.shows_only(bean, round.guess.shade()) }
+    result.answer is none and pose.shows_only(result.beans, round.guess.shade())
   }
 
   // The answer is the guess beside the true average, and never shows before the guess is in.
