@@ -11,6 +11,13 @@ After eight batches, **Your eye** estimates how much weight you gave to each of 
 
 It's written in Stet, whose pages are experimental. It has been tried only in Chromium.
 
+## Questions for the owner
+
+- **Is darkness worth being this slow to judge?** Only the Green to Brown slider can tell a pull by dark beans from a taste for brown ones, so darkness takes about five harvests where the other kinds take three. Dealing batches in which darkness goes with hue more strongly would speed it up.
+- **Should a report wait for a whole harvest?** It's given after any batch from the eighth on. So a fair, unsteady player who reads it after every batch of three harvests sees a false "clear pull" at some point about one time in nine, against at most one in 14 for a single reading. Partway through a harvest, size and color also go together a little, though the fit allows for that.
+- **Should the batches move to sturdier storage?** A browser that's killed can lose the last minute's, and two tabs that save within a few milliseconds can lose one. `storage.records` would mend both, but the saved batches would have to be moved over. A notebook that's been damaged is set aside without a word, and the game starts afresh.
+- **Should the sliders take finer steps?** They move by 1% and the pad by 0.1%, so a keyboard's best mix can be a quarter of a point from the pad's.
+
 ## The rules, and how each is checked
 
 The proofs are about the values that the page works out, in calls that return. None says what a view or the canvas then draws, or that dealing ever finishes. Those about the page's handlers rest on Stet's experimental model of a page.
@@ -18,10 +25,10 @@ The proofs are about the values that the page works out, in calls that return. N
 **Every bean is fully visible.**
 - Proved: every deal has 256 beans, and each bean's circle is on the patio and overlaps no other. For two seconds of the look's timeline, the scene has every bean on its spot, face up in its own color, and no rake.
 - Proved: each sorted bean gets a seat of its own on one fixed wheel, which is turned as a whole. The build checks that every seat of that wheel keeps the largest bean clear of the other seats, the answer and the edge.
-- Only tested: that the canvas paints each bean inside its circle and in its own color, that the timeline follows the clock, that the whole patio is in the window, and, on generated deals, that the beans are still apart once the wheel is turned and they've landed. Beans do cross while they fly to their seats, and the rake passes over them.
+- Only tested: that the canvas paints each bean inside its circle and in its own color, that the timeline follows the clock, that the whole patio is in the window for the look and for the answer, and, on generated deals, that the beans are still apart once the wheel is turned and they've landed. Beans do cross while they fly to their seats, and the rake passes over them.
 
 **No bean's color shows while you mix.**
-- Proved: while you mix, the scene has your bean in your color, and every other bean in it is face down. The answer isn't in the scene until you lock in. A round can't go back from mixing to the look.
+- Proved: while you mix, the scene has your bean in your color, and every other bean in it is face down. The answer isn't in the scene until you lock in. Your bean starts in the middle of both dials, and a round can't go back from mixing to the look.
 - Only tested: that the canvas is painted from that scene as soon as mixing begins, that a face-down bean is gray, and that the color map and the points aren't on the page.
 
 **Every bean counts exactly once toward the average, whatever its size.**
@@ -33,24 +40,28 @@ The proofs are about the values that the page works out, in calls that return. N
 - Only tested: turning those coordinates into a screen's colors, printing the points, and the history's mean and best.
 
 **A guess is saved exactly once, with the batch that it was made for.**
-- Proved: locking in gives a record to save exactly when you were mixing, and mixing can only begin again after a new look. The record has that batch's recipe, average and gaps in color, your mix, and the same points. Saved batches are forgotten only after a yes in a dialog.
+- Proved: locking in gives a record to save exactly when you were mixing, and mixing can only begin again after a new look. The record has that batch's recipe, average and gaps in color, your mix, and the same points. **Start over** only runs after a yes in a dialog.
 - Checked by the compiler: that record can't be copied or dropped, and only `game.save` can open it. Nothing but `game.save` and **Start over** writes to the storage.
-- Only tested: that `game.save` adds it once, that the game keeps a single round, and that the notebook reads back as it was saved. The browser can still lose a save, if its storage is full, if it's killed, or if two tabs save within a few milliseconds.
+- Only tested: that `game.save` adds it once and keeps the earlier batches, that the game keeps a single round, and that the notebook reads back as it was saved. The browser can still lose a save, if its storage is full, if it's killed, or if two tabs save within a few milliseconds.
 
 **Batches vary size and color independently before either is blamed.**
 - Proved of every deal: each of the eight combinations of large or small, central or outer, and heaped or lone has 32 beans.
-- Proved of the eight recipes: the large beans lean toward each of four colors once with a strong contrast and once with a weak one. On each dial, the leans of the large, central and clustered beans, the whole batch's lean and the contrast are all uncorrelated.
+- Proved of the eight recipes: the large beans lean toward each of four colors once with a strong contrast and once with a weak one. On each dial, the leans of the large, central and clustered beans, the whole batch's lean and the contrast are all uncorrelated. Among the recipes with the same colors, the large, central and clustered beans each take every lean as often as its opposite.
 - Proved of the recipes that have been played, if each was chosen after the last was saved, as in one tab: no recipe gets two plays ahead of another. So on each dial, the large beans lean each way, and any two of those five factors agree, in exactly half of the batches after a whole harvest. In between it's half, give or take two batches, so a harvest and a half is at worst 8 to 4.
 - Proved of any saved batches, however they got there: there are no findings until every recipe has been played, and the large beans have been measured as darker, paler, greener and browner than the small ones in **at least a quarter of the batches each**. Among the batches that count in the fit for a dial, each way has to be **at least an eighth**.
-- Proved: a finding is a clear pull exactly when its range leaves out a fair share, and even exactly when its range holds 50% and lies within 40% to 60%.
+- Proved: a finding is a clear pull exactly when its range leaves out a fair share, and even exactly when its range holds 50% and lies within 40% to 60%. Printing and drawing that range is only tested.
 - Only tested: that the page deals the recipe that's due, that dealt beans follow their recipe, measuring them, and the estimates and ranges themselves. Over all the beans played, size and color correlate by under 0.03 after one or two harvests, and under 0.2 in between. The fit allows for that: whichever part of a second harvest has been played, a steady player's shares stay within a point. A fair but unsteady player is wrongly blamed in at most 7% of the simulated harvests that get a report, and likewise after the most one-sided harvest and a half.
 
+**A taste in color isn't blamed on the wrong kind of bean, and the range for darkness holds the true share.**
+- Proved: each kind's range takes in the whole of its finding's margin. For darkness it also takes in half of any pull within that margin, to the nearest point.
+- Only tested, with simulated eyes that go by color alone, gradually or at a sudden edge, and up to nine times over. None gets size, position or crowding blamed. A taste for green or brown is blamed on darkness at most once in 40. For a pull toward dark or pale, at least 98 of 100 ranges hold the share that the dark half really got.
+
 **An eye is judged only if the mixes have followed the batches.** A dial's *reach* is how far your hand turns it, as a fraction of the way from its start to the color that you saw. The rule for "enough" is that **each dial's fitted reach is more than a tenth, and more than twice its standard error.** Until then no kind gets a verdict or a share, and the report says why and what to do. The fit takes in every saved batch, so after many careless ones, **Start over** is the quickest way to a narrow range.
-- Proved: there are findings exactly when the batches have varied as above, the mixes weren't all the same color, the fit gives an answer, and its reaches are enough. Each kind's finding is then the fit's own estimate to the nearest point, with a margin that's no narrower, for figures up to 10,000 points.
-- Only tested: the fit itself, including that it gives an answer for generated harvests, that its reaches and standard errors are right, and that the page shows no verdict or share when there are no findings. Both halves of the rule are tried just either side of their edges, and on mixes that are random, that go backward or that leave one dial alone.
+- Proved: there are findings exactly when the batches have varied as above, the mixes weren't all the same color, the fit gives an answer, and its reaches are enough. Each kind's pull is then the fit's own estimate to the nearest point, with a margin that's no narrower, for figures up to 10,000 points.
+- Only tested: the fit itself, including that it gives an answer for generated harvests, that its reaches and standard errors are right, and that the page shows no verdict or share when there are no findings, and gives the right reason. Both halves of the rule are tried just either side of their edges, and on mixes that are random, that go backward or that leave one dial alone.
 
 **A steady habit of stopping short or overshooting doesn't change a share,** though it may widen the range. The habit may differ between the dials.
-- Only tested, with simulated players. With no wobble, reaches from 0.25 to 3 move no share by more than 2 points. With a wobble of 3% on one dial or both, and reaches from 0.4 to 1.8, at least 98% of the ranges hold the true share.
+- Only tested, with simulated players. With no wobble, reaches from 0.25 to 3 move no kind's pull by more than 2 points. With a wobble of 3% on one dial or both, and reaches from 0.4 to 1.8, at least 98% of the ranges hold the true share.
 
 Page tests play the game by pointer, touch and keyboard, and read back the figures, the gauges and the canvas's pixels.
 
@@ -60,9 +71,10 @@ Page tests play the game by pointer, touch and keyboard, and read back the figur
 - **A report may rest on an unfinished harvest,** so that every batch narrows the ranges. A quarter each way is less than one tab's recipes ever give, so it only holds back a notebook that many tabs have filled with one recipe. Only an eighth is asked of the batches that count, since a steady hand that goes three times too far can leave 2 in 12.
 - **Bean colors lie on one flat sheet in Oklab,** so two dials are enough to mix any average. A batch's colors form a ring on it, so the average is seldom any bean's color.
 - **Each kind is half of a batch.** Dark means darker than the median bean, central means within a circle that has about half of the patio's area, and clustered means in one of eight heaps.
-- **The estimate is a least-squares fit** of your mixes to the true averages and the four gaps in color between those halves. Each dial has its own reach and its own steady offset, so neither is blamed on a bean. Its wobble is judged separately too.
-- **A dial that's at an end is left out of the fit** for that batch, since the hand may have meant to go further. The batch keeps its points. A hand that often hits the ends may need a second harvest to get a report. One that hits an end nearly whenever the large beans lean one way gets none, and is told that its mixes haven't followed the batches.
-- **A range is a 99% interval for one reading of one kind.** Reading the report after every batch gives chance more tries, and "A hint" needs only two thirds of the evidence. With an unsteady hand, one harvest often can't tell.
+- **The estimate is a least-squares fit** of your mixes to the true averages and the four gaps in color between those halves. Each dial has its own reach and its own steady offset, so neither is blamed on a bean. Its wobble is judged separately too. The light dial has one offset for batches of strong contrast and one for weak, which keeps a taste for brown from passing for a pull by dark beans.
+- **The range for darkness is wider on the side toward 50%.** Weight on the very darkest beans moves a mix up to twice as far as the same weight on the whole dark half, and the mixes don't show which it was. So the range covers from half of the fitted pull to all of it, and the estimate is three quarters.
+- **A dial that's at an end is left out of the fit** for that batch, since the hand may have meant to go further. The batch keeps its points. A hand that often hits the ends may need a second harvest to get a report. One that hits an end nearly whenever the large beans lean one way gets none. The report gives the ends as its reason if either dial was at one in more than an eighth of the batches, unless every mix was the same color.
+- **A range is a 99% interval for one reading of one kind.** "A hint" needs only two thirds of the evidence. With an unsteady hand, one harvest often can't tell.
 - **A reload drops the batch in play,** and deals a new one. A look pauses while its tab is hidden. With reduced motion there's no rake, and the beans show for two seconds.
 
 ## The code
