@@ -11,12 +11,14 @@ After eight batches, **Your eye** estimates how much weight you gave to each of 
 
 It's written in Stet, whose pages are experimental. It has been tried only in Chromium.
 
-## Questions for the owner
+## The owner's decisions
 
-- **Is darkness worth being this slow to judge?** Only the Green to Brown slider can tell a pull by dark beans from a taste for brown ones, so darkness takes about five harvests where the other kinds take three. Dealing batches in which darkness goes with hue more strongly would speed it up.
-- **Should a report wait for a whole harvest?** It's given after any batch from the eighth on. So a fair, unsteady player who reads it after every batch of three harvests sees a false "clear pull" at some point about one time in nine, against at most one in 14 for a single reading. Partway through a harvest, size and color also go together a little, though the fit allows for that.
-- **Should the batches move to sturdier storage?** A browser that's killed can lose the last minute's, and two tabs that save within a few milliseconds can lose one. `storage.records` would mend both, but the saved batches would have to be moved over. A notebook that's been damaged is set aside without a word, and the game starts afresh.
-- **Should the sliders take finer steps?** They move by 1% and the pad by 0.1%, so a keyboard's best mix can be a quarter of a point from the pad's.
+- **Darkness is judged as quickly as the other kinds.** An eye that counts any one of the four kinds three times over, with a wobble of 5% on each dial, has to read "A clear pull" in at least 70% of runs of three harvests. Batches that were saved under an older dealing still read and count.
+- **A report is given after any batch from the eighth on.** So a fair, unsteady player who reads it after every batch of three harvests sees a false "clear pull" at some point about one time in nine, against at most one in 14 for a single reading. Partway through a harvest, size and color also go together a little, though the fit allows for that.
+- **The storage stays as it is.** Saving a batch adds that one, and leaves every earlier one as it was. But a browser that's killed can lose the last minute's batches, and two tabs that save within a few milliseconds can lose one.
+- **A player whose saved batches can't be read is told so,** in a sentence on the first screen, and the game starts afresh. The sentence is gone for good once a new batch is saved, and nobody else sees it.
+- **An untouched mix has no lean.** If both dials are exactly where they began, each kind's note says how its beans differed, and that the bean was left as it started. The points, the saving and the report treat that batch like any other.
+- **The sliders keep their 1% steps.** The pad moves by 0.1%, so a keyboard's best mix can be a quarter of a point from the pad's.
 
 ## The rules, and how each is checked
 
