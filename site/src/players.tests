@@ -56,9 +56,11 @@ pub fn saved_trials(tab: BrowserTab) -> List<Trial> {
 }
 
 // Opens the page as someone who has played before.
-pub fn open_with(book: Notebook) -> BrowserTab {
+pub fn open_with(book: Notebook) -> BrowserTab { open_with_text(json.encode(book)) }
+
+pub fn open_with_text(saved: Str) -> BrowserTab {
   tab = open_blank_tab()
-  tab.store(:local, "average-bean", json.encode(book))
+  tab.store(:local, "average-bean", saved)
   tab.visit("/")
   tab.set_frame_rate(5)
   tab
