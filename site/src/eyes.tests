@@ -55,17 +55,17 @@ pub fn reaching(seen: Mix, warmth: F64, light: F64) -> Mix {
 
 // A notebook of one whole harvest.
 pub fn harvest(seed: Int, eye: fn(Batch) -> Mix) -> Notebook {
-  var book = Notebook {}
+  var book = Notebook()
   for i, recipe in Recipe.all {
     dealt = batch.deal(recipe, seed * 8 + i)
-    book.trials.push(Trial(dealt, eye(dealt)))
+    book.add(Trial(dealt, eye(dealt)))
   }
 
   book
 }
 
 pub fn harvests(seeds: [Int], eye: fn(Batch) -> Mix) -> Notebook {
-  Notebook { trials: seeds.flat_map(seed => harvest(seed, eye).trials) }
+  Notebook(seeds.flat_map(seed => harvest(seed, eye).trials))
 }
 
 pub fn dealt_for(harvest_count: Int) -> List<Batch> {
@@ -74,7 +74,7 @@ pub fn dealt_for(harvest_count: Int) -> List<Batch> {
 
 pub fn played_by_color(batches: [Batch], weight_of: fn(Mix) -> F64) -> Notebook {
   trials = batches.map(dealt => Trial(dealt, weighted(dealt, weights_by_color(dealt, weight_of))))
-  Notebook { trials }
+  Notebook(trials)
 }
 
 // A number from 1/9 to 9, which is as likely to be below 1 as above.

@@ -17,7 +17,7 @@ fn blamed_in(book: Notebook) -> List<Trait> {
 
 // Dealing is slow, so the tests that try many hands play the same batches again.
 fn remixed(book: Notebook, hand: fn(Mix) -> Mix) -> Notebook {
-  Notebook { trials: book.trials.map(trial => Trial { ..trial, guess: hand(trial.guess) }) }
+  Notebook(book.trials.map(trial => Trial { ..trial, guess: hand(trial.guess) }))
 }
 
 // Counting one half three times over gives it 75% of the weight, and a third as much gives it 25%.
@@ -94,16 +94,15 @@ test "no eye that goes by color alone gets size, position or crowding blamed" {
 expect findings(harvest(3, _ => mix.middle)) is none
 
 test "there are no findings until every recipe has been played" {
-  var book = harvest(4, dealt => favoring(dealt, :large, 9.0))
-  _ = book.trials.remove(each(0..8))
-  book.trials = book.trials + book.trials + book.trials
-  expect findings(book) is none
+  var trials = harvest(4, dealt => favoring(dealt, :large, 9.0)).trials
+  _ = trials.remove(each(0..8))
+  expect findings(Notebook(trials + trials + trials)) is none
 }
 
 test "there are no findings if the large beans were always the darker ones" {
-  var book = harvest(4, dealt => favoring(dealt, :dark, 3.0))
-  for edit trial in book.trials { trial.gaps.large.light = -trial.gaps.large.light.abs() }
-  expect findings(book) is none
+  var trials = harvest(4, dealt => favoring(dealt, :dark, 3.0)).trials
+  for edit trial in trials { trial.gaps.large.light = -trial.gaps.large.light.abs() }
+  expect findings(Notebook(trials)) is none
 }
 
 // A dial at its end is left out of the fit, so this fit would never see large beans that were
@@ -124,8 +123,8 @@ test "each way has to be an eighth of the batches that count, on each dial" {
   (is_light, sign) = (each(true, false), each(1, -1))
   played = harvests([6, 7, 8], fair)
   for (others, end, is_enough) in [(7, 0, true), (8, 0, false), (7, 1000, true), (8, 1000, false)] {
-    var book = copy played, room = [1, others]
-    for edit trial in book.trials {
+    var trials = copy played.trials, room = [1, others]
+    for edit trial in trials {
       gap = if is_light { trial.gaps.large.light } else { trial.gaps.large.warmth }
       way = Int(sign * gap > 0)
       room[way] -= 1
@@ -133,25 +132,25 @@ test "each way has to be an eighth of the batches that count, on each dial" {
       if is_light { trial.guess.light = end } else { trial.guess.warmth = end }
     }
 
-    expect (findings(book) is not none) == is_enough
+    expect (findings(Notebook(trials)) is not none) == is_enough
   }
 }
 
 test "the ends are given as the reason once a dial has been at one in over an eighth of the batches" {
-  var book = remixed(harvest(1, fair), guess => Mix { ..guess, warmth: 500 })
-  book.trials[0].guess.light = each(0, 1000)
-  expect findings(book) is none and obstacle(book) == :not_followed
-  book.trials[1].guess.light = 0
-  expect findings(book) is none and obstacle(book) == :dials_at_ends
+  var trials = remixed(harvest(1, fair), guess => Mix { ..guess, warmth: 500 }).trials
+  trials[0].guess.light = each(0, 1000)
+  expect findings(Notebook(trials)) is none and obstacle(Notebook(trials)) == :not_followed
+  trials[1].guess.light = 0
+  expect findings(Notebook(trials)) is none and obstacle(Notebook(trials)) == :dials_at_ends
 }
 
 // Tabs that start a batch before any has finished may all be dealt the same recipe.
 test "it's too soon if one recipe has swamped the others" {
   var book = harvest(1, fair)
   repeated = copy book.trials[each(0..8)]
-  for _ in 0..8 { book.trials.push(repeated) }
+  for _ in 0..8 { book.add(repeated) }
   expect findings(book) is not none
-  book.trials.push(repeated)
+  book.add(repeated)
   expect findings(book) is none and not is_varied(book)
 }
 
@@ -193,7 +192,7 @@ fn halfway_with_wobble(warmth: Int, light: Int) -> Notebook {
     }
   })
 
-  Notebook { trials }
+  Notebook(trials)
 }
 
 // By hand, the warmth dial has 12 readings to spare, so its reach of 0.5 has a standard error of
@@ -221,11 +220,7 @@ test "any harvest gives a steady player findings" (seed: u32, kind: Trait) {
 fn count_runs(book: Notebook, wobble: (F64, F64), runs: Int, passes: fn(Notebook) -> Bool) -> Int {
   var rng = random.new(9), count = 0
   for _ in 0..runs {
-    var noisy = copy book
-    for edit trial in noisy.trials {
-      trial.guess = nudged(trial.guess, wobble.0 * rng.normal(), wobble.1 * rng.normal())
-    }
-
+    noisy = remixed(book, guess => nudged(guess, wobble.0 * rng.normal(), wobble.1 * rng.normal()))
     if passes(noisy) { count += 1 }
   }
 
@@ -255,7 +250,7 @@ test "a fair but unsteady eye is as seldom blamed after a harvest and a half" {
     trial.recipe.large.warmth == warmth or trial.recipe.large.light == light
   })
 
-  book = Notebook { trials: harvest(5, fair).trials + half }
+  book = Notebook(harvest(5, fair).trials + half)
   expect book.trials.size == 12
   expect count_runs(
     book,
@@ -348,19 +343,19 @@ test "a hand that's cautious on just one dial seldom gets a fair eye blamed" {
 test "a hand so bold that it hits the ends of the dials gets its share, and nothing else is blamed" {
   reach = each(1.5, 2.0, 2.5, 3.0)
   book = harvests([6, 7, 8], dealt => reaching(favoring(dealt, :large, 3.0), reach, reach))
-  var long = Notebook {}
-  for _ in 0..4 { long.trials.extend(book.trials) }
+  long = Notebook(book.trials + book.trials + book.trials + book.trials)
   expect found_in(long).map(found => found.pull) == [25, 0, 0, 0]
   expect blamed_in(long) == [Trait.large]
 }
 
 test "there are findings even if the light dial counts only in batches of one contrast" {
   contrast = each(1, -1)
-  var book = harvests([6, 7, 8], dealt => favoring(dealt, :large, 3.0))
-  for edit trial in book.trials {
+  var trials = harvests([6, 7, 8], dealt => favoring(dealt, :large, 3.0)).trials
+  for edit trial in trials {
     if trial.recipe.contrast == contrast { trial.guess.light = 0 }
   }
 
+  book = Notebook(trials)
   expect blamed_in(book) == [Trait.large] and is_in_range(book, :large, 25)
 }
 

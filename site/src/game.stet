@@ -26,8 +26,11 @@ pub live is_shown = match @lens {
   none => List.filled(@dealt.beans.size, true)
 }
 
-live saved = storage.slot("average-bean", Notebook {})
+live saved = storage.slot("average-bean", before_any_save())
 pub live book = @saved.value
+
+// This has a name so that the claim in `save` can let the slot's default through.
+fn before_any_save() -> Notebook { Notebook() }
 
 // The report takes the patio's place, so it can only be opened between batches.
 pub var is_report_open = false
@@ -59,14 +62,19 @@ pub fn lock_in() {
 }
 
 fn save(take unsaved: Unsaved) {
+  claim Notebook.add called
+
+  // A notebook can only grow, so to lose a batch, this would have to put another in its place.
+  claim never uses Notebook.new except [before_any_save]
+
   trial = unsaved.into_trial()
-  @saved.change(it => it.trials.push(trial))
+  @saved.change(it => it.add(trial))
 }
 
 pub fn look_through(kind: Trait?) { @lens = kind }
 
 pub fn start_over() {
-  @saved.set(Notebook {})
+  @saved.set(Notebook())
   @round.leave()
   @is_report_open = false
 }

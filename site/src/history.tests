@@ -16,7 +16,7 @@ fn missing_by(points: [Int]) -> Notebook {
     Trial { ..sample, average: Shade { ..guess, lightness: guess.lightness - 100 * miss } }
   })
 
-  Notebook { trials }
+  Notebook(trials)
 }
 
 test "the history gives each miss, their mean and the best" {
@@ -35,6 +35,23 @@ test "a long history lists the latest batches, but counts them all" {
   tab.click("Your eye")
   expect tab.texts(css(".history li")) == List<Text>.filled(23, "2.0") + ["28.0"]
   expect tab.texts(css("#totals")) == ["25 played, 3.0 points off on average, 1.0 at best"]
+}
+
+// The most is near what a browser has room for. No two of the batches are alike.
+test "saving a batch adds that one, and leaves every earlier one as it was" {
+  set_time_limit(2m)
+  count = each(24, 400, 8000)
+  sample = Trial(batch.deal(:java, 1), mix.middle)
+  earlier = List.filled_by(count, i => {
+    Trial { ..sample, guess: mix.Mix { warmth: i % 1000, light: i / 1000 } }
+  })
+
+  tab = open_with(Notebook(earlier))
+  look(tab, "Rake the next batch")
+  lock_in(tab)
+  saved = saved_trials(tab)
+  expect saved.size == count + 1
+  expect saved == earlier + [Trial(batch.deal(:bourbon, 0), mix.middle)]
 }
 
 test "starting over asks first" {

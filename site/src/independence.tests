@@ -8,10 +8,10 @@ import ./traits { Trait }
 
 // Deals as the game does, so the last harvest may be unfinished.
 fn played_in_turn(seed: Int, count: Int) -> List<Batch> {
-  var rng = random.new(seed), book = Notebook {}, batches = List<Batch>()
+  var rng = random.new(seed), book = Notebook(), batches = List<Batch>()
   for _ in 0..count {
     dealt = batch.deal(book.next_recipe(rng.below(1 << 48)), rng.below(1 << 48))
-    book.trials.push(Trial(dealt, mix.middle))
+    book.add(Trial(dealt, mix.middle))
     batches.push(dealt)
   }
 
@@ -60,9 +60,9 @@ test "no part of a second harvest gets one kind of bean blamed for another's pul
   kind = each(Trait.all)
   both = harvests([1, 2], dealt => nudged(favoring(dealt, kind, 3.0), 40.0, -60.0))
   for chosen in 0..256 {
-    var book = Notebook { trials: both.trials[..8] }
+    var book = Notebook(both.trials[..8])
     for i, trial in both.trials[8..] {
-      if ((chosen >> i) & 1) == 1 { book.trials.push(trial) }
+      if ((chosen >> i) & 1) == 1 { book.add(trial) }
     }
 
     for found in findings.findings(book) else panic("there are no findings") {

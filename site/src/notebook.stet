@@ -51,8 +51,19 @@ pub fn Trial.miss(self) -> F64 {
 // The error along each dial.
 pub fn Trial.error(self) -> Offset { @guess.offset_from(mix.nearest(@average)) }
 
-pub data Notebook { trials: List<Trial> = [] }
+pub type Notebook { pub readonly trials: List<Trial> = [] }
+  // Other files can't write `trials`, and no method drops, changes or moves one.
+  claim every method { @trials.starts_with(old @trials) }
+
 pub Notebook is Json
+
+pub fn Notebook.new(take trials: List<Trial> = []) -> Notebook { Notebook { trials } }
+
+pub fn Notebook.add(edit self, trial: Trial) {
+  claim @trials == old @trials + [trial]
+
+  @trials.push(trial)
+}
 
 pub fn Notebook.times_played(self, recipe: Recipe) -> Int {
   @trials.count(trial => trial.recipe == recipe)

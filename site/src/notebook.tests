@@ -10,8 +10,8 @@ expect trial_of(:java).miss().is_near(5.020, 0.001)
 expect trial_of(:java).error() == Offset { warmth: 0, light: -100 }
 
 test "each harvest has every recipe once, whatever is drawn" (draws: List<u8>) {
-  var book = Notebook {}
-  for draw in draws { book.trials.push(trial_of(book.next_recipe(draw))) }
+  var book = Notebook()
+  for draw in draws { book.add(trial_of(book.next_recipe(draw))) }
   for harvest in book.trials.chunks(harvest_size) {
     expect Set.of(harvest.map(trial => trial.recipe)).size == harvest.size
   }
@@ -20,7 +20,7 @@ test "each harvest has every recipe once, whatever is drawn" (draws: List<u8>) {
 }
 
 test "a recipe that two tabs both played waits for the others to catch up" {
-  book = Notebook { trials: [trial_of(:java), trial_of(:java)] }
+  book = Notebook([trial_of(:java), trial_of(:java)])
   expect book.recipes_left() == 7
   expect book.next_recipe(each(0..16)) != :java
 }

@@ -42,7 +42,7 @@ test "an older harvest still counts, alone and with a new one" with test_tabs, L
 }
 
 fn is_any_blamed(take trials: List<Trial>) -> Bool {
-  all = findings.findings(Notebook { trials }) else panic("there are no findings")
+  all = findings.findings(Notebook(trials)) else panic("there are no findings")
   all.any(found => found.verdict() == :blamed)
 }
 

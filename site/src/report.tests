@@ -6,6 +6,7 @@ import ./eyes {
 }
 import ./luck { Luck }
 import ./mix { Mix }
+import ./notebook { Notebook }
 import ./players { NoLuck, lock_in, look, open_game, open_with, turn_dials }
 import ./recipe { Recipe }
 
@@ -104,9 +105,8 @@ test "a fair eye is even, though the hand goes only halfway" {
 
 test "seven batches are too soon, whether the hand goes halfway or nowhere" {
   reach = each(0.5, 0.0)
-  var book = harvest(1, dealt => reaching(favoring(dealt, :large, 3.0), reach, reach))
-  book.trials.truncate(7)
-  tab = open_with(book)
+  book = harvest(1, dealt => reaching(favoring(dealt, :large, 3.0), reach, reach))
+  tab = open_with(Notebook(book.trials[..7]))
   tab.click("Your eye")
   expect tab.texts(css("h2")) == ["Too soon to blame any bean"] and tab.count(css(".verdict")) == 0
 }

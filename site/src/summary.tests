@@ -36,12 +36,12 @@ fn holds_dark_share(
   edit rng: random.Rng,
   weight_of: fn(Mix) -> F64,
 ) -> Bool {
-  var book = played_by_color(batches, weight_of)
-  for edit trial in book.trials {
+  var trials = played_by_color(batches, weight_of).trials
+  for edit trial in trials {
     trial.guess = nudged(trial.guess, wobble * rng.normal(), wobble * rng.normal())
   }
 
-  all = findings.findings(book) else panic("there are no findings")
+  all = findings.findings(Notebook(trials)) else panic("there are no findings")
   sentence = detail(all[Int(Trait.dark)])
   [_, least, most] = percentages(sentence) else panic("not three figures")
   truth = dark_share(batches, weight_of)
@@ -80,12 +80,9 @@ test "no steady hand that follows the batches is told that it hasn't, however fa
   var rng = random.new(9), withheld = 0
   for _ in 0..50 {
     reach = (0.25 + 5.0 * rng.float(), 0.25 + 5.0 * rng.float())
-    book = Notebook {
-      trials: seen.trials.map(trial => Trial {
-        ..trial,
-        guess: reaching(trial.guess, reach.0, reach.1),
-      }),
-    }
+    book = Notebook(seen.trials.map(trial => {
+      Trial { ..trial, guess: reaching(trial.guess, reach.0, reach.1) }
+    }))
 
     if findings.findings(book) is not none { continue }
     withheld += 1
