@@ -30,14 +30,22 @@ pub fn comparison(offset: Offset) -> Text {
 pub fn trait_story(trial: Trial, kind: Trait) -> Text {
   gap = trial.gap(kind)
   colors = "The {kind.name} beans were {comparison(gap)} the {kind.opposite} ones."
-  match leaning(trial.error(), gap) {
+  match leaning_of(trial, kind) {
     :toward => "{colors} Your mix leaned toward the {kind.name} ones."
     :away => "{colors} Your mix leaned toward the {kind.opposite} ones."
     :neither => "{colors} Your mix leaned toward neither."
+    :untouched => "{colors} Your bean was left as it started."
   }
 }
 
-type Leaning = toward | away | neither
+type Leaning = toward | away | neither | untouched
+
+// A bean that's still as it started has an error, but that says nothing about the eye.
+fn leaning_of(trial: Trial, kind: Trait) -> Leaning {
+  claim (result == :untouched) == (trial.guess.warmth == 500 and trial.guess.light == 500)
+
+  if trial.guess == mix.middle { :untouched } else { leaning(trial.error(), trial.gap(kind)) }
+}
 
 // An error leans along a gap if it's noticeable, and within 60 degrees of the gap's direction.
 fn leaning(error: Offset, gap: Offset) -> Leaning {

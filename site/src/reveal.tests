@@ -80,3 +80,43 @@ test "a trait that's left picked doesn't carry over to the next batch" {
   expect tab.attribute("All", "aria-pressed") == "true"
   expect tab.count(css(".labels")) == 1
 }
+
+fn notes(tab: BrowserTab) -> List<Text> {
+  ["Large", "Dark", "Central", "Clustered"].flat_map(kind => {
+    tab.click(kind)
+    tab.texts(css(".story"))
+  })
+}
+
+const differences: List<Text> = [
+  "The large beans were paler and browner than the small ones.",
+  "The dark beans were darker and browner than the pale ones.",
+  "The central beans were paler and greener than the outer ones.",
+  "The clustered beans were paler and browner than the lone ones.",
+]
+
+test "a bean that's left as it started, or put back there, has no lean, but is scored and saved" {
+  set_time_limit(2m)
+  tab = open_game()
+  look(tab)
+  if each(false, true) {
+    turn_dials(tab, Mix { warmth: 700, light: 750 })
+    turn_dials(tab, mix.middle)
+  }
+
+  lock_in(tab)
+  expect notes(tab) == differences.map(colors => "{colors} Your bean was left as it started.")
+  expect tab.texts(css("#outcome h2")) == ["A shade off 3.8 points from true"]
+  expect saved_trials(tab) == [Trial(batch.deal(:bourbon, 0), mix.middle)]
+}
+
+test "one step of either slider gives a mix its lean" {
+  set_time_limit(2m)
+  (warmth, light) = each((490, 500), (510, 500), (500, 490), (500, 510))
+  tab = open_game()
+  look(tab)
+  turn_dials(tab, Mix { warmth, light })
+  lock_in(tab)
+  leans = ["the small ones", "neither", "neither", "the lone ones"]
+  expect notes(tab) == List.filled_by(4, i => "{differences[i]} Your mix leaned toward {leans[i]}.")
+}
