@@ -32,6 +32,9 @@ pub live book = @saved.value
 // This has a name so that the claim in `save` can let the slot's default through.
 fn before_any_save() -> Notebook { Notebook() }
 
+// Whether something is saved that isn't a notebook. The next save replaces it.
+pub live is_book_unreadable = @saved.is_unreadable
+
 // The report takes the patio's place, so it can only be opened between batches.
 pub var is_report_open = false
 pub live is_mid_batch = @round.is_mid_batch()

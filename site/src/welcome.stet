@@ -4,9 +4,20 @@ import ./notebook { harvest_size }
 import ./scatter { bean_count }
 
 pub view Welcome() {
+  // This comes first, so that a small phone shows it without scrolling.
+  if game.is_book_unreadable {
+    <p id="unreadable" class="alert warning">
+      "Your saved batches couldn't be read, so the game is starting afresh."
+    </p>
+  }
   <h2>"What color is the average bean?"</h2>
   <p class="lead">"Your eye can sum up a crowd at a glance. But does it play favorites?"</p>
-  <button class="primary go" autofocus on.click={game.rake_next_batch()}>
+  <button
+    class="primary go"
+    autofocus
+    aria-describedby={if game.is_book_unreadable { "unreadable" } else { none }}
+    on.click={game.rake_next_batch()}
+  >
     if game.book.trials.is_empty() { "Rake the first batch" } else { "Rake the next batch" }
   </button>
   <ol>
