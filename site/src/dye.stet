@@ -5,7 +5,9 @@ import ./mix { Mix }
 import ./patio { Spot }
 import ./recipe { Recipe }
 
-// The ring's middle and its radii, as fractions of each dial.
+// The ring's middle and its radii, as fractions of each dial. Saved batches are fitted together
+// with new ones, so colors have to stay as widely spread along each dial as they've been
+// (older.tests).
 pub type Ring { warmth: F64, light: F64, warmth_radius: F64, light_radius: F64 }
 
 // The ring is moved off the middle of the sheet by a random amount, so that knowing the recipes
@@ -21,35 +23,40 @@ pub fn choose_ring(recipe: Recipe, edit rng: Rng) -> Ring {
   }
 }
 
-// How much of a bean's color is chance, where each of its traits counts for 1.
+// How much of a bean's color is chance, where its size and its position each count for 1.
 const waywardness = 0.6
 
-// The ring is tilted by this many radians, so that the dark beans are the browner ones in some
-// batches and the greener ones in others. That tells a pull by dark beans from a habit of mixing
-// dark.
-const tilt = 0.35
+// The ring is tilted, so that the dark beans are the browner ones in some batches and the greener
+// ones in others. Only that tells a pull by dark beans from a habit of mixing dark, so more tilt
+// judges darkness sooner. Each dial is turned by this many radians, in opposite directions, so that
+// every kind of bean keeps its lean on both.
+const tilt = 0.27
+
+// The clustered beans lean across the tilted ring, where it's narrow, so they get a harder push.
+const heap_push = 1.1
 
 // Each trait that the bean has pushes it toward that trait's lean, and each that it lacks pushes it
 // away. It takes a color from the part of the ring that it's pushed to.
 pub fn Ring.dye(self, spot: Spot, recipe: Recipe, edit rng: Rng) -> Mix {
   var to_warm = rng.normal() * waywardness, to_light = rng.normal() * waywardness
   pushes = [
-    (spot.is_large(), recipe.large),
-    (spot.is_central(), recipe.central),
-    (spot.is_in_heap, recipe.clustered),
+    (spot.is_large(), recipe.large, 1.0),
+    (spot.is_central(), recipe.central, 1.0),
+    (spot.is_in_heap, recipe.clustered, heap_push),
   ]
 
-  for (has_trait, lean) in pushes {
+  for (has_trait, lean, push) in pushes {
     sign = if has_trait { 1 } else { -1 }
-    to_warm += F64(sign * lean.warmth)
-    to_light += F64(sign * lean.light)
+    to_warm += push * F64(sign * lean.warmth)
+    to_light += push * F64(sign * lean.light)
   }
 
   angle = to_light.atan2(to_warm)
+  turn = tilt * F64(recipe.contrast)
   reach = between(edit rng, 0.55, 1.0)
   mix.from_fractions(
-    @warmth + @warmth_radius * reach * (angle + tilt * F64(recipe.contrast)).cos(),
-    @light + @light_radius * reach * angle.sin(),
+    @warmth + @warmth_radius * reach * (angle + turn).cos(),
+    @light + @light_radius * reach * (angle - turn).sin(),
   )
 }
 

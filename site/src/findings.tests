@@ -48,7 +48,10 @@ test "no bean is blamed for a habit of mixing dark" {
 }
 
 test "dark beans aren't blamed for an eye that favors brown ones" {
-  expect blamed_in(played_by_color(dealt_for(3), color => rising(color.warmth, 3.0))) == []
+  set_time_limit(2m)
+  for three in dealt_for(60).chunks(24) {
+    expect blamed_in(played_by_color(three, color => rising(color.warmth, 3.0))) == []
+  }
 }
 
 // Over whole harvests, the dark beans are green as often as they're brown, and so get their 50%. A
@@ -260,13 +263,30 @@ test "a fair but unsteady eye is as seldom blamed after a harvest and a half" {
   ) >= 465
 }
 
-// Darkness is the hardest to see, since only the warmth dial can tell it from a taste for a hue.
-test "a strong pull usually shows through an unsteady hand in three harvests, or five for darkness" {
+test "a strong pull usually shows through an unsteady hand in three harvests" {
   kind = each(Trait.all)
-  seeds = List.filled_by(if kind == :dark { 5 } else { 3 }, i => 6 + i)
-  played = harvests(seeds, dealt => favoring(dealt, kind, 3.0))
-  caught = count_runs(played, (50.0, 50.0), 500, book => blamed_in(book).has(kind))
-  expect caught >= if kind == :dark { 325 } else { 350 }
+  played = harvests([6, 7, 8], dealt => favoring(dealt, kind, 3.0))
+  expect count_runs(played, (50.0, 50.0), 500, book => blamed_in(book).has(kind)) >= 350
+}
+
+// These are 600 runs, from 60 harvests. Darkness and crowding are the hardest to see, and a tilt
+// that helps one hinders the other.
+test "a strong pull shows in three harvests at least 70% of the time, over many deals" {
+  set_time_limit(2m)
+  batches = dealt_for(60)
+  var rng = random.new(9)
+  for kind in Trait.all {
+    var caught = 0
+    for three in batches.chunks(24) {
+      steady = Notebook(three.map(dealt => Trial(dealt, favoring(dealt, kind, 3.0))))
+      for _ in 0..30 {
+        book = remixed(steady, guess => nudged(guess, 50.0 * rng.normal(), 50.0 * rng.normal()))
+        if blamed_in(book).has(kind) { caught += 1 }
+      }
+    }
+
+    expect caught >= 420
+  }
 }
 
 fn is_in_range(book: Notebook, kind: Trait, pull: Int) -> Bool {

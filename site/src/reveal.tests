@@ -9,7 +9,7 @@ import ./pose
 with test_tabs, Luck = NoLuck {}
 
 // The figures here were worked out apart from the page, from a list of the first batch's beans.
-// Their average is at 625 on the warmth dial and 573 on the light one.
+// Their average is at 626 on the warmth dial and 568 on the light one.
 fn guess_too_pale() -> BrowserTab {
   tab = open_game()
   look(tab)
@@ -27,13 +27,13 @@ fn map_position(tab: BrowserTab, marker: Str) -> (F64, F64) {
 test "the answer says how far off the guess was, and which way" {
   set_time_limit(2m)
   tab = guess_too_pale()
-  expect tab.texts(css("#outcome h2")) == ["Way off 8.9 points from true"]
+  expect tab.texts(css("#outcome h2")) == ["Way off 9.1 points from true"]
   expect tab.texts(css("#outcome p")) == [
-    "Your bean is paler and browner than the average. It's closer than 117 of the 256 real beans, "
-      + "the best of which is 2.3 points away.",
+    "Your bean is paler and browner than the average. It's closer than 123 of the 256 real beans, "
+      + "the best of which is 2.1 points away.",
   ]
 
-  expect map_position(tab, "circle.truth") == (235.0, 96.0)
+  expect map_position(tab, "circle.truth") == (235.0, 97.0)
   expect map_position(tab, "circle.yours") == (261.0, 61.0)
   expect tab.count(css(".dot")) == 256 and tab.count(css(".faint")) == 0
 }
@@ -43,10 +43,10 @@ test "what's saved is the batch that was shown and the mix that was made, with t
   tab = guess_too_pale()
   [saved] = saved_trials(tab) else panic("not one trial")
   expect saved == Trial(batch.deal(:bourbon, 0), Mix { warmth: 700, light: 750 })
-  expect mix.nearest(saved.average) == Mix { warmth: 625, light: 573 }
+  expect mix.nearest(saved.average) == Mix { warmth: 626, light: 568 }
   tab.reload()
   tab.click("Your eye")
-  expect tab.texts(css(".history li")) == ["8.9"]
+  expect tab.texts(css(".history li")) == ["9.1"]
 }
 
 test "picking a trait shows just those beans, back where they lay" {
@@ -106,7 +106,7 @@ test "a bean that's left as it started, or put back there, has no lean, but is s
 
   lock_in(tab)
   expect notes(tab) == differences.map(colors => "{colors} Your bean was left as it started.")
-  expect tab.texts(css("#outcome h2")) == ["A shade off 3.8 points from true"]
+  expect tab.texts(css("#outcome h2")) == ["A shade off 3.6 points from true"]
   expect saved_trials(tab) == [Trial(batch.deal(:bourbon, 0), mix.middle)]
 }
 
