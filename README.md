@@ -13,11 +13,14 @@ It's written in Stet, whose pages are experimental. It has been tried only in Ch
 
 ## The owner's decisions
 
-- **Darkness is judged as quickly as the other kinds.** An eye that counts any one of the four kinds three times over, with a wobble of 5% on each dial, has to read "A clear pull" in at least 70% of runs of three harvests. Batches that were saved under an older dealing still read and count.
+- **Darkness is judged as quickly as the other kinds.** An eye that counts any one of the four kinds three times over, with a wobble of 5% on each dial, has to read "A clear pull" in at least 70% of runs of three harvests.
+- **Batches from an older dealing still read and count, and keep its flaws** until they're outnumbered, or forgotten by **Start over**. The game can't tell them from new ones.
+  - All of them say less about darkness. That 70% isn't met if two of the three harvests are older: dark beans are caught in about 74% of runs with one older harvest, 60% with two and 42% with three.
+  - In those from before the review, a batch's colors also fixed which way its clustered beans leaned. So an eye that goes by color alone can get crowding blamed.
 - **A report is given after any batch from the eighth on.** So a fair, unsteady player who reads it after every batch of three harvests sees a false "clear pull" at some point about one time in nine, against at most one in 14 for a single reading. Partway through a harvest, size and color also go together a little, though the fit allows for that.
 - **The storage stays as it is.** Saving a batch adds that one, and leaves every earlier one as it was. But a browser that's killed can lose the last minute's batches, and two tabs that save within a few milliseconds can lose one.
 - **A player whose saved batches can't be read is told so,** in a sentence on the first screen, and the game starts afresh. The sentence is gone for good once a new batch is saved, and nobody else sees it.
-- **An untouched mix has no lean.** If both dials are exactly where they began, each kind's note says how its beans differed, and that the bean was left as it started. The points, the saving and the report treat that batch like any other.
+- **An untouched mix has no lean.** If both dials are exactly where they began, each kind's note says how its beans differed, and that the bean was left as it started. That includes dials that were moved and put back. The points, the saving and the report treat that batch like any other.
 - **The sliders keep their 1% steps.** The pad moves by 0.1%, so a keyboard's best mix can be a quarter of a point from the pad's.
 
 ## The rules, and how each is checked
@@ -43,8 +46,9 @@ The proofs are about the values that the page works out, in calls that return. N
 
 **A guess is saved exactly once, with the batch that it was made for.**
 - Proved: locking in gives a record to save exactly when you were mixing, and mixing can only begin again after a new look. The record has that batch's recipe, average and gaps in color, your mix, and the same points. **Start over** only runs after a yes in a dialog.
-- Checked by the compiler: that record can't be copied or dropped, and only `game.save` can open it. Nothing but `game.save` and **Start over** writes to the storage.
-- Only tested: that `game.save` adds it once and keeps the earlier batches, that the game keeps a single round, and that the notebook reads back as it was saved. The browser can still lose a save, if its storage is full, if it's killed, or if two tabs save within a few milliseconds.
+- Proved, for a notebook of any size: adding a batch puts that one at the end, and leaves every earlier one as it was. None of a notebook's methods drops, changes or moves a batch, and `game.save` always adds one.
+- Checked by the compiler: that record can't be copied or dropped, and only `game.save` can open it. Nothing but `game.save` and **Start over** writes to the storage. No file but the notebook's own can edit its batches, and `game.save` makes no other notebook, apart from the empty one that stands in when nothing readable is saved.
+- Only tested: that `game.save` adds that record just once, and stores the notebook that it added it to, with up to 8,000 earlier batches. Likewise that the game keeps a single round, and that the notebook reads back as it was saved. The browser can still lose a save, if its storage is full, if it's killed, or if two tabs save within a few milliseconds.
 
 **Batches vary size and color independently before either is blamed.**
 - Proved of every deal: each of the eight combinations of large or small, central or outer, and heaped or lone has 32 beans.
@@ -54,9 +58,13 @@ The proofs are about the values that the page works out, in calls that return. N
 - Proved: a finding is a clear pull exactly when its range leaves out a fair share, and even exactly when its range holds 50% and lies within 40% to 60%. Printing and drawing that range is only tested.
 - Only tested: that the page deals the recipe that's due, that dealt beans follow their recipe, measuring them, and the estimates and ranges themselves. Over all the beans played, size and color correlate by under 0.03 after one or two harvests, and under 0.2 in between. The fit allows for that: whichever part of a second harvest has been played, a steady player's shares stay within a point. A fair but unsteady player is wrongly blamed in at most 7% of the simulated harvests that get a report, and likewise after the most one-sided harvest and a half.
 
+**A strong pull by any of the four kinds usually shows within three harvests.**
+- Only tested: each kind is caught in at least 70% of 600 runs, from 60 harvests. In a longer trial of 2,000 runs from 600 harvests, it was 100% for large and central beans, 84% for dark and 82% for clustered.
+
 **A taste in color isn't blamed on the wrong kind of bean, and the range for darkness holds the true share.**
 - Proved: each kind's range takes in the whole of its finding's margin. For darkness it also takes in half of any pull within that margin, to the nearest point.
-- Only tested, with simulated eyes that go by color alone, gradually or at a sudden edge, and up to nine times over. None gets size, position or crowding blamed. A taste for green or brown is blamed on darkness at most once in 40. For a pull toward dark or pale, at least 98 of 100 ranges hold the share that the dark half really got.
+- Only tested, with simulated eyes that go by color alone, gradually or at a sudden edge, and up to nine times over. None of the tests' eyes gets size, position or crowding blamed. A taste for green or brown is blamed on darkness at most once in 40, and that holds for a gradual taste for brown when some of the batches are from the previous dealing. For a pull toward dark or pale, at least 98 of 100 ranges hold the share that the dark half really got.
+- A 99% range can still miss by the luck of the deal. In a longer trial, size or position was blamed in up to 3 notebooks in 1,000 from eyes with a sudden edge in hue, and about 1 in 100 from those with an edge on both dials.
 
 **An eye is judged only if the mixes have followed the batches.** A dial's *reach* is how far your hand turns it, as a fraction of the way from its start to the color that you saw. The rule for "enough" is that **each dial's fitted reach is more than a tenth, and more than twice its standard error.** Until then no kind gets a verdict or a share, and the report says why and what to do. The fit takes in every saved batch, so after many careless ones, **Start over** is the quickest way to a narrow range.
 - Proved: there are findings exactly when the batches have varied as above, the mixes weren't all the same color, the fit gives an answer, and its reaches are enough. Each kind's pull is then the fit's own estimate to the nearest point, with a margin that's no narrower, for figures up to 10,000 points.
@@ -65,6 +73,13 @@ The proofs are about the values that the page works out, in calls that return. N
 **A steady habit of stopping short or overshooting doesn't change a share,** though it may widen the range. The habit may differ between the dials.
 - Only tested, with simulated players. With no wobble, reaches from 0.25 to 3 move no kind's pull by more than 2 points. With a wobble of 3% on one dial or both, and reaches from 0.4 to 1.8, at least 98% of the ranges hold the true share.
 
+**An untouched mix has no lean.**
+- Proved: a mix counts as untouched, and so gets no lean for any kind, exactly when both dials are at their start.
+- Only tested: the words of the notes, and which way any other mix leans.
+
+**Only a player whose saved batches can't be read is told so.**
+- Only tested, with text that's cut off, empty or has a wrong value, and on a first visit, with a sound notebook, and after a save or **Start over**.
+
 Page tests play the game by pointer, touch and keyboard, and read back the figures, the gauges and the canvas's pixels.
 
 ## Decisions that the brief left open
@@ -72,6 +87,7 @@ Page tests play the game by pointer, touch and keyboard, and read back the figur
 - **Independence is across batches.** Within one batch, the large beans differ in color from the small ones on purpose. Otherwise, favoring them would leave no trace in a guess.
 - **A report may rest on an unfinished harvest,** so that every batch narrows the ranges. A quarter each way is less than one tab's recipes ever give, so it only holds back a notebook that many tabs have filled with one recipe. Only an eighth is asked of the batches that count, since a steady hand that goes three times too far can leave 2 in 12.
 - **Bean colors lie on one flat sheet in Oklab,** so two dials are enough to mix any average. A batch's colors form a ring on it, so the average is seldom any bean's color.
+- **The ring is tilted further than it was, but is no wider.** The tilt is what shows a pull by dark beans. A wider spread would help too, but in a harvest of older and newer batches, it gets a taste for brown blamed on darkness.
 - **Each kind is half of a batch.** Dark means darker than the median bean, central means within a circle that has about half of the patio's area, and clustered means in one of eight heaps.
 - **The estimate is a least-squares fit** of your mixes to the true averages and the four gaps in color between those halves. Each dial has its own reach and its own steady offset, so neither is blamed on a bean. Its wobble is judged separately too. The light dial has one offset for batches of strong contrast and one for weak, which keeps a taste for brown from passing for a pull by dark beans.
 - **The range for darkness is wider on the side toward 50%.** Weight on the very darkest beans moves a mix up to twice as far as the same weight on the whole dark half, and the mixes don't show which it was. So the range covers from half of the fitted pull to all of it, and the estimate is three quarters.

@@ -33,7 +33,7 @@ fn correlation(batches: [Batch], axis: Axis) -> F64 {
 }
 
 // The proofs are about recipes, and this is about the beans that they were dealt as. Over 300
-// seeds, the most that was seen was 0.029 after whole harvests, and 0.169 in between.
+// seeds, the most that was seen was 0.028 after whole harvests, and 0.166 in between.
 test "a bean's size says little about its color, after any batch that can get a report" {
   batches = played_in_turn(each(0..8), 16)
   for axis in Axis.all {
