@@ -11,6 +11,17 @@ After eight batches, **Your eye** estimates how much weight you gave to each of 
 
 It's written in Stet, whose pages are experimental. It has been tried only in Chromium.
 
+## Follow-ups
+
+Once the first harvest is done, each card in **Your eye** offers a follow-up, even if the report is withheld. That's eight batches made to test one kind, whose two halves differ far more in color than usual.
+
+- **Playing.** Its batches are raked, mixed, scored and sorted like any other, and every rule for a batch holds. Their order and averages are drawn afresh, so no answer gives away a later one. The eighth answer leads to the report.
+- **Leaving.** Between batches, you can go back to the harvest or follow up another kind. Each kind keeps its place, across reloads too. Only **Start over** forgets follow-ups.
+- **The result** comes from that follow-up's batches alone, and nothing of it shows until all eight are played. It's "A clear pull" exactly when its 99% range leaves out 50%, and "No pull found" when the range holds 50%. It's "No result", with the reason, when the mixes haven't followed the batches or went to the ends. A kind can be followed up again, and its results stay listed in order.
+- **How sure.** With a wobble of 5% on each dial, an eye that counts the kind twice has to be caught in at least 80% of runs, or 50% for darkness. A pull may be wrongly found in at most 3%, whether the eye is fair, has a taste for green or brown, or favors another kind. Stopping short or overshooting doesn't change a share.
+- **The headline** heeds each kind's latest follow-up, passing over any "No result". A clear pull there is named by the half that the follow-up found, whatever the harvests say. "No pull found" drops that kind's hint, but not a clear pull from the harvests. A withheld report keeps its own headline.
+- **Harvests stay apart.** Follow-ups don't change a harvest's count, the recipe that's due, the harvests' figures or "Your batches".
+
 ## The owner's decisions
 
 - **Darkness is judged as quickly as the other kinds.** An eye that counts any one of the four kinds three times over, with a wobble of 5% on each dial, has to read "A clear pull" in at least 70% of runs of three harvests.
@@ -21,6 +32,10 @@ It's written in Stet, whose pages are experimental. It has been tried only in Ch
 - **The storage stays as it is.** Saving a batch adds that one, and leaves every earlier one as it was. But a browser that's killed can lose the last minute's batches, and two tabs that save within a few milliseconds can lose one.
 - **A player whose saved batches can't be read is told so,** in a sentence on the first screen, and the game starts afresh. The sentence is gone for good once a new batch is saved, and nobody else sees it.
 - **An untouched mix has no lean.** If both dials are exactly where they began, each kind's note says how its beans differed, and that the bean was left as it started. That includes dials that were moved and put back. The points, the saving and the report treat that batch like any other.
+- **The scales stay level** unless the harvests give a hint or a clear pull.
+- **The slider that was at fault is named,** or both are, when mixes haven't followed the batches or went to the ends.
+- **At 667 by 320,** the patio, both sliders and "That's the average" are all in the window while you mix.
+- **The prompt under "All" stays as it is,** even for an untouched mix, and the rare misses that are reported below are accepted.
 - **The sliders keep their 1% steps.** The pad moves by 0.1%, so a keyboard's best mix can be a quarter of a point from the pad's.
 
 ## The rules, and how each is checked
