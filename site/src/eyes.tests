@@ -2,8 +2,8 @@
 import math
 import random { Rng }
 import ./batch { Batch }
-import ./mix { Mix }
-import ./notebook { Notebook, Trial }
+import ./mix { Mix, Offset }
+import ./notebook { Gaps, Notebook, Trial }
 import ./recipe { Recipe }
 import ./traits { Trait }
 
@@ -74,6 +74,25 @@ pub fn dealt_for(harvest_count: Int) -> List<Batch> {
 
 pub fn played_by_color(batches: [Batch], weight_of: fn(Mix) -> F64) -> Notebook {
   trials = batches.map(dealt => Trial(dealt, weighted(dealt, weights_by_color(dealt, weight_of))))
+  Notebook(trials)
+}
+
+// Two made-up harvests that give the large beans this pull and about this margin, and the other
+// kinds no pull. The average, each gap and the wobble go up and down in uncorrelated patterns.
+pub fn with_large_pull(pull: Int, margin: Int) -> Notebook {
+  trials = List.filled_by(16, i => {
+    signs = [1, 2, 4, 8, 3, 5].map(bits => if u8(i & bits).count_ones() % 2 == 0 { 1 } else { -1 })
+    gaps = signs[..4].map(sign => Offset { warmth: 100 * sign, light: 100 * sign })
+    average = Mix { warmth: 500 + 200 * signs[4], light: 500 + 200 * signs[4] }
+    error = F64(pull * signs[0]) + 1.6 * F64(margin * signs[5])
+    Trial {
+      recipe: Recipe.all[i % 8],
+      average: average.shade(),
+      guess: nudged(average, error, error),
+      gaps: Gaps { large: gaps[0], dark: gaps[1], central: gaps[2], clustered: gaps[3] },
+    }
+  })
+
   Notebook(trials)
 }
 

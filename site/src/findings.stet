@@ -59,6 +59,13 @@ pub fn Finding.verdict(self) -> Verdict {
   if 3 * strength > 2 * @margin { :suspected } else { :unclear }
 }
 
+// The pull that a card's scales show. They stay level unless there's a hint or a clear pull.
+pub fn Finding.tip(self) -> Int {
+  claim result == if @verdict() is :even | :unclear { 0 } else { @excess().likely }
+
+  if @verdict() is :blamed | :suspected { @excess().likely } else { 0 }
+}
+
 // Returns a finding for each trait, or none until the batches have been varied enough and the mixes
 // have followed them.
 pub fn findings(book: Notebook) -> List<Finding>? {

@@ -69,7 +69,7 @@ view Card(kind: Trait, finding: Finding?) {
         <span class="verdict">{summary.label(known.verdict())}</span>
       }
     </header>
-    <Balance kind={kind} pull={finding?.excess().likely else 0}/>
+    <Balance kind={kind} pull={finding?.tip() else 0}/>
     <div class="gauge" aria-hidden="true">
       if finding is some(known) { <Range excess={known.excess()}/> }
     </div>

@@ -2,7 +2,7 @@ import test_tabs { BrowserTab, css }
 import ./batch
 import ./eyes {
   dark_share, dealt_for, favoring, harvest, harvests, percentages, played_by_color, reaching,
-  rising,
+  rising, with_large_pull,
 }
 import ./luck { Luck }
 import ./mix { Mix }
@@ -53,6 +53,22 @@ test "the sentence, the gauge and the scales all show a saved pull" {
 
   [outer, central] = tab.bounding_boxes(css("#card-central .tile")) else panic("not two pans")
   expect outer.y > central.y + 20.0
+}
+
+test "the scales are level unless the harvests give a hint or a clear pull" {
+  (pull, margin, label, is_level) = each(
+    (17, 30, "Can't tell yet", true),
+    (5, 5, "Even", true),
+    (17, 20, "A hint", false),
+    (17, 10, "A clear pull", false),
+  )
+
+  tab = open_with(with_large_pull(pull, margin))
+  tab.click("Your eye")
+  expect tab.texts(css("#card-large .verdict")) == [label]
+  expect percentages(tab.texts(css("#card-large p"))[0])[0] == 50 + pull
+  [small, large] = tab.bounding_boxes(css("#card-large .tile")) else panic("not two pans")
+  expect if is_level { large.y == small.y } else { large.y > small.y + 10.0 }
 }
 
 test "the range holds the share of an eye that gives a bean more weight the darker it is" {
