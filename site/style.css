@@ -91,6 +91,9 @@ button.go:hover:enabled { background: white }
 
 /* On a phone that's held sideways, the patio stays in view while the controls scroll. */
 @media (max-height: 30rem) and (orientation: landscape) {
+  .page { gap: 0.25rem; padding-block: 0.125rem 0.25rem }
+  .masthead { min-height: 0 }
+  .masthead h1 { font-size: 1.3rem }
   .table { gap: 1.25rem }
   .table > :first-child { position: sticky; top: 0.5rem }
   h2 { font-size: 1.5rem }

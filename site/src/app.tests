@@ -2,7 +2,9 @@ import test_tabs { BrowserTab, css, wait }
 import ./batch
 import ./mix { Mix }
 import ./notebook { Trial }
-import ./players { NoLuck, color_of, lock_in, look, opaque, open_game, saved_trials, turn_dials }
+import ./players {
+  NoLuck, color_of, is_in_window, lock_in, look, opaque, open_game, saved_trials, turn_dials,
+}
 import ./pose
 import ./recipe { Recipe }
 import ./wheel
@@ -260,9 +262,21 @@ test "the whole patio is in the window during a look, on screens of every shape"
   expect not tab.overflows_horizontally(css("html"))
 }
 
-fn is_in_window(tab: BrowserTab, selector: Str, height: Int) -> Bool {
-  box = tab.bounding_box(css(selector))
-  box.y > -1.0 and box.y + box.height < F64(height) + 1.0
+test "the patio and all the controls are in the window while mixing, on a phone held sideways" {
+  set_time_limit(3m)
+  (width, height) = each((667, 320), (740, 260), (844, 390))
+  tab = open_game()
+  tab.resize(width, height)
+  for button in ["Rake the first batch", "Rake the next batch"] {
+    look(tab, button)
+    for part in ["#patio", ".slider:nth-of-type(2)", ".slider:nth-of-type(3)", ".mixer .go"] {
+      expect is_in_window(tab, part, height)
+    }
+
+    // From this height up, the page hasn't even had to scroll by itself.
+    if height >= 320 { expect is_in_window(tab, ".masthead", height) }
+    lock_in(tab)
+  }
 }
 
 test "the sorted beans and the points are both in the window once a guess is in" {

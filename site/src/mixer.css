@@ -58,3 +58,9 @@
   .mixer { gap: 0.7rem }
   .pad canvas { height: 7.5rem }
 }
+
+/* On a phone that's held sideways, the pad gives way, so that the controls are no taller than the patio. */
+@media (max-height: 30rem) and (orientation: landscape) {
+  .mixer { gap: 0.5rem }
+  .pad canvas { height: clamp(4rem, var(--patio) - 10rem, 36dvh) }
+}

@@ -34,6 +34,11 @@ pub fn opaque(shade: Shade) -> TestColor {
   TestColor { r: color.red(), g: color.green(), b: color.blue(), a: 255 }
 }
 
+pub fn is_in_window(tab: BrowserTab, selector: Str, height: Int) -> Bool {
+  box = tab.bounding_box(css(selector))
+  box.y > -1.0 and box.y + box.height < F64(height) + 1.0
+}
+
 // Starts a batch by pressing `button`, and waits for the look to end.
 pub fn look(tab: BrowserTab, button: Str = "Rake the first batch") {
   tab.click(button)
