@@ -7,12 +7,10 @@ pub data Observation { causes: List<F64>, outcome: F64, group: Int = 0 }
 // The true value is within `margin` of `value` 99 times in 100, if the noise is normal.
 pub data Estimate { value: F64, standard_error: F64 = 0.0, margin: F64 = 0.0 }
 
-// With fewer observations to spare than this, the noise can't be judged.
-const fewest_to_spare = 5
-
 // Returns an estimate for each cause. It's none if there are too few observations, or if some
-// causes always move together, so that nothing could tell them apart.
-pub fn fit(observations: [Observation]) -> List<Estimate>? {
+// causes always move together, so that nothing could tell them apart. A margin can't be
+// trusted with fewer than five observations to spare.
+pub fn fit(observations: [Observation], fewest_to_spare: Int = 5) -> List<Estimate>? {
   count = (try observations.first()).causes.size
   if observations.size - count < fewest_to_spare { return none }
 

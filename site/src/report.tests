@@ -130,7 +130,8 @@ test "seven batches are too soon, whether the hand goes halfway or nowhere" {
 fn expect_no_weighing(tab: BrowserTab) {
   expect tab.texts(css("h2")) == ["Your mixes haven't followed the batches"]
   expect tab.texts(css(".lead")) == [
-    "They don't track the beans closely enough to tell what your eye saw. "
+    "“Green to Brown” and “Dark to Pale” didn't follow the batches closely enough to tell what "
+      + "your eye saw. "
       + "Play more batches, and move both sliders, or the pad, to the average that you see.",
   ]
   expect tab.count(css(".verdict, .range, .estimate")) == 0
@@ -161,12 +162,29 @@ test "three harvests of the darkest brown get no verdict or share" {
   expect tab.texts(css(".history li")) == book.trials.map(trial => trial.miss().to_fixed(1))
 }
 
+test "the report names only the slider that was never moved" {
+  (reach, named, other) = each(
+    ((0.0, 1.0), "Green to Brown", "Dark to Pale"),
+    ((1.0, 0.0), "Dark to Pale", "Green to Brown"),
+  )
+
+  tab = open_with(harvest(1, dealt => reaching(favoring(dealt, :large, 1.0), reach.0, reach.1)))
+  tab.click("Your eye")
+  expect tab.texts(css("h2")) == ["Your mixes haven't followed the batches"]
+  expect tab.texts(css(".lead"))[0].starts_with("“{named}” didn't follow the batches")
+  expect not tab.screen().contains(other)
+}
+
 test "a hand that keeps hitting the ends of the sliders is told so" {
-  tab = open_with(harvest(1, dealt => reaching(favoring(dealt, :large, 3.0), 3.0, 3.0)))
+  book = harvest(1, dealt => reaching(favoring(dealt, :large, 3.0), 3.0, 3.0))
+  expect book.trials.count(trial => trial.guess.warmth is 0 | 1000) <= 1
+  expect book.trials.count(trial => trial.guess.light is 0 | 1000) > 1
+  tab = open_with(book)
   tab.click("Your eye")
   expect tab.texts(css("h2")) == ["Too many mixes went to the very end"]
   expect tab.texts(css(".lead")) == [
-    "A slider that's at its end can't show how much further you'd have gone. "
+    "“Dark to Pale” went to the very end too often. "
+      + "A slider that's at its end can't show how much further you'd have gone. "
       + "Play more batches, and keep away from the ends of the sliders and the edges of the pad.",
   ]
   expect tab.count(css(".verdict, .range, .estimate")) == 0

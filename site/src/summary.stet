@@ -1,6 +1,8 @@
 // Puts the findings into words.
+import ./faults { Faults }
 import ./findings { Finding, Verdict, obstacle }
 import ./notebook { Notebook }
+import ./weighing { Axis }
 
 // The half of the beans that got more than its share.
 fn favored(found: Finding) -> Text {
@@ -60,9 +62,35 @@ pub fn reason_to_wait(book: Notebook) -> Text {
 
       "{ask} Size and color have to vary separately before either can be blamed."
     }
-    :dials_at_ends => "A slider that's at its end can't show how much further you'd have gone. "
+    :dials_at_ends => "{blame(faults.of(book.trials))} "
       + "Play more batches, and keep away from the ends of the sliders and the edges of the pad."
-    :not_followed => "They don't track the beans closely enough to tell what your eye saw. "
+    :not_followed => "{blame(faults.of(book.trials))} "
       + "Play more batches, and move both sliders, or the pad, to the average that you see."
   }
+}
+
+// Names each slider that was at fault, and says why.
+fn blame(found: Faults) -> Text {
+  var sentences = List<Text>()
+  if not found.at_ends.is_empty() {
+    sentences.push(
+      "{sliders(found.at_ends)} went to the very end too often. "
+        + "A slider that's at its end can't show how much further you'd have gone."
+    )
+  }
+
+  if not found.astray.is_empty() {
+    sentences.push(
+      "{sliders(found.astray)} didn't follow the batches closely enough to tell what your eye saw."
+    )
+  }
+
+  sentences.join(" ")
+}
+
+fn sliders(axes: [Axis]) -> Text { axes.map(axis => "“{slider(axis)}”").join(" and ") }
+
+table slider(axis: Axis) -> Str {
+  :warmth => "Green to Brown"
+  :light  => "Dark to Pale"
 }

@@ -87,6 +87,7 @@ test "no steady hand that follows the batches is told that it hasn't, however fa
     if findings.findings(book) is not none { continue }
     withheld += 1
     expect headline_while_waiting(book) != "Your mixes haven't followed the batches"
+    expect not reason_to_wait(book).contains("didn't follow")
   }
 
   expect withheld > 0

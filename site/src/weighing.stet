@@ -75,6 +75,19 @@ fn is_following(reach: Estimate) -> Bool {
   reach.value > least_reach and reach.value > 2.0 * reach.standard_error
 }
 
+pub fn Fit.follows(self, axis: Axis) -> Bool { is_following(@reaches[Int(axis)]) }
+
+// Whether a dial has followed the batches, going by its own readings. Those are too few to fit the
+// pulls to, so this allows only for an offset in each contrast.
+pub fn follows_alone(trials: [Trial], axis: Axis) -> Bool {
+  observations = trials.filter_map(trial => {
+    reading = try reading_of(trial, axis)
+    Observation { causes: [reading.average, 1.0, F64(trial.recipe.contrast)], outcome: reading.turn }
+  })
+
+  regression.fit(observations, fewest_to_spare: 2) is some(estimates) and is_following(estimates[0])
+}
+
 // A dial that was at an end doesn't count, since the hand may have meant to go further.
 pub fn counts(trial: Trial, axis: Axis) -> Bool {
   setting = if axis == :warmth { trial.guess.warmth } else { trial.guess.light }

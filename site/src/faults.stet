@@ -1,0 +1,37 @@
+// Says which dials are to blame, when mixes can't be judged.
+import ./notebook { Trial }
+import ./weighing { Axis }
+
+// `at_ends` were too often at an end, and `astray` didn't follow the batches.
+pub data Faults { at_ends: List<Axis>, astray: List<Axis> }
+
+pub fn of(trials: [Trial]) -> Faults {
+  // Some dial is always named, and none for both reasons.
+  claim not (result.at_ends.is_empty() and result.astray.is_empty())
+  claim every axis in result.at_ends { not result.astray.has(axis) }
+
+  if is_one_color(trials) { return Faults { at_ends: [], astray: Axis.all } }
+
+  // A steady hand that's withheld for its ends has lost more than an eighth of some dial's
+  // readings.
+  at_ends = Axis.all.filter(axis => {
+    8 * trials.count(trial => not weighing.counts(trial, axis)) > trials.size
+  })
+
+  // One bad dial can spoil the fit for the other, so each is also tried by itself.
+  fit = weighing.best_fit(trials)
+  in_fit = Axis.all.filter(axis => not (fit?.follows(axis) else false))
+  alone = Axis.all.filter(axis => not weighing.follows_alone(trials, axis))
+  astray = alone.filter(axis => in_fit.has(axis) and not at_ends.has(axis))
+  if not at_ends.is_empty() or not astray.is_empty() { return Faults { at_ends, astray } }
+
+  // No dial has failed both ways, so weaker evidence has to do.
+  suspects: [Axis] = [alone, in_fit].first_where(axes => not axes.is_empty()) else Axis.all
+  Faults { at_ends, astray: suspects }
+}
+
+pub fn is_one_color(trials: [Trial]) -> Bool {
+  claim result == every trial in trials { trial.guess.shade() == trials[0].guess.shade() }
+
+  trials.all(trial => trial.guess.shade() == trials[0].guess.shade())
+}
