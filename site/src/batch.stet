@@ -5,6 +5,8 @@ import ./patio { Patio, Spot, is_on_patio, overlap }
 import ./recipe { Recipe }
 import ./scatter { bean_count }
 import ./shade { Shade, is_distance, is_mean }
+import ./split
+import ./traits { Trait }
 
 pub data Bean { spot: Spot, shade: Shade }
 
@@ -38,7 +40,8 @@ pub fn Batch.new(recipe: Recipe, ground: Patio, shades: [Shade]) -> Batch {
 // The game only plays batches of this size, which is what the wheel has seats for.
 pub type FullBatch = Batch where it.beans.size == bean_count
 
-pub fn deal(recipe: Recipe, seed: Int) -> FullBatch {
+// `focus` is the kind of bean that's being followed up, and is none in a harvest.
+pub fn deal(recipe: Recipe, seed: Int, focus: Trait? = none) -> FullBatch {
   claim result.beans.size == bean_count and result.recipe == recipe
 
   // So half of the beans are large, whether they're central or not, and heaped or not.
@@ -48,8 +51,14 @@ pub fn deal(recipe: Recipe, seed: Int) -> FullBatch {
 
   var rng = random.new(seed)
   ground = scatter.scatter(edit rng)
-  ring = dye.choose_ring(recipe, edit rng)
-  Batch(recipe, ground, ground.spots.map(spot => ring.dye(spot, recipe, edit rng).shade()))
+  colors = if focus is some(kind) {
+    split.colors(ground.spots, recipe, kind, edit rng)
+  } else {
+    ring = dye.choose_ring(recipe, edit rng)
+    ground.spots.map(spot => ring.dye(spot, recipe, edit rng))
+  }
+
+  Batch(recipe, ground, colors.map(color => color.shade()))
 }
 
 // The error of a guess, in points.

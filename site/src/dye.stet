@@ -60,4 +60,4 @@ pub fn Ring.dye(self, spot: Spot, recipe: Recipe, edit rng: Rng) -> Mix {
   )
 }
 
-fn between(edit rng: Rng, low: F64, high: F64) -> F64 { low + (high - low) * rng.float() }
+pub fn between(edit rng: Rng, low: F64, high: F64) -> F64 { low + (high - low) * rng.float() }

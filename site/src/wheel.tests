@@ -1,5 +1,6 @@
 import ./pose
 import ./recipe { Recipe }
+import ./traits { Trait }
 
 test "every bean has a seat of its own, where it's fully visible" {
   seats = seat_beans(batch.deal(each(Recipe.all), 2))
@@ -38,8 +39,12 @@ test "the beans by the hub are closer to the average than those at the rim" {
 }
 
 // This goes by where the beans are drawn, once the wheel has been turned and they've landed.
-test "no sorted bean covers another or the answer, in any deal" (recipe: Recipe, seed: u32) {
-  dealt = batch.deal(recipe, seed)
+test "no sorted bean covers another or the answer, in any deal" (
+  recipe: Recipe,
+  seed: u32,
+  focus: Trait?,
+) {
+  dealt = batch.deal(recipe, seed, focus: focus)
   landed = pose.sorting(dealt, seat_beans(dealt), pose.sorting_time)
   expect landed.map(bean => bean.shade) == dealt.beans.map(bean => bean.shade)
   for i, bean in landed {

@@ -1,0 +1,78 @@
+// Colors a follow-up's batch. The two halves of one kind go to opposite corners of the sheet, and
+// nothing else about a bean has any say in its color.
+import random { Rng }
+import ./dye { between }
+import ./mix { Mix }
+import ./patio { Spot }
+import ./recipe { Lean, Recipe }
+import ./traits { Trait }
+
+// Which way the kind's own half leans. It borrows the recipes' column for clustered beans, since
+// that one goes with their contrast as the fit expects.
+pub fn lean_of(recipe: Recipe, kind: Trait) -> Lean {
+  // So the darker half is the greener one in one contrast, and the browner one in the other.
+  claim result.warmth * result.light == recipe.contrast
+  claim if kind == :dark { result.light == -1 }
+
+  if kind != :dark { return recipe.clustered }
+  if recipe.contrast > 0 { :dark_green } else { :brown }
+}
+
+// Over a follow-up, a kind takes each of the four colors twice. Dark beans are green four times,
+// and brown four times.
+claim every kind: Trait {
+  every lean: Lean {
+    Recipe.all.count(recipe => lean_of(recipe, kind) == lean)
+      == if kind != :dark { 2 } else if lean.light < 0 { 4 } else { 0 }
+  }
+}
+
+// Says, for each spot in order, whether its bean goes to the kind's own half. The dark half takes
+// every other bean of each size, position and crowding, so that it goes with none of them.
+fn members(spots: [Spot], kind: Trait) -> List<Bool> {
+  List.filled_by(spots.size, i => match kind {
+    :large => spots[i].is_large()
+    :central => spots[i].is_central()
+    :clustered => spots[i].is_in_heap
+    :dark => spots[..i].count(other => is_alike(other, spots[i])) % 2 == 0
+  })
+}
+
+fn is_alike(a: Spot, b: Spot) -> Bool {
+  a.is_large() == b.is_large() and a.is_central() == b.is_central() and a.is_in_heap == b.is_in_heap
+}
+
+// How far a bean may be from the batch's middle, as a fraction of each dial. More would part the
+// halves further, but the averages need the rest of the dial to show how far a hand goes.
+const radius = 0.34
+
+pub fn colors(spots: [Spot], recipe: Recipe, kind: Trait, edit rng: Rng) -> List<Mix> {
+  claim result.size == spots.size
+
+  lean = lean_of(recipe, kind)
+  (warmth, light) = (draw_middle(edit rng), draw_middle(edit rng))
+  members(spots, kind).map(is_member => {
+    side = if is_member { radius } else { -radius }
+    mix.from_fractions(
+      warmth + side * F64(lean.warmth) * draw_warmth(edit rng),
+      light + side * F64(lean.light) * draw_light(edit rng),
+    )
+  })
+}
+
+// This owes nothing to the recipe, or a player could tell from the batches that have been played
+// where the rest will lie.
+fn draw_middle(edit rng: Rng) -> F64 {
+  way = if rng.chance(0.5) { 1.0 } else { -1.0 }
+  0.5 + way * (0.5 - radius) * between(edit rng, 0.35, 1.0)
+}
+
+// These two say how far out a bean is, on its half's side. Only hue can show a pull by dark beans,
+// so most beans go far in hue. The strays keep green, straw and brown in every batch.
+fn draw_warmth(edit rng: Rng) -> F64 {
+  if rng.chance(0.1) { between(edit rng, -1.0, 0.75) } else { between(edit rng, 0.75, 1.0) }
+}
+
+// None comes near the middle, so the average is no bean's color, and the darker half is all on one
+// side.
+fn draw_light(edit rng: Rng) -> F64 { 1.0 - 0.8 * rng.float().powi(2) }
