@@ -72,6 +72,15 @@ pub fn dealt_for(harvest_count: Int) -> List<Batch> {
   List.filled_by(8 * harvest_count, i => batch.deal(Recipe.all[i % 8], 48 + i))
 }
 
+// The eight batches of one follow-up.
+pub fn followed_up(kind: Trait, seed: Int) -> List<Batch> {
+  Recipe.all.map(recipe => batch.deal(recipe, seed * 8 + Int(recipe), focus: kind))
+}
+
+pub fn played(batches: [Batch], eye: fn(Batch) -> Mix) -> List<Trial> {
+  batches.map(dealt => Trial(dealt, eye(dealt)))
+}
+
 pub fn played_by_color(batches: [Batch], weight_of: fn(Mix) -> F64) -> Notebook {
   trials = batches.map(dealt => Trial(dealt, weighted(dealt, weights_by_color(dealt, weight_of))))
   Notebook(trials)

@@ -1,11 +1,13 @@
 // Says which dials are to blame, when mixes can't be judged.
 import ./notebook { Trial }
+import ./traits { Trait }
 import ./weighing { Axis }
 
 // `at_ends` were too often at an end, and `astray` didn't follow the batches.
 pub data Faults { at_ends: List<Axis>, astray: List<Axis> }
 
-pub fn of(trials: [Trial]) -> Faults {
+// `focus` is the kind that the batches followed up, and is none for harvests.
+pub fn of(trials: [Trial], focus: Trait? = none) -> Faults {
   // Some dial is always named, and none for both reasons.
   claim not (result.at_ends.is_empty() and result.astray.is_empty())
   claim every axis in result.at_ends { not result.astray.has(axis) }
@@ -19,9 +21,9 @@ pub fn of(trials: [Trial]) -> Faults {
   })
 
   // One bad dial can spoil the fit for the other, so each is also tried by itself.
-  fit = weighing.best_fit(trials)
+  fit = weighing.best_fit(trials, focus: focus)
   in_fit = Axis.all.filter(axis => not (fit?.follows(axis) else false))
-  alone = Axis.all.filter(axis => not weighing.follows_alone(trials, axis))
+  alone = Axis.all.filter(axis => not weighing.follows_alone(trials, axis, focus))
   astray = alone.filter(axis => in_fit.has(axis) and not at_ends.has(axis))
   if not at_ends.is_empty() or not astray.is_empty() { return Faults { at_ends, astray } }
 

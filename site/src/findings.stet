@@ -119,7 +119,7 @@ pub fn obstacle(book: Notebook) -> Obstacle {
 }
 
 // Whether at least one in `parts` of the gaps is below zero, and at least one in `parts` above.
-spec fn is_two_sided(gaps: [Int], parts: Int) -> Bool {
+pub spec fn is_two_sided(gaps: [Int], parts: Int) -> Bool {
   gaps.size > 0
     and parts * gaps.count(gap => gap < 0) >= gaps.size
     and parts * gaps.count(gap => gap > 0) >= gaps.size
@@ -160,7 +160,7 @@ fn stays_varied_in_fit(trials: [Trial]) -> Bool {
     and goes_both_ways(for_warmth.map(trial => trial.gaps.large.warmth), one_in: 8)
 }
 
-fn goes_both_ways(gaps: [Int], one_in: u8) -> Bool {
+pub fn goes_both_ways(gaps: [Int], one_in: u8) -> Bool {
   claim result == is_two_sided(gaps, one_in)
 
   fewer = min(gaps.count(gap => gap < 0), gaps.count(gap => gap > 0))
@@ -168,7 +168,7 @@ fn goes_both_ways(gaps: [Int], one_in: u8) -> Bool {
 }
 
 // The dials' own rounding can look like a pull of a point or so, even in a perfect eye.
-const least_margin = 2
+pub const least_margin = 2
 
 // Whether the pull is the estimate to the nearest point, and the margin is no narrower than its
 // own. Figures beyond 10,000 points are cut off, and aren't covered.

@@ -28,7 +28,17 @@ fn condition_of(trial: Trial, axis: Axis) -> Condition {
 // One dial in one batch.
 data Reading { axis: Axis, condition: Condition, average: F64, gaps: List<F64>, turn: F64 }
 
-// There's a pull for each Trait, and a reach for each Axis.
+// The kinds whose pulls are fitted. `focus` is the kind that's being followed up, if any. Darkness
+// is then the only other kind whose halves differ.
+fn kinds_in(focus: Trait?) -> List<Trait> {
+  match focus {
+    none => Trait.all
+    some(:dark) => [:dark]
+    some(kind) => [kind, :dark]
+  }
+}
+
+// There's a pull for each kind that's fitted, and a reach for each Axis.
 pub data Fit { pulls: List<Estimate>, reaches: List<Estimate> }
 
 // The pulls and the reaches multiply each other, so each round improves on the last one's guess at
@@ -55,17 +65,27 @@ pub fn pulls(trials: [Trial]) -> List<Estimate>? {
 }
 
 // It's none if the readings are too few, or can't tell the causes apart.
-pub fn best_fit(trials: [Trial]) -> Fit? {
-  claim if result is some(fit) { fit.pulls.size == 4 and fit.reaches.size == 2 }
+pub fn best_fit(trials: [Trial], focus: Trait? = none) -> Fit? {
+  claim if result is some(fit) { fit.pulls.size == kinds_in(focus).size and fit.reaches.size == 2 }
 
-  readings = trials.flat_map(trial => Axis.all.filter_map(axis => reading_of(trial, axis)))
+  readings = readings_of(trials, focus)
   var fit = Fit {
-    pulls: Trait.all.map(_ => Estimate { value: 0.0 }),
+    pulls: kinds_in(focus).map(_ => Estimate { value: 0.0 }),
     reaches: Axis.all.map(_ => Estimate { value: 1.0 }),
   }
 
   for _ in 0..rounds { fit = try improved(fit, readings) }
   fit
+}
+
+// Whether a follow-up's mixes rule out this pull, in points, at 99%. Doubt about the reaches
+// matters more for a larger pull, and not at all for none, so each pull is tried with its own
+// margin. This is Fieller's method, and it finds pulls that the best fit's margin would miss.
+pub fn rules_out(trials: [Trial], focus: Trait, best: Fit, points: Int) -> Bool {
+  var supposed = copy best
+  supposed.pulls[0].value = F64(points) / 100.0
+  found = (improved(supposed, readings_of(trials, focus)) else return false).pulls[0]
+  (found.value - supposed.pulls[0].value).abs() > found.margin
 }
 
 // Below this reach, the sliders' steps are too coarse to show what the eye saw.
@@ -77,12 +97,14 @@ fn is_following(reach: Estimate) -> Bool {
 
 pub fn Fit.follows(self, axis: Axis) -> Bool { is_following(@reaches[Int(axis)]) }
 
-// Whether a dial has followed the batches, going by its own readings. Those are too few to fit the
-// pulls to, so this allows only for an offset in each contrast.
-pub fn follows_alone(trials: [Trial], axis: Axis) -> Bool {
+// Whether a dial has followed the batches, going by its own readings. Those are too few to fit every
+// pull to, so this allows only for an offset in each contrast, and for a kind that's followed up.
+pub fn follows_alone(trials: [Trial], axis: Axis, focus: Trait?) -> Bool {
+  // A pull by dark beans is already in the offsets.
+  kinds: List<Trait> = if focus is some(kind) and kind != :dark { [kind] } else { [] }
   observations = trials.filter_map(trial => {
-    reading = try reading_of(trial, axis)
-    Observation { causes: [reading.average, 1.0, F64(trial.recipe.contrast)], outcome: reading.turn }
+    reading = try reading_of(trial, axis, kinds)
+    Observation { causes: [reading.average, 1.0, F64(trial.recipe.contrast)] + reading.gaps, outcome: reading.turn }
   })
 
   regression.fit(observations, fewest_to_spare: 2) is some(estimates) and is_following(estimates[0])
@@ -94,7 +116,12 @@ pub fn counts(trial: Trial, axis: Axis) -> Bool {
   setting != 0 and setting != mix.full_dial
 }
 
-fn reading_of(trial: Trial, axis: Axis) -> Reading? {
+fn readings_of(trials: [Trial], focus: Trait?) -> List<Reading> {
+  kinds = kinds_in(focus)
+  trials.flat_map(trial => Axis.all.filter_map(axis => reading_of(trial, axis, kinds)))
+}
+
+fn reading_of(trial: Trial, axis: Axis, kinds: [Trait]) -> Reading? {
   claim (result is not none) == counts(trial, axis)
 
   if not counts(trial, axis) { return none }
@@ -103,7 +130,7 @@ fn reading_of(trial: Trial, axis: Axis) -> Reading? {
     axis,
     condition: condition_of(trial, axis),
     average: along(axis, mix.nearest(trial.average).offset_from(mix.middle)),
-    gaps: Trait.all.map(kind => along(axis, trial.gap(kind))),
+    gaps: kinds.map(kind => along(axis, trial.gap(kind))),
     turn: along(axis, trial.guess.offset_from(mix.middle)),
   }
 }
@@ -137,7 +164,7 @@ fn improved(last: Fit, readings: [Reading]) -> Fit? {
   })
 
   estimates = try regression.fit(observations)
-  Fit { pulls: estimates[..Trait.all.size], reaches: estimates[Trait.all.size..][..Axis.all.size] }
+  Fit { pulls: estimates[..last.pulls.size], reaches: estimates[last.pulls.size..][..Axis.all.size] }
 }
 
 // A cause for each of `all`, of which only one is at work.

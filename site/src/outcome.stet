@@ -1,0 +1,109 @@
+// What a follow-up's eight batches say about its one kind of bean.
+import ./faults { Faults }
+import ./findings { Excess, goes_both_ways, is_two_sided, least_margin }
+import ./notebook { Trial }
+import ./traits { Trait }
+import ./weighing { Axis, Fit }
+
+// Batches that the game has dealt are never `unvaried`, but saved text can hold anything.
+pub type Outcome = clear_pull(Excess) | no_pull(Excess) | withheld(Faults) | unvaried
+
+pub fn Outcome.excess(self) -> Excess? {
+  match self {
+    :clear_pull(excess) | :no_pull(excess) => excess
+    else => none
+  }
+}
+
+pub fn of(kind: Trait, trials: [Trial]) -> Outcome {
+  // It's a clear pull exactly when the range leaves out a fair share.
+  claim if result.excess() is some(range) {
+    -50 <= range.low <= range.likely <= range.high <= 50
+      and (result is :clear_pull(_)) == (range.low > 0 or range.high < 0)
+  }
+
+  // There's a share exactly when the batches have varied, and the mixes have followed them.
+  claim (result.excess() is not none)
+    == (keeps_size_from_color(kind, trials)
+      and (any trial in trials { trial.guess.shade() != trials[0].guess.shade() })
+      and weighing.best_fit(trials, focus: kind) is some(fit)
+      and weighing.has_followed(fit))
+
+  if not is_varied(kind, trials) { return :unvaried }
+  if stays_varied_in_fit(kind, trials)
+      and not faults.is_one_color(trials)
+      and weighing.best_fit(trials, focus: kind) is some(fit)
+      and Axis.all.all(axis => fit.follows(axis)) {
+    range = measure(kind, trials, fit)
+    return if range.low <= 0 <= range.high { :no_pull(range) } else { :clear_pull(range) }
+  }
+
+  :withheld(faults.of(trials, focus: kind))
+}
+
+// The kind's half has been greener and browner than the other half, and darker and paler too unless
+// it's the dark half. That's so of a quarter of the batches each, and of an eighth of those that
+// count in the fit. For any kind but size, the large and small beans were much the same color.
+spec fn keeps_size_from_color(kind: Trait, trials: [Trial]) -> Bool {
+  for_warmth = trials.filter(trial => 0 < trial.guess.warmth < 1000)
+  for_light = trials.filter(trial => 0 < trial.guess.light < 1000)
+  is_two_sided(trials.map(trial => trial.gap(kind).warmth), 4)
+    and is_two_sided(for_warmth.map(trial => trial.gap(kind).warmth), 8)
+    and (if kind != :dark {
+      is_two_sided(trials.map(trial => trial.gap(kind).light), 4)
+        and is_two_sided(for_light.map(trial => trial.gap(kind).light), 8)
+    })
+    and (if kind != :large {
+      every trial in trials {
+        -100 <= trial.gaps.large.warmth <= 100 and -100 <= trial.gaps.large.light <= 100
+      }
+    })
+}
+
+// A gap that's left to chance is typically about 13, and a followed kind's is about 500.
+const most_by_chance = 100
+
+fn is_varied(kind: Trait, trials: [Trial]) -> Bool {
+  is_size_neutral = trials.all(trial => {
+    max(trial.gaps.large.warmth.abs(), trial.gaps.large.light.abs()) <= most_by_chance
+  })
+
+  (kind == :large or is_size_neutral) and leans_both_ways(kind, trials, trials, one_in: 4)
+}
+
+fn stays_varied_in_fit(kind: Trait, trials: [Trial]) -> Bool {
+  for_warmth = trials.filter(trial => weighing.counts(trial, :warmth))
+  for_light = trials.filter(trial => weighing.counts(trial, :light))
+  leans_both_ways(kind, for_warmth, for_light, one_in: 8)
+}
+
+fn leans_both_ways(kind: Trait, for_warmth: [Trial], for_light: [Trial], one_in: u8) -> Bool {
+  goes_both_ways(for_warmth.map(trial => trial.gap(kind).warmth), one_in)
+    and (kind == :dark or goes_both_ways(for_light.map(trial => trial.gap(kind).light), one_in))
+}
+
+// The range has every whole share that the mixes don't rule out. Darkness needs no wider one, as it
+// does in a harvest: the dark half's hue is the same for its darkest beans as for the rest.
+fn measure(kind: Trait, trials: [Trial], fit: Fit) -> Excess {
+  likely = (100.0 * fit.pulls[0].value).round().to_int_clamped(-50, 50)
+  is_ruled_out = weighing.rules_out(trials, kind, fit, _)
+  Excess {
+    low: last_kept(max(likely - least_margin, -50), -50, is_ruled_out),
+    likely,
+    high: last_kept(min(likely + least_margin, 50), 50, is_ruled_out),
+  }
+}
+
+// Finds how far a range goes from `start` toward `limit`, by halving.
+fn last_kept(start: Int, limit: Int, is_ruled_out: fn(Int) -> Bool) -> Int {
+  claim min(start, limit) <= result <= max(start, limit)
+
+  if not is_ruled_out(limit) { return limit }
+  var kept = start, refused = limit
+  while (refused - kept).abs() > 1 {
+    middle = (kept + refused) / 2
+    if is_ruled_out(middle) { refused = middle } else { kept = middle }
+  }
+
+  kept
+}

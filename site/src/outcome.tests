@@ -1,0 +1,153 @@
+import random { Rng }
+import ./batch { Batch }
+import ./eyes {
+  dark_share, draw_times, favoring, followed_up, nudged, played, played_by_color, reaching, rising,
+}
+import ./mix { Mix }
+
+fn remixed(trials: [Trial], hand: fn(Mix) -> Mix) -> List<Trial> {
+  trials.map(trial => Trial { ..trial, guess: hand(trial.guess) })
+}
+
+fn range_of(kind: Trait, trials: [Trial]) -> Excess {
+  of(kind, trials).excess() else panic("there's no result")
+}
+
+test "a steady eye's share is measured, for either half" {
+  kind = each(Trait.all)
+  batches = followed_up(kind, 1)
+  for (times, excess) in [(3.0, 25), (1.0 / 3.0, -25), (1.0, 0)] {
+    range = Excess { low: excess - 2, likely: excess, high: excess + 2 }
+    expect of(kind, played(batches, dealt => favoring(dealt, kind, times)))
+      == if excess == 0 { :no_pull(range) } else { :clear_pull(range) }
+  }
+}
+
+test "an eye that sees only one half gives it all of the weight" {
+  trials = played(followed_up(:large, 1), dealt => reaching(favoring(dealt, :large, 0.0), 0.8, 0.8))
+  expect of(:large, trials) == :clear_pull(Excess { low: -50, likely: -50, high: -48 })
+}
+
+test "stopping short or overshooting doesn't change a follow-up's share" {
+  set_time_limit(2m)
+  kind = each(Trait.all)
+  var rng = random.new(9)
+  for seed in 0..10 {
+    seen = played(followed_up(kind, seed), dealt => favoring(dealt, kind, 3.0))
+    for _ in 0..10 {
+      reach = (0.25 + 1.25 * rng.float(), 0.25 + 1.25 * rng.float())
+      offset = (F64(rng.between(-40, 40)), F64(rng.between(-40, 40)))
+      habitual = remixed(seen, mix => reaching(nudged(mix, offset.0, offset.1), reach.0, reach.1))
+      expect (range_of(kind, habitual).likely - 25).abs() <= 1
+    }
+  }
+}
+
+// Plays each follow-up 15 times, with a wobble of 5% on each dial.
+fn unsteady_outcomes(
+  kind: Trait,
+  all: [List<Batch>],
+  eye: fn([Batch]) -> List<Trial>,
+) -> List<Outcome> {
+  var rng = random.new(9), outcomes = List<Outcome>()
+  for batches in all {
+    seen = eye(batches)
+    for _ in 0..15 {
+      trials = remixed(seen, guess => nudged(guess, 50.0 * rng.normal(), 50.0 * rng.normal()))
+      outcomes.push(of(kind, trials))
+    }
+  }
+
+  outcomes
+}
+
+fn count_clear(outcomes: [Outcome]) -> Int { outcomes.count(found => found is :clear_pull(_)) }
+
+// Each eye has 600 runs, from 40 follow-ups.
+test "a follow-up catches an eye that counts its kind twice, and seldom any other" {
+  set_time_limit(3m)
+  kind = each(Trait.all)
+  all = List.filled_by(40, seed => followed_up(kind, seed))
+  twice = unsteady_outcomes(kind, all, it => played(it, dealt => favoring(dealt, kind, 2.0)))
+  expect count_clear(twice) >= if kind == :dark { 300 } else { 480 }
+
+  // Its share is two thirds.
+  missed =
+    twice.count(found => found.excess() is some(range) and not (range.low <= 17 <= range.high))
+  expect missed <= 12
+
+  for other in Trait.all {
+    times = if other == kind { 1.0 } else { 3.0 }
+    outcomes =
+      unsteady_outcomes(kind, all, it => played(it, dealt => favoring(dealt, other, times)))
+    expect count_clear(outcomes) <= 18 and outcomes.count(found => found is :no_pull(_)) >= 540
+  }
+
+  for times in [3.0, 1.0 / 3.0] {
+    outcomes = unsteady_outcomes(kind, all, it => {
+      played_by_color(it, color => rising(color.warmth, times)).trials
+    })
+
+    expect count_clear(outcomes) <= 18 and outcomes.count(found => found is :no_pull(_)) >= 540
+  }
+}
+
+test "a follow-up's range for darkness holds the true share, for a gradual pull or a sudden one" {
+  set_time_limit(2m)
+  var rng = random.new(9), held = 0
+  for seed in 0..50 {
+    batches = followed_up(:dark, seed)
+    (times, edge) = (draw_times(edit rng), rng.between(200, 800))
+    if holds_dark_share(batches, color => rising(color.light, times)) { held += 1 }
+    if holds_dark_share(batches, color => if color.light < edge { times } else { 1.0 }) {
+      held += 1
+    }
+  }
+
+  expect held >= 98
+}
+
+fn holds_dark_share(batches: [Batch], weight_of: fn(Mix) -> F64) -> Bool {
+  range = of(:dark, played_by_color(batches, weight_of).trials).excess() else return false
+  F64(range.low) <= dark_share(batches, weight_of).round() - 50.0 <= F64(range.high)
+}
+
+test "there's no result unless both dials follow, and the one at fault is named" {
+  kind = each(Trait.all)
+  for seed in 0..5 {
+    seen = played(followed_up(kind, seed), dealt => favoring(dealt, kind, 3.0))
+    for reach in [0.0, 0.09, -1.0] {
+      expect of(kind, remixed(seen, mix => reaching(mix, reach, 1.0)))
+        == :withheld(Faults { at_ends: [], astray: [:warmth] })
+      expect of(kind, remixed(seen, mix => reaching(mix, 1.0, reach)))
+        == :withheld(Faults { at_ends: [], astray: [:light] })
+      expect of(kind, remixed(seen, mix => reaching(mix, reach, reach)))
+        == :withheld(Faults { at_ends: [], astray: [:warmth, :light] })
+    }
+
+    expect of(kind, remixed(seen, mix => reaching(mix, 1.0, 50.0)))
+      == :withheld(Faults { at_ends: [:light], astray: [] })
+  }
+}
+
+test "there's no result if the half went only one way in the batches that count" {
+  kind = each(Trait.all)
+  var trials = played(followed_up(kind, 1), dealt => favoring(dealt, kind, 3.0))
+  for edit trial in trials {
+    if trial.gap(kind).warmth > 0 { trial.guess.warmth = mix.full_dial }
+  }
+
+  expect of(kind, trials) == :withheld(Faults { at_ends: [:warmth], astray: [] })
+}
+
+test "there's no result from batches in which size went with a color" {
+  var by_size = played(followed_up(:large, 1), dealt => favoring(dealt, :large, 3.0))
+  expect of(:dark, by_size) == :unvaried
+  for edit trial in by_size { trial.gaps.large.light = -trial.gaps.large.light.abs() }
+  expect of(:large, by_size) == :unvaried
+}
+
+test "any follow-up gives a steady player a result" (seed: u32, kind: Trait) {
+  range = range_of(kind, played(followed_up(kind, seed), dealt => favoring(dealt, kind, 3.0)))
+  expect 0 < range.low <= 25 <= range.high
+}
