@@ -77,7 +77,7 @@ fn save(take unsaved: Unsaved) {
 pub fn look_through(kind: Trait?) { @lens = kind }
 
 pub fn start_over() {
-  @saved.set(Notebook())
+  @saved.set(Notebook(restarts: @book.restarts + 1))
   @round.leave()
   @is_report_open = false
 }

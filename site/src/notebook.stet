@@ -51,18 +51,59 @@ pub fn Trial.miss(self) -> F64 {
 // The error along each dial.
 pub fn Trial.error(self) -> Offset { @guess.offset_from(mix.nearest(@average)) }
 
-pub type Notebook { pub readonly trials: List<Trial> = [] }
-  // Other files can't write `trials`, and no method drops, changes or moves one.
+// Which follow-up a batch was dealt for. Each kind's are numbered from 0, so two tabs agree on the
+// next one. `restarts` is the notebook's, so that a batch which is still in play when another tab
+// starts over can't join a later follow-up with the same number.
+pub data FollowUp { kind: Trait, number: Size, restarts: Size }
+pub FollowUp is Json
+
+pub data FollowUpTrial { follow_up: FollowUp, trial: Trial }
+pub FollowUpTrial is Json
+
+// `trials` are the harvests' batches, and `restarts` counts the times that it's been started over.
+pub type Notebook {
+  pub readonly trials: List<Trial> = [],
+  pub readonly follow_ups: List<FollowUpTrial> = [],
+  pub readonly restarts: Size = 0,
+}
+  // Other files can't write the batches, and no method drops, changes or moves one.
   claim every method { @trials.starts_with(old @trials) }
+  claim every method {
+    @follow_ups.starts_with(old @follow_ups) and @restarts == old @restarts
+  }
 
 pub Notebook is Json
 
-pub fn Notebook.new(take trials: List<Trial> = []) -> Notebook { Notebook { trials } }
+pub fn Notebook.new(take trials: List<Trial> = [], restarts: Size = 0) -> Notebook {
+  Notebook { trials, follow_ups: [], restarts }
+}
 
-pub fn Notebook.add(edit self, trial: Trial) {
-  claim @trials == old @trials + [trial]
+// `dealt_for` is none for a harvest's batch.
+pub fn Notebook.add(edit self, trial: Trial, dealt_for: FollowUp? = none) {
+  claim is_added(old self, self, trial, dealt_for)
 
-  @trials.push(trial)
+  match dealt_for {
+    some(follow_up) => @follow_ups.push(FollowUpTrial { follow_up, trial })
+    none => @trials.push(trial)
+  }
+}
+
+// Whether `after` has the trial once more than `before`, with what it was dealt for.
+pub spec fn is_added(
+  before: Notebook,
+  after: Notebook,
+  trial: Trial,
+  dealt_for: FollowUp?,
+) -> Bool {
+  match dealt_for {
+    some(follow_up) => after.trials == before.trials
+      and after.follow_ups == before.follow_ups + [FollowUpTrial { follow_up, trial }]
+    none => after.trials == before.trials + [trial] and after.follow_ups == before.follow_ups
+  }
+}
+
+pub fn Notebook.guesses_for(self, id: FollowUp) -> List<Trial> {
+  @follow_ups.filter(saved => saved.follow_up == id).map(saved => saved.trial)
 }
 
 pub fn Notebook.times_played(self, recipe: Recipe) -> Int {

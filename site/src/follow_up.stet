@@ -1,0 +1,90 @@
+// Where each kind's follow-ups stand, worked out from the guesses in the notebook.
+import ./findings
+import ./notebook { FollowUp, Notebook, Trial, harvest_size }
+import ./outcome { Outcome }
+import ./recipe { Recipe }
+import ./traits { Trait }
+
+pub fn is_offered(book: Notebook) -> Bool { book.trials.size >= harvest_size }
+
+// The batches that count, in the order that they were played. If two tabs have played the same
+// recipe, that's only the first, so nothing that's saved later can change a result.
+pub fn counted(book: Notebook, id: FollowUp) -> List<Trial> { first_of_each(book.guesses_for(id)) }
+
+fn first_of_each(trials: [Trial]) -> List<Trial> {
+  places = Recipe.all.filter_map(recipe => trials.find_where(trial => trial.recipe == recipe))
+  places.sorted().map(at => trials[at])
+}
+
+pub fn is_complete(book: Notebook, id: FollowUp) -> Bool {
+  claim result == every recipe: Recipe {
+    any saved in book.follow_ups { saved.follow_up == id and saved.trial.recipe == recipe }
+  }
+
+  trials = book.guesses_for(id)
+  Recipe.all.all(recipe => trials.any(trial => trial.recipe == recipe))
+}
+
+// Picks one of the recipes that the follow-up still lacks, by the luck of `draw`.
+pub fn next_recipe(book: Notebook, id: FollowUp, draw: Size) -> Recipe {
+  claim is_complete(book, id) or every trial in book.guesses_for(id) { trial.recipe != result }
+
+  Notebook(book.guesses_for(id)).next_recipe(draw)
+}
+
+// The follow-ups of this kind that have been begun since the last Start over, oldest first.
+fn begun(book: Notebook, kind: Trait) -> List<FollowUp> {
+  claim every id in result { id.kind == kind and id.restarts == book.restarts }
+
+  var ids = List<FollowUp>()
+  for saved in book.follow_ups {
+    id = saved.follow_up
+    if id.kind == kind and id.restarts == book.restarts and not ids.has(id) { ids.push(id) }
+  }
+
+  ids
+}
+
+// The follow-up that this kind's next batch is for, which is a new one if the latest is complete.
+pub fn due(book: Notebook, kind: Trait) -> FollowUp {
+  claim result.kind == kind and result.restarts == book.restarts
+  claim not is_complete(book, result)
+
+  latest = begun(book, kind).max_by(id => id.number)
+    else return FollowUp { kind, number: 0, restarts: book.restarts }
+  if is_complete(book, latest) { FollowUp { ..latest, number: latest.number + 1 } } else { latest }
+}
+
+pub fn outcome_of(book: Notebook, id: FollowUp) -> Outcome? {
+  claim (result is not none) == is_complete(book, id)
+
+  if not is_complete(book, id) { return none }
+  outcome.of(id.kind, counted(book, id))
+}
+
+// The results of this kind's complete follow-ups, oldest first.
+pub fn outcomes(book: Notebook, kind: Trait) -> List<Outcome> {
+  begun(book, kind).filter_map(id => outcome_of(book, id))
+}
+
+// A guess for the harvest or for another follow-up doesn't change a follow-up's result. Once there
+// is one, nor does any guess at all.
+pub proof fn is_judged_alone(
+  before: Notebook,
+  after: Notebook,
+  id: FollowUp,
+  trial: Trial,
+  dealt_for: FollowUp?,
+) {
+  require notebook.is_added(before, after, trial, dealt_for)
+  claim if dealt_for != id or is_complete(before, id) {
+    outcome_of(after, id) == outcome_of(before, id)
+  }
+}
+
+// Two notebooks with the same harvests say the same about them, whatever follow-ups they hold.
+pub proof fn leaves_harvests_alone(a: Notebook, b: Notebook, draw: Size) {
+  require a.trials == b.trials
+  claim findings.findings(a) == findings.findings(b)
+  claim a.next_recipe(draw) == b.next_recipe(draw)
+}
