@@ -13,7 +13,7 @@ import ./welcome { Looking, Welcome }
 with Luck = RealLuck {}
 
 // A guess that's been locked in can't be copied or dropped, and its only way out is to be saved.
-claim never uses Unsaved.into_trial except [game.save]
+claim never uses Unsaved.into_parts except [game.save]
 
 // Nothing else writes to the notebook, and it's only started over once the player has agreed.
 claim never uses Storage.set except [game.save, game.start_over]

@@ -2,6 +2,7 @@
 import math
 import random { Rng }
 import ./batch { Batch }
+import ./follow_up
 import ./mix { Mix, Offset }
 import ./notebook { Gaps, Notebook, Trial }
 import ./recipe { Recipe }
@@ -80,6 +81,17 @@ pub fn followed_up(kind: Trait, seed: Int) -> List<Batch> {
 pub fn played(batches: [Batch], eye: fn(Batch) -> Mix) -> List<Trial> {
   batches.map(dealt => Trial(dealt, eye(dealt)))
 }
+
+// Adds batches to whichever follow-ups of this kind are due, as the game does.
+pub fn add_all(edit book: Notebook, kind: Trait, trials: [Trial]) {
+  for trial in trials { book.add(trial, dealt_for: follow_up.due(book, kind)) }
+}
+
+pub fn eight(kind: Trait, times: F64) -> List<Trial> {
+  played(followed_up(kind, 1), dealt => favoring(dealt, kind, times))
+}
+
+pub fn eight_untouched() -> List<Trial> { played(followed_up(:large, 2), _ => mix.middle) }
 
 pub fn played_by_color(batches: [Batch], weight_of: fn(Mix) -> F64) -> Notebook {
   trials = batches.map(dealt => Trial(dealt, weighted(dealt, weights_by_color(dealt, weight_of))))

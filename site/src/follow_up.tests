@@ -1,17 +1,7 @@
-import ./eyes { favoring, followed_up, played }
+import ./eyes { add_all, eight, eight_untouched }
 import ./mix
 
 const first_of_size = FollowUp { kind: :large, number: 0, restarts: 0 }
-
-fn eight(kind: Trait, times: F64) -> List<Trial> {
-  played(followed_up(kind, 1), dealt => favoring(dealt, kind, times))
-}
-
-fn eight_untouched() -> List<Trial> { played(followed_up(:large, 2), _ => mix.middle) }
-
-fn add_all(edit book: Notebook, kind: Trait, trials: [Trial]) {
-  for trial in trials { book.add(trial, dealt_for: due(book, kind)) }
-}
 
 fn shares(book: Notebook, kind: Trait) -> List<Int?> {
   outcomes(book, kind).map(found => found.excess().map(excess => 50 + excess.likely))

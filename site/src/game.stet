@@ -1,11 +1,13 @@
 // The game's state, and the steps that move it on.
 import storage
 import ./batch
+import ./follow_up
 import ./luck { Luck }
 import ./mix { Mix }
-import ./notebook { Notebook }
+import ./notebook { FollowUp, Notebook }
 import ./pose
 import ./rake
+import ./recipe { Recipe }
 import ./round { Round, Unsaved }
 import ./traits { Trait }
 
@@ -13,6 +15,9 @@ pub var round = Round()
 pub live phase = @round.phase
 pub live dealt = @round.dealt
 pub live guess = @round.guess
+
+// The follow-up that the batch on the patio is for, if it isn't a harvest's.
+pub live dealt_for = if @phase == :welcome { none } else { @round.dealt_for }
 
 // How many milliseconds of the look have passed, and of the sorting that follows a guess.
 pub var look_time = 0
@@ -48,14 +53,21 @@ pub fn toggle_report() {
   @has_seen_report = true
 }
 
-pub fn rake_next_batch() {
+pub fn rake_next_batch() { rake_batch(@book.next_recipe(Luck.draw()), none) }
+
+pub fn rake_follow_up(kind: Trait) {
+  id = follow_up.due(@book, kind)
+  rake_batch(follow_up.next_recipe(@book, id, Luck.draw()), id)
+}
+
+fn rake_batch(recipe: Recipe, id: FollowUp?) {
   if @is_mid_batch { return }
   @is_report_open = false
   @has_seen_report = false
   @look_time = 0
   @sort_time = 0
   @lens = none
-  @round.begin(batch.deal(@book.next_recipe(Luck.draw()), Luck.draw()))
+  @round.begin(batch.deal(recipe, Luck.draw(), focus: id?.kind), id)
 }
 
 pub fn adjust(to: Mix) { @round.adjust(to) }
@@ -70,8 +82,8 @@ fn save(take unsaved: Unsaved) {
   // A notebook can only grow, so to lose a batch, this would have to put another in its place.
   claim never uses Notebook.new except [before_any_save]
 
-  trial = unsaved.into_trial()
-  @saved.change(it => it.add(trial))
+  (trial, id) = unsaved.into_parts()
+  @saved.change(it => it.add(trial, dealt_for: id))
 }
 
 pub fn look_through(kind: Trait?) { @lens = kind }

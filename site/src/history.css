@@ -1,4 +1,4 @@
-.progress { display: flex; align-items: center; gap: 0.75rem; margin-inline-start: auto }
+.progress { display: flex; flex-wrap: wrap; align-items: center; justify-content: end; gap: 0 0.75rem; margin-inline-start: auto }
 .count { color: var(--husk); font-size: 0.9rem; white-space: nowrap }
 .pips { display: flex; gap: 0.35rem }
 
@@ -18,6 +18,6 @@ li svg { width: 100% }
 .crease { fill: none; stroke: rgb(0 0 0 / 0.45); stroke-width: 0.9; stroke-linecap: round }
 
 @media (max-width: 38rem), (orientation: portrait) {
-  .progress { order: 1; flex-basis: 100%; justify-content: space-between }
+  .progress { order: 1; flex-basis: 100%; justify-content: space-between; gap: 0 }
   .history header p { order: 1; flex-basis: 100% }
 }

@@ -1,25 +1,52 @@
-// The batches that have been played: this harvest's in the masthead, and the latest in the report.
+// The batches that have been played: this harvest's or follow-up's in the masthead, and the latest
+// in the report.
 import widgets/dialog
+import ./follow_up
 import ./game
-import ./notebook { Trial, harvest_size }
+import ./notebook { FollowUp, Trial, harvest_size }
 
+// The report's own button deals a harvest's batch, so the harvest is what shows above it.
 pub view Progress() {
+  if game.dealt_for is some(id) and not game.is_report_open {
+    <FollowUpProgress id={id}/>
+  } else {
+    <HarvestProgress/>
+  }
+}
+
+view HarvestProgress() {
   // A batch stays the current one for as long as its answer is showing.
   live played = game.book.trials.size
-  live current = if game.phase == :revealed { max(@played - 1, 0) } else { @played }
+  live is_answered = game.phase == :revealed and game.dealt_for is none
+  live current = if @is_answered { max(@played - 1, 0) } else { @played }
   live first = @current - @current % harvest_size
 
+  <Pips
+    title={if @first > 0 { "Harvest {@first / harvest_size + 1} · " } else { "" }}
+    trials={game.book.trials[@first..]}
+    current={@current - @first}
+  />
+}
+
+view FollowUpProgress(id: FollowUp) {
+  live trials = follow_up.counted(game.book, id)
+
+  <Pips
+    title="{id.kind.heading} follow-up · "
+    trials={@trials}
+    current={@trials.find_where(trial => trial.recipe == game.dealt.recipe) else @trials.size}
+  />
+}
+
+view Pips(title: Str, trials: [Trial], current: Int) {
   <div class="progress">
-    <span class="count">
-      if @first > 0 { "Harvest {@first / harvest_size + 1} · " }
-      "Batch {@current - @first + 1} of {harvest_size}"
-    </span>
+    <span class="count">"{title}Batch {current + 1} of {harvest_size}"</span>
     <span class="pips" aria-hidden="true">
-      for number in @first..@first + harvest_size {
-        if game.book.trials.get(number) is some(trial) {
+      for number in 0..harvest_size {
+        if trials.get(number) is some(trial) {
           <span class="pip filled" style.background-color="{trial.average.color()}"></span>
         } else {
-          <span class="pip" class.current={number == @current}></span>
+          <span class="pip" class.current={number == current}></span>
         }
       }
     </span>

@@ -14,6 +14,13 @@ pub NoLuck is Luck {
   fn draw(self) -> Size { 0 }
 }
 
+// A draw is the time in seconds, so a test can know it, but each batch gets another.
+pub data ClockLuck {}
+
+pub ClockLuck is Luck {
+  fn draw(self) -> Size { Clock.now().ms() / 1000 }
+}
+
 pub fn open_game() -> BrowserTab {
   tab = open_tab("/")
   tab.set_frame_rate(5)
@@ -55,10 +62,12 @@ pub fn lock_in(tab: BrowserTab) {
   wait(3s)
 }
 
-pub fn saved_trials(tab: BrowserTab) -> List<Trial> {
-  text = tab.stored(:local, "average-bean") else return []
-  (json.try_decode<Notebook>(text) else panic("the notebook can't be read")).trials
+pub fn saved_book(tab: BrowserTab) -> Notebook {
+  text = tab.stored(:local, "average-bean") else return Notebook()
+  json.try_decode<Notebook>(text) else panic("the notebook can't be read")
 }
+
+pub fn saved_trials(tab: BrowserTab) -> List<Trial> { saved_book(tab).trials }
 
 // Opens the page as someone who has played before.
 pub fn open_with(book: Notebook) -> BrowserTab { open_with_text(json.encode(book)) }

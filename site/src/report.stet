@@ -1,12 +1,15 @@
 // What the batches so far say about the player's eye.
 import ./balance { Balance }
 import ./findings { Excess, Finding }
+import ./follow_up
+import ./follow_up_card { FollowUps }
 import ./game
 import ./history { History }
 import ./summary
 import ./traits { Trait }
 
 live found = findings.findings(game.book)
+live outcomes = Trait.all.map(kind => follow_up.outcomes(game.book, kind))
 
 pub view Report() {
   <main class="report">
@@ -81,6 +84,7 @@ view Card(kind: Trait, finding: Finding?) {
     <p>
       if finding is some(known) { {summary.detail(known)} } else { "Not weighed yet." }
     </p>
+    if follow_up.is_offered(game.book) { <FollowUps kind={kind} outcomes={@outcomes[Int(kind)]}/> }
   </article>
 }
 

@@ -4,6 +4,8 @@ h2 { display: flex; flex-wrap: wrap; align-items: baseline; justify-content: spa
 h2 small { color: var(--husk); font-family: var(--font-sans); font-size: 0.9rem; letter-spacing: 0 }
 h2 b { color: var(--straw); font-size: 1.5rem }
 
+.leave { align-self: center; margin-block: -0.5rem }
+
 .lenses { display: grid; gap: 0.7rem; margin-top: 0.25rem; padding-top: 1.25rem; border-top: 1px solid var(--line) }
 
 .segmented { display: flex; width: 100% }

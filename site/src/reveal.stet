@@ -1,6 +1,7 @@
 // What the player is told once a guess is in.
 import ./color_map { ColorMap }
 import ./feedback
+import ./follow_up
 import ./game
 import ./notebook { Trial }
 import ./traits { Trait }
@@ -31,11 +32,40 @@ pub view Reveal() {
   <Lenses trial={@trial}/>
 }
 
-// The button waits a moment, so that a double press on the one before it can't skip the answer.
+type Step = harvest | follow_up(Trait) | report | back_to_harvest
+
+fn next_step() -> Step {
+  id = game.dealt_for else {
+    is_report_due = game.book.has_just_finished_harvest() and not game.has_seen_report
+    return if is_report_due { :report } else { :harvest }
+  }
+
+  if follow_up.due(game.book, id.kind) == id { return :follow_up(id.kind) }
+
+  // It's complete, unless another tab has started over.
+  is_report_due = follow_up.is_complete(game.book, id) and not game.has_seen_report
+  if is_report_due { :report } else { :back_to_harvest }
+}
+
+table label(step: Step) -> Str {
+  :harvest or :follow_up(_) => "Rake the next batch"
+  :report => "See what pulled your eye"
+  :back_to_harvest => "Back to the harvest"
+}
+
+fn take_step(step: Step) {
+  match step {
+    :harvest | :back_to_harvest => game.rake_next_batch()
+    :follow_up(kind) => game.rake_follow_up(kind)
+    :report => game.toggle_report()
+  }
+}
+
+// The buttons wait a moment, so that a double press on the one before can't skip the answer.
 view Onward() {
   var is_ready = false
   var takes_focus = false
-  live is_report_due = game.book.has_just_finished_harvest() and not game.has_seen_report
+  live step = next_step()
 
   task get_ready {
     await sleep(700ms)
@@ -50,10 +80,15 @@ view Onward() {
     disabled={not @is_ready}
     autofocus={@takes_focus}
     aria-describedby="outcome"
-    on.click={if @is_report_due { game.toggle_report() } else { game.rake_next_batch() }}
+    on.click={take_step(@step)}
   >
-    if @is_report_due { "See what pulled your eye" } else { "Rake the next batch" }
+    {label(@step)}
   </button>
+  if @step is :follow_up(_) {
+    <button class="ghost small leave" disabled={not @is_ready} on.click={take_step(:back_to_harvest)}>
+      {label(:back_to_harvest)}
+    </button>
+  }
 }
 
 view Lenses(trial: Trial) {

@@ -2,11 +2,17 @@
 // claim holds for every button, key and timer.
 import ./batch { FullBatch }
 import ./mix { Mix }
-import ./notebook { Trial }
+import ./notebook { FollowUp, Trial }
 
 pub type Phase = welcome | looking | mixing | revealed
 
-pub type Round { pub readonly phase: Phase, pub readonly dealt: FullBatch, pub readonly guess: Mix }
+// `dealt_for` is none for a harvest's batch.
+pub type Round {
+  pub readonly phase: Phase,
+  pub readonly dealt: FullBatch,
+  pub readonly dealt_for: FollowUp?,
+  pub readonly guess: Mix,
+}
   // The player's bean starts afresh with every look.
   claim if @phase == :looking { @guess == mix.middle }
   // Mixing can only follow a look, so a guess that's locked in can't be opened again.
@@ -17,6 +23,8 @@ pub type Round { pub readonly phase: Phase, pub readonly dealt: FullBatch, pub r
   claim every method except [begin] {
     identical(@dealt, old @dealt) and if @phase == :looking { old @phase == :looking }
   }
+  // A batch stays with the harvest or the follow-up that it was dealt for.
+  claim every method except [begin] { @dealt_for == old @dealt_for }
   // The answer is only shown by locking in, and then the guess stays as it was.
   claim every method except [lock_in] {
     if @phase == :revealed { identical(self, old self) }
@@ -26,20 +34,20 @@ pub type Round { pub readonly phase: Phase, pub readonly dealt: FullBatch, pub r
 pub fn Round.new() -> Round {
   claim result.phase == :welcome
 
-  Round { phase: :welcome, dealt: batch.deal(:java, 5), guess: mix.middle }
+  Round { phase: :welcome, dealt: batch.deal(:java, 5), dealt_for: none, guess: mix.middle }
 }
 
 pub fn Round.is_mid_batch(self) -> Bool { @phase is :looking | :mixing }
 
-pub fn Round.begin(edit self, take dealt: FullBatch) {
+pub fn Round.begin(edit self, take dealt: FullBatch, dealt_for: FollowUp?) {
   claim if old @phase is :looking | :mixing {
     identical(self, old self)
   } else {
-    @phase == :looking and identical(@dealt, old dealt)
+    @phase == :looking and identical(@dealt, old dealt) and @dealt_for == dealt_for
   }
 
   if @is_mid_batch() { return }
-  self = Round { phase: :looking, dealt, guess: mix.middle }
+  self = Round { phase: :looking, dealt, dealt_for, guess: mix.middle }
 }
 
 pub fn Round.end_look(edit self) {
@@ -56,27 +64,27 @@ pub fn Round.adjust(edit self, to: Mix) {
 }
 
 // A trial on its way to the notebook. The compiler refuses code that copies one, or loses it.
-pub unique type Unsaved { trial: Trial } must finish
+pub unique type Unsaved { trial: Trial, dealt_for: FollowUp? } must finish
 
-pub fn Unsaved.into_trial(take self) -> Trial {
-  claim result == old @trial
+pub fn Unsaved.into_parts(take self) -> (Trial, FollowUp?) {
+  claim result == (old @trial, old @dealt_for)
 
-  Unsaved { trial } = take self
-  trial
+  Unsaved { trial, dealt_for } = take self
+  (trial, dealt_for)
 }
 
 // Returns the trial to save, which it does just once for a look.
 pub fn Round.lock_in(edit self) -> Unsaved? {
   claim (result is not none) == (old @phase == :mixing)
   claim if result is some(unsaved) {
-    @phase == :revealed and @guess == old @guess and unsaved.trial == Trial(@dealt, @guess)
+    @phase == :revealed and @guess == old @guess and unsaved.trial == Trial(@dealt, @guess) and unsaved.dealt_for == @dealt_for
   } else {
     identical(self, old self)
   }
 
   if @phase != :mixing { return none }
   @phase = :revealed
-  Unsaved { trial: Trial(@dealt, @guess) }
+  Unsaved { trial: Trial(@dealt, @guess), dealt_for: @dealt_for }
 }
 
 pub fn Round.leave(edit self) { @phase = :welcome }

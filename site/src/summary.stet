@@ -1,12 +1,14 @@
 // Puts the findings into words.
 import ./faults { Faults }
-import ./findings { Finding, Verdict, obstacle }
+import ./findings { Excess, Finding, Verdict, obstacle }
 import ./notebook { Notebook }
+import ./outcome { Outcome }
+import ./traits { Trait }
 import ./weighing { Axis }
 
 // The half of the beans that got more than its share.
-fn favored(found: Finding) -> Text {
-  if found.pull >= 0 { found.kind.name } else { found.kind.opposite }
+fn favored(kind: Trait, pull: Int) -> Text {
+  if pull >= 0 { kind.name } else { kind.opposite }
 }
 
 // The percentage of the weight that a half got, if it got this much beyond its fair share.
@@ -21,7 +23,8 @@ pub fn headline(all: [Finding]) -> Text {
 
 // Lists the favored halves that have this verdict, as in "Large, pale and central".
 fn names_with(all: [Finding], verdict: Verdict) -> Text? {
-  var names = all.filter(found => found.verdict() == verdict).map(favored)
+  var names =
+    all.filter(found => found.verdict() == verdict).map(found => favored(found.kind, found.pull))
   last = try names.pop()
   capitalized(if names.is_empty() { last } else { "{names.join(", ")} and {last}" })
 }
@@ -35,11 +38,31 @@ pub table label(verdict: Verdict) -> Str {
   :unclear   => "Can't tell yet"
 }
 
-pub fn detail(found: Finding) -> Text {
-  excess = Finding { ..found, pull: found.pull.abs() }.excess()
-  range = "{share(excess.low)}% to {share(excess.high)}%"
-  "{capitalized(favored(found))} beans got about {share(excess.likely)}% of your weight, "
-    + "and very likely {range}."
+pub fn detail(found: Finding) -> Text { weight_given(found.kind, found.excess()) }
+
+fn weight_given(kind: Trait, excess: Excess) -> Text {
+  (low, high) = if excess.likely >= 0 {
+    (excess.low, excess.high)
+  } else {
+    (-excess.high, -excess.low)
+  }
+
+  "{capitalized(favored(kind, excess.likely))} beans got about {share(excess.likely.abs())}% of your "
+    + "weight, and very likely {share(low)}% to {share(high)}%."
+}
+
+pub table outcome_label(found: Outcome) -> Str {
+  :clear_pull(_)            => "A clear pull"
+  :no_pull(_)               => "No pull found"
+  :withheld(_) or :unvaried => "No result"
+}
+
+pub fn outcome_detail(kind: Trait, found: Outcome) -> Text {
+  match found {
+    :clear_pull(excess) | :no_pull(excess) => weight_given(kind, excess)
+    :withheld(dials) => blame(dials)
+    :unvaried => "Its batches didn't vary size and color separately."
+  }
 }
 
 pub fn headline_while_waiting(book: Notebook) -> Text {

@@ -1,0 +1,221 @@
+import test_tabs { BrowserTab, css, wait }
+import ./batch { Batch }
+import ./eyes { add_all, eight, eight_untouched, favoring, harvest, harvests, percentages }
+import ./luck { Luck }
+import ./mix { Mix }
+import ./notebook { FollowUp, Notebook, Trial }
+import ./players {
+  ClockLuck, is_in_window, lock_in, look, open_game, open_with, open_with_text, saved_book,
+  turn_dials,
+}
+
+with test_tabs, Luck = ClockLuck {}
+
+fn fair(dealt: Batch) -> Mix { mix.nearest(dealt.average) }
+
+fn masthead(tab: BrowserTab) -> Text { tab.texts(css(".count"))[0] }
+
+fn offers(tab: BrowserTab) -> List<Text> { tab.texts(css("article button")) }
+
+fn results(tab: BrowserTab, kind: Trait) -> List<Text> { tab.texts(css("#card-{kind.name} li b")) }
+
+// The batch that the page would deal now, for a follow-up of this kind.
+fn next_deal(tab: BrowserTab, kind: Trait) -> Batch {
+  (book, draw) = (saved_book(tab), Luck.draw())
+  batch.deal(follow_up.next_recipe(book, follow_up.due(book, kind), draw), draw, focus: kind)
+}
+
+// Plays a follow-up's batch, with an eye that counts its kind `times` over.
+fn play(tab: BrowserTab, button: Str, kind: Trait, times: F64) {
+  dealt = next_deal(tab, kind)
+  look(tab, button)
+  turn_dials(tab, favoring(dealt, kind, times))
+  lock_in(tab)
+}
+
+const older_harvest: Str = embed "older/favors_large.json"
+
+test "every card offers a follow-up once a harvest is done, even if the report is withheld" {
+  all: List<Text> = [
+    "Follow up Size",
+    "Follow up Darkness",
+    "Follow up Position",
+    "Follow up Crowding",
+  ]
+
+  (tab, expected) = match each(0..3) {
+    0 => (open_with(Notebook(harvest(1, fair).trials[..7])), all[..0])
+    1 => (open_with_text(older_harvest), all[..])
+    else => (open_with(harvest(1, _ => mix.middle)), all[..])
+  }
+
+  tab.click("Your eye")
+  expect offers(tab) == expected
+}
+
+test "a follow-up shows nothing until its eighth batch, and leaves the harvests as they were" {
+  set_time_limit(3m)
+  book = Notebook(harvests([1, 2], fair).trials[..11])
+  tab = open_with(book)
+  tab.click("Your eye")
+  harvests_say = css("article p, .verdict, #totals, .history li")
+  before = tab.texts(harvests_say)
+  for number in 1..=7 {
+    play(tab, if number == 1 { "Follow up Size" } else { "Rake the next batch" }, :large, 3.0)
+    expect masthead(tab) == "Size follow-up · Batch {number} of 8"
+    expect tab.count(css(".pip.filled")) == number
+  }
+
+  tab.click("Your eye")
+  expect tab.texts(css("#card-large .follow-ups > *"))
+    == ["Follow-ups", "You're at batch 8 of 8.", "Continue Size follow-up"]
+  expect tab.texts(css("h2")) == ["Your eye weighs the beans evenly"]
+
+  play(tab, "Continue Size follow-up", :large, 3.0)
+  expect masthead(tab) == "Size follow-up · Batch 8 of 8"
+  tab.click("See what pulled your eye")
+  expect results(tab, :large) == ["A clear pull"] and offers(tab)[0] == "Follow up Size again"
+  sentence = tab.texts(css("#card-large li span"))[0]
+  [_, least, most] = percentages(sentence) else panic("not three figures")
+  expect sentence.starts_with("Large beans got about 75%") and least <= 75 <= most
+  expect tab.texts(harvests_say) == before and tab.texts(css("#totals"))[0].starts_with("11 played")
+
+  tab.click("Back to the patio")
+  look(tab, "Back to the harvest")
+  expect masthead(tab) == "Harvest 2 · Batch 4 of 8"
+  lock_in(tab)
+  saved = saved_book(tab)
+  expect saved.trials[..11] == book.trials and saved.follow_ups.size == 8
+  expect saved.trials.size == 12 and book.times_played(saved.trials[11].recipe) == 1
+}
+
+test "a kind's results stay listed in order, and one that was left untouched has no share" {
+  var book = harvest(1, fair)
+  add_all(edit book, :large, eight(:large, 1.0 / 3.0) + eight(:large, 1.0) + eight_untouched())
+  tab = open_with(book)
+  tab.click("Your eye")
+  expect results(tab, :large) == ["A clear pull", "No pull found", "No result"]
+  expect tab.texts(css(".follow-ups li span")) == [
+    "Small beans got about 75% of your weight, and very likely 73% to 77%.",
+    "Large beans got about 50% of your weight, and very likely 48% to 52%.",
+    "“Green to Brown” and “Dark to Pale” didn't follow the batches closely enough to tell what "
+      + "your eye saw.",
+  ]
+}
+
+test "each kind keeps its place through the harvest and a reload, until Start over" {
+  set_time_limit(3m)
+  tab = open_with(harvest(1, fair))
+  tab.click("Your eye")
+  for button in ["Follow up Size", "Rake the next batch", "Rake the next batch"] {
+    play(tab, button, :large, 1.0)
+  }
+
+  look(tab, "Back to the harvest")
+  lock_in(tab)
+  expect masthead(tab) == "Harvest 2 · Batch 1 of 8"
+  tab.click("Your eye")
+  for button in ["Follow up Crowding", "Rake the next batch"] { play(tab, button, :clustered, 1.0) }
+  tab.click("Rake the next batch")
+  wait(1s)
+  tab.reload()
+  for (heading, number) in [("Size", 4), ("Crowding", 3)] {
+    tab.click("Your eye")
+    tab.click("Continue {heading} follow-up")
+    expect masthead(tab) == "{heading} follow-up · Batch {number} of 8"
+    tab.reload()
+  }
+
+  for button in ["Your eye", "Start over", "Forget them", "Your eye"] { tab.click(button) }
+  expect saved_book(tab).follow_ups == [] and tab.count(css(".follow-ups")) == 0
+}
+
+fn with_position_begun(count: Int) -> Notebook {
+  var book = harvest(1, fair)
+  add_all(edit book, :central, eight(:central, 3.0)[..count])
+  book
+}
+
+// Both tabs are dealt the same batch, which this returns. The first mixes it well, and the second
+// badly.
+fn play_in_both(first: BrowserTab, second: BrowserTab) -> Batch {
+  dealt = next_deal(first, :central)
+  for tab in [first, second] {
+    tab.click("Your eye")
+    tab.click("Continue Position follow-up")
+  }
+
+  wait(5s)
+  turn_dials(first, favoring(dealt, :central, 3.0))
+  turn_dials(second, Mix { warmth: 100, light: 900 })
+  lock_in(first)
+  lock_in(second)
+  dealt
+}
+
+test "two tabs that both play the eighth batch save both guesses, and get one result" {
+  set_time_limit(2m)
+  book = with_position_begun(7)
+  (first, second) = (open_with(book), open_game())
+  dealt = play_in_both(first, second)
+  saved = saved_book(first)
+  expect saved.trials == book.trials and saved.follow_ups.size == 9
+  expect saved.follow_ups[8].trial == Trial(dealt, Mix { warmth: 100, light: 900 })
+  expect saved.follow_ups.all(
+    it => it.follow_up == FollowUp { kind: :central, number: 0, restarts: 0 }
+  )
+  for tab in [first, second] {
+    expect masthead(tab) == "Position follow-up · Batch 8 of 8"
+    tab.click("See what pulled your eye")
+    expect tab.texts(css(".follow-ups li span"))
+      == ["Central beans got about 75% of your weight, and very likely 73% to 77%."]
+    expect offers(tab)[2] == "Follow up Position again"
+  }
+}
+
+test "two tabs that both play the seventh batch get no result until the missing one is played" {
+  set_time_limit(2m)
+  (first, second) = (open_with(with_position_begun(6)), open_game())
+  _ = play_in_both(first, second)
+  first.click("Your eye")
+  expect saved_book(first).follow_ups.size == 8 and results(first, :central) == []
+  play(second, "Rake the next batch", :central, 3.0)
+  expect results(first, :central) == ["A clear pull"]
+}
+
+test "a batch that's in play when another tab starts over is saved, but brings nothing back" {
+  set_time_limit(2m)
+  (first, second) = (open_with(with_position_begun(7)), open_game())
+  first.click("Your eye")
+  look(first, "Continue Position follow-up")
+  for button in ["Your eye", "Start over", "Forget them"] { second.click(button) }
+  lock_in(first)
+  saved = saved_book(first)
+  expect saved.trials == [] and saved.follow_ups.size == 1
+  expect follow_up.counted(saved, follow_up.due(saved, :central)) == []
+  look(first, "Back to the harvest")
+  expect masthead(first) == "Batch 1 of 8"
+}
+
+test "a follow-up fits screens of every shape" {
+  set_time_limit(3m)
+  (width, height) = each((320, 520), (620, 400), (667, 320), (820, 600), (1366, 650))
+  var book = harvest(1, fair)
+  add_all(edit book, :clustered, eight(:clustered, 3.0) + eight(:clustered, 1.0)[..2])
+  tab = open_with(book)
+  tab.resize(width, height)
+  tab.click("Your eye")
+  expect not tab.overflows_horizontally(css("html"))
+  tab.click("Continue Crowding follow-up")
+  wait(1s)
+  expect not tab.overflows_horizontally(css("html")) and is_in_window(tab, "#patio", height)
+
+  // A small phone that's upright scrolls down to the sliders, as it does in a harvest.
+  wait(4s)
+  if width > height {
+    expect is_in_window(tab, "#patio", height) and is_in_window(tab, ".mixer", height)
+  }
+
+  lock_in(tab)
+  expect is_in_window(tab, "#patio", height) and is_in_window(tab, "#outcome h2", height)
+}
