@@ -1,6 +1,9 @@
 import test_tabs { BrowserTab, css, wait }
 import ./batch { Batch }
-import ./eyes { add_all, eight, eight_untouched, favoring, harvest, harvests, percentages }
+import ./eyes {
+  add_all, eight, eight_untouched, favoring, followed_up, harvest, harvests, percentages, played,
+  reaching, with_large_pull,
+}
 import ./luck { Luck }
 import ./mix { Mix }
 import ./notebook { FollowUp, Notebook, Trial }
@@ -75,6 +78,7 @@ test "a follow-up shows nothing until its eighth batch, and leaves the harvests 
   expect masthead(tab) == "Size follow-up · Batch 8 of 8"
   tab.click("See what pulled your eye")
   expect results(tab, :large) == ["A clear pull"] and offers(tab)[0] == "Follow up Size again"
+  expect tab.texts(css("h2")) == ["Large beans pull your eye"]
   sentence = tab.texts(css("#card-large li span"))[0]
   [_, least, most] = percentages(sentence) else panic("not three figures")
   expect sentence.starts_with("Large beans got about 75%") and least <= 75 <= most
@@ -101,6 +105,46 @@ test "a kind's results stay listed in order, and one that was left untouched has
     "“Green to Brown” and “Dark to Pale” didn't follow the batches closely enough to tell what "
       + "your eye saw.",
   ]
+}
+
+// The headline after these harvests, and these batches of Size follow-ups.
+fn headline_after(take book: Notebook, trials: [Trial]) -> Text {
+  add_all(edit book, :large, trials)
+  tab = open_with(book)
+  tab.click("Your eye")
+  headline = tab.texts(css("h2"))[0]
+  tab.close()
+  headline
+}
+
+test "the headline heeds the latest follow-up that has a result" {
+  set_time_limit(2m)
+  book = harvest(1, fair)
+  (pulled, cured, untouched) = (eight(:large, 3.0), eight(:large, 1.0), eight_untouched())
+  expect headline_after(book, pulled + untouched) == "Large beans pull your eye"
+  expect headline_after(book, pulled + cured[..7]) == "Large beans pull your eye"
+  expect headline_after(book, pulled + cured) == "Your eye weighs the beans evenly"
+  expect headline_after(book, pulled + cured + untouched) == "Your eye weighs the beans evenly"
+}
+
+test "a follow-up settles a hint, but a fair one doesn't undo the harvests' clear pull" {
+  set_time_limit(2m)
+  (hinted, blamed) = (with_large_pull(17, 20), with_large_pull(17, 10))
+  expect headline_after(hinted, []) == "Large beans may be pulling your eye"
+  expect headline_after(hinted, eight_untouched()) == "Large beans may be pulling your eye"
+  expect headline_after(hinted, eight(:large, 1.0)) == "No kind of bean stands out yet"
+  expect headline_after(blamed, eight(:large, 1.0)) == "Large beans pull your eye"
+
+  halfway =
+    played(followed_up(:large, 3), dealt => reaching(favoring(dealt, :large, 1.0 / 3.0), 0.5, 0.5))
+  expect outcome.of(:large, halfway).excess() is some(range) and range.low <= -25 <= range.high
+  expect headline_after(hinted, halfway) == "Small beans pull your eye"
+  expect headline_after(blamed, halfway) == "Small beans pull your eye"
+}
+
+test "a report that's withheld keeps its headline, though a follow-up finds a pull" {
+  expect headline_after(harvest(1, _ => mix.middle), eight(:large, 3.0))
+    == "Your mixes haven't followed the batches"
 }
 
 test "each kind keeps its place through the harvest and a reload, until Start over" {

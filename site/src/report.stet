@@ -17,7 +17,7 @@ pub view Report() {
       <div>
         <h2 tabindex="-1" autofocus>
           if @found is some(all) {
-            {summary.headline(all)}
+            {summary.headline(all, outcomes: @outcomes)}
           } else {
             {summary.headline_while_waiting(game.book)}
           }
@@ -60,6 +60,22 @@ view Method() {
       "The range for darkness is wider, since a little weight on the very darkest beans moves a mix "
       "as far as more on all the dark ones. "
       "A hint may well be chance. This is a game, and not an eye test."
+    </p>
+    <p>
+      "After your first harvest, you can follow up any one kind. That's eight batches in which its two "
+      "halves differ far more in color than usual, and lean each way equally often, so even a mild "
+      "pull usually shows. Their order and averages are drawn afresh. You can leave between batches, "
+      "and continue later."
+    </p>
+    <p>
+      "A follow-up is judged on its own batches, once all eight are played, and never changes the "
+      "harvests' figures. It finds a clear pull when its 99% range leaves out 50%. “No pull found” "
+      "means that the range holds 50%, so a small pull may remain. There's no result if your mixes "
+      "didn't follow the batches, or went to the ends of the sliders."
+    </p>
+    <p>
+      "The headline heeds each kind's latest follow-up that has a result. A clear pull there is named, "
+      "whatever the harvests say. Finding none drops a hint, but not a clear pull from the harvests."
     </p>
   </details>
 }

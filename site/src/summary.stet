@@ -3,6 +3,7 @@ import ./faults { Faults }
 import ./findings { Excess, Finding, Verdict, obstacle }
 import ./notebook { Notebook }
 import ./outcome { Outcome }
+import ./standing { Standing }
 import ./traits { Trait }
 import ./weighing { Axis }
 
@@ -14,17 +15,19 @@ fn favored(kind: Trait, pull: Int) -> Text {
 // The percentage of the weight that a half got, if it got this much beyond its fair share.
 pub fn share(excess: Int) -> Int { (50 + excess).clamp(0, 100) }
 
-pub fn headline(all: [Finding]) -> Text {
+// `outcomes` has a list for each Trait, of its follow-ups' results.
+pub fn headline(by_harvests: [Finding], outcomes: [List<Outcome>] = [[], [], [], []]) -> Text {
+  all = by_harvests.map(found => standing.of(found, outcomes[Int(found.kind)]))
   if names_with(all, :blamed) is some(names) { return "{names} beans pull your eye" }
   if names_with(all, :suspected) is some(names) { return "{names} beans may be pulling your eye" }
-  if all.all(found => found.verdict() == :even) { return "Your eye weighs the beans evenly" }
+  if all.all(found => found.verdict == :even) { return "Your eye weighs the beans evenly" }
   "No kind of bean stands out yet"
 }
 
 // Lists the favored halves that have this verdict, as in "Large, pale and central".
-fn names_with(all: [Finding], verdict: Verdict) -> Text? {
+fn names_with(all: [Standing], verdict: Verdict) -> Text? {
   var names =
-    all.filter(found => found.verdict() == verdict).map(found => favored(found.kind, found.pull))
+    all.filter(found => found.verdict == verdict).map(found => favored(found.kind, found.pull))
   last = try names.pop()
   capitalized(if names.is_empty() { last } else { "{names.join(", ")} and {last}" })
 }

@@ -19,6 +19,18 @@ test "the headline names what's blamed, and a suspect only if nothing is" {
   expect headline([found(:large, 1, 3), found(:dark, 0, 3)]) == "Your eye weighs the beans evenly"
 }
 
+test "each kind's follow-ups bear on that kind alone" {
+  (pull, fair) =
+    (Excess { low: -30, likely: -20, high: -10 }, Excess { low: -5, likely: 0, high: 5 })
+  all = [found(:large, 18, 20), found(:dark, 0, 3), found(:central, 30, 5), found(:clustered, 0, 3)]
+  expect headline(all, outcomes: [[], [:clear_pull(pull)], [], []])
+    == "Pale and central beans pull your eye"
+
+  hints = [found(:large, 18, 20), found(:central, -18, 20)]
+  expect headline(hints, outcomes: [[:no_pull(fair)], [], [], []])
+    == "Outer beans may be pulling your eye"
+}
+
 expect detail(found(:large, -20, 12))
   == "Small beans got about 70% of your weight, and very likely 58% to 82%."
 

@@ -1,0 +1,39 @@
+// What the headline makes of one kind of bean, from the harvests and its follow-ups together.
+import ./findings { Finding, Verdict }
+import ./outcome { Outcome }
+import ./traits { Trait }
+
+// `pull` is negative if it's the other half that was favored.
+pub data Standing { kind: Trait, verdict: Verdict, pull: Int }
+
+// `outcomes` are those of the kind's follow-ups, oldest first.
+pub fn of(found: Finding, outcomes: [Outcome]) -> Standing {
+  spec by_harvests = Standing { kind: found.kind, verdict: found.verdict(), pull: found.pull }
+  claim if outcomes.all(is_no_result) { result == by_harvests }
+
+  // The latest follow-up with a result decides, except that it can't undo a harvest's clear pull.
+  claim every i, latest in outcomes {
+    if every later in i + 1..outcomes.size { is_no_result(outcomes[later]) } {
+      match latest {
+        :clear_pull(range) => result == Standing { ..by_harvests, verdict: :blamed, pull: range.likely }
+        :no_pull(_) if found.verdict() == :suspected => result.verdict == :unclear
+        :no_pull(_) => result == by_harvests
+        else => true
+      }
+    }
+  }
+
+  // No follow-up hides a clear pull from the harvests, or gets an eye called even.
+  claim if found.verdict() == :blamed { result.verdict == :blamed }
+  claim if result.verdict == :even { found.verdict() == :even }
+
+  (verdict, pull) = match outcomes.last_where(it => it.excess() is not none) {
+    some(:clear_pull(range)) => (Verdict.blamed, range.likely)
+    some(:no_pull(_)) if found.verdict() == :suspected => (Verdict.unclear, found.pull)
+    else => (found.verdict(), found.pull)
+  }
+
+  Standing { kind: found.kind, verdict, pull }
+}
+
+spec fn is_no_result(found: Outcome) -> Bool { found is :withheld(_) | :unvaried }
