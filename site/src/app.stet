@@ -4,6 +4,7 @@ import ./game
 import ./history { Progress }
 import ./luck { Luck, RealLuck }
 import ./mixer { Mixer }
+import ./notebook { Notebook }
 import ./report { Report }
 import ./reveal { Reveal }
 import ./round { Unsaved }
@@ -14,6 +15,9 @@ with Luck = RealLuck {}
 
 // A guess that's been locked in can't be copied or dropped, and its only way out is to be saved.
 claim never uses Unsaved.into_parts except [game.save]
+
+// It's saved as it was locked in, with the harvest or the follow-up that it was dealt for.
+claim before Notebook.add(_, trial, dealt_for) { Unsaved.into_parts returned (trial, dealt_for) }
 
 // Nothing else writes to the notebook, and it's only started over once the player has agreed.
 claim never uses Storage.set except [game.save, game.start_over]

@@ -9,11 +9,26 @@ pub fn is_offered(book: Notebook) -> Bool { book.trials.size >= harvest_size }
 
 // The batches that count, in the order that they were played. If two tabs have played the same
 // recipe, that's only the first, so nothing that's saved later can change a result.
-pub fn counted(book: Notebook, id: FollowUp) -> List<Trial> { first_of_each(book.guesses_for(id)) }
+pub fn counted(book: Notebook, id: FollowUp) -> List<Trial> {
+  claim every trial in result {
+    any saved in book.follow_ups { saved.follow_up == id and saved.trial == trial }
+  }
+
+  first_of_each(book.guesses_for(id))
+}
 
 fn first_of_each(trials: [Trial]) -> List<Trial> {
-  places = Recipe.all.filter_map(recipe => trials.find_where(trial => trial.recipe == recipe))
-  places.sorted().map(at => trials[at])
+  first_places(trials).sorted().map(at => trials[at])
+}
+
+fn first_places(trials: [Trial]) -> List<Int> {
+  claim every at in result { 0 <= at < trials.size }
+
+  places_by_recipe(trials).filter_map(place => place)
+}
+
+fn places_by_recipe(trials: [Trial]) -> List<Int?> {
+  Recipe.all.map(recipe => trials.find_where(trial => trial.recipe == recipe))
 }
 
 pub fn is_complete(book: Notebook, id: FollowUp) -> Bool {
@@ -27,22 +42,36 @@ pub fn is_complete(book: Notebook, id: FollowUp) -> Bool {
 
 // Picks one of the recipes that the follow-up still lacks, by the luck of `draw`.
 pub fn next_recipe(book: Notebook, id: FollowUp, draw: Size) -> Recipe {
-  claim is_complete(book, id) or every trial in book.guesses_for(id) { trial.recipe != result }
+  require not is_complete(book, id)
+  claim every trial in book.guesses_for(id) { trial.recipe != result }
 
-  Notebook(book.guesses_for(id)).next_recipe(draw)
+  trials = book.guesses_for(id)
+  lacking = Recipe.all.filter(recipe => not trials.any(trial => trial.recipe == recipe))
+  lacking[draw % lacking.size]
 }
 
 // The follow-ups of this kind that have been begun since the last Start over, oldest first.
 fn begun(book: Notebook, kind: Trait) -> List<FollowUp> {
   claim every id in result { id.kind == kind and id.restarts == book.restarts }
+  claim every saved in book.follow_ups {
+    if is_current(book, kind, saved.follow_up) { result.has(saved.follow_up) }
+  }
 
   var ids = List<FollowUp>()
-  for saved in book.follow_ups {
+  for at, saved in book.follow_ups {
+    invariant every earlier in book.follow_ups[..at] {
+      if is_current(book, kind, earlier.follow_up) { ids.has(earlier.follow_up) }
+    }
+
     id = saved.follow_up
-    if id.kind == kind and id.restarts == book.restarts and not ids.has(id) { ids.push(id) }
+    if is_current(book, kind, id) and not ids.has(id) { ids.push(id) }
   }
 
   ids
+}
+
+fn is_current(book: Notebook, kind: Trait, id: FollowUp) -> Bool {
+  id.kind == kind and id.restarts == book.restarts
 }
 
 // The follow-up that this kind's next batch is for, which is a new one if the latest is complete.
@@ -79,6 +108,33 @@ pub proof fn is_judged_alone(
   require notebook.is_added(before, after, trial, dealt_for)
   claim if dealt_for != id or is_complete(before, id) {
     outcome_of(after, id) == outcome_of(before, id)
+  }
+
+  if dealt_for != id {
+    prove identical(after.guesses_for(id), before.guesses_for(id))
+  } else if is_complete(before, id) {
+    prove identical(after.guesses_for(id), before.guesses_for(id) + [trial])
+    keeps_the_first(before.guesses_for(id), after.guesses_for(id))
+  }
+}
+
+proof fn keeps_the_first(before: [Trial], after: [Trial]) {
+  require after.starts_with(before)
+  require every recipe: Recipe {
+    any trial in before { trial.recipe == recipe }
+  }
+
+  claim identical(first_of_each(after), first_of_each(before))
+
+  prove every recipe: Recipe {
+    after.find_where(trial => trial.recipe == recipe)
+      == before.find_where(trial => trial.recipe == recipe)
+  }
+
+  prove identical(places_by_recipe(after), places_by_recipe(before))
+  prove identical(first_places(after), first_places(before))
+  prove every at in first_places(before).sorted() {
+    0 <= at < before.size and identical(after[at], before[at])
   }
 }
 

@@ -61,6 +61,10 @@ pub fn rake_follow_up(kind: Trait) {
 }
 
 fn rake_batch(recipe: Recipe, id: FollowUp?) {
+  claim before Round.begin(_, beans, purpose) {
+    purpose == id and batch.deal(focus: id?.kind) returned beans
+  }
+
   if @is_mid_batch { return }
   @is_report_open = false
   @has_seen_report = false

@@ -74,6 +74,8 @@ fn is_varied(kind: Trait, trials: [Trial]) -> Bool {
 fn stays_varied_in_fit(kind: Trait, trials: [Trial]) -> Bool {
   for_warmth = trials.filter(trial => weighing.counts(trial, :warmth))
   for_light = trials.filter(trial => weighing.counts(trial, :light))
+  prove identical(for_warmth, trials.filter(trial => 0 < trial.guess.warmth < 1000))
+  prove identical(for_light, trials.filter(trial => 0 < trial.guess.light < 1000))
   leans_both_ways(kind, for_warmth, for_light, one_in: 8)
 }
 
@@ -101,6 +103,9 @@ fn last_kept(start: Int, limit: Int, is_ruled_out: fn(Int) -> Bool) -> Int {
   if not is_ruled_out(limit) { return limit }
   var kept = start, refused = limit
   while (refused - kept).abs() > 1 {
+    invariant min(start, limit) <= kept <= max(start, limit)
+    invariant min(start, limit) <= refused <= max(start, limit)
+
     middle = (kept + refused) / 2
     if is_ruled_out(middle) { refused = middle } else { kept = middle }
   }

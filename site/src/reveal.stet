@@ -49,8 +49,8 @@ fn next_step() -> Step {
 
 table label(step: Step) -> Str {
   :harvest or :follow_up(_) => "Rake the next batch"
-  :report => "See what pulled your eye"
-  :back_to_harvest => "Back to the harvest"
+  :report                   => "See what pulled your eye"
+  :back_to_harvest          => "Back to the harvest"
 }
 
 fn take_step(step: Step) {
@@ -85,7 +85,11 @@ view Onward() {
     {label(@step)}
   </button>
   if @step is :follow_up(_) {
-    <button class="ghost small leave" disabled={not @is_ready} on.click={take_step(:back_to_harvest)}>
+    <button
+      class="ghost small leave"
+      disabled={not @is_ready}
+      on.click={take_step(:back_to_harvest)}
+    >
       {label(:back_to_harvest)}
     </button>
   }

@@ -77,7 +77,10 @@ pub fn Unsaved.into_parts(take self) -> (Trial, FollowUp?) {
 pub fn Round.lock_in(edit self) -> Unsaved? {
   claim (result is not none) == (old @phase == :mixing)
   claim if result is some(unsaved) {
-    @phase == :revealed and @guess == old @guess and unsaved.trial == Trial(@dealt, @guess) and unsaved.dealt_for == @dealt_for
+    @phase == :revealed
+      and @guess == old @guess
+      and unsaved.trial == Trial(@dealt, @guess)
+      and unsaved.dealt_for == @dealt_for
   } else {
     identical(self, old self)
   }

@@ -30,12 +30,51 @@ claim every kind: Trait {
 // Says, for each spot in order, whether its bean goes to the kind's own half. The dark half takes
 // every other bean of each size, position and crowding, so that it goes with none of them.
 fn members(spots: [Spot], kind: Trait) -> List<Bool> {
-  List.filled_by(spots.size, i => match kind {
+  claim result.size == spots.size
+
+  // Of the beans that are alike in size, position and crowding, half are dark.
+  claim if kind == :dark {
+    every sample in spots {
+      range_list(0, spots.size).count(i => result[i] and is_alike(spots[i], sample))
+        == (spots.count(spot => is_alike(spot, sample)) + 1) / 2
+    }
+  }
+
+  is_member = List.filled_by(spots.size, i => match kind {
     :large => spots[i].is_large()
     :central => spots[i].is_central()
     :clustered => spots[i].is_in_heap
     :dark => spots[..i].count(other => is_alike(other, spots[i])) % 2 == 0
   })
+
+  if kind == :dark {
+    prove every sample in spots {
+      range_list(0, spots.size).count(i => is_member[i] and is_alike(spots[i], sample))
+        == (spots.count(spot => is_alike(spot, sample)) + 1) / 2
+    } by {
+      takes_half(spots, is_member, sample, spots.size)
+    }
+  }
+
+  is_member
+}
+
+proof fn takes_half(spots: [Spot], is_dark: [Bool], sample: Spot, count: Int) {
+  require 0 <= count <= spots.size and is_dark.size == spots.size
+  require every i, spot in spots {
+    is_dark[i] == (spots[..i].count(other => is_alike(other, spot)) % 2 == 0)
+  }
+
+  claim range_list(0, count).count(i => is_dark[i] and is_alike(spots[i], sample))
+    == (spots[..count].count(spot => is_alike(spot, sample)) + 1) / 2
+
+  if count > 0 {
+    takes_half(spots, is_dark, sample, count - 1)
+    if is_alike(spots[count - 1], sample) {
+      prove spots[..count - 1].count(other => is_alike(other, spots[count - 1]))
+        == spots[..count - 1].count(spot => is_alike(spot, sample))
+    }
+  }
 }
 
 fn is_alike(a: Spot, b: Spot) -> Bool {

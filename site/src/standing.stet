@@ -15,7 +15,8 @@ pub fn of(found: Finding, outcomes: [Outcome]) -> Standing {
   claim every i, latest in outcomes {
     if every later in i + 1..outcomes.size { is_no_result(outcomes[later]) } {
       match latest {
-        :clear_pull(range) => result == Standing { ..by_harvests, verdict: :blamed, pull: range.likely }
+        :clear_pull(range) => result
+          == Standing { ..by_harvests, verdict: :blamed, pull: range.likely }
         :no_pull(_) if found.verdict() == :suspected => result.verdict == :unclear
         :no_pull(_) => result == by_harvests
         else => true

@@ -66,7 +66,9 @@ pub fn pulls(trials: [Trial]) -> List<Estimate>? {
 
 // It's none if the readings are too few, or can't tell the causes apart.
 pub fn best_fit(trials: [Trial], focus: Trait? = none) -> Fit? {
-  claim if result is some(fit) { fit.pulls.size == kinds_in(focus).size and fit.reaches.size == 2 }
+  claim if result is some(fit) {
+    fit.pulls.size == kinds_in(focus).size and fit.reaches.size == 2
+  }
 
   readings = readings_of(trials, focus)
   var fit = Fit {
@@ -97,14 +99,18 @@ fn is_following(reach: Estimate) -> Bool {
 
 pub fn Fit.follows(self, axis: Axis) -> Bool { is_following(@reaches[Int(axis)]) }
 
-// Whether a dial has followed the batches, going by its own readings. Those are too few to fit every
-// pull to, so this allows only for an offset in each contrast, and for a kind that's followed up.
+// Whether a dial has followed the batches, going by its own readings. Those are too few to fit
+// every pull to, so this allows only for an offset in each contrast, and for a kind that's followed
+// up.
 pub fn follows_alone(trials: [Trial], axis: Axis, focus: Trait?) -> Bool {
   // A pull by dark beans is already in the offsets.
   kinds: List<Trait> = if focus is some(kind) and kind != :dark { [kind] } else { [] }
   observations = trials.filter_map(trial => {
     reading = try reading_of(trial, axis, kinds)
-    Observation { causes: [reading.average, 1.0, F64(trial.recipe.contrast)] + reading.gaps, outcome: reading.turn }
+    Observation {
+      causes: [reading.average, 1.0, F64(trial.recipe.contrast)] + reading.gaps,
+      outcome: reading.turn,
+    }
   })
 
   regression.fit(observations, fewest_to_spare: 2) is some(estimates) and is_following(estimates[0])
@@ -164,7 +170,10 @@ fn improved(last: Fit, readings: [Reading]) -> Fit? {
   })
 
   estimates = try regression.fit(observations)
-  Fit { pulls: estimates[..last.pulls.size], reaches: estimates[last.pulls.size..][..Axis.all.size] }
+  Fit {
+    pulls: estimates[..last.pulls.size],
+    reaches: estimates[last.pulls.size..][..Axis.all.size],
+  }
 }
 
 // A cause for each of `all`, of which only one is at work.
