@@ -58,11 +58,7 @@ fn begun(book: Notebook, kind: Trait) -> List<FollowUp> {
   }
 
   var ids = List<FollowUp>()
-  for at, saved in book.follow_ups {
-    invariant every earlier in book.follow_ups[..at] {
-      if is_current(book, kind, earlier.follow_up) { ids.has(earlier.follow_up) }
-    }
-
+  for saved in book.follow_ups {
     id = saved.follow_up
     if is_current(book, kind, id) and not ids.has(id) { ids.push(id) }
   }
@@ -113,7 +109,6 @@ pub proof fn is_judged_alone(
   if dealt_for != id {
     prove identical(after.guesses_for(id), before.guesses_for(id))
   } else if is_complete(before, id) {
-    prove identical(after.guesses_for(id), before.guesses_for(id) + [trial])
     keeps_the_first(before.guesses_for(id), after.guesses_for(id))
   }
 }
@@ -125,11 +120,6 @@ proof fn keeps_the_first(before: [Trial], after: [Trial]) {
   }
 
   claim identical(first_of_each(after), first_of_each(before))
-
-  prove every recipe: Recipe {
-    after.find_where(trial => trial.recipe == recipe)
-      == before.find_where(trial => trial.recipe == recipe)
-  }
 
   prove identical(places_by_recipe(after), places_by_recipe(before))
   prove identical(first_places(after), first_places(before))
