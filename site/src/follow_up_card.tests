@@ -241,6 +241,39 @@ test "a batch that's in play when another tab starts over is saved, but brings n
   expect masthead(first) == "Batch 1 of 8"
 }
 
+// The most is near what a browser has room for.
+test "after many follow-ups, every result is listed, and a guess is added to just its own" {
+  set_time_limit(3m)
+  count = each(3, 1000)
+  var book = harvest(1, fair)
+  trials = eight(:large, 3.0)
+  for number in 0..count {
+    id = FollowUp { kind: :large, number, restarts: 0 }
+    for trial in trials { book.add(trial, dealt_for: id) }
+  }
+
+  tab = open_with(book)
+  tab.click("Your eye")
+  expect results(tab, :large) == List<Text>.filled(count, "A clear pull")
+  dealt = next_deal(tab, :large)
+  look(tab, "Follow up Size again")
+  lock_in(tab)
+  book.add(Trial(dealt, mix.middle), dealt_for: FollowUp {
+    kind: :large,
+    number: count,
+    restarts: 0,
+  })
+
+  expect saved_book(tab) == book
+}
+
+test "random use never breaks the page, once follow-ups are offered" {
+  set_time_limit(2m)
+  tab = open_with(with_position_begun(7))
+  tab.click("Your eye")
+  tab.run_random_steps(40)
+}
+
 test "a follow-up fits screens of every shape" {
   set_time_limit(3m)
   (width, height) = each((320, 520), (620, 400), (667, 320), (820, 600), (1366, 650))
