@@ -14,11 +14,7 @@ pub fn of(trials: [Trial], focus: Trait? = none) -> Faults {
 
   if is_one_color(trials) { return Faults { at_ends: [], astray: Axis.all } }
 
-  // A steady hand that's withheld for its ends has lost more than an eighth of some dial's
-  // readings.
-  at_ends = Axis.all.filter(axis => {
-    8 * trials.count(trial => not weighing.counts(trial, axis)) > trials.size
-  })
+  at_ends = Axis.all.filter(axis => is_often_at_end(trials, axis))
 
   // One bad dial can spoil the fit for the other, so each is also tried by itself.
   fit = weighing.best_fit(trials, focus: focus)
@@ -30,6 +26,11 @@ pub fn of(trials: [Trial], focus: Trait? = none) -> Faults {
   // No dial has failed both ways, so weaker evidence has to do.
   suspects: [Axis] = [alone, in_fit].first_where(axes => not axes.is_empty()) else Axis.all
   Faults { at_ends, astray: suspects }
+}
+
+// A steady hand that's withheld for its ends has lost more than an eighth of some dial's readings.
+pub fn is_often_at_end(trials: [Trial], axis: Axis) -> Bool {
+  8 * trials.count(trial => not weighing.counts(trial, axis)) > trials.size
 }
 
 pub fn is_one_color(trials: [Trial]) -> Bool {

@@ -3,12 +3,12 @@
 // If a trait's half of the beans gets 70% of the weight in place of 50%, what the eye sees moves
 // off the average by 20% of the gap between the halves. So the mixes are fitted to the four gaps,
 // all at once, which keeps one trait from being blamed for another's pull.
-import ./faults { is_one_color }
+import ./faults { is_often_at_end, is_one_color }
 import ./notebook { Notebook, Trial }
 import ./recipe { Recipe }
 import ./regression { Estimate }
 import ./traits { Trait }
-import ./weighing
+import ./weighing { Axis }
 
 // `pull` is how far the mixes moved along the trait's gap, as a percentage of it. It's negative if
 // they moved toward the other half. The truth is very likely within `margin` of it.
@@ -115,7 +115,8 @@ pub type Obstacle = too_soon | dials_at_ends | not_followed
 // Says why a notebook has no findings.
 pub fn obstacle(book: Notebook) -> Obstacle {
   if not is_varied(book) { return :too_soon }
-  if faults.of(book.trials).at_ends.is_empty() { :not_followed } else { :dials_at_ends }
+  if is_one_color(book.trials) { return :not_followed }
+  if Axis.all.any(axis => is_often_at_end(book.trials, axis)) { :dials_at_ends } else { :not_followed }
 }
 
 // Whether at least one in `parts` of the gaps is below zero, and at least one in `parts` above.
