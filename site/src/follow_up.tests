@@ -26,6 +26,12 @@ test "each follow-up has every recipe once, however the kinds are interleaved" (
   }
 }
 
+test "luck picks a follow-up's next recipe from all that it lacks" {
+  var book = Notebook()
+  add_all(edit book, :large, eight_untouched()[..3])
+  expect List.filled_by(5, draw => next_recipe(book, first_of_size, draw)) == Recipe.all[3..]
+}
+
 test "results are listed in order, each from its own batches" {
   var book = Notebook()
   add_all(edit book, :large, eight(:large, 3.0)[..7])
