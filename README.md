@@ -59,11 +59,11 @@ The proofs are about the values that the page works out, in calls that return. N
 - Proved: no color has less total squared error against a set of beans than their average has. The points for a guess, and for a saved batch, are its straight distance from the average in those same coordinates, where black to white is 100. They're zero only for the average itself, and a nearer guess always gets fewer. The best real bean, and the count of those that you beat, go by the same points.
 - Only tested: turning those coordinates into a screen's colors, printing the points, and the history's mean and best.
 
-**A guess is saved exactly once, with the batch that it was made for.**
-- Proved: locking in gives a record to save exactly when you were mixing, and mixing can only begin again after a new look. The record has that batch's recipe, average and gaps in color, your mix, and the same points. **Start over** only runs after a yes in a dialog.
-- Proved, for a notebook of any size: adding a batch puts that one at the end, and leaves every earlier one as it was. None of a notebook's methods drops, changes or moves a batch, and `game.save` always adds one.
+**A guess is saved exactly once, with its batch, and with the harvest or follow-up that it was dealt for.**
+- Proved: locking in gives a record to save exactly when you were mixing, and mixing can only begin again after a new look. The record has that batch's recipe, average and gaps in color, your mix, the same points, and the harvest or follow-up that it was dealt for. A batch that's dealt for a follow-up is dealt for that follow-up's kind. **Start over** only runs after a yes in a dialog.
+- Proved, for a notebook of any size: adding a batch puts that one at the end of the harvests' batches or of the follow-ups', never both, and leaves every earlier one as it was. None of a notebook's methods drops, changes or moves a batch. `game.save` always adds one, and what it adds is that record, with what it was dealt for.
 - Checked by the compiler: that record can't be copied or dropped, and only `game.save` can open it. Nothing but `game.save` and **Start over** writes to the storage. No file but the notebook's own can edit its batches, and `game.save` makes no other notebook, apart from the empty one that stands in when nothing readable is saved.
-- Only tested: that `game.save` adds that record just once, and stores the notebook that it added it to, with up to 8,000 earlier batches. Likewise that the game keeps a single round, and that the notebook reads back as it was saved. The browser can still lose a save, if its storage is full, if it's killed, or if two tabs save within a few milliseconds.
+- Only tested: that `game.save` adds that record just once, and stores the notebook that it added it to, with up to 8,000 earlier batches of harvests or of follow-ups. Likewise that the game keeps a single round, and that the notebook reads back as it was saved. The browser can still lose a save, if its storage is full, if it's killed, or if two tabs save within a few milliseconds.
 
 **Batches vary size and color independently before either is blamed.**
 - Proved of every deal: each of the eight combinations of large or small, central or outer, and heaped or lone has 32 beans.
@@ -72,6 +72,22 @@ The proofs are about the values that the page works out, in calls that return. N
 - Proved of any saved batches, however they got there: there are no findings until every recipe has been played, and the large beans have been measured as darker, paler, greener and browner than the small ones in **at least a quarter of the batches each**. Among the batches that count in the fit for a dial, each way has to be **at least an eighth**.
 - Proved: a finding is a clear pull exactly when its range leaves out a fair share, and even exactly when its range holds 50% and lies within 40% to 60%. Printing and drawing that range is only tested.
 - Only tested: that the page deals the recipe that's due, that dealt beans follow their recipe, measuring them, and the estimates and ranges themselves. Over all the beans played, size and color correlate by under 0.03 after one or two harvests, and under 0.2 in between. The fit allows for that: whichever part of a second harvest has been played, a steady player's shares stay within a point. A fair but unsteady player is wrongly blamed in at most 7% of the simulated harvests that get a report, and likewise after the most one-sided harvest and a half.
+
+**A follow-up is judged on its own batches alone, only when it's complete, and never changes what the harvests say.**
+- Proved: a follow-up has a result exactly when each of its eight recipes has been played, and every batch that counts was saved for that follow-up. Saving a guess for the harvest or for another follow-up doesn't change its result. Once it has one, nor does a further guess of its own. The follow-up that's due is never a complete one, and its next recipe is one that it lacks.
+- Proved: the harvests' findings and the recipe that's due depend only on the harvests' batches, which a follow-up's guess leaves as they were.
+- Only tested: that each recipe's first guess counts, that results are listed in order, and all that the page shows and offers, including the masthead, "Your batches", two tabs, reloads and **Start over**.
+
+**A follow-up varies size and color independently before it blames either.**
+- Proved of the recipes: the kind's half takes each of four colors twice, or for darkness is green four times and brown four times. In a Darkness follow-up, half of the beans of each size, position and crowding are picked to be dark.
+- Proved of any saved batches: there's no share unless the kind's half was measured as greener and browner than the other half, and for any kind but darkness as darker and paler too. Each way has to be a quarter of the batches, and an eighth of those that count in the fit. For any kind but size, the large and small beans also have to be within 10% of each other on both dials in every batch.
+- Only tested: that dealt beans follow their recipe and pass those checks, that the halves differ at least 1.6 times as much as in a harvest, that the shades are many, and that an average doesn't go with its recipe.
+
+**A follow-up usually settles the question.**
+- Proved: a result with a share is a clear pull exactly when its range leaves out 50%. It has a share exactly when the batches varied as above, the mixes weren't all one color, the fit gives an answer, and its reaches are enough, by the harvests' rule below.
+- Proved: the headline's verdict on a kind, and the half that it names, follow that kind's latest follow-up with a result, as set out above. Its words are only tested.
+- Only tested: the share and the range themselves, in 600 runs from 40 follow-ups for each kind and eye. A longer trial had 6,000 runs from 400 follow-ups, with a wobble of 5%. An eye that counts the kind twice was caught 95% of the time, or 64% for darkness. A pull was wrongly found about 1% of the time, and 1.3% for an eye with a sudden edge in hue.
+- Only tested: with no wobble, reaches from 0.25 to 1.5 move a share by at most a point. In the longer trial, a hand that went twice too far got "No result" for its ends up to one time in five. A wobble of 5% gave "No result" about 4% of the time, and nearly half the time if the hand also went only halfway.
 
 **A strong pull by any of the four kinds usually shows within three harvests.**
 - Only tested: each kind is caught in at least 70% of 600 runs, from 60 harvests. In a longer trial of 2,000 runs from 600 harvests, it was 100% for large and central beans, 84% for dark and 82% for clustered.
@@ -83,10 +99,13 @@ The proofs are about the values that the page works out, in calls that return. N
 
 **An eye is judged only if the mixes have followed the batches.** A dial's *reach* is how far your hand turns it, as a fraction of the way from its start to the color that you saw. The rule for "enough" is that **each dial's fitted reach is more than a tenth, and more than twice its standard error.** Until then no kind gets a verdict or a share, and the report says why and what to do. The fit takes in every saved batch, so after many careless ones, **Start over** is the quickest way to a narrow range.
 - Proved: there are findings exactly when the batches have varied as above, the mixes weren't all the same color, the fit gives an answer, and its reaches are enough. Each kind's pull is then the fit's own estimate to the nearest point, with a margin that's no narrower, for figures up to 10,000 points.
-- Only tested: the fit itself, including that it gives an answer for generated harvests, that its reaches and standard errors are right, and that the page shows no verdict or share when there are no findings, and gives the right reason. Both halves of the rule are tried just either side of their edges, and on mixes that are random, that go backward or that leave one dial alone.
+- Only tested: the fit itself, including that it gives an answer for generated harvests, that its reaches and standard errors are right, and that the page shows no verdict or share when there are no findings, and gives the right reason and slider. Both halves of the rule are tried just either side of their edges, and on mixes that are random, that go backward or that leave one dial alone.
 
 **A steady habit of stopping short or overshooting doesn't change a share,** though it may widen the range. The habit may differ between the dials.
 - Only tested, with simulated players. With no wobble, reaches from 0.25 to 3 move no kind's pull by more than 2 points. With a wobble of 3% on one dial or both, and reaches from 0.4 to 1.8, at least 98% of the ranges hold the true share.
+
+**The scales are level unless the harvests give a hint or a clear pull.**
+- Proved of the pull that they're given. Drawing them is only tested.
 
 **An untouched mix has no lean.**
 - Proved: a mix counts as untouched, and so gets no lean for any kind, exactly when both dials are at their start.
@@ -101,12 +120,19 @@ Page tests play the game by pointer, touch and keyboard, and read back the figur
 
 - **Independence is across batches.** Within one batch, the large beans differ in color from the small ones on purpose. Otherwise, favoring them would leave no trace in a guess.
 - **A report may rest on an unfinished harvest,** so that every batch narrows the ranges. A quarter each way is less than one tab's recipes ever give, so it only holds back a notebook that many tabs have filled with one recipe. Only an eighth is asked of the batches that count, since a steady hand that goes three times too far can leave 2 in 12.
-- **Bean colors lie on one flat sheet in Oklab,** so two dials are enough to mix any average. A batch's colors form a ring on it, so the average is seldom any bean's color.
+- **Bean colors lie on one flat sheet in Oklab,** so two dials are enough to mix any average. In a harvest, a batch's colors form a ring on it, so the average is seldom any bean's color.
 - **The ring is tilted further than it was, but is no wider.** The tilt is what shows a pull by dark beans. A wider spread would help too, but in a harvest of older and newer batches, it gets a taste for brown blamed on darkness.
 - **Each kind is half of a batch.** Dark means darker than the median bean, central means within a circle that has about half of the patio's area, and clustered means in one of eight heaps.
 - **The estimate is a least-squares fit** of your mixes to the true averages and the four gaps in color between those halves. Each dial has its own reach and its own steady offset, so neither is blamed on a bean. Its wobble is judged separately too. The light dial has one offset for batches of strong contrast and one for weak, which keeps a taste for brown from passing for a pull by dark beans.
-- **The range for darkness is wider on the side toward 50%.** Weight on the very darkest beans moves a mix up to twice as far as the same weight on the whole dark half, and the mixes don't show which it was. So the range covers from half of the fitted pull to all of it, and the estimate is three quarters.
+- **The harvests' range for darkness is wider on the side toward 50%.** Weight on the very darkest beans moves a mix up to twice as far as the same weight on the whole dark half, and the mixes don't show which it was. So the range covers from half of the fitted pull to all of it, and the estimate is three quarters.
 - **A dial that's at an end is left out of the fit** for that batch, since the hand may have meant to go further. The batch keeps its points. A hand that often hits the ends may need a second harvest to get a report. One that hits an end nearly whenever the large beans lean one way gets none. The report gives the ends as its reason if either dial was at one in more than an eighth of the batches, unless every mix was the same color.
+- **A slider is named** for its ends if it was at one in more than an eighth of the batches. It's named for not following if it fails the rule for "enough" both in the whole fit and by itself, since one bad dial can spoil the fit for the other. If no dial is named that way, failing either will do. With eight unsteady batches this can be wrong, but in the tests it's right at least nine times in ten.
+- **The first harvest is done after eight saved batches,** as the masthead counts them, even if two tabs played the same recipe.
+- **A follow-up's colors are two clumps, with strays,** in place of a ring. Each average is drawn by itself, so even the eighth could be in any corner.
+- **A follow-up's range is every whole share that its mixes don't rule out at 99%,** and at least 2 points each way. So it may be lopsided. Darkness needs no wider range here, since only hue shows its pull, and the darkest beans have the same hues as the rest of their half.
+- **If two tabs play the same batch of a follow-up,** both guesses are saved, and the first counts. A batch that's in play when another tab starts over is saved with its forgotten follow-up, and shows nowhere.
+- **Above the report, the masthead shows the harvest,** since "Rake another batch" deals for that. A follow-up's answers have a button back to the harvest too.
+- **Follow-ups are kept in the same notebook.** A tab that's still running a version from before them drops them if it saves.
 - **A range is a 99% interval for one reading of one kind.** "A hint" needs only two thirds of the evidence. With an unsteady hand, one harvest often can't tell.
 - **A reload drops the batch in play,** and deals a new one. A look pauses while its tab is hidden. With reduced motion there's no rake, and the beans show for two seconds.
 
@@ -117,12 +143,13 @@ It's all in site/src.
 | Part | Files |
 |-|-|
 | Color | shade, mix |
-| Dealing a batch | patio, scatter, recipe, dye, batch, traits |
-| Judging an eye | notebook, regression, weighing, findings, and their words in feedback and summary |
+| Dealing a batch | patio, scatter, recipe, dye, split, batch, traits |
+| Judging an eye | notebook, regression, weighing, findings, faults, and their words in feedback and summary |
+| Follow-ups | follow_up, outcome, standing |
 | Proofs about the recipes played | independence |
 | Motion | rake, wheel, pose, scene |
 | State | round, game, luck |
 | The canvas | stage, paint_patio, paint_beans |
-| Other views | app, welcome, mixer, reveal, color_map, report, balance, history |
+| Other views | app, welcome, mixer, reveal, color_map, report, follow_up_card, balance, history |
 
 The page uses Stet's look and its dialog widget. It leaves out widgets/tabs, since the buttons for the kinds of bean filter one picture and don't switch panels. It leaves out extra/data_table, since past batches are a row of swatches, and widgets/shortcuts, since the only keys are the controls' own.

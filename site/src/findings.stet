@@ -116,7 +116,11 @@ pub type Obstacle = too_soon | dials_at_ends | not_followed
 pub fn obstacle(book: Notebook) -> Obstacle {
   if not is_varied(book) { return :too_soon }
   if is_one_color(book.trials) { return :not_followed }
-  if Axis.all.any(axis => is_often_at_end(book.trials, axis)) { :dials_at_ends } else { :not_followed }
+  if Axis.all.any(axis => is_often_at_end(book.trials, axis)) {
+    :dials_at_ends
+  } else {
+    :not_followed
+  }
 }
 
 // Whether at least one in `parts` of the gaps is below zero, and at least one in `parts` above.
