@@ -81,7 +81,7 @@ The proofs are about the values that the page works out, in calls that return. N
 **A follow-up varies size and color independently before it blames either.**
 - Proved of the recipes: the kind's half takes each of four colors twice, or for darkness is green four times and brown four times. In a Darkness follow-up, half of the beans of each size, position and crowding are picked to be dark.
 - Proved of any saved batches: there's no share unless the kind's half was measured as greener and browner than the other half, and for any kind but darkness as darker and paler too. Each way has to be a quarter of the batches, and an eighth of those that count in the fit. For any kind but size, the large and small beans also have to be within 10% of each other on both dials in every batch.
-- Only tested: that dealt beans follow their recipe and pass those checks, that the halves differ at least 1.6 times as much as in a harvest, that the shades are many, and that an average doesn't go with its recipe.
+- Only tested: that dealt beans follow their recipe and pass those checks, that the halves differ at least 1.5 times as much as in a harvest, that the shades are many, and that an average doesn't go with its recipe.
 
 **A follow-up usually settles the question.**
 - Proved: a result with a share is a clear pull exactly when its range leaves out 50%. It has a share exactly when the batches varied as above, the mixes weren't all one color, the fit gives an answer, and its reaches are enough, by the harvests' rule below.

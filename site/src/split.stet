@@ -90,10 +90,14 @@ pub fn colors(spots: [Spot], recipe: Recipe, kind: Trait, edit rng: Rng) -> List
 
   lean = lean_of(recipe, kind)
   (warmth, light) = (draw_middle(edit rng), draw_middle(edit rng))
-  members(spots, kind).map(is_member => {
+  sides = members(spots, kind)
+  var inside = draw_warmths(sides.count(is_member => is_member), edit rng)
+  var outside = draw_warmths(sides.count(is_member => not is_member), edit rng)
+  sides.map(is_member => {
     side = if is_member { radius } else { -radius }
+    depth = (if is_member { inside.pop() } else { outside.pop() }) else panic("too few were drawn")
     mix.from_fractions(
-      warmth + side * F64(lean.warmth) * draw_warmth(edit rng),
+      warmth + side * F64(lean.warmth) * depth,
       light + side * F64(lean.light) * draw_light(edit rng),
     )
   })
@@ -106,10 +110,18 @@ fn draw_middle(edit rng: Rng) -> F64 {
   0.5 + way * (0.5 - radius) * between(edit rng, 0.35, 1.0)
 }
 
-// These two say how far out a bean is, on its half's side. Only hue can show a pull by dark beans,
-// so most beans go far in hue. The strays keep green, straw and brown in every batch.
-fn draw_warmth(edit rng: Rng) -> F64 {
-  if rng.chance(0.1) { between(edit rng, -1.0, 0.75) } else { between(edit rng, 0.75, 1.0) }
+// These two say how far out beans are, on their half's side. Only hue can show a pull by dark
+// beans, so most beans go far in hue. The strays keep green, straw and brown in every batch.
+fn draw_warmths(count: Size, edit rng: Rng) -> List<F64> {
+  strays = count / 10
+  var depths = List.filled_by(count, i => if i < strays {
+    -1.0 + 1.75 * (F64(i) + rng.float()) / F64(strays)
+  } else {
+    between(edit rng, 0.75, 1.0)
+  })
+
+  rng.shuffle(edit depths)
+  depths
 }
 
 // None comes near the middle, so the average is no bean's color, and the darker half is all on one

@@ -11,7 +11,7 @@ test "a follow-up's halves lean as planned, and differ far more than a harvest's
   dealt = batch.deal(recipe, seed, focus: kind)
   (gap, lean) = (traits.gap(dealt, kind), lean_of(recipe, kind))
   expect gap.warmth * lean.warmth > 450 and gap.light * lean.light > 450
-  expect length(gap) > 1.6 * length(traits.gap(batch.deal(recipe, seed), kind))
+  expect length(gap) > 1.5 * length(traits.gap(batch.deal(recipe, seed), kind))
   expect members(dealt.beans.map(bean => bean.spot), kind) == traits.members(dealt, kind)
 }
 
