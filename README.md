@@ -17,10 +17,21 @@ Once the first harvest is done, each card in **Your eye** offers a follow-up, ev
 
 - **Playing.** Its batches are raked, mixed, scored and sorted like any other, and every rule for a batch holds. Their order and averages are drawn afresh, so no answer gives away a later one. The eighth answer leads to the report.
 - **Leaving.** Between batches, you can go back to the harvest or follow up another kind. Each kind keeps its place, across reloads too. Only **Start over** forgets follow-ups.
-- **The result** comes from that follow-up's batches alone, and nothing of it shows until all eight are played. It's "A clear pull" exactly when its 99% range leaves out 50%, and "No pull found" when the range holds 50%. It's "No result", with the reason, when the mixes haven't followed the batches or went to the ends. A kind can be followed up again, and its results stay listed in order.
+- **The result** comes from that follow-up's batches alone, and nothing of it shows until all eight are played. It's "A clear pull" exactly when its 99% range leaves out 50%, and "No pull found" when the range holds 50%. It's "No result", with the reason, when the mixes haven't followed the batches or went to the ends, or more than two were skipped. A kind can be followed up again, and its results stay listed in order.
 - **How sure.** With a wobble of 5% on each dial, an eye that counts the kind twice has to be caught in at least 80% of runs, or 50% for darkness. A pull may be wrongly found in at most 3%, whether the eye is fair, has a taste for green or brown, or favors another kind. Stopping short or overshooting doesn't change a share.
 - **The headline** heeds each kind's latest follow-up, passing over any "No result". A clear pull there is named by the half that the follow-up found, whatever the harvests say. "No pull found" drops that kind's hint, but not a clear pull from the harvests. A withheld report keeps its own headline.
 - **Harvests stay apart.** Follow-ups don't change a harvest's count, the recipe that's due, the harvests' figures or "Your batches".
+
+## Skips
+
+If you miss the look, lock in the bean as it started. A mix with both dials exactly where they began is a **skip**, even if they were moved and put back. That's so in harvests and follow-ups, and in batches that were saved before there were skips. Its answer says that it's left out of **Your eye**.
+
+- **A skip still fills its place.** It's scored, saved once and listed like any guess. The masthead moves on, and its recipe isn't dealt again on its account.
+- **Its colors have no effect** on any share or range, and a notebook with no skips reads as it always did.
+- **The report** still comes from the eighth batch on. With seven or more batches that weren't skipped, it's worked out from those, and says how many were left out. With fewer, there's no share. The headline is "Too many batches were skipped", with how many, and a request to play more.
+- **A follow-up** still ends at its eighth batch. With one or two skips, its result comes from the rest, and says how many were left out. With more, it's "No result", and the reason gives the number.
+- **Sliders** are named only from the batches that weren't skipped. Where too many were skipped, none is named.
+- **How sure.** With one skip in a harvest, and a wobble of 2% on each dial, an eye that counts large beans three times over has to read "A clear pull" in at least 80% of runs. A fair eye may have some kind blamed in at most 7%.
 
 ## The owner's decisions
 
@@ -31,7 +42,7 @@ Once the first harvest is done, each card in **Your eye** offers a follow-up, ev
 - **A report is given after any batch from the eighth on.** So a fair, unsteady player who reads it after every batch of three harvests sees a false "clear pull" at some point about one time in nine, against at most one in 14 for a single reading. Partway through a harvest, size and color also go together a little, though the fit allows for that.
 - **The storage stays as it is.** Saving a batch adds that one, and leaves every earlier one as it was. But a browser that's killed can lose the last minute's batches, and two tabs that save within a few milliseconds can lose one.
 - **A player whose saved batches can't be read is told so,** in a sentence on the first screen, and the game starts afresh. The sentence is gone for good once a new batch is saved, and nobody else sees it.
-- **An untouched mix has no lean.** If both dials are exactly where they began, each kind's note says how its beans differed, and that the bean was left as it started. That includes dials that were moved and put back. The points, the saving and the report treat that batch like any other.
+- **An untouched mix has no lean.** If both dials are exactly where they began, each kind's note says how its beans differed, and that the bean was left as it started. That includes dials that were moved and put back. That batch is a skip.
 - **The scales stay level** unless the harvests give a hint or a clear pull.
 - **The slider that was at fault is named,** or both are, when mixes haven't followed the batches or went to the ends.
 - **At 667 by 320,** the patio, both sliders and "That's the average" are all in the window while you mix.
