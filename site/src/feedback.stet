@@ -44,7 +44,7 @@ type Leaning = toward | away | neither | untouched
 fn leaning_of(trial: Trial, kind: Trait) -> Leaning {
   claim (result == :untouched) == (trial.guess.warmth == 500 and trial.guess.light == 500)
 
-  if trial.guess == mix.middle { :untouched } else { leaning(trial.error(), trial.gap(kind)) }
+  if trial.is_skipped() { :untouched } else { leaning(trial.error(), trial.gap(kind)) }
 }
 
 // An error leans along a gap if it's noticeable, and within 60 degrees of the gap's direction.

@@ -41,6 +41,13 @@ pub fn Trial.gap(self, kind: Trait) -> Offset {
   }
 }
 
+// A player who missed the look leaves the bean as it started, which says nothing about the eye.
+pub fn Trial.is_skipped(self) -> Bool {
+  claim result == (@guess.warmth == 500 and @guess.light == 500)
+
+  @guess == mix.middle
+}
+
 // The error in points.
 pub fn Trial.miss(self) -> F64 {
   claim is_distance(result, @guess.shade(), @average)

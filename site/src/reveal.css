@@ -12,3 +12,8 @@ h2 b { color: var(--straw); font-size: 1.5rem }
 .segmented button { flex: auto; padding-inline: 0.4rem }
 
 .story { min-height: 4.2em; color: var(--husk); font-size: 0.92rem; line-height: 1.4 }
+
+/* The next button takes the focus, so if it's pushed out of the window, the patio scrolls away. */
+@media (max-width: 38rem), (orientation: portrait) {
+  .outcome .skips { margin-top: -0.3rem; font-size: 0.85rem; line-height: 1.3 }
+}

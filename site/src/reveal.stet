@@ -27,6 +27,9 @@ pub view Reveal() {
       "It's closer than {@beaten} of the {game.dealt.beans.size} real beans, "
       "the best of which is {game.dealt.nearest_miss().to_fixed(1)} points away."
     </p>
+    if @trial.is_skipped() {
+      <p class="skips">"This batch is skipped, so it's left out of Your eye."</p>
+    }
   </div>
   <Onward/>
   <Lenses trial={@trial}/>

@@ -95,7 +95,7 @@ const differences: List<Text> = [
   "The clustered beans were paler and browner than the lone ones.",
 ]
 
-test "a bean that's left as it started, or put back there, has no lean, but is scored and saved" {
+test "a bean that's left as it started, or put back there, has no lean, and is a skip that's saved" {
   set_time_limit(2m)
   tab = open_game()
   look(tab)
@@ -107,10 +107,15 @@ test "a bean that's left as it started, or put back there, has no lean, but is s
   lock_in(tab)
   expect notes(tab) == differences.map(colors => "{colors} Your bean was left as it started.")
   expect tab.texts(css("#outcome h2")) == ["A shade off 3.6 points from true"]
+  expect tab.texts(css("#outcome .skips"))
+    == ["This batch is skipped, so it's left out of Your eye."]
   expect saved_trials(tab) == [Trial(batch.deal(:bourbon, 0), mix.middle)]
+  tab.reload()
+  expect saved_trials(tab) == [Trial(batch.deal(:bourbon, 0), mix.middle)]
+  expect tab.is_visible("Batch 2 of 8")
 }
 
-test "one step of either slider gives a mix its lean" {
+test "one step of either slider gives a mix its lean, and it isn't skipped" {
   set_time_limit(2m)
   (warmth, light) = each((490, 500), (510, 500), (500, 490), (500, 510))
   tab = open_game()
@@ -119,4 +124,5 @@ test "one step of either slider gives a mix its lean" {
   lock_in(tab)
   leans = ["the small ones", "neither", "neither", "the lone ones"]
   expect notes(tab) == List.filled_by(4, i => "{differences[i]} Your mix leaned toward {leans[i]}.")
+  expect not tab.screen().contains("skipped") and not saved_trials(tab)[0].is_skipped()
 }
