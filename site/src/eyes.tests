@@ -93,6 +93,11 @@ pub fn eight(kind: Trait, times: F64) -> List<Trial> {
 
 pub fn eight_untouched() -> List<Trial> { played(followed_up(:large, 2), _ => mix.middle) }
 
+// The same batches, with those at these places left untouched.
+pub fn skipping(trials: [Trial], places: [Int]) -> List<Trial> {
+  List.filled_by(trials.size, i => if places.has(i) { Trial { ..trials[i], guess: mix.middle } } else { trials[i] })
+}
+
 pub fn played_by_color(batches: [Batch], weight_of: fn(Mix) -> F64) -> Notebook {
   trials = batches.map(dealt => Trial(dealt, weighted(dealt, weights_by_color(dealt, weight_of))))
   Notebook(trials)

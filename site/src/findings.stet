@@ -4,7 +4,7 @@
 // off the average by 20% of the gap between the halves. So the mixes are fitted to the four gaps,
 // all at once, which keeps one trait from being blamed for another's pull.
 import ./faults { is_often_at_end, is_one_color }
-import ./notebook { Notebook, Trial }
+import ./notebook { Notebook, Trial, count_skips, unskipped }
 import ./recipe { Recipe }
 import ./regression { Estimate }
 import ./traits { Trait }
@@ -67,13 +67,15 @@ pub fn Finding.tip(self) -> Int {
   if @verdict() is :blamed | :suspected { @excess().likely } else { 0 }
 }
 
+pub const fewest_unskipped = 7
+
 // Returns a finding for each trait, or none until the batches have been varied enough and the mixes
-// have followed them.
+// have followed them. A skip stands for its recipe, and is otherwise left out.
 pub fn findings(book: Notebook) -> List<Finding>? {
-  spec trials = book.trials
+  spec trials = unskipped(book.trials)
   claim if result is not none {
     every recipe: Recipe {
-      any trial in trials { trial.recipe == recipe }
+      any trial in book.trials { trial.recipe == recipe }
     }
   }
 
@@ -88,7 +90,8 @@ pub fn findings(book: Notebook) -> List<Finding>? {
 
   // Nothing else holds the findings back.
   claim (result is not none)
-    == (is_varied(book)
+    == (trials.size >= 7
+      and is_varied(book)
       and is_varied_in_fit(trials)
       and (any trial in trials { trial.guess.shade() != trials[0].guess.shade() })
       and weighing.best_fit(trials) is some(fit)
@@ -101,26 +104,32 @@ pub fn findings(book: Notebook) -> List<Finding>? {
     }
   }
 
-  if not is_varied(book) or not stays_varied_in_fit(book.trials) { return none }
+  mixed = unskipped(book.trials)
+  if mixed.size < fewest_unskipped { return none }
+  if not is_varied(book) or not stays_varied_in_fit(mixed) { return none }
 
   // The fit refuses these too, but only this check is exact enough to prove.
-  if is_one_color(book.trials) { return none }
+  if is_one_color(mixed) { return none }
 
-  estimates = try weighing.pulls(book.trials)
+  estimates = try weighing.pulls(mixed)
   Trait.all.map(kind => to_finding(kind, estimates[Int(kind)]))
 }
 
-pub type Obstacle = too_soon | dials_at_ends | not_followed
+pub type Obstacle = too_soon | too_many_skipped | dials_at_ends | not_followed
 
 // Says why a notebook has no findings.
 pub fn obstacle(book: Notebook) -> Obstacle {
+  mixed = unskipped(book.trials)
+  if book.recipes_left() == 0 and mixed.size < fewest_unskipped { return :too_many_skipped }
   if not is_varied(book) { return :too_soon }
-  if is_one_color(book.trials) { return :not_followed }
-  if Axis.all.any(axis => is_often_at_end(book.trials, axis)) {
-    :dials_at_ends
-  } else {
-    :not_followed
-  }
+  if is_one_color(mixed) { return :not_followed }
+  if Axis.all.any(axis => is_often_at_end(mixed, axis)) { :dials_at_ends } else { :not_followed }
+}
+
+// How many skips the report says that it leaves out. That's none until there are enough other
+// batches to work it out from.
+pub fn left_out(book: Notebook) -> Size {
+  if unskipped(book.trials).size < fewest_unskipped { 0 } else { count_skips(book.trials) }
 }
 
 // Whether at least one in `parts` of the gaps is below zero, and at least one in `parts` above.
@@ -138,18 +147,20 @@ spec fn is_varied_in_fit(trials: [Trial]) -> Bool {
 }
 
 // This looks at how the beans turned out, as well as at the recipes that they were dealt by. Even
-// in the middle of a harvest, the dealing has the large beans go each way a third of the time.
+// in the middle of a harvest, the dealing has the large beans go each way a third of the time, but
+// skips can leave the rest one-sided.
 fn is_varied(book: Notebook) -> Bool {
   claim result
     == ((every recipe: Recipe {
       any trial in book.trials { trial.recipe == recipe }
     })
-      and is_two_sided(book.trials.map(trial => trial.gaps.large.light), 4)
-      and is_two_sided(book.trials.map(trial => trial.gaps.large.warmth), 4))
+      and is_two_sided(unskipped(book.trials).map(trial => trial.gaps.large.light), 4)
+      and is_two_sided(unskipped(book.trials).map(trial => trial.gaps.large.warmth), 4))
 
+  mixed = unskipped(book.trials)
   Recipe.all.all(recipe => book.trials.any(trial => trial.recipe == recipe))
-    and goes_both_ways(book.trials.map(trial => trial.gaps.large.light), one_in: 4)
-    and goes_both_ways(book.trials.map(trial => trial.gaps.large.warmth), one_in: 4)
+    and goes_both_ways(mixed.map(trial => trial.gaps.large.light), one_in: 4)
+    and goes_both_ways(mixed.map(trial => trial.gaps.large.warmth), one_in: 4)
 }
 
 // The fit leaves out a dial that was at its end, so what's left may be one-sided. This asks for

@@ -2,7 +2,7 @@ import random
 import ./batch { Batch }
 import ./eyes {
   dealt_for, draw_times, favoring, harvest, harvests, nudged, played_by_color, reaching, rising,
-  weighted,
+  skipping, weighted,
 }
 import ./mix { Mix, Offset }
 import ./notebook { Gaps }
@@ -377,6 +377,55 @@ test "there are findings even if the light dial counts only in batches of one co
 
   book = Notebook(trials)
   expect blamed_in(book) == [Trait.large] and is_in_range(book, :large, 25)
+}
+
+// These are 600 runs for each eye, from 30 harvests.
+test "with one skip, a harvest still catches a strong pull, and seldom blames a fair eye" {
+  set_time_limit(2m)
+  var rng = random.new(9), caught = 0, wronged = 0
+  for batches in dealt_for(30).chunks(8) {
+    for times in [3.0, 1.0] {
+      steady = Notebook(batches.map(dealt => Trial(dealt, favoring(dealt, :large, times))))
+      for _ in 0..20 {
+        noisy = remixed(steady, guess => nudged(guess, 20.0 * rng.normal(), 20.0 * rng.normal()))
+        book = Notebook(skipping(noisy.trials, [rng.below(8)]))
+        if findings(book) is none { continue }
+        if times == 3.0 and blamed_in(book).has(:large) { caught += 1 }
+        if times == 1.0 and blamed_in(book) != [] { wronged += 1 }
+      }
+    }
+  }
+
+  expect caught >= 480 and wronged <= 42
+}
+
+test "any two skips are made up for by a ninth batch of any recipe" {
+  trials = harvests([1, 2], dealt => favoring(dealt, :large, 3.0)).trials
+  for second in 0..8 {
+    for first in 0..second {
+      eight = skipping(trials[..8], [first, second])
+      expect findings(Notebook(eight)) is none and obstacle(Notebook(eight)) == :too_many_skipped
+      for ninth in trials[8..] {
+        book = Notebook(eight + [ninth])
+        expect blamed_in(book) == [Trait.large] and is_in_range(book, :large, 25)
+      }
+    }
+  }
+}
+
+// Size and color have to vary separately in the batches that are judged, however many there are.
+test "it's too soon if skips have left the large beans mostly one color" {
+  trials = harvests([1, 2], dealt => favoring(dealt, :large, 3.0)).trials
+  paler = List.filled_by(16, i => i).filter(i => trials[i].gaps.large.light > 0)
+  expect findings(Notebook(skipping(trials, paler[3..]))) is not none
+  book = Notebook(skipping(trials, paler[each(0, 2)..]))
+  expect findings(book) is none and obstacle(book) == :too_soon
+}
+
+test "a skip doesn't stand in for a recipe that hasn't been played" {
+  trials = harvest(1, fair).trials[..7]
+  book = Notebook(skipping(trials + trials[..2], each([7][..], [0, 7, 8][..])))
+  expect findings(book) is none and obstacle(book) == :too_soon and book.recipes_left() == 1
 }
 
 fn verdict_on(pull: Int, margin: Size) -> Verdict {

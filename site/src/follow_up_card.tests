@@ -143,8 +143,10 @@ test "a follow-up settles a hint, but a fair one doesn't undo the harvests' clea
 }
 
 test "a report that's withheld keeps its headline, though a follow-up finds a pull" {
-  expect headline_after(harvest(1, _ => mix.middle), eight(:large, 3.0))
+  expect headline_after(harvest(1, _ => Mix { warmth: 510, light: 500 }), eight(:large, 3.0))
     == "Your mixes haven't followed the batches"
+  expect headline_after(harvest(1, _ => mix.middle), eight(:large, 3.0))
+    == "Too many batches were skipped"
 }
 
 test "each kind keeps its place through the harvest and a reload, until Start over" {

@@ -48,6 +48,11 @@ pub fn Trial.is_skipped(self) -> Bool {
   @guess == mix.middle
 }
 
+// The batches that an eye is judged by.
+pub fn unskipped(trials: [Trial]) -> List<Trial> { trials.filter(trial => not trial.is_skipped()) }
+
+pub fn count_skips(trials: [Trial]) -> Size { trials.count(trial => trial.is_skipped()) }
+
 // The error in points.
 pub fn Trial.miss(self) -> F64 {
   claim is_distance(result, @guess.shade(), @average)

@@ -9,6 +9,7 @@ import ./summary
 import ./traits { Trait }
 
 live found = findings.findings(game.book)
+live left_out = findings.left_out(game.book)
 live outcomes = Trait.all.map(kind => follow_up.outcomes(game.book, kind))
 
 pub view Report() {
@@ -30,6 +31,7 @@ pub view Report() {
             {summary.reason_to_wait(game.book)}
           }
         </p>
+        if @left_out > 0 { <p class="skips">{summary.left_out(@left_out)}</p> }
       </div>
       <button class="primary go" on.click={game.rake_next_batch()}>"Rake another batch"</button>
     </header>

@@ -1,12 +1,13 @@
+import random
 import test_tabs { BrowserTab, css }
 import ./batch
 import ./eyes {
-  dark_share, dealt_for, favoring, harvest, harvests, percentages, played_by_color, reaching,
-  rising, with_large_pull,
+  dark_share, dealt_for, favoring, harvest, harvests, nudged, percentages, played_by_color,
+  reaching, rising, skipping, with_large_pull,
 }
 import ./luck { Luck }
 import ./mix { Mix }
-import ./notebook { Notebook }
+import ./notebook { Notebook, Trial }
 import ./players { NoLuck, lock_in, look, open_game, open_with, turn_dials }
 import ./recipe { Recipe }
 
@@ -134,8 +135,21 @@ fn expect_no_weighing(tab: BrowserTab) {
       + "your eye saw. "
       + "Play more batches, and move both sliders, or the pad, to the average that you see.",
   ]
+  expect_no_share(tab)
+}
+
+fn expect_no_share(tab: BrowserTab) {
   expect tab.count(css(".verdict, .range, .estimate")) == 0
   expect tab.texts(css("article p")) == List<Text>.filled(4, "Not weighed yet.")
+}
+
+fn expect_too_many_skipped(tab: BrowserTab, count: Int) {
+  expect tab.texts(css("h2")) == ["Too many batches were skipped"]
+  expect tab.texts(css(".lead, .skips")) == [
+    "{count} batches were skipped, and a report needs 7 that weren't. "
+      + "Play more batches, and mix the average that you see.",
+  ]
+  expect_no_share(tab)
 }
 
 test "a harvest that's locked in untouched gets its points, but no verdict or share" {
@@ -149,7 +163,7 @@ test "a harvest that's locked in untouched gets its points, but no verdict or sh
   }
 
   tab.click("See what pulled your eye")
-  expect_no_weighing(tab)
+  expect_too_many_skipped(tab, 8)
   expect points.size == 8 and tab.texts(css(".history li")) == points
 }
 
@@ -188,4 +202,95 @@ test "a hand that keeps hitting the ends of the sliders is told so" {
       + "Play more batches, and keep away from the ends of the sliders and the edges of the pad.",
   ]
   expect tab.count(css(".verdict, .range, .estimate")) == 0
+}
+
+fn large_eye(seeds: [Int]) -> List<Trial> {
+  harvests(seeds, dealt => favoring(dealt, :large, 3.0)).trials
+}
+
+fn open_report(take trials: List<Trial>) -> BrowserTab {
+  tab = open_with(Notebook(trials))
+  tab.click("Your eye")
+  tab
+}
+
+test "a harvest with any one batch skipped is worked out from the other seven" {
+  set_time_limit(2m)
+  tab = open_report(skipping(large_eye([1]), [each(0..8)]))
+  expect tab.texts(css("h2")) == ["Large beans pull your eye"]
+  [_, least, most] = percentages(tab.texts(css("#card-large p"))[0]) else panic("not three figures")
+  expect least <= 75 <= most
+  expect tab.texts(css(".skips")) == ["1 skipped batch is left out."]
+  expect tab.texts(css("#totals"))[0].starts_with("8 played,")
+    and tab.count(css(".history li")) == 8
+  expect tab.is_visible("Harvest 2 · Batch 1 of 8") and tab.count(css("article button")) == 4
+}
+
+test "the cards are the same as for a notebook without the skips, which counts none" {
+  set_time_limit(2m)
+  var rng = random.new(9)
+  trials = large_eye([1, 2]).map(trial => {
+    Trial { ..trial, guess: nudged(trial.guess, 40.0 * rng.normal(), 40.0 * rng.normal()) }
+  })
+
+  figures = css("h2, article p, .verdict")
+  tab = open_report(skipping(trials, [2, 13]))
+  shown = tab.texts(figures)
+  expect tab.count(css(".verdict")) == 4
+  expect tab.texts(css(".skips")) == ["2 skipped batches are left out."]
+  tab.close()
+
+  without = open_report(trials[..2] + trials[3..13] + trials[14..])
+  expect without.texts(figures) == shown and without.count(css(".skips")) == 0
+}
+
+test "after two skips, the report waits for a ninth batch" {
+  set_time_limit(3m)
+  tab = open_game()
+  for played, recipe in Recipe.all[..] + [Recipe.bourbon] {
+    tab.click("Your eye")
+    if played == 5 {
+      expect tab.texts(css("h2")) == ["Too soon to blame any bean"]
+      expect tab.has_text(css(".lead"), "Play 3 more batches.") and tab.count(css(".skips")) == 0
+    }
+
+    if played == 8 { expect_too_many_skipped(tab, 2) }
+    look(tab, "Rake another batch")
+    if played >= 2 {
+      turn_dials(tab, favoring(batch.deal(recipe, 0), :large, 3.0))
+    }
+
+    lock_in(tab)
+  }
+
+  tab.click("Your eye")
+  expect tab.texts(css("h2")) == ["Large beans pull your eye"]
+  expect tab.texts(css(".skips")) == ["2 skipped batches are left out."]
+}
+
+// If the skips counted, one batch in nine at an end wouldn't be too many, and the light dial would
+// hardly have followed.
+test "a withheld report names a slider only from the batches that weren't skipped" {
+  var trials = large_eye([1, 2, 3])
+  is_at_end = each(true, false)
+  if is_at_end {
+    trials = skipping(trials[..9], [0, 8])
+    trials[1].guess.light = 0
+  } else {
+    for edit trial in trials { trial.guess.warmth = 500 }
+    trials = skipping(trials, List.filled_by(16, i => 8 + i))
+  }
+
+  tab = open_report(trials)
+  lead = tab.texts(css(".lead"))[0]
+  if is_at_end {
+    expect tab.texts(css("h2")) == ["Too many mixes went to the very end"]
+    expect lead.starts_with("“Dark to Pale” went to the very end") and not lead.contains("Green")
+  } else {
+    expect tab.texts(css("h2")) == ["Your mixes haven't followed the batches"]
+    expect lead.starts_with("“Green to Brown” didn't follow") and not lead.contains("Pale")
+  }
+
+  expect tab.texts(css(".skips"))
+    == ["{if is_at_end { 2 } else { 16 }} skipped batches are left out."]
 }

@@ -1,7 +1,7 @@
 // Puts the findings into words.
 import ./faults { Faults }
-import ./findings { Excess, Finding, Verdict, obstacle }
-import ./notebook { Notebook }
+import ./findings { Excess, Finding, Verdict, fewest_unskipped, obstacle }
+import ./notebook { Notebook, count_skips, unskipped }
 import ./outcome { Outcome }
 import ./standing { Standing }
 import ./traits { Trait }
@@ -71,6 +71,7 @@ pub fn outcome_detail(kind: Trait, found: Outcome) -> Text {
 pub fn headline_while_waiting(book: Notebook) -> Text {
   match obstacle(book) {
     :too_soon => "Too soon to blame any bean"
+    :too_many_skipped => "Too many batches were skipped"
     :dials_at_ends => "Too many mixes went to the very end"
     :not_followed => "Your mixes haven't followed the batches"
   }
@@ -88,11 +89,17 @@ pub fn reason_to_wait(book: Notebook) -> Text {
 
       "{ask} Size and color have to vary separately before either can be blamed."
     }
-    :dials_at_ends => "{blame(faults.of(book.trials))} "
+    :too_many_skipped => "{count_skips(book.trials)} batches were skipped, and a report needs "
+      + "{fewest_unskipped} that weren't. Play more batches, and mix the average that you see."
+    :dials_at_ends => "{blame(faults.of(unskipped(book.trials)))} "
       + "Play more batches, and keep away from the ends of the sliders and the edges of the pad."
-    :not_followed => "{blame(faults.of(book.trials))} "
+    :not_followed => "{blame(faults.of(unskipped(book.trials)))} "
       + "Play more batches, and move both sliders, or the pad, to the average that you see."
   }
+}
+
+pub fn left_out(skips: Size) -> Text {
+  "{skips.with_noun("skipped batch is", "skipped batches are")} left out."
 }
 
 // Names each slider that was at fault, and says why.
