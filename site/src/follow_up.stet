@@ -1,6 +1,6 @@
 // Where each kind's follow-ups stand, worked out from the guesses in the notebook.
 import ./findings
-import ./notebook { FollowUp, Notebook, Trial, harvest_size }
+import ./notebook { FollowUp, Notebook, Trial, count_skips, harvest_size }
 import ./outcome { Outcome }
 import ./recipe { Recipe }
 import ./traits { Trait }
@@ -80,16 +80,20 @@ pub fn due(book: Notebook, kind: Trait) -> FollowUp {
   if is_complete(book, latest) { FollowUp { ..latest, number: latest.number + 1 } } else { latest }
 }
 
-pub fn outcome_of(book: Notebook, id: FollowUp) -> Outcome? {
+// `skips` is how many of the follow-up's eight batches were skipped.
+pub data Judged { outcome: Outcome, skips: Size }
+
+pub fn result_of(book: Notebook, id: FollowUp) -> Judged? {
   claim (result is not none) == is_complete(book, id)
 
   if not is_complete(book, id) { return none }
-  outcome.of(id.kind, counted(book, id))
+  trials = counted(book, id)
+  Judged { outcome: outcome.of(id.kind, trials), skips: count_skips(trials) }
 }
 
 // The results of this kind's complete follow-ups, oldest first.
-pub fn outcomes(book: Notebook, kind: Trait) -> List<Outcome> {
-  begun(book, kind).filter_map(id => outcome_of(book, id))
+pub fn results(book: Notebook, kind: Trait) -> List<Judged> {
+  begun(book, kind).filter_map(id => result_of(book, id))
 }
 
 // A guess for the harvest or for another follow-up doesn't change a follow-up's result. Once there
@@ -103,7 +107,7 @@ pub proof fn is_judged_alone(
 ) {
   require notebook.is_added(before, after, trial, dealt_for)
   claim if dealt_for != id or is_complete(before, id) {
-    outcome_of(after, id) == outcome_of(before, id)
+    result_of(after, id) == result_of(before, id)
   }
 
   if dealt_for != id {

@@ -1,10 +1,10 @@
-import ./eyes { add_all, eight, eight_untouched }
+import ./eyes { add_all, eight, eight_untouched, skipping }
 import ./mix
 
 const first_of_size = FollowUp { kind: :large, number: 0, restarts: 0 }
 
 fn shares(book: Notebook, kind: Trait) -> List<Int?> {
-  outcomes(book, kind).map(found => found.excess().map(excess => 50 + excess.likely))
+  results(book, kind).map(found => found.outcome.excess().map(excess => 50 + excess.likely))
 }
 
 test "each follow-up has every recipe once, however the kinds are interleaved" (
@@ -21,7 +21,7 @@ test "each follow-up has every recipe once, however the kinds are interleaved" (
   expect book.trials.size == steps.count(step => step.0 is none)
   for kind in Trait.all {
     count = steps.count(step => step.0 == kind)
-    expect outcomes(book, kind).size == count / 8
+    expect results(book, kind).size == count / 8
     expect due(book, kind).number == count / 8 and counted(book, due(book, kind)).size == count % 8
   }
 }
@@ -61,4 +61,15 @@ test "a guess that was dealt before Start over joins no later follow-up" {
   expect counted(book, due(book, :large)) == []
   add_all(edit book, :large, eight(:large, 3.0))
   expect shares(book, :large) == [75] and book.follow_ups.size == 9
+}
+
+test "if two tabs play the same batch, it's a skip only if the first guess was" {
+  trials = eight(:large, 3.0)
+  var book = Notebook()
+  add_all(
+    edit book,
+    :large,
+    skipping(trials[..7], [0]) + skipping(trials[..4], [1, 2, 3]) + trials[7..],
+  )
+  expect results(book, :large).map(found => found.skips) == [1] and shares(book, :large) == [75]
 }

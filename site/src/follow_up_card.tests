@@ -2,7 +2,7 @@ import test_tabs { BrowserTab, css, wait }
 import ./batch { Batch }
 import ./eyes {
   add_all, eight, eight_untouched, favoring, followed_up, harvest, harvests, percentages, played,
-  reaching, with_large_pull,
+  reaching, skipping, with_large_pull,
 }
 import ./luck { Luck }
 import ./mix { Mix }
@@ -11,6 +11,7 @@ import ./players {
   ClockLuck, is_in_window, lock_in, look, open_game, open_with, open_with_text, saved_book,
   turn_dials,
 }
+import ./outcome
 
 with test_tabs, Luck = ClockLuck {}
 
@@ -93,18 +94,70 @@ test "a follow-up shows nothing until its eighth batch, and leaves the harvests 
   expect saved.trials.size == 12 and book.times_played(saved.trials[11].recipe) == 1
 }
 
-test "a kind's results stay listed in order, and one that was left untouched has no share" {
+test "a kind's results stay listed in order, and each says how many skips it left out" {
   var book = harvest(1, fair)
-  add_all(edit book, :large, eight(:large, 1.0 / 3.0) + eight(:large, 1.0) + eight_untouched())
+  stuck = played(followed_up(:large, 2), _ => Mix { warmth: 510, light: 500 })
+  add_all(
+    edit book,
+    :large,
+    eight(:large, 1.0 / 3.0) + eight(:large, 1.0) + stuck + eight_untouched(),
+  )
+  add_all(edit book, :large, skipping(eight(:large, 1.0), [7]) + skipping(stuck, [0, 1]))
   tab = open_with(book)
   tab.click("Your eye")
-  expect results(tab, :large) == ["A clear pull", "No pull found", "No result"]
+  expect results(tab, :large)
+    == ["A clear pull", "No pull found", "No result", "No result", "No pull found", "No result"]
   expect tab.texts(css(".follow-ups li span")) == [
     "Small beans got about 75% of your weight, and very likely 73% to 77%.",
     "Large beans got about 50% of your weight, and very likely 48% to 52%.",
     "“Green to Brown” and “Dark to Pale” didn't follow the batches closely enough to tell what "
       + "your eye saw.",
+    "8 batches were skipped, and a result allows for only 2.",
+    "Large beans got about 50% of your weight, and very likely 48% to 52%. "
+      + "1 skipped batch is left out.",
+    "“Green to Brown” and “Dark to Pale” didn't follow the batches closely enough to tell what "
+      + "your eye saw. 2 skipped batches are left out.",
   ]
+}
+
+test "a follow-up gets its result with two skips, but not with three" {
+  set_time_limit(3m)
+  tab = open_with(harvest(1, fair))
+  tab.click("Your eye")
+  harvests_say = css(".report > header p, article p, .verdict, #totals, .history li")
+  before = tab.texts(harvests_say)
+  for number in 1..=8 {
+    button = if number == 1 { "Follow up Size" } else { "Continue Size follow-up" }
+    expect results(tab, :large) == []
+    if number is 3 | 8 {
+      look(tab, button)
+      lock_in(tab)
+    } else {
+      play(tab, button, :large, 3.0)
+    }
+
+    expect masthead(tab) == "Size follow-up · Batch {number} of 8"
+    expect tab.is_visible("This batch is skipped, so it's left out of Your eye.")
+      == (number is 3 | 8)
+    tab.click(if number == 8 { "See what pulled your eye" } else { "Your eye" })
+  }
+
+  expect results(tab, :large) == ["A clear pull"]
+  sentence = tab.texts(css("#card-large li span"))[0]
+  [_, least, most, _] = percentages(sentence) else panic("not three figures and a count")
+  expect least <= 75 <= most and sentence.ends_with(" 2 skipped batches are left out.")
+
+  var book = saved_book(tab)
+  expect book.follow_ups.size == 8
+  tab.close()
+  add_all(edit book, :large, skipping(eight(:large, 1.0), [0, 4, 5]))
+  later = open_with(book)
+  later.click("Your eye")
+  expect results(later, :large) == ["A clear pull", "No result"]
+  expect later.texts(css("#card-large li span"))
+    == [sentence, "3 batches were skipped, and a result allows for only 2."]
+  expect later.texts(css("h2")) == ["Large beans pull your eye"]
+  expect later.texts(harvests_say) == before and later.count(css(".skips")) == 0
 }
 
 // The headline after these harvests, and these batches of Size follow-ups.

@@ -1,12 +1,17 @@
 // What a follow-up's eight batches say about its one kind of bean.
 import ./faults { Faults }
 import ./findings { Excess, goes_both_ways, is_two_sided, least_margin }
-import ./notebook { Trial }
+import ./notebook { Trial, count_skips, unskipped }
 import ./traits { Trait }
 import ./weighing { Axis, Fit }
 
 // Batches that the game has dealt are never `unvaried`, but saved text can hold anything.
-pub type Outcome = clear_pull(Excess) | no_pull(Excess) | withheld(Faults) | unvaried
+pub type Outcome =
+  | clear_pull(Excess)
+  | no_pull(Excess)
+  | withheld(Faults)
+  | too_many_skipped
+  | unvaried
 
 pub fn Outcome.excess(self) -> Excess? {
   match self {
@@ -15,7 +20,12 @@ pub fn Outcome.excess(self) -> Excess? {
   }
 }
 
-pub fn of(kind: Trait, trials: [Trial]) -> Outcome {
+pub const most_skips = 2
+
+pub fn of(kind: Trait, played: [Trial]) -> Outcome {
+  spec trials = unskipped(played)
+  claim (result == :too_many_skipped) == (count_skips(played) > 2)
+
   // It's a clear pull exactly when the range leaves out a fair share.
   claim if result.excess() is some(range) {
     -50 <= range.low <= range.likely <= range.high <= 50
@@ -24,21 +34,24 @@ pub fn of(kind: Trait, trials: [Trial]) -> Outcome {
 
   // There's a share exactly when the batches have varied, and the mixes have followed them.
   claim (result.excess() is not none)
-    == (keeps_size_from_color(kind, trials)
+    == (count_skips(played) <= 2
+      and keeps_size_from_color(kind, trials)
       and (any trial in trials { trial.guess.shade() != trials[0].guess.shade() })
       and weighing.best_fit(trials, focus: kind) is some(fit)
       and weighing.has_followed(fit))
 
-  if not is_varied(kind, trials) { return :unvaried }
-  if stays_varied_in_fit(kind, trials)
-      and not faults.is_one_color(trials)
-      and weighing.best_fit(trials, focus: kind) is some(fit)
+  if count_skips(played) > most_skips { return :too_many_skipped }
+  mixed = unskipped(played)
+  if not is_varied(kind, mixed) { return :unvaried }
+  if stays_varied_in_fit(kind, mixed)
+      and not faults.is_one_color(mixed)
+      and weighing.best_fit(mixed, focus: kind) is some(fit)
       and Axis.all.all(axis => fit.follows(axis)) {
-    range = measure(kind, trials, fit)
+    range = measure(kind, mixed, fit)
     return if range.low <= 0 <= range.high { :no_pull(range) } else { :clear_pull(range) }
   }
 
-  :withheld(faults.of(trials, focus: kind))
+  :withheld(faults.of(mixed, focus: kind))
 }
 
 // The kind's half has been greener and browner than the other half, and darker and paler too unless

@@ -2,6 +2,7 @@ import random { Rng }
 import ./batch { Batch }
 import ./eyes {
   dark_share, draw_times, favoring, followed_up, nudged, played, played_by_color, reaching, rising,
+  skipping,
 }
 import ./mix { Mix }
 
@@ -122,8 +123,15 @@ test "there's no result unless both dials follow, and the one at fault is named"
       expect of(kind, remixed(seen, mix => reaching(mix, 1.0, reach)))
         == :withheld(Faults { at_ends: [], astray: [:light] })
       expect of(kind, remixed(seen, mix => reaching(mix, reach, reach)))
-        == :withheld(Faults { at_ends: [], astray: [:warmth, :light] })
+        == if reach == 0.0 {
+          :too_many_skipped
+        } else {
+          :withheld(Faults { at_ends: [], astray: [:warmth, :light] })
+        }
     }
+
+    expect of(kind, remixed(seen, _ => Mix { warmth: 510, light: 500 }))
+      == :withheld(Faults { at_ends: [], astray: [:warmth, :light] })
 
     expect of(kind, remixed(seen, mix => reaching(mix, 1.0, 50.0)))
       == :withheld(Faults { at_ends: [:light], astray: [] })
@@ -150,4 +158,35 @@ test "there's no result from batches in which size went with a color" {
 test "any follow-up gives a steady player a result" (seed: u32, kind: Trait) {
   range = range_of(kind, played(followed_up(kind, seed), dealt => favoring(dealt, kind, 3.0)))
   expect 0 < range.low <= 25 <= range.high
+}
+
+test "any one or two skips leave a steady player's share as it was, and a third leaves no result" {
+  set_time_limit(2m)
+  kind = each(Trait.all)
+  for seed in 0..3 {
+    trials = played(followed_up(kind, seed), dealt => favoring(dealt, kind, 3.0))
+    for second in 0..8 {
+      for first in 0..=second {
+        range = range_of(kind, skipping(trials, [first, second]))
+        expect 0 < range.low <= 25 <= range.high and (range.likely - 25).abs() <= 1
+        for third in 0..first {
+          if first < second {
+            expect of(kind, skipping(trials, [first, second, third])) == :too_many_skipped
+          }
+        }
+      }
+    }
+  }
+}
+
+// One batch in eight at an end wouldn't be too many.
+test "a follow-up names a slider only from the batches that weren't skipped" {
+  kind = each(Trait.all)
+  var trials = skipping(played(followed_up(kind, 1), dealt => favoring(dealt, kind, 3.0)), [2, 5])
+  expect of(kind, remixed(trials, mix => reaching(mix, 0.0, 1.0)))
+    == :withheld(Faults { at_ends: [], astray: [:warmth] })
+
+  for edit trial in trials { trial.guess = reaching(trial.guess, 0.0, 1.0) }
+  trials[0].guess.light = 0
+  expect of(kind, trials) == :withheld(Faults { at_ends: [:light], astray: [:warmth] })
 }

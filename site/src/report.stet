@@ -10,7 +10,8 @@ import ./traits { Trait }
 
 live found = findings.findings(game.book)
 live left_out = findings.left_out(game.book)
-live outcomes = Trait.all.map(kind => follow_up.outcomes(game.book, kind))
+live results = Trait.all.map(kind => follow_up.results(game.book, kind))
+live outcomes = @results.map(of_kind => of_kind.map(judged => judged.outcome))
 
 pub view Report() {
   <main class="report">
@@ -102,7 +103,7 @@ view Card(kind: Trait, finding: Finding?) {
     <p>
       if finding is some(known) { {summary.detail(known)} } else { "Not weighed yet." }
     </p>
-    if follow_up.is_offered(game.book) { <FollowUps kind={kind} outcomes={@outcomes[Int(kind)]}/> }
+    if follow_up.is_offered(game.book) { <FollowUps kind={kind} results={@results[Int(kind)]}/> }
   </article>
 }
 

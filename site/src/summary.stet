@@ -1,8 +1,9 @@
 // Puts the findings into words.
 import ./faults { Faults }
 import ./findings { Excess, Finding, Verdict, fewest_unskipped, obstacle }
+import ./follow_up { Judged }
 import ./notebook { Notebook, count_skips, unskipped }
-import ./outcome { Outcome }
+import ./outcome { Outcome, most_skips }
 import ./standing { Standing }
 import ./traits { Trait }
 import ./weighing { Axis }
@@ -55,17 +56,21 @@ fn weight_given(kind: Trait, excess: Excess) -> Text {
 }
 
 pub table outcome_label(found: Outcome) -> Str {
-  :clear_pull(_)            => "A clear pull"
-  :no_pull(_)               => "No pull found"
-  :withheld(_) or :unvaried => "No result"
+  :clear_pull(_)                                 => "A clear pull"
+  :no_pull(_)                                    => "No pull found"
+  :withheld(_) or :too_many_skipped or :unvaried => "No result"
 }
 
-pub fn outcome_detail(kind: Trait, found: Outcome) -> Text {
-  match found {
+pub fn outcome_detail(kind: Trait, found: Judged) -> Text {
+  said = match found.outcome {
     :clear_pull(excess) | :no_pull(excess) => weight_given(kind, excess)
     :withheld(dials) => blame(dials)
+    :too_many_skipped =>
+      return "{found.skips} batches were skipped, and a result allows for only {most_skips}."
     :unvaried => "Its batches didn't vary size and color separately."
   }
+
+  if found.skips == 0 { said } else { "{said} {left_out(found.skips)}" }
 }
 
 pub fn headline_while_waiting(book: Notebook) -> Text {
