@@ -80,6 +80,12 @@ view Method() {
       "The headline heeds each kind's latest follow-up that has a result. A clear pull there is named, "
       "whatever the harvests say. Finding none drops a hint, but not a clear pull from the harvests."
     </p>
+    <p>
+      "If you miss a look, lock in the bean as it started, and that batch is skipped. It keeps its "
+      "points and its place among the eight, but has no effect on any share or range. The report "
+      "needs seven batches that weren't skipped. A follow-up can do without one or two, and with "
+      "more skips it has no result."
+    </p>
   </details>
 }
 

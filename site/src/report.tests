@@ -294,3 +294,9 @@ test "a withheld report names a slider only from the batches that weren't skippe
   expect tab.texts(css(".skips"))
     == ["{if is_at_end { 2 } else { 16 }} skipped batches are left out."]
 }
+
+test "the method explains skips" {
+  tab = open_report([])
+  tab.click("How this is worked out")
+  expect tab.texts(css("details p")).count(it => it.contains("that batch is skipped")) == 1
+}
