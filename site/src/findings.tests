@@ -413,6 +413,26 @@ test "any two skips are made up for by a ninth batch of any recipe" {
   }
 }
 
+// A skip unbalances the harvest, so this can't be ruled out by the recipes alone.
+test "with one skip, a taste for green or brown is still seldom blamed on any kind" {
+  set_time_limit(2m)
+  var rng = random.new(9), blamed = 0
+  for batches in dealt_for(20).chunks(8) {
+    (times, edge) = (draw_times(edit rng), rng.between(300, 700))
+    gradual = played_by_color(batches, color => rising(color.warmth, times))
+    sudden = played_by_color(batches, color => if color.warmth > edge { times } else { 1.0 })
+    for whole in [gradual, sudden] {
+      for place in 0..8 {
+        book = Notebook(skipping(whole.trials, [place]))
+        if findings(book) is not none and blamed_in(book) != [] { blamed += 1 }
+      }
+    }
+  }
+
+  // That's 1% of the 320.
+  expect blamed <= 3
+}
+
 // Size and color have to vary separately in the batches that are judged, however many there are.
 test "it's too soon if skips have left the large beans mostly one color" {
   trials = harvests([1, 2], dealt => favoring(dealt, :large, 3.0)).trials

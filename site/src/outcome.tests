@@ -190,3 +190,23 @@ test "a follow-up names a slider only from the batches that weren't skipped" {
   trials[0].guess.light = 0
   expect of(kind, trials) == :withheld(Faults { at_ends: [:light], astray: [:warmth] })
 }
+
+// Each has 600 runs, from 40 follow-ups.
+test "skips don't get a pull found in a fair eye any more often than 3%" {
+  set_time_limit(3m)
+  kind = each(Trait.all)
+  var rng = random.new(9), wronged = [0, 0]
+  for seed in 0..40 {
+    seen = played(followed_up(kind, seed), dealt => favoring(dealt, kind, 1.0))
+    for _ in 0..15 {
+      trials = remixed(seen, guess => nudged(guess, 50.0 * rng.normal(), 50.0 * rng.normal()))
+      var places = List.filled_by(8, i => i)
+      rng.shuffle(edit places)
+      for i in 0..2 {
+        if of(kind, skipping(trials, places[..i + 1])) is :clear_pull(_) { wronged[i] += 1 }
+      }
+    }
+  }
+
+  expect wronged.all(count => count <= 18)
+}
