@@ -95,7 +95,11 @@ pub fn eight_untouched() -> List<Trial> { played(followed_up(:large, 2), _ => mi
 
 // The same batches, with those at these places left untouched.
 pub fn skipping(trials: [Trial], places: [Int]) -> List<Trial> {
-  List.filled_by(trials.size, i => if places.has(i) { Trial { ..trials[i], guess: mix.middle } } else { trials[i] })
+  List.filled_by(trials.size, i => if places.has(i) {
+    Trial { ..trials[i], guess: mix.middle }
+  } else {
+    trials[i]
+  })
 }
 
 pub fn played_by_color(batches: [Batch], weight_of: fn(Mix) -> F64) -> Notebook {

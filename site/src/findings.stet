@@ -119,6 +119,13 @@ pub type Obstacle = too_soon | too_many_skipped | dials_at_ends | not_followed
 
 // Says why a notebook has no findings.
 pub fn obstacle(book: Notebook) -> Obstacle {
+  spec is_due = every recipe: Recipe {
+    any trial in book.trials { trial.recipe == recipe }
+  }
+
+  claim (result == :too_many_skipped) == (is_due and unskipped(book.trials).size < 7)
+  claim if not is_due { result == :too_soon }
+
   mixed = unskipped(book.trials)
   if book.recipes_left() == 0 and mixed.size < fewest_unskipped { return :too_many_skipped }
   if not is_varied(book) { return :too_soon }

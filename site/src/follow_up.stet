@@ -1,6 +1,6 @@
 // Where each kind's follow-ups stand, worked out from the guesses in the notebook.
 import ./findings
-import ./notebook { FollowUp, Notebook, Trial, count_skips, harvest_size }
+import ./notebook { FollowUp, Notebook, Trial, count_skips, differ_only_in_skips, harvest_size }
 import ./outcome { Outcome }
 import ./recipe { Recipe }
 import ./traits { Trait }
@@ -85,6 +85,10 @@ pub data Judged { outcome: Outcome, skips: Size }
 
 pub fn result_of(book: Notebook, id: FollowUp) -> Judged? {
   claim (result is not none) == is_complete(book, id)
+  claim if result is some(found) {
+    found.skips == count_skips(counted(book, id))
+      and (found.outcome == :too_many_skipped) == (found.skips > 2)
+  }
 
   if not is_complete(book, id) { return none }
   trials = counted(book, id)
@@ -130,6 +134,16 @@ proof fn keeps_the_first(before: [Trial], after: [Trial]) {
   prove every at in first_places(before).sorted() {
     0 <= at < before.size and identical(after[at], before[at])
   }
+}
+
+// A skip's colors have no say in which guesses count.
+pub proof fn counts_the_same_places(a: Notebook, b: Notebook, id: FollowUp) {
+  require differ_only_in_skips(a.guesses_for(id), b.guesses_for(id))
+  claim differ_only_in_skips(counted(a, id), counted(b, id))
+  claim is_complete(a, id) == is_complete(b, id)
+
+  prove identical(places_by_recipe(a.guesses_for(id)), places_by_recipe(b.guesses_for(id)))
+  prove identical(first_places(a.guesses_for(id)), first_places(b.guesses_for(id)))
 }
 
 // Two notebooks with the same harvests say the same about them, whatever follow-ups they hold.

@@ -49,9 +49,24 @@ pub fn Trial.is_skipped(self) -> Bool {
 }
 
 // The batches that an eye is judged by.
-pub fn unskipped(trials: [Trial]) -> List<Trial> { trials.filter(trial => not trial.is_skipped()) }
+pub fn unskipped(trials: [Trial]) -> List<Trial> {
+  claim result == trials.filter(trial => trial.guess.warmth != 500 or trial.guess.light != 500)
 
-pub fn count_skips(trials: [Trial]) -> Size { trials.count(trial => trial.is_skipped()) }
+  trials.filter(trial => not trial.is_skipped())
+}
+
+pub fn count_skips(trials: [Trial]) -> Size {
+  claim result == trials.size - unskipped(trials).size
+
+  trials.count(trial => trial.is_skipped())
+}
+
+// Each batch is the same in both, or else is a skip of the same recipe, with any average and gaps.
+pub spec fn differ_only_in_skips(a: [Trial], b: [Trial]) -> Bool {
+  a.size == b.size and every i in 0..a.size {
+    a[i] == b[i] or (a[i].is_skipped() and b[i].is_skipped() and a[i].recipe == b[i].recipe)
+  }
+}
 
 // The error in points.
 pub fn Trial.miss(self) -> F64 {
@@ -133,7 +148,13 @@ pub fn Notebook.next_recipe(self, draw: Size) -> Recipe {
 }
 
 // How many batches it will take to have played every recipe.
-pub fn Notebook.recipes_left(self) -> Int { Recipe.all.count(recipe => @times_played(recipe) == 0) }
+pub fn Notebook.recipes_left(self) -> Int {
+  claim (result == 0) == every recipe: Recipe {
+    any trial in @trials { trial.recipe == recipe }
+  }
+
+  Recipe.all.count(recipe => @times_played(recipe) == 0)
+}
 
 pub fn Notebook.has_just_finished_harvest(self) -> Bool {
   @trials.size > 0 and @trials.size % harvest_size == 0

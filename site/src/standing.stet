@@ -37,4 +37,6 @@ pub fn of(found: Finding, outcomes: [Outcome]) -> Standing {
   Standing { kind: found.kind, verdict, pull }
 }
 
-spec fn is_no_result(found: Outcome) -> Bool { found is :withheld(_) | :too_many_skipped | :unvaried }
+spec fn is_no_result(found: Outcome) -> Bool {
+  found is :withheld(_) | :too_many_skipped | :unvaried
+}

@@ -1,0 +1,43 @@
+// Proofs that a skip's colors count for nothing, and that the rules for skips touch no other batch.
+import ./findings
+import ./follow_up
+import ./notebook { FollowUp, Notebook, Trial, count_skips, differ_only_in_skips, unskipped }
+
+proof fn leave_the_same(a: [Trial], b: [Trial]) {
+  require differ_only_in_skips(a, b)
+  claim identical(unskipped(a), unskipped(b)) and count_skips(a) == count_skips(b)
+
+  if a.size > 0 { leave_the_same(a[1..], b[1..]) }
+}
+
+pub proof fn colors_leave_the_report_alone(a: Notebook, b: Notebook) {
+  require differ_only_in_skips(a.trials, b.trials)
+  claim findings.findings(a) == findings.findings(b)
+  claim findings.obstacle(a) == findings.obstacle(b)
+
+  leave_the_same(a.trials, b.trials)
+}
+
+pub proof fn colors_leave_a_follow_up_alone(a: Notebook, b: Notebook, id: FollowUp) {
+  require differ_only_in_skips(a.guesses_for(id), b.guesses_for(id))
+  claim follow_up.result_of(a, id) == follow_up.result_of(b, id)
+
+  follow_up.counts_the_same_places(a, b, id)
+
+  leave_the_same(follow_up.counted(a, id), follow_up.counted(b, id))
+}
+
+// With no skips, every batch is judged, and nothing is withheld or said on account of skips.
+pub proof fn none_leaves_the_report_whole(book: Notebook) {
+  require every trial in book.trials { not trial.is_skipped() }
+  claim unskipped(book.trials) == book.trials
+  claim findings.obstacle(book) != :too_many_skipped and findings.left_out(book) == 0
+}
+
+pub proof fn none_leaves_a_follow_up_whole(book: Notebook, id: FollowUp) {
+  require every saved in book.follow_ups { not saved.trial.is_skipped() }
+  claim unskipped(follow_up.counted(book, id)) == follow_up.counted(book, id)
+  claim if follow_up.result_of(book, id) is some(found) {
+    found.skips == 0 and found.outcome != :too_many_skipped
+  }
+}
