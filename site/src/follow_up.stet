@@ -143,7 +143,6 @@ pub proof fn counts_the_same_places(a: Notebook, b: Notebook, id: FollowUp) {
   claim is_complete(a, id) == is_complete(b, id)
 
   prove identical(places_by_recipe(a.guesses_for(id)), places_by_recipe(b.guesses_for(id)))
-  prove identical(first_places(a.guesses_for(id)), first_places(b.guesses_for(id)))
 }
 
 // Two notebooks with the same harvests say the same about them, whatever follow-ups they hold.
