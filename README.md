@@ -18,7 +18,7 @@ Once the first harvest is done, each card in **Your eye** offers a follow-up, ev
 - **Playing.** Its batches are raked, mixed, scored and sorted like any other, and every rule for a batch holds. Their order and averages are drawn afresh, so no answer gives away a later one. The eighth answer leads to the report.
 - **Leaving.** Between batches, you can go back to the harvest or follow up another kind. Each kind keeps its place, across reloads too. Only **Start over** forgets follow-ups.
 - **The result** comes from that follow-up's batches alone, and nothing of it shows until all eight are played. It's "A clear pull" exactly when its 99% range leaves out 50%, and "No pull found" when the range holds 50%. It's "No result", with the reason, when the mixes haven't followed the batches or went to the ends, or more than two were skipped. A kind can be followed up again, and its results stay listed in order.
-- **How sure.** With a wobble of 5% on each dial, an eye that counts the kind twice has to be caught in at least 80% of runs, or 50% for darkness. A pull may be wrongly found in at most 3%, whether the eye is fair, has a taste for green or brown, or favors another kind. Stopping short or overshooting doesn't change a share.
+- **How sure.** With no skips, and a wobble of 5% on each dial, an eye that counts the kind twice has to be caught in at least 80% of runs, or 50% for darkness. A pull may be wrongly found in at most 3%, whether the eye is fair, has a taste for green or brown, or favors another kind. Stopping short or overshooting doesn't change a share.
 - **The headline** heeds each kind's latest follow-up, passing over any "No result". A clear pull there is named by the half that the follow-up found, whatever the harvests say. "No pull found" drops that kind's hint, but not a clear pull from the harvests. A withheld report keeps its own headline.
 - **Harvests stay apart.** Follow-ups don't change a harvest's count, the recipe that's due, the harvests' figures or "Your batches".
 
@@ -79,26 +79,27 @@ The proofs are about the values that the page works out, in calls that return. N
 **Batches vary size and color independently before either is blamed.**
 - Proved of every deal: each of the eight combinations of large or small, central or outer, and heaped or lone has 32 beans.
 - Proved of the eight recipes: the large beans lean toward each of four colors once with a strong contrast and once with a weak one. On each dial, the leans of the large, central and clustered beans, the whole batch's lean and the contrast are all uncorrelated. Among the recipes with the same colors, the large, central and clustered beans each take every lean as often as its opposite.
-- Proved of the recipes that have been played, if each was chosen after the last was saved, as in one tab: no recipe gets two plays ahead of another. So on each dial, the large beans lean each way, and any two of those five factors agree, in exactly half of the batches after a whole harvest. In between it's half, give or take two batches, so a harvest and a half is at worst 8 to 4.
-- Proved of any saved batches, however they got there: there are no findings until every recipe has been played, and the large beans have been measured as darker, paler, greener and browner than the small ones in **at least a quarter of the batches each**. Among the batches that count in the fit for a dial, each way has to be **at least an eighth**.
+- Proved of the recipes that have been played, if each was chosen after the last was saved, as in one tab: no recipe gets two plays ahead of another. So on each dial, the large beans lean each way, and any two of those five factors agree, in exactly half of the batches after a whole harvest. In between it's half, give or take two batches, so a harvest and a half is at worst 8 to 4. That counts skips too, so the rest may be less even.
+- Proved of any saved batches, however they got there: there are no findings until every recipe has been played or skipped, and the large beans have been measured as darker, paler, greener and browner than the small ones, each in **at least a quarter of the batches that weren't skipped**. Among the batches that count in the fit for a dial, each way has to be **at least an eighth**.
 - Proved: a finding is a clear pull exactly when its range leaves out a fair share, and even exactly when its range holds 50% and lies within 40% to 60%. Printing and drawing that range is only tested.
 - Only tested: that the page deals the recipe that's due, that dealt beans follow their recipe, measuring them, and the estimates and ranges themselves. Over all the beans played, size and color correlate by under 0.03 after one or two harvests, and under 0.2 in between. The fit allows for that: whichever part of a second harvest has been played, a steady player's shares stay within a point. A fair but unsteady player is wrongly blamed in at most 7% of the simulated harvests that get a report, and likewise after the most one-sided harvest and a half.
 
 **A follow-up is judged on its own batches alone, only when it's complete, and never changes what the harvests say.**
-- Proved: a follow-up has a result exactly when each of its eight recipes has been played, and every batch that counts was saved for that follow-up. Saving a guess for the harvest or for another follow-up doesn't change its result. Once it has one, nor does a further guess of its own. The follow-up that's due is never a complete one, and its next recipe is one that it lacks.
+- Proved: a follow-up has a result exactly when each of its eight recipes has been played or skipped, and every batch that counts was saved for that follow-up. Saving a guess for the harvest or for another follow-up doesn't change its result. Once it has one, nor does a further guess of its own. The follow-up that's due is never a complete one, and its next recipe is one that it lacks.
 - Proved: the harvests' findings and the recipe that's due depend only on the harvests' batches, which a follow-up's guess leaves as they were.
 - Only tested: that each recipe's first guess counts, that results are listed in order, and all that the page shows and offers, including the masthead, "Your batches", two tabs, reloads and **Start over**.
 
 **A follow-up varies size and color independently before it blames either.**
 - Proved of the recipes: the kind's half takes each of four colors twice, or for darkness is green four times and brown four times. In a Darkness follow-up, half of the beans of each size, position and crowding are picked to be dark.
-- Proved of any saved batches: there's no share unless the kind's half was measured as greener and browner than the other half, and for any kind but darkness as darker and paler too. Each way has to be a quarter of the batches, and an eighth of those that count in the fit. For any kind but size, the large and small beans also have to be within 10% of each other on both dials in every batch.
+- Proved of any saved batches: there's no share unless the kind's half was measured as greener and browner than the other half, and for any kind but darkness as darker and paler too. Each way has to be a quarter of the batches that weren't skipped, and an eighth of those that count in the fit. For any kind but size, the large and small beans also have to be within 10% of each other on both dials in every batch that wasn't skipped.
 - Only tested: that dealt beans follow their recipe and pass those checks, that the halves differ at least 1.5 times as much as in a harvest, that the shades are many, and that an average doesn't go with its recipe.
 
 **A follow-up usually settles the question.**
-- Proved: a result with a share is a clear pull exactly when its range leaves out 50%. It has a share exactly when the batches varied as above, the mixes weren't all one color, the fit gives an answer, and its reaches are enough, by the harvests' rule below.
+- Proved: a result with a share is a clear pull exactly when its range leaves out 50%. It has a share exactly when at most two batches were skipped, the rest varied as above, the mixes weren't all one color, the fit gives an answer, and its reaches are enough, by the harvests' rule below.
 - Proved: the headline's verdict on a kind, and the half that it names, follow that kind's latest follow-up with a result, as set out above. Its words are only tested.
 - Only tested: the share and the range themselves, in 600 runs from 40 follow-ups for each kind and eye. A longer trial had 6,000 runs from 400 follow-ups, with a wobble of 5%. An eye that counts the kind twice was caught 95% of the time, or 64% for darkness. A pull was wrongly found about 1% of the time, and 1.3% for an eye with a sudden edge in hue.
 - Only tested: with no wobble, reaches from 0.25 to 1.5 move a share by at most a point. In the longer trial, a hand that went twice too far got "No result" for its ends up to one time in five. A wobble of 5% gave "No result" about 4% of the time, and nearly half the time if the hand also went only halfway.
+- Only tested: with one or two skips, a fair eye still has a pull found in at most 3% of runs. But a real pull is found less often. In a trial of 1,000 runs for each kind, with a wobble of 5%, an eye that counts the kind twice was caught 82% of the time with one skip, and 50% with two. For darkness it was 44% and 22%. "No result" came about one time in ten with one skip, and one in five with two.
 
 **A strong pull by any of the four kinds usually shows within three harvests.**
 - Only tested: each kind is caught in at least 70% of 600 runs, from 60 harvests. In a longer trial of 2,000 runs from 600 harvests, it was 100% for large and central beans, 84% for dark and 82% for clustered.
@@ -107,9 +108,10 @@ The proofs are about the values that the page works out, in calls that return. N
 - Proved: each kind's range takes in the whole of its finding's margin. For darkness it also takes in half of any pull within that margin, to the nearest point.
 - Only tested, with simulated eyes that go by color alone, gradually or at a sudden edge, and up to nine times over. None of the tests' eyes gets size, position or crowding blamed. A taste for green or brown is blamed on darkness at most once in 40, and that holds for a gradual taste for brown when some of the batches are from the previous dealing. For a pull toward dark or pale, at least 98 of 100 ranges hold the share that the dark half really got.
 - A 99% range can still miss by the luck of the deal. In a longer trial, size or position was blamed in up to 3 notebooks in 1,000 from eyes with a sudden edge in hue, and about 1 in 100 from those with an edge on both dials.
+- Only tested: with one skip in a harvest, a taste for green or brown gets some kind blamed in at most 1% of notebooks. In a trial with half of two harvests skipped, eyes with an edge on both dials had size, position or crowding blamed in 3%.
 
-**An eye is judged only if the mixes have followed the batches.** A dial's *reach* is how far your hand turns it, as a fraction of the way from its start to the color that you saw. The rule for "enough" is that **each dial's fitted reach is more than a tenth, and more than twice its standard error.** Until then no kind gets a verdict or a share, and the report says why and what to do. The fit takes in every saved batch, so after many careless ones, **Start over** is the quickest way to a narrow range.
-- Proved: there are findings exactly when the batches have varied as above, the mixes weren't all the same color, the fit gives an answer, and its reaches are enough. Each kind's pull is then the fit's own estimate to the nearest point, with a margin that's no narrower, for figures up to 10,000 points.
+**An eye is judged only if the mixes have followed the batches.** A dial's *reach* is how far your hand turns it, as a fraction of the way from its start to the color that you saw. The rule for "enough" is that **each dial's fitted reach is more than a tenth, and more than twice its standard error.** Until then no kind gets a verdict or a share, and the report says why and what to do. The fit takes in every saved batch but the skips, so after many careless ones, **Start over** is the quickest way to a narrow range.
+- Proved: there are findings exactly when seven or more batches weren't skipped, those have varied as above, their mixes weren't all the same color, the fit gives an answer, and its reaches are enough. Each kind's pull is then the fit's own estimate to the nearest point, with a margin that's no narrower, for figures up to 10,000 points.
 - Only tested: the fit itself, including that it gives an answer for generated harvests, that its reaches and standard errors are right, and that the page shows no verdict or share when there are no findings, and gives the right reason and slider. Both halves of the rule are tried just either side of their edges, and on mixes that are random, that go backward or that leave one dial alone.
 
 **A steady habit of stopping short or overshooting doesn't change a share,** though it may widen the range. The habit may differ between the dials.
@@ -122,6 +124,15 @@ The proofs are about the values that the page works out, in calls that return. N
 - Proved: a mix counts as untouched, and so gets no lean for any kind, exactly when both dials are at their start.
 - Only tested: the words of the notes, and which way any other mix leans.
 
+**A skipped batch's colors have no effect on any share or range.**
+- Proved: a batch is a skip exactly when both dials are at their start. Giving the skips any other averages and gaps changes neither the harvests' findings, nor which reason withholds them, nor any follow-up's result.
+- Proved: the report's reason is too many skips exactly when every recipe has been played or skipped, and fewer than seven batches weren't skipped. A follow-up's is exactly when more than two of its eight were skipped.
+- Only tested: the words and the counts that the page shows, and which slider the report names. Likewise the rates under "Skips", in 600 runs for each eye from 30 harvests. In a longer trial of 2,400 runs, large beans were caught 91% of the time, and a fair eye was blamed about 1% of the time.
+
+**A skip is saved exactly once, and a notebook with no skips reads as it did before there were skips.**
+- Proved: all that's proved above of saving a guess holds for a skip. With no skips, every batch that would have been judged still is, nothing is withheld for skips, and none is counted as left out.
+- Only tested: that the page then reads the same, and that a skip is there once after a reload.
+
 **Only a player whose saved batches can't be read is told so.**
 - Only tested, with text that's cut off, empty or has a wrong value, and on a first visit, with a sound notebook, and after a save or **Start over**.
 
@@ -130,18 +141,20 @@ Page tests play the game by pointer, touch and keyboard, and read back the figur
 ## Decisions that the brief left open
 
 - **Independence is across batches.** Within one batch, the large beans differ in color from the small ones on purpose. Otherwise, favoring them would leave no trace in a guess.
-- **A report may rest on an unfinished harvest,** so that every batch narrows the ranges. A quarter each way is less than one tab's recipes ever give, so it only holds back a notebook that many tabs have filled with one recipe. Only an eighth is asked of the batches that count, since a steady hand that goes three times too far can leave 2 in 12.
+- **A report may rest on an unfinished harvest,** so that every batch narrows the ranges. A quarter each way is less than one tab's recipes ever give, so without skips it only holds back a notebook that many tabs have filled with one recipe. Only an eighth is asked of the batches that count, since a steady hand that goes three times too far can leave 2 in 12.
+- **Seven batches that weren't skipped aren't always enough.** If skips have left the large beans mostly one color, the report is still "Too soon", since size and color have to vary independently before either is blamed. One skip in a harvest can't do that, nor can two with a ninth batch. With three random skips in 10 or 12 batches, it happened 3% to 6% of the time.
+- **The report counts the skips that it leaves out once seven batches weren't skipped,** even if it's withheld for another reason. A follow-up's "No result" counts its one or two as well.
 - **Bean colors lie on one flat sheet in Oklab,** so two dials are enough to mix any average. In a harvest, a batch's colors form a ring on it, so the average is seldom any bean's color.
 - **The ring is tilted further than it was, but is no wider.** The tilt is what shows a pull by dark beans. A wider spread would help too, but in a harvest of older and newer batches, it gets a taste for brown blamed on darkness.
 - **Each kind is half of a batch.** Dark means darker than the median bean, central means within a circle that has about half of the patio's area, and clustered means in one of eight heaps.
 - **The estimate is a least-squares fit** of your mixes to the true averages and the four gaps in color between those halves. Each dial has its own reach and its own steady offset, so neither is blamed on a bean. Its wobble is judged separately too. The light dial has one offset for batches of strong contrast and one for weak, which keeps a taste for brown from passing for a pull by dark beans.
 - **The harvests' range for darkness is wider on the side toward 50%.** Weight on the very darkest beans moves a mix up to twice as far as the same weight on the whole dark half, and the mixes don't show which it was. So the range covers from half of the fitted pull to all of it, and the estimate is three quarters.
-- **A dial that's at an end is left out of the fit** for that batch, since the hand may have meant to go further. The batch keeps its points. A hand that often hits the ends may need a second harvest to get a report. One that hits an end nearly whenever the large beans lean one way gets none. The report gives the ends as its reason if either dial was at one in more than an eighth of the batches, unless every mix was the same color.
+- **A dial that's at an end is left out of the fit** for that batch, since the hand may have meant to go further. The batch keeps its points. A hand that often hits the ends may need a second harvest to get a report. One that hits an end nearly whenever the large beans lean one way gets none. The report gives the ends as its reason if either dial was at one in more than an eighth of the batches, unless every mix was the same color. Here and below, skips aren't among the batches.
 - **A slider is named** for its ends if it was at one in more than an eighth of the batches. It's named for not following if it fails the rule for "enough" both in the whole fit and by itself, since one bad dial can spoil the fit for the other. If no dial is named that way, failing either will do. With eight unsteady batches this can be wrong, but in the tests it's right at least nine times in ten.
 - **The first harvest is done after eight saved batches,** as the masthead counts them, even if two tabs played the same recipe.
 - **A follow-up's colors are two clumps, with strays,** in place of a ring. Each average is drawn by itself, so even the eighth could be in any corner.
 - **A follow-up's range is every whole share that its mixes don't rule out at 99%,** and at least 2 points each way. So it may be lopsided. Darkness needs no wider range here, since only hue shows its pull, and the darkest beans have the same hues as the rest of their half.
-- **If two tabs play the same batch of a follow-up,** both guesses are saved, and the first counts. A batch that's in play when another tab starts over is saved with its forgotten follow-up, and shows nowhere.
+- **If two tabs play the same batch of a follow-up,** both guesses are saved, and the first counts, even if it's a skip. A batch that's in play when another tab starts over is saved with its forgotten follow-up, and shows nowhere.
 - **Above the report, the masthead shows the harvest,** since "Rake another batch" deals for that. A follow-up's answers have a button back to the harvest too.
 - **Follow-ups are kept in the same notebook.** A tab that's still running a version from before them drops them if it saves.
 - **A range is a 99% interval for one reading of one kind.** "A hint" needs only two thirds of the evidence. With an unsteady hand, one harvest often can't tell.
@@ -157,7 +170,7 @@ It's all in site/src.
 | Dealing a batch | patio, scatter, recipe, dye, split, batch, traits |
 | Judging an eye | notebook, regression, weighing, findings, faults, and their words in feedback and summary |
 | Follow-ups | follow_up, outcome, standing |
-| Proofs about the recipes played | independence |
+| Proofs about the recipes played, and about skips | independence, skips |
 | Motion | rake, wheel, pose, scene |
 | State | round, game, luck |
 | The canvas | stage, paint_patio, paint_beans |
