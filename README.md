@@ -51,7 +51,9 @@ If you miss the look, lock in the bean as it started. A mix with both dials exac
 
 ## The rules, and how each is checked
 
-The proofs are about the values that the page works out, in calls that return. None says what a view or the canvas then draws, or that dealing ever finishes. Those about the page's handlers rest on Stet's experimental model of a page.
+The proofs are about the values that the page works out, in calls that return. None says that the page shows the right one, in the right words or picture, or that dealing ever finishes. Those about the page's handlers rest on Stet's experimental model of a page.
+
+**No share or range is proved to be right.** They come from *the fit*, which estimates each kind's *pull* on your mixes, give or take a *margin*. The proofs say when its figures are given, and which verdict goes with them. The figures themselves are only tested, with simulated players. REVIEWS.md has the known bugs.
 
 **Every bean is fully visible.**
 - Proved: every deal has 256 beans, and each bean's circle is on the patio and overlaps no other. For two seconds of the look's timeline, the scene has every bean on its spot, face up in its own color, and no rake.
@@ -80,14 +82,15 @@ The proofs are about the values that the page works out, in calls that return. N
 - Proved of every deal: each of the eight combinations of large or small, central or outer, and heaped or lone has 32 beans.
 - Proved of the eight recipes: the large beans lean toward each of four colors once with a strong contrast and once with a weak one. On each dial, the leans of the large, central and clustered beans, the whole batch's lean and the contrast are all uncorrelated. Among the recipes with the same colors, the large, central and clustered beans each take every lean as often as its opposite.
 - Proved of the recipes that have been played, if each was chosen after the last was saved, as in one tab: no recipe gets two plays ahead of another. So on each dial, the large beans lean each way, and any two of those five factors agree, in exactly half of the batches after a whole harvest. In between it's half, give or take two batches, so a harvest and a half is at worst 8 to 4. That counts skips too, so the rest may be less even.
-- Proved of any saved batches, however they got there: there are no findings until every recipe has been played or skipped, and the large beans have been measured as darker, paler, greener and browner than the small ones, each in **at least a quarter of the batches that weren't skipped**. Among the batches that count in the fit for a dial, each way has to be **at least an eighth**.
-- Proved: a finding is a clear pull exactly when its range leaves out a fair share, and even exactly when its range holds 50% and lies within 40% to 60%. Printing and drawing that range is only tested.
-- Only tested: that the page deals the recipe that's due, that dealt beans follow their recipe, measuring them, and the estimates and ranges themselves. Over all the beans played, size and color correlate by under 0.03 after one or two harvests, and under 0.2 in between. The fit allows for that: whichever part of a second harvest has been played, a steady player's shares stay within a point. A fair but unsteady player is wrongly blamed in at most 7% of the simulated harvests that get a report, and likewise after the most one-sided harvest and a half.
+- Proved of any saved batches, however they got there: no kind is judged until every recipe has been played or skipped, and the large beans have been measured as darker, paler, greener and browner than the small ones, each in **at least a quarter of the batches that weren't skipped**. Among the batches that count in the fit for a dial, each way has to be **at least an eighth**. That's all the independence that's proved once skips are left out.
+- Proved: a kind's verdict is "A clear pull" exactly when its range leaves out 50%, and "Even" exactly when its range holds 50% and lies within 40% to 60%.
+- Only tested: that the page deals the recipe that's due, that dealt beans follow their recipe, and measuring them. With no skips, size and color correlate by under 0.03 after one or two harvests, and under 0.2 in between. The fit allows for that: whichever part of a second harvest has been played, a steady player's shares stay within a point. A fair but unsteady player is wrongly blamed in at most 7% of the simulated harvests that get a report, and likewise after the most one-sided harvest and a half.
+- Skips leave the rest less even. In a trial, size and color correlated by up to 0.12 with one skip in a harvest, and 0.36 with half of two harvests skipped.
 
 **A follow-up is judged on its own batches alone, only when it's complete, and never changes what the harvests say.**
-- Proved: a follow-up has a result exactly when each of its eight recipes has been played or skipped, and every batch that counts was saved for that follow-up. Saving a guess for the harvest or for another follow-up doesn't change its result. Once it has one, nor does a further guess of its own. The follow-up that's due is never a complete one, and its next recipe is one that it lacks.
+- Proved: a follow-up is judged exactly when each of its eight recipes has been played or skipped. Every batch that counts was saved for that follow-up. Saving a guess for the harvest or for another follow-up doesn't change its result, and once it's been judged, no further guess does. The follow-up that's due is never a complete one, and its next recipe is one that it lacks.
 - Proved: the harvests' findings and the recipe that's due depend only on the harvests' batches, which a follow-up's guess leaves as they were.
-- Only tested: that each recipe's first guess counts, that results are listed in order, and all that the page shows and offers, including the masthead, "Your batches", two tabs, reloads and **Start over**.
+- Only tested: that each recipe's first guess counts, that a follow-up is judged for its own kind of bean, that each card lists its own results in order, and all that the page shows and offers, including the masthead, "Your batches", two tabs, reloads and **Start over**.
 
 **A follow-up varies size and color independently before it blames either.**
 - Proved of the recipes: the kind's half takes each of four colors twice, or for darkness is green four times and brown four times. In a Darkness follow-up, half of the beans of each size, position and crowding are picked to be dark.
@@ -95,8 +98,9 @@ The proofs are about the values that the page works out, in calls that return. N
 - Only tested: that dealt beans follow their recipe and pass those checks, that the halves differ at least 1.5 times as much as in a harvest, that the shades are many, and that an average doesn't go with its recipe.
 
 **A follow-up usually settles the question.**
-- Proved: a result with a share is a clear pull exactly when its range leaves out 50%. It has a share exactly when at most two batches were skipped, the rest varied as above, the mixes weren't all one color, the fit gives an answer, and its reaches are enough, by the harvests' rule below.
-- Proved: the headline's verdict on a kind, and the half that it names, follow that kind's latest follow-up with a result, as set out above. Its words are only tested.
+- Proved: a follow-up gives a share exactly when at most two batches were skipped, the rest varied as above, the mixes weren't all one color, the fit gives an answer, and the mixes followed the batches, by the harvests' rule below. It's then "A clear pull" exactly when its range leaves out 50%.
+- Not proved: that it settles anything. A range of 0% to 100% meets those proofs, and reads "No pull found". That does happen, even to an eye with a strong pull, and most often after skips.
+- Proved: given a kind's verdict from the harvests and a list of follow-ups, the latest one with a share changes that verdict as "Follow-ups" says. That the headline uses each kind's own list, and names the right half, is only tested.
 - Only tested: the share and the range themselves, in 600 runs from 40 follow-ups for each kind and eye. A longer trial had 6,000 runs from 400 follow-ups, with a wobble of 5%. An eye that counts the kind twice was caught 95% of the time, or 64% for darkness. A pull was wrongly found about 1% of the time, and 1.3% for an eye with a sudden edge in hue.
 - Only tested: with no wobble, reaches from 0.25 to 1.5 move a share by at most a point. In the longer trial, a hand that went twice too far got "No result" for its ends up to one time in five. A wobble of 5% gave "No result" about 4% of the time, and nearly half the time if the hand also went only halfway.
 - Only tested: with one or two skips, a fair eye still has a pull found in at most 3% of runs. But a real pull is found less often. In a trial of 1,000 runs for each kind, with a wobble of 5%, an eye that counts the kind twice was caught 82% of the time with one skip, and 50% with two. For darkness it was 44% and 22%. "No result" came about one time in ten with one skip, and one in five with two.
@@ -105,20 +109,20 @@ The proofs are about the values that the page works out, in calls that return. N
 - Only tested: each kind is caught in at least 70% of 600 runs, from 60 harvests. In a longer trial of 2,000 runs from 600 harvests, it was 100% for large and central beans, 84% for dark and 82% for clustered.
 
 **A taste in color isn't blamed on the wrong kind of bean, and the range for darkness holds the true share.**
-- Proved: each kind's range takes in the whole of its finding's margin. For darkness it also takes in half of any pull within that margin, to the nearest point.
+- Proved only of the range's width: it covers the fitted pull, give or take its margin. For darkness it also covers half of any pull in that span, to the nearest point.
 - Only tested, with simulated eyes that go by color alone, gradually or at a sudden edge, and up to nine times over. None of the tests' eyes gets size, position or crowding blamed. A taste for green or brown is blamed on darkness at most once in 40, and that holds for a gradual taste for brown when some of the batches are from the previous dealing. For a pull toward dark or pale, at least 98 of 100 ranges hold the share that the dark half really got.
 - A 99% range can still miss by the luck of the deal. In a longer trial, size or position was blamed in up to 3 notebooks in 1,000 from eyes with a sudden edge in hue, and about 1 in 100 from those with an edge on both dials.
 - Only tested: with one skip in a harvest, a taste for green or brown gets some kind blamed in at most 1% of notebooks. In a trial with half of two harvests skipped, eyes with an edge on both dials had size, position or crowding blamed in 3%.
 
 **An eye is judged only if the mixes have followed the batches.** A dial's *reach* is how far your hand turns it, as a fraction of the way from its start to the color that you saw. The rule for "enough" is that **each dial's fitted reach is more than a tenth, and more than twice its standard error.** Until then no kind gets a verdict or a share, and the report says why and what to do. The fit takes in every saved batch but the skips, so after many careless ones, **Start over** is the quickest way to a narrow range.
-- Proved: there are findings exactly when seven or more batches weren't skipped, those have varied as above, their mixes weren't all the same color, the fit gives an answer, and its reaches are enough. Each kind's pull is then the fit's own estimate to the nearest point, with a margin that's no narrower, for figures up to 10,000 points.
-- Only tested: the fit itself, including that it gives an answer for generated harvests, that its reaches and standard errors are right, and that the page shows no verdict or share when there are no findings, and gives the right reason and slider. Both halves of the rule are tried just either side of their edges, and on mixes that are random, that go backward or that leave one dial alone.
+- Proved: the kinds get verdicts exactly when seven or more batches weren't skipped, those have varied as above, their mixes weren't all the same color, the fit gives an answer, and its reaches are enough. Each kind's pull is then the fit's own estimate to the nearest point, with a margin that's no narrower, for figures up to 10,000 points.
+- Only tested: the fit itself, including that it gives an answer for generated harvests, that its reaches and standard errors are right, and that the page shows no verdict or share while the report is withheld, and gives the right reason and slider. Both halves of the rule are tried just either side of their edges, and on mixes that are random, that go backward or that leave one dial alone.
 
 **A steady habit of stopping short or overshooting doesn't change a share,** though it may widen the range. The habit may differ between the dials.
 - Only tested, with simulated players. With no wobble, reaches from 0.25 to 3 move no kind's pull by more than 2 points. With a wobble of 3% on one dial or both, and reaches from 0.4 to 1.8, at least 98% of the ranges hold the true share.
 
 **The scales are level unless the harvests give a hint or a clear pull.**
-- Proved of the pull that they're given. Drawing them is only tested.
+- Proved: the tilt that's worked out for a kind is zero unless it has a hint or a clear pull. That its scales show that tilt is only tested.
 
 **An untouched mix has no lean.**
 - Proved: a mix counts as untouched, and so gets no lean for any kind, exactly when both dials are at their start.
