@@ -35,3 +35,26 @@ I read the code and its claims, and simulated eyes with and without skips, in ha
 3. **Is a false blame rate of 4% to 5% acceptable after many skips?** An eye that counts only the darkest or the palest beans five times over had size, position or crowding blamed that often, with half of two harvests skipped. With no skips it was none in 1,000. Among the batches that counted, size and color correlated by up to 0.36.
 4. **Should a real mix at the start be a skip?** The large eye's true mix rounds to the start in about 1 Size follow-up in 150. After two real skips, that gives "No result".
 5. **Should a tap in the middle of the pad be a skip?** One pixel off center, both sliders still read their start, but the mix is (503, 500) and counts as a real guess.
+
+## 2027-01-09, of 42f60d7
+
+This looks where the review above didn't. Its two bugs are still in the code, which hasn't changed.
+
+In Chromium I tried two tabs, a frozen tab, going back to a cached page, seven kinds of damaged save, storage that's blocked or is cleared during a look, double presses, a large default font, and over a dozen window sizes. I read each batch's notes and sorted wheel against its beans. I also simulated eyes that go by distance, neighbors, area or an edge in color, wobbles of up to 12%, one wild mix, and up to 16 skips. Mixes are written as above, and are on the sliders' 1% steps.
+
+### Bug
+
+**1. In a follow-up, a note says that your mix leaned toward one half, just after saying that the halves were almost the same color.**
+
+- **Input.** With a harvest saved and `players.NoLuck`, press **Follow up Position**, which deals `batch.deal(:bourbon, 0, focus: :central)`. Mix (560, 500), as an eye does that counts central beans three times over, and nothing else. Lock in, and pick **Large**, then **Clustered**.
+- **Right answer.** No lean for either, as in "Your mix leaned toward neither." This batch is dealt so that size and crowding go with no color. The large beans differ from the small ones by (5, 8), which is under one step of either slider, while the mix is off by (131, 121). Even an eye that saw only the large beans would be off by just (3, 4), so the mix says nothing about size.
+- **What it did.** "The large beans were almost the same as the small ones. **Your mix leaned toward the large ones.**" Then, "The clustered beans were almost the same as the lone ones. **Your mix leaned toward the clustered ones.**"
+- **How often.** For a fair eye with a wobble of 5%, 68% to 78% of a follow-up's answers have such a note, in 800 batches of each kind. None of 800 harvest batches did. The report's shares aren't affected.
+
+### For the owner to decide
+
+1. **Should a Darkness follow-up miss an eye that's caught by the very darkest beans?** Take an eye with no wobble or skips that counts a bean five times over if it's in the darkest quarter of the dial. It gives the dark half 68% of its weight. One harvest read "A clear pull" in 316 of 400 runs, but a follow-up did in only 115. It read "No pull found" in 248, and "No result" in 37, blaming a slider for not following. Only 5 of the 248 are the last review's bug 1.
+2. **Should the wheel keep its four labels in a follow-up?** Two of its quarters, such as "Paler, greener" and "Darker, browner", then hold about 1 bean in 10 that's as labeled, against at least 6 in 10 in a harvest. In the batch above, dark green beans lie beside "Paler, greener". The test that pale beans sit at the top deals only harvests.
+3. **Should one kind's pull get a second kind named?** The halves are even, but heaps lie nearer the middle, and small beans pack closer. A steady eye whose weight falls off from the center, as a bell curve with a deviation of a fifth of the patio, also had Crowding read "A clear pull" in 58 of 100 runs of three harvests. One that weighs a bean by how many lie within 7% of the patio's width had Size read so in all 100. With a wobble of 2%, it was 6 and 24. The second kind's half really does get about 54%, though neither eye goes by that kind.
+4. **Should stopping short leave a share alone on the sliders too?** README.md says that reaches from 0.25 move no pull by more than 2 points. The sliders' steps break that. For the large eye with no wobble, some pull moved further in 257 of 400 harvests at a reach of 0.25, by up to 9 points, and in 29 at 0.5. The range for Size still held 75% in all but 2.
+5. **Should "Forget them" open right under "Start over"?** At 390 by 664 it does, if **Start over** has been scrolled to about 380 pixels from the top. A second tap there is ignored after 0.35 seconds, but after 0.45 it forgot every batch.
