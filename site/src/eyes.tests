@@ -3,7 +3,7 @@ import math
 import random { Rng }
 import ./batch { Batch }
 import ./follow_up
-import ./mix { Mix, Offset }
+import ./mix { Dial, Mix, Offset }
 import ./notebook { Gaps, Notebook, Trial }
 import ./recipe { Recipe }
 import ./traits { Trait }
@@ -81,6 +81,16 @@ pub fn followed_up(kind: Trait, seed: Int) -> List<Batch> {
 pub fn played(batches: [Batch], eye: fn(Batch) -> Mix) -> List<Trial> {
   batches.map(dealt => Trial(dealt, eye(dealt)))
 }
+
+// Plays each batch with the mix that's listed for it, as (warmth, light).
+pub fn mixed_as(batches: [Batch], mixes: [(Dial, Dial)]) -> List<Trial> {
+  List.filled_by(batches.size, i => Trial(batches[i], Mix {
+    warmth: mixes[i].0,
+    light: mixes[i].1,
+  }))
+}
+
+pub const skip: (Dial, Dial) = (500, 500)
 
 // Adds batches to whichever follow-ups of this kind are due, as the game does.
 pub fn add_all(edit book: Notebook, kind: Trait, trials: [Trial]) {

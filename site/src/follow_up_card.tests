@@ -1,8 +1,8 @@
 import test_tabs { BrowserTab, css, wait }
 import ./batch { Batch }
 import ./eyes {
-  add_all, eight, eight_untouched, favoring, followed_up, harvest, harvests, percentages, played,
-  reaching, skipping, with_large_pull,
+  add_all, eight, eight_untouched, favoring, followed_up, harvest, harvests, mixed_as, percentages,
+  played, reaching, skip, skipping, with_large_pull,
 }
 import ./luck { Luck }
 import ./mix { Mix }
@@ -160,11 +160,16 @@ test "a follow-up gets its result with two skips, but not with three" {
   expect later.texts(harvests_say) == before and later.count(css(".skips")) == 0
 }
 
-// The headline after these harvests, and these batches of Size follow-ups.
-fn headline_after(take book: Notebook, trials: [Trial]) -> Text {
+// The report after these harvests, and these batches of Size follow-ups.
+fn report_after(take book: Notebook, trials: [Trial]) -> BrowserTab {
   add_all(edit book, :large, trials)
   tab = open_with(book)
   tab.click("Your eye")
+  tab
+}
+
+fn headline_after(take book: Notebook, trials: [Trial]) -> Text {
+  tab = report_after(book, trials)
   headline = tab.texts(css("h2"))[0]
   tab.close()
   headline
@@ -193,6 +198,38 @@ test "a follow-up settles a hint, but a fair one doesn't undo the harvests' clea
   expect outcome.of(:large, halfway).excess() is some(range) and range.low <= -25 <= range.high
   expect headline_after(hinted, halfway) == "Small beans pull your eye"
   expect headline_after(blamed, halfway) == "Small beans pull your eye"
+}
+
+// Expects the latest Size follow-up to favor large beans, with a range that holds these shares.
+fn expect_latest(tab: BrowserTab, label: Str, shares: [Int]) {
+  sentence = tab.texts(css("#card-large li:last-child span"))[0]
+  expect results(tab, :large).last() == label and sentence.starts_with("Large beans got about")
+  [_, least, most, ..] = percentages(sentence) else panic("not three figures")
+  expect shares.all(share => least <= share <= most)
+}
+
+// These eyes count large beans three times over, and wobble by 2%.
+test "mixes that rule out a fair share are a clear pull, though they leave a far share open" {
+  trials = each(
+    mixed_as(followed_up(:large, 618), [
+      (760, 530), (720, 440), (720, 510), (670, 530), (480, 520), (410, 520), (500, 490),
+      (440, 550),
+    ]),
+    mixed_as(followed_up(:large, 669), [
+      (710, 520),
+      skip,
+      (720, 460),
+      skip,
+      (520, 510),
+      (460, 500),
+      (510, 460),
+      (460, 490),
+    ]),
+  )
+
+  tab = report_after(harvest(1, fair), eight(:large, 3.0) + trials)
+  expect_latest(tab, "A clear pull", [75])
+  expect tab.texts(css("h2")) == ["Large beans pull your eye"]
 }
 
 test "a report that's withheld keeps its headline, though a follow-up finds a pull" {
