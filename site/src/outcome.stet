@@ -32,6 +32,15 @@ pub fn of(kind: Trait, played: [Trial]) -> Outcome {
       and (result is :clear_pull(_)) == (range.low > 0 or range.high < 0)
   }
 
+  // The range goes at least 2 points each way. Beyond that, it holds a fair share exactly when the
+  // mixes leave one open.
+  claim if result.excess() is some(range) and weighing.best_fit(trials, focus: kind) is some(fit) {
+    range.low <= max(range.likely - 2, -50)
+      and range.high >= min(range.likely + 2, 50)
+      and (range.low <= 0 <= range.high)
+        == (range.likely.abs() <= 2 or not weighing.rules_out(trials, kind, fit, 0))
+  }
+
   // There's a share exactly when the batches have varied, and the mixes have followed them.
   claim (result.excess() is not none)
     == (count_skips(played) <= 2
