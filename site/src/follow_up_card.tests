@@ -208,27 +208,25 @@ fn expect_latest(tab: BrowserTab, label: Str, shares: [Int]) {
   expect shares.all(share => least <= share <= most)
 }
 
-// These eyes count large beans three times over, and wobble by 2%.
+// These eyes count large beans three times over, and wobble by 2%. The second is one of the few
+// whose mixes rule out the true share too, by a point.
 test "mixes that rule out a fair share are a clear pull, though they leave a far share open" {
-  trials = each(
-    mixed_as(followed_up(:large, 618), [
-      (760, 530), (720, 440), (720, 510), (670, 530), (480, 520), (410, 520), (500, 490),
-      (440, 550),
-    ]),
-    mixed_as(followed_up(:large, 669), [
-      (710, 520),
-      skip,
-      (720, 460),
-      skip,
-      (520, 510),
-      (460, 500),
-      (510, 460),
-      (460, 490),
-    ]),
-  )
-
+  whole = mixed_as(followed_up(:large, 618), [
+    (760, 530), (720, 440), (720, 510), (670, 530), (480, 520), (410, 520), (500, 490), (440, 550),
+  ])
+  with_skips = mixed_as(followed_up(:large, 669), [
+    (710, 520),
+    skip,
+    (720, 460),
+    skip,
+    (520, 510),
+    (460, 500),
+    (510, 460),
+    (460, 490),
+  ])
+  (trials, share) = each((whole, 75), (with_skips, 78))
   tab = report_after(harvest(1, fair), eight(:large, 3.0) + trials)
-  expect_latest(tab, "A clear pull", [75])
+  expect_latest(tab, "A clear pull", [share])
   expect tab.texts(css("h2")) == ["Large beans pull your eye"]
 }
 

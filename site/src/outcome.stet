@@ -106,30 +106,37 @@ fn leans_both_ways(kind: Trait, for_warmth: [Trial], for_light: [Trial], one_in:
     and (kind == :dark or goes_both_ways(for_light.map(trial => trial.gap(kind).light), one_in))
 }
 
-// The range has every whole share that the mixes don't rule out. Darkness needs no wider one, as it
-// does in a harvest: the dark half's hue is the same for its darkest beans as for the rest.
+// The range runs out from the estimate, and stops at the first share each way that the mixes rule
+// out. Further shares can look open again, but only since a hand that went backward would fit them.
+//
+// Darkness needs no wider range, as it does in a harvest: the dark half's hue is the same for its
+// darkest beans as for the rest.
 fn measure(kind: Trait, trials: [Trial], fit: Fit) -> Excess {
   likely = (100.0 * fit.pulls[0].value).round().to_int_clamped(-50, 50)
   is_ruled_out = weighing.rules_out(trials, kind, fit, _)
-  Excess {
-    low: last_kept(max(likely - least_margin, -50), -50, is_ruled_out),
-    likely,
-    high: last_kept(min(likely + least_margin, 50), 50, is_ruled_out),
-  }
+  var low = max(likely - least_margin, -50), high = min(likely + least_margin, 50)
+
+  // A verdict rests on a fair share, so that's never left out without being tried.
+  if not is_ruled_out(0) { (low, high) = (min(low, 0), max(high, 0)) }
+  Excess { low: last_kept(low, -50, is_ruled_out), likely, high: last_kept(high, 50, is_ruled_out) }
 }
 
-// Finds how far a range goes from `start` toward `limit`, by halving.
+// Finds how far a range goes from `start` toward `limit`.
 fn last_kept(start: Int, limit: Int, is_ruled_out: fn(Int) -> Bool) -> Int {
   claim min(start, limit) <= result <= max(start, limit)
+  claim every share in min(start, result)..=max(start, result) {
+    share == start or not is_ruled_out(share)
+  }
 
-  if not is_ruled_out(limit) { return limit }
-  var kept = start, refused = limit
-  while (refused - kept).abs() > 1 {
+  step = if start < limit { 1 } else { -1 }
+  var kept = start
+  while kept != limit and not is_ruled_out(kept + step) {
     invariant min(start, limit) <= kept <= max(start, limit)
-    invariant min(start, limit) <= refused <= max(start, limit)
+    invariant every share in min(start, kept)..=max(start, kept) {
+      share == start or not is_ruled_out(share)
+    }
 
-    middle = (kept + refused) / 2
-    if is_ruled_out(middle) { refused = middle } else { kept = middle }
+    kept += step
   }
 
   kept
