@@ -12,6 +12,7 @@ import ./players {
   turn_dials,
 }
 import ./outcome
+import ./recipe { Recipe }
 
 with test_tabs, Luck = ClockLuck {}
 
@@ -228,6 +229,21 @@ test "mixes that rule out a fair share are a clear pull, though they leave a far
   tab = report_after(harvest(1, fair), eight(:large, 3.0) + trials)
   expect_latest(tab, "A clear pull", [share])
   expect tab.texts(css("h2")) == ["Large beans pull your eye"]
+}
+
+// The eye counts large beans nine times over, and the hand goes 1.3 and 0.4 of the way. In these
+// deals, the average is green just when the large beans are brown.
+test "a steady eye gets its share, though the averages happen to run against the large beans" {
+  batches = List.filled_by(
+    8,
+    i => batch.deal(Recipe.all[i], 8 * [14, 19, 24, 0, 17, 23, 7, 2][i] + i, focus: :large),
+  )
+  trials = mixed_as(batches, [
+    (672, 520), (656, 358), (588, 394), (613, 528), (373, 552), (319, 373), (364, 483), (421, 608),
+  ])
+  tab = report_after(harvest(1, fair), trials)
+  expect_latest(tab, "A clear pull", [90])
+  expect not tab.screen().contains("Green to Brown") and not tab.screen().contains("Dark to Pale")
 }
 
 test "a report that's withheld keeps its headline, though a follow-up finds a pull" {
