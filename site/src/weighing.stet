@@ -71,13 +71,53 @@ pub fn best_fit(trials: [Trial], focus: Trait? = none) -> Fit? {
   }
 
   readings = readings_of(trials, focus)
+  first = fit_from(Axis.all.map(_ => 1.0), readings, focus)
+  if first is some(fit) and fit.reaches.all(is_following) and has_settled(fit, readings) {
+    return first
+  }
+
+  // If the averages happen to go with a kind's color, the rounds can wander off from equal reaches.
+  // So before a dial is doubted, they start again from the reach that each shows by itself.
+  alone = Axis.all.map(axis => reach_alone(trials, axis, focus)?.value else 1.0)
+  fits = [first, fit_from(alone, readings, focus)].filter_map(fit => fit)
+  fits.min_by(fit => squared_error(fit, readings).ordered_bits())
+}
+
+// Improves on a first guess of these reaches, and of no pulls.
+fn fit_from(reaches: [F64], readings: [Reading], focus: Trait?) -> Fit? {
+  require reaches.size == 2
+  claim if result is some(fit) {
+    fit.pulls.size == kinds_in(focus).size and fit.reaches.size == 2
+  }
+
   var fit = Fit {
     pulls: kinds_in(focus).map(_ => Estimate { value: 0.0 }),
-    reaches: Axis.all.map(_ => Estimate { value: 1.0 }),
+    reaches: reaches.map(value => Estimate { value }),
   }
 
   for _ in 0..rounds { fit = try improved(fit, readings) }
   fit
+}
+
+// Whether another round would move no pull by as much as a tenth of a point.
+fn has_settled(fit: Fit, readings: [Reading]) -> Bool {
+  next = improved(fit, readings) else return false
+  every i in 0..fit.pulls.size { (next.pulls[i].value - fit.pulls[i].value).abs() < 0.001 }
+}
+
+// How much of the turns a fit leaves unexplained, once each condition has its offset.
+fn squared_error(fit: Fit, readings: [Reading]) -> F64 {
+  values = fit.pulls.map(pull => pull.value)
+  math.sum_of(Condition.all, condition => {
+    errors = readings.filter(reading => reading.condition == condition).map(reading => {
+      seen = reading.average + math.dot(values, reading.gaps)
+      reading.turn - fit.reaches[Int(reading.axis)].value * seen
+    })
+
+    if errors.is_empty() { return 0.0 }
+    offset = math.sum(errors) / F64(errors.size)
+    math.sum_of(errors, error => (error - offset).powi(2))
+  })
 }
 
 // Whether a follow-up's mixes rule out this pull, in points, at 99%. Doubt about the reaches
@@ -99,10 +139,13 @@ fn is_following(reach: Estimate) -> Bool {
 
 pub fn Fit.follows(self, axis: Axis) -> Bool { is_following(@reaches[Int(axis)]) }
 
-// Whether a dial has followed the batches, going by its own readings. Those are too few to fit
-// every pull to, so this allows only for an offset in each contrast, and for a kind that's followed
-// up.
 pub fn follows_alone(trials: [Trial], axis: Axis, focus: Trait?) -> Bool {
+  reach_alone(trials, axis, focus) is some(reach) and is_following(reach)
+}
+
+// A dial's reach, going by its own readings. Those are too few to fit every pull to, so this allows
+// only for an offset in each contrast, and for a kind that's followed up.
+fn reach_alone(trials: [Trial], axis: Axis, focus: Trait?) -> Estimate? {
   // A pull by dark beans is already in the offsets.
   kinds: List<Trait> = if focus is some(kind) and kind != :dark { [kind] } else { [] }
   observations = trials.filter_map(trial => {
@@ -113,7 +156,7 @@ pub fn follows_alone(trials: [Trial], axis: Axis, focus: Trait?) -> Bool {
     }
   })
 
-  regression.fit(observations, fewest_to_spare: 2) is some(estimates) and is_following(estimates[0])
+  (try regression.fit(observations, fewest_to_spare: 2))[0]
 }
 
 // A dial that was at an end doesn't count, since the hand may have meant to go further.
