@@ -246,6 +246,30 @@ test "a steady eye gets its share, though the averages happen to run against the
   expect not tab.screen().contains("Green to Brown") and not tab.screen().contains("Dark to Pale")
 }
 
+test "a follow-up that settles nothing reads Can't tell, and doesn't overrule one that did" {
+  set_time_limit(2m)
+  vague = mixed_as(followed_up(:large, 3), [
+    (650, 450),
+    skip,
+    (400, 300),
+    (490, 450),
+    (300, 490),
+    (280, 520),
+    skip,
+    (470, 660),
+  ])
+  tab = report_after(harvest(1, fair), eight(:large, 3.0) + vague)
+  expect_latest(tab, "Can't tell", [50, 75])
+  sentence = tab.texts(css("#card-large li span"))[1]
+  expect percentages(sentence)[0] == 62 and sentence.ends_with(" 2 skipped batches are left out.")
+  expect tab.texts(css("h2")) == ["Large beans pull your eye"]
+  tab.close()
+
+  later = report_after(harvest(1, fair), eight(:large, 3.0) + vague + eight(:large, 1.0))
+  expect results(later, :large) == ["A clear pull", "Can't tell", "No pull found"]
+  expect later.texts(css("h2")) == ["Your eye weighs the beans evenly"]
+}
+
 test "a report that's withheld keeps its headline, though a follow-up finds a pull" {
   expect headline_after(harvest(1, _ => Mix { warmth: 510, light: 500 }), eight(:large, 3.0))
     == "Your mixes haven't followed the batches"
