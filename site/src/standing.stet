@@ -40,3 +40,20 @@ pub fn of(found: Finding, outcomes: [Outcome]) -> Standing {
 spec fn is_no_result(found: Outcome) -> Bool {
   found is :withheld(_) | :too_many_skipped | :unvaried
 }
+
+// An eye that counts one half three times over gives it 25 points more than its share.
+spec fn is_settled(found: Outcome) -> Bool {
+  found.excess() is some(range)
+    and (range.low > 0 or range.high < 0 or (-25 < range.low and range.high < 25))
+}
+
+// A follow-up changes the headline only if it finds a pull, or rules out a threefold one both ways.
+pub proof fn heeds_only_the_settled(
+  found: Finding,
+  earlier: [Outcome],
+  all: [Outcome],
+  latest: Outcome,
+) {
+  require all == earlier + [latest]
+  claim of(found, all) == of(found, earlier) or is_settled(latest)
+}
