@@ -5,19 +5,38 @@ import ./notebook { Trial, count_skips, unskipped }
 import ./traits { Trait }
 import ./weighing { Axis, Fit }
 
+// An eye that counts one half three times over gives it this many points beyond its fair share.
+const threefold = 25
+
+pub type Uneven = Excess where it.low > 0 or it.high < 0
+pub type NearlyEven = Excess where -threefold < it.low <= 0 <= it.high < threefold
+
 // Batches that the game has dealt are never `unvaried`, but saved text can hold anything.
 pub type Outcome =
-  | clear_pull(Excess)
-  | no_pull(Excess)
+  | clear_pull(Uneven)
+  | no_pull(NearlyEven)
+  | cant_tell(Excess)
   | withheld(Faults)
   | too_many_skipped
   | unvaried
 
 pub fn Outcome.excess(self) -> Excess? {
   match self {
-    :clear_pull(excess) | :no_pull(excess) => excess
+    :clear_pull(uneven) => uneven
+    :no_pull(near) => near
+    :cant_tell(range) => range
     else => none
   }
+}
+
+pub fn of_range(range: Excess) -> Outcome {
+  claim result.excess() == range
+  claim (result is :clear_pull(_)) == (range.low > 0 or range.high < 0)
+  claim (result is :cant_tell(_))
+    == (range.low <= 0 <= range.high and (range.low <= -25 or 25 <= range.high))
+
+  if Uneven.of(range) is some(uneven) { return :clear_pull(uneven) }
+  if NearlyEven.of(range) is some(near) { :no_pull(near) } else { :cant_tell(range) }
 }
 
 pub const most_skips = 2
@@ -41,6 +60,16 @@ pub fn of(kind: Trait, played: [Trial]) -> Outcome {
         == (range.likely.abs() <= 2 or not weighing.rules_out(trials, kind, fit, 0))
   }
 
+  // Where it holds a fair share, no pull is found exactly when the mixes also rule out a threefold
+  // one both ways, with the estimate more than 2 points from either.
+  claim if result.excess() is some(range) and weighing.best_fit(trials, focus: kind) is some(fit) {
+    (result is :no_pull(_))
+      == (range.low <= 0 <= range.high
+        and range.likely.abs() < 23
+        and weighing.rules_out(trials, kind, fit, -25)
+        and weighing.rules_out(trials, kind, fit, 25))
+  }
+
   // There's a share exactly when the batches have varied, and the mixes have followed them.
   claim (result.excess() is not none)
     == (count_skips(played) <= 2
@@ -56,8 +85,7 @@ pub fn of(kind: Trait, played: [Trial]) -> Outcome {
       and not faults.is_one_color(mixed)
       and weighing.best_fit(mixed, focus: kind) is some(fit)
       and Axis.all.all(axis => fit.follows(axis)) {
-    range = measure(kind, mixed, fit)
-    return if range.low <= 0 <= range.high { :no_pull(range) } else { :clear_pull(range) }
+    return of_range(measure(kind, mixed, fit))
   }
 
   :withheld(faults.of(mixed, focus: kind))
@@ -116,8 +144,14 @@ fn measure(kind: Trait, trials: [Trial], fit: Fit) -> Excess {
   is_ruled_out = weighing.rules_out(trials, kind, fit, _)
   var low = max(likely - least_margin, -50), high = min(likely + least_margin, 50)
 
-  // A verdict rests on a fair share, so that's never left out without being tried.
+  // A verdict rests on a fair share, and failing that on the threefold ones. So those are never
+  // left out without being tried.
   if not is_ruled_out(0) { (low, high) = (min(low, 0), max(high, 0)) }
+  if low <= 0 <= high {
+    if not is_ruled_out(-threefold) { low = min(low, -threefold) }
+    if not is_ruled_out(threefold) { high = max(high, threefold) }
+  }
+
   Excess { low: last_kept(low, -50, is_ruled_out), likely, high: last_kept(high, 50, is_ruled_out) }
 }
 

@@ -64,6 +64,10 @@ fn unsteady_outcomes(
 
 fn count_clear(outcomes: [Outcome]) -> Int { outcomes.count(found => found is :clear_pull(_)) }
 
+fn count_holding_fair(outcomes: [Outcome]) -> Int {
+  outcomes.count(found => found is :no_pull(_) | :cant_tell(_))
+}
+
 // Each eye has 600 runs, from 40 follow-ups.
 test "a follow-up catches an eye that counts its kind twice, and seldom any other" {
   set_time_limit(3m)
@@ -81,7 +85,7 @@ test "a follow-up catches an eye that counts its kind twice, and seldom any othe
     times = if other == kind { 1.0 } else { 3.0 }
     outcomes =
       unsteady_outcomes(kind, all, it => played(it, dealt => favoring(dealt, other, times)))
-    expect count_clear(outcomes) <= 18 and outcomes.count(found => found is :no_pull(_)) >= 540
+    expect count_clear(outcomes) <= 18 and count_holding_fair(outcomes) >= 540
   }
 
   for times in [3.0, 1.0 / 3.0] {
@@ -89,7 +93,7 @@ test "a follow-up catches an eye that counts its kind twice, and seldom any othe
       played_by_color(it, color => rising(color.warmth, times)).trials
     })
 
-    expect count_clear(outcomes) <= 18 and outcomes.count(found => found is :no_pull(_)) >= 540
+    expect count_clear(outcomes) <= 18 and count_holding_fair(outcomes) >= 540
   }
 }
 
@@ -209,4 +213,28 @@ test "skips don't get a pull found in a fair eye any more often than 3%" {
   }
 
   expect wronged.all(count => count <= 18)
+}
+
+// Each eye has 1,000 runs, from 40 follow-ups.
+test "with two skips, a threefold pull by large beans is usually clear, and seldom denied" {
+  set_time_limit(2m)
+  var rng = random.new(9), pulled = List<Outcome>(), fair = List<Outcome>()
+  for seed in 0..40 {
+    batches = followed_up(:large, seed)
+    for times in [3.0, 1.0] {
+      seen = played(batches, dealt => favoring(dealt, :large, times))
+      for _ in 0..25 {
+        trials = remixed(seen, guess => nudged(guess, 50.0 * rng.normal(), 50.0 * rng.normal()))
+        var places = List.filled_by(8, i => i)
+        rng.shuffle(edit places)
+        found = of(:large, skipping(trials, places[..2]))
+        if times == 3.0 { pulled.push(found) } else { fair.push(found) }
+      }
+    }
+  }
+
+  ranges = pulled.filter_map(found => found.excess())
+  expect count_clear(pulled) >= 750 and pulled.count(found => found is :no_pull(_)) <= 20
+  expect 100 * ranges.count(range => range.low <= 25 <= range.high) >= 97 * ranges.size
+  expect count_clear(fair) <= 30
 }

@@ -73,12 +73,15 @@ view Method() {
     <p>
       "A follow-up is judged on its own batches, once all eight are played, and never changes the "
       "harvests' figures. It finds a clear pull when its 99% range leaves out 50%. “No pull found” "
-      "means that the range holds 50%, so a small pull may remain. There's no result if your mixes "
-      "didn't follow the batches, or went to the ends of the sliders."
+      "means that the range holds 50%, but neither 25% nor 75%, so a small pull may remain. “Can't "
+      "tell” means that it holds 50% and one of those too, so one half may still count three times "
+      "over. There's no result if your mixes didn't follow the batches, or went to the ends of the "
+      "sliders."
     </p>
     <p>
-      "The headline heeds each kind's latest follow-up that has a result. A clear pull there is named, "
-      "whatever the harvests say. Finding none drops a hint, but not a clear pull from the harvests."
+      "The headline heeds each kind's latest follow-up, passing over any that can't tell or has no "
+      "result. A clear pull there is named, whatever the harvests say. Finding none drops a hint, but "
+      "not a clear pull from the harvests."
     </p>
     <p>
       "If you miss a look, lock in the bean as it started, and that batch is skipped. It keeps its "

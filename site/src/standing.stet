@@ -9,11 +9,11 @@ pub data Standing { kind: Trait, verdict: Verdict, pull: Int }
 // `outcomes` are those of the kind's follow-ups, oldest first.
 pub fn of(found: Finding, outcomes: [Outcome]) -> Standing {
   spec by_harvests = Standing { kind: found.kind, verdict: found.verdict(), pull: found.pull }
-  claim if outcomes.all(is_no_result) { result == by_harvests }
+  claim if outcomes.all(is_passed_over) { result == by_harvests }
 
-  // The latest follow-up with a result decides, except that it can't undo a harvest's clear pull.
+  // The latest of the others decides, except that it can't undo a harvest's clear pull.
   claim every i, latest in outcomes {
-    if every later in i + 1..outcomes.size { is_no_result(outcomes[later]) } {
+    if every later in i + 1..outcomes.size { is_passed_over(outcomes[later]) } {
       match latest {
         :clear_pull(range) => result
           == Standing { ..by_harvests, verdict: :blamed, pull: range.likely }
@@ -28,7 +28,7 @@ pub fn of(found: Finding, outcomes: [Outcome]) -> Standing {
   claim if found.verdict() == :blamed { result.verdict == :blamed }
   claim if result.verdict == :even { found.verdict() == :even }
 
-  (verdict, pull) = match outcomes.last_where(it => it.excess() is not none) {
+  (verdict, pull) = match outcomes.last_where(it => it is :clear_pull(_) | :no_pull(_)) {
     some(:clear_pull(range)) => (Verdict.blamed, range.likely)
     some(:no_pull(_)) if found.verdict() == :suspected => (Verdict.unclear, found.pull)
     else => (found.verdict(), found.pull)
@@ -37,8 +37,8 @@ pub fn of(found: Finding, outcomes: [Outcome]) -> Standing {
   Standing { kind: found.kind, verdict, pull }
 }
 
-spec fn is_no_result(found: Outcome) -> Bool {
-  found is :withheld(_) | :too_many_skipped | :unvaried
+spec fn is_passed_over(found: Outcome) -> Bool {
+  found is :cant_tell(_) | :withheld(_) | :too_many_skipped | :unvaried
 }
 
 // An eye that counts one half three times over gives it 25 points more than its share.

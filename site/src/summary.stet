@@ -58,12 +58,15 @@ fn weight_given(kind: Trait, excess: Excess) -> Text {
 pub table outcome_label(found: Outcome) -> Str {
   :clear_pull(_)                                 => "A clear pull"
   :no_pull(_)                                    => "No pull found"
+  :cant_tell(_)                                  => "Can't tell"
   :withheld(_) or :too_many_skipped or :unvaried => "No result"
 }
 
 pub fn outcome_detail(kind: Trait, found: Judged) -> Text {
   said = match found.outcome {
-    :clear_pull(excess) | :no_pull(excess) => weight_given(kind, excess)
+    :clear_pull(uneven) => weight_given(kind, uneven)
+    :no_pull(near) => weight_given(kind, near)
+    :cant_tell(range) => weight_given(kind, range)
     :withheld(dials) => blame(dials)
     :too_many_skipped =>
       return "{found.skips} batches were skipped, and a result allows for only {most_skips}."

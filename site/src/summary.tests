@@ -31,6 +31,24 @@ test "each kind's follow-ups bear on that kind alone" {
     == "Outer beans may be pulling your eye"
 }
 
+test "a range that holds 50% drops a hint only if it leaves out 25% and 75%" {
+  (hint, dropped) = ("Large beans may be pulling your eye", "No kind of bean stands out yet")
+  (least, most, reads, heads) = each(
+    (45, 75, "Can't tell", hint),
+    (25, 55, "Can't tell", hint),
+    (50, 100, "Can't tell", hint),
+    (26, 74, "No pull found", dropped),
+    (51, 100, "A clear pull", "Large beans pull your eye"),
+  )
+
+  latest = outcome.of_range(Excess { low: least - 50, likely: 3, high: most - 50 })
+  harvests_say = [
+    found(:large, 18, 20), found(:dark, 0, 3), found(:central, 0, 3), found(:clustered, 0, 3),
+  ]
+  expect outcome_label(latest) == reads
+  expect headline(harvests_say, outcomes: [[latest], [], [], []]) == heads
+}
+
 expect detail(found(:large, -20, 12))
   == "Small beans got about 70% of your weight, and very likely 58% to 82%."
 
