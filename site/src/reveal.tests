@@ -1,9 +1,12 @@
 import test_tabs { BrowserTab, css, wait }
 import ./batch
+import ./eyes { harvest }
 import ./luck { Luck }
 import ./mix { Mix }
 import ./notebook { Trial }
-import ./players { NoLuck, color_of, lock_in, look, opaque, open_game, saved_trials, turn_dials }
+import ./players {
+  NoLuck, color_of, lock_in, look, opaque, open_game, open_with, saved_trials, turn_dials,
+}
 import ./pose
 
 with test_tabs, Luck = NoLuck {}
@@ -125,4 +128,32 @@ test "one step of either slider gives a mix its lean, and it isn't skipped" {
   leans = ["the small ones", "neither", "neither", "the lone ones"]
   expect notes(tab) == List.filled_by(4, i => "{differences[i]} Your mix leaned toward {leans[i]}.")
   expect not tab.screen().contains("skipped") and not saved_trials(tab)[0].is_skipped()
+}
+
+// This deals `batch.deal(:bourbon, 0, focus: :central)`.
+fn answer_position_follow_up(guess: Mix) -> BrowserTab {
+  tab = open_with(harvest(1, dealt => mix.nearest(dealt.average)))
+  tab.click("Your eye")
+  look(tab, "Follow up Position")
+  turn_dials(tab, guess)
+  lock_in(tab)
+  tab
+}
+
+test "a mix leans toward neither of two halves that were almost the same" {
+  set_time_limit(2m)
+  (guess, for_alike, for_central) = each(
+    (
+      Mix { warmth: 560, light: 500 },
+      "Your mix leaned toward neither.",
+      "Your mix leaned toward the central ones.",
+    ),
+    (mix.middle, "Your bean was left as it started.", "Your bean was left as it started."),
+  )
+
+  [large, _, central, clustered] =
+    notes(answer_position_follow_up(guess)) else panic("not four notes")
+  expect large == "The large beans were almost the same as the small ones. {for_alike}"
+  expect clustered == "The clustered beans were almost the same as the lone ones. {for_alike}"
+  expect central == "The central beans were paler and browner than the outer ones. {for_central}"
 }
