@@ -44,6 +44,9 @@ type Leaning = toward | away | neither | untouched
 fn leaning_of(trial: Trial, kind: Trait) -> Leaning {
   claim (result == :untouched) == (trial.guess.warmth == 500 and trial.guess.light == 500)
 
+  // A lean is only named between halves whose colors the note tells apart.
+  claim if comparison(trial.gap(kind)) == "almost the same as" { result is :neither | :untouched }
+
   if trial.is_skipped() { :untouched } else { leaning(trial.error(), trial.gap(kind)) }
 }
 
