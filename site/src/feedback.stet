@@ -17,6 +17,10 @@ table grade_for_tenths(tenths: Int) -> Str {
 // A smaller turn of a dial than this isn't worth a word.
 const noticeable = 20
 
+fn is_noticeable(offset: Offset) -> Bool {
+  max(offset.warmth.abs(), offset.light.abs()) >= noticeable
+}
+
 // Describes one color beside another, as in "darker and greener than".
 pub fn comparison(offset: Offset) -> Text {
   var words = List<Text>()
@@ -50,9 +54,9 @@ fn leaning_of(trial: Trial, kind: Trait) -> Leaning {
   if trial.is_skipped() { :untouched } else { leaning(trial.error(), trial.gap(kind)) }
 }
 
-// An error leans along a gap if it's noticeable, and within 60 degrees of the gap's direction.
+// An error leans along a gap if both are noticeable, and their directions are within 60 degrees.
 fn leaning(error: Offset, gap: Offset) -> Leaning {
-  if max(error.warmth.abs(), error.light.abs()) < noticeable { return :neither }
+  if not is_noticeable(error) or not is_noticeable(gap) { return :neither }
   along = dot(error, gap)
   if 4 * along * along <= dot(error, error) * dot(gap, gap) { return :neither }
   if along > 0 { :toward } else { :away }

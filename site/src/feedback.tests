@@ -13,3 +13,10 @@ test "an error leans along a gap only if it's large enough and points that way" 
   expect leaning(Offset { warmth: -50, light: 0 }, gap) == :away
   expect leaning(Offset { warmth: 10, light: 0 }, gap) == :neither
 }
+
+test "a gap has to be worth a word for an error to lean along it" {
+  error = Offset { warmth: 100, light: 100 }
+  expect leaning(error, Offset { warmth: 19, light: 19 }) == :neither
+  expect leaning(error, Offset { warmth: 20, light: 0 }) == :toward
+  expect leaning(error, Offset { warmth: 0, light: -20 }) == :away
+}
