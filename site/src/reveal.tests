@@ -157,3 +157,13 @@ test "a mix leans toward neither of two halves that were almost the same" {
   expect clustered == "The clustered beans were almost the same as the lone ones. {for_alike}"
   expect central == "The central beans were paler and browner than the outer ones. {for_central}"
 }
+
+test "a follow-up's wheel has only the labels that fit, and the next harvest's has all four" {
+  set_time_limit(2m)
+  tab = answer_position_follow_up(Mix { warmth: 560, light: 500 })
+  expect tab.texts(css(".corner")) == ["Paler, browner", "Darker, greener"]
+  look(tab, "Back to the harvest")
+  lock_in(tab)
+  expect tab.texts(css(".corner"))
+    == ["Paler, greener", "Paler, browner", "Darker, greener", "Darker, browner"]
+}
