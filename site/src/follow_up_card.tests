@@ -13,6 +13,7 @@ import ./players {
 }
 import ./outcome
 import ./recipe { Recipe }
+import ./wheel
 
 with test_tabs, Luck = ClockLuck {}
 
@@ -93,6 +94,41 @@ test "a follow-up shows nothing until its eighth batch, and leaves the harvests 
   saved = saved_book(tab)
   expect saved.trials[..11] == book.trials and saved.follow_ups.size == 8
   expect saved.trials.size == 12 and book.times_played(saved.trials[11].recipe) == 1
+}
+
+// This goes by each label's words, and by the quarter of the canvas that it's drawn in.
+fn expect_labels_to_fit(tab: BrowserTab, dealt: Batch) {
+  (patio, boxes) = (tab.bounding_box(css("#patio")), tab.bounding_boxes(css(".corner")))
+  expect boxes.size >= 2
+  for i, words in tab.texts(css(".corner")) {
+    is_top = boxes[i].y < patio.y + patio.height / 2.0
+    is_left = boxes[i].x < patio.x + patio.width / 2.0
+    var seated = 0, fitting = 0
+    for at, seat in wheel.seat_beans(dealt) {
+      if (seat.y() < 500.0) != is_top or (seat.x() < 500.0) != is_left { continue }
+      offset = mix.nearest(dealt.beans[at].shade).offset_from(fair(dealt))
+      seated += 1
+      if (if words.starts_with("Paler") { offset.light > 0 } else { offset.light < 0 })
+          and (if words.ends_with("browner") { offset.warmth > 0 } else { offset.warmth < 0 }) {
+        fitting += 1
+      }
+    }
+
+    expect 2 * fitting > seated
+  }
+}
+
+test "in 20 batches of each kind of follow-up, two labels or more show, and each fits its quarter" {
+  set_time_limit(5m)
+  kind = each(Trait.all)
+  tab = open_with(harvest(1, fair))
+  for _ in 0..20 {
+    tab.click("Your eye")
+    dealt = next_deal(tab, kind)
+    look(tab, offers(tab)[Int(kind)])
+    lock_in(tab)
+    expect_labels_to_fit(tab, dealt)
+  }
 }
 
 test "a kind's results stay listed in order, and each says how many skips it left out" {
