@@ -5,6 +5,7 @@ import ./paint_beans { paint_beans }
 import ./paint_patio { paint_ground, paint_rake }
 import ./patio
 import ./pose
+import ./recipe { Lean }
 import ./scene
 import ./wheel
 
@@ -37,11 +38,22 @@ pub view Stage() {
 }
 
 view WheelLabels() {
+  live labeled =
+    Lean.all.filter(way => game.dealt_for is none or wheel.is_as_labeled(game.dealt, @seats, way))
+
   <div class="labels">
-    <span class="corner top left">"Paler, " <br/> "greener"</span>
-    <span class="corner top right">"Paler, " <br/> "browner"</span>
-    <span class="corner bottom left">"Darker, " <br/> "greener"</span>
-    <span class="corner bottom right">"Darker, " <br/> "browner"</span>
+    if @labeled.has(:pale_green) {
+      <span class="corner top left">"Paler, " <br/> "greener"</span>
+    }
+    if @labeled.has(:straw) {
+      <span class="corner top right">"Paler, " <br/> "browner"</span>
+    }
+    if @labeled.has(:dark_green) {
+      <span class="corner bottom left">"Darker, " <br/> "greener"</span>
+    }
+    if @labeled.has(:brown) {
+      <span class="corner bottom right">"Darker, " <br/> "browner"</span>
+    }
     <span class="half truth">"True"</span>
     <span class="half yours">"Yours"</span>
   </div>

@@ -2,9 +2,10 @@
 // its color differs, with pale at the top and brown to the right, and the most ordinary beans of
 // each wedge sit nearest the hub.
 import math { tau }
-import ./batch { Batch }
-import ./mix
+import ./batch { Batch, Bean }
+import ./mix { Offset }
 import ./patio
+import ./recipe { Lean }
 import ./scatter { bean_count }
 
 // The angle is in radians, counterclockwise from the right.
@@ -55,10 +56,15 @@ fn empty_seats() -> List<Seat> {
   seats
 }
 
+// How a bean's color differs from its batch's average.
+fn offset_of(bean: Bean, dealt: Batch) -> Offset {
+  mix.nearest(bean.shade).offset_from(mix.nearest(dealt.average))
+}
+
 // Where each bean would sit if it had the wheel to itself.
 fn wishes_of(dealt: Batch) -> List<Seat> {
   dealt.beans.map(bean => {
-    offset = mix.nearest(bean.shade).offset_from(mix.nearest(dealt.average))
+    offset = offset_of(bean, dealt)
     Seat { angle: F64(offset.light).atan2(F64(offset.warmth)), distance: dealt.miss(bean.shade) }
   })
 }
@@ -121,4 +127,22 @@ pub fn seat_beans(dealt: Batch) -> List<Seat> {
     seat = empty_wheel[number]
     Seat { ..seat, angle: seat.angle + turn }
   })
+}
+
+// Whether most of the beans in the quarter that lies this way differ from the average that way too.
+// A follow-up's colors are two clumps, which spill into the other two quarters.
+pub fn is_as_labeled(dealt: Batch, seats: [Seat], way: Lean) -> Bool {
+  var seated = 0, fitting = 0
+  for i, seat in seats {
+    if not points(way, seat.angle.cos(), seat.angle.sin()) { continue }
+    offset = offset_of(dealt.beans[i], dealt)
+    seated += 1
+    if points(way, F64(offset.warmth), F64(offset.light)) { fitting += 1 }
+  }
+
+  2 * fitting > seated
+}
+
+fn points(way: Lean, rightward: F64, upward: F64) -> Bool {
+  F64(way.warmth) * rightward > 0.0 and F64(way.light) * upward > 0.0
 }

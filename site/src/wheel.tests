@@ -1,5 +1,6 @@
 import ./pose
 import ./recipe { Recipe }
+import ./split
 import ./traits { Trait }
 
 test "every bean has a seat of its own, where it's fully visible" {
@@ -52,5 +53,17 @@ test "no sorted bean covers another or the answer, in any deal" (
     expect landed[..i].all(other => {
       (bean.x - other.x).hypot(bean.y - other.y) >= bean.radius + other.radius
     })
+  }
+}
+
+test "in any follow-up's deal, the quarters of both halves are as labeled" (
+  recipe: Recipe,
+  seed: u32,
+  kind: Trait,
+) {
+  dealt = batch.deal(recipe, seed, focus: kind)
+  (seats, lean) = (seat_beans(dealt), split.lean_of(recipe, kind))
+  for way in Lean.all {
+    expect is_as_labeled(dealt, seats, way) == (way.warmth * way.light == lean.warmth * lean.light)
   }
 }
