@@ -268,6 +268,45 @@ test "after two skips, the report waits for a ninth batch" {
   expect tab.texts(css(".skips")) == ["2 skipped batches are left out."]
 }
 
+// The large eye plays batch i by recipe i mod 8, with seed i.
+fn fourteen_skipping(places: [Int]) -> List<Trial> { skipping(large_eye([0, 1])[..14], places) }
+
+test "while later batches leave the large beans one-sided, the report stands as it last did" {
+  set_time_limit(2m)
+  var trials = fourteen_skipping([4, 5])
+  is_wild = each(false, true)
+  if is_wild {
+    trials[10].guess = Mix { warmth: 0, light: 990 }
+    trials[11].guess = Mix { warmth: 970, light: 20 }
+  }
+
+  figures = css("h2, .lead, article p, .verdict")
+  var after_ten = List<Text>()
+  for played in 9..=if is_wild { 12 } else { 13 } {
+    tab = open_report(trials[..played])
+    expect tab.texts(css("h2")) == ["Large beans pull your eye"]
+    if played == 10 { after_ten = tab.texts(figures) }
+    if played is 11 | 12 { expect tab.texts(figures) == after_ten }
+    notes: List<Text> = match played {
+      11 => ["2 skipped batches are left out.", "1 later batch isn't counted yet."]
+      12 => ["2 skipped batches are left out.", "2 later batches aren't counted yet."]
+      else => ["2 skipped batches are left out."]
+    }
+
+    expect tab.texts(css(".report > header p"))[1..] == notes
+    tab.close()
+  }
+}
+
+test "it's too soon for as long as the large beans have never varied enough" {
+  set_time_limit(2m)
+  played = each(10..=14)
+  tab = open_report(fourteen_skipping([4, 5, 6])[..played])
+  expect tab.texts(css("h2"))
+    == [if played < 14 { "Too soon to blame any bean" } else { "Large beans pull your eye" }]
+  expect tab.texts(css(".report > header p"))[1..] == ["3 skipped batches are left out."]
+}
+
 // If the skips counted, one batch in nine at an end wouldn't be too many, and the light dial would
 // hardly have followed.
 test "a withheld report names a slider only from the batches that weren't skipped" {
