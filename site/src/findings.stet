@@ -126,6 +126,10 @@ pub fn obstacle(book: Notebook) -> Obstacle {
   claim (result == :too_many_skipped) == (is_due and unskipped(book.trials).size < 7)
   claim if not is_due { result == :too_soon }
 
+  // Once there have been batches to judge by, no later one sends the player back to wait for some.
+  claim (result is :too_soon | :too_many_skipped)
+    == every end in 0..=book.trials.size { not is_ready(book.trials[..end]) }
+
   mixed = unskipped(book.trials)
   if book.recipes_left() == 0 and mixed.size < fewest_unskipped { return :too_many_skipped }
   if not is_varied(book) { return :too_soon }
@@ -144,6 +148,18 @@ pub spec fn is_two_sided(gaps: [Int], parts: Int) -> Bool {
   gaps.size > 0
     and parts * gaps.count(gap => gap < 0) >= gaps.size
     and parts * gaps.count(gap => gap > 0) >= gaps.size
+}
+
+// Every recipe has been played or skipped. Seven batches weren't skipped, and in a quarter of those
+// each, the large beans were darker, paler, greener and browner than the small ones.
+pub spec fn is_ready(played: [Trial]) -> Bool {
+  trials = unskipped(played)
+  (every recipe: Recipe {
+    any trial in played { trial.recipe == recipe }
+  })
+    and trials.size >= 7
+    and is_two_sided(trials.map(trial => trial.gaps.large.light), 4)
+    and is_two_sided(trials.map(trial => trial.gaps.large.warmth), 4)
 }
 
 spec fn is_varied_in_fit(trials: [Trial]) -> Bool {
