@@ -8,6 +8,9 @@ import ./notebook { Notebook, Trial, count_skips, unskipped }
 import ./recipe { Recipe }
 import ./regression { Estimate }
 import ./traits { Trait }
+import ./variety {
+  fewest_unskipped, goes_both_ways, is_ready, is_two_sided, is_varied, latest_ready,
+}
 import ./weighing { Axis }
 
 // `pull` is how far the mixes moved along the trait's gap, as a percentage of it. It's negative if
@@ -67,12 +70,29 @@ pub fn Finding.tip(self) -> Int {
   if @verdict() is :blamed | :suspected { @excess().likely } else { 0 }
 }
 
-pub const fewest_unskipped = 7
+// The batches that the report rests on. That's all but the skips, up to the latest batch at which
+// size and color had varied separately. There are none if they never have.
+pub fn counted(book: Notebook) -> List<Trial> {
+  claim result.is_empty() == every end in 0..=book.trials.size { not is_ready(book.trials[..end]) }
+  claim result.is_empty() or is_varied(result)
+  claim if is_ready(book.trials) { result == unskipped(book.trials) }
+
+  unskipped(book.trials[..latest_ready(book.trials)])
+}
+
+// How many later batches the report doesn't count yet, apart from skips.
+pub fn not_yet_counted(book: Notebook) -> Size {
+  claim result
+    == if counted(book).is_empty() { 0 } else { unskipped(book.trials).size - counted(book).size }
+
+  end = latest_ready(book.trials)
+  if end == 0 { 0 } else { unskipped(book.trials[end..]).size }
+}
 
 // Returns a finding for each trait, or none until the batches have been varied enough and the mixes
 // have followed them. A skip stands for its recipe, and is otherwise left out.
 pub fn findings(book: Notebook) -> List<Finding>? {
-  spec trials = unskipped(book.trials)
+  spec trials = counted(book)
   claim if result is not none {
     every recipe: Recipe {
       any trial in book.trials { trial.recipe == recipe }
@@ -81,7 +101,7 @@ pub fn findings(book: Notebook) -> List<Finding>? {
 
   // Size can't be mistaken for a color, since the large beans really have differed each way, in the
   // very batches that the fit rests on.
-  claim if result is not none { is_varied_in_fit(trials) }
+  claim if result is not none { is_varied(trials) and is_varied_in_fit(trials) }
 
   // Mixes that were all the same color say nothing about an eye, good or bad.
   claim if result is not none {
@@ -90,8 +110,7 @@ pub fn findings(book: Notebook) -> List<Finding>? {
 
   // Nothing else holds the findings back.
   claim (result is not none)
-    == (trials.size >= 7
-      and is_varied(book)
+    == ((any end in 0..=book.trials.size { is_ready(book.trials[..end]) })
       and is_varied_in_fit(trials)
       and (any trial in trials { trial.guess.shade() != trials[0].guess.shade() })
       and weighing.best_fit(trials) is some(fit)
@@ -104,9 +123,8 @@ pub fn findings(book: Notebook) -> List<Finding>? {
     }
   }
 
-  mixed = unskipped(book.trials)
-  if mixed.size < fewest_unskipped { return none }
-  if not is_varied(book) or not stays_varied_in_fit(mixed) { return none }
+  mixed = counted(book)
+  if mixed.is_empty() or not stays_varied_in_fit(mixed) { return none }
 
   // The fit refuses these too, but only this check is exact enough to prove.
   if is_one_color(mixed) { return none }
@@ -130,11 +148,25 @@ pub fn obstacle(book: Notebook) -> Obstacle {
   claim (result is :too_soon | :too_many_skipped)
     == every end in 0..=book.trials.size { not is_ready(book.trials[..end]) }
 
-  mixed = unskipped(book.trials)
-  if book.recipes_left() == 0 and mixed.size < fewest_unskipped { return :too_many_skipped }
-  if not is_varied(book) { return :too_soon }
+  if book.recipes_left() == 0 and unskipped(book.trials).size < fewest_unskipped {
+    return :too_many_skipped
+  }
+
+  mixed = counted(book)
+  if mixed.is_empty() { return :too_soon }
   if is_one_color(mixed) { return :not_followed }
   if Axis.all.any(axis => is_often_at_end(mixed, axis)) { :dials_at_ends } else { :not_followed }
+}
+
+// While later batches aren't ready for a report, it stands as it did when they last were.
+pub proof fn stands_as_it_did(earlier: Notebook, later: Notebook) {
+  require later.trials.starts_with(earlier.trials) and is_ready(earlier.trials)
+  require every end in earlier.trials.size + 1..=later.trials.size {
+    not is_ready(later.trials[..end])
+  }
+
+  claim counted(later) == unskipped(earlier.trials)
+  claim findings(later) == findings(earlier) and obstacle(later) == obstacle(earlier)
 }
 
 // How many skips the report says that it leaves out. That's none until there are enough other
@@ -143,47 +175,11 @@ pub fn left_out(book: Notebook) -> Size {
   if unskipped(book.trials).size < fewest_unskipped { 0 } else { count_skips(book.trials) }
 }
 
-// Whether at least one in `parts` of the gaps is below zero, and at least one in `parts` above.
-pub spec fn is_two_sided(gaps: [Int], parts: Int) -> Bool {
-  gaps.size > 0
-    and parts * gaps.count(gap => gap < 0) >= gaps.size
-    and parts * gaps.count(gap => gap > 0) >= gaps.size
-}
-
-// Every recipe has been played or skipped. Seven batches weren't skipped, and in a quarter of those
-// each, the large beans were darker, paler, greener and browner than the small ones.
-pub spec fn is_ready(played: [Trial]) -> Bool {
-  trials = unskipped(played)
-  (every recipe: Recipe {
-    any trial in played { trial.recipe == recipe }
-  })
-    and trials.size >= 7
-    and is_two_sided(trials.map(trial => trial.gaps.large.light), 4)
-    and is_two_sided(trials.map(trial => trial.gaps.large.warmth), 4)
-}
-
 spec fn is_varied_in_fit(trials: [Trial]) -> Bool {
   for_light = trials.filter(trial => 0 < trial.guess.light < 1000)
   for_warmth = trials.filter(trial => 0 < trial.guess.warmth < 1000)
   is_two_sided(for_light.map(trial => trial.gaps.large.light), 8)
     and is_two_sided(for_warmth.map(trial => trial.gaps.large.warmth), 8)
-}
-
-// This looks at how the beans turned out, as well as at the recipes that they were dealt by. Even
-// in the middle of a harvest, the dealing has the large beans go each way a third of the time, but
-// skips can leave the rest one-sided.
-fn is_varied(book: Notebook) -> Bool {
-  claim result
-    == ((every recipe: Recipe {
-      any trial in book.trials { trial.recipe == recipe }
-    })
-      and is_two_sided(unskipped(book.trials).map(trial => trial.gaps.large.light), 4)
-      and is_two_sided(unskipped(book.trials).map(trial => trial.gaps.large.warmth), 4))
-
-  mixed = unskipped(book.trials)
-  Recipe.all.all(recipe => book.trials.any(trial => trial.recipe == recipe))
-    and goes_both_ways(mixed.map(trial => trial.gaps.large.light), one_in: 4)
-    and goes_both_ways(mixed.map(trial => trial.gaps.large.warmth), one_in: 4)
 }
 
 // The fit leaves out a dial that was at its end, so what's left may be one-sided. This asks for
@@ -197,13 +193,6 @@ fn stays_varied_in_fit(trials: [Trial]) -> Bool {
   prove identical(for_warmth, trials.filter(trial => 0 < trial.guess.warmth < 1000))
   goes_both_ways(for_light.map(trial => trial.gaps.large.light), one_in: 8)
     and goes_both_ways(for_warmth.map(trial => trial.gaps.large.warmth), one_in: 8)
-}
-
-pub fn goes_both_ways(gaps: [Int], one_in: u8) -> Bool {
-  claim result == is_two_sided(gaps, one_in)
-
-  fewer = min(gaps.count(gap => gap < 0), gaps.count(gap => gap > 0))
-  fewer > 0 and Int(one_in) * fewer >= gaps.size
 }
 
 // The dials' own rounding can look like a pull of a point or so, even in a perfect eye.

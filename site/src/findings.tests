@@ -148,13 +148,17 @@ test "the ends are given as the reason once a dial has been at one in over an ei
 }
 
 // Tabs that start a batch before any has finished may all be dealt the same recipe.
-test "it's too soon if one recipe has swamped the others" {
+test "batches aren't counted once one recipe has swamped the others" {
   var book = harvest(1, fair)
   repeated = copy book.trials[each(0..8)]
   for _ in 0..8 { book.add(repeated) }
-  expect findings(book) is not none
+  expect findings(book) is not none and counted(book) == book.trials
   book.add(repeated)
-  expect findings(book) is none and not is_varied(book)
+  expect counted(book) == book.trials[..16] and not_yet_counted(book) == 1
+
+  // With the repeats first, there's no earlier report to give.
+  swamped = Notebook(book.trials.sorted_by(trial => trial != repeated))
+  expect findings(swamped) is none and obstacle(swamped) == :too_soon
 }
 
 test "there are no findings unless both dials follow the batches" {
@@ -434,12 +438,15 @@ test "with one skip, a taste for green or brown is still seldom blamed on any ki
 }
 
 // Size and color have to vary separately in the batches that are judged, however many there are.
-test "it's too soon if skips have left the large beans mostly one color" {
+test "batches aren't judged while skips have left the large beans mostly one color" {
   trials = harvests([1, 2], dealt => favoring(dealt, :large, 3.0)).trials
   paler = List.filled_by(16, i => i).filter(i => trials[i].gaps.large.light > 0)
-  expect findings(Notebook(skipping(trials, paler[3..]))) is not none
-  book = Notebook(skipping(trials, paler[each(0, 2)..]))
-  expect findings(book) is none and obstacle(book) == :too_soon
+  three_paler = Notebook(skipping(trials, paler[3..]))
+  expect findings(three_paler) is not none and counted(three_paler).size == 11
+  two_paler = Notebook(skipping(trials, paler[2..]))
+  expect counted(two_paler).size == 8 and not_yet_counted(two_paler) == 2
+  book = Notebook(skipping(trials, paler[each(0, 1)..]))
+  expect findings(book) is none and obstacle(book) == :too_soon and not_yet_counted(book) == 0
 }
 
 test "a skip doesn't stand in for a recipe that hasn't been played" {

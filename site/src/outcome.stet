@@ -1,8 +1,9 @@
 // What a follow-up's eight batches say about its one kind of bean.
 import ./faults { Faults }
-import ./findings { Excess, goes_both_ways, is_two_sided, least_margin }
+import ./findings { Excess, least_margin }
 import ./notebook { Trial, count_skips, unskipped }
 import ./traits { Trait }
+import ./variety { goes_both_ways, is_two_sided }
 import ./weighing { Axis, Fit }
 
 // An eye that counts one half three times over gives it this many points beyond its fair share.

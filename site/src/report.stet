@@ -10,6 +10,7 @@ import ./traits { Trait }
 
 live found = findings.findings(game.book)
 live left_out = findings.left_out(game.book)
+live not_yet_counted = findings.not_yet_counted(game.book)
 live results = Trait.all.map(kind => follow_up.results(game.book, kind))
 live outcomes = @results.map(of_kind => of_kind.map(judged => judged.outcome))
 
@@ -33,6 +34,9 @@ pub view Report() {
           }
         </p>
         if @left_out > 0 { <p class="skips">{summary.left_out(@left_out)}</p> }
+        if @not_yet_counted > 0 {
+          <p class="skips">{summary.not_yet_counted(@not_yet_counted)}</p>
+        }
       </div>
       <button class="primary go" on.click={game.rake_next_batch()}>"Rake another batch"</button>
     </header>
@@ -88,6 +92,12 @@ view Method() {
       "points and its place among the eight, but has no effect on any share or range. The report "
       "needs seven batches that weren't skipped. A follow-up can do without one or two, and with "
       "more skips it has no result."
+    </p>
+    <p>
+      "Size and color have to vary separately, so the large beans must have been darker, paler, greener "
+      "and browner, each in a quarter of the batches that weren't skipped. While that isn't so, the "
+      "report stays as it was when it last was so, and says how many later batches aren't counted "
+      "yet. If it never has been, it's too soon to blame any bean."
     </p>
   </details>
 }

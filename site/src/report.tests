@@ -298,6 +298,19 @@ test "while later batches leave the large beans one-sided, the report stands as 
   }
 }
 
+test "a withheld report stands as it did too, and a later skip isn't said to be waiting" {
+  var trials: List<Trial> = fourteen_skipping([4, 5, 11])[..12]
+  for edit trial in trials { trial.guess.warmth = 500 }
+  trials[10].guess.light = 0
+  trials.push(trials[10])
+  tab = open_report(trials)
+  expect tab.texts(css("h2")) == ["Your mixes haven't followed the batches"]
+  lead = tab.texts(css(".lead"))[0]
+  expect lead.starts_with("“Green to Brown” didn't follow") and not lead.contains("Pale")
+  expect tab.texts(css(".skips"))
+    == ["3 skipped batches are left out.", "2 later batches aren't counted yet."]
+}
+
 test "it's too soon for as long as the large beans have never varied enough" {
   set_time_limit(2m)
   played = each(10..=14)
@@ -334,8 +347,10 @@ test "a withheld report names a slider only from the batches that weren't skippe
     == ["{if is_at_end { 2 } else { 16 }} skipped batches are left out."]
 }
 
-test "the method explains skips" {
+test "the method explains skips, batches that wait, and a follow-up that can't tell" {
   tab = open_report([])
   tab.click("How this is worked out")
-  expect tab.texts(css("details p")).count(it => it.contains("that batch is skipped")) == 1
+  for words in ["that batch is skipped", "aren't counted yet", "“Can't tell” means"] {
+    expect tab.texts(css("details p")).count(it => it.contains(words)) == 1
+  }
 }

@@ -2,6 +2,7 @@
 import ./findings
 import ./follow_up
 import ./notebook { FollowUp, Notebook, Trial, count_skips, differ_only_in_skips, unskipped }
+import ./variety { latest_ready }
 
 proof fn leave_the_same(a: [Trial], b: [Trial]) {
   require differ_only_in_skips(a, b)
@@ -14,8 +15,13 @@ pub proof fn colors_leave_the_report_alone(a: Notebook, b: Notebook) {
   require differ_only_in_skips(a.trials, b.trials)
   claim findings.findings(a) == findings.findings(b)
   claim findings.obstacle(a) == findings.obstacle(b)
+  claim findings.not_yet_counted(a) == findings.not_yet_counted(b)
 
   leave_the_same(a.trials, b.trials)
+  (end_a, end_b) = (latest_ready(a.trials), latest_ready(b.trials))
+  leave_the_same(a.trials[..end_a], b.trials[..end_a])
+  leave_the_same(a.trials[..end_b], b.trials[..end_b])
+  prove end_a == end_b
 }
 
 pub proof fn colors_leave_a_follow_up_alone(a: Notebook, b: Notebook, id: FollowUp) {
@@ -27,7 +33,7 @@ pub proof fn colors_leave_a_follow_up_alone(a: Notebook, b: Notebook, id: Follow
   leave_the_same(follow_up.counted(a, id), follow_up.counted(b, id))
 }
 
-// With no skips, every batch is judged, and nothing is withheld or said on account of skips.
+// With no skips, no batch is left out as one, and nothing is withheld or said on account of skips.
 pub proof fn none_leaves_the_report_whole(book: Notebook) {
   require every trial in book.trials { not trial.is_skipped() }
   claim unskipped(book.trials) == book.trials

@@ -1,11 +1,12 @@
 // Puts the findings into words.
 import ./faults { Faults }
-import ./findings { Excess, Finding, Verdict, fewest_unskipped, obstacle }
+import ./findings { Excess, Finding, Verdict, counted, obstacle }
 import ./follow_up { Judged }
-import ./notebook { Notebook, count_skips, unskipped }
+import ./notebook { Notebook, count_skips }
 import ./outcome { Outcome, most_skips }
 import ./standing { Standing }
 import ./traits { Trait }
+import ./variety { fewest_unskipped }
 import ./weighing { Axis }
 
 // The half of the beans that got more than its share.
@@ -99,15 +100,19 @@ pub fn reason_to_wait(book: Notebook) -> Text {
     }
     :too_many_skipped => "{count_skips(book.trials)} batches were skipped, and a report needs "
       + "{fewest_unskipped} that weren't. Play more batches, and mix the average that you see."
-    :dials_at_ends => "{blame(faults.of(unskipped(book.trials)))} "
+    :dials_at_ends => "{blame(faults.of(counted(book)))} "
       + "Play more batches, and keep away from the ends of the sliders and the edges of the pad."
-    :not_followed => "{blame(faults.of(unskipped(book.trials)))} "
+    :not_followed => "{blame(faults.of(counted(book)))} "
       + "Play more batches, and move both sliders, or the pad, to the average that you see."
   }
 }
 
 pub fn left_out(skips: Size) -> Text {
   "{skips.with_noun("skipped batch is", "skipped batches are")} left out."
+}
+
+pub fn not_yet_counted(later: Size) -> Text {
+  "{later.with_noun("later batch isn't", "later batches aren't")} counted yet."
 }
 
 // Names each slider that was at fault, and says why.
