@@ -1,5 +1,7 @@
 # Reviews
 
+The bugs below have been fixed, and the owner has settled the questions. README.md gives the limits that remain.
+
 ## 2027-01-09, of cf8209a
 
 I read the code and its claims, and simulated eyes with and without skips, in harvests and in all four kinds of follow-up, with mixes on the sliders' 1% steps. In Chromium I played both bugs below, filled the storage and freed it, dragged off the pad, and looked at a skip's answer at 320 by 568 and 667 by 320. I didn't try two tabs or damaged saves, which the project's tests cover.

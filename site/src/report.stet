@@ -62,7 +62,8 @@ view Method() {
     </p>
     <p>
       "A steady habit, such as always mixing too dark, stopping short or overshooting, is set aside "
-      "and isn't blamed on any bean. "
+      "and isn't blamed on any bean. But if you stop well short, the sliders' steps can move a share "
+      "by several points. "
       "The ranges are 99% intervals, and a pull is called clear only when its range leaves out 50%. "
       "The range for darkness is wider, since a little weight on the very darkest beans moves a mix "
       "as far as more on all the dark ones. "
@@ -95,9 +96,9 @@ view Method() {
     </p>
     <p>
       "Size and color have to vary separately, so the large beans must have been darker, paler, greener "
-      "and browner, each in a quarter of the batches that weren't skipped. While that isn't so, the "
-      "report stays as it was when it last was so, and says how many later batches aren't counted "
-      "yet. If it never has been, it's too soon to blame any bean."
+      "and browner, each in a quarter of the batches that weren't skipped. While the batches fail that "
+      "test, the report stands as it did when they last passed, and says how many later ones aren't "
+      "counted yet. If they've never passed, it's too soon to blame any bean."
     </p>
   </details>
 }
