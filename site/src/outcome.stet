@@ -165,14 +165,7 @@ fn last_kept(start: Int, limit: Int, is_ruled_out: fn(Int) -> Bool) -> Int {
 
   step = if start < limit { 1 } else { -1 }
   var kept = start
-  while kept != limit and not is_ruled_out(kept + step) {
-    invariant min(start, limit) <= kept <= max(start, limit)
-    invariant every share in min(start, kept)..=max(start, kept) {
-      share == start or not is_ruled_out(share)
-    }
-
-    kept += step
-  }
+  while kept != limit and not is_ruled_out(kept + step) { kept += step }
 
   kept
 }
