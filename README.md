@@ -29,7 +29,7 @@ Once the first harvest is done, each card in **Your eye** offers a follow-up, ev
 If you miss the look, lock in the bean as it started. A mix with both dials exactly where they began is a **skip**, even if they were moved and put back. That's so in harvests and follow-ups, and in batches that were saved before there were skips. Its answer says that it's left out of **Your eye**.
 
 - **A skip still fills its place.** It's scored, saved once and listed like any guess. The masthead moves on, and its recipe isn't dealt again on its account.
-- **Its colors have no effect** on any share or range, and a notebook with no skips reads as it always did.
+- **Its colors have no effect** on any share or range, and the rules for skips change nothing in a notebook that has none.
 - **The report** still comes from the eighth batch on. With seven or more batches that weren't skipped, it's worked out from those, and says how many were left out. With fewer, there's no share. The headline is "Too many batches were skipped", with how many, and a request to play more.
 - **Later batches may have to wait.** Skips can leave the large beans mostly one color, so that size and color haven't varied separately. The report then stands as it did after the latest batch at which they had, with seven that weren't skipped. It adds, for example, "2 later batches aren't counted yet", which doesn't count skips. If they never have, it's "Too soon".
 - **A follow-up** still ends at its eighth batch. With one or two skips, its result comes from the rest, and says how many were left out. With more, it's "No result", and the reason gives the number.
@@ -159,9 +159,9 @@ The proofs are about the values that the page works out, in calls that return. N
 - Proved: the report's reason is too many skips exactly when every recipe has been played or skipped, and fewer than seven batches weren't skipped. A follow-up's is exactly when more than two of its eight were skipped.
 - Only tested: the words and the counts that the page shows, and which slider the report names. Likewise the rates under "Skips", in 600 runs for each eye from 30 harvests. In a longer trial of 2,400 runs, large beans were caught 91% of the time, and a fair eye was blamed about 1% of the time.
 
-**A skip is saved exactly once, and a notebook with no skips reads as it did before there were skips.**
+**A skip is saved exactly once, and the rules for skips change nothing in a notebook that has none.**
 - Proved: all that's proved above of saving a guess holds for a skip. With no skips, no batch is taken for one, nothing is withheld for skips, and none is counted as left out.
-- Only tested: that the page then reads the same, and that a skip is there once after a reload.
+- Only tested: that the page then says nothing of skips, and that a skip is there once after a reload.
 
 **Only a player whose saved batches can't be read is told so.**
 - Only tested, with text that's cut off, empty or has a wrong value, and on a first visit, with a sound notebook, and after a save or **Start over**.
