@@ -123,6 +123,8 @@ fn is_varied(kind: Trait, trials: [Trial]) -> Bool {
 }
 
 fn stays_varied_in_fit(kind: Trait, trials: [Trial]) -> Bool {
+  claim (result and is_varied(kind, trials)) == keeps_size_from_color(kind, trials)
+
   for_warmth = trials.filter(trial => weighing.counts(trial, :warmth))
   for_light = trials.filter(trial => weighing.counts(trial, :light))
   prove identical(for_warmth, trials.filter(trial => 0 < trial.guess.warmth < 1000))
