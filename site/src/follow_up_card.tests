@@ -41,18 +41,18 @@ fn play(tab: BrowserTab, button: Str, kind: Trait, times: F64) {
 
 const older_harvest: Str = embed "older/favors_large.json"
 
-test "every card offers a follow-up once a harvest is done, even if the report is withheld" {
-  all: List<Text> = [
-    "Follow up Size",
-    "Follow up Darkness",
-    "Follow up Position",
-    "Follow up Crowding",
-  ]
+const every_offer: List<Text> = [
+  "Follow up Size",
+  "Follow up Darkness",
+  "Follow up Position",
+  "Follow up Crowding",
+]
 
+test "every card offers a follow-up once a harvest is done, even if the report is withheld" {
   (tab, expected) = match each(0..3) {
-    0 => (open_with(Notebook(harvest(1, fair).trials[..7])), all[..0])
-    1 => (open_with_text(older_harvest), all[..])
-    else => (open_with(harvest(1, _ => mix.middle)), all[..])
+    0 => (open_with(Notebook(harvest(1, fair).trials[..7])), every_offer[..0])
+    1 => (open_with_text(older_harvest), every_offer[..])
+    else => (open_with(harvest(1, _ => mix.middle)), every_offer[..])
   }
 
   tab.click("Your eye")
@@ -311,6 +311,77 @@ test "a report that's withheld keeps its headline, though a follow-up finds a pu
     == "Your mixes haven't followed the batches"
   expect headline_after(harvest(1, _ => mix.middle), eight(:large, 3.0))
     == "Too many batches were skipped"
+}
+
+test "the headline names what two kinds' follow-ups found, and the cards keep to the harvests" {
+  var book = harvest(1, fair)
+  add_all(edit book, :dark, eight(:dark, 1.0 / 3.0))
+  add_all(edit book, :clustered, eight(:clustered, 3.0))
+  tab = report_after(book, [])
+  expect tab.texts(css("h2")) == ["Pale and clustered beans pull your eye"]
+  expect tab.texts(css(".verdict")) == ["Even", "Even", "Even", "Even"]
+  expect results(tab, :dark) == ["A clear pull"]
+  expect tab.texts(css("#card-dark li span"))
+    == ["Pale beans got about 75% of your weight, and very likely 73% to 77%."]
+}
+
+// The large eye plays batch i by recipe i mod 8, with seed i.
+fn first_batches(count: Size) -> List<Trial> {
+  harvests([0, 1], dealt => favoring(dealt, :large, 3.0)).trials[..count]
+}
+
+test "the headline heeds a follow-up while later batches are waiting" {
+  var book = Notebook(skipping(first_batches(12), [4, 5]))
+  add_all(edit book, :central, eight(:central, 1.0 / 3.0))
+  tab = report_after(book, [])
+  expect tab.texts(css("h2")) == ["Large and outer beans pull your eye"]
+  expect tab.texts(css(".report > header p"))[1..]
+    == ["2 skipped batches are left out.", "2 later batches aren't counted yet."]
+}
+
+test "a report that's too soon stays so, though a follow-up finds a pull" {
+  tab = report_after(Notebook(skipping(first_batches(10), [4, 5, 6])), eight(:large, 3.0))
+  expect results(tab, :large) == ["A clear pull"]
+  expect tab.texts(css("h2")) == ["Too soon to blame any bean"]
+  expect tab.texts(css(".lead"))
+    == ["Keep playing. Size and color have to vary separately before either can be blamed."]
+  expect tab.texts(css("article p")) == List<Text>.filled(4, "Not weighed yet.")
+}
+
+test "follow-ups are offered after eight batches, though a repeat has left a recipe unplayed" {
+  tab = report_after(Notebook(first_batches(7) + first_batches(1)), [])
+  expect masthead(tab) == "Harvest 2 · Batch 1 of 8"
+  expect tab.texts(css("h2")) == ["Too soon to blame any bean"]
+  expect tab.texts(css(".lead"))[0].starts_with("Play 1 more batch.")
+  expect offers(tab) == every_offer
+  expect tab.texts(css(".offer")) == List<Text>.filled(4, "Play 8 batches made to test this alone.")
+}
+
+test "a follow-up with no result names each slider for its own fault" {
+  trials = eight(:large, 3.0).map(trial => {
+    Trial {
+      ..trial,
+      guess: Mix { warmth: 500, light: if trial.guess.light > 500 { 1000 } else { 0 } },
+    }
+  })
+
+  tab = report_after(harvest(1, fair), trials)
+  expect results(tab, :large) == ["No result"]
+  expect tab.texts(css("#card-large li span")) == [
+    "“Dark to Pale” went to the very end too often. "
+      + "A slider that's at its end can't show how much further you'd have gone. "
+      + "“Green to Brown” didn't follow the batches closely enough to tell what your eye saw.",
+  ]
+}
+
+test "a saved follow-up in which size went with a color has no result, and is passed over" {
+  var book = harvest(1, fair)
+  add_all(edit book, :dark, eight(:dark, 3.0) + eight(:large, 3.0))
+  tab = report_after(book, [])
+  expect results(tab, :dark) == ["A clear pull", "No result"]
+  expect tab.texts(css("#card-dark li span"))[1]
+    == "Its batches didn't vary size and color separately."
+  expect tab.texts(css("h2")) == ["Dark beans pull your eye"]
 }
 
 test "each kind keeps its place through the harvest and a reload, until Start over" {

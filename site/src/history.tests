@@ -1,5 +1,6 @@
 import test_tabs { css }
 import ./batch
+import ./eyes { favoring, harvests }
 import ./luck { Luck }
 import ./mix
 import ./notebook { Notebook }
@@ -35,6 +36,22 @@ test "a long history lists the latest batches, but counts them all" {
   tab.click("Your eye")
   expect tab.texts(css(".history li")) == List<Text>.filled(23, "2.0") + ["28.0"]
   expect tab.texts(css("#totals")) == ["25 played, 3.0 points off on average, 1.0 at best"]
+}
+
+test "each listed batch has its number, and the list says so once it has only the latest" {
+  (played, first) = each((24, 1), (25, 2))
+  trials = harvests([0, 1, 2, 3], dealt => favoring(dealt, :large, 3.0)).trials
+  tab = open_with(Notebook(trials[..played]))
+  tab.click("Your eye")
+  expect tab.count(css(".history li")) == 24
+  for place in 0..24 {
+    bean = css(".history li:nth-child({place + 1}) [role=img]")
+    expect tab.attribute(bean, "aria-label") == "Batch {first + place}"
+  }
+
+  key = "Each bean is the true average on the left, and your mix on the right."
+  expect tab.texts(css(".history > p"))
+    == [if played == 24 { "{key}" } else { "{key} These are your latest 24." }]
 }
 
 // The most is near what a browser has room for. No two of the batches are alike.
