@@ -4,71 +4,14 @@
 // off the average by 20% of the gap between the halves. So the mixes are fitted to the four gaps,
 // all at once, which keeps one trait from being blamed for another's pull.
 import ./faults { is_often_at_end, is_one_color }
+import ./finding { Finding, is_rounded }
 import ./notebook { Notebook, Trial, count_skips, unskipped }
 import ./recipe { Recipe }
-import ./regression { Estimate }
 import ./traits { Trait }
 import ./variety {
   fewest_unskipped, goes_both_ways, is_ready, is_two_sided, is_varied, latest_ready,
 }
 import ./weighing { Axis }
-
-// `pull` is how far the mixes moved along the trait's gap, as a percentage of it. It's negative if
-// they moved toward the other half. The truth is very likely within `margin` of it.
-pub data Finding { kind: Trait, pull: Int, margin: Size }
-
-// The weight that a trait's half got beyond its fair 50%, in percentage points.
-pub data Excess { low: Int, likely: Int, high: Int }
-
-// A bean's size, position and crowding set its color by the half that it's in, so their pull is
-// their excess. Darkness is a matter of degree: the darkest beans are about twice as far from the
-// average as the dark half is, so weight that goes to them moves a mix twice as far. The mixes
-// don't show which beans it went to, so the excess is anywhere from half of the pull to all of it.
-pub fn Finding.excess(self) -> Excess {
-  claim result.low <= result.likely <= result.high
-  claim result.low <= @pull - @margin and @pull + @margin <= result.high
-  claim if @kind == :dark {
-    2 * result.low <= @pull - @margin + 1 and @pull + @margin - 1 <= 2 * result.high
-  } else {
-    result == Excess { low: @pull - @margin, likely: @pull, high: @pull + @margin }
-  }
-
-  // Widening the range never takes in a fair share that the fit has ruled out.
-  claim (result.low > 0) == (@pull - @margin > 0) and (result.high < 0) == (@pull + @margin < 0)
-
-  (low, high) = (@pull - @margin, @pull + @margin)
-  if @kind != :dark { return Excess { low, likely: @pull, high } }
-  Excess {
-    low: min(low, low - low / 2),
-    likely: @pull - @pull / 4,
-    high: max(high, high - high / 2),
-  }
-}
-
-pub type Verdict = blamed | suspected | even | unclear
-
-// A pull that's surely no larger than this counts as none.
-const negligible = 10
-
-pub fn Finding.verdict(self) -> Verdict {
-  // Nothing is blamed while a fair share is still in its range.
-  claim (result == :blamed) == (@excess().low > 0 or @excess().high < 0)
-
-  // No eye is called even unless its whole range is from 40% to 60%.
-  claim (result == :even) == (-10 <= @excess().low <= 0 <= @excess().high <= 10)
-
-  strength = @pull.abs()
-  if strength > @margin { return :blamed }
-  if strength + @margin <= negligible { return :even }
-  if 3 * strength > 2 * @margin { :suspected } else { :unclear }
-}
-
-// The pull that a card's scales show. They stay level unless there's a hint or a clear pull.
-pub fn Finding.tip(self) -> Int {
-  claim result == if @verdict() is :even | :unclear { 0 } else { @excess().likely }
-
-  if @verdict() is :blamed | :suspected { @excess().likely } else { 0 }
-}
 
 // The batches that the report rests on. That's all but the skips, up to the latest batch at which
 // size and color had varied separately. There are none if they never have.
@@ -130,7 +73,7 @@ pub fn findings(book: Notebook) -> List<Finding>? {
   if is_one_color(mixed) { return none }
 
   estimates = try weighing.pulls(mixed)
-  Trait.all.map(kind => to_finding(kind, estimates[Int(kind)]))
+  Trait.all.map(kind => finding.of(kind, estimates[Int(kind)]))
 }
 
 pub type Obstacle = too_soon | too_many_skipped | dials_at_ends | not_followed
@@ -193,24 +136,4 @@ fn stays_varied_in_fit(trials: [Trial]) -> Bool {
   prove identical(for_warmth, trials.filter(trial => 0 < trial.guess.warmth < 1000))
   goes_both_ways(for_light.map(trial => trial.gaps.large.light), one_in: 8)
     and goes_both_ways(for_warmth.map(trial => trial.gaps.large.warmth), one_in: 8)
-}
-
-// The dials' own rounding can look like a pull of a point or so, even in a perfect eye.
-pub const least_margin = 2
-
-// Whether the pull is the estimate to the nearest point, and the margin is no narrower than its
-// own. Figures beyond 10,000 points are cut off, and aren't covered.
-spec fn is_rounded(found: Finding, estimate: Estimate) -> Bool {
-  (if estimate.value.abs() <= 100.0 { (F64(found.pull) - 100.0 * estimate.value).abs() <= 0.501 })
-    and (if estimate.margin.abs() <= 100.0 { F64(found.margin) >= 100.0 * estimate.margin })
-}
-
-fn to_finding(kind: Trait, estimate: Estimate) -> Finding {
-  claim result.kind == kind and is_rounded(result, estimate)
-
-  Finding {
-    kind,
-    pull: (100.0 * estimate.value).round().to_int_clamped(-10_000, 10_000),
-    margin: (100.0 * estimate.margin).ceil().to_int_clamped(least_margin, 10_000),
-  }
 }

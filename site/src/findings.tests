@@ -454,13 +454,3 @@ test "a skip doesn't stand in for a recipe that hasn't been played" {
   book = Notebook(skipping(trials + trials[..2], each([7][..], [0, 7, 8][..])))
   expect findings(book) is none and obstacle(book) == :too_soon and book.recipes_left() == 1
 }
-
-fn verdict_on(pull: Int, margin: Size) -> Verdict {
-  Finding { kind: :dark, pull, margin }.verdict()
-}
-
-expect verdict_on(-21, 20) == :blamed
-expect verdict_on(20, 20) == :suspected
-expect verdict_on(13, 20) == :unclear
-expect verdict_on(3, 7) == :even
-expect verdict_on(3, 8) == :unclear

@@ -1,6 +1,6 @@
 // What a follow-up's eight batches say about its one kind of bean.
+import ./excess { Excess, least_margin }
 import ./faults { Faults }
-import ./findings { Excess, least_margin }
 import ./notebook { Trial, count_skips, unskipped }
 import ./traits { Trait }
 import ./variety { goes_both_ways, is_two_sided }

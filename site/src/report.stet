@@ -1,6 +1,8 @@
 // What the batches so far say about the player's eye.
 import ./balance { Balance }
-import ./findings { Excess, Finding }
+import ./excess { Excess }
+import ./finding { Finding }
+import ./findings
 import ./follow_up
 import ./follow_up_card { FollowUps }
 import ./game

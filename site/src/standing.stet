@@ -1,5 +1,5 @@
 // What the headline makes of one kind of bean, from the harvests and its follow-ups together.
-import ./findings { Finding, Verdict }
+import ./finding { Finding, Verdict }
 import ./outcome { Outcome }
 import ./traits { Trait }
 

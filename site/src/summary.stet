@@ -1,6 +1,8 @@
 // Puts the findings into words.
+import ./excess { Excess }
 import ./faults { Faults }
-import ./findings { Excess, Finding, Verdict, counted, obstacle }
+import ./finding { Finding, Verdict }
+import ./findings { counted, obstacle }
 import ./follow_up { Judged }
 import ./notebook { Notebook, count_skips }
 import ./outcome { Outcome, most_skips }
