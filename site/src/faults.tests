@@ -1,6 +1,6 @@
 import random
 import ./eyes { favoring, harvest, nudged, reaching }
-import ./findings
+import ./harvest_report
 import ./mix { Mix }
 import ./notebook { Notebook }
 import ./traits { Trait }
@@ -22,7 +22,7 @@ test "a dial that's left alone or goes backward is named, and one that follows i
         Trial { ..trial, guess: with_dial(trial.guess, axis, reaching(trial.guess, reach, reach)) }
       })
 
-      expect findings.findings(Notebook(trials)) is none
+      expect harvest_report.of(Notebook(trials)).findings() is none
       expect of(trials) == Faults { at_ends: [], astray: [axis] }
     }
   }
@@ -41,7 +41,7 @@ test "an unsteady dial that follows is seldom named for the other's fault" {
         Trial { ..trial, guess: with_dial(following, axis, stray) }
       })
 
-      if findings.findings(Notebook(trials)) is not none { continue }
+      if harvest_report.of(Notebook(trials)).findings() is not none { continue }
       withheld += 1
       if of(trials).astray == [axis] { exact += 1 }
     }
@@ -72,5 +72,6 @@ test "each dial is named for its own fault" {
   )
 
   book = harvest(1, dealt => reaching(favoring(dealt, :large, 3.0), reach.0, reach.1))
-  expect findings.findings(book) is none and of(book.trials) == Faults { at_ends, astray }
+  expect harvest_report.of(book).findings() is none
+    and of(book.trials) == Faults { at_ends, astray }
 }

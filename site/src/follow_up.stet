@@ -1,5 +1,5 @@
 // Where each kind's follow-ups stand, worked out from the guesses in the notebook.
-import ./findings
+import ./harvest_report
 import ./notebook { FollowUp, Notebook, Trial, count_skips, differ_only_in_skips, harvest_size }
 import ./outcome { Outcome }
 import ./recipe { Recipe }
@@ -148,6 +148,6 @@ pub proof fn counts_the_same_places(a: Notebook, b: Notebook, id: FollowUp) {
 // Two notebooks with the same harvests say the same about them, whatever follow-ups they hold.
 pub proof fn leaves_harvests_alone(a: Notebook, b: Notebook, draw: Size) {
   require a.trials == b.trials
-  claim findings.findings(a) == findings.findings(b)
+  claim harvest_report.of(a) == harvest_report.of(b)
   claim a.next_recipe(draw) == b.next_recipe(draw)
 }

@@ -2,7 +2,7 @@ import math
 import random
 import ./batch { Batch }
 import ./eyes { favoring, harvests, nudged }
-import ./findings
+import ./harvest_report
 import ./mix
 import ./traits { Trait }
 
@@ -65,7 +65,7 @@ test "no part of a second harvest gets one kind of bean blamed for another's pul
       if ((chosen >> i) & 1) == 1 { book.add(trial) }
     }
 
-    for found in findings.findings(book) else panic("there are no findings") {
+    for found in harvest_report.of(book).findings() else panic("there are no findings") {
       expect (found.verdict() == :blamed) == (found.kind == kind)
       expect (found.pull - if found.kind == kind { 25 } else { 0 }).abs() <= 1
     }

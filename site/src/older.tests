@@ -4,7 +4,7 @@ import json
 import test_tabs { css }
 import ./batch
 import ./eyes { dealt_for, favoring, percentages, played_by_color, rising }
-import ./findings
+import ./harvest_report
 import ./luck { Luck }
 import ./notebook { Notebook, Trial }
 import ./players { NoLuck, lock_in, look, open_with_text, saved_trials, turn_dials }
@@ -42,7 +42,7 @@ test "an older harvest still counts, alone and with a new one" with test_tabs, L
 }
 
 fn is_any_blamed(take trials: List<Trial>) -> Bool {
-  all = findings.findings(Notebook(trials)) else panic("there are no findings")
+  all = harvest_report.of(Notebook(trials)).findings() else panic("there are no findings")
   all.any(found => found.verdict() == :blamed)
 }
 

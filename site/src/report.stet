@@ -2,17 +2,16 @@
 import ./balance { Balance }
 import ./excess { Excess }
 import ./finding { Finding }
-import ./findings
 import ./follow_up
 import ./follow_up_card { FollowUps }
 import ./game
+import ./harvest_report
 import ./history { History }
 import ./summary
 import ./traits { Trait }
 
-live found = findings.findings(game.book)
-live left_out = findings.left_out(game.book)
-live not_yet_counted = findings.not_yet_counted(game.book)
+live report = harvest_report.of(game.book)
+live findings = @report.findings()
 live results = Trait.all.map(kind => follow_up.results(game.book, kind))
 live outcomes = @results.map(of_kind => of_kind.map(judged => judged.outcome))
 
@@ -20,30 +19,19 @@ pub view Report() {
   <main class="report">
     <header>
       <div>
-        <h2 tabindex="-1" autofocus>
-          if @found is some(all) {
-            {summary.headline(all, outcomes: @outcomes)}
-          } else {
-            {summary.headline_while_waiting(game.book)}
-          }
-        </h2>
-        <p class="lead">
-          if @found is not none {
-            "Each kind of bean is half of a batch, so a fair eye gives it 50% of the weight. "
-            "More batches narrow the ranges."
-          } else {
-            {summary.reason_to_wait(game.book)}
-          }
-        </p>
-        if @left_out > 0 { <p class="skips">{summary.left_out(@left_out)}</p> }
-        if @not_yet_counted > 0 {
-          <p class="skips">{summary.not_yet_counted(@not_yet_counted)}</p>
+        <h2 tabindex="-1" autofocus>{summary.headline(@report.conclusion, @outcomes)}</h2>
+        <p class="lead">{summary.lead(@report.conclusion)}</p>
+        if @report.skips_left_out > 0 {
+          <p class="skips">{summary.left_out(@report.skips_left_out)}</p>
+        }
+        if @report.batches_waiting > 0 {
+          <p class="skips">{summary.not_yet_counted(@report.batches_waiting)}</p>
         }
       </div>
       <button class="primary go" on.click={game.rake_next_batch()}>"Rake another batch"</button>
     </header>
     <div class="cards">
-      for kind in Trait.all { <Card kind={kind} finding={@found?.get(Int(kind))}/> }
+      for kind in Trait.all { <Card kind={kind} finding={@findings?.get(Int(kind))}/> }
     </div>
     if not game.book.trials.is_empty() { <History/> }
     <Method/>

@@ -1,6 +1,6 @@
 // Proofs that a skip's colors count for nothing, and that the rules for skips touch no other batch.
-import ./findings
 import ./follow_up
+import ./harvest_report
 import ./notebook { FollowUp, Notebook, Trial, count_skips, differ_only_in_skips, unskipped }
 import ./variety { latest_ready }
 
@@ -13,9 +13,7 @@ proof fn leave_the_same(a: [Trial], b: [Trial]) {
 
 pub proof fn colors_leave_the_report_alone(a: Notebook, b: Notebook) {
   require differ_only_in_skips(a.trials, b.trials)
-  claim findings.findings(a) == findings.findings(b)
-  claim findings.obstacle(a) == findings.obstacle(b)
-  claim findings.not_yet_counted(a) == findings.not_yet_counted(b)
+  claim harvest_report.of(a) == harvest_report.of(b)
 
   leave_the_same(a.trials, b.trials)
   (end_a, end_b) = (latest_ready(a.trials), latest_ready(b.trials))
@@ -37,7 +35,8 @@ pub proof fn colors_leave_a_follow_up_alone(a: Notebook, b: Notebook, id: Follow
 pub proof fn none_leaves_the_report_whole(book: Notebook) {
   require every trial in book.trials { not trial.is_skipped() }
   claim unskipped(book.trials) == book.trials
-  claim findings.obstacle(book) != :too_many_skipped and findings.left_out(book) == 0
+  claim harvest_report.of(book).conclusion is not :too_many_skipped(_)
+  claim harvest_report.of(book).skips_left_out == 0
 }
 
 pub proof fn none_leaves_a_follow_up_whole(book: Notebook, id: FollowUp) {

@@ -2,9 +2,8 @@
 import ./excess { Excess }
 import ./faults { Faults }
 import ./finding { Finding, Verdict }
-import ./findings { counted, obstacle }
 import ./follow_up { Judged }
-import ./notebook { Notebook, count_skips }
+import ./harvest_report { Conclusion }
 import ./outcome { Outcome, most_skips }
 import ./standing { Standing }
 import ./traits { Trait }
@@ -20,7 +19,17 @@ fn favored(kind: Trait, pull: Int) -> Text {
 pub fn share(excess: Int) -> Int { (50 + excess).clamp(0, 100) }
 
 // `outcomes` has a list for each Trait, of its follow-ups' results.
-pub fn headline(by_harvests: [Finding], outcomes: [List<Outcome>] = [[], [], [], []]) -> Text {
+pub fn headline(conclusion: Conclusion, outcomes: [List<Outcome>]) -> Text {
+  match conclusion {
+    :weighed(all) => headline_from(all, outcomes: outcomes)
+    :withheld(dials) if dials.at_ends.is_empty() => "Your mixes haven't followed the batches"
+    :withheld(_) => "Too many mixes went to the very end"
+    :too_many_skipped(_) => "Too many batches were skipped"
+    :too_soon(_) => "Too soon to blame any bean"
+  }
+}
+
+fn headline_from(by_harvests: [Finding], outcomes: [List<Outcome>] = [[], [], [], []]) -> Text {
   all = by_harvests.map(found => standing.of(found, outcomes[Int(found.kind)]))
   if names_with(all, :blamed) is some(names) { return "{names} beans pull your eye" }
   if names_with(all, :suspected) is some(names) { return "{names} beans may be pulling your eye" }
@@ -37,6 +46,30 @@ fn names_with(all: [Standing], verdict: Verdict) -> Text? {
 }
 
 pub fn capitalized(words: Str) -> Text { words[..1].upper_ascii() + words[1..] }
+
+// The sentences below the headline.
+pub fn lead(conclusion: Conclusion) -> Text {
+  match conclusion {
+    :weighed(_) =>
+      "Each kind of bean is half of a batch, so a fair eye gives it 50% of the weight. "
+        + "More batches narrow the ranges."
+    :withheld(dials) if dials.at_ends.is_empty() => "{blame(dials)} "
+      + "Play more batches, and move both sliders, or the pad, to the average that you see."
+    :withheld(dials) => "{blame(dials)} "
+      + "Play more batches, and keep away from the ends of the sliders and the edges of the pad."
+    :too_many_skipped(skips) => "{skips} batches were skipped, and a report needs "
+      + "{fewest_unskipped} that weren't. Play more batches, and mix the average that you see."
+    :too_soon(recipes_left) => {
+      ask = if recipes_left > 0 {
+        "Play {recipes_left.with_noun("more batch", "more batches")}."
+      } else {
+        "Keep playing."
+      }
+
+      "{ask} Size and color have to vary separately before either can be blamed."
+    }
+  }
+}
 
 pub table label(verdict: Verdict) -> Str {
   :blamed    => "A clear pull"
@@ -77,36 +110,6 @@ pub fn outcome_detail(kind: Trait, found: Judged) -> Text {
   }
 
   if found.skips == 0 { said } else { "{said} {left_out(found.skips)}" }
-}
-
-pub fn headline_while_waiting(book: Notebook) -> Text {
-  match obstacle(book) {
-    :too_soon => "Too soon to blame any bean"
-    :too_many_skipped => "Too many batches were skipped"
-    :dials_at_ends => "Too many mixes went to the very end"
-    :not_followed => "Your mixes haven't followed the batches"
-  }
-}
-
-pub fn reason_to_wait(book: Notebook) -> Text {
-  match obstacle(book) {
-    :too_soon => {
-      left = book.recipes_left()
-      ask = if left > 0 {
-        "Play {left.with_noun("more batch", "more batches")}."
-      } else {
-        "Keep playing."
-      }
-
-      "{ask} Size and color have to vary separately before either can be blamed."
-    }
-    :too_many_skipped => "{count_skips(book.trials)} batches were skipped, and a report needs "
-      + "{fewest_unskipped} that weren't. Play more batches, and mix the average that you see."
-    :dials_at_ends => "{blame(faults.of(counted(book)))} "
-      + "Play more batches, and keep away from the ends of the sliders and the edges of the pad."
-    :not_followed => "{blame(faults.of(counted(book)))} "
-      + "Play more batches, and move both sliders, or the pad, to the average that you see."
-  }
 }
 
 pub fn left_out(skips: Size) -> Text {

@@ -5,29 +5,35 @@ import ./eyes {
   reaching, rising,
 }
 import ./mix { Mix }
-import ./notebook { Trial }
+import ./notebook { Notebook, Trial }
 import ./traits { Trait }
 
 fn found(kind: Trait, pull: Int, margin: Size) -> Finding { Finding { kind, pull, margin } }
 
 test "the headline names what's blamed, and a suspect only if nothing is" {
   suspect = found(:clustered, 18, 20)
-  expect headline([found(:large, 30, 10), found(:dark, -30, 10), found(:central, 9, 5), suspect])
-    == "Large, pale and central beans pull your eye"
-  expect headline([found(:large, 0, 30), suspect]) == "Clustered beans may be pulling your eye"
-  expect headline([found(:large, 0, 30), found(:dark, 0, 3)]) == "No kind of bean stands out yet"
-  expect headline([found(:large, 1, 3), found(:dark, 0, 3)]) == "Your eye weighs the beans evenly"
+  expect headline_from([
+    found(:large, 30, 10),
+    found(:dark, -30, 10),
+    found(:central, 9, 5),
+    suspect,
+  ]) == "Large, pale and central beans pull your eye"
+  expect headline_from([found(:large, 0, 30), suspect]) == "Clustered beans may be pulling your eye"
+  expect headline_from([found(:large, 0, 30), found(:dark, 0, 3)])
+    == "No kind of bean stands out yet"
+  expect headline_from([found(:large, 1, 3), found(:dark, 0, 3)])
+    == "Your eye weighs the beans evenly"
 }
 
 test "each kind's follow-ups bear on that kind alone" {
   (pull, fair) =
     (Excess { low: -30, likely: -20, high: -10 }, Excess { low: -5, likely: 0, high: 5 })
   all = [found(:large, 18, 20), found(:dark, 0, 3), found(:central, 30, 5), found(:clustered, 0, 3)]
-  expect headline(all, outcomes: [[], [:clear_pull(pull)], [], []])
+  expect headline_from(all, outcomes: [[], [:clear_pull(pull)], [], []])
     == "Pale and central beans pull your eye"
 
   hints = [found(:large, 18, 20), found(:central, -18, 20)]
-  expect headline(hints, outcomes: [[:no_pull(fair)], [], [], []])
+  expect headline_from(hints, outcomes: [[:no_pull(fair)], [], [], []])
     == "Outer beans may be pulling your eye"
 }
 
@@ -46,7 +52,7 @@ test "a range that holds 50% drops a hint only if it leaves out 25% and 75%" {
     found(:large, 18, 20), found(:dark, 0, 3), found(:central, 0, 3), found(:clustered, 0, 3),
   ]
   expect outcome_label(latest) == reads
-  expect headline(harvests_say, outcomes: [[latest], [], [], []]) == heads
+  expect headline_from(harvests_say, outcomes: [[latest], [], [], []]) == heads
 }
 
 expect detail(found(:large, -20, 12))
@@ -71,7 +77,7 @@ fn holds_dark_share(
     trial.guess = nudged(trial.guess, wobble * rng.normal(), wobble * rng.normal())
   }
 
-  all = findings.findings(Notebook(trials)) else panic("there are no findings")
+  all = harvest_report.of(Notebook(trials)).findings() else panic("there are no findings")
   sentence = detail(all[Int(Trait.dark)])
   [_, least, most] = percentages(sentence) else panic("not three figures")
   truth = dark_share(batches, weight_of)
@@ -114,10 +120,11 @@ test "no steady hand that follows the batches is told that it hasn't, however fa
       Trial { ..trial, guess: reaching(trial.guess, reach.0, reach.1) }
     }))
 
-    if findings.findings(book) is not none { continue }
+    conclusion = harvest_report.of(book).conclusion
+    if conclusion is :weighed(_) { continue }
     withheld += 1
-    expect headline_while_waiting(book) != "Your mixes haven't followed the batches"
-    expect not reason_to_wait(book).contains("didn't follow")
+    expect headline(conclusion, [[], [], [], []]) != "Your mixes haven't followed the batches"
+    expect not lead(conclusion).contains("didn't follow")
   }
 
   expect withheld > 0

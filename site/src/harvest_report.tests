@@ -9,6 +9,8 @@ import ./notebook { Gaps }
 
 fn fair(dealt: Batch) -> Mix { mix.nearest(dealt.average) }
 
+fn findings(book: Notebook) -> List<Finding>? { of(book).findings() }
+
 fn found_in(book: Notebook) -> List<Finding> { findings(book) else panic("there are no findings") }
 
 fn blamed_in(book: Notebook) -> List<Trait> {
@@ -142,9 +144,10 @@ test "each way has to be an eighth of the batches that count, on each dial" {
 test "the ends are given as the reason once a dial has been at one in over an eighth of the batches" {
   var trials = remixed(harvest(1, fair), guess => Mix { ..guess, warmth: 500 }).trials
   trials[0].guess.light = each(0, 1000)
-  expect findings(Notebook(trials)) is none and obstacle(Notebook(trials)) == :not_followed
+  expect of(Notebook(trials)).conclusion == :withheld(Faults { at_ends: [], astray: [:warmth] })
   trials[1].guess.light = 0
-  expect findings(Notebook(trials)) is none and obstacle(Notebook(trials)) == :dials_at_ends
+  expect of(Notebook(trials)).conclusion
+    == :withheld(Faults { at_ends: [:light], astray: [:warmth] })
 }
 
 // Tabs that start a batch before any has finished may all be dealt the same recipe.
@@ -154,11 +157,11 @@ test "batches aren't counted once one recipe has swamped the others" {
   for _ in 0..8 { book.add(repeated) }
   expect findings(book) is not none and counted(book) == book.trials
   book.add(repeated)
-  expect counted(book) == book.trials[..16] and not_yet_counted(book) == 1
+  expect counted(book) == book.trials[..16] and of(book).batches_waiting == 1
 
   // With the repeats first, there's no earlier report to give.
   swamped = Notebook(book.trials.sorted_by(trial => trial != repeated))
-  expect findings(swamped) is none and obstacle(swamped) == :too_soon
+  expect of(swamped).conclusion == :too_soon(0)
 }
 
 test "there are no findings unless both dials follow the batches" {
@@ -408,7 +411,7 @@ test "any two skips are made up for by a ninth batch of any recipe" {
   for second in 0..8 {
     for first in 0..second {
       eight = skipping(trials[..8], [first, second])
-      expect findings(Notebook(eight)) is none and obstacle(Notebook(eight)) == :too_many_skipped
+      expect of(Notebook(eight)).conclusion == :too_many_skipped(2)
       for ninth in trials[8..] {
         book = Notebook(eight + [ninth])
         expect blamed_in(book) == [Trait.large] and is_in_range(book, :large, 25)
@@ -444,13 +447,13 @@ test "batches aren't judged while skips have left the large beans mostly one col
   three_paler = Notebook(skipping(trials, paler[3..]))
   expect findings(three_paler) is not none and counted(three_paler).size == 11
   two_paler = Notebook(skipping(trials, paler[2..]))
-  expect counted(two_paler).size == 8 and not_yet_counted(two_paler) == 2
+  expect counted(two_paler).size == 8 and of(two_paler).batches_waiting == 2
   book = Notebook(skipping(trials, paler[each(0, 1)..]))
-  expect findings(book) is none and obstacle(book) == :too_soon and not_yet_counted(book) == 0
+  expect of(book).conclusion == :too_soon(0) and of(book).batches_waiting == 0
 }
 
 test "a skip doesn't stand in for a recipe that hasn't been played" {
   trials = harvest(1, fair).trials[..7]
   book = Notebook(skipping(trials + trials[..2], each([7][..], [0, 7, 8][..])))
-  expect findings(book) is none and obstacle(book) == :too_soon and book.recipes_left() == 1
+  expect of(book).conclusion == :too_soon(1)
 }

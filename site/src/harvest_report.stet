@@ -1,0 +1,138 @@
+// What the harvests' batches say about which beans pulled the player's eye.
+//
+// If a trait's half of the beans gets 70% of the weight in place of 50%, what the eye sees moves
+// off the average by 20% of the gap between the halves. So the mixes are fitted to the four gaps,
+// all at once, which keeps one trait from being blamed for another's pull.
+import ./faults { Faults, is_one_color }
+import ./finding { Finding, is_rounded }
+import ./notebook { Notebook, Trial, count_skips, unskipped }
+import ./recipe { Recipe }
+import ./traits { Trait }
+import ./variety {
+  fewest_unskipped, goes_both_ways, is_ready, is_two_sided, is_varied, latest_ready,
+}
+import ./weighing
+
+// `weighed` has a finding for each Trait. `withheld` is for batches that could have been judged,
+// but for their mixes.
+pub type Conclusion =
+  | weighed(List<Finding>)
+  | withheld(Faults)
+  | too_many_skipped(skips: Size)
+  | too_soon(recipes_left: Int)
+
+// The counts are of the batches that the report says it doesn't rest on. It names no skips as left
+// out until there are enough other batches to work it out from.
+pub data HarvestReport { conclusion: Conclusion, skips_left_out: Size, batches_waiting: Size }
+
+pub fn HarvestReport.findings(self) -> List<Finding>? {
+  if @conclusion is :weighed(all) { all } else { none }
+}
+
+// A skip stands for its recipe, and is otherwise left out.
+pub fn of(book: Notebook) -> HarvestReport {
+  spec trials = counted(book)
+  spec was_ready = any end in 0..=book.trials.size { is_ready(book.trials[..end]) }
+  spec is_due = every recipe: Recipe {
+    any trial in book.trials { trial.recipe == recipe }
+  }
+
+  claim if not is_due { result.conclusion is :too_soon(_) }
+  claim (result.conclusion is :too_many_skipped(_)) == (is_due and unskipped(book.trials).size < 7)
+
+  // Once there have been batches to judge by, no later one sends the player back to wait for some.
+  claim (result.conclusion is :too_soon(_) | :too_many_skipped(_)) == not was_ready
+
+  // Size can't be mistaken for a color, since the large beans really have differed each way, in the
+  // very batches that the fit rests on.
+  claim if result.findings() is not none { is_varied(trials) and is_varied_in_fit(trials) }
+
+  // There are findings exactly when the batches have varied, and the mixes have followed them.
+  claim (result.findings() is not none)
+    == (was_ready
+      and is_varied_in_fit(trials)
+      and (any trial in trials { trial.guess.shade() != trials[0].guess.shade() })
+      and weighing.best_fit(trials) is some(fit)
+      and weighing.has_followed(fit))
+
+  // Each trait gets its own estimate, in the order that the report's cards are in.
+  claim if result.findings() is some(all) {
+    weighing.best_fit(trials) is some(fit) and all.size == 4 and every kind: Trait {
+      all[Int(kind)].kind == kind and is_rounded(all[Int(kind)], fit.pulls[Int(kind)])
+    }
+  }
+
+  claim result.batches_waiting
+    == if trials.is_empty() { 0 } else { unskipped(book.trials).size - trials.size }
+
+  skips = count_skips(book.trials)
+  mixes = book.trials.size - skips
+  skips_left_out = if mixes < fewest_unskipped { 0 } else { skips }
+  ready = counted(book)
+  if not ready.is_empty() {
+    batches_waiting = mixes - ready.size
+    return HarvestReport { conclusion: weigh(ready), skips_left_out, batches_waiting }
+  }
+
+  recipes_left = book.recipes_left()
+  conclusion: Conclusion = if recipes_left == 0 and mixes < fewest_unskipped {
+    :too_many_skipped(skips)
+  } else {
+    :too_soon(recipes_left)
+  }
+
+  HarvestReport { conclusion, skips_left_out, batches_waiting: 0 }
+}
+
+// The batches that the report rests on. That's all but the skips, up to the latest batch at which
+// size and color had varied separately. There are none if they never have.
+fn counted(book: Notebook) -> List<Trial> {
+  claim result.is_empty() == every end in 0..=book.trials.size { not is_ready(book.trials[..end]) }
+  claim result.is_empty() or is_varied(result)
+  claim if is_ready(book.trials) { result == unskipped(book.trials) }
+
+  unskipped(book.trials[..latest_ready(book.trials)])
+}
+
+fn weigh(trials: [Trial]) -> Conclusion {
+  // The fit refuses mixes of one color too, but only this check is exact enough to prove.
+  if stays_varied_in_fit(trials)
+      and not is_one_color(trials)
+      and weighing.pulls(trials) is some(estimates) {
+    return :weighed(Trait.all.map(kind => finding.of(kind, estimates[Int(kind)])))
+  }
+
+  :withheld(faults.of(trials))
+}
+
+// While later batches aren't ready for a report, it stands as it did when they last were.
+pub proof fn stands_as_it_did(earlier: Notebook, later: Notebook) {
+  require later.trials.starts_with(earlier.trials) and is_ready(earlier.trials)
+  require every end in earlier.trials.size + 1..=later.trials.size {
+    not is_ready(later.trials[..end])
+  }
+
+  claim counted(later) == unskipped(earlier.trials)
+  claim of(later).conclusion == of(earlier).conclusion
+  claim of(later).batches_waiting == unskipped(later.trials[earlier.trials.size..]).size
+}
+
+spec fn is_varied_in_fit(trials: [Trial]) -> Bool {
+  for_light = trials.filter(trial => 0 < trial.guess.light < 1000)
+  for_warmth = trials.filter(trial => 0 < trial.guess.warmth < 1000)
+  is_two_sided(for_light.map(trial => trial.gaps.large.light), 8)
+    and is_two_sided(for_warmth.map(trial => trial.gaps.large.warmth), 8)
+}
+
+// The fit leaves out a dial that was at its end, so what's left may be one-sided. This asks for
+// less than `is_varied` does, since a steady hand that goes three times too far may leave 2 in 12.
+fn stays_varied_in_fit(trials: [Trial]) -> Bool {
+  claim result == is_varied_in_fit(trials)
+
+  for_light = trials.filter(trial => weighing.counts(trial, :light))
+  for_warmth = trials.filter(trial => weighing.counts(trial, :warmth))
+  prove identical(for_light, trials.filter(trial => 0 < trial.guess.light < 1000))
+  prove identical(for_warmth, trials.filter(trial => 0 < trial.guess.warmth < 1000))
+  goes_both_ways(for_light.map(trial => trial.gaps.large.light), one_in: 8)
+    and goes_both_ways(for_warmth.map(trial => trial.gaps.large.warmth), one_in: 8)
+}
