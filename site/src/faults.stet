@@ -1,6 +1,7 @@
 // Says which dials are to blame, when mixes can't be judged.
 import ./notebook { Trial }
 import ./traits { Trait }
+import ./variety { is_one_color }
 import ./weighing { Axis }
 
 // `at_ends` were too often at an end, and `astray` didn't follow the batches.
@@ -31,10 +32,4 @@ pub fn of(trials: [Trial], focus: Trait? = none) -> Faults {
 // A steady hand that's withheld for its ends has lost more than an eighth of some dial's readings.
 pub fn is_often_at_end(trials: [Trial], axis: Axis) -> Bool {
   8 * trials.count(trial => not weighing.counts(trial, axis)) > trials.size
-}
-
-pub fn is_one_color(trials: [Trial]) -> Bool {
-  claim result == every trial in trials { trial.guess.shade() == trials[0].guess.shade() }
-
-  trials.all(trial => trial.guess.shade() == trials[0].guess.shade())
 }

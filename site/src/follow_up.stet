@@ -1,6 +1,8 @@
 // Where each kind's follow-ups stand, worked out from the guesses in the notebook.
 import ./harvest_report
-import ./notebook { FollowUp, Notebook, Trial, count_skips, differ_only_in_skips, harvest_size }
+import ./notebook {
+  FollowUp, Notebook, Trial, count_skips, differ_only_in_skips, harvest_size, has_every_recipe,
+}
 import ./outcome { Outcome }
 import ./recipe { Recipe }
 import ./traits { Trait }
@@ -32,9 +34,7 @@ fn places_by_recipe(trials: [Trial]) -> List<Int?> {
 }
 
 pub fn is_complete(book: Notebook, id: FollowUp) -> Bool {
-  claim result == every recipe: Recipe {
-    any saved in book.follow_ups { saved.follow_up == id and saved.trial.recipe == recipe }
-  }
+  claim result == has_every_recipe(book.guesses_for(id))
 
   trials = book.guesses_for(id)
   Recipe.all.all(recipe => trials.any(trial => trial.recipe == recipe))
@@ -122,11 +122,7 @@ pub proof fn is_judged_alone(
 }
 
 proof fn keeps_the_first(before: [Trial], after: [Trial]) {
-  require after.starts_with(before)
-  require every recipe: Recipe {
-    any trial in before { trial.recipe == recipe }
-  }
-
+  require after.starts_with(before) and has_every_recipe(before)
   claim identical(first_of_each(after), first_of_each(before))
 
   prove identical(places_by_recipe(after), places_by_recipe(before))

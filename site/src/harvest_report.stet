@@ -3,14 +3,11 @@
 // If a trait's half of the beans gets 70% of the weight in place of 50%, what the eye sees moves
 // off the average by 20% of the gap between the halves. So the mixes are fitted to the four gaps,
 // all at once, which keeps one trait from being blamed for another's pull.
-import ./faults { Faults, is_one_color }
+import ./faults { Faults }
 import ./finding { Finding, is_rounded }
-import ./notebook { Notebook, Trial, count_skips, unskipped }
-import ./recipe { Recipe }
+import ./notebook { Notebook, Trial, count_skips, has_every_recipe, unskipped }
 import ./traits { Trait }
-import ./variety {
-  fewest_unskipped, goes_both_ways, is_ready, is_two_sided, is_varied, latest_ready,
-}
+import ./variety { fewest_unskipped, is_ready, is_varied, is_varied_in_fit, mixes_have_followed }
 import ./weighing
 
 // `weighed` has a finding for each Trait. `withheld` is for batches that could have been judged,
@@ -33,10 +30,7 @@ pub fn HarvestReport.findings(self) -> List<Finding>? {
 pub fn of(book: Notebook) -> HarvestReport {
   spec trials = counted(book)
   spec was_ready = any end in 0..=book.trials.size { is_ready(book.trials[..end]) }
-  spec is_due = every recipe: Recipe {
-    any trial in book.trials { trial.recipe == recipe }
-  }
-
+  spec is_due = has_every_recipe(book.trials)
   claim if not is_due { result.conclusion is :too_soon(_) }
   claim (result.conclusion is :too_many_skipped(_)) == (is_due and unskipped(book.trials).size < 7)
 
@@ -49,11 +43,7 @@ pub fn of(book: Notebook) -> HarvestReport {
 
   // There are findings exactly when the batches have varied, and the mixes have followed them.
   claim (result.findings() is not none)
-    == (was_ready
-      and is_varied_in_fit(trials)
-      and (any trial in trials { trial.guess.shade() != trials[0].guess.shade() })
-      and weighing.best_fit(trials) is some(fit)
-      and weighing.has_followed(fit))
+    == (was_ready and is_varied_in_fit(trials) and mixes_have_followed(trials, none))
 
   // Each trait gets its own estimate, in the order that the report's cards are in.
   claim if result.findings() is some(all) {
@@ -91,18 +81,12 @@ fn counted(book: Notebook) -> List<Trial> {
   claim result.is_empty() or is_varied(result)
   claim if is_ready(book.trials) { result == unskipped(book.trials) }
 
-  unskipped(book.trials[..latest_ready(book.trials)])
+  unskipped(book.trials[..variety.latest_ready(book.trials)])
 }
 
 fn weigh(trials: [Trial]) -> Conclusion {
-  // The fit refuses mixes of one color too, but only this check is exact enough to prove.
-  if stays_varied_in_fit(trials)
-      and not is_one_color(trials)
-      and weighing.pulls(trials) is some(estimates) {
-    return :weighed(Trait.all.map(kind => finding.of(kind, estimates[Int(kind)])))
-  }
-
-  :withheld(faults.of(trials))
+  fit = variety.fit_to_judge(trials) else return :withheld(faults.of(trials))
+  :weighed(Trait.all.map(kind => finding.of(kind, fit.pulls[Int(kind)])))
 }
 
 // While later batches aren't ready for a report, it stands as it did when they last were.
@@ -115,24 +99,4 @@ pub proof fn stands_as_it_did(earlier: Notebook, later: Notebook) {
   claim counted(later) == unskipped(earlier.trials)
   claim of(later).conclusion == of(earlier).conclusion
   claim of(later).batches_waiting == unskipped(later.trials[earlier.trials.size..]).size
-}
-
-spec fn is_varied_in_fit(trials: [Trial]) -> Bool {
-  for_light = trials.filter(trial => 0 < trial.guess.light < 1000)
-  for_warmth = trials.filter(trial => 0 < trial.guess.warmth < 1000)
-  is_two_sided(for_light.map(trial => trial.gaps.large.light), 8)
-    and is_two_sided(for_warmth.map(trial => trial.gaps.large.warmth), 8)
-}
-
-// The fit leaves out a dial that was at its end, so what's left may be one-sided. This asks for
-// less than `is_varied` does, since a steady hand that goes three times too far may leave 2 in 12.
-fn stays_varied_in_fit(trials: [Trial]) -> Bool {
-  claim result == is_varied_in_fit(trials)
-
-  for_light = trials.filter(trial => weighing.counts(trial, :light))
-  for_warmth = trials.filter(trial => weighing.counts(trial, :warmth))
-  prove identical(for_light, trials.filter(trial => 0 < trial.guess.light < 1000))
-  prove identical(for_warmth, trials.filter(trial => 0 < trial.guess.warmth < 1000))
-  goes_both_ways(for_light.map(trial => trial.gaps.large.light), one_in: 8)
-    and goes_both_ways(for_warmth.map(trial => trial.gaps.large.warmth), one_in: 8)
 }

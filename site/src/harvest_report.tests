@@ -6,6 +6,7 @@ import ./eyes {
 }
 import ./mix { Mix, Offset }
 import ./notebook { Gaps }
+import ./recipe { Recipe }
 
 fn fair(dealt: Batch) -> Mix { mix.nearest(dealt.average) }
 

@@ -61,6 +61,15 @@ pub fn count_skips(trials: [Trial]) -> Size {
   trials.count(trial => trial.is_skipped())
 }
 
+pub spec fn is_played(recipe: Recipe, trials: [Trial]) -> Bool {
+  any trial in trials { trial.recipe == recipe }
+}
+
+// Every recipe has been played or skipped.
+pub spec fn has_every_recipe(trials: [Trial]) -> Bool {
+  every recipe: Recipe { is_played(recipe, trials) }
+}
+
 // Each batch is the same in both, or else is a skip of the same recipe, with any average and gaps.
 pub spec fn differ_only_in_skips(a: [Trial], b: [Trial]) -> Bool {
   a.size == b.size and every i in 0..a.size {
@@ -130,6 +139,12 @@ pub spec fn is_added(
 }
 
 pub fn Notebook.guesses_for(self, id: FollowUp) -> List<Trial> {
+  claim every trial in result {
+    any saved in @follow_ups { saved.follow_up == id and saved.trial == trial }
+  }
+
+  claim every saved in @follow_ups { saved.follow_up != id or result.has(saved.trial) }
+
   @follow_ups.filter(saved => saved.follow_up == id).map(saved => saved.trial)
 }
 
@@ -149,9 +164,7 @@ pub fn Notebook.next_recipe(self, draw: Size) -> Recipe {
 
 // How many batches it will take to have played every recipe.
 pub fn Notebook.recipes_left(self) -> Int {
-  claim (result == 0) == every recipe: Recipe {
-    any trial in @trials { trial.recipe == recipe }
-  }
+  claim (result == 0) == has_every_recipe(@trials)
 
   Recipe.all.count(recipe => @times_played(recipe) == 0)
 }

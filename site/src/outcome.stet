@@ -3,8 +3,8 @@ import ./excess { Excess, least_margin }
 import ./faults { Faults }
 import ./notebook { Trial, count_skips, unskipped }
 import ./traits { Trait }
-import ./variety { goes_both_ways, is_two_sided }
-import ./weighing { Axis, Fit }
+import ./variety { keeps_size_from_color, mixes_have_followed }
+import ./weighing { Fit }
 
 // An eye that counts one half three times over gives it this many points beyond its fair share.
 const threefold = 25
@@ -75,66 +75,14 @@ pub fn of(kind: Trait, played: [Trial]) -> Outcome {
   claim (result.excess() is not none)
     == (count_skips(played) <= 2
       and keeps_size_from_color(kind, trials)
-      and (any trial in trials { trial.guess.shade() != trials[0].guess.shade() })
-      and weighing.best_fit(trials, focus: kind) is some(fit)
-      and weighing.has_followed(fit))
+      and mixes_have_followed(trials, kind))
 
   if count_skips(played) > most_skips { return :too_many_skipped }
   mixed = unskipped(played)
-  if not is_varied(kind, mixed) { return :unvaried }
-  if stays_varied_in_fit(kind, mixed)
-      and not faults.is_one_color(mixed)
-      and weighing.best_fit(mixed, focus: kind) is some(fit)
-      and Axis.all.all(axis => fit.follows(axis)) {
-    return of_range(measure(kind, mixed, fit))
-  }
-
-  :withheld(faults.of(mixed, focus: kind))
-}
-
-// The kind's half has been greener and browner than the other half, and darker and paler too unless
-// it's the dark half. That's so of a quarter of the batches each, and of an eighth of those that
-// count in the fit. For any kind but size, the large and small beans were much the same color.
-spec fn keeps_size_from_color(kind: Trait, trials: [Trial]) -> Bool {
-  for_warmth = trials.filter(trial => 0 < trial.guess.warmth < 1000)
-  for_light = trials.filter(trial => 0 < trial.guess.light < 1000)
-  is_two_sided(trials.map(trial => trial.gap(kind).warmth), 4)
-    and is_two_sided(for_warmth.map(trial => trial.gap(kind).warmth), 8)
-    and (if kind != :dark {
-      is_two_sided(trials.map(trial => trial.gap(kind).light), 4)
-        and is_two_sided(for_light.map(trial => trial.gap(kind).light), 8)
-    })
-    and (if kind != :large {
-      every trial in trials {
-        -100 <= trial.gaps.large.warmth <= 100 and -100 <= trial.gaps.large.light <= 100
-      }
-    })
-}
-
-// A gap that's left to chance is typically about 13, and a followed kind's is about 500.
-const most_by_chance = 100
-
-fn is_varied(kind: Trait, trials: [Trial]) -> Bool {
-  is_size_neutral = trials.all(trial => {
-    max(trial.gaps.large.warmth.abs(), trial.gaps.large.light.abs()) <= most_by_chance
-  })
-
-  (kind == :large or is_size_neutral) and leans_both_ways(kind, trials, trials, one_in: 4)
-}
-
-fn stays_varied_in_fit(kind: Trait, trials: [Trial]) -> Bool {
-  claim (result and is_varied(kind, trials)) == keeps_size_from_color(kind, trials)
-
-  for_warmth = trials.filter(trial => weighing.counts(trial, :warmth))
-  for_light = trials.filter(trial => weighing.counts(trial, :light))
-  prove identical(for_warmth, trials.filter(trial => 0 < trial.guess.warmth < 1000))
-  prove identical(for_light, trials.filter(trial => 0 < trial.guess.light < 1000))
-  leans_both_ways(kind, for_warmth, for_light, one_in: 8)
-}
-
-fn leans_both_ways(kind: Trait, for_warmth: [Trial], for_light: [Trial], one_in: u8) -> Bool {
-  goes_both_ways(for_warmth.map(trial => trial.gap(kind).warmth), one_in)
-    and (kind == :dark or goes_both_ways(for_light.map(trial => trial.gap(kind).light), one_in))
+  if not variety.isolates(kind, mixed) { return :unvaried }
+  fit = variety.fit_to_judge(mixed, focus: kind)
+    else return :withheld(faults.of(mixed, focus: kind))
+  of_range(measure(kind, mixed, fit))
 }
 
 // The range runs out from the estimate, and stops at the first share each way that the mixes rule

@@ -1,23 +1,15 @@
-// Whether size and color have varied separately, which they must have before either is blamed.
+// Whether batches can be judged. Size and color have to have varied separately in them, and the
+// mixes have to have varied with the batches.
+//
+// The beans come first: `latest_ready` tests the harvests', and `isolates` a follow-up's. Batches
+// that pass go on to `fit_to_judge`, which tests their mixes in the same way for both.
 import ./mix { Offset }
-import ./notebook { Trial, unskipped }
+import ./notebook { Trial, has_every_recipe, is_played, unskipped }
 import ./recipe { Recipe }
+import ./traits { Trait }
+import ./weighing { Axis, Fit }
 
 pub const fewest_unskipped = 7
-
-// Whether at least one in `parts` of the gaps is below zero, and at least one in `parts` above.
-pub spec fn is_two_sided(gaps: [Int], parts: Int) -> Bool {
-  gaps.size > 0
-    and parts * gaps.count(gap => gap < 0) >= gaps.size
-    and parts * gaps.count(gap => gap > 0) >= gaps.size
-}
-
-pub fn goes_both_ways(gaps: [Int], one_in: u8) -> Bool {
-  claim result == is_two_sided(gaps, one_in)
-
-  fewer = min(gaps.count(gap => gap < 0), gaps.count(gap => gap > 0))
-  fewer > 0 and Int(one_in) * fewer >= gaps.size
-}
 
 // There are seven batches or more. In a quarter of them each, the large beans were darker, paler,
 // greener and browner than the small ones.
@@ -29,11 +21,7 @@ pub spec fn is_varied(trials: [Trial]) -> Bool {
 
 // Every recipe has been played or skipped, and the batches that weren't skipped are varied.
 pub spec fn is_ready(played: [Trial]) -> Bool {
-  is_varied(unskipped(played)) and every recipe: Recipe { is_played(recipe, played) }
-}
-
-spec fn is_played(recipe: Recipe, played: [Trial]) -> Bool {
-  any trial in played { trial.recipe == recipe }
+  is_varied(unskipped(played)) and has_every_recipe(played)
 }
 
 // How many batches had been played when they were last ready for a report, or 0 if they never were.
@@ -60,7 +48,7 @@ pub fn latest_ready(played: [Trial]) -> Size {
     if not trial.is_skipped() { tally.add(trial.gaps.large) }
     prove unskipped(played[..at + 1]) == unskipped(played[..at]) + unskipped([trial])
     proof shows_readiness(tally, lacking, played[..at + 1])
-    if lacking.is_empty() and tally.is_varied() { latest = at + 1 }
+    if lacking.is_empty() and tally.is_enough() { latest = at + 1 }
   }
 
   latest
@@ -77,7 +65,7 @@ fn Tally.add(edit self, gap: Offset) {
   if gap.warmth > 0 { @browner += 1 }
 }
 
-fn Tally.is_varied(self) -> Bool {
+fn Tally.is_enough(self) -> Bool {
   rarest = min(min(@darker, @paler), min(@greener, @browner))
   @batches >= fewest_unskipped and 4 * rarest >= @batches
 }
@@ -93,9 +81,109 @@ spec fn is_tally_of(tally: Tally, trials: [Trial]) -> Bool {
 proof fn shows_readiness(tally: Tally, lacking: [Recipe], played: [Trial]) {
   require is_tally_of(tally, unskipped(played))
   require every recipe: Recipe { lacking.has(recipe) == not is_played(recipe, played) }
-  claim is_ready(played) == (lacking.is_empty() and tally.is_varied())
+  claim is_ready(played) == (lacking.is_empty() and tally.is_enough())
 
-  prove tally.is_varied() == is_varied(unskipped(played))
+  prove tally.is_enough() == is_varied(unskipped(played))
 
   if not lacking.is_empty() { prove not is_played(lacking[0], played) }
+}
+
+// The kind's half has been greener and browner than the other half, and darker and paler too unless
+// it's the dark half. That's so of a quarter of the batches each, and of an eighth of those that
+// count in the fit. For any kind but size, the large and small beans were much the same color.
+pub spec fn keeps_size_from_color(kind: Trait, trials: [Trial]) -> Bool {
+  for_warmth = trials.filter(trial => 0 < trial.guess.warmth < 1000)
+  for_light = trials.filter(trial => 0 < trial.guess.light < 1000)
+  is_two_sided(trials.map(trial => trial.gap(kind).warmth), 4)
+    and is_two_sided(for_warmth.map(trial => trial.gap(kind).warmth), 8)
+    and (if kind != :dark {
+      is_two_sided(trials.map(trial => trial.gap(kind).light), 4)
+        and is_two_sided(for_light.map(trial => trial.gap(kind).light), 8)
+    })
+    and (if kind != :large {
+      every trial in trials {
+        -100 <= trial.gaps.large.warmth <= 100 and -100 <= trial.gaps.large.light <= 100
+      }
+    })
+}
+
+// A gap that's left to chance is typically about 13, and a followed kind's is about 500.
+const most_by_chance = 100
+
+// Whether a follow-up's batches varied the color of this kind, and kept size out of it.
+pub fn isolates(kind: Trait, trials: [Trial]) -> Bool {
+  is_size_neutral = trials.all(trial => {
+    max(trial.gaps.large.warmth.abs(), trial.gaps.large.light.abs()) <= most_by_chance
+  })
+
+  (kind == :large or is_size_neutral) and leans_both_ways(kind, trials, trials, one_in: 4)
+}
+
+// Returns the fit that an eye may be judged by, or none if the mixes don't allow that. `focus` is
+// the kind that the batches followed up, and is none for harvests.
+pub fn fit_to_judge(trials: [Trial], focus: Trait? = none) -> Fit? {
+  claim (result is not none)
+    == (stays_varied_in_fit(focus else :large, trials) and mixes_have_followed(trials, focus))
+  claim result is none or identical(result, weighing.best_fit(trials, focus: focus))
+
+  if not stays_varied_in_fit(focus else :large, trials) { return none }
+
+  // The fit refuses these too, but only this check is exact enough to prove.
+  if is_one_color(trials) { return none }
+
+  fit = try weighing.best_fit(trials, focus: focus)
+  if Axis.all.all(axis => fit.follows(axis)) { fit } else { none }
+}
+
+// The mixes weren't all one color, the fit gives an answer, and both of its reaches are enough.
+pub spec fn mixes_have_followed(trials: [Trial], focus: Trait?) -> Bool {
+  (any trial in trials { trial.guess.shade() != trials[0].guess.shade() })
+    and weighing.best_fit(trials, focus: focus) is some(fit)
+    and weighing.has_followed(fit)
+}
+
+pub fn is_one_color(trials: [Trial]) -> Bool {
+  claim result == every trial in trials { trial.guess.shade() == trials[0].guess.shade() }
+
+  trials.all(trial => trial.guess.shade() == trials[0].guess.shade())
+}
+
+// The large beans went each way in an eighth of the batches that count in the fit for each dial.
+pub spec fn is_varied_in_fit(trials: [Trial]) -> Bool {
+  for_light = trials.filter(trial => 0 < trial.guess.light < 1000)
+  for_warmth = trials.filter(trial => 0 < trial.guess.warmth < 1000)
+  is_two_sided(for_light.map(trial => trial.gaps.large.light), 8)
+    and is_two_sided(for_warmth.map(trial => trial.gaps.large.warmth), 8)
+}
+
+// The fit leaves out a dial that was at its end, so what's left may be one-sided. This asks for
+// only an eighth each way, since a steady hand that goes three times too far may leave 2 in 12.
+fn stays_varied_in_fit(kind: Trait, trials: [Trial]) -> Bool {
+  claim if kind == :large { result == is_varied_in_fit(trials) }
+  claim (result and isolates(kind, trials)) == keeps_size_from_color(kind, trials)
+
+  for_warmth = trials.filter(trial => weighing.counts(trial, :warmth))
+  for_light = trials.filter(trial => weighing.counts(trial, :light))
+  prove identical(for_warmth, trials.filter(trial => 0 < trial.guess.warmth < 1000))
+  prove identical(for_light, trials.filter(trial => 0 < trial.guess.light < 1000))
+  leans_both_ways(kind, for_warmth, for_light, one_in: 8)
+}
+
+fn leans_both_ways(kind: Trait, for_warmth: [Trial], for_light: [Trial], one_in: u8) -> Bool {
+  goes_both_ways(for_warmth.map(trial => trial.gap(kind).warmth), one_in)
+    and (kind == :dark or goes_both_ways(for_light.map(trial => trial.gap(kind).light), one_in))
+}
+
+// Whether at least one in `parts` of the gaps is below zero, and at least one in `parts` above.
+spec fn is_two_sided(gaps: [Int], parts: Int) -> Bool {
+  gaps.size > 0
+    and parts * gaps.count(gap => gap < 0) >= gaps.size
+    and parts * gaps.count(gap => gap > 0) >= gaps.size
+}
+
+fn goes_both_ways(gaps: [Int], one_in: u8) -> Bool {
+  claim result == is_two_sided(gaps, one_in)
+
+  fewer = min(gaps.count(gap => gap < 0), gaps.count(gap => gap > 0))
+  fewer > 0 and Int(one_in) * fewer >= gaps.size
 }

@@ -52,18 +52,6 @@ pub spec fn has_followed(fit: Fit) -> Bool {
   }
 }
 
-// Returns each trait's pull, as a fraction of the weight. It's none unless both dials have followed
-// the batches.
-pub fn pulls(trials: [Trial]) -> List<Estimate>? {
-  claim match best_fit(trials) {
-    some(fit) if has_followed(fit) => result is some(found) and identical(found, fit.pulls)
-    else => result is none
-  }
-
-  fit = try best_fit(trials)
-  if fit.reaches.all(is_following) { fit.pulls } else { none }
-}
-
 // It's none if the readings are too few, or can't tell the causes apart.
 pub fn best_fit(trials: [Trial], focus: Trait? = none) -> Fit? {
   claim if result is some(fit) {
