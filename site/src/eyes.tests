@@ -8,6 +8,8 @@ import ./notebook { Gaps, Notebook, Trial }
 import ./recipe { Recipe }
 import ./traits { Trait }
 
+pub fn fair(dealt: Batch) -> Mix { mix.nearest(dealt.average) }
+
 // The average as it looks to an eye that counts each bean with the trait `times` over.
 pub fn favoring(dealt: Batch, kind: Trait, times: F64) -> Mix {
   weighted(dealt, traits.members(dealt, kind).map(is_member => if is_member { times } else { 1.0 }))
@@ -52,6 +54,20 @@ pub fn nudged(guess: Mix, warmth: F64, light: F64) -> Mix {
 pub fn reaching(seen: Mix, warmth: F64, light: F64) -> Mix {
   way = seen.offset_from(mix.middle)
   nudged(mix.middle, warmth * F64(way.warmth), light * F64(way.light))
+}
+
+// A hand that slips at random. `wobble` is its standard deviation on each dial, as (warmth, light).
+pub fn wobbling(seen: Mix, wobble: (F64, F64), edit rng: Rng) -> Mix {
+  nudged(seen, wobble.0 * rng.normal(), wobble.1 * rng.normal())
+}
+
+// Dealing is slow, so the tests that try many hands play the same batches again.
+pub fn remixed(trials: [Trial], hand: fn(Mix) -> Mix) -> List<Trial> {
+  trials.map(trial => Trial { ..trial, guess: hand(trial.guess) })
+}
+
+pub fn unsteady(trials: [Trial], wobble: (F64, F64), edit rng: Rng) -> List<Trial> {
+  remixed(trials, seen => wobbling(seen, wobble, edit rng))
 }
 
 // A notebook of one whole harvest.
@@ -117,18 +133,28 @@ pub fn played_by_color(batches: [Batch], weight_of: fn(Mix) -> F64) -> Notebook 
   Notebook(trials)
 }
 
-// Two made-up harvests that give the large beans this pull and about this margin, and the other
-// kinds no pull. The average, each gap and the wobble go up and down in uncorrelated patterns.
-pub fn with_large_pull(pull: Int, margin: Int) -> Notebook {
+// Whether something goes up or down in batch `i` of 16, by how many of the mask's bits `i` has.
+// Any mask but 0 goes each way in eight batches. Two masks' signs multiply to the sign for their
+// XOR, so any two different masks agree in just eight batches, and are uncorrelated.
+fn sign_in(i: Int, mask: Int) -> Int {
+  if u8(i & mask).count_ones() % 2 == 0 { 1 } else { -1 }
+}
+
+// Two harvests whose fit can be worked out by hand, since the average, each gap and the slip have a
+// mask of their own. None may have 7, which is how the recipes' contrast goes. Each gap is 100, and
+// each average is `spread` from the middle. `hand` is given the average, the sign of the large
+// beans' gap and the sign of the slip.
+pub fn made_up_harvests(spread: Int, hand: fn(Mix, F64, F64) -> Mix) -> Notebook {
   trials = List.filled_by(16, i => {
-    signs = [1, 2, 4, 8, 3, 5].map(bits => if u8(i & bits).count_ones() % 2 == 0 { 1 } else { -1 })
-    gaps = signs[..4].map(sign => Offset { warmth: 100 * sign, light: 100 * sign })
-    average = Mix { warmth: 500 + 200 * signs[4], light: 500 + 200 * signs[4] }
-    error = F64(pull * signs[0]) + 1.6 * F64(margin * signs[5])
+    gaps = [1, 2, 4, 8]
+      .map(mask => 100 * sign_in(i, mask))
+      .map(gap => Offset { warmth: gap, light: gap })
+    setting = 500 + spread * sign_in(i, 3)
+    average = Mix { warmth: setting, light: setting }
     Trial {
       recipe: Recipe.all[i % 8],
       average: average.shade(),
-      guess: nudged(average, error, error),
+      guess: hand(average, F64(sign_in(i, 1)), F64(sign_in(i, 5))),
       gaps: Gaps { large: gaps[0], dark: gaps[1], central: gaps[2], clustered: gaps[3] },
     }
   })
@@ -136,10 +162,35 @@ pub fn with_large_pull(pull: Int, margin: Int) -> Notebook {
   Notebook(trials)
 }
 
+// Harvests that give the large beans this pull and about this margin, and the other kinds no pull.
+pub fn with_large_pull(pull: Int, margin: Int) -> Notebook {
+  made_up_harvests(200, (average, large, slip) => {
+    error = F64(pull) * large + 1.6 * F64(margin) * slip
+    nudged(average, error, error)
+  })
+}
+
 // A number from 1/9 to 9, which is as likely to be below 1 as above.
 pub fn draw_times(edit rng: Rng) -> F64 { (9.0.ln() * (2.0 * rng.float() - 1.0)).exp() }
 
-// The percentages in a card's sentence, which are its estimate and the ends of its range.
-pub fn percentages(sentence: Str) -> List<Int> {
-  sentence.words().list().filter_map(word => word.cut('%').0.to_int())
+// An estimate and the ends of its range, as percentages of the weight.
+pub data Shares { about: Int, least: Int, most: Int }
+
+pub fn Shares.holds(self, share: Int) -> Bool { @least <= share <= @most }
+
+// Reads a card's sentence, which has to have just those three figures.
+pub fn shares_in(sentence: Str) -> Shares {
+  figures = sentence.words().list().filter_map(word => word.cut('%').0.to_int())
+  [about, least, most] = figures else panic("not three figures")
+  Shares { about, least, most }
+}
+
+// Whether `judge` gives an eye that goes by color a range that holds the dark half's true share.
+pub fn holds_dark_share(
+  batches: [Batch],
+  weight_of: fn(Mix) -> F64,
+  judge: fn([Trial]) -> Shares?,
+) -> Bool {
+  shares = judge(played_by_color(batches, weight_of).trials) else return false
+  F64(shares.least) <= dark_share(batches, weight_of).round() <= F64(shares.most)
 }

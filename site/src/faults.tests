@@ -1,5 +1,5 @@
 import random
-import ./eyes { favoring, harvest, nudged, reaching }
+import ./eyes { fair, favoring, harvest, reaching, remixed, wobbling }
 import ./harvest_report
 import ./mix { Mix }
 import ./notebook { Notebook }
@@ -18,10 +18,7 @@ test "a dial that's left alone or goes backward is named, and one that follows i
   for seed in 0..5 {
     seen = harvest(seed, dealt => favoring(dealt, kind, 3.0)).trials
     for reach in [0.0, 0.05, -1.0] {
-      trials = seen.map(trial => {
-        Trial { ..trial, guess: with_dial(trial.guess, axis, reaching(trial.guess, reach, reach)) }
-      })
-
+      trials = remixed(seen, guess => with_dial(guess, axis, reaching(guess, reach, reach)))
       expect harvest_report.of(Notebook(trials)).findings() is none
       expect of(trials) == Faults { at_ends: [], astray: [axis] }
     }
@@ -35,10 +32,9 @@ test "an unsteady dial that follows is seldom named for the other's fault" {
   for seed in 0..10 {
     seen = harvest(seed, dealt => favoring(dealt, :large, 2.0)).trials
     for _ in 0..20 {
-      trials = seen.map(trial => {
-        following = nudged(trial.guess, 50.0 * rng.normal(), 50.0 * rng.normal())
-        stray = nudged(mix.middle, scatter * rng.normal(), scatter * rng.normal())
-        Trial { ..trial, guess: with_dial(following, axis, stray) }
+      trials = remixed(seen, guess => {
+        following = wobbling(guess, (50.0, 50.0), edit rng)
+        with_dial(following, axis, wobbling(mix.middle, (scatter, scatter), edit rng))
       })
 
       if harvest_report.of(Notebook(trials)).findings() is not none { continue }
@@ -53,11 +49,7 @@ test "an unsteady dial that follows is seldom named for the other's fault" {
 test "both dials are named if neither follows" {
   hand = each(0..3)
   book = harvest(1, dealt => {
-    [
-      mix.middle,
-      Mix { warmth: 1000, light: 0 },
-      reaching(mix.nearest(dealt.average), -1.0, -1.0),
-    ][hand]
+    [mix.middle, Mix { warmth: 1000, light: 0 }, reaching(fair(dealt), -1.0, -1.0)][hand]
   })
 
   expect of(book.trials) == Faults { at_ends: [], astray: [:warmth, :light] }

@@ -1,8 +1,8 @@
 import test_tabs { BrowserTab, css, wait }
 import ./batch { Batch }
 import ./eyes {
-  add_all, eight, eight_untouched, favoring, followed_up, harvest, harvests, mixed_as, percentages,
-  played, reaching, skip, skipping, with_large_pull,
+  add_all, eight, eight_untouched, fair, favoring, followed_up, harvest, harvests, mixed_as, played,
+  reaching, shares_in, skip, skipping, with_large_pull,
 }
 import ./luck { Luck }
 import ./mix { Mix }
@@ -16,8 +16,6 @@ import ./recipe { Recipe }
 import ./wheel
 
 with test_tabs, Luck = ClockLuck {}
-
-fn fair(dealt: Batch) -> Mix { mix.nearest(dealt.average) }
 
 fn masthead(tab: BrowserTab) -> Text { tab.texts(css(".count"))[0] }
 
@@ -83,8 +81,7 @@ test "a follow-up shows nothing until its eighth batch, and leaves the harvests 
   expect results(tab, :large) == ["A clear pull"] and offers(tab)[0] == "Follow up Size again"
   expect tab.texts(css("h2")) == ["Large beans pull your eye"]
   sentence = tab.texts(css("#card-large li span"))[0]
-  [_, least, most] = percentages(sentence) else panic("not three figures")
-  expect sentence.starts_with("Large beans got about 75%") and least <= 75 <= most
+  expect sentence.starts_with("Large beans got about 75%") and shares_in(sentence).holds(75)
   expect tab.texts(harvests_say) == before and tab.texts(css("#totals"))[0].starts_with("11 played")
 
   tab.click("Back to the patio")
@@ -181,8 +178,8 @@ test "a follow-up gets its result with two skips, but not with three" {
 
   expect results(tab, :large) == ["A clear pull"]
   sentence = tab.texts(css("#card-large li span"))[0]
-  [_, least, most, _] = percentages(sentence) else panic("not three figures and a count")
-  expect least <= 75 <= most and sentence.ends_with(" 2 skipped batches are left out.")
+  expect sentence.strip_suffix(" 2 skipped batches are left out.") is some(figures)
+    and shares_in(figures).holds(75)
 
   var book = saved_book(tab)
   expect book.follow_ups.size == 8
@@ -241,8 +238,7 @@ test "a follow-up settles a hint, but a fair one doesn't undo the harvests' clea
 fn expect_latest(tab: BrowserTab, label: Str, shares: [Int]) {
   sentence = tab.texts(css("#card-large li:last-child span"))[0]
   expect results(tab, :large).last() == label and sentence.starts_with("Large beans got about")
-  [_, least, most, ..] = percentages(sentence) else panic("not three figures")
-  expect shares.all(share => least <= share <= most)
+  expect shares.all(share => shares_in(sentence.cut('.').0).holds(share))
 }
 
 // These eyes count large beans three times over, and wobble by 2%. The second is one of the few
@@ -297,7 +293,8 @@ test "a follow-up that settles nothing reads Can't tell, and doesn't overrule on
   tab = report_after(harvest(1, fair), eight(:large, 3.0) + vague)
   expect_latest(tab, "Can't tell", [50, 75])
   sentence = tab.texts(css("#card-large li span"))[1]
-  expect percentages(sentence)[0] == 62 and sentence.ends_with(" 2 skipped batches are left out.")
+  expect shares_in(sentence.cut('.').0).about == 62
+  expect sentence.ends_with(" 2 skipped batches are left out.")
   expect tab.texts(css("h2")) == ["Large beans pull your eye"]
   tab.close()
 

@@ -1,14 +1,10 @@
 import random
-import ./batch { Batch }
 import ./eyes {
-  dealt_for, draw_times, favoring, harvest, harvests, nudged, played_by_color, reaching, rising,
-  skipping, weighted,
+  dealt_for, draw_times, fair, favoring, harvest, harvests, made_up_harvests, nudged, played,
+  played_by_color, reaching, remixed, rising, skipping, unsteady, weighted,
 }
 import ./mix { Mix, Offset }
 import ./notebook { Gaps }
-import ./recipe { Recipe }
-
-fn fair(dealt: Batch) -> Mix { mix.nearest(dealt.average) }
 
 fn findings(book: Notebook) -> List<Finding>? { of(book).findings() }
 
@@ -16,11 +12,6 @@ fn found_in(book: Notebook) -> List<Finding> { findings(book) else panic("there 
 
 fn blamed_in(book: Notebook) -> List<Trait> {
   found_in(book).filter(found => found.verdict() == :blamed).map(found => found.kind)
-}
-
-// Dealing is slow, so the tests that try many hands play the same batches again.
-fn remixed(book: Notebook, hand: fn(Mix) -> Mix) -> Notebook {
-  Notebook(book.trials.map(trial => Trial { ..trial, guess: hand(trial.guess) }))
 }
 
 // Counting one half three times over gives it 75% of the weight, and a third as much gives it 25%.
@@ -127,9 +118,9 @@ test "there are no findings if the large beans went only one way in the batches 
 // other. In all the rest, the dial was at its end.
 test "each way has to be an eighth of the batches that count, on each dial" {
   (is_light, sign) = (each(true, false), each(1, -1))
-  played = harvests([6, 7, 8], fair)
+  book = harvests([6, 7, 8], fair)
   for (others, end, is_enough) in [(7, 0, true), (8, 0, false), (7, 1000, true), (8, 1000, false)] {
-    var trials = copy played.trials, room = [1, others]
+    var trials = copy book.trials, room = [1, others]
     for edit trial in trials {
       gap = if is_light { trial.gaps.large.light } else { trial.gaps.large.warmth }
       way = Int(sign * gap > 0)
@@ -143,7 +134,7 @@ test "each way has to be an eighth of the batches that count, on each dial" {
 }
 
 test "the ends are given as the reason once a dial has been at one in over an eighth of the batches" {
-  var trials = remixed(harvest(1, fair), guess => Mix { ..guess, warmth: 500 }).trials
+  var trials = remixed(harvest(1, fair).trials, guess => Mix { ..guess, warmth: 500 })
   trials[0].guess.light = each(0, 1000)
   expect of(Notebook(trials)).conclusion == :withheld(Faults { at_ends: [], astray: [:warmth] })
   trials[1].guess.light = 0
@@ -166,59 +157,47 @@ test "batches aren't counted once one recipe has swamped the others" {
 }
 
 test "there are no findings unless both dials follow the batches" {
-  book = harvest(each(0..4), fair)
-  expect findings(remixed(book, guess => Mix {
-    warmth: 1000 - guess.warmth,
-    light: 1000 - guess.light,
-  })) is none
+  trials = harvest(each(0..4), fair).trials
+  backward =
+    remixed(trials, guess => Mix { warmth: 1000 - guess.warmth, light: 1000 - guess.light })
+  expect findings(Notebook(backward)) is none
 
   var rng = random.new(9)
   for setting in 0..=mix.full_dial by 10 {
     fixed = Mix { warmth: setting, light: rng.between(0, mix.full_dial) }
-    expect findings(remixed(book, _ => fixed)) is none
-    expect findings(remixed(book, guess => Mix { ..guess, warmth: setting })) is none
-    expect findings(remixed(book, guess => Mix { ..guess, light: setting })) is none
+    expect findings(Notebook(remixed(trials, _ => fixed))) is none
+    expect findings(Notebook(remixed(trials, guess => Mix { ..guess, warmth: setting }))) is none
+    expect findings(Notebook(remixed(trials, guess => Mix { ..guess, light: setting }))) is none
   }
 }
 
 test "a steady hand has to go more than a tenth of the way, on each dial" {
-  book = harvest(1, fair)
-  expect findings(remixed(book, seen => reaching(seen, 0.09, 1.0))) is none
-  expect findings(remixed(book, seen => reaching(seen, 1.0, 0.09))) is none
-  expect findings(remixed(book, seen => reaching(seen, 0.11, 0.11))) is not none
+  trials = harvest(1, fair).trials
+  expect findings(Notebook(remixed(trials, seen => reaching(seen, 0.09, 1.0)))) is none
+  expect findings(Notebook(remixed(trials, seen => reaching(seen, 1.0, 0.09)))) is none
+  expect findings(Notebook(remixed(trials, seen => reaching(seen, 0.11, 0.11)))) is not none
 }
 
-// Sixteen made-up batches, in which the average, each gap and the wobble go up and down in patterns
-// that are all uncorrelated. The averages are 100 from the middle, and the hand goes halfway.
-fn halfway_with_wobble(warmth: Int, light: Int) -> Notebook {
-  trials = List.filled_by(16, i => {
-    signs = [1, 2, 4, 8, 3, 5].map(bits => if u8(i & bits).count_ones() % 2 == 0 { 1 } else { -1 })
-    gaps = signs[..4].map(sign => Offset { warmth: 100 * sign, light: 100 * sign })
-    (way, slip) = (signs[4], signs[5])
-    Trial {
-      recipe: Recipe.all[i % 8],
-      average: Mix { warmth: 500 + 100 * way, light: 500 + 100 * way }.shade(),
-      guess: Mix { warmth: 500 + 50 * way + warmth * slip, light: 500 + 50 * way + light * slip },
-      gaps: Gaps { large: gaps[0], dark: gaps[1], central: gaps[2], clustered: gaps[3] },
-    }
+// The averages are 100 from the middle. The hand goes halfway, and slips this far on each dial.
+fn halfway_with_wobble(warmth: F64, light: F64) -> Notebook {
+  made_up_harvests(100, (average, _, slip) => {
+    nudged(reaching(average, 0.5, 0.5), warmth * slip, light * slip)
   })
-
-  Notebook(trials)
 }
 
 // By hand, the warmth dial has 12 readings to spare, so its reach of 0.5 has a standard error of
 // wobble / (100 * sqrt 12). That's half of the reach at a wobble of 86.6. The light dial has a
 // second offset, and so 11 to spare, which makes that 82.9.
 test "each dial's reach has to be more than twice its standard error" {
-  fit = weighing.best_fit(halfway_with_wobble(86, 20).trials) else panic("no fit")
+  fit = weighing.best_fit(halfway_with_wobble(86.0, 20.0).trials) else panic("no fit")
   for (reach, wobble, spare) in [(fit.reaches[0], 86.0, 12.0), (fit.reaches[1], 20.0, 11.0)] {
     expect reach.value.is_near(0.5, 1e-9)
     expect reach.standard_error.is_near(wobble / (100.0 * spare.sqrt()), 1e-9)
   }
 
-  expect findings(halfway_with_wobble(86, 82)) is not none
-  expect findings(halfway_with_wobble(87, 20)) is none
-  expect findings(halfway_with_wobble(20, 83)) is none
+  expect findings(halfway_with_wobble(86.0, 82.0)) is not none
+  expect findings(halfway_with_wobble(87.0, 20.0)) is none
+  expect findings(halfway_with_wobble(20.0, 83.0)) is none
 }
 
 // The proofs take the fit as they find it, so this is what shows that real batches get one.
@@ -231,8 +210,7 @@ test "any harvest gives a steady player findings" (seed: u32, kind: Trait) {
 fn count_runs(book: Notebook, wobble: (F64, F64), runs: Int, passes: fn(Notebook) -> Bool) -> Int {
   var rng = random.new(9), count = 0
   for _ in 0..runs {
-    noisy = remixed(book, guess => nudged(guess, wobble.0 * rng.normal(), wobble.1 * rng.normal()))
-    if passes(noisy) { count += 1 }
+    if passes(Notebook(unsteady(book.trials, wobble, edit rng))) { count += 1 }
   }
 
   count
@@ -273,8 +251,8 @@ test "a fair but unsteady eye is as seldom blamed after a harvest and a half" {
 
 test "a strong pull usually shows through an unsteady hand in three harvests" {
   kind = each(Trait.all)
-  played = harvests([6, 7, 8], dealt => favoring(dealt, kind, 3.0))
-  expect count_runs(played, (50.0, 50.0), 500, book => blamed_in(book).has(kind)) >= 350
+  steady = harvests([6, 7, 8], dealt => favoring(dealt, kind, 3.0))
+  expect count_runs(steady, (50.0, 50.0), 500, book => blamed_in(book).has(kind)) >= 350
 }
 
 // These are 600 runs, from 60 harvests. Darkness and crowding are the hardest to see, and a tilt
@@ -286,9 +264,9 @@ test "a strong pull shows in three harvests at least 70% of the time, over many 
   for kind in Trait.all {
     var caught = 0
     for three in batches.chunks(24) {
-      steady = Notebook(three.map(dealt => Trial(dealt, favoring(dealt, kind, 3.0))))
+      steady = played(three, dealt => favoring(dealt, kind, 3.0))
       for _ in 0..30 {
-        book = remixed(steady, guess => nudged(guess, 50.0 * rng.normal(), 50.0 * rng.normal()))
+        book = Notebook(unsteady(steady, (50.0, 50.0), edit rng))
         if blamed_in(book).has(kind) { caught += 1 }
       }
     }
@@ -319,7 +297,10 @@ test "no steady habit of the hand changes a share" {
   for _ in 0..50 {
     reach = (0.25 + (boldest - 0.25) * rng.float(), 0.25 + (boldest - 0.25) * rng.float())
     offset = (F64(rng.between(-40, 40)), F64(rng.between(-40, 40)))
-    habitual = remixed(book, seen => reaching(nudged(seen, offset.0, offset.1), reach.0, reach.1))
+    habitual = Notebook(remixed(book.trials, seen => {
+      reaching(nudged(seen, offset.0, offset.1), reach.0, reach.1)
+    }))
+
     for found in found_in(habitual) {
       truth = if found.kind == kind { pull } else { 0 }
       expect (found.pull - truth).abs() <= 2 and is_in_range(habitual, found.kind, truth)
@@ -363,7 +344,7 @@ test "ranges hold the true shares as often, if the hand wobbles more on one dial
 
 // The eye is unsteady here, so a dial that's turned less also wobbles less.
 test "a hand that's cautious on just one dial seldom gets a fair eye blamed" {
-  book = remixed(harvest(5, fair), seen => reaching(seen, 1.0, 0.3))
+  book = harvest(5, dealt => reaching(fair(dealt), 1.0, 0.3))
   blamed = count_runs(book, (30.0, 9.0), 500, noisy => blamed_in(noisy) != [])
   expect blamed <= 35
 }
@@ -393,10 +374,10 @@ test "with one skip, a harvest still catches a strong pull, and seldom blames a 
   var rng = random.new(9), caught = 0, wronged = 0
   for batches in dealt_for(30).chunks(8) {
     for times in [3.0, 1.0] {
-      steady = Notebook(batches.map(dealt => Trial(dealt, favoring(dealt, :large, times))))
+      steady = played(batches, dealt => favoring(dealt, :large, times))
       for _ in 0..20 {
-        noisy = remixed(steady, guess => nudged(guess, 20.0 * rng.normal(), 20.0 * rng.normal()))
-        book = Notebook(skipping(noisy.trials, [rng.below(8)]))
+        noisy = unsteady(steady, (20.0, 20.0), edit rng)
+        book = Notebook(skipping(noisy, [rng.below(8)]))
         if findings(book) is none { continue }
         if times == 3.0 and blamed_in(book).has(:large) { caught += 1 }
         if times == 1.0 and blamed_in(book) != [] { wronged += 1 }

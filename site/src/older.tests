@@ -3,7 +3,7 @@
 import json
 import test_tabs { css }
 import ./batch
-import ./eyes { dealt_for, favoring, percentages, played_by_color, rising }
+import ./eyes { dealt_for, favoring, played_by_color, rising, shares_in }
 import ./harvest_report
 import ./luck { Luck }
 import ./notebook { Notebook, Trial }
@@ -36,8 +36,7 @@ test "an older harvest still counts, alone and with a new one" with test_tabs, L
 
   expect tab.texts(css("#totals"))[0].starts_with("16 played,")
   expect tab.texts(css("h2")) == ["Large beans pull your eye"]
-  [_, least, most] = percentages(tab.texts(css("#card-large p"))[0]) else panic("not three figures")
-  expect least <= 75 <= most
+  expect shares_in(tab.texts(css("#card-large p"))[0]).holds(75)
   expect saved_trials(tab)[..8] == trials_in(favors_large)
 }
 

@@ -1,14 +1,10 @@
 import random { Rng }
 import ./batch { Batch }
 import ./eyes {
-  dark_share, draw_times, favoring, followed_up, nudged, played, played_by_color, reaching, rising,
-  skipping,
+  Shares, draw_times, favoring, followed_up, holds_dark_share, nudged, played, played_by_color,
+  reaching, remixed, rising, skipping, unsteady,
 }
 import ./mix { Mix }
-
-fn remixed(trials: [Trial], hand: fn(Mix) -> Mix) -> List<Trial> {
-  trials.map(trial => Trial { ..trial, guess: hand(trial.guess) })
-}
 
 fn range_of(kind: Trait, trials: [Trial]) -> Excess {
   of(kind, trials).excess() else panic("there's no result")
@@ -54,7 +50,7 @@ fn unsteady_outcomes(
   for batches in all {
     seen = eye(batches)
     for _ in 0..15 {
-      trials = remixed(seen, guess => nudged(guess, 50.0 * rng.normal(), 50.0 * rng.normal()))
+      trials = unsteady(seen, (50.0, 50.0), edit rng)
       outcomes.push(of(kind, trials))
     }
   }
@@ -97,24 +93,28 @@ test "a follow-up catches an eye that counts its kind twice, and seldom any othe
   }
 }
 
+fn dark_shares(trials: [Trial]) -> Shares? {
+  range = try of(:dark, trials).excess()
+  Shares { about: 50 + range.likely, least: 50 + range.low, most: 50 + range.high }
+}
+
 test "a follow-up's range for darkness holds the true share, for a gradual pull or a sudden one" {
   set_time_limit(2m)
   var rng = random.new(9), held = 0
   for seed in 0..50 {
     batches = followed_up(:dark, seed)
     (times, edge) = (draw_times(edit rng), rng.between(200, 800))
-    if holds_dark_share(batches, color => rising(color.light, times)) { held += 1 }
-    if holds_dark_share(batches, color => if color.light < edge { times } else { 1.0 }) {
+    if holds_dark_share(batches, color => rising(color.light, times), dark_shares) { held += 1 }
+    if holds_dark_share(
+      batches,
+      color => if color.light < edge { times } else { 1.0 },
+      dark_shares,
+    ) {
       held += 1
     }
   }
 
   expect held >= 98
-}
-
-fn holds_dark_share(batches: [Batch], weight_of: fn(Mix) -> F64) -> Bool {
-  range = of(:dark, played_by_color(batches, weight_of).trials).excess() else return false
-  F64(range.low) <= dark_share(batches, weight_of).round() - 50.0 <= F64(range.high)
 }
 
 test "there's no result unless both dials follow, and the one at fault is named" {
@@ -203,7 +203,7 @@ test "skips don't get a pull found in a fair eye any more often than 3%" {
   for seed in 0..40 {
     seen = played(followed_up(kind, seed), dealt => favoring(dealt, kind, 1.0))
     for _ in 0..15 {
-      trials = remixed(seen, guess => nudged(guess, 50.0 * rng.normal(), 50.0 * rng.normal()))
+      trials = unsteady(seen, (50.0, 50.0), edit rng)
       var places = List.filled_by(8, i => i)
       rng.shuffle(edit places)
       for i in 0..2 {
@@ -224,7 +224,7 @@ test "with two skips, a threefold pull by large beans is usually clear, and seld
     for times in [3.0, 1.0] {
       seen = played(batches, dealt => favoring(dealt, :large, times))
       for _ in 0..25 {
-        trials = remixed(seen, guess => nudged(guess, 50.0 * rng.normal(), 50.0 * rng.normal()))
+        trials = unsteady(seen, (50.0, 50.0), edit rng)
         var places = List.filled_by(8, i => i)
         rng.shuffle(edit places)
         found = of(:large, skipping(trials, places[..2]))

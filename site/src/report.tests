@@ -2,8 +2,8 @@ import random
 import test_tabs { BrowserTab, css }
 import ./batch
 import ./eyes {
-  dark_share, dealt_for, favoring, harvest, harvests, nudged, percentages, played_by_color,
-  reaching, rising, skipping, with_large_pull,
+  dark_share, dealt_for, favoring, harvest, harvests, nudged, played_by_color, reaching, rising,
+  shares_in, skipping, with_large_pull,
 }
 import ./luck { Luck }
 import ./mix { Mix }
@@ -67,7 +67,7 @@ test "the scales are level unless the harvests give a hint or a clear pull" {
   tab = open_with(with_large_pull(pull, margin))
   tab.click("Your eye")
   expect tab.texts(css("#card-large .verdict")) == [label]
-  expect percentages(tab.texts(css("#card-large p"))[0])[0] == 50 + pull
+  expect shares_in(tab.texts(css("#card-large p"))[0]).about == 50 + pull
   [small, large] = tab.bounding_boxes(css("#card-large .tile")) else panic("not two pans")
   expect if is_level { large.y == small.y } else { large.y > small.y + 10.0 }
 }
@@ -78,17 +78,16 @@ test "the range holds the share of an eye that gives a bean more weight the dark
   tab = open_with(played_by_color(batches, color => rising(color.light, 0.2)))
   tab.click("Your eye")
   expect tab.texts(css("h2")) == ["Dark beans pull your eye"]
-  [about, least, most] =
-    percentages(tab.texts(css("#card-dark p"))[0]) else panic("not three figures")
-  expect least <= 78 <= most and (about - 78).abs() <= 5
+  shares = shares_in(tab.texts(css("#card-dark p"))[0])
+  expect shares.holds(78) and (shares.about - 78).abs() <= 5
 
   gauge = tab.bounding_box(css("#card-dark .gauge"))
   range = tab.bounding_box(css("#card-dark .range"))
   dot = tab.bounding_box(css("#card-dark .estimate"))
   for (x, share) in [
-    (range.x, least),
-    (dot.x + dot.width / 2.0, about),
-    (range.x + range.width, most),
+    (range.x, shares.least),
+    (dot.x + dot.width / 2.0, shares.about),
+    (range.x + range.width, shares.most),
   ] {
     expect (100.0 * (x - gauge.x) / gauge.width).is_near(F64(share), 0.2)
   }
@@ -218,8 +217,7 @@ test "a harvest with any one batch skipped is worked out from the other seven" {
   set_time_limit(2m)
   tab = open_report(skipping(large_eye([1]), [each(0..8)]))
   expect tab.texts(css("h2")) == ["Large beans pull your eye"]
-  [_, least, most] = percentages(tab.texts(css("#card-large p"))[0]) else panic("not three figures")
-  expect least <= 75 <= most
+  expect shares_in(tab.texts(css("#card-large p"))[0]).holds(75)
   expect tab.texts(css(".skips")) == ["1 skipped batch is left out."]
   expect tab.texts(css("#totals"))[0].starts_with("8 played,")
     and tab.count(css(".history li")) == 8

@@ -1,6 +1,6 @@
 import test_tabs { BrowserTab, css, wait }
 import ./batch
-import ./eyes { harvest }
+import ./eyes { fair, harvest }
 import ./luck { Luck }
 import ./mix { Mix }
 import ./notebook { Trial }
@@ -132,7 +132,7 @@ test "one step of either slider gives a mix its lean, and it isn't skipped" {
 
 // This deals `batch.deal(:bourbon, 0, focus: :central)`.
 fn answer_position_follow_up(guess: Mix) -> BrowserTab {
-  tab = open_with(harvest(1, dealt => mix.nearest(dealt.average)))
+  tab = open_with(harvest(1, fair))
   tab.click("Your eye")
   look(tab, "Follow up Position")
   turn_dials(tab, guess)

@@ -1,10 +1,8 @@
 import random
-import ./batch { Batch }
 import ./eyes {
-  dark_share, dealt_for, draw_times, favoring, harvests, nudged, percentages, played_by_color,
-  reaching, rising,
+  Shares, dealt_for, draw_times, favoring, harvests, holds_dark_share, reaching, remixed, rising,
+  shares_in, unsteady,
 }
-import ./mix { Mix }
 import ./notebook { Notebook, Trial }
 import ./traits { Trait }
 
@@ -64,26 +62,14 @@ expect detail(found(:dark, 40, 300))
 expect detail(found(:dark, -32, 12))
   == "Pale beans got about 74% of your weight, and very likely 60% to 94%."
 
-// Whether the sentence about darkness gives a range that holds this eye's true share, when its hand
-// wobbles this much.
-fn holds_dark_share(
-  batches: [Batch],
-  wobble: F64,
-  edit rng: random.Rng,
-  weight_of: fn(Mix) -> F64,
-) -> Bool {
-  var trials = played_by_color(batches, weight_of).trials
-  for edit trial in trials {
-    trial.guess = nudged(trial.guess, wobble * rng.normal(), wobble * rng.normal())
-  }
-
-  all = harvest_report.of(Notebook(trials)).findings() else panic("there are no findings")
+// What the card's sentence gives the dark half, when the hand wobbles this much.
+fn read_dark_card(trials: [Trial], wobble: F64, edit rng: random.Rng) -> Shares {
+  book = Notebook(unsteady(trials, (wobble, wobble), edit rng))
+  all = harvest_report.of(book).findings() else panic("there are no findings")
   sentence = detail(all[Int(Trait.dark)])
-  [_, least, most] = percentages(sentence) else panic("not three figures")
-  truth = dark_share(batches, weight_of)
-  F64(least)
-    <= (if sentence.starts_with("Dark") { truth } else { 100.0 - truth }).round()
-    <= F64(most)
+  said = shares_in(sentence)
+  if sentence.starts_with("Dark") { return said }
+  Shares { about: 100 - said.about, least: 100 - said.most, most: 100 - said.least }
 }
 
 test "the range for darkness holds the true share, whether an eye's pull is gradual or sudden" {
@@ -94,17 +80,17 @@ test "the range for darkness holds the true share, whether an eye's pull is grad
   for run in 0..50 {
     batches = all[8 * (run % 10)..][..8 * harvest_count]
     (times, edge) = (draw_times(edit rng), rng.between(200, 800))
-    if holds_dark_share(batches, wobble, edit rng, color => rising(color.light, times)) {
-      held += 1
-    }
-
-    if holds_dark_share(batches, wobble, edit rng, color => if color.light < edge {
-      times
-    } else {
-      1.0
-    }) {
-      held += 1
-    }
+    holds_gradual = holds_dark_share(
+      batches,
+      color => rising(color.light, times),
+      trials => read_dark_card(trials, wobble, edit rng),
+    )
+    holds_sudden = holds_dark_share(
+      batches,
+      color => if color.light < edge { times } else { 1.0 },
+      trials => read_dark_card(trials, wobble, edit rng),
+    )
+    held += Int(holds_gradual) + Int(holds_sudden)
   }
 
   expect held >= 98
@@ -116,10 +102,7 @@ test "no steady hand that follows the batches is told that it hasn't, however fa
   var rng = random.new(9), withheld = 0
   for _ in 0..50 {
     reach = (0.25 + 5.0 * rng.float(), 0.25 + 5.0 * rng.float())
-    book = Notebook(seen.trials.map(trial => {
-      Trial { ..trial, guess: reaching(trial.guess, reach.0, reach.1) }
-    }))
-
+    book = Notebook(remixed(seen.trials, guess => reaching(guess, reach.0, reach.1)))
     conclusion = harvest_report.of(book).conclusion
     if conclusion is :weighed(_) { continue }
     withheld += 1

@@ -1,6 +1,6 @@
 import random { Rng }
 import ./batch
-import ./eyes { favoring, reaching }
+import ./eyes { favoring, reaching, remixed }
 import ./recipe { Recipe }
 
 // Sixteen deals of each recipe, as an eye sees them that counts the kind `times` over.
@@ -14,8 +14,7 @@ fn deals_by_recipe(kind: Trait, times: F64, focus: Trait?) -> List<List<Trial>> 
 // Expects the fit to find just what a steady player did, with a reach that's drawn for each dial.
 fn expect_found(seen: [Trial], kind: Trait, pull: F64, focus: Trait?, edit rng: Rng) {
   reaches = Axis.all.map(_ => 0.25 + 1.25 * rng.float())
-  trials =
-    seen.map(trial => Trial { ..trial, guess: reaching(trial.guess, reaches[0], reaches[1]) })
+  trials = remixed(seen, guess => reaching(guess, reaches[0], reaches[1]))
 
   // A dial at its end may rightly leave too few readings.
   if trials.any(trial => not counts(trial, :warmth) or not counts(trial, :light)) { return }
