@@ -15,6 +15,9 @@ pub fn favoring(dealt: Batch, kind: Trait, times: F64) -> Mix {
   weighted(dealt, traits.members(dealt, kind).map(is_member => if is_member { times } else { 1.0 }))
 }
 
+// This gives the large beans 75% of the weight.
+pub fn large_eye(dealt: Batch) -> Mix { favoring(dealt, :large, 3.0) }
+
 pub fn weighted(dealt: Batch, weights: [F64]) -> Mix {
   var warmth = 0.0, light = 0.0, total = 0.0
   for i, bean in dealt.beans {
@@ -85,12 +88,17 @@ pub fn harvests(seeds: [Int], eye: fn(Batch) -> Mix) -> Notebook {
   Notebook(seeds.flat_map(seed => harvest(seed, eye).trials))
 }
 
-pub fn dealt_for(harvest_count: Int) -> List<Batch> {
+// The large eye plays batch i by recipe i mod 8, with seed i.
+pub fn first_batches(count: Size) -> List<Trial> {
+  played(List.filled_by(count, i => batch.deal(Recipe.all[i % 8], i)), large_eye)
+}
+
+pub fn deal_harvests(harvest_count: Int) -> List<Batch> {
   List.filled_by(8 * harvest_count, i => batch.deal(Recipe.all[i % 8], 48 + i))
 }
 
 // The eight batches of one follow-up.
-pub fn followed_up(kind: Trait, seed: Int) -> List<Batch> {
+pub fn deal_follow_up(kind: Trait, seed: Int) -> List<Batch> {
   Recipe.all.map(recipe => batch.deal(recipe, seed * 8 + Int(recipe), focus: kind))
 }
 
@@ -113,11 +121,12 @@ pub fn add_all(edit book: Notebook, kind: Trait, trials: [Trial]) {
   for trial in trials { book.add(trial, dealt_for: follow_up.due(book, kind)) }
 }
 
-pub fn eight(kind: Trait, times: F64) -> List<Trial> {
-  played(followed_up(kind, 1), dealt => favoring(dealt, kind, times))
+// One whole follow-up, played by a steady eye that counts its kind `times` over.
+pub fn steady_follow_up(kind: Trait, times: F64) -> List<Trial> {
+  played(deal_follow_up(kind, 1), dealt => favoring(dealt, kind, times))
 }
 
-pub fn eight_untouched() -> List<Trial> { played(followed_up(:large, 2), _ => mix.middle) }
+pub fn skipped_follow_up() -> List<Trial> { played(deal_follow_up(:large, 2), _ => mix.middle) }
 
 // The same batches, with those at these places left untouched.
 pub fn skipping(trials: [Trial], places: [Int]) -> List<Trial> {

@@ -1,5 +1,5 @@
 import random
-import ./eyes { fair, favoring, harvest, reaching, remixed, wobbling }
+import ./eyes { fair, favoring, harvest, large_eye, reaching, remixed, wobbling }
 import ./harvest_report
 import ./mix { Mix }
 import ./notebook { Notebook }
@@ -63,7 +63,7 @@ test "each dial is named for its own fault" {
     ((9.0, 0.0), [:warmth], [:light]),
   )
 
-  book = harvest(1, dealt => reaching(favoring(dealt, :large, 3.0), reach.0, reach.1))
+  book = harvest(1, dealt => reaching(large_eye(dealt), reach.0, reach.1))
   expect harvest_report.of(book).findings() is none
     and of(book.trials) == Faults { at_ends, astray }
 }

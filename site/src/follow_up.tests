@@ -1,4 +1,4 @@
-import ./eyes { add_all, eight, eight_untouched, skipping }
+import ./eyes { add_all, skipped_follow_up, skipping, steady_follow_up }
 import ./mix
 
 const first_of_size = FollowUp { kind: :large, number: 0, restarts: 0 }
@@ -28,22 +28,26 @@ test "each follow-up has every recipe once, however the kinds are interleaved" (
 
 test "luck picks a follow-up's next recipe from all that it lacks" {
   var book = Notebook()
-  add_all(edit book, :large, eight_untouched()[..3])
+  add_all(edit book, :large, skipped_follow_up()[..3])
   expect List.filled_by(5, draw => next_recipe(book, first_of_size, draw)) == Recipe.all[3..]
 }
 
 test "results are listed in order, each from its own batches" {
   var book = Notebook()
-  add_all(edit book, :large, eight(:large, 3.0)[..7])
-  add_all(edit book, :central, eight(:central, 0.25))
+  add_all(edit book, :large, steady_follow_up(:large, 3.0)[..7])
+  add_all(edit book, :central, steady_follow_up(:central, 0.25))
   expect shares(book, :large) == []
-  add_all(edit book, :large, eight(:large, 3.0)[7..] + eight(:large, 1.0) + eight_untouched())
+  add_all(
+    edit book,
+    :large,
+    steady_follow_up(:large, 3.0)[7..] + steady_follow_up(:large, 1.0) + skipped_follow_up(),
+  )
   expect shares(book, :large) == [75, 50, none] and shares(book, :central) == [20]
   expect shares(book, :dark) == [] and book.trials == []
 }
 
 test "a recipe that two tabs both played counts once, and the missing one is still due" {
-  trials = eight(:large, 3.0).reversed()
+  trials = steady_follow_up(:large, 3.0).reversed()
   var book = Notebook()
   add_all(edit book, :large, trials[..7] + [Trial { ..trials[6], guess: mix.middle }])
   expect book.follow_ups.size == 8 and shares(book, :large) == []
@@ -57,14 +61,14 @@ test "a recipe that two tabs both played counts once, and the missing one is sti
 
 test "a guess that was dealt before Start over joins no later follow-up" {
   var book = Notebook(restarts: 1)
-  book.add(eight_untouched()[0], dealt_for: first_of_size)
+  book.add(skipped_follow_up()[0], dealt_for: first_of_size)
   expect counted(book, due(book, :large)) == []
-  add_all(edit book, :large, eight(:large, 3.0))
+  add_all(edit book, :large, steady_follow_up(:large, 3.0))
   expect shares(book, :large) == [75] and book.follow_ups.size == 9
 }
 
 test "if two tabs play the same batch, it's a skip only if the first guess was" {
-  trials = eight(:large, 3.0)
+  trials = steady_follow_up(:large, 3.0)
   var book = Notebook()
   add_all(
     edit book,

@@ -1,15 +1,15 @@
 import test_tabs { BrowserTab, css, wait }
 import ./batch { Batch }
 import ./eyes {
-  add_all, eight, eight_untouched, fair, favoring, followed_up, harvest, harvests, mixed_as, played,
-  reaching, shares_in, skip, skipping, with_large_pull,
+  add_all, deal_follow_up, fair, favoring, first_batches, harvest, harvests, mixed_as, played,
+  reaching, shares_in, skip, skipped_follow_up, skipping, steady_follow_up, with_large_pull,
 }
 import ./luck { Luck }
 import ./mix { Mix }
 import ./notebook { FollowUp, Notebook, Trial }
 import ./players {
-  ClockLuck, is_in_window, lock_in, look, open_game, open_with, open_with_text, saved_book,
-  turn_dials,
+  ClockLuck, is_in_window, lock_in, look, open_game, open_report, open_with, open_with_text,
+  saved_book, turn_dials,
 }
 import ./outcome
 import ./recipe { Recipe }
@@ -60,8 +60,7 @@ test "every card offers a follow-up once a harvest is done, even if the report i
 test "a follow-up shows nothing until its eighth batch, and leaves the harvests as they were" {
   set_time_limit(3m)
   book = Notebook(harvests([1, 2], fair).trials[..11])
-  tab = open_with(book)
-  tab.click("Your eye")
+  tab = open_report(book)
   harvests_say = css("article p, .verdict, #totals, .history li")
   before = tab.texts(harvests_say)
   for number in 1..=7 {
@@ -130,15 +129,17 @@ test "in 20 batches of each kind of follow-up, two labels or more show, and each
 
 test "a kind's results stay listed in order, and each says how many skips it left out" {
   var book = harvest(1, fair)
-  stuck = played(followed_up(:large, 2), _ => Mix { warmth: 510, light: 500 })
+  stuck = played(deal_follow_up(:large, 2), _ => Mix { warmth: 510, light: 500 })
   add_all(
     edit book,
     :large,
-    eight(:large, 1.0 / 3.0) + eight(:large, 1.0) + stuck + eight_untouched(),
+    steady_follow_up(:large, 1.0 / 3.0)
+      + steady_follow_up(:large, 1.0)
+      + stuck
+      + skipped_follow_up(),
   )
-  add_all(edit book, :large, skipping(eight(:large, 1.0), [7]) + skipping(stuck, [0, 1]))
-  tab = open_with(book)
-  tab.click("Your eye")
+  add_all(edit book, :large, skipping(steady_follow_up(:large, 1.0), [7]) + skipping(stuck, [0, 1]))
+  tab = open_report(book)
   expect results(tab, :large)
     == ["A clear pull", "No pull found", "No result", "No result", "No pull found", "No result"]
   expect tab.texts(css(".follow-ups li span")) == [
@@ -156,8 +157,7 @@ test "a kind's results stay listed in order, and each says how many skips it lef
 
 test "a follow-up gets its result with two skips, but not with three" {
   set_time_limit(3m)
-  tab = open_with(harvest(1, fair))
-  tab.click("Your eye")
+  tab = open_report(harvest(1, fair))
   harvests_say = css(".report > header p, article p, .verdict, #totals, .history li")
   before = tab.texts(harvests_say)
   for number in 1..=8 {
@@ -184,9 +184,8 @@ test "a follow-up gets its result with two skips, but not with three" {
   var book = saved_book(tab)
   expect book.follow_ups.size == 8
   tab.close()
-  add_all(edit book, :large, skipping(eight(:large, 1.0), [0, 4, 5]))
-  later = open_with(book)
-  later.click("Your eye")
+  add_all(edit book, :large, skipping(steady_follow_up(:large, 1.0), [0, 4, 5]))
+  later = open_report(book)
   expect results(later, :large) == ["A clear pull", "No result"]
   expect later.texts(css("#card-large li span"))
     == [sentence, "3 batches were skipped, and a result allows for only 2."]
@@ -194,16 +193,13 @@ test "a follow-up gets its result with two skips, but not with three" {
   expect later.texts(harvests_say) == before and later.count(css(".skips")) == 0
 }
 
-// The report after these harvests, and these batches of Size follow-ups.
-fn report_after(take book: Notebook, trials: [Trial]) -> BrowserTab {
+fn with_size_follow_ups(take book: Notebook, trials: [Trial]) -> Notebook {
   add_all(edit book, :large, trials)
-  tab = open_with(book)
-  tab.click("Your eye")
-  tab
+  book
 }
 
 fn headline_after(take book: Notebook, trials: [Trial]) -> Text {
-  tab = report_after(book, trials)
+  tab = open_report(with_size_follow_ups(book, trials))
   headline = tab.texts(css("h2"))[0]
   tab.close()
   headline
@@ -212,7 +208,8 @@ fn headline_after(take book: Notebook, trials: [Trial]) -> Text {
 test "the headline heeds the latest follow-up that has a result" {
   set_time_limit(2m)
   book = harvest(1, fair)
-  (pulled, cured, untouched) = (eight(:large, 3.0), eight(:large, 1.0), eight_untouched())
+  (pulled, cured, untouched) =
+    (steady_follow_up(:large, 3.0), steady_follow_up(:large, 1.0), skipped_follow_up())
   expect headline_after(book, pulled + untouched) == "Large beans pull your eye"
   expect headline_after(book, pulled + cured[..7]) == "Large beans pull your eye"
   expect headline_after(book, pulled + cured) == "Your eye weighs the beans evenly"
@@ -223,12 +220,14 @@ test "a follow-up settles a hint, but a fair one doesn't undo the harvests' clea
   set_time_limit(2m)
   (hinted, blamed) = (with_large_pull(17, 20), with_large_pull(17, 10))
   expect headline_after(hinted, []) == "Large beans may be pulling your eye"
-  expect headline_after(hinted, eight_untouched()) == "Large beans may be pulling your eye"
-  expect headline_after(hinted, eight(:large, 1.0)) == "No kind of bean stands out yet"
-  expect headline_after(blamed, eight(:large, 1.0)) == "Large beans pull your eye"
+  expect headline_after(hinted, skipped_follow_up()) == "Large beans may be pulling your eye"
+  expect headline_after(hinted, steady_follow_up(:large, 1.0)) == "No kind of bean stands out yet"
+  expect headline_after(blamed, steady_follow_up(:large, 1.0)) == "Large beans pull your eye"
 
-  halfway =
-    played(followed_up(:large, 3), dealt => reaching(favoring(dealt, :large, 1.0 / 3.0), 0.5, 0.5))
+  halfway = played(
+    deal_follow_up(:large, 3),
+    dealt => reaching(favoring(dealt, :large, 1.0 / 3.0), 0.5, 0.5),
+  )
   expect outcome.of(:large, halfway).excess() is some(range) and range.low <= -25 <= range.high
   expect headline_after(hinted, halfway) == "Small beans pull your eye"
   expect headline_after(blamed, halfway) == "Small beans pull your eye"
@@ -244,10 +243,10 @@ fn expect_latest(tab: BrowserTab, label: Str, shares: [Int]) {
 // These eyes count large beans three times over, and wobble by 2%. The second is one of the few
 // whose mixes rule out the true share too, by a point.
 test "mixes that rule out a fair share are a clear pull, though they leave a far share open" {
-  whole = mixed_as(followed_up(:large, 618), [
+  whole = mixed_as(deal_follow_up(:large, 618), [
     (760, 530), (720, 440), (720, 510), (670, 530), (480, 520), (410, 520), (500, 490), (440, 550),
   ])
-  with_skips = mixed_as(followed_up(:large, 669), [
+  with_skips = mixed_as(deal_follow_up(:large, 669), [
     (710, 520),
     skip,
     (720, 460),
@@ -258,7 +257,7 @@ test "mixes that rule out a fair share are a clear pull, though they leave a far
     (460, 490),
   ])
   (trials, share) = each((whole, 75), (with_skips, 78))
-  tab = report_after(harvest(1, fair), eight(:large, 3.0) + trials)
+  tab = open_report(with_size_follow_ups(harvest(1, fair), steady_follow_up(:large, 3.0) + trials))
   expect_latest(tab, "A clear pull", [share])
   expect tab.texts(css("h2")) == ["Large beans pull your eye"]
 }
@@ -273,14 +272,14 @@ test "a steady eye gets its share, though the averages happen to run against the
   trials = mixed_as(batches, [
     (672, 520), (656, 358), (588, 394), (613, 528), (373, 552), (319, 373), (364, 483), (421, 608),
   ])
-  tab = report_after(harvest(1, fair), trials)
+  tab = open_report(with_size_follow_ups(harvest(1, fair), trials))
   expect_latest(tab, "A clear pull", [90])
   expect not tab.screen().contains("Green to Brown") and not tab.screen().contains("Dark to Pale")
 }
 
 test "a follow-up that settles nothing reads Can't tell, and doesn't overrule one that did" {
   set_time_limit(2m)
-  vague = mixed_as(followed_up(:large, 3), [
+  vague = mixed_as(deal_follow_up(:large, 3), [
     (650, 450),
     skip,
     (400, 300),
@@ -290,7 +289,7 @@ test "a follow-up that settles nothing reads Can't tell, and doesn't overrule on
     skip,
     (470, 660),
   ])
-  tab = report_after(harvest(1, fair), eight(:large, 3.0) + vague)
+  tab = open_report(with_size_follow_ups(harvest(1, fair), steady_follow_up(:large, 3.0) + vague))
   expect_latest(tab, "Can't tell", [50, 75])
   sentence = tab.texts(css("#card-large li span"))[1]
   expect shares_in(sentence.cut('.').0).about == 62
@@ -298,23 +297,30 @@ test "a follow-up that settles nothing reads Can't tell, and doesn't overrule on
   expect tab.texts(css("h2")) == ["Large beans pull your eye"]
   tab.close()
 
-  later = report_after(harvest(1, fair), eight(:large, 3.0) + vague + eight(:large, 1.0))
+  later = open_report(
+    with_size_follow_ups(
+      harvest(1, fair),
+      steady_follow_up(:large, 3.0) + vague + steady_follow_up(:large, 1.0),
+    )
+  )
   expect results(later, :large) == ["A clear pull", "Can't tell", "No pull found"]
   expect later.texts(css("h2")) == ["Your eye weighs the beans evenly"]
 }
 
 test "a report that's withheld keeps its headline, though a follow-up finds a pull" {
-  expect headline_after(harvest(1, _ => Mix { warmth: 510, light: 500 }), eight(:large, 3.0))
-    == "Your mixes haven't followed the batches"
-  expect headline_after(harvest(1, _ => mix.middle), eight(:large, 3.0))
+  expect headline_after(
+    harvest(1, _ => Mix { warmth: 510, light: 500 }),
+    steady_follow_up(:large, 3.0),
+  ) == "Your mixes haven't followed the batches"
+  expect headline_after(harvest(1, _ => mix.middle), steady_follow_up(:large, 3.0))
     == "Too many batches were skipped"
 }
 
 test "the headline names what two kinds' follow-ups found, and the cards keep to the harvests" {
   var book = harvest(1, fair)
-  add_all(edit book, :dark, eight(:dark, 1.0 / 3.0))
-  add_all(edit book, :clustered, eight(:clustered, 3.0))
-  tab = report_after(book, [])
+  add_all(edit book, :dark, steady_follow_up(:dark, 1.0 / 3.0))
+  add_all(edit book, :clustered, steady_follow_up(:clustered, 3.0))
+  tab = open_report(book)
   expect tab.texts(css("h2")) == ["Pale and clustered beans pull your eye"]
   expect tab.texts(css(".verdict")) == ["Even", "Even", "Even", "Even"]
   expect results(tab, :dark) == ["A clear pull"]
@@ -322,22 +328,22 @@ test "the headline names what two kinds' follow-ups found, and the cards keep to
     == ["Pale beans got about 75% of your weight, and very likely 73% to 77%."]
 }
 
-// The large eye plays batch i by recipe i mod 8, with seed i.
-fn first_batches(count: Size) -> List<Trial> {
-  harvests([0, 1], dealt => favoring(dealt, :large, 3.0)).trials[..count]
-}
-
 test "the headline heeds a follow-up while later batches are waiting" {
   var book = Notebook(skipping(first_batches(12), [4, 5]))
-  add_all(edit book, :central, eight(:central, 1.0 / 3.0))
-  tab = report_after(book, [])
+  add_all(edit book, :central, steady_follow_up(:central, 1.0 / 3.0))
+  tab = open_report(book)
   expect tab.texts(css("h2")) == ["Large and outer beans pull your eye"]
   expect tab.texts(css(".report > header p"))[1..]
     == ["2 skipped batches are left out.", "2 later batches aren't counted yet."]
 }
 
 test "a report that's too soon stays so, though a follow-up finds a pull" {
-  tab = report_after(Notebook(skipping(first_batches(10), [4, 5, 6])), eight(:large, 3.0))
+  tab = open_report(
+    with_size_follow_ups(
+      Notebook(skipping(first_batches(10), [4, 5, 6])),
+      steady_follow_up(:large, 3.0),
+    )
+  )
   expect results(tab, :large) == ["A clear pull"]
   expect tab.texts(css("h2")) == ["Too soon to blame any bean"]
   expect tab.texts(css(".lead"))
@@ -346,7 +352,7 @@ test "a report that's too soon stays so, though a follow-up finds a pull" {
 }
 
 test "follow-ups are offered after eight batches, though a repeat has left a recipe unplayed" {
-  tab = report_after(Notebook(first_batches(7) + first_batches(1)), [])
+  tab = open_report(Notebook(first_batches(7) + first_batches(1)))
   expect masthead(tab) == "Harvest 2 · Batch 1 of 8"
   expect tab.texts(css("h2")) == ["Too soon to blame any bean"]
   expect tab.texts(css(".lead"))[0].starts_with("Play 1 more batch.")
@@ -355,14 +361,14 @@ test "follow-ups are offered after eight batches, though a repeat has left a rec
 }
 
 test "a follow-up with no result names each slider for its own fault" {
-  trials = eight(:large, 3.0).map(trial => {
+  trials = steady_follow_up(:large, 3.0).map(trial => {
     Trial {
       ..trial,
       guess: Mix { warmth: 500, light: if trial.guess.light > 500 { 1000 } else { 0 } },
     }
   })
 
-  tab = report_after(harvest(1, fair), trials)
+  tab = open_report(with_size_follow_ups(harvest(1, fair), trials))
   expect results(tab, :large) == ["No result"]
   expect tab.texts(css("#card-large li span")) == [
     "“Dark to Pale” went to the very end too often. "
@@ -373,8 +379,8 @@ test "a follow-up with no result names each slider for its own fault" {
 
 test "a saved follow-up in which size went with a color has no result, and is passed over" {
   var book = harvest(1, fair)
-  add_all(edit book, :dark, eight(:dark, 3.0) + eight(:large, 3.0))
-  tab = report_after(book, [])
+  add_all(edit book, :dark, steady_follow_up(:dark, 3.0) + steady_follow_up(:large, 3.0))
+  tab = open_report(book)
   expect results(tab, :dark) == ["A clear pull", "No result"]
   expect tab.texts(css("#card-dark li span"))[1]
     == "Its batches didn't vary size and color separately."
@@ -383,8 +389,7 @@ test "a saved follow-up in which size went with a color has no result, and is pa
 
 test "each kind keeps its place through the harvest and a reload, until Start over" {
   set_time_limit(3m)
-  tab = open_with(harvest(1, fair))
-  tab.click("Your eye")
+  tab = open_report(harvest(1, fair))
   for button in ["Follow up Size", "Rake the next batch", "Rake the next batch"] {
     play(tab, button, :large, 1.0)
   }
@@ -410,7 +415,7 @@ test "each kind keeps its place through the harvest and a reload, until Start ov
 
 fn with_position_begun(count: Int) -> Notebook {
   var book = harvest(1, fair)
-  add_all(edit book, :central, eight(:central, 3.0)[..count])
+  add_all(edit book, :central, steady_follow_up(:central, 3.0)[..count])
   book
 }
 
@@ -480,14 +485,13 @@ test "after many follow-ups, every result is listed, and a guess is added to jus
   set_time_limit(3m)
   count = each(3, 1000)
   var book = harvest(1, fair)
-  trials = eight(:large, 3.0)
+  trials = steady_follow_up(:large, 3.0)
   for number in 0..count {
     id = FollowUp { kind: :large, number, restarts: 0 }
     for trial in trials { book.add(trial, dealt_for: id) }
   }
 
-  tab = open_with(book)
-  tab.click("Your eye")
+  tab = open_report(book)
   expect results(tab, :large) == List<Text>.filled(count, "A clear pull")
   dealt = next_deal(tab, :large)
   look(tab, "Follow up Size again")
@@ -503,8 +507,7 @@ test "after many follow-ups, every result is listed, and a guess is added to jus
 
 test "random use never breaks the page, once follow-ups are offered" {
   set_time_limit(2m)
-  tab = open_with(with_position_begun(7))
-  tab.click("Your eye")
+  tab = open_report(with_position_begun(7))
   tab.run_random_steps(40)
 }
 
@@ -512,7 +515,11 @@ test "a follow-up fits screens of every shape" {
   set_time_limit(3m)
   (width, height) = each((320, 520), (620, 400), (667, 320), (820, 600), (1366, 650))
   var book = harvest(1, fair)
-  add_all(edit book, :clustered, eight(:clustered, 3.0) + eight(:clustered, 1.0)[..2])
+  add_all(
+    edit book,
+    :clustered,
+    steady_follow_up(:clustered, 3.0) + steady_follow_up(:clustered, 1.0)[..2],
+  )
   tab = open_with(book)
   tab.resize(width, height)
   tab.click("Your eye")

@@ -1,7 +1,7 @@
 import random
 import ./eyes {
-  dealt_for, draw_times, fair, favoring, harvest, harvests, made_up_harvests, nudged, played,
-  played_by_color, reaching, remixed, rising, skipping, unsteady, weighted,
+  deal_harvests, draw_times, fair, favoring, harvest, harvests, large_eye, made_up_harvests, nudged,
+  played, played_by_color, reaching, remixed, rising, skipping, unsteady, weighted,
 }
 import ./mix { Mix, Offset }
 import ./notebook { Gaps }
@@ -43,7 +43,7 @@ test "no bean is blamed for a habit of mixing dark" {
 
 test "dark beans aren't blamed for an eye that favors brown ones" {
   set_time_limit(2m)
-  for three in dealt_for(60).chunks(24) {
+  for three in deal_harvests(60).chunks(24) {
     expect blamed_in(played_by_color(three, color => rising(color.warmth, 3.0))) == []
   }
 }
@@ -53,7 +53,7 @@ test "dark beans aren't blamed for an eye that favors brown ones" {
 test "a taste for green or brown, gradual or sudden, is seldom blamed on darkness" {
   set_time_limit(2m)
   harvest_count = each(1, 4)
-  all = dealt_for(20 + harvest_count)
+  all = deal_harvests(20 + harvest_count)
   var rng = random.new(9), blamed = 0
   for first in 0..20 {
     batches = all[8 * first..][..8 * harvest_count]
@@ -68,13 +68,13 @@ test "a taste for green or brown, gradual or sudden, is seldom blamed on darknes
 }
 
 test "clustered beans aren't blamed for an eye that's caught by the very darkest ones" {
-  book = played_by_color(dealt_for(4), color => if color.light < 200 { 9.0 } else { 1.0 })
+  book = played_by_color(deal_harvests(4), color => if color.light < 200 { 9.0 } else { 1.0 })
   expect blamed_in(book) == [Trait.dark]
 }
 
 test "no eye that goes by color alone gets size, position or crowding blamed" {
   set_time_limit(2m)
-  batches = dealt_for(each(1, 4))
+  batches = deal_harvests(each(1, 4))
   var rng = random.new(9)
   for _ in 0..40 {
     (for_warmth, for_light) = (draw_times(edit rng), draw_times(edit rng))
@@ -259,7 +259,7 @@ test "a strong pull usually shows through an unsteady hand in three harvests" {
 // that helps one hinders the other.
 test "a strong pull shows in three harvests at least 70% of the time, over many deals" {
   set_time_limit(2m)
-  batches = dealt_for(60)
+  batches = deal_harvests(60)
   var rng = random.new(9)
   for kind in Trait.all {
     var caught = 0
@@ -281,7 +281,7 @@ fn is_in_range(book: Notebook, kind: Trait, pull: Int) -> Bool {
 }
 
 test "the range holds the share of a player who goes halfway, and wobbles by 3% of each dial" {
-  book = harvests([6, 7, 8], dealt => reaching(favoring(dealt, :large, 3.0), 0.5, 0.5))
+  book = harvests([6, 7, 8], dealt => reaching(large_eye(dealt), 0.5, 0.5))
   expect count_runs(book, (30.0, 30.0), 100, noisy => is_in_range(noisy, :large, 25)) >= 95
 }
 
@@ -311,7 +311,7 @@ test "no steady habit of the hand changes a share" {
 // The share of all the ranges, over many unsteady runs, that hold the truth about an eye that
 // counts large beans three times.
 fn coverage(seeds: [Int], reach: (F64, F64), wobble: (F64, F64)) -> F64 {
-  book = harvests(seeds, dealt => reaching(favoring(dealt, :large, 3.0), reach.0, reach.1))
+  book = harvests(seeds, dealt => reaching(large_eye(dealt), reach.0, reach.1))
   var shown = 0, held = 0
   weighed = count_runs(book, wobble, 300, noisy => {
     all = findings(noisy) else return false
@@ -351,7 +351,7 @@ test "a hand that's cautious on just one dial seldom gets a fair eye blamed" {
 
 test "a hand so bold that it hits the ends of the dials gets its share, and nothing else is blamed" {
   reach = each(1.5, 2.0, 2.5, 3.0)
-  book = harvests([6, 7, 8], dealt => reaching(favoring(dealt, :large, 3.0), reach, reach))
+  book = harvests([6, 7, 8], dealt => reaching(large_eye(dealt), reach, reach))
   long = Notebook(book.trials + book.trials + book.trials + book.trials)
   expect found_in(long).map(found => found.pull) == [25, 0, 0, 0]
   expect blamed_in(long) == [Trait.large]
@@ -359,7 +359,7 @@ test "a hand so bold that it hits the ends of the dials gets its share, and noth
 
 test "there are findings even if the light dial counts only in batches of one contrast" {
   contrast = each(1, -1)
-  var trials = harvests([6, 7, 8], dealt => favoring(dealt, :large, 3.0)).trials
+  var trials = harvests([6, 7, 8], large_eye).trials
   for edit trial in trials {
     if trial.recipe.contrast == contrast { trial.guess.light = 0 }
   }
@@ -372,7 +372,7 @@ test "there are findings even if the light dial counts only in batches of one co
 test "with one skip, a harvest still catches a strong pull, and seldom blames a fair eye" {
   set_time_limit(2m)
   var rng = random.new(9), caught = 0, wronged = 0
-  for batches in dealt_for(30).chunks(8) {
+  for batches in deal_harvests(30).chunks(8) {
     for times in [3.0, 1.0] {
       steady = played(batches, dealt => favoring(dealt, :large, times))
       for _ in 0..20 {
@@ -389,7 +389,7 @@ test "with one skip, a harvest still catches a strong pull, and seldom blames a 
 }
 
 test "any two skips are made up for by a ninth batch of any recipe" {
-  trials = harvests([1, 2], dealt => favoring(dealt, :large, 3.0)).trials
+  trials = harvests([1, 2], large_eye).trials
   for second in 0..8 {
     for first in 0..second {
       eight = skipping(trials[..8], [first, second])
@@ -406,7 +406,7 @@ test "any two skips are made up for by a ninth batch of any recipe" {
 test "with one skip, a taste for green or brown is still seldom blamed on any kind" {
   set_time_limit(2m)
   var rng = random.new(9), blamed = 0
-  for batches in dealt_for(20).chunks(8) {
+  for batches in deal_harvests(20).chunks(8) {
     (times, edge) = (draw_times(edit rng), rng.between(300, 700))
     gradual = played_by_color(batches, color => rising(color.warmth, times))
     sudden = played_by_color(batches, color => if color.warmth > edge { times } else { 1.0 })
@@ -424,7 +424,7 @@ test "with one skip, a taste for green or brown is still seldom blamed on any ki
 
 // Size and color have to vary separately in the batches that are judged, however many there are.
 test "batches aren't judged while skips have left the large beans mostly one color" {
-  trials = harvests([1, 2], dealt => favoring(dealt, :large, 3.0)).trials
+  trials = harvests([1, 2], large_eye).trials
   paler = List.filled_by(16, i => i).filter(i => trials[i].gaps.large.light > 0)
   three_paler = Notebook(skipping(trials, paler[3..]))
   expect findings(three_paler) is not none and counted(three_paler).size == 11

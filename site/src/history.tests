@@ -1,10 +1,10 @@
 import test_tabs { css }
 import ./batch
-import ./eyes { favoring, harvests }
+import ./eyes { first_batches }
 import ./luck { Luck }
 import ./mix
 import ./notebook { Notebook }
-import ./players { NoLuck, lock_in, look, open_game, open_with, saved_trials }
+import ./players { NoLuck, lock_in, look, open_game, open_report, open_with, saved_trials }
 import ./shade { Shade }
 
 with test_tabs, Luck = NoLuck {}
@@ -32,17 +32,14 @@ test "the history gives each miss, their mean and the best" {
 }
 
 test "a long history lists the latest batches, but counts them all" {
-  tab = open_with(missing_by([1] + List.filled(23, 2) + [28]))
-  tab.click("Your eye")
+  tab = open_report(missing_by([1] + List.filled(23, 2) + [28]))
   expect tab.texts(css(".history li")) == List<Text>.filled(23, "2.0") + ["28.0"]
   expect tab.texts(css("#totals")) == ["25 played, 3.0 points off on average, 1.0 at best"]
 }
 
 test "each listed batch has its number, and the list says so once it has only the latest" {
   (played, first) = each((24, 1), (25, 2))
-  trials = harvests([0, 1, 2, 3], dealt => favoring(dealt, :large, 3.0)).trials
-  tab = open_with(Notebook(trials[..played]))
-  tab.click("Your eye")
+  tab = open_report(Notebook(first_batches(played)))
   expect tab.count(css(".history li")) == 24
   for place in 0..24 {
     bean = css(".history li:nth-child({place + 1}) [role=img]")
@@ -72,8 +69,7 @@ test "saving a batch adds that one, and leaves every earlier one as it was" {
 }
 
 test "starting over asks first" {
-  tab = open_with(missing_by([4, 1]))
-  tab.click("Your eye")
+  tab = open_report(missing_by([4, 1]))
   tab.click("Start over")
   tab.press("escape")
   expect saved_trials(tab).size == 2

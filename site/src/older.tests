@@ -3,7 +3,7 @@
 import json
 import test_tabs { css }
 import ./batch
-import ./eyes { dealt_for, favoring, played_by_color, rising, shares_in }
+import ./eyes { deal_harvests, favoring, played_by_color, rising, shares_in }
 import ./harvest_report
 import ./luck { Luck }
 import ./notebook { Notebook, Trial }
@@ -53,7 +53,7 @@ test "a taste for brown is seldom blamed on any kind, wherever the older batches
   older = trials_in(favors_brown)
 
   // The first three harvests have the seeds that the older ones were dealt from.
-  newer = played_by_color(dealt_for(43)[24..], color => rising(color.warmth, 3.0)).trials
+  newer = played_by_color(deal_harvests(43)[24..], color => rising(color.warmth, 3.0)).trials
   contrast = each(1, -1)
   var in_one_harvest = 0, in_two = 0
   for run in 0..40 {

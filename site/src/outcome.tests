@@ -1,8 +1,8 @@
 import random { Rng }
 import ./batch { Batch }
 import ./eyes {
-  Shares, draw_times, favoring, followed_up, holds_dark_share, nudged, played, played_by_color,
-  reaching, remixed, rising, skipping, unsteady,
+  Shares, deal_follow_up, draw_times, favoring, holds_dark_share, large_eye, nudged, played,
+  played_by_color, reaching, remixed, rising, skipping, unsteady,
 }
 import ./mix { Mix }
 
@@ -12,7 +12,7 @@ fn range_of(kind: Trait, trials: [Trial]) -> Excess {
 
 test "a steady eye's share is measured, for either half" {
   kind = each(Trait.all)
-  batches = followed_up(kind, 1)
+  batches = deal_follow_up(kind, 1)
   for (times, excess) in [(3.0, 25), (1.0 / 3.0, -25), (1.0, 0)] {
     range = Excess { low: excess - 2, likely: excess, high: excess + 2 }
     expect of(kind, played(batches, dealt => favoring(dealt, kind, times)))
@@ -21,7 +21,8 @@ test "a steady eye's share is measured, for either half" {
 }
 
 test "an eye that sees only one half gives it all of the weight" {
-  trials = played(followed_up(:large, 1), dealt => reaching(favoring(dealt, :large, 0.0), 0.8, 0.8))
+  trials =
+    played(deal_follow_up(:large, 1), dealt => reaching(favoring(dealt, :large, 0.0), 0.8, 0.8))
   expect of(:large, trials) == :clear_pull(Excess { low: -50, likely: -50, high: -48 })
 }
 
@@ -30,7 +31,7 @@ test "stopping short or overshooting doesn't change a follow-up's share" {
   kind = each(Trait.all)
   var rng = random.new(9)
   for seed in 0..10 {
-    seen = played(followed_up(kind, seed), dealt => favoring(dealt, kind, 3.0))
+    seen = played(deal_follow_up(kind, seed), dealt => favoring(dealt, kind, 3.0))
     for _ in 0..10 {
       reach = (0.25 + 1.25 * rng.float(), 0.25 + 1.25 * rng.float())
       offset = (F64(rng.between(-40, 40)), F64(rng.between(-40, 40)))
@@ -68,7 +69,7 @@ fn count_holding_fair(outcomes: [Outcome]) -> Int {
 test "a follow-up catches an eye that counts its kind twice, and seldom any other" {
   set_time_limit(3m)
   kind = each(Trait.all)
-  all = List.filled_by(40, seed => followed_up(kind, seed))
+  all = List.filled_by(40, seed => deal_follow_up(kind, seed))
   twice = unsteady_outcomes(kind, all, it => played(it, dealt => favoring(dealt, kind, 2.0)))
   expect count_clear(twice) >= if kind == :dark { 300 } else { 480 }
 
@@ -102,7 +103,7 @@ test "a follow-up's range for darkness holds the true share, for a gradual pull 
   set_time_limit(2m)
   var rng = random.new(9), held = 0
   for seed in 0..50 {
-    batches = followed_up(:dark, seed)
+    batches = deal_follow_up(:dark, seed)
     (times, edge) = (draw_times(edit rng), rng.between(200, 800))
     if holds_dark_share(batches, color => rising(color.light, times), dark_shares) { held += 1 }
     if holds_dark_share(
@@ -120,7 +121,7 @@ test "a follow-up's range for darkness holds the true share, for a gradual pull 
 test "there's no result unless both dials follow, and the one at fault is named" {
   kind = each(Trait.all)
   for seed in 0..5 {
-    seen = played(followed_up(kind, seed), dealt => favoring(dealt, kind, 3.0))
+    seen = played(deal_follow_up(kind, seed), dealt => favoring(dealt, kind, 3.0))
     for reach in [0.0, 0.09, -1.0] {
       expect of(kind, remixed(seen, mix => reaching(mix, reach, 1.0)))
         == :withheld(Faults { at_ends: [], astray: [:warmth] })
@@ -144,7 +145,7 @@ test "there's no result unless both dials follow, and the one at fault is named"
 
 test "there's no result if the half went only one way in the batches that count" {
   kind = each(Trait.all)
-  var trials = played(followed_up(kind, 1), dealt => favoring(dealt, kind, 3.0))
+  var trials = played(deal_follow_up(kind, 1), dealt => favoring(dealt, kind, 3.0))
   for edit trial in trials {
     if trial.gap(kind).warmth > 0 { trial.guess.warmth = mix.full_dial }
   }
@@ -153,14 +154,14 @@ test "there's no result if the half went only one way in the batches that count"
 }
 
 test "there's no result from batches in which size went with a color" {
-  var by_size = played(followed_up(:large, 1), dealt => favoring(dealt, :large, 3.0))
+  var by_size = played(deal_follow_up(:large, 1), large_eye)
   expect of(:dark, by_size) == :unvaried
   for edit trial in by_size { trial.gaps.large.light = -trial.gaps.large.light.abs() }
   expect of(:large, by_size) == :unvaried
 }
 
 test "any follow-up gives a steady player a result" (seed: u32, kind: Trait) {
-  range = range_of(kind, played(followed_up(kind, seed), dealt => favoring(dealt, kind, 3.0)))
+  range = range_of(kind, played(deal_follow_up(kind, seed), dealt => favoring(dealt, kind, 3.0)))
   expect 0 < range.low <= 25 <= range.high
 }
 
@@ -168,7 +169,7 @@ test "any one or two skips leave a steady player's share as it was, and a third 
   set_time_limit(2m)
   kind = each(Trait.all)
   for seed in 0..3 {
-    trials = played(followed_up(kind, seed), dealt => favoring(dealt, kind, 3.0))
+    trials = played(deal_follow_up(kind, seed), dealt => favoring(dealt, kind, 3.0))
     for second in 0..8 {
       for first in 0..=second {
         range = range_of(kind, skipping(trials, [first, second]))
@@ -186,7 +187,8 @@ test "any one or two skips leave a steady player's share as it was, and a third 
 // One batch in eight at an end wouldn't be too many.
 test "a follow-up names a slider only from the batches that weren't skipped" {
   kind = each(Trait.all)
-  var trials = skipping(played(followed_up(kind, 1), dealt => favoring(dealt, kind, 3.0)), [2, 5])
+  var trials =
+    skipping(played(deal_follow_up(kind, 1), dealt => favoring(dealt, kind, 3.0)), [2, 5])
   expect of(kind, remixed(trials, mix => reaching(mix, 0.0, 1.0)))
     == :withheld(Faults { at_ends: [], astray: [:warmth] })
 
@@ -201,7 +203,7 @@ test "skips don't get a pull found in a fair eye any more often than 3%" {
   kind = each(Trait.all)
   var rng = random.new(9), wronged = [0, 0]
   for seed in 0..40 {
-    seen = played(followed_up(kind, seed), dealt => favoring(dealt, kind, 1.0))
+    seen = played(deal_follow_up(kind, seed), dealt => favoring(dealt, kind, 1.0))
     for _ in 0..15 {
       trials = unsteady(seen, (50.0, 50.0), edit rng)
       var places = List.filled_by(8, i => i)
@@ -220,7 +222,7 @@ test "with two skips, a threefold pull by large beans is usually clear, and seld
   set_time_limit(2m)
   var rng = random.new(9), pulled = List<Outcome>(), fair = List<Outcome>()
   for seed in 0..40 {
-    batches = followed_up(:large, seed)
+    batches = deal_follow_up(:large, seed)
     for times in [3.0, 1.0] {
       seen = played(batches, dealt => favoring(dealt, :large, times))
       for _ in 0..25 {

@@ -72,6 +72,12 @@ pub fn saved_trials(tab: BrowserTab) -> List<Trial> { saved_book(tab).trials }
 // Opens the page as someone who has played before.
 pub fn open_with(book: Notebook) -> BrowserTab { open_with_text(json.encode(book)) }
 
+pub fn open_report(book: Notebook) -> BrowserTab {
+  tab = open_with(book)
+  tab.click("Your eye")
+  tab
+}
+
 pub fn open_with_text(saved: Str) -> BrowserTab {
   tab = open_blank_tab()
   tab.store(:local, "average-bean", saved)

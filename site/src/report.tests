@@ -2,13 +2,13 @@ import random
 import test_tabs { BrowserTab, css }
 import ./batch
 import ./eyes {
-  dark_share, dealt_for, favoring, harvest, harvests, nudged, played_by_color, reaching, rising,
-  shares_in, skipping, with_large_pull,
+  dark_share, deal_harvests, favoring, first_batches, harvest, harvests, large_eye, played_by_color,
+  reaching, rising, shares_in, skipping, unsteady, with_large_pull,
 }
 import ./luck { Luck }
 import ./mix { Mix }
 import ./notebook { Notebook, Trial }
-import ./players { NoLuck, lock_in, look, open_game, open_with, turn_dials }
+import ./players { NoLuck, lock_in, look, open_game, open_report, turn_dials }
 import ./recipe { Recipe }
 
 with test_tabs, Luck = NoLuck {}
@@ -39,8 +39,7 @@ test "a player who favors large beans is told so, but only after a whole harvest
 
 // Counting the central beans a quarter as much leaves the outer ones 80% of the weight.
 test "the sentence, the gauge and the scales all show a saved pull" {
-  tab = open_with(harvest(1, dealt => favoring(dealt, :central, 0.25)))
-  tab.click("Your eye")
+  tab = open_report(harvest(1, dealt => favoring(dealt, :central, 0.25)))
   expect tab.texts(css("h2")) == ["Outer beans pull your eye"]
   expect tab.texts(css("#card-central p"))
     == ["Outer beans got about 80% of your weight, and very likely 78% to 82%."]
@@ -64,8 +63,7 @@ test "the scales are level unless the harvests give a hint or a clear pull" {
     (17, 10, "A clear pull", false),
   )
 
-  tab = open_with(with_large_pull(pull, margin))
-  tab.click("Your eye")
+  tab = open_report(with_large_pull(pull, margin))
   expect tab.texts(css("#card-large .verdict")) == [label]
   expect shares_in(tab.texts(css("#card-large p"))[0]).about == 50 + pull
   [small, large] = tab.bounding_boxes(css("#card-large .tile")) else panic("not two pans")
@@ -73,10 +71,9 @@ test "the scales are level unless the harvests give a hint or a clear pull" {
 }
 
 test "the range holds the share of an eye that gives a bean more weight the darker it is" {
-  batches = dealt_for(3)
+  batches = deal_harvests(3)
   expect dark_share(batches, color => rising(color.light, 0.2)).round() == 78.0
-  tab = open_with(played_by_color(batches, color => rising(color.light, 0.2)))
-  tab.click("Your eye")
+  tab = open_report(played_by_color(batches, color => rising(color.light, 0.2)))
   expect tab.texts(css("h2")) == ["Dark beans pull your eye"]
   shares = shares_in(tab.texts(css("#card-dark p"))[0])
   expect shares.holds(78) and (shares.about - 78).abs() <= 5
@@ -105,8 +102,7 @@ test "each card has its trait on the right, in its scales and under its gauge" {
 // Counting the large beans three times gives them 75% of the weight.
 test "the share is the same whether the hand stops short, overshoots or goes all the way" {
   reach = each(0.5, 1.2, 1.0)
-  tab = open_with(harvest(1, dealt => reaching(favoring(dealt, :large, 3.0), reach, reach)))
-  tab.click("Your eye")
+  tab = open_report(harvest(1, dealt => reaching(large_eye(dealt), reach, reach)))
   expect tab.texts(css("h2")) == ["Large beans pull your eye"]
   expect tab.texts(css(".verdict")) == ["A clear pull", "Even", "Even", "Even"]
   expect tab.texts(css("#card-large p"))
@@ -114,16 +110,14 @@ test "the share is the same whether the hand stops short, overshoots or goes all
 }
 
 test "a fair eye is even, though the hand goes only halfway" {
-  tab = open_with(harvest(1, dealt => reaching(favoring(dealt, :large, 1.0), 0.5, 0.5)))
-  tab.click("Your eye")
+  tab = open_report(harvest(1, dealt => reaching(favoring(dealt, :large, 1.0), 0.5, 0.5)))
   expect tab.texts(css("h2")) == ["Your eye weighs the beans evenly"]
 }
 
 test "seven batches are too soon, whether the hand goes halfway or nowhere" {
   reach = each(0.5, 0.0)
-  book = harvest(1, dealt => reaching(favoring(dealt, :large, 3.0), reach, reach))
-  tab = open_with(Notebook(book.trials[..7]))
-  tab.click("Your eye")
+  book = harvest(1, dealt => reaching(large_eye(dealt), reach, reach))
+  tab = open_report(Notebook(book.trials[..7]))
   expect tab.texts(css("h2")) == ["Too soon to blame any bean"] and tab.count(css(".verdict")) == 0
 }
 
@@ -168,8 +162,7 @@ test "a harvest that's locked in untouched gets its points, but no verdict or sh
 
 test "three harvests of the darkest brown get no verdict or share" {
   book = harvests([0, 1, 2], _ => Mix { warmth: 1000, light: 0 })
-  tab = open_with(book)
-  tab.click("Your eye")
+  tab = open_report(book)
   expect_no_weighing(tab)
   expect tab.count(css(".history li")) == 24
   expect tab.texts(css(".history li")) == book.trials.map(trial => trial.miss().to_fixed(1))
@@ -181,19 +174,17 @@ test "the report names only the slider that was never moved" {
     ((1.0, 0.0), "Dark to Pale", "Green to Brown"),
   )
 
-  tab = open_with(harvest(1, dealt => reaching(favoring(dealt, :large, 1.0), reach.0, reach.1)))
-  tab.click("Your eye")
+  tab = open_report(harvest(1, dealt => reaching(favoring(dealt, :large, 1.0), reach.0, reach.1)))
   expect tab.texts(css("h2")) == ["Your mixes haven't followed the batches"]
   expect tab.texts(css(".lead"))[0].starts_with("“{named}” didn't follow the batches")
   expect not tab.screen().contains(other)
 }
 
 test "a hand that keeps hitting the ends of the sliders is told so" {
-  book = harvest(1, dealt => reaching(favoring(dealt, :large, 3.0), 3.0, 3.0))
+  book = harvest(1, dealt => reaching(large_eye(dealt), 3.0, 3.0))
   expect book.trials.count(trial => trial.guess.warmth is 0 | 1000) <= 1
   expect book.trials.count(trial => trial.guess.light is 0 | 1000) > 1
-  tab = open_with(book)
-  tab.click("Your eye")
+  tab = open_report(book)
   expect tab.texts(css("h2")) == ["Too many mixes went to the very end"]
   expect tab.texts(css(".lead")) == [
     "“Dark to Pale” went to the very end too often. "
@@ -203,19 +194,9 @@ test "a hand that keeps hitting the ends of the sliders is told so" {
   expect tab.count(css(".verdict, .range, .estimate")) == 0
 }
 
-fn large_eye(seeds: [Int]) -> List<Trial> {
-  harvests(seeds, dealt => favoring(dealt, :large, 3.0)).trials
-}
-
-fn open_report(take trials: List<Trial>) -> BrowserTab {
-  tab = open_with(Notebook(trials))
-  tab.click("Your eye")
-  tab
-}
-
 test "a harvest with any one batch skipped is worked out from the other seven" {
   set_time_limit(2m)
-  tab = open_report(skipping(large_eye([1]), [each(0..8)]))
+  tab = open_report(Notebook(skipping(harvest(1, large_eye).trials, [each(0..8)])))
   expect tab.texts(css("h2")) == ["Large beans pull your eye"]
   expect shares_in(tab.texts(css("#card-large p"))[0]).holds(75)
   expect tab.texts(css(".skips")) == ["1 skipped batch is left out."]
@@ -227,18 +208,15 @@ test "a harvest with any one batch skipped is worked out from the other seven" {
 test "the cards are the same as for a notebook without the skips, which counts none" {
   set_time_limit(2m)
   var rng = random.new(9)
-  trials = large_eye([1, 2]).map(trial => {
-    Trial { ..trial, guess: nudged(trial.guess, 40.0 * rng.normal(), 40.0 * rng.normal()) }
-  })
-
+  trials = unsteady(harvests([1, 2], large_eye).trials, (40.0, 40.0), edit rng)
   figures = css("h2, article p, .verdict")
-  tab = open_report(skipping(trials, [2, 13]))
+  tab = open_report(Notebook(skipping(trials, [2, 13])))
   shown = tab.texts(figures)
   expect tab.count(css(".verdict")) == 4
   expect tab.texts(css(".skips")) == ["2 skipped batches are left out."]
   tab.close()
 
-  without = open_report(trials[..2] + trials[3..13] + trials[14..])
+  without = open_report(Notebook(trials[..2] + trials[3..13] + trials[14..]))
   expect without.texts(figures) == shown and without.count(css(".skips")) == 0
 }
 
@@ -266,12 +244,9 @@ test "after two skips, the report waits for a ninth batch" {
   expect tab.texts(css(".skips")) == ["2 skipped batches are left out."]
 }
 
-// The large eye plays batch i by recipe i mod 8, with seed i.
-fn fourteen_skipping(places: [Int]) -> List<Trial> { skipping(large_eye([0, 1])[..14], places) }
-
 test "while later batches leave the large beans one-sided, the report stands as it last did" {
   set_time_limit(2m)
-  var trials = fourteen_skipping([4, 5])
+  var trials = skipping(first_batches(13), [4, 5])
   is_wild = each(false, true)
   if is_wild {
     trials[10].guess = Mix { warmth: 0, light: 990 }
@@ -281,7 +256,7 @@ test "while later batches leave the large beans one-sided, the report stands as 
   figures = css("h2, .lead, article p, .verdict")
   var after_ten = List<Text>()
   for played in 9..=if is_wild { 12 } else { 13 } {
-    tab = open_report(trials[..played])
+    tab = open_report(Notebook(trials[..played]))
     expect tab.texts(css("h2")) == ["Large beans pull your eye"]
     if played == 10 { after_ten = tab.texts(figures) }
     if played is 11 | 12 { expect tab.texts(figures) == after_ten }
@@ -297,11 +272,11 @@ test "while later batches leave the large beans one-sided, the report stands as 
 }
 
 test "a withheld report stands as it did too, and a later skip isn't said to be waiting" {
-  var trials: List<Trial> = fourteen_skipping([4, 5, 11])[..12]
+  var trials = skipping(first_batches(12), [4, 5, 11])
   for edit trial in trials { trial.guess.warmth = 500 }
   trials[10].guess.light = 0
   trials.push(trials[10])
-  tab = open_report(trials)
+  tab = open_report(Notebook(trials))
   expect tab.texts(css("h2")) == ["Your mixes haven't followed the batches"]
   lead = tab.texts(css(".lead"))[0]
   expect lead.starts_with("“Green to Brown” didn't follow") and not lead.contains("Pale")
@@ -312,7 +287,7 @@ test "a withheld report stands as it did too, and a later skip isn't said to be 
 test "it's too soon for as long as the large beans have never varied enough" {
   set_time_limit(2m)
   played = each(10..=14)
-  tab = open_report(fourteen_skipping([4, 5, 6])[..played])
+  tab = open_report(Notebook(skipping(first_batches(played), [4, 5, 6])))
   expect tab.texts(css("h2"))
     == [if played < 14 { "Too soon to blame any bean" } else { "Large beans pull your eye" }]
   expect tab.texts(css(".report > header p"))[1..] == ["3 skipped batches are left out."]
@@ -321,7 +296,7 @@ test "it's too soon for as long as the large beans have never varied enough" {
 // If the skips counted, one batch in nine at an end wouldn't be too many, and the light dial would
 // hardly have followed.
 test "a withheld report names a slider only from the batches that weren't skipped" {
-  var trials = large_eye([1, 2, 3])
+  var trials = harvests([1, 2, 3], large_eye).trials
   is_at_end = each(true, false)
   if is_at_end {
     trials = skipping(trials[..9], [0, 8])
@@ -331,7 +306,7 @@ test "a withheld report names a slider only from the batches that weren't skippe
     trials = skipping(trials, List.filled_by(16, i => 8 + i))
   }
 
-  tab = open_report(trials)
+  tab = open_report(Notebook(trials))
   lead = tab.texts(css(".lead"))[0]
   if is_at_end {
     expect tab.texts(css("h2")) == ["Too many mixes went to the very end"]
@@ -346,7 +321,7 @@ test "a withheld report names a slider only from the batches that weren't skippe
 }
 
 test "the method explains skips, batches that wait, and a follow-up that can't tell" {
-  tab = open_report([])
+  tab = open_report(Notebook())
   tab.click("How this is worked out")
   for words in ["that batch is skipped", "aren't counted yet", "“Can't tell” means"] {
     expect tab.texts(css("details p")).count(it => it.contains(words)) == 1

@@ -5,7 +5,7 @@ import ./luck { Luck }
 import ./mix { Mix }
 import ./notebook { Trial }
 import ./players {
-  NoLuck, color_of, lock_in, look, opaque, open_game, open_with, saved_trials, turn_dials,
+  NoLuck, color_of, lock_in, look, opaque, open_game, open_report, saved_trials, turn_dials,
 }
 import ./pose
 
@@ -132,8 +132,7 @@ test "one step of either slider gives a mix its lean, and it isn't skipped" {
 
 // This deals `batch.deal(:bourbon, 0, focus: :central)`.
 fn answer_position_follow_up(guess: Mix) -> BrowserTab {
-  tab = open_with(harvest(1, fair))
-  tab.click("Your eye")
+  tab = open_report(harvest(1, fair))
   look(tab, "Follow up Position")
   turn_dials(tab, guess)
   lock_in(tab)

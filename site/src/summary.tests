@@ -1,7 +1,7 @@
 import random
 import ./eyes {
-  Shares, dealt_for, draw_times, favoring, harvests, holds_dark_share, reaching, remixed, rising,
-  shares_in, unsteady,
+  Shares, deal_harvests, draw_times, favoring, harvests, holds_dark_share, reaching, remixed,
+  rising, shares_in, unsteady,
 }
 import ./notebook { Notebook, Trial }
 import ./traits { Trait }
@@ -75,7 +75,7 @@ fn read_dark_card(trials: [Trial], wobble: F64, edit rng: random.Rng) -> Shares 
 test "the range for darkness holds the true share, whether an eye's pull is gradual or sudden" {
   set_time_limit(2m)
   (harvest_count, wobble) = each((2, 0.0), (6, 0.0), (6, 30.0))
-  all = dealt_for(10 + harvest_count)
+  all = deal_harvests(10 + harvest_count)
   var rng = random.new(9), held = 0
   for run in 0..50 {
     batches = all[8 * (run % 10)..][..8 * harvest_count]
