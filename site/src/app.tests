@@ -1,9 +1,11 @@
 import test_tabs { BrowserTab, css, wait }
 import ./batch
+import ./eyes { add_all, fair, harvest, steady_follow_up }
 import ./mix { Mix }
 import ./notebook { Trial }
 import ./players {
-  NoLuck, color_of, is_in_window, lock_in, look, opaque, open_game, saved_trials, turn_dials,
+  ClockLuck, NoLuck, color_of, is_in_window, lock_in, look, opaque, open_game, open_with,
+  saved_trials, turn_dials,
 }
 import ./pose
 import ./recipe { Recipe }
@@ -288,6 +290,33 @@ test "the sorted beans and the points are both in the window once a guess is in"
   lock_in(tab)
   expect is_in_window(tab, "#patio", height) and is_in_window(tab, "#outcome h2", height)
   expect is_in_window(tab, "#outcome .skips", height)
+}
+
+test "a follow-up fits screens of every shape" with Luck = ClockLuck {} {
+  set_time_limit(3m)
+  (width, height) = each((320, 520), (620, 400), (667, 320), (820, 600), (1366, 650))
+  var book = harvest(1, fair)
+  add_all(
+    edit book,
+    :clustered,
+    steady_follow_up(:clustered, 3.0) + steady_follow_up(:clustered, 1.0)[..2],
+  )
+  tab = open_with(book)
+  tab.resize(width, height)
+  tab.click("Your eye")
+  expect not tab.overflows_horizontally(css("html"))
+  tab.click("Continue Crowding follow-up")
+  wait(1s)
+  expect not tab.overflows_horizontally(css("html")) and is_in_window(tab, "#patio", height)
+
+  // A small phone that's upright scrolls down to the sliders, as it does in a harvest.
+  wait(4s)
+  if width > height {
+    expect is_in_window(tab, "#patio", height) and is_in_window(tab, ".mixer", height)
+  }
+
+  lock_in(tab)
+  expect is_in_window(tab, "#patio", height) and is_in_window(tab, "#outcome h2", height)
 }
 
 test "the patio is never larger than the window" {

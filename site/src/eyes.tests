@@ -128,6 +128,13 @@ pub fn steady_follow_up(kind: Trait, times: F64) -> List<Trial> {
 
 pub fn skipped_follow_up() -> List<Trial> { played(deal_follow_up(:large, 2), _ => mix.middle) }
 
+// A fair harvest, and the first `count` batches of a Position follow-up.
+pub fn with_position_begun(count: Int) -> Notebook {
+  var book = harvest(1, fair)
+  add_all(edit book, :central, steady_follow_up(:central, 3.0)[..count])
+  book
+}
+
 // The same batches, with those at these places left untouched.
 pub fn skipping(trials: [Trial], places: [Int]) -> List<Trial> {
   List.filled_by(trials.size, i => if places.has(i) {

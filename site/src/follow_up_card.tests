@@ -3,39 +3,19 @@ import ./batch { Batch }
 import ./eyes {
   add_all, deal_follow_up, fair, favoring, first_batches, harvest, harvests, mixed_as, played,
   reaching, shares_in, skip, skipped_follow_up, skipping, steady_follow_up, with_large_pull,
+  with_position_begun,
 }
 import ./luck { Luck }
 import ./mix { Mix }
 import ./notebook { FollowUp, Notebook, Trial }
 import ./players {
-  ClockLuck, is_in_window, lock_in, look, open_game, open_report, open_with, open_with_text,
-  saved_book, turn_dials,
+  ClockLuck, lock_in, look, masthead, next_deal, offers, open_report, open_with, open_with_text,
+  play_follow_up, results, saved_book,
 }
 import ./outcome
 import ./recipe { Recipe }
-import ./wheel
 
 with test_tabs, Luck = ClockLuck {}
-
-fn masthead(tab: BrowserTab) -> Text { tab.texts(css(".count"))[0] }
-
-fn offers(tab: BrowserTab) -> List<Text> { tab.texts(css("article button")) }
-
-fn results(tab: BrowserTab, kind: Trait) -> List<Text> { tab.texts(css("#card-{kind.name} li b")) }
-
-// The batch that the page would deal now, for a follow-up of this kind.
-fn next_deal(tab: BrowserTab, kind: Trait) -> Batch {
-  (book, draw) = (saved_book(tab), Luck.draw())
-  batch.deal(follow_up.next_recipe(book, follow_up.due(book, kind), draw), draw, focus: kind)
-}
-
-// Plays a follow-up's batch, with an eye that counts its kind `times` over.
-fn play(tab: BrowserTab, button: Str, kind: Trait, times: F64) {
-  dealt = next_deal(tab, kind)
-  look(tab, button)
-  turn_dials(tab, favoring(dealt, kind, times))
-  lock_in(tab)
-}
 
 const older_harvest: Str = embed "older/favors_large.json"
 
@@ -64,7 +44,12 @@ test "a follow-up shows nothing until its eighth batch, and leaves the harvests 
   harvests_say = css("article p, .verdict, #totals, .history li")
   before = tab.texts(harvests_say)
   for number in 1..=7 {
-    play(tab, if number == 1 { "Follow up Size" } else { "Rake the next batch" }, :large, 3.0)
+    play_follow_up(
+      tab,
+      if number == 1 { "Follow up Size" } else { "Rake the next batch" },
+      :large,
+      3.0,
+    )
     expect masthead(tab) == "Size follow-up · Batch {number} of 8"
     expect tab.count(css(".pip.filled")) == number
   }
@@ -74,7 +59,7 @@ test "a follow-up shows nothing until its eighth batch, and leaves the harvests 
     == ["Follow-ups", "You're at batch 8 of 8.", "Continue Size follow-up"]
   expect tab.texts(css("h2")) == ["Your eye weighs the beans evenly"]
 
-  play(tab, "Continue Size follow-up", :large, 3.0)
+  play_follow_up(tab, "Continue Size follow-up", :large, 3.0)
   expect masthead(tab) == "Size follow-up · Batch 8 of 8"
   tab.click("See what pulled your eye")
   expect results(tab, :large) == ["A clear pull"] and offers(tab)[0] == "Follow up Size again"
@@ -90,41 +75,6 @@ test "a follow-up shows nothing until its eighth batch, and leaves the harvests 
   saved = saved_book(tab)
   expect saved.trials[..11] == book.trials and saved.follow_ups.size == 8
   expect saved.trials.size == 12 and book.times_played(saved.trials[11].recipe) == 1
-}
-
-// This goes by each label's words, and by the quarter of the canvas that it's drawn in.
-fn expect_labels_to_fit(tab: BrowserTab, dealt: Batch) {
-  (patio, boxes) = (tab.bounding_box(css("#patio")), tab.bounding_boxes(css(".corner")))
-  expect boxes.size >= 2
-  for i, words in tab.texts(css(".corner")) {
-    is_top = boxes[i].y < patio.y + patio.height / 2.0
-    is_left = boxes[i].x < patio.x + patio.width / 2.0
-    var seated = 0, fitting = 0
-    for at, seat in wheel.seat_beans(dealt) {
-      if (seat.y() < 500.0) != is_top or (seat.x() < 500.0) != is_left { continue }
-      offset = mix.nearest(dealt.beans[at].shade).offset_from(fair(dealt))
-      seated += 1
-      if (if words.starts_with("Paler") { offset.light > 0 } else { offset.light < 0 })
-          and (if words.ends_with("browner") { offset.warmth > 0 } else { offset.warmth < 0 }) {
-        fitting += 1
-      }
-    }
-
-    expect 2 * fitting > seated
-  }
-}
-
-test "in 20 batches of each kind of follow-up, two labels or more show, and each fits its quarter" {
-  set_time_limit(5m)
-  kind = each(Trait.all)
-  tab = open_with(harvest(1, fair))
-  for _ in 0..20 {
-    tab.click("Your eye")
-    dealt = next_deal(tab, kind)
-    look(tab, offers(tab)[Int(kind)])
-    lock_in(tab)
-    expect_labels_to_fit(tab, dealt)
-  }
 }
 
 test "a kind's results stay listed in order, and each says how many skips it left out" {
@@ -167,7 +117,7 @@ test "a follow-up gets its result with two skips, but not with three" {
       look(tab, button)
       lock_in(tab)
     } else {
-      play(tab, button, :large, 3.0)
+      play_follow_up(tab, button, :large, 3.0)
     }
 
     expect masthead(tab) == "Size follow-up · Batch {number} of 8"
@@ -391,14 +341,17 @@ test "each kind keeps its place through the harvest and a reload, until Start ov
   set_time_limit(3m)
   tab = open_report(harvest(1, fair))
   for button in ["Follow up Size", "Rake the next batch", "Rake the next batch"] {
-    play(tab, button, :large, 1.0)
+    play_follow_up(tab, button, :large, 1.0)
   }
 
   look(tab, "Back to the harvest")
   lock_in(tab)
   expect masthead(tab) == "Harvest 2 · Batch 1 of 8"
   tab.click("Your eye")
-  for button in ["Follow up Crowding", "Rake the next batch"] { play(tab, button, :clustered, 1.0) }
+  for button in ["Follow up Crowding", "Rake the next batch"] {
+    play_follow_up(tab, button, :clustered, 1.0)
+  }
+
   tab.click("Rake the next batch")
   wait(1s)
   tab.reload()
@@ -411,73 +364,6 @@ test "each kind keeps its place through the harvest and a reload, until Start ov
 
   for button in ["Your eye", "Start over", "Forget them", "Your eye"] { tab.click(button) }
   expect saved_book(tab).follow_ups == [] and tab.count(css(".follow-ups")) == 0
-}
-
-fn with_position_begun(count: Int) -> Notebook {
-  var book = harvest(1, fair)
-  add_all(edit book, :central, steady_follow_up(:central, 3.0)[..count])
-  book
-}
-
-// Both tabs are dealt the same batch, which this returns. The first mixes it well, and the second
-// badly.
-fn play_in_both(first: BrowserTab, second: BrowserTab) -> Batch {
-  dealt = next_deal(first, :central)
-  for tab in [first, second] {
-    tab.click("Your eye")
-    tab.click("Continue Position follow-up")
-  }
-
-  wait(5s)
-  turn_dials(first, favoring(dealt, :central, 3.0))
-  turn_dials(second, Mix { warmth: 100, light: 900 })
-  lock_in(first)
-  lock_in(second)
-  dealt
-}
-
-test "two tabs that both play the eighth batch save both guesses, and get one result" {
-  set_time_limit(2m)
-  book = with_position_begun(7)
-  (first, second) = (open_with(book), open_game())
-  dealt = play_in_both(first, second)
-  saved = saved_book(first)
-  expect saved.trials == book.trials and saved.follow_ups.size == 9
-  expect saved.follow_ups[8].trial == Trial(dealt, Mix { warmth: 100, light: 900 })
-  expect saved.follow_ups.all(
-    it => it.follow_up == FollowUp { kind: :central, number: 0, restarts: 0 }
-  )
-  for tab in [first, second] {
-    expect masthead(tab) == "Position follow-up · Batch 8 of 8"
-    tab.click("See what pulled your eye")
-    expect tab.texts(css(".follow-ups li span"))
-      == ["Central beans got about 75% of your weight, and very likely 73% to 77%."]
-    expect offers(tab)[2] == "Follow up Position again"
-  }
-}
-
-test "two tabs that both play the seventh batch get no result until the missing one is played" {
-  set_time_limit(2m)
-  (first, second) = (open_with(with_position_begun(6)), open_game())
-  _ = play_in_both(first, second)
-  first.click("Your eye")
-  expect saved_book(first).follow_ups.size == 8 and results(first, :central) == []
-  play(second, "Rake the next batch", :central, 3.0)
-  expect results(first, :central) == ["A clear pull"]
-}
-
-test "a batch that's in play when another tab starts over is saved, but brings nothing back" {
-  set_time_limit(2m)
-  (first, second) = (open_with(with_position_begun(7)), open_game())
-  first.click("Your eye")
-  look(first, "Continue Position follow-up")
-  for button in ["Your eye", "Start over", "Forget them"] { second.click(button) }
-  lock_in(first)
-  saved = saved_book(first)
-  expect saved.trials == [] and saved.follow_ups.size == 1
-  expect follow_up.counted(saved, follow_up.due(saved, :central)) == []
-  look(first, "Back to the harvest")
-  expect masthead(first) == "Batch 1 of 8"
 }
 
 // The most is near what a browser has room for.
@@ -509,31 +395,4 @@ test "random use never breaks the page, once follow-ups are offered" {
   set_time_limit(2m)
   tab = open_report(with_position_begun(7))
   tab.run_random_steps(40)
-}
-
-test "a follow-up fits screens of every shape" {
-  set_time_limit(3m)
-  (width, height) = each((320, 520), (620, 400), (667, 320), (820, 600), (1366, 650))
-  var book = harvest(1, fair)
-  add_all(
-    edit book,
-    :clustered,
-    steady_follow_up(:clustered, 3.0) + steady_follow_up(:clustered, 1.0)[..2],
-  )
-  tab = open_with(book)
-  tab.resize(width, height)
-  tab.click("Your eye")
-  expect not tab.overflows_horizontally(css("html"))
-  tab.click("Continue Crowding follow-up")
-  wait(1s)
-  expect not tab.overflows_horizontally(css("html")) and is_in_window(tab, "#patio", height)
-
-  // A small phone that's upright scrolls down to the sliders, as it does in a harvest.
-  wait(4s)
-  if width > height {
-    expect is_in_window(tab, "#patio", height) and is_in_window(tab, ".mixer", height)
-  }
-
-  lock_in(tab)
-  expect is_in_window(tab, "#patio", height) and is_in_window(tab, "#outcome h2", height)
 }

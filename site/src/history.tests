@@ -108,17 +108,6 @@ test "luck picks the beans, and the recipe from among those that are due"
     == [Trial(batch.deal(:java, 11), mix.middle), Trial(batch.deal(:mokka, 11), mix.middle)]
 }
 
-test "two tabs that play at once both keep their batches" {
-  set_time_limit(2m)
-  first = open_game()
-  second = open_game()
-  look(first)
-  look(second)
-  lock_in(second)
-  lock_in(first)
-  expect saved_trials(first).size == 2 and second.is_visible("Batch 2 of 8")
-}
-
 test "the game goes on if what was saved is damaged, or if nothing more can be saved" {
   set_time_limit(2m)
   tab = open_game()

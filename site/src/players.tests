@@ -1,11 +1,15 @@
 // Helpers that play the page, and read its canvas.
 import json
 import test_tabs { BrowserTab, TestColor, css, open_blank_tab, open_tab, wait }
+import ./batch { Batch }
+import ./eyes { favoring }
+import ./follow_up
 import ./luck { Luck }
 import ./mix { Mix }
 import ./notebook { Notebook, Trial }
 import ./pose { Pose }
 import ./shade { Shade }
+import ./traits { Trait }
 
 // Every draw comes out as 0, so a test can deal the same batch that the page does.
 pub data NoLuck {}
@@ -84,4 +88,26 @@ pub fn open_with_text(saved: Str) -> BrowserTab {
   tab.visit("/")
   tab.set_frame_rate(5)
   tab
+}
+
+pub fn masthead(tab: BrowserTab) -> Text { tab.texts(css(".count"))[0] }
+
+pub fn offers(tab: BrowserTab) -> List<Text> { tab.texts(css("article button")) }
+
+pub fn results(tab: BrowserTab, kind: Trait) -> List<Text> {
+  tab.texts(css("#card-{kind.name} li b"))
+}
+
+// The batch that the page would deal now, for a follow-up of this kind.
+pub fn next_deal(tab: BrowserTab, kind: Trait) -> Batch {
+  (book, draw) = (saved_book(tab), Luck.draw())
+  batch.deal(follow_up.next_recipe(book, follow_up.due(book, kind), draw), draw, focus: kind)
+}
+
+// Plays a follow-up's batch, with an eye that counts its kind `times` over.
+pub fn play_follow_up(tab: BrowserTab, button: Str, kind: Trait, times: F64) {
+  dealt = next_deal(tab, kind)
+  look(tab, button)
+  turn_dials(tab, favoring(dealt, kind, times))
+  lock_in(tab)
 }
