@@ -1,8 +1,9 @@
 // Says which dials are to blame, when mixes can't be judged.
+import ./mix { Axis }
 import ./notebook { Trial }
 import ./traits { Trait }
 import ./variety { is_one_color }
-import ./weighing { Axis }
+import ./weighing
 
 // `at_ends` were too often at an end, and `astray` didn't follow the batches.
 pub data Faults { at_ends: List<Axis>, astray: List<Axis> }

@@ -1,9 +1,9 @@
 // The recipes are independent over a whole harvest, but a report can be read after any batch. This
 // carries their independence over to the batches that have been played, for a player who finishes
 // one batch before starting the next.
+import ./mix { Axis }
 import ./notebook { Notebook, Trial, harvest_size }
-import ./recipe { Factor, Recipe, light_of, warmth_of }
-import ./weighing { Axis }
+import ./recipe { Factor, Recipe, lean_of }
 
 // No recipe has been played two more times than another.
 pub spec fn is_in_step(book: Notebook) -> Bool {
@@ -16,10 +16,6 @@ pub spec fn is_in_step(book: Notebook) -> Bool {
 pub proof fn stays_in_step(before: Notebook, after: Notebook, draw: Size, played: Trial) {
   require played.recipe == before.next_recipe(draw) and after.trials == before.trials + [played]
   claim if before.trials.is_empty() or is_in_step(before) { is_in_step(after) }
-}
-
-spec fn lean_of(recipe: Recipe, factor: Factor, axis: Axis) -> Int {
-  if axis == :light { light_of(recipe, factor) } else { warmth_of(recipe, factor) }
 }
 
 // The large beans lean each way in half of the batches after a whole harvest. Part of the way
@@ -48,7 +44,7 @@ pub proof fn factors_stay_independent(book: Notebook, a: Factor, b: Factor, axis
   claim if played % harvest_size == 0 { 2 * agreeing == played }
 
   // They agree in four of the recipes.
-  recipe.factors_are_independent(a, b)
+  recipe.factors_are_independent(a, b, axis)
   about_half(book, recipe => lean_of(recipe, a, axis) == lean_of(recipe, b, axis))
 }
 

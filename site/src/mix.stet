@@ -8,9 +8,30 @@ pub const full_dial = 1000
 
 pub type Dial = Int where 0 <= it <= full_dial
 
-// `warmth` runs from green to brown, and `light` from dark to pale.
+// Which of the two dials is meant, with the words at the ends of its slider.
+pub table Axis | low: Str | high: Str {
+  warmth       | "Green"  | "Brown"
+  light        | "Dark"   | "Pale"
+}
+
+pub fn Axis.slider_name(self) -> Text { "{@low} to {@high}" }
+
 pub data Mix { warmth: Dial, light: Dial }
 pub Mix is Json
+
+pub fn Mix.along(self, axis: Axis) -> Dial {
+  match axis {
+    :warmth => @warmth
+    :light => @light
+  }
+}
+
+pub fn Mix.turned(self, axis: Axis, to: Dial) -> Mix {
+  match axis {
+    :warmth => Mix { ..self, warmth: to }
+    :light => Mix { ..self, light: to }
+  }
+}
 
 // The player's bean starts here in every batch, so it gives nothing away.
 pub const middle = Mix { warmth: 500, light: 500 }
@@ -53,6 +74,13 @@ pub type Turn = Int where -full_dial <= it <= full_dial
 // How far each dial has to be turned to get from one mix to another.
 pub data Offset { warmth: Turn, light: Turn }
 pub Offset is Json
+
+pub fn Offset.along(self, axis: Axis) -> Turn {
+  match axis {
+    :warmth => @warmth
+    :light => @light
+  }
+}
 
 pub fn Mix.offset_from(self, origin: Mix) -> Offset {
   Offset { warmth: @warmth - origin.warmth, light: @light - origin.light }

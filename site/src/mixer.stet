@@ -1,7 +1,7 @@
 // The controls for the player's bean: a pad to drag over, and a slider for each dial.
 import browser
 import ./game
-import ./mix { Dial, Mix, full_dial }
+import ./mix { Axis, full_dial }
 import ./paint_beans { css }
 
 pub view Mixer() {
@@ -12,41 +12,29 @@ pub view Mixer() {
   >
     <h2>"Mix the average bean"</h2>
     <Pad/>
-    <Slider
-      low="Green"
-      high="Brown"
-      dial={game.guess.warmth}
-      from={Mix { ..game.guess, warmth: 0 }}
-      to={Mix { ..game.guess, warmth: full_dial }}
-      on.turn={game.adjust(Mix { ..game.guess, warmth: value })}
-      autofocus
-    />
-    <Slider
-      low="Dark"
-      high="Pale"
-      dial={game.guess.light}
-      from={Mix { ..game.guess, light: 0 }}
-      to={Mix { ..game.guess, light: full_dial }}
-      on.turn={game.adjust(Mix { ..game.guess, light: value })}
-    />
+    <Slider axis={:warmth} autofocus/>
+    <Slider axis={:light}/>
     <button class="primary go">"That's the average"</button>
   </form>
 }
 
-view Slider(low: Str, high: Str, dial: Int, from: Mix, to: Mix, on.turn: Dial, ...input) {
-  <div class="slider" style.--from="{from.shade().color()}" style.--to="{to.shade().color()}">
-    <span aria-hidden="true">{low}</span>
+view Slider(axis: Axis, ...input) {
+  live from = game.guess.turned(axis, 0)
+  live to = game.guess.turned(axis, full_dial)
+
+  <div class="slider" style.--from="{@from.shade().color()}" style.--to="{@to.shade().color()}">
+    <span aria-hidden="true">{axis.low}</span>
     <input
       type="range"
-      aria-label="{low} to {high}"
+      aria-label={axis.slider_name()}
       min="0"
       max={full_dial}
       step="10"
-      value={dial}
-      on.input={on.turn(value.clamp(0, full_dial))}
+      value={Int(game.guess.along(axis))}
+      on.input={game.adjust(game.guess.turned(axis, value.clamp(0, full_dial)))}
       ...
     />
-    <span aria-hidden="true">{high}</span>
+    <span aria-hidden="true">{axis.high}</span>
   </div>
 }
 

@@ -1,6 +1,7 @@
 // The experiment's design. Within one batch, the large beans have to differ in color from the small
 // ones, or favoring them would leave no trace. So it's across batches that size and color vary
 // independently: these eight recipes cross each trait's color with every other's.
+import ./mix { Axis }
 
 // A corner of the sheet of bean colors, as a direction along each dial.
 pub table Lean | warmth: Int | light: Int {
@@ -47,35 +48,30 @@ spec fn is_opposite(a: Lean, b: Lean) -> Bool { a.warmth == -b.warmth and a.ligh
 
 pub type Factor = large | central | clustered | whole | contrast
 
-pub spec fn light_of(recipe: Recipe, factor: Factor) -> Int {
-  match factor {
-    :large => recipe.large.light
-    :central => recipe.central.light
-    :clustered => recipe.clustered.light
-    :whole => recipe.whole.light
-    :contrast => recipe.contrast
-  }
+spec fn way_of(lean: Lean, axis: Axis) -> Int {
+  if axis == :warmth { lean.warmth } else { lean.light }
 }
 
-pub spec fn warmth_of(recipe: Recipe, factor: Factor) -> Int {
+pub spec fn lean_of(recipe: Recipe, factor: Factor, axis: Axis) -> Int {
   match factor {
-    :large => recipe.large.warmth
-    :central => recipe.central.warmth
-    :clustered => recipe.clustered.warmth
-    :whole => recipe.whole.warmth
+    :large => way_of(recipe.large, axis)
+    :central => way_of(recipe.central, axis)
+    :clustered => way_of(recipe.clustered, axis)
+    :whole => way_of(recipe.whole, axis)
     :contrast => recipe.contrast
   }
 }
 
 // On each dial, every factor goes each way in four of the eight recipes.
-claim every factor: Factor {
-  Recipe.all.count(recipe => light_of(recipe, factor) == 1) == 4
-    and Recipe.all.count(recipe => warmth_of(recipe, factor) == 1) == 4
+claim every axis: Axis {
+  every factor: Factor {
+    Recipe.all.count(recipe => lean_of(recipe, factor, axis) == 1) == 4
+  }
 }
 
 // On each dial, any two factors agree in four recipes and disagree in four, so they're
 // uncorrelated.
-pub proof fn factors_are_independent(a: Factor, b: Factor) {
-  claim a == b or Recipe.all.count(recipe => light_of(recipe, a) == light_of(recipe, b)) == 4
-  claim a == b or Recipe.all.count(recipe => warmth_of(recipe, a) == warmth_of(recipe, b)) == 4
+pub proof fn factors_are_independent(a: Factor, b: Factor, axis: Axis) {
+  claim a == b
+    or Recipe.all.count(recipe => lean_of(recipe, a, axis) == lean_of(recipe, b, axis)) == 4
 }

@@ -4,11 +4,11 @@ import ./faults { Faults }
 import ./finding { Finding, Verdict }
 import ./follow_up { Judged }
 import ./harvest_report { Conclusion }
+import ./mix { Axis }
 import ./outcome { Outcome, most_skips }
 import ./standing { Standing }
 import ./traits { Trait }
 import ./variety { fewest_unskipped }
-import ./weighing { Axis }
 
 // The half of the beans that got more than its share.
 fn favored(kind: Trait, pull: Int) -> Text {
@@ -139,9 +139,4 @@ fn blame(found: Faults) -> Text {
   sentences.join(" ")
 }
 
-fn sliders(axes: [Axis]) -> Text { axes.map(axis => "“{slider(axis)}”").join(" and ") }
-
-table slider(axis: Axis) -> Str {
-  :warmth => "Green to Brown"
-  :light  => "Dark to Pale"
-}
+fn sliders(axes: [Axis]) -> Text { axes.map(axis => "“{axis.slider_name()}”").join(" and ") }

@@ -3,11 +3,11 @@
 //
 // The beans come first: `latest_ready` tests the harvests', and `isolates` a follow-up's. Batches
 // that pass go on to `fit_to_judge`, which tests their mixes in the same way for both.
-import ./mix { Offset }
+import ./mix { Axis, Offset }
 import ./notebook { Trial, has_every_recipe, is_played, unskipped }
 import ./recipe { Recipe }
 import ./traits { Trait }
-import ./weighing { Axis, Fit }
+import ./weighing { Fit }
 
 pub const fewest_unskipped = 7
 
@@ -116,7 +116,8 @@ pub fn isolates(kind: Trait, trials: [Trial]) -> Bool {
     max(trial.gaps.large.warmth.abs(), trial.gaps.large.light.abs()) <= most_by_chance
   })
 
-  (kind == :large or is_size_neutral) and leans_both_ways(kind, trials, trials, one_in: 4)
+  (kind == :large or is_size_neutral)
+    and Axis.all.all(axis => leans_both_ways(kind, axis, trials, one_in: 4))
 }
 
 // Returns the fit that an eye may be judged by, or none if the mixes don't allow that. `focus` is
@@ -162,16 +163,16 @@ fn stays_varied_in_fit(kind: Trait, trials: [Trial]) -> Bool {
   claim if kind == :large { result == is_varied_in_fit(trials) }
   claim (result and isolates(kind, trials)) == keeps_size_from_color(kind, trials)
 
-  for_warmth = trials.filter(trial => weighing.counts(trial, :warmth))
-  for_light = trials.filter(trial => weighing.counts(trial, :light))
-  prove identical(for_warmth, trials.filter(trial => 0 < trial.guess.warmth < 1000))
-  prove identical(for_light, trials.filter(trial => 0 < trial.guess.light < 1000))
-  leans_both_ways(kind, for_warmth, for_light, one_in: 8)
+  Axis.all.all(axis => {
+    in_fit = trials.filter(trial => weighing.counts(trial, axis))
+    leans_both_ways(kind, axis, in_fit, one_in: 8)
+  })
 }
 
-fn leans_both_ways(kind: Trait, for_warmth: [Trial], for_light: [Trial], one_in: u8) -> Bool {
-  goes_both_ways(for_warmth.map(trial => trial.gap(kind).warmth), one_in)
-    and (kind == :dark or goes_both_ways(for_light.map(trial => trial.gap(kind).light), one_in))
+fn leans_both_ways(kind: Trait, axis: Axis, trials: [Trial], one_in: u8) -> Bool {
+  // The dark half can't be the paler one, so only its hue is asked to vary.
+  if kind == :dark and axis == :light { return true }
+  goes_both_ways(trials.map(trial => trial.gap(kind).along(axis)), one_in)
 }
 
 // Whether at least one in `parts` of the gaps is below zero, and at least one in `parts` above.

@@ -10,12 +10,10 @@
 // the darker ones in the first and the paler ones in the second, so with a single offset, an eye
 // that favors brown would pass for one that favors dark.
 import math
-import ./mix { Offset }
+import ./mix { Axis }
 import ./notebook { Trial }
 import ./regression { Estimate, Observation }
 import ./traits { Trait }
-
-pub type Axis = warmth | light
 
 // The readings that share an offset.
 type Condition = warmth | light_in_strong_contrast | light_in_weak_contrast
@@ -149,7 +147,7 @@ fn reach_alone(trials: [Trial], axis: Axis, focus: Trait?) -> Estimate? {
 
 // A dial that was at an end doesn't count, since the hand may have meant to go further.
 pub fn counts(trial: Trial, axis: Axis) -> Bool {
-  setting = if axis == :warmth { trial.guess.warmth } else { trial.guess.light }
+  setting = trial.guess.along(axis)
   setting != 0 and setting != mix.full_dial
 }
 
@@ -166,16 +164,9 @@ fn reading_of(trial: Trial, axis: Axis, kinds: [Trait]) -> Reading? {
   Reading {
     axis,
     condition: condition_of(trial, axis),
-    average: along(axis, mix.nearest(trial.average).offset_from(mix.middle)),
-    gaps: kinds.map(kind => along(axis, trial.gap(kind))),
-    turn: along(axis, trial.guess.offset_from(mix.middle)),
-  }
-}
-
-fn along(axis: Axis, offset: Offset) -> F64 {
-  match axis {
-    :warmth => F64(offset.warmth)
-    :light => F64(offset.light)
+    average: F64(mix.nearest(trial.average).offset_from(mix.middle).along(axis)),
+    gaps: kinds.map(kind => F64(trial.gap(kind).along(axis))),
+    turn: F64(trial.guess.offset_from(mix.middle).along(axis)),
   }
 }
 

@@ -42,8 +42,8 @@ test "the fit finds a steady player's pull and reaches in a follow-up, however i
     (axis, goes_with) = (Axis.all[rng.below(2)], rng.chance(0.5))
     var seen = deals.map(of_recipe => {
       lined_up = of_recipe.filter(trial => {
-        average = along(axis, mix.nearest(trial.average).offset_from(mix.middle))
-        (average * along(axis, trial.gap(kind)) > 0.0) == goes_with
+        average = mix.nearest(trial.average).offset_from(mix.middle).along(axis)
+        (average * trial.gap(kind).along(axis) > 0) == goes_with
       })
 
       lined_up[rng.below(lined_up.size)]
