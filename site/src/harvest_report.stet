@@ -86,7 +86,7 @@ fn counted(book: Notebook) -> List<Trial> {
 
 fn weigh(trials: [Trial]) -> Conclusion {
   fit = variety.fit_to_judge(trials) else return :withheld(faults.of(trials))
-  :weighed(Trait.all.map(kind => finding.of(kind, fit.pulls[Int(kind)])))
+  :weighed(Trait.all.map(kind => finding.of(kind, fit.pull(kind))))
 }
 
 // While later batches aren't ready for a report, it stands as it did when they last were.

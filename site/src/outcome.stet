@@ -91,7 +91,7 @@ pub fn of(kind: Trait, played: [Trial]) -> Outcome {
 // Darkness needs no wider range, as it does in a harvest: the dark half's hue is the same for its
 // darkest beans as for the rest.
 fn measure(kind: Trait, trials: [Trial], fit: Fit) -> Excess {
-  likely = (100.0 * fit.pulls[0].value).round().to_int_clamped(-50, 50)
+  likely = (100.0 * fit.pull(kind).value).round().to_int_clamped(-50, 50)
   is_ruled_out = weighing.rules_out(trials, kind, fit, _)
   var low = max(likely - least_margin, -50), high = min(likely + least_margin, 50)
 

@@ -36,8 +36,14 @@ fn kinds_in(focus: Trait?) -> List<Trait> {
   }
 }
 
-// There's a pull for each kind that's fitted, and a reach for each Axis.
-pub data Fit { pulls: List<Estimate>, reaches: List<Estimate> }
+// There's a pull for each of `kinds_in(focus)`, and a reach for each Axis, in those orders.
+pub data Fit { focus: Trait?, pulls: List<Estimate>, reaches: List<Estimate> }
+
+fn Fit.place_of(self, kind: Trait) -> Int {
+  kinds_in(@focus).find(kind) else panic("that kind wasn't fitted")
+}
+
+pub fn Fit.pull(self, kind: Trait) -> Estimate { @pulls[@place_of(kind)] }
 
 // The pulls and the reaches multiply each other, so each round improves on the last one's guess at
 // both. It takes about three for a steady hand.
@@ -53,7 +59,7 @@ pub spec fn has_followed(fit: Fit) -> Bool {
 // It's none if the readings are too few, or can't tell the causes apart.
 pub fn best_fit(trials: [Trial], focus: Trait? = none) -> Fit? {
   claim if result is some(fit) {
-    fit.pulls.size == kinds_in(focus).size and fit.reaches.size == 2
+    fit.focus == focus and fit.pulls.size == kinds_in(focus).size and fit.reaches.size == 2
   }
 
   readings = readings_of(trials, focus)
@@ -73,10 +79,11 @@ pub fn best_fit(trials: [Trial], focus: Trait? = none) -> Fit? {
 fn fit_from(reaches: [F64], readings: [Reading], focus: Trait?) -> Fit? {
   require reaches.size == 2
   claim if result is some(fit) {
-    fit.pulls.size == kinds_in(focus).size and fit.reaches.size == 2
+    fit.focus == focus and fit.pulls.size == kinds_in(focus).size and fit.reaches.size == 2
   }
 
   var fit = Fit {
+    focus,
     pulls: kinds_in(focus).map(_ => Estimate { value: 0.0 }),
     reaches: reaches.map(value => Estimate { value }),
   }
@@ -109,11 +116,12 @@ fn squared_error(fit: Fit, readings: [Reading]) -> F64 {
 // Whether a follow-up's mixes rule out this pull, in points, at 99%. Doubt about the reaches
 // matters more for a larger pull, and not at all for none, so each pull is tried with its own
 // margin. This is Fieller's method, and it finds pulls that the best fit's margin would miss.
-pub fn rules_out(trials: [Trial], focus: Trait, best: Fit, points: Int) -> Bool {
+pub fn rules_out(trials: [Trial], kind: Trait, best: Fit, points: Int) -> Bool {
+  place = best.place_of(kind)
   var supposed = copy best
-  supposed.pulls[0].value = F64(points) / 100.0
-  found = (improved(supposed, readings_of(trials, focus)) else return false).pulls[0]
-  (found.value - supposed.pulls[0].value).abs() > found.margin
+  supposed.pulls[place].value = F64(points) / 100.0
+  found = (improved(supposed, readings_of(trials, best.focus)) else return false).pulls[place]
+  (found.value - supposed.pulls[place].value).abs() > found.margin
 }
 
 // Below this reach, the sliders' steps are too coarse to show what the eye saw.
@@ -193,6 +201,7 @@ fn improved(last: Fit, readings: [Reading]) -> Fit? {
 
   estimates = try regression.fit(observations)
   Fit {
+    focus: last.focus,
     pulls: estimates[..last.pulls.size],
     reaches: estimates[last.pulls.size..][..Axis.all.size],
   }

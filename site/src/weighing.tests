@@ -25,8 +25,8 @@ fn expect_found(seen: [Trial], kind: Trait, pull: F64, focus: Trait?, edit rng: 
     expect fit.follows(axis) and found.value.is_near(reaches[Int(axis)], 0.02 + found.margin)
   }
 
-  for i, other in kinds_in(focus) {
-    expect fit.pulls[i].value.is_near(if other == kind { pull } else { 0.0 }, 0.03)
+  for other in kinds_in(focus) {
+    expect fit.pull(other).value.is_near(if other == kind { pull } else { 0.0 }, 0.03)
   }
 }
 
