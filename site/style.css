@@ -60,7 +60,7 @@ h1, h2, h3, p { margin: 0 }
 h2 { font-family: var(--font-heading); font-size: 2.5rem; font-weight: 500; line-height: 1.1 }
 
 .lead { color: var(--husk); font-size: 1.05rem; line-height: 1.5 }
-.skips { color: var(--straw); font-size: 0.95rem; line-height: 1.4 }
+.uncounted { color: var(--straw); font-size: 0.95rem; line-height: 1.4 }
 
 button.go {
   width: 100%;

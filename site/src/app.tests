@@ -289,7 +289,7 @@ test "the sorted beans and the points are both in the window once a guess is in"
   look(tab)
   lock_in(tab)
   expect is_in_window(tab, "#patio", height) and is_in_window(tab, "#outcome h2", height)
-  expect is_in_window(tab, "#outcome .skips", height)
+  expect is_in_window(tab, "#outcome .uncounted", height)
 }
 
 test "a follow-up fits screens of every shape" with Luck = ClockLuck {} {

@@ -140,7 +140,7 @@ test "a follow-up gets its result with two skips, but not with three" {
   expect later.texts(css("#card-large li span"))
     == [sentence, "3 batches were skipped, and a result allows for only 2."]
   expect later.texts(css("h2")) == ["Large beans pull your eye"]
-  expect later.texts(harvests_say) == before and later.count(css(".skips")) == 0
+  expect later.texts(harvests_say) == before and later.count(css(".uncounted")) == 0
 }
 
 fn with_size_follow_ups(take book: Notebook, trials: [Trial]) -> Notebook {
@@ -155,7 +155,7 @@ fn headline_after(take book: Notebook, trials: [Trial]) -> Text {
   headline
 }
 
-test "the headline heeds the latest follow-up that has a result" {
+test "the headline heeds the latest follow-up that reads A clear pull or No pull found" {
   set_time_limit(2m)
   book = harvest(1, fair)
   (pulled, cured, untouched) =

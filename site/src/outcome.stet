@@ -85,25 +85,30 @@ pub fn of(kind: Trait, played: [Trial]) -> Outcome {
   of_range(measure(kind, mixed, fit))
 }
 
-// The range runs out from the estimate, and stops at the first share each way that the mixes rule
-// out. Further shares can look open again, but only since a hand that went backward would fit them.
+// The range begins as `least_range`, and grows each way until the next share is one that the mixes
+// rule out. Further shares can look open again, but only since a hand that went backward would fit
+// them.
 //
 // Darkness needs no wider range, as it does in a harvest: the dark half's hue is the same for its
 // darkest beans as for the rest.
 fn measure(kind: Trait, trials: [Trial], fit: Fit) -> Excess {
   likely = (100.0 * fit.pull(kind).value).round().to_int_clamped(-50, 50)
   is_ruled_out = weighing.rules_out(trials, kind, fit, _)
-  var low = max(likely - least_margin, -50), high = min(likely + least_margin, 50)
+  (low, high) = least_range(likely, is_ruled_out)
+  Excess { low: last_kept(low, -50, is_ruled_out), likely, high: last_kept(high, 50, is_ruled_out) }
+}
 
-  // A verdict rests on a fair share, and failing that on the threefold ones. So those are never
-  // left out without being tried.
+// A verdict rests on a fair share, and failing that on the threefold ones. So besides its least
+// margin, a range takes in those that the mixes leave open, even across shares that they rule out.
+fn least_range(likely: Int, is_ruled_out: fn(Int) -> Bool) -> (Int, Int) {
+  var low = max(likely - least_margin, -50), high = min(likely + least_margin, 50)
   if not is_ruled_out(0) { (low, high) = (min(low, 0), max(high, 0)) }
   if low <= 0 <= high {
     if not is_ruled_out(-threefold) { low = min(low, -threefold) }
     if not is_ruled_out(threefold) { high = max(high, threefold) }
   }
 
-  Excess { low: last_kept(low, -50, is_ruled_out), likely, high: last_kept(high, 50, is_ruled_out) }
+  (low, high)
 }
 
 // Finds how far a range goes from `start` toward `limit`.

@@ -22,10 +22,10 @@ pub view Report() {
         <h2 tabindex="-1" autofocus>{summary.headline(@report.conclusion, @outcomes)}</h2>
         <p class="lead">{summary.lead(@report.conclusion)}</p>
         if @report.skips_left_out > 0 {
-          <p class="skips">{summary.left_out(@report.skips_left_out)}</p>
+          <p class="uncounted">{summary.note_on_skips(@report.skips_left_out)}</p>
         }
         if @report.batches_waiting > 0 {
-          <p class="skips">{summary.not_yet_counted(@report.batches_waiting)}</p>
+          <p class="uncounted">{summary.note_on_waiting(@report.batches_waiting)}</p>
         }
       </div>
       <button class="primary go" on.click={game.rake_next_batch()}>"Rake another batch"</button>

@@ -138,7 +138,7 @@ fn expect_no_share(tab: BrowserTab) {
 
 fn expect_too_many_skipped(tab: BrowserTab, count: Int) {
   expect tab.texts(css("h2")) == ["Too many batches were skipped"]
-  expect tab.texts(css(".lead, .skips")) == [
+  expect tab.texts(css(".lead, .uncounted")) == [
     "{count} batches were skipped, and a report needs 7 that weren't. "
       + "Play more batches, and mix the average that you see.",
   ]
@@ -199,7 +199,7 @@ test "a harvest with any one batch skipped is worked out from the other seven" {
   tab = open_report(Notebook(skipping(harvest(1, large_eye).trials, [each(0..8)])))
   expect tab.texts(css("h2")) == ["Large beans pull your eye"]
   expect shares_in(tab.texts(css("#card-large p"))[0]).holds(75)
-  expect tab.texts(css(".skips")) == ["1 skipped batch is left out."]
+  expect tab.texts(css(".uncounted")) == ["1 skipped batch is left out."]
   expect tab.texts(css("#totals"))[0].starts_with("8 played,")
     and tab.count(css(".history li")) == 8
   expect tab.is_visible("Harvest 2 · Batch 1 of 8") and tab.count(css("article button")) == 4
@@ -213,11 +213,11 @@ test "the cards are the same as for a notebook without the skips, which counts n
   tab = open_report(Notebook(skipping(trials, [2, 13])))
   shown = tab.texts(figures)
   expect tab.count(css(".verdict")) == 4
-  expect tab.texts(css(".skips")) == ["2 skipped batches are left out."]
+  expect tab.texts(css(".uncounted")) == ["2 skipped batches are left out."]
   tab.close()
 
   without = open_report(Notebook(trials[..2] + trials[3..13] + trials[14..]))
-  expect without.texts(figures) == shown and without.count(css(".skips")) == 0
+  expect without.texts(figures) == shown and without.count(css(".uncounted")) == 0
 }
 
 test "after two skips, the report waits for a ninth batch" {
@@ -227,7 +227,8 @@ test "after two skips, the report waits for a ninth batch" {
     tab.click("Your eye")
     if played == 5 {
       expect tab.texts(css("h2")) == ["Too soon to blame any bean"]
-      expect tab.has_text(css(".lead"), "Play 3 more batches.") and tab.count(css(".skips")) == 0
+      expect tab.has_text(css(".lead"), "Play 3 more batches.")
+        and tab.count(css(".uncounted")) == 0
     }
 
     if played == 8 { expect_too_many_skipped(tab, 2) }
@@ -241,7 +242,7 @@ test "after two skips, the report waits for a ninth batch" {
 
   tab.click("Your eye")
   expect tab.texts(css("h2")) == ["Large beans pull your eye"]
-  expect tab.texts(css(".skips")) == ["2 skipped batches are left out."]
+  expect tab.texts(css(".uncounted")) == ["2 skipped batches are left out."]
 }
 
 test "while later batches leave the large beans one-sided, the report stands as it last did" {
@@ -280,7 +281,7 @@ test "a withheld report stands as it did too, and a later skip isn't said to be 
   expect tab.texts(css("h2")) == ["Your mixes haven't followed the batches"]
   lead = tab.texts(css(".lead"))[0]
   expect lead.starts_with("“Green to Brown” didn't follow") and not lead.contains("Pale")
-  expect tab.texts(css(".skips"))
+  expect tab.texts(css(".uncounted"))
     == ["3 skipped batches are left out.", "2 later batches aren't counted yet."]
 }
 
@@ -316,7 +317,7 @@ test "a withheld report names a slider only from the batches that weren't skippe
     expect lead.starts_with("“Green to Brown” didn't follow") and not lead.contains("Pale")
   }
 
-  expect tab.texts(css(".skips"))
+  expect tab.texts(css(".uncounted"))
     == ["{if is_at_end { 2 } else { 16 }} skipped batches are left out."]
 }
 

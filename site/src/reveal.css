@@ -15,5 +15,5 @@ h2 b { color: var(--straw); font-size: 1.5rem }
 
 /* The next button takes the focus, so if it's pushed out of the window, the patio scrolls away. */
 @media (max-width: 38rem), (orientation: portrait) {
-  .outcome .skips { margin-top: -0.3rem; font-size: 0.85rem; line-height: 1.3 }
+  .outcome .uncounted { margin-top: -0.3rem; font-size: 0.85rem; line-height: 1.3 }
 }

@@ -28,7 +28,7 @@ pub view Reveal() {
       "the best of which is {game.dealt.nearest_miss().to_fixed(1)} points away."
     </p>
     if @trial.is_skipped() {
-      <p class="skips">"This batch is skipped, so it's left out of Your eye."</p>
+      <p class="uncounted">"This batch is skipped, so it's left out of Your eye."</p>
     }
   </div>
   <Onward/>

@@ -110,7 +110,7 @@ test "a bean that's left as it started, or put back there, has no lean, and is a
   lock_in(tab)
   expect notes(tab) == differences.map(colors => "{colors} Your bean was left as it started.")
   expect tab.texts(css("#outcome h2")) == ["A shade off 3.6 points from true"]
-  expect tab.texts(css("#outcome .skips"))
+  expect tab.texts(css("#outcome .uncounted"))
     == ["This batch is skipped, so it's left out of Your eye."]
   expect saved_trials(tab) == [Trial(batch.deal(:bourbon, 0), mix.middle)]
   tab.reload()

@@ -100,23 +100,22 @@ pub table outcome_label(found: Outcome) -> Str {
 
 pub fn outcome_detail(kind: Trait, found: Judged) -> Text {
   said = match found.outcome {
-    :clear_pull(uneven) => weight_given(kind, uneven)
-    :no_pull(near) => weight_given(kind, near)
-    :cant_tell(range) => weight_given(kind, range)
+    :clear_pull(_) | :no_pull(_) | :cant_tell(_) =>
+      weight_given(kind, found.outcome.excess() else panic("these all have a range"))
     :withheld(dials) => blame(dials)
     :too_many_skipped =>
       return "{found.skips} batches were skipped, and a result allows for only {most_skips}."
     :unvaried => "Its batches didn't vary size and color separately."
   }
 
-  if found.skips == 0 { said } else { "{said} {left_out(found.skips)}" }
+  if found.skips == 0 { said } else { "{said} {note_on_skips(found.skips)}" }
 }
 
-pub fn left_out(skips: Size) -> Text {
+pub fn note_on_skips(skips: Size) -> Text {
   "{skips.with_noun("skipped batch is", "skipped batches are")} left out."
 }
 
-pub fn not_yet_counted(later: Size) -> Text {
+pub fn note_on_waiting(later: Size) -> Text {
   "{later.with_noun("later batch isn't", "later batches aren't")} counted yet."
 }
 
