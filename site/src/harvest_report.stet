@@ -52,8 +52,15 @@ pub fn of(book: Notebook) -> HarvestReport {
     }
   }
 
+  // Only the counted batches have a say, and any others that weren't skipped are waiting.
+  claim trials.is_empty() or identical(result.conclusion, weigh(trials))
   claim result.batches_waiting
     == if trials.is_empty() { 0 } else { unskipped(book.trials).size - trials.size }
+
+  claim result.skips_left_out
+    == if unskipped(book.trials).size < 7 { 0 } else { count_skips(book.trials) }
+  claim if result.conclusion is :too_many_skipped(count) { count == count_skips(book.trials) }
+  claim if result.conclusion is :too_soon(count) { count == book.recipes_left() }
 
   skips = count_skips(book.trials)
   mixes = book.trials.size - skips
@@ -97,6 +104,11 @@ pub proof fn stands_as_it_did(earlier: Notebook, later: Notebook) {
   }
 
   claim counted(later) == unskipped(earlier.trials)
-  claim of(later).conclusion == of(earlier).conclusion
-  claim of(later).batches_waiting == unskipped(later.trials[earlier.trials.size..]).size
+  claim if of(earlier) returns before and of(later) returns after {
+    after.conclusion == before.conclusion
+      and after.batches_waiting == unskipped(later.trials[earlier.trials.size..]).size
+  }
+
+  prove variety.latest_ready(later.trials) == earlier.trials.size
+  prove identical(counted(later), counted(earlier)) and not counted(earlier).is_empty()
 }

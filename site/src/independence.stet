@@ -73,7 +73,7 @@ proof fn about_four_times(book: Notebook, holds: fn(Recipe) -> Bool, least: Int)
   count_by_recipe(book.trials, holds)
 }
 
-proof fn count_by_recipe(trials: [Trial], holds: fn(Recipe) -> Bool) {
+pub proof fn count_by_recipe(trials: [Trial], holds: fn(Recipe) -> Bool) {
   claim trials.count(trial => holds(trial.recipe)) == Recipe.all.sum(recipe => if holds(recipe) {
     trials.count(trial => trial.recipe == recipe)
   } else {
