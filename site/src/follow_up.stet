@@ -125,11 +125,7 @@ proof fn keeps_the_first(before: [Trial], after: [Trial]) {
   require after.starts_with(before) and has_every_recipe(before)
   claim identical(first_of_each(after), first_of_each(before))
 
-  prove identical(places_by_recipe(after), places_by_recipe(before))
   prove identical(first_places(after), first_places(before))
-  prove every at in first_places(before).sorted() {
-    0 <= at < before.size and identical(after[at], before[at])
-  }
 }
 
 // A skip's colors have no say in which guesses count.

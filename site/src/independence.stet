@@ -62,7 +62,6 @@ proof fn about_half(book: Notebook, holds: fn(Recipe) -> Bool) {
   least = book.times_played(book.next_recipe(0))
   about_four_times(book, holds, least)
   about_four_times(book, recipe => not holds(recipe), least)
-  prove played == held + book.trials.count(trial => not holds(trial.recipe))
 }
 
 proof fn about_four_times(book: Notebook, holds: fn(Recipe) -> Bool, least: Int) {
