@@ -1,211 +1,235 @@
 # The Average Bean
 
-A game about how your eye sums up a crowd. A rake turns up 256 drying coffee beans for a few seconds. You then color one bean to match their average, by dragging on the pad or with the two sliders (arrow keys and Enter work too). The beans sort themselves around the answer, and you can pick out the large, dark, central or clustered ones to see where they lay.
+This is a game about how your eye sums up a crowd. You glimpse 256 drying coffee beans, and mix their average color. After eight batches, the game tells you whether you gave too much weight to the large, dark, central or clustered ones.
 
-After eight batches, **Your eye** estimates how much weight you gave to each of those kinds. More batches narrow the ranges. Your batches are kept in your browser, and nothing is sent anywhere.
+It's a web page with no server. Your batches stay in your browser, and nothing is sent anywhere. It's written in Stet, whose pages are experimental, and has been tried only in Chromium.
 
-    stet run --watch    # serves it at http://127.0.0.1:8080
-    stet test           # needs Node 22.15 or later, and Chromium
-    stet prove
-    stet release        # writes the site to site/dist
+Start with [Play to a first report](#play-to-a-first-report). After that come [the rules](#the-rules), [what's proved and what's only tested](#whats-proved-and-whats-only-tested), and [the code](#the-code).
 
-It's written in Stet, whose pages are experimental. It has been tried only in Chromium.
+## Play to a first report
 
-## Follow-ups
+You need Stet, and Node 22.15 or later. Run this in the project's folder, and open http://127.0.0.1:8080.
 
-Once the first harvest is done, each card in **Your eye** offers a follow-up, even if the report is withheld. That's eight batches made to test one kind, whose two halves differ far more in color than usual.
+    stet run --watch
 
-- **Playing.** Its batches are raked, mixed, scored and sorted like any other, and every rule for a batch holds. Their order and averages are drawn afresh, so no answer gives away a later one. The eighth answer leads to the report.
-- **The wheel** has a label only where most of that quarter's beans are as it says, beside the average. At least two show. A harvest's wheel has all four.
-- **Leaving.** Between batches, you can go back to the harvest or follow up another kind. Each kind keeps its place, across reloads too. Only **Start over** forgets follow-ups.
-- **The result** comes from that follow-up's batches alone, and nothing of it shows until all eight are played. It's "A clear pull" exactly when its 99% range leaves out 50%. A range that holds 50% is "Can't tell" if it also holds 25% or 75%, which are threefold pulls, and is otherwise "No pull found". All three show their share and range, and saved follow-ups are read the same way. It's "No result", with the reason, when the mixes haven't followed the batches or went to the ends, or more than two were skipped. A kind can be followed up again, and its results stay listed in order.
-- **How sure.** With no skips, and a wobble of 5% on each dial, an eye that counts the kind twice has to be caught in at least 80% of runs, or 50% for darkness. A pull may be wrongly found in at most 3%, whether the eye is fair, has a taste for green or brown, or favors another kind. Stopping short or overshooting doesn't change a share, apart from the sliders' steps.
-- **How sure, with two skips.** With that wobble, an eye that counts large beans three times over has to read "A clear pull" in at least 75% of Size follow-ups, and "No pull found" in at most 2%. At least 97% of its ranges have to hold 75%.
-- **The headline** heeds each kind's latest follow-up, passing over any "Can't tell" or "No result". A clear pull there is named by the half that the follow-up found, whatever the harvests say. "No pull found" drops that kind's hint, but not a clear pull from the harvests. A withheld report keeps its own headline.
-- **Harvests stay apart.** Follow-ups don't change a harvest's count, the recipe that's due, the harvests' figures or "Your batches".
+1. Press **Rake the first batch**. A rake turns the beans face up for a few seconds.
+2. Color your bean to match their average, by dragging on the pad or with the two sliders. Then press **That's the average**. The arrow keys and Enter work too.
+3. The beans sort themselves into a wheel around the answer. Pick a kind of bean to see where it lay, and whether your mix leaned its way.
+4. Press **Rake the next batch**, and go on until you've played eight. Then press **See what pulled your eye** to open the report, which is called **Your eye**.
 
-## Skips
+To see a report without playing, let a simulated player do it. This one counts each large bean three times over:
 
-If you miss the look, lock in the bean as it started. A mix with both dials exactly where they began is a **skip**, even if they were moved and put back. That's so in harvests and follow-ups, and in batches that were saved before there were skips. Its answer says that it's left out of **Your eye**.
+    stet eval site/src/report.stet 'open_report(harvest(1, large_eye)).texts(css("h2, #card-large p"))'
 
-- **A skip still fills its place.** It's scored, saved once and listed like any guess. The masthead moves on, and its recipe isn't dealt again on its account.
-- **Its colors have no effect** on any share or range, and the rules for skips change nothing in a notebook that has none.
-- **The report** still comes from the eighth batch on. With seven or more batches that weren't skipped, it's worked out from those, and says how many were left out. With fewer, there's no share. The headline is "Too many batches were skipped", with how many, and a request to play more.
-- **Later batches may have to wait.** Skips can leave the large beans mostly one color, so that size and color haven't varied separately. The report then stands as it did after the latest batch at which they had, with seven that weren't skipped. It adds, for example, "2 later batches aren't counted yet", which doesn't count skips. If they never have, it's "Too soon".
-- **A follow-up** still ends at its eighth batch. With one or two skips, its result comes from the rest, and says how many were left out. With more, it's "No result", and the reason gives the number.
-- **Sliders** are named only from the batches that weren't skipped. Where too many were skipped, none is named.
-- **How sure.** With one skip in a harvest, and a wobble of 2% on each dial, an eye that counts large beans three times over has to read "A clear pull" in at least 80% of runs. A fair eye may have some kind blamed in at most 7%.
+It prints the report's headline and the sentence on its Size card, and then the rest of the page:
 
-## The owner's decisions
+    ["Large beans pull your eye", "Large beans got about 75% of your weight, and very likely 73% to 77%."]
 
-- **Darkness is judged as quickly as the other kinds.** An eye that counts any one of the four kinds three times over, with a wobble of 5% on each dial, has to read "A clear pull" in at least 70% of runs of three harvests.
-- **Batches from an older dealing still read and count, and keep its flaws** until they're outnumbered, or forgotten by **Start over**. The game can't tell them from new ones.
-  - All of them say less about darkness. That 70% isn't met if two of the three harvests are older: dark beans are caught in about 74% of runs with one older harvest, 60% with two and 42% with three.
-  - In those from before the review, a batch's colors also fixed which way its clustered beans leaned. So an eye that goes by color alone can get crowding blamed.
-- **A report is given after any batch from the eighth on.** So a fair, unsteady player who reads it after every batch of three harvests sees a false "clear pull" at some point about one time in nine, against at most one in 14 for a single reading. Partway through a harvest, size and color also go together a little, though the fit allows for that.
-- **The storage stays as it is.** Saving a batch adds that one, and leaves every earlier one as it was. But a browser that's killed can lose the last minute's batches, and two tabs that save within a few milliseconds can lose one.
-- **A player whose saved batches can't be read is told so,** in a sentence on the first screen, and the game starts afresh. The sentence is gone for good once a new batch is saved, and nobody else sees it.
-- **An untouched mix has no lean.** If both dials are exactly where they began, each kind's note says how its beans differed, and that the bean was left as it started. That includes dials that were moved and put back. That batch is a skip.
-- **A mix leans toward neither of two halves that were almost the same** in color.
-- **The scales stay level** unless the harvests give a hint or a clear pull.
-- **The slider that was at fault is named,** or both are, when mixes haven't followed the batches or went to the ends.
-- **At 667 by 320,** the patio, both sliders and "That's the average" are all in the window while you mix.
-- **The prompt under "All" stays as it is,** even for an untouched mix, and the rare misses that are reported below are accepted.
-- **The sliders keep their 1% steps.** The pad moves by 0.1%, so a keyboard's best mix can be a quarter of a point from the pad's.
+The 75% is the large beans' *share*, and 73% to 77% is its *range*. They're half of the beans, so a fair eye gives them 50%. Anything more or less is a *pull*. More batches narrow the ranges.
 
-### Limits that the owner has accepted
+## The rules
 
-The figures are from simulated players, and REVIEWS.md has the details.
+The rates here are for simulated players, and the owner has accepted each limit. A kind is *blamed*, or an eye is *caught*, when the game finds a clear pull. A *threefold eye* counts one kind of bean three times over, and a *twofold eye* counts it twice. A *wobble* is a random slip on each dial, and a steady player has none.
 
-- **The sliders' steps blur a hand that stops well short.** A steady hand's pulls moved by up to 9 points if it went a quarter of the way. Going halfway, it was 4 in a harvest, and still 9 in a Darkness follow-up.
-- **A Darkness follow-up often misses an eye that's drawn to the very darkest beans.** It caught one in 30% of runs, and mostly read "Can't tell". One harvest caught it in 79%.
-- **One kind's pull can get a second kind named,** since heaps lie nearer the middle, and small beans pack closer. A steady eye that goes by position can get crowding named too, and one that goes by crowding can get size.
-- **After many skips, a taste for the darkest or palest beans can get another kind blamed.** That was 4% to 5% of runs, with half of two harvests skipped.
-- **After skips, one mix at a slider's end can withhold the result.** That's with one skip in a harvest, or two in a follow-up.
-- **A real mix that lands on the start is a skip,** as it did in about 1 Size follow-up in 150. A tap on the pad that's a pixel off the start isn't one, though the sliders read the same.
-- **On a phone, "Forget them" can open right under "Start over",** where a second tap half a second later forgets everything.
+### Looking and mixing
 
-## The rules, and how each is checked
+- **Every bean is fully visible** in its own color for two seconds of the look, and again on the wheel. The whole patio is in the window both times. The rake does pass over beans, and they cross while they fly to their seats.
+- A look pauses while its tab is hidden. With reduced motion there's no rake, and the beans show for just those two seconds.
+- **No bean's color shows while you mix,** and nor do the answer, the points or the color map. You can't go back to the look.
+- Your bean has two *dials*, "Green to Brown" and "Dark to Pale", and starts in the middle of both. Bean colors lie on one flat sheet, so those two can mix any average.
+- The sliders move by 1% and the pad by 0.1%, so a keyboard's best mix can be a quarter of a point from the pad's.
+- In a window of 667 by 320, the patio, both sliders and "That's the average" are all in view while you mix.
 
-The proofs are about the values that the page works out, in calls that return. None says that the page shows the right one, in the right words or picture, or that dealing ever finishes. Those about the page's handlers rest on Stet's experimental model of a page.
+### The answer
 
-**No share or range is proved to be right.** They come from *the fit*, which estimates each kind's *pull* on your mixes, give or take a *margin*. The proofs say when its figures are given, and which verdict goes with them. The figures themselves are only tested, with simulated players.
+- **Every bean counts exactly once toward the average, whatever its size.** The average is the plain mean of their colors, to the nearest 0.0001 in each coordinate. It and your mix are the two halves of the answer.
+- **The average and the error use the same perceptual color space,** which is Oklab. Your *points* are your mix's straight distance from the average, where black to white is 100. The best real bean, and the count of those that you beat, go by the same points.
+- Each kind's note says how its two halves differed, and which way your mix leaned. A mix leans toward neither of two halves that were almost the same color.
 
-**Every bean is fully visible.**
-- Proved: every deal has 256 beans, and each bean's circle is on the patio and overlaps no other. For two seconds of the look's timeline, the scene has every bean on its spot, face up in its own color, and no rake.
-- Proved: each sorted bean gets a seat of its own on one fixed wheel, which is turned as a whole. The build checks that every seat of that wheel keeps the largest bean clear of the other seats, the answer and the edge.
-- Only tested: that the canvas paints each bean inside its circle and in its own color, that the timeline follows the clock, that the whole patio is in the window for the look and for the answer, and, on generated deals, that the beans are still apart once the wheel is turned and they've landed. Beans do cross while they fly to their seats, and the rake passes over them.
+### Dealing a harvest
 
-**No bean's color shows while you mix.**
-- Proved: while you mix, the scene has your bean in your color, and every other bean in it is face down. The answer isn't in the scene until you lock in. Your bean starts in the middle of both dials, and a round can't go back from mixing to the look.
-- Only tested: that the canvas is painted from that scene as soon as mixing begins, that a face-down bean is gray, and that the color map and the points aren't on the page.
+- Each kind is half of a batch. Dark means darker than the median bean, central means within a circle that has about half of the patio's area, and clustered means in one of eight heaps. Each combination of size, position and crowding has 32 beans.
+- A *harvest* is eight batches, one from each *recipe*. A recipe sets the colors that the large, central and clustered beans and the whole batch lean toward, and whether the contrast is strong or weak. The colors form a tilted ring, so the average is seldom any bean's color.
+- **Size and color vary independently across batches.** Within one batch the large beans differ in color on purpose, or favoring them would leave no trace. Over a harvest, they lean toward each of four colors once in each contrast, and a recipe's five factors are uncorrelated on each dial. Among recipes with the same colors, the large, central and clustered beans each take every lean as often as its opposite.
+- In one tab, no recipe gets two plays ahead of another. So the large beans lean each way, and any two factors agree, in exactly half of the batches after a whole harvest. In between it's half, give or take two batches.
+- Size and color correlate by under 0.03 after one or two harvests, and under 0.2 in between. Whichever part of a second harvest has been played, a steady player's shares stay within a point.
 
-**Every bean counts exactly once toward the average, whatever its size.**
-- Proved: a batch's average is the plain mean of its beans' colors, to the nearest 0.0001 in each coordinate. That color and your mix are the two halves of the answer in the scene.
-- Only tested: that the page shows them so, and that the dials can reach the average.
+### When there's a report
 
-**The average and the error use the same perceptual color space,** which is Oklab.
-- Proved: no color has less total squared error against a set of beans than their average has. The points for a guess, and for a saved batch, are its straight distance from the average in those same coordinates, where black to white is 100. They're zero only for the average itself, and a nearer guess always gets fewer. The best real bean, and the count of those that you beat, go by the same points.
-- Only tested: turning those coordinates into a screen's colors, printing the points, and the history's mean and best.
+A report can be given after any batch from the eighth on. It rests on the harvests' batches alone. In this section, [skips](#skips) aren't among the batches, except that a skip stands for its recipe.
 
-**A guess is saved exactly once, with its batch, and with the harvest or follow-up that it was dealt for.**
-- Proved: locking in gives a record to save exactly when you were mixing, and mixing can only begin again after a new look. The record has that batch's recipe, average and gaps in color, your mix, the same points, and the harvest or follow-up that it was dealt for. A batch that's dealt for a follow-up is dealt for that follow-up's kind. **Start over** only runs after a yes in a dialog.
-- Proved, for a notebook of any size: adding a batch puts that one at the end of the harvests' batches or of the follow-ups', never both, and leaves every earlier one as it was. None of a notebook's methods drops, changes or moves a batch. `game.save` always adds one, and what it adds is that record, with what it was dealt for.
-- Checked by the compiler: that record can't be copied or dropped, and only `game.save` can open it. Nothing but `game.save` and **Start over** writes to the storage. No file but the notebook's own can edit its batches, and `game.save` makes no other notebook, apart from the empty one that stands in when nothing readable is saved.
-- Only tested: that `game.save` adds that record just once, and stores the notebook that it added it to, with up to 8,000 earlier batches of harvests or of follow-ups. Likewise that the game keeps a single round, and that the notebook reads back as it was saved. The browser can still lose a save, if its storage is full, if it's killed, or if two tabs save within a few milliseconds.
+**First, the beans must have varied.** Batches *pass* if there are at least seven, every recipe has been played, and the large beans were measured as darker, paler, greener and browner than the small ones, each in at least a quarter of them.
 
-**Batches vary size and color independently before either is blamed.**
-- Proved of every deal: each of the eight combinations of large or small, central or outer, and heaped or lone has 32 beans.
-- Proved of the eight recipes: the large beans lean toward each of four colors once with a strong contrast and once with a weak one. On each dial, the leans of the large, central and clustered beans, the whole batch's lean and the contrast are all uncorrelated. Among the recipes with the same colors, the large, central and clustered beans each take every lean as often as its opposite.
-- Proved of the recipes that have been played, if each was chosen after the last was saved, as in one tab: no recipe gets two plays ahead of another. So on each dial, the large beans lean each way, and any two of those five factors agree, in exactly half of the batches after a whole harvest. In between it's half, give or take two batches, so a harvest and a half is at worst 8 to 4. That counts skips too, so the rest may be less even.
-- Proved of any saved batches, however they got there: no kind is judged until every recipe has been played or skipped. In the batches that a share rests on, the large beans have been measured as darker, paler, greener and browner than the small ones, each in **at least a quarter of those that weren't skipped**. Among the batches that count in the fit for a dial, each way has to be **at least an eighth**. That's all the independence that's proved once skips are left out.
-- Proved: a kind's verdict is "A clear pull" exactly when its range leaves out 50%, and "Even" exactly when its range holds 50% and lies within 40% to 60%.
-- Only tested: that the page deals the recipe that's due, that dealt beans follow their recipe, and measuring them. With no skips, size and color correlate by under 0.03 after one or two harvests, and under 0.2 in between. The fit allows for that: whichever part of a second harvest has been played, a steady player's shares stay within a point. A fair but unsteady player is wrongly blamed in at most 7% of the simulated harvests that get a report, and likewise after the most one-sided harvest and a half.
-- Skips leave the rest less even. In a trial, size and color correlated by up to 0.12 with one skip in a harvest, and 0.36 with half of two harvests skipped.
+- If they've never passed, it's "Too soon to blame any bean", unless too many were skipped.
+- If they passed once and don't now, the report stands as it did when they last passed, even if it was withheld then. The later batches *wait*, and it says so, as in "2 later batches aren't counted yet." That comes of skips, or of many tabs that have played the same recipe.
 
-**No later batch makes it too soon again.** Batches *pass* if they have every recipe, seven weren't skipped, and those meet the quarters above.
-- Proved: the report's reason is "Too soon" or too many skips exactly when the batches have never passed. While they pass, all but the skips are counted. While they don't, the findings and the reason for withholding them are those from when they last did, and the number said to be waiting is that of the later batches that weren't skipped.
-- Only tested: the words, and that a withheld report names its sliders from the same batches. A later batch can still get a report withheld for its mixes, as below.
+**Then the mixes must have followed the batches.** A dial's *reach* is how far your hand turns it, as a fraction of the way from its start to the color that you saw. The report is *withheld* unless all of these hold, even if an earlier one was given:
 
-**A follow-up is judged on its own batches alone, only when it's complete, and never changes what the harvests say.**
-- Proved: a follow-up is judged exactly when each of its eight recipes has been played or skipped. Every batch that counts was saved for that follow-up. Saving a guess for the harvest or for another follow-up doesn't change its result, and once it's been judged, no further guess does. The follow-up that's due is never a complete one, and its next recipe is one that it lacks.
-- Proved: the harvests' findings and the recipe that's due depend only on the harvests' batches, which a follow-up's guess leaves as they were.
-- Only tested: that each recipe's first guess counts, that a follow-up is judged for its own kind of bean, that each card lists its own results in order, and all that the page shows and offers, including the masthead, "Your batches", two tabs, reloads and **Start over**.
+- The mixes weren't all the same color, and the fit that estimates the shares gives an answer.
+- Each dial's reach is *enough*, which is more than a tenth, and more than twice its standard error.
+- On each dial, the large beans went each way in at least an eighth of the batches that count in the fit. A dial that's at an end doesn't count for that batch, since the hand may have meant to go further, though the batch keeps its points. So a hand that often hits the ends may need a second harvest, and one that hits an end nearly whenever the large beans lean one way gets no report.
 
-**A follow-up varies size and color independently before it blames either.**
-- Proved of the recipes: the kind's half takes each of four colors twice, or for darkness is green four times and brown four times. In a Darkness follow-up, half of the beans of each size, position and crowding are picked to be dark.
-- Proved of any saved batches: there's no share unless the kind's half was measured as greener and browner than the other half, and for any kind but darkness as darker and paler too. Each way has to be a quarter of the batches that weren't skipped, and an eighth of those that count in the fit. For any kind but size, the large and small beans also have to be within 10% of each other on both dials in every batch that wasn't skipped.
-- Only tested: that dealt beans follow their recipe and pass those checks, that the halves differ at least 1.5 times as much as in a harvest, that the shades are many, and that an average doesn't go with its recipe.
+**A withheld report** has no verdict or share. It says what to do, and names the slider that was at fault, or both.
 
-**A follow-up usually settles the question.**
-- Proved: a follow-up gives a share exactly when at most two batches were skipped, the rest varied as above, the mixes weren't all one color, the fit gives an answer, and the mixes followed the batches, by the harvests' rule below. Its range then gives its verdict as "Follow-ups" says, and goes at least 2 points each way, short of 0% and 100%.
-- Proved: it's "A clear pull" exactly when the fit's test rules out 50%, and the share is more than 2 points from that. Otherwise it's "No pull found" exactly when the test rules out both 25% and 75%, and the share is from 28% to 72%. That the test is right 99 times in 100 is only tested.
-- Not proved: that it settles anything. With a wobble of 5% and no skips, a fair eye read "Can't tell" in 12% of a trial's runs, or 50% for darkness. With two skips, it was 49% and 68%.
-- Proved: given a kind's verdict from the harvests and a list of follow-ups, the latest that's "A clear pull" or "No pull found" changes that verdict as "Follow-ups" says. So a follow-up changes nothing unless its range leaves out 50%, or lies within 26% to 74%. That the headline uses each kind's own list, and names the right half, is only tested.
-- Only tested: the share and the range themselves, in 600 runs from 40 follow-ups for each kind and eye. A longer trial had 6,000 runs from 400 follow-ups, with a wobble of 5%. An eye that counts the kind twice was caught 95% of the time, or 66% for darkness. A pull was wrongly found about 1% of the time, and 1.3% for an eye with a sudden edge in hue.
-- Only tested: on the pad and with no wobble, reaches from 0.25 to 1.5 move a share by at most a point. In the longer trial, a hand that went twice too far got "No result" for its ends up to one time in five. A wobble of 5% gave "No result" about 4% of the time, and nearly half the time if the hand also went only halfway.
-- Only tested: with one or two skips, a fair eye still has a pull found in at most 3% of runs. But a real pull is found less often. In a trial of 6,000 runs for each kind, with a wobble of 5%, an eye that counts the kind twice was caught 84% of the time with one skip, and 56% with two. For darkness it was 47% and 25%. "No result" came up to one time in ten with one skip, and one in five with two.
-- Only tested: the rates for two skips under "Follow-ups", in 1,000 runs for each eye from 40 follow-ups. In the trial, large beans that counted three times over were caught 80% of the time, and never read "No pull found".
+- A slider is named for its ends if it was at one in more than an eighth of the batches, unless every mix was the same color. The headline is then "Too many mixes went to the very end", and otherwise "Your mixes haven't followed the batches".
+- A slider is named for not following if its reach isn't enough, both in the whole fit and by itself, since one bad dial can spoil the fit for the other. If no slider would be named, failing either will do. With eight unsteady batches, the right one is named at least nine times in ten.
+- Old batches never drop out, so after many careless ones, **Start over** is the quickest way to a narrow range.
 
-**A follow-up's wheel has only the labels that fit, and at least two.**
-- Only tested, on the page in 20 batches of each kind, and on generated deals.
+### What the report says
 
-**A strong pull by any of the four kinds usually shows within three harvests.**
-- Only tested: each kind is caught in at least 70% of 600 runs, from 60 harvests. In a longer trial of 2,000 runs from 600 harvests, it was 100% for large and central beans, 84% for dark and 82% for clustered.
+- The shares come from *the fit*, which is a least-squares fit of your mixes to the true averages and to the gap in color between each kind's halves. If it doesn't settle or doubts a dial, it has a second try from the reach that each dial shows by itself, and whichever explains the mixes better counts.
+- Each dial has its own reach, steady offset and wobble, so a habit of stopping short, overshooting or mixing too dark doesn't change a share, though it may widen the range. "Dark to Pale" has an offset for each contrast, which keeps a taste for brown from passing for a pull by dark beans.
+- A range is a 99% interval for one reading of one kind, and goes at least 2 points each way, short of 0% and 100%.
+- The range for darkness is wider on the side toward 50%. Weight on the very darkest beans moves a mix up to twice as far as the same weight on the whole dark half, and the mixes don't show which it was. So the range covers from half of the fitted pull to all of it, and the estimate is three quarters.
+- A card reads "A clear pull" when its range leaves out 50%, and "Even" when the range holds 50% and lies within 40% to 60%. Otherwise it reads "A hint" if there's over two thirds of the evidence for a clear pull, and "Can't tell yet" if not, as it often does after one unsteady harvest.
+- A card's scales stay level unless it has a hint or a clear pull.
+- "Your batches" lists the latest 24, with the mean and the best of them all.
 
-**A taste in color isn't blamed on the wrong kind of bean, and the range for darkness holds the true share.**
-- Proved only of the range's width: it covers the fitted pull, give or take its margin. For darkness it also covers half of any pull in that span, to the nearest point.
-- Only tested, with simulated eyes that go by color alone, gradually or at a sudden edge, and up to nine times over. None of the tests' eyes gets size, position or crowding blamed. A taste for green or brown is blamed on darkness at most once in 40, and that holds for a gradual taste for brown when some of the batches are from the previous dealing. For a pull toward dark or pale, at least 98 of 100 ranges hold the share that the dark half really got.
-- A 99% range can still miss by the luck of the deal. In a longer trial, size or position was blamed in up to 3 notebooks in 1,000 from eyes with a sudden edge in hue, and about 1 in 100 from those with an edge on both dials.
-- Only tested: with one skip in a harvest, a taste for green or brown gets some kind blamed in at most 1% of notebooks. In a trial with half of two harvests skipped, eyes with an edge on both dials had size, position or crowding blamed in 3%.
+These rates are promised:
 
-**An eye is judged only if the mixes have followed the batches.** A dial's *reach* is how far your hand turns it, as a fraction of the way from its start to the color that you saw. The rule for "enough" is that **each dial's fitted reach is more than a tenth, and more than twice its standard error.** Until then no kind gets a verdict or a share, and the report says why and what to do. The fit takes in every saved batch but the skips and any that are waiting, so after many careless ones, **Start over** is the quickest way to a narrow range.
-- Proved: the kinds get verdicts exactly when the batches have passed at some point, those that are counted have varied as above, their mixes weren't all the same color, the fit gives an answer, and its reaches are enough. Each kind's pull is then the fit's own estimate to the nearest point, with a margin that's no narrower, for figures up to 10,000 points.
-- Only tested: the fit itself, including that it gives an answer for generated harvests, that its reaches and standard errors are right, that it finds a steady player's pull when the averages go with a kind's color, and that the page shows no verdict or share while the report is withheld, and gives the right reason and slider. Both halves of the rule are tried just either side of their edges, and on mixes that are random, that go backward or that leave one dial alone.
+- With a wobble of 5%, a threefold eye for any kind reads "A clear pull" in at least 70% of runs of three harvests.
+- A fair but unsteady eye has some kind blamed in at most 7% of the harvests that get a report, and likewise after the most one-sided harvest and a half.
+- On the pad, steady reaches from 0.25 to 3 move no pull by more than 2 points. With a wobble of 3% on one dial or both, and reaches from 0.4 to 1.8, at least 98% of ranges hold the true share.
+- A taste for green or brown, gradual or sudden and up to ninefold, is blamed on darkness at most once in 40. For a taste for dark or pale, at least 98% of ranges hold the share that the dark half really got.
 
-**A steady habit of stopping short or overshooting doesn't change a share,** apart from the sliders' steps, though it may widen the range. The habit may differ between the dials.
-- Only tested, with simulated players. On the pad, whose steps are 0.1%, and with no wobble, reaches from 0.25 to 3 move no kind's pull by more than 2 points. On the sliders, whose steps are 1%, a trial's pulls moved by up to 9 points at a reach of 0.25. With a wobble of 3% on one dial or both, and reaches from 0.4 to 1.8, at least 98% of the ranges hold the true share.
+These limits are accepted:
 
-**The scales are level unless the harvests give a hint or a clear pull.**
-- Proved: the tilt that's worked out for a kind is zero unless it has a hint or a clear pull. That its scales show that tilt is only tested.
+- A fair, unsteady player who reads the report after every batch of three harvests sees a false clear pull at some point about one time in nine.
+- The sliders' steps blur a hand that stops well short. A steady hand's pulls can move by 4 points if it goes halfway, and by 9 if it goes a quarter of the way.
+- One kind's pull can get a second kind named, since heaps lie nearer the middle, and small beans pack closer. An eye that goes by position can get crowding named too, and one that goes by crowding can get size.
+- By the luck of the deal, an eye that goes by color alone can get size or position blamed. That's up to 3 runs in 1,000 if its taste has a sudden edge in hue, and about 1 in 100 with an edge on both dials.
 
-**An untouched mix has no lean, and no mix leans between halves that were almost the same.**
-- Proved: a mix counts as untouched, and so gets no lean for any kind, exactly when both dials are at their start.
-- Proved: where a kind's halves are described as "almost the same", the mix leans toward neither, unless it's untouched.
-- Only tested: the rest of the notes' words, and which way any other mix leans.
+### Follow-ups
 
-**A skipped batch's colors have no effect on any share or range.**
-- Proved: a batch is a skip exactly when both dials are at their start. Giving the skips any other averages and gaps changes neither the harvests' findings, nor which reason withholds them, nor how many batches are waiting, nor any follow-up's result.
-- Proved: the report's reason is too many skips exactly when every recipe has been played or skipped, and fewer than seven batches weren't skipped. A follow-up's is exactly when more than two of its eight were skipped.
-- Only tested: the words and the counts that the page shows, and which slider the report names. Likewise the rates under "Skips", in 600 runs for each eye from 30 harvests. In a longer trial of 2,400 runs, large beans were caught 91% of the time, and a fair eye was blamed about 1% of the time.
+A *follow-up* is eight batches made to test one kind. Every card offers one once eight of the harvests' batches are saved, even if two tabs played the same recipe or there's no report to give.
 
-**A skip is saved exactly once, and the rules for skips change nothing in a notebook that has none.**
-- Proved: all that's proved above of saving a guess holds for a skip. With no skips, no batch is taken for one, nothing is withheld for skips, and none is counted as left out.
-- Only tested: that the page then says nothing of skips, and that a skip is there once after a reload.
+- Its batches are raked, mixed, scored and sorted like any other. Their order and each average are drawn afresh, so no answer gives away a later one. The eighth answer leads to the report.
+- Its colors are two clumps of many shades, with strays, and the kind's halves differ at least 1.5 times as much as in a harvest. The kind takes each of four colors twice. For darkness it's green four times and brown four times, and half of the beans of each size, position and crowding are dark.
+- Its wheel has a label only where most of that quarter's beans are as the label says, beside the average. At least two show, where a harvest's wheel has all four.
+- Between batches, you can go back to the harvest or follow up another kind. Each kind keeps its place, across reloads too. A kind can be followed up again, and its results stay listed in order.
+- **It never changes what the harvests say,** nor their count, the recipe that's due or "Your batches". The masthead above the report shows the harvest, since "Rake another batch" deals for that.
 
-**Only a player whose saved batches can't be read is told so.**
-- Only tested, with text that's cut off, empty or has a wrong value, and on a first visit, with a sound notebook, and after a save or **Start over**.
+**A follow-up is judged on its own batches alone,** and nothing of its result shows until all eight recipes have been played.
 
-Page tests play the game by pointer, touch and keyboard, and read back the figures, the gauges and the canvas's pixels.
+- It reads "No result", with the reason, unless its beans varied and its mixes followed them. The tests of quarters and of the mixes, and the naming of sliders, are the report's, with the kind's half in place of the large beans. The dark half only has to vary in hue. For any kind but size, the large and small beans also have to be within 10% of each other on both dials in every batch.
+- Otherwise it gives a share and a range. It reads "A clear pull" if the range leaves out 50%. A range that holds 50% is "Can't tell" if it also holds 25% or 75%, which are threefold pulls, and "No pull found" if it holds neither.
+- The range begins as the share, give or take 2 points. It takes in 50% unless the mixes rule that out at 99%, and if it holds 50%, it takes in 25% and 75% on the same terms. Then it grows each way until the next share is ruled out, so it may be lopsided. It's no wider for darkness, since only hue shows that pull here.
+- The headline heeds each kind's latest follow-up, passing over any "Can't tell" or "No result". A clear pull there is named by the half that the follow-up found, whatever the harvests say. "No pull found" drops that kind's hint, but not a clear pull from the harvests. A report with no shares keeps its own headline.
 
-## Decisions that the brief left open
+These rates are promised:
 
-- **Independence is across batches.** Within one batch, the large beans differ in color from the small ones on purpose. Otherwise, favoring them would leave no trace in a guess.
-- **A report may rest on an unfinished harvest,** so that every batch narrows the ranges. A quarter each way is less than one tab's recipes ever give, so without skips it only holds back batches once many tabs have filled a notebook with one recipe. Only an eighth is asked of the batches that count, since a steady hand that goes three times too far can leave 2 in 12.
-- **Seven batches that weren't skipped aren't always enough.** If skips have left the large beans mostly one color all along, the report is still "Too soon". One skip in a harvest can't do that, nor can two with a ninth batch.
-- **Only the test of quarters makes batches wait.** If it's sliders at their ends that leave the fit one-sided, the report is withheld for the ends, and names the slider. A report that stands as it did may be a withheld one. Its count of skips takes in the later ones too.
-- **The report counts the skips that it leaves out once seven batches weren't skipped,** even if it's withheld for another reason. A follow-up's "No result" counts its one or two as well.
-- **Bean colors lie on one flat sheet in Oklab,** so two dials are enough to mix any average. In a harvest, a batch's colors form a ring on it, so the average is seldom any bean's color.
-- **The ring is tilted further than it was, but is no wider.** The tilt is what shows a pull by dark beans. A wider spread would help too, but in a harvest of older and newer batches, it gets a taste for brown blamed on darkness.
-- **Each kind is half of a batch.** Dark means darker than the median bean, central means within a circle that has about half of the patio's area, and clustered means in one of eight heaps.
-- **The estimate is a least-squares fit** of your mixes to the true averages and the four gaps in color between those halves. Each dial has its own reach and its own steady offset, so neither is blamed on a bean. Its wobble is judged separately too. The light dial has one offset for batches of strong contrast and one for weak, which keeps a taste for brown from passing for a pull by dark beans.
-- **The fit has a second try,** from the reach that each dial shows by itself, if the first doesn't settle or doubts a dial. Whichever explains the mixes better counts.
-- **The harvests' range for darkness is wider on the side toward 50%.** Weight on the very darkest beans moves a mix up to twice as far as the same weight on the whole dark half, and the mixes don't show which it was. So the range covers from half of the fitted pull to all of it, and the estimate is three quarters.
-- **A dial that's at an end is left out of the fit** for that batch, since the hand may have meant to go further. The batch keeps its points. A hand that often hits the ends may need a second harvest to get a report. One that hits an end nearly whenever the large beans lean one way gets none. The report gives the ends as its reason if either dial was at one in more than an eighth of the batches, unless every mix was the same color. Here and below, skips aren't among the batches.
-- **A slider is named** for its ends if it was at one in more than an eighth of the batches. It's named for not following if it fails the rule for "enough" both in the whole fit and by itself, since one bad dial can spoil the fit for the other. If no dial is named that way, failing either will do. With eight unsteady batches this can be wrong, but in the tests it's right at least nine times in ten.
-- **The first harvest is done after eight saved batches,** as the masthead counts them, even if two tabs played the same recipe.
-- **A follow-up's colors are two clumps, with strays,** in place of a ring. Each average is drawn by itself, so even the eighth could be in any corner.
-- **A follow-up's range runs out from its share, up to the first that its mixes rule out at 99%,** and at least 2 points each way. So it may be lopsided. Further shares that only a backward hand would fit are left out. But it always takes in 50% if that isn't ruled out, and then likewise 25% and 75%. Darkness needs no wider range here, since only hue shows its pull, and the darkest beans have the same hues as the rest of their half.
-- **If two tabs play the same batch of a follow-up,** both guesses are saved, and the first counts, even if it's a skip. A batch that's in play when another tab starts over is saved with its forgotten follow-up, and shows nowhere.
-- **Above the report, the masthead shows the harvest,** since "Rake another batch" deals for that. A follow-up's answers have a button back to the harvest too.
-- **Follow-ups are kept in the same notebook.** A tab that's still running a version from before them drops them if it saves.
-- **A range is a 99% interval for one reading of one kind.** "A hint" needs only two thirds of the evidence. With an unsteady hand, one harvest often can't tell.
-- **A reload drops the batch in play,** and deals a new one. A look pauses while its tab is hidden. With reduced motion there's no rake, and the beans show for two seconds.
+- With a wobble of 5%, a twofold eye is caught in at least 80% of runs, or 50% for darkness. A pull is wrongly found in at most 3%, whether the eye is fair, has a taste for green or brown, or favors another kind.
+- On the pad, steady reaches from 0.25 to 1.5 move a share by at most a point.
+
+These limits are accepted:
+
+- With a wobble of 5%, a fair eye reads "Can't tell" in 12% of runs, or 50% for darkness.
+- That wobble gives "No result" about 4% of the time, and nearly half the time if the hand also goes only halfway. A hand that goes twice too far gets "No result" up to one time in five.
+- A Darkness follow-up catches an eye that's drawn to the very darkest beans in only 30% of runs, where one harvest catches it in 79%.
+- On the sliders, a hand that goes halfway can move a Darkness follow-up's share by 9 points.
+
+### Skips
+
+If you miss the look, lock in the bean as it started. Any mix with both dials exactly where they began is a *skip*, even if they were moved and put back, and however long ago it was saved.
+
+- A skip fills its place. It's scored, saved and listed like any guess, and its recipe isn't dealt again on its account. Its answer says that it's left out of **Your eye**, and each kind's note says that the bean was left as it started, in place of a lean.
+- **A skip's colors have no effect on any share or range.** The tests of the beans and the mixes, and the naming of sliders, go by the other batches.
+- If every recipe has been played but fewer than seven batches weren't skipped, the headline is "Too many batches were skipped", with how many, and a request to play more.
+- Once seven weren't skipped, the report says how many skips it leaves out, whether or not it has shares. That includes any skips among the later batches that are waiting.
+- Skips can leave the large beans mostly one color, so that the batches don't pass. One skip in a harvest can't do that, nor can two with a ninth batch.
+- A follow-up still ends at its eighth batch. With one or two skips it's judged on the rest, and says how many it left out, even if it has no result. With more it reads "No result", and gives the number.
+
+The rates in other sections are for no skips. These are promised with them:
+
+- With one skip in a harvest and a wobble of 2%, a threefold eye for large beans reads "A clear pull" in at least 80% of runs, and a fair eye has some kind blamed in at most 7%.
+- With one skip in a harvest, a steady taste for green or brown gets some kind blamed in at most 1% of runs.
+- With two skips in a Size follow-up and a wobble of 5%, a threefold eye for large beans reads "A clear pull" in at least 75% of runs, and "No pull found" in at most 2%. At least 97% of its ranges hold 75%.
+- With one or two skips in a follow-up and that wobble, a fair eye has a pull found in at most 3% of runs.
+
+These limits are accepted:
+
+- Follow-ups settle less. With a wobble of 5%, a twofold eye is caught in 84% of runs with one skip and 56% with two, or 47% and 25% for darkness. "No result" comes up to one time in ten with one skip, and one in five with two. With two, a fair eye reads "Can't tell" in 49% of runs, or 68% for darkness.
+- Size and color can correlate by 0.12 with one skip in a harvest, and by 0.36 with half of two harvests skipped. With that half skipped, a taste for the darkest or palest beans gets another kind blamed in 4% to 5% of runs, and a taste with an edge on both dials does in 3%.
+- With one skip in a harvest, or two in a follow-up, a single mix at a slider's end can withhold the result.
+- A real mix that lands on the start is a skip, as it is in about 1 Size follow-up in 150. A tap on the pad that's a pixel off the start isn't one, though the sliders read the same.
+
+### Saving
+
+- **A guess is saved exactly once,** with its batch, and with the harvest or follow-up that it was dealt for. All of them go in one *notebook*, and saving leaves every earlier batch as it was.
+- **Start over** forgets the harvests and the follow-ups, once you've said yes in a dialog.
+- A reload drops the batch in play, and the next one is dealt afresh.
+- If two tabs play the same batch of a follow-up, both guesses are saved, and the first counts, even if it's a skip. A follow-up's batch that's in play when another tab starts over is saved with its forgotten follow-up, and shows nowhere.
+- If the saved batches can't be read, a sentence on the first screen says so, and the game starts afresh. The sentence is gone for good once a new batch is saved, and nobody else sees it.
+- Batches from an older dealing still read and count, and the game can't tell them from new ones. When some are from the previous dealing, a gradual taste for brown is still blamed on darkness at most once in 40. That needs the ring of colors to stay no wider than it was.
+
+These limits are accepted:
+
+- A save is lost if the browser's storage is full. A browser that's killed can lose the last minute's batches, and two tabs that save within a few milliseconds can lose one.
+- A tab that's still running a version from before follow-ups drops them if it saves.
+- Older batches keep their flaws until they're outnumbered or forgotten. They say less about darkness. Against the 70% that's promised for three harvests, dark beans are caught in about 74% of runs with one older harvest, 60% with two and 42% with three. In the oldest, a batch's colors also fixed which way its clustered beans leaned, so an eye that goes by color alone can get crowding blamed.
+
+## What's proved, and what's only tested
+
+**No share or range is proved to be right.** The proofs say when the fit's figures are given, and which verdict goes with them. The fit itself, and every promised rate, is only tested with simulated players. The figures in the limits come from one-off trials.
+
+**Nothing is proved about what the page shows.** The proofs are about the values that it works out, in calls that return, so they don't even say that dealing finishes. Those about its handlers rest on Stet's experimental model of a page. Its words, layout and timing are only tested, by tests that play by pointer, touch and keyboard, and read back the figures, the gauges and the canvas's pixels.
+
+**Looking and mixing**
+- It's proved that every deal has 256 beans, each on the patio and overlapping no other, and that the scene has them all face up, with no rake, for two seconds of the look's timeline. Each sorted bean gets its own seat on one fixed wheel, and the build checks that each seat keeps the largest bean clear of the other seats, the answer and the edge.
+- It's proved that while you mix, the scene has your bean in your color, every other bean face down, and no answer. Your bean starts in the middle, and a round can't go back to the look.
+- Painting the scene is only tested, and so is that the beans are still apart once the wheel is turned and they've landed.
+
+**The answer**
+- It's proved that the average is the plain mean, that no color has less total squared error, and that the scene's answer is made of it and your mix. The points are the distance from it, so they're zero only for the average, and a nearer guess always gets fewer. The best real bean and the count that you beat go by those points.
+- It's proved that a note takes a bean as left alone exactly when it's a skip, and that no mix leans between halves that it calls almost the same.
+- Which way any other mix leans is only tested. So are turning Oklab into a screen's colors, that the dials can reach the average, and the history's mean and best.
+
+**Dealing**
+- The 32 beans of each combination are proved. So is the balance of the recipes, in a harvest, partway through one and in a follow-up, and that a Darkness follow-up picks half of each combination to be dark.
+- It's only tested that the page deals the recipe that's due, that dealt beans follow their recipe, and that their gaps in color are measured rightly. The same goes for a follow-up's clumps, averages and labels.
+
+**The report**
+- It's proved, for any saved batches, that there are shares exactly when the batches have passed at some point, and the mixes of those that count have followed them. It's "Too soon" or too many skips exactly when they've never passed. While later batches wait, the shares, or the reason for withholding them and the sliders at fault, are those from when they last passed, and the count of waiting batches is right.
+- It's proved that each kind's pull is the fit's own estimate to the nearest point, and that its range is no narrower than the fit's, for figures up to 10,000 points. For darkness, the range also covers half of any pull in that span. "A clear pull" and "Even" are given exactly as the rules say, and the scales' tilt is zero without a hint or a clear pull.
+- Which slider is at fault is only tested, and so is the line between a hint and "Can't tell yet".
+
+**Follow-ups**
+- It's proved that a follow-up is judged exactly when it has all eight recipes, and only on batches that were saved for it. No other guess changes its result, and once it's judged, no guess at all does. The follow-up that's due is never complete, and its next recipe is one that it lacks. The harvests' report and next recipe don't depend on follow-ups.
+- It's proved that it gives a share exactly when the rules say, and that its verdict goes by its range. It's "A clear pull" exactly when the fit's test rules out 50%, and the share is more than 2 points from that. Otherwise it's "No pull found" exactly when the test rules out both 25% and 75%, and the share is from 28% to 72%.
+- It's proved that a list of follow-ups changes a kind's verdict for the headline as the rules say, and so only by finding a pull or ruling out a threefold one both ways.
+- It's only tested that each recipe's first guess counts, that a follow-up is judged for its own kind, that results are listed in order, and that the headline uses each kind's own list and names the right half.
+
+**Skips**
+- It's proved that a batch is a skip exactly when both dials are at their start, and that giving the skips any other colors changes neither the harvests' report nor any follow-up's result. The counts of skips are right, and there are too many exactly when the rules say. In a notebook with no skips, nothing is left out or withheld on their account.
+
+**Saving**
+- It's proved that locking in gives one record for each look, with that batch, your mix, the same points and what it was dealt for. A follow-up's batch is dealt for that follow-up's kind. `game.save` always adds that record, at the end of the harvests' batches or of the follow-ups', and no method of a notebook drops, changes or moves one. **Start over** only runs after a yes.
+- The compiler checks that the record can't be copied or dropped, that only `game.save` can open it, and that nothing else but **Start over** writes to the storage. No other file can edit a notebook's batches, and `game.save` makes no other notebook, apart from the empty one that stands in when nothing readable is saved.
+- It's only tested that `game.save` adds the record just once and stores that notebook, with up to 8,000 earlier batches, and that the game keeps a single round. So are reading a notebook back, unreadable and older saves, reloads and two tabs.
 
 ## The code
 
-It's all in site/src.
+    stet test       # runs the tests, some of which need Chromium
+    stet prove      # proves the claims
+    stet release    # writes the site to site/dist
+
+It's all in site/src, and a file's tests are beside it.
 
 | Part | Files |
 |-|-|
-| Color | shade, mix |
+| Color and the dials | shade, mix |
 | Dealing a batch | patio, scatter, recipe, dye, split, batch, traits |
-| Judging an eye | notebook, variety, regression, weighing, findings, faults, and their words in feedback and summary |
-| Follow-ups | follow_up, outcome, standing |
+| What's been played | notebook, follow_up |
+| The fit | regression, weighing |
+| Whether batches can be judged, and which slider is at fault | variety, faults |
+| What they say | harvest_report and finding for the harvests, outcome for a follow-up, and excess and standing for both |
+| Putting it into words | feedback, summary |
 | Proofs about the recipes played, and about skips | independence, skips |
 | Motion | rake, wheel, pose, scene |
 | State | round, game, luck |
 | The canvas | stage, paint_patio, paint_beans |
 | Other views | app, welcome, mixer, reveal, color_map, report, follow_up_card, balance, history |
+| The tests' helpers | eyes.tests for simulated players, and players.tests for playing the page |
+| Tests across files | two_tabs.tests, older.tests for older saves, and app.tests for the controls and screen sizes |
 
 The page uses Stet's look and its dialog widget. It leaves out widgets/tabs, since the buttons for the kinds of bean filter one picture and don't switch panels. It leaves out extra/data_table, since past batches are a row of swatches, and widgets/shortcuts, since the only keys are the controls' own.
