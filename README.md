@@ -35,7 +35,7 @@ The rates here are for simulated players, and the owner has accepted each limit.
 
 - **Every bean is fully visible** in its own color for two seconds of the look, and again on the wheel. The whole patio is in the window both times. The rake does pass over beans, and they cross while they fly to their seats.
 - A look pauses while its tab is hidden. With reduced motion there's no rake, and the beans show for just those two seconds.
-- **No bean's color shows while you mix,** and nor do the answer, the points or the color map. You can't go back to the look.
+- **No bean's color shows while you mix,** and nor do the answer, the points or the color map. The beans lie face down and gray, and you can't go back to the look.
 - Your bean has two *dials*, "Green to Brown" and "Dark to Pale", and starts in the middle of both. Bean colors lie on one flat sheet, so those two can mix any average.
 - The sliders move by 1% and the pad by 0.1%, so a keyboard's best mix can be a quarter of a point from the pad's.
 - In a window of 667 by 320, the patio, both sliders and "That's the average" are all in view while you mix.
@@ -90,7 +90,7 @@ These rates are promised:
 - With a wobble of 5%, a threefold eye for any kind reads "A clear pull" in at least 70% of runs of three harvests.
 - A fair but unsteady eye has some kind blamed in at most 7% of the harvests that get a report, and likewise after the most one-sided harvest and a half.
 - On the pad, steady reaches from 0.25 to 3 move no pull by more than 2 points. With a wobble of 3% on one dial or both, and reaches from 0.4 to 1.8, at least 98% of ranges hold the true share.
-- A taste for green or brown, gradual or sudden and up to ninefold, is blamed on darkness at most once in 40. For a taste for dark or pale, at least 98% of ranges hold the share that the dark half really got.
+- An eye that goes by color alone doesn't get size, position or crowding blamed, apart from the rare misses below. A taste for green or brown, gradual or sudden and up to ninefold, is blamed on darkness at most once in 40. For a taste for dark or pale, at least 98% of ranges hold the share that the dark half really got.
 
 These limits are accepted:
 
@@ -125,7 +125,7 @@ These limits are accepted:
 
 - With a wobble of 5%, a fair eye reads "Can't tell" in 12% of runs, or 50% for darkness.
 - That wobble gives "No result" about 4% of the time, and nearly half the time if the hand also goes only halfway. A hand that goes twice too far gets "No result" up to one time in five.
-- A Darkness follow-up catches an eye that's drawn to the very darkest beans in only 30% of runs, where one harvest catches it in 79%.
+- A Darkness follow-up catches an eye that's drawn to the very darkest beans in only 30% of runs, and mostly reads "Can't tell". One harvest catches that eye in 79%.
 - On the sliders, a hand that goes halfway can move a Darkness follow-up's share by 9 points.
 
 ### Skips
@@ -133,7 +133,7 @@ These limits are accepted:
 If you miss the look, lock in the bean as it started. Any mix with both dials exactly where they began is a *skip*, even if they were moved and put back, and however long ago it was saved.
 
 - A skip fills its place. It's scored, saved and listed like any guess, and its recipe isn't dealt again on its account. Its answer says that it's left out of **Your eye**, and each kind's note says that the bean was left as it started, in place of a lean.
-- **A skip's colors have no effect on any share or range.** The tests of the beans and the mixes, and the naming of sliders, go by the other batches.
+- **A skip's colors have no effect on any share or range.** The tests of the beans and the mixes, and the naming of sliders, go by the other batches. Where too many were skipped, no slider is named.
 - If every recipe has been played but fewer than seven batches weren't skipped, the headline is "Too many batches were skipped", with how many, and a request to play more.
 - Once seven weren't skipped, the report says how many skips it leaves out, whether or not it has shares. That includes any skips among the later batches that are waiting.
 - Skips can leave the large beans mostly one color, so that the batches don't pass. One skip in a harvest can't do that, nor can two with a ninth batch.
@@ -165,6 +165,7 @@ These limits are accepted:
 These limits are accepted:
 
 - A save is lost if the browser's storage is full. A browser that's killed can lose the last minute's batches, and two tabs that save within a few milliseconds can lose one.
+- On a phone, "Forget them" can open right under "Start over", where a second tap half a second later forgets everything.
 - A tab that's still running a version from before follow-ups drops them if it saves.
 - Older batches keep their flaws until they're outnumbered or forgotten. They say less about darkness. Against the 70% that's promised for three harvests, dark beans are caught in about 74% of runs with one older harvest, 60% with two and 42% with three. In the oldest, a batch's colors also fixed which way its clustered beans leaned, so an eye that goes by color alone can get crowding blamed.
 
@@ -185,7 +186,7 @@ These limits are accepted:
 - Which way any other mix leans is only tested. So are turning Oklab into a screen's colors, that the dials can reach the average, and the history's mean and best.
 
 **Dealing**
-- The 32 beans of each combination are proved. So is the balance of the recipes, in a harvest, partway through one and in a follow-up, and that a Darkness follow-up picks half of each combination to be dark.
+- The 32 beans of each combination are proved. So is the balance of the recipes, in a harvest, partway through one and in a follow-up, and that a Darkness follow-up picks half of each combination to be dark. That balance counts skips too. Once they're left out, only the quarters and eighths are proved.
 - It's only tested that the page deals the recipe that's due, that dealt beans follow their recipe, and that their gaps in color are measured rightly. The same goes for a follow-up's clumps, averages and labels.
 
 **The report**
@@ -194,7 +195,7 @@ These limits are accepted:
 - Which slider is at fault is only tested, and so is the line between a hint and "Can't tell yet".
 
 **Follow-ups**
-- It's proved that a follow-up is judged exactly when it has all eight recipes, and only on batches that were saved for it. No other guess changes its result, and once it's judged, no guess at all does. The follow-up that's due is never complete, and its next recipe is one that it lacks. The harvests' report and next recipe don't depend on follow-ups.
+- It's proved that a follow-up is judged exactly when it has all eight recipes, and only on batches that were saved for it. A guess for the harvest or for another follow-up doesn't change its result, and once it's judged, no guess at all does. The follow-up that's due is never complete, and its next recipe is one that it lacks. The harvests' report and next recipe don't depend on follow-ups.
 - It's proved that it gives a share exactly when the rules say, and that its verdict goes by its range. It's "A clear pull" exactly when the fit's test rules out 50%, and the share is more than 2 points from that. Otherwise it's "No pull found" exactly when the test rules out both 25% and 75%, and the share is from 28% to 72%.
 - It's proved that a list of follow-ups changes a kind's verdict for the headline as the rules say, and so only by finding a pull or ruling out a threefold one both ways.
 - It's only tested that each recipe's first guess counts, that a follow-up is judged for its own kind, that results are listed in order, and that the headline uses each kind's own list and names the right half.
